@@ -1,0 +1,18 @@
+# Notes
+
+## Open questions
+- SPEC.md doesn't say whether a slice can be written through. Here a slice only reads, and a part of
+  an array is changed by giving the array a range, as in `fill_range` and `reverse_range`.
+- SPEC.md doesn't say what happens when a value is too wide to store. Here it's refused. The array
+  never widens by itself, since that could triple its memory unasked.
+
+## Rules that must always hold
+1. I read back exactly the value that I stored, at every width, signed or not.
+2. Writing one element never disturbs another, and changing a range never disturbs what's outside it.
+3. An overlapping copy behaves as if the source had been saved first.
+4. Changing the width never changes a value. Narrowing is refused, with the array untouched, exactly
+   when some value would no longer fit. Any other refused change leaves the array untouched too.
+5. A search finds just what a loop over the elements would. It never matches bits that belong to
+   two neighbors, or to an element outside the slice.
+6. An element costs its width in bits, and changing the width needs no second array.
+7. Bulk operations move whole words at a time, and beat a loop over the elements.
