@@ -1,0 +1,45 @@
+// Converts between values and the fields that store them. A signed value is in two's complement.
+
+import ./fields { Width, low_mask }
+
+// The two types that an array can hold: u64 for unsigned values, and Int for signed ones.
+pub trait Element: Plain + Equal {
+  const is_signed: Bool
+  to_word(self) -> u64 uses nothing
+  from_word(word: u64) -> Self uses nothing
+}
+
+pub u64 is Element {
+  is_signed = false
+
+  fn to_word(self) -> u64 { self }
+  fn from_word(word: u64) -> u64 { word }
+}
+
+pub Int is Element {
+  is_signed = true
+
+  fn to_word(self) -> u64 { u64.wrap(self) }
+  fn from_word(word: u64) -> Int { Int.wrap(word) }
+}
+
+// Returns the value that a field of this width stands for.
+pub inline fn decode<T: Element>(field: u64, width: Width) -> T {
+  sign = sign_bit<T>(width)
+  T.from_word((field ^ sign) -% sign)
+}
+
+pub inline fn fits<T: Element>(value: T, width: Width) -> Bool { excess(value, width) == 0 }
+
+// Returns a word that's 0 exactly when the value fits. Adding the sign bit moves the range of
+// signed values onto the unsigned one.
+pub inline fn excess<T: Element>(value: T, width: Width) -> u64 {
+  (value.to_word() +% sign_bit<T>(width)) & ~low_mask(width)
+}
+
+// Returns the value in a type that can hold either kind.
+pub fn exact<T: Element>(value: T) -> i128 {
+  if T.is_signed { i128(Int.wrap(value.to_word())) } else { i128(value.to_word()) }
+}
+
+inline fn sign_bit<T: Element>(width: Width) -> u64 { u64(T.is_signed) << (width - 1) }

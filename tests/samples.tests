@@ -1,0 +1,30 @@
+// Test data, and the limits of each width, worked out with plain arithmetic.
+
+import odd_widths { PackedArray, Width }
+import random
+import ../packed/elements { Element }
+
+pub fn largest_unsigned(width: Width) -> u64 { u64((i128(1) << width) - 1) }
+pub fn largest_signed(width: Width) -> Int { Int((i128(1) << (width - 1)) - 1) }
+pub fn smallest_signed(width: Width) -> Int { -largest_signed(width) - 1 }
+
+// Returns random values of this width, which are the same on every run.
+pub fn unsigned_values(width: Width, size: Size) -> List<u64> {
+  var rng = random.new(size * 64 + width)
+  List.filled_by(size, _ => rng.next() >> (64 - width))
+}
+
+pub fn signed_values(width: Width, size: Size) -> List<Int> {
+  unsigned_values(width, size).map(value => Int(i128(value) + smallest_signed(width)))
+}
+
+// These two go an element at a time, so that they can check the bulk operations.
+pub fn pushed<T: Element>(width: Width, values: [T]) -> PackedArray<T> {
+  var array = PackedArray<T>.new(width)
+  for value in values { array.push(value) }
+  array
+}
+
+pub fn values_of<T: Element>(array: PackedArray<T>) -> List<T> {
+  List.filled_by(array.size, index => array.at(index))
+}
