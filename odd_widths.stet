@@ -7,6 +7,7 @@ pub module
 
 import ./packed/elements { Element, decode, fits }
 import ./packed/fields { read_field, words_for, write_field }
+import ./packed/patterns
 
 // The number of bits in each element, from 1 to 64.
 pub type Width = fields.Width
@@ -39,6 +40,14 @@ DoesNotFit is Shown {
 // Returns an empty array.
 pub fn PackedArray.new(width: Width) -> PackedArray<T> {
   PackedArray { words: [0], width, size: 0 }
+}
+
+// Returns an array of `size` copies of `value`.
+pub fn PackedArray.filled(width: Width, size: Size, value: T) -> PackedArray<T> fails DoesNotFit {
+  check_fits(value, 0, width)
+  var array = PackedArray<T> { words: List.filled(words_for(size * width), u64(0)), width, size }
+  if value.to_word() != 0 { array.fill(value) }
+  array
 }
 
 pub fn PackedArray.is_empty(self) -> Bool { @size == 0 }
@@ -83,6 +92,26 @@ pub fn PackedArray.truncate(edit self, size: Size) {
   if size >= @size { return }
   @size = size
   @trim()
+}
+
+// Adds copies of `value` until there are at least `size` elements.
+pub fn PackedArray.grow_to(edit self, size: Size, value: T) fails DoesNotFit {
+  check_fits(value, @size, @width)
+  start = @size
+  if size <= start { return }
+  @grow(size - start)
+  if value.to_word() != 0 { @fill_range(start, size, value) }
+}
+
+pub fn PackedArray.fill(edit self, value: T) fails DoesNotFit { @fill_range(0, @size, value) }
+
+// Sets each element in start..end to `value`.
+pub fn PackedArray.fill_range(edit self, start: Int, end: Int, value: T) fails DoesNotFit {
+  require 0 <= start <= end <= @size
+
+  check_fits(value, start, @width)
+  pattern = patterns.repeat(value.to_word(), @width)
+  patterns.fill(edit @words, start * @width, (end - start) * @width, pattern, @width)
 }
 
 // Makes room for `more` elements, so that adding them won't allocate.

@@ -12,6 +12,11 @@ pub type Bits = Int where 0 <= it <= 1 << 62
 // A position in a word.
 pub type Shift = Int where 0 <= it < 64
 
+// The hot loops work on this many words at a time, which the compiler keeps in vector registers.
+pub const row_size = 8
+
+pub type Row = [u64; row_size]
+
 // Returns how many words a string of bits takes, including the spare one.
 pub inline fn words_for(bits: Bits) -> Int { ((bits + 63) >> 6) + 1 }
 
@@ -40,3 +45,12 @@ pub inline fn write_field(edit words: [u64], start: Bits, width: Width, value: u
 
 // Returns the bits that a left shift would push out of the word.
 inline fn spill(word: u64, shift: Shift) -> u64 { (word >> 1) >> (63 - shift) }
+
+// A run of bits, split into whole words and the parts of a word before and after them.
+pub data Parts { head_bits: Shift, first_word: Size, word_count: Size, tail_bits: Shift }
+
+pub inline fn split_at_words(start: Bits, count: Bits) -> Parts {
+  head_bits = min(-start & 63, count)
+  rest = count - head_bits
+  Parts { head_bits, first_word: (start + 63) >> 6, word_count: rest >> 6, tail_bits: rest & 63 }
+}

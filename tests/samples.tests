@@ -28,3 +28,20 @@ pub fn pushed<T: Element>(width: Width, values: [T]) -> PackedArray<T> {
 pub fn values_of<T: Element>(array: PackedArray<T>) -> List<T> {
   List.filled_by(array.size, index => array.at(index))
 }
+
+// Returns a size at which an array of this width takes several rows of words.
+pub fn size_of_several_rows(width: Width) -> Size { 64 * 36 / width + 3 }
+
+// Returns ranges that are empty, short and long, and that start and end at many places in a word.
+pub fn ranges(size: Size) -> List<(Size, Size)> {
+  require size > 0
+
+  var rng = random.new(size)
+  var chosen: List<(Size, Size)> = [(0, size), (0, 0), (size, size), (1, size), (0, size - 1)]
+  for longest in [2, 5, 70, size, size, size] {
+    start = rng.below(size)
+    chosen.push((start, start + rng.below(min(longest, size - start) + 1)))
+  }
+
+  chosen
+}
