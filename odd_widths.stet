@@ -5,6 +5,7 @@
 
 pub module
 
+import ./packed/copies { move_bits }
 import ./packed/elements { Element, decode, fits }
 import ./packed/fields { read_field, words_for, write_field }
 import ./packed/patterns
@@ -81,7 +82,7 @@ pub fn PackedArray.push(edit self, value: T) fails DoesNotFit {
 }
 
 // Removes the last element and returns it, or returns none if the array is empty.
-pub fn PackedArray.pop(edit self) -> T? {
+pub fn PackedArray.pop(edit self) -> ignorable T? {
   last = try @get(@size - 1)
   @truncate(@size - 1)
   last
@@ -114,6 +115,40 @@ pub fn PackedArray.fill_range(edit self, start: Int, end: Int, value: T) fails D
   patterns.fill(edit @words, start * @width, (end - start) * @width, pattern, @width)
 }
 
+// Copies `count` elements from one index to another. If the two ranges overlap, the result is as if
+// the source had been saved first.
+pub fn PackedArray.copy_items(edit self, from: Int, to: Int, count: Int) {
+  require 0 <= count, 0 <= from <= @size - count, 0 <= to <= @size - count
+
+  move_bits(edit @words, from * @width, to * @width, count * @width)
+}
+
+// Puts a value at `index`, and moves the elements from there on up by one.
+pub fn PackedArray.insert(edit self, index: Int, value: T) fails DoesNotFit {
+  require 0 <= index <= @size
+
+  check_fits(value, index, @width)
+  @open_gap(index, 1)
+  write_field(edit @words, index * @width, @width, value.to_word())
+}
+
+// Removes an element and returns it. The later ones move down by one.
+pub fn PackedArray.remove(edit self, index: Int) -> ignorable T {
+  require 0 <= index < @size
+
+  value = @at(index)
+  @remove_range(index, index + 1)
+  value
+}
+
+// Removes the elements in start..end.
+pub fn PackedArray.remove_range(edit self, start: Int, end: Int) {
+  require 0 <= start <= end <= @size
+
+  @copy_items(end, start, @size - end)
+  @truncate(@size - (end - start))
+}
+
 // Makes room for `more` elements, so that adding them won't allocate.
 pub fn PackedArray.reserve(edit self, more: Size) {
   @words.reserve_exact(words_for((@size + more) * @width) - @words.size)
@@ -126,6 +161,13 @@ pub fn PackedArray.shrink_to_fit(edit self) { @words.shrink_to_fit() }
 inline fn PackedArray.grow(edit self, more: Size) {
   @size += more
   @words.grow_to(words_for(@size * @width), 0)
+}
+
+// Adds `count` elements at `index`, which the caller has to overwrite.
+fn PackedArray.open_gap(edit self, index: Size, count: Size) {
+  moved = @size - index
+  @grow(count)
+  @copy_items(index, index + count, moved)
 }
 
 // Drops and clears what's left behind the last element, after the size or the width has shrunk.

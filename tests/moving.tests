@@ -1,0 +1,56 @@
+import odd_widths { DoesNotFit, UnsignedArray }
+import ./samples { pushed, ranges, size_of_several_rows, unsigned_values }
+
+fn expect_copy(original: UnsignedArray, values: [u64], from: Int, to: Int, count: Int) {
+  var array = copy original, expected = copy values
+  array.copy_items(from, to, count)
+  expected[to..to + count].copy_from(values[from..from + count])
+  expect array == pushed(array.width, expected)
+}
+
+test "an overlapping copy behaves as if the source had been saved first, at every width" {
+  for width in 1..=64 {
+    values = unsigned_values(width, size_of_several_rows(width))
+    original = pushed(width, values)
+    for (start, end) in ranges(values.size) {
+      count = end - start
+      for to in [0, start - 1, start, start + 1, start + 64, values.size - count] {
+        if 0 <= to <= values.size - count { expect_copy(original, values, start, to, count) }
+      }
+    }
+  }
+}
+
+// With one bit to an element, a copy can start anywhere. The longest runs take two rows of words.
+test "a copy from any position in a word" {
+  values = unsigned_values(1, 1300)
+  original = pushed(1, values)
+  for from in 0..130 {
+    for count in [0, 1, 63, 64, 65, 128, 1100] {
+      for to in [64, 101] { expect_copy(original, values, from, to, count) }
+    }
+  }
+}
+
+test "insertion and removal keep the other elements in order, at every width" {
+  for width in 1..=64 {
+    values = unsigned_values(width, size_of_several_rows(width))
+    original = pushed(width, values)
+    for (start, end) in ranges(values.size) {
+      var array = copy original
+      value = values[end / 2]
+      array.insert(start, value)
+      expect array == pushed(width, values[..start] + [value] + values[start..])
+      expect array.remove(start) == value and array == original
+
+      array.remove_range(start, end)
+      expect array == pushed(width, values[..start] + values[end..])
+    }
+  }
+}
+
+test "inserting a value that doesn't fit changes nothing" {
+  var array = pushed(3, [1, 2, 3])
+  expect array.insert(1, 4) fails DoesNotFit { index: 1, value: 4, width: 3 }
+  expect array == pushed(3, [1, 2, 3])
+}
