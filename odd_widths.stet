@@ -5,9 +5,11 @@
 
 pub module
 
+part slices
+
 import ./packed/copies { move_bits }
 import ./packed/elements { Element, decode, fits }
-import ./packed/fields { read_field, words_for, write_field }
+import ./packed/fields { Bits, read_field, words_for, write_field }
 import ./packed/patterns
 
 // The number of bits in each element, from 1 to 64.

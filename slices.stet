@@ -1,0 +1,62 @@
+// Slices, and everything that only reads a run of elements.
+
+part of odd_widths
+
+// A run of an array's elements, which borrows the array and copies nothing. Its indexes count from
+// its own first element.
+pub type PackedSlice<T: Element> {
+  // These are all of the array's words, so every element starts at a multiple of width.
+  words: [u64],
+  offset: Size,
+  pub readonly width: Width,
+  pub readonly size: Size,
+}
+
+pub inline fn PackedArray.as_slice(self) -> PackedSlice<T> {
+  PackedSlice { words: @words, offset: 0, width: @width, size: @size }
+}
+
+// Returns the elements in start..end.
+pub inline fn PackedArray.slice(self, start: Int, end: Int) -> PackedSlice<T> {
+  require 0 <= start <= end <= @size
+
+  @as_slice().slice(start, end)
+}
+
+// Returns the elements in start..end.
+pub inline fn PackedSlice.slice(self, start: Int, end: Int) -> PackedSlice<T> {
+  require 0 <= start <= end <= @size
+
+  PackedSlice { ..self, offset: @offset + start, size: end - start }
+}
+
+pub fn PackedSlice.is_empty(self) -> Bool { @size == 0 }
+
+// Returns an element, or none if the index is out of bounds.
+pub inline fn PackedSlice.get(self, index: Int) -> T? {
+  if 0 <= index < @size { @at(index) } else { none }
+}
+
+// Returns an element that's known to exist.
+pub inline fn PackedSlice.at(self, index: Int) -> T {
+  require 0 <= index < @size
+
+  decode<T>(read_field(@words, @bit_of(index), @width), @width)
+}
+
+// Gives the elements in order, to a `for` loop.
+pub type Values<T: Element> { rest: PackedSlice<T> }
+
+pub Values<T: Element> is Iterator {
+  inline fn next(edit self) -> T? {
+    value = try @rest.get(0)
+    @rest = @rest.slice(1, @rest.size)
+    value
+  }
+}
+
+pub inline fn PackedSlice.values(self) -> Values<T> { Values { rest: self } }
+pub inline fn PackedArray.values(self) -> Values<T> { @as_slice().values() }
+
+// Returns the position in the words at which an element starts.
+inline fn PackedSlice.bit_of(self, index: Size) -> Bits { (@offset + index) * @width }
