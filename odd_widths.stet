@@ -5,12 +5,13 @@
 
 pub module
 
-part slices
+part slices, searching
 
 import ./packed/copies { move_bits }
 import ./packed/elements { Element, decode, fits }
 import ./packed/fields { Bits, read_field, words_for, write_field }
 import ./packed/patterns
+import ./packed/scans { Run }
 
 // The number of bits in each element, from 1 to 64.
 pub type Width = fields.Width

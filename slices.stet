@@ -1,4 +1,4 @@
-// Slices, and everything that only reads a run of elements.
+// Slices of an array, and loops over their values.
 
 part of odd_widths
 

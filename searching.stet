@@ -1,0 +1,32 @@
+// Searches, which test the packed words and unpack nothing. A value that doesn't fit the width is
+// never found.
+
+part of odd_widths
+
+// Returns the index of the first element that equals `value`.
+pub fn PackedSlice.find(self, value: T) -> Size? {
+  if not fits(value, @width) { return none }
+  (try scans.find_first(@words, @run(), value.to_word())) - @offset
+}
+
+// Returns the index of the last element that equals `value`.
+pub fn PackedSlice.find_last(self, value: T) -> Size? {
+  if not fits(value, @width) { return none }
+  (try scans.find_last(@words, @run(), value.to_word())) - @offset
+}
+
+// Returns how many elements equal `value`.
+pub fn PackedSlice.count(self, value: T) -> Size {
+  if fits(value, @width) { scans.count_equal(@words, @run(), value.to_word()) } else { 0 }
+}
+
+pub fn PackedSlice.has(self, value: T) -> Bool { @find(value) is not none }
+
+pub fn PackedArray.find(self, value: T) -> Size? { @as_slice().find(value) }
+pub fn PackedArray.find_last(self, value: T) -> Size? { @as_slice().find_last(value) }
+pub fn PackedArray.count(self, value: T) -> Size { @as_slice().count(value) }
+pub fn PackedArray.has(self, value: T) -> Bool { @as_slice().has(value) }
+
+inline fn PackedSlice.run(self) -> Run {
+  Run { start: @bit_of(0), end: @bit_of(@size), width: @width }
+}
