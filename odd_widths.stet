@@ -5,7 +5,7 @@
 
 pub module
 
-part slices, searching
+part slices, searching, widths
 
 import ./packed/copies { move_bits }
 import ./packed/elements { Element, decode, fits }

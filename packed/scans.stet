@@ -3,7 +3,7 @@
 //
 // A scan takes the words at the ends of its run one at a time, and those between them in rows.
 
-import ./fields { Bits, Row, Width, low_mask, row_size }
+import ./fields { Bits, Row, Width, funnel, low_mask, row_size }
 import ./patterns { Stride, repeat, row_at }
 
 // The fields in bits start..end. Both are multiples of the width.
@@ -57,6 +57,18 @@ pub simd fn count_equal(words: [u64], run: Run, field: u64) -> Size {
     + count_in_words(words, at * 64, run.end, probe)
 }
 
+// Returns the number of the first field whose value needs more than `narrow` bits.
+pub simd fn find_too_wide(words: [u64], run: Run, narrow: Width, is_signed: Bool) -> Size? {
+  probe = Probe(~low_mask(narrow), run.width)
+  found = if is_signed {
+    first_mark(words, run, probe, mark_sign_changes)
+  } else {
+    first_mark(words, run, probe, mark_set_bits)
+  }
+
+  (try found) / run.width
+}
+
 // What one word is tested against: its part of a pattern, and the top bit of each field in it.
 data Probe { pattern: u64, tops: u64, width: Width }
 
@@ -81,6 +93,15 @@ inline fn mark_equal(previous: u64, word: u64, probe: Probe) -> u64 {
   difference = word ^ probe.pattern
   lows = ~probe.tops
   ~(((difference & lows) +% lows +% carry) | difference) & probe.tops
+}
+
+// In these two, the pattern has the bits that narrowing would drop. An unsigned value fits if
+// they're all 0, and a signed one if each of them repeats the bit below it.
+
+inline fn mark_set_bits(_previous: u64, word: u64, probe: Probe) -> u64 { word & probe.pattern }
+
+inline fn mark_sign_changes(previous: u64, word: u64, probe: Probe) -> u64 {
+  (word ^ funnel(previous, word, 63)) & probe.pattern
 }
 
 // The probes for a row of words.
