@@ -5,11 +5,12 @@
 
 pub module
 
-part slices, searching, widths
+part slices, packing, searching, widths
 
+import ./packed/blocks { Block, block_size, read_block, write_block }
 import ./packed/copies { move_bits }
 import ./packed/elements { Element, decode, fits }
-import ./packed/fields { Bits, read_field, words_for, write_field }
+import ./packed/fields { Bits, low_mask, read_field, words_for, write_field }
 import ./packed/patterns
 import ./packed/scans { Run }
 

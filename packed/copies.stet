@@ -27,6 +27,28 @@ pub fn move_bits(edit words: [u64], from: Bits, to: Bits, count: Bits) {
   write_ends(edit words, to, count, parts, ends)
 }
 
+// Copies `count` bits from one string to another.
+pub fn copy_bits(source: [u64], from: Bits, edit words: [u64], to: Bits, count: Bits) {
+  parts = split_at_words(to, count)
+  if parts.word_count > 0 {
+    first = from + parts.head_bits
+    copy_words(
+      source[first >> 6..],
+      first & 63,
+      edit words[parts.first_word..parts.first_word + parts.word_count],
+    )
+  }
+
+  write_ends(edit words, to, count, parts, read_ends(source, from, count, parts))
+}
+
+// Fills `words` with the bits of `source` from bit `shift` on.
+simd fn copy_words(source: [u64], shift: Shift, edit words: [u64]) {
+  require words.size < source.size
+
+  for i in 0..words.size { words[i] = funnel(source[i], source[i + 1], shift) }
+}
+
 // What goes in the parts of a word before and after the destination's whole words.
 data Ends { head: u64, tail: u64 }
 

@@ -44,7 +44,7 @@ pub inline fn write_field(edit words: [u64], start: Bits, width: Width, value: u
 }
 
 // Returns the bits that a left shift would push out of the word.
-inline fn spill(word: u64, shift: Shift) -> u64 { (word >> 1) >> (63 - shift) }
+pub inline fn spill(word: u64, shift: Shift) -> u64 { (word >> 1) >> (63 - shift) }
 
 // A run of bits, split into whole words and the parts of a word before and after them.
 pub data Parts { head_bits: Shift, first_word: Size, word_count: Size, tail_bits: Shift }
