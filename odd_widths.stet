@@ -12,6 +12,7 @@ import ./packed/copies { move_bits }
 import ./packed/elements { Element, decode, fits }
 import ./packed/fields { Bits, low_mask, read_field, words_for, write_field }
 import ./packed/patterns
+import ./packed/resizing { Resize }
 import ./packed/scans { Run }
 
 // The number of bits in each element, from 1 to 64.

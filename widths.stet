@@ -1,4 +1,4 @@
-// Finds the width that some values need.
+// Finds the width that an array needs, and changes the width that it has.
 
 part of odd_widths
 
@@ -18,6 +18,31 @@ pub fn PackedSlice.narrowest_width(self) -> Width {
 
 // Returns the narrowest width that holds every element, which is 1 if there are none.
 pub fn PackedArray.narrowest_width(self) -> Width { @as_slice().narrowest_width() }
+
+// Repacks the elements in place, and leaves the array with just the memory that it then needs. If
+// any element wouldn't fit, this fails with the first such one, and changes nothing.
+pub fn PackedArray.set_width(edit self, width: Width) fails DoesNotFit {
+  if width == @width { return }
+  @as_slice().check_fits(0, width)
+
+  needed = words_for(@size * width)
+  if needed > @words.size {
+    @words.reserve_exact(needed - @words.size)
+    @words.grow_to(needed, 0)
+  }
+
+  Resize { from: @width, to: width, is_signed: T.is_signed }.apply(edit @words, @size)
+  @width = width
+  @trim()
+  @shrink_to_fit()
+}
+
+// `start` is the index that the first element would have.
+fn PackedSlice.check_fits(self, start: Size, width: Width) fails DoesNotFit {
+  if @find_too_wide(width) is some(index) {
+    fail DoesNotFit { index: start + index, value: elements.exact(@at(index)), width }
+  }
+}
 
 // Returns the index of the first element that doesn't fit in `width` bits.
 fn PackedSlice.find_too_wide(self, width: Width) -> Size? {

@@ -1,5 +1,9 @@
-import odd_widths { SignedArray, UnsignedArray }
-import ./samples { largest_signed, largest_unsigned, pushed, size_of_several_rows, smallest_signed }
+import odd_widths { DoesNotFit, PackedArray, SignedArray, Width, UnsignedArray }
+import ../packed/elements { Element }
+import ./samples {
+  largest_signed, largest_unsigned, pushed, signed_values, size_of_several_rows, smallest_signed,
+  unsigned_values,
+}
 
 test "the narrowest width, worked by hand" {
   expect UnsignedArray.new(19).narrowest_width() == 1
@@ -47,4 +51,62 @@ test "one wide value counts wherever it is, unless it's outside the slice" {
       signed.set(index, -1)
     }
   }
+}
+
+fn expect_round_trip<T: Element>(values: [T], narrow: Width, wide: Width) {
+  original = pushed(narrow, values)
+  var array = copy original
+  array.set_width(wide)
+  expect array == pushed(wide, values)
+  array.set_width(narrow)
+  expect array == original
+}
+
+test "changing between any two widths keeps every value" {
+  for wide in 1..=64 {
+    // This is more than two blocks, and ends partway through a group.
+    size = 2 * 64 * (64 / wide) + 3
+    for narrow in 1..=wide {
+      expect_round_trip(unsigned_values(narrow, size), narrow, wide)
+      expect_round_trip(signed_values(narrow, size), narrow, wide)
+    }
+  }
+}
+
+test "changing the width of a short array" (first: Width, second: Width) {
+  (narrow, wide) = (min(first, second), max(first, second))
+  for size in [0, 1, 2, 63, 64, 65, 128] {
+    expect_round_trip(signed_values(narrow, size), narrow, wide)
+  }
+}
+
+fn expect_refusal<T: Element>(original: PackedArray<T>, index: Size, value: T, narrow: Width) {
+  var array = copy original
+  array.set(index, value)
+  before = copy array
+  expect array.set_width(narrow) fails DoesNotFit { .. }
+  array.set_width(narrow) catch e { expect e.index == index and e.width == narrow }
+  expect array == before
+}
+
+test "narrowing is refused, with the array untouched, if one value wouldn't fit" {
+  for wide in 2..=64 {
+    size = size_of_several_rows(wide)
+    for narrow in 1..wide {
+      unsigned = UnsignedArray.of(wide, unsigned_values(narrow, size))
+      signed = SignedArray.of(wide, signed_values(narrow, size))
+      for index in [0, size * narrow / wide, size - 1] {
+        expect_refusal(unsigned, index, largest_unsigned(narrow) + 1, narrow)
+        expect_refusal(unsigned, index, largest_unsigned(wide - 1) + 1, narrow)
+        expect_refusal(signed, index, largest_signed(narrow) + 1, narrow)
+        expect_refusal(signed, index, smallest_signed(narrow) - 1, narrow)
+        expect_refusal(signed, index, smallest_signed(wide), narrow)
+      }
+    }
+  }
+}
+
+test "a refusal to narrow names the first value that's in the way" {
+  var array = pushed(19, [5, -300, 70_000])
+  expect array.set_width(8) fails DoesNotFit { index: 1, value: -300, width: 8 }
 }
