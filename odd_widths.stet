@@ -13,6 +13,7 @@ import ./packed/elements { Element, decode, fits }
 import ./packed/fields { Bits, low_mask, read_field, words_for, write_field }
 import ./packed/patterns
 import ./packed/resizing { Resize }
+import ./packed/reversing { reverse_elements }
 import ./packed/scans { Run }
 
 // The number of bits in each element, from 1 to 64.
@@ -152,6 +153,15 @@ pub fn PackedArray.remove_range(edit self, start: Int, end: Int) {
 
   @copy_items(end, start, @size - end)
   @truncate(@size - (end - start))
+}
+
+pub fn PackedArray.reverse(edit self) { @reverse_range(0, @size) }
+
+// Reverses the order of the elements in start..end.
+pub fn PackedArray.reverse_range(edit self, start: Int, end: Int) {
+  require 0 <= start <= end <= @size
+
+  reverse_elements(edit @words, start, end, @width)
 }
 
 // Makes room for `more` elements, so that adding them won't allocate.

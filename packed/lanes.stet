@@ -64,3 +64,20 @@ pub simd fn widen_lanes(
     block[k] |= (gaps <<% (wide - narrow)) -% gaps
   }
 }
+
+// Reverses the order of the lanes in each group.
+pub simd fn reverse_lanes(edit block: Block, lanes: Lanes, width: Width) {
+  require lanes * width <= 64
+
+  // Each step swaps neighboring runs of lanes.
+  var run = 1
+  while run < lanes {
+    distance = Shift(run * width)
+    lower = repeat(low_mask(distance), 2 * distance)
+    for k in 0..block_size {
+      block[k] = ((block[k] & lower) <<% distance) | ((block[k] >> distance) & lower)
+    }
+
+    run *= 2
+  }
+}
