@@ -5,10 +5,10 @@
 
 pub module
 
-part slices, packing, searching, widths
+part slices, packing, copying, searching, widths
 
 import ./packed/blocks { Block, block_size, read_block, write_block }
-import ./packed/copies { move_bits }
+import ./packed/copies { copy_bits, move_bits }
 import ./packed/elements { Element, decode, fits }
 import ./packed/fields { Bits, low_mask, read_field, words_for, write_field }
 import ./packed/patterns
@@ -45,14 +45,12 @@ DoesNotFit is Shown {
 }
 
 // Returns an empty array.
-pub fn PackedArray.new(width: Width) -> PackedArray<T> {
-  PackedArray { words: [0], width, size: 0 }
-}
+pub fn PackedArray.new(width: Width) -> PackedArray<T> { PackedArray<T>.zeros(width, 0) }
 
 // Returns an array of `size` copies of `value`.
 pub fn PackedArray.filled(width: Width, size: Size, value: T) -> PackedArray<T> fails DoesNotFit {
   check_fits(value, 0, width)
-  var array = PackedArray<T> { words: List.filled(words_for(size * width), u64(0)), width, size }
+  var array = PackedArray<T>.zeros(width, size)
   if value.to_word() != 0 { array.fill(value) }
   array
 }
@@ -171,6 +169,10 @@ pub fn PackedArray.reserve(edit self, more: Size) {
 
 // Gives back the memory that removals have freed, or that was reserved and not used.
 pub fn PackedArray.shrink_to_fit(edit self) { @words.shrink_to_fit() }
+
+fn PackedArray.zeros(width: Width, size: Size) -> PackedArray<T> {
+  PackedArray { words: List.filled(words_for(size * width), u64(0)), width, size }
+}
 
 // Adds zeros at the end.
 inline fn PackedArray.grow(edit self, more: Size) {

@@ -23,6 +23,17 @@ pub fn Resize.apply(self, edit words: [u64], count: Size) {
   }
 }
 
+// Copies `count` elements from index `from` in one string to index `to` in another.
+pub fn Resize.transfer(self, source: [u64], from: Size, edit words: [u64], to: Size, count: Size) {
+  step = @elements_per_block()
+  var block: Block = [0; block_size]
+  for done in 0..count by step {
+    size = min(step, count - done)
+    @read_resized(source, from + done, size, edit block)
+    @write_resized(edit words, to + done, size, block)
+  }
+}
+
 inline fn Resize.lanes(self) -> Lanes { lanes_for(max(@from, @to)) }
 inline fn Resize.elements_per_block(self) -> Size { block_size * @lanes() }
 

@@ -1,0 +1,43 @@
+// Copies a slice into an array. Their widths may differ, and if any value doesn't fit the array's,
+// nothing is copied. The compiler refuses a slice of the array that's being changed.
+
+part of odd_widths
+
+// Returns a new array with the slice's width and values.
+pub fn PackedSlice.to_array(self) -> PackedArray<T> {
+  var array = PackedArray<T>.zeros(@width, @size)
+  array.overwrite(0, self)
+  array
+}
+
+// Overwrites the elements from `index` on. To copy within one array, use copy_items.
+pub fn PackedArray.copy_from(edit self, index: Int, source: PackedSlice<T>) fails DoesNotFit {
+  require 0 <= index <= @size - source.size
+
+  source.check_fits(index, @width)
+  @overwrite(index, source)
+}
+
+// Puts a slice's values at `index`, and moves the elements from there on up.
+pub fn PackedArray.insert_from(edit self, index: Int, source: PackedSlice<T>) fails DoesNotFit {
+  require 0 <= index <= @size
+
+  source.check_fits(index, @width)
+  @open_gap(index, source.size)
+  @overwrite(index, source)
+}
+
+// Adds a slice's values at the end.
+pub fn PackedArray.extend_from(edit self, source: PackedSlice<T>) fails DoesNotFit {
+  @insert_from(@size, source)
+}
+
+// Every value has to fit.
+fn PackedArray.overwrite(edit self, index: Size, source: PackedSlice<T>) {
+  if source.width == @width {
+    copy_bits(source.words, source.bit_of(0), edit @words, index * @width, source.size * @width)
+  } else {
+    resize = Resize { from: source.width, to: @width, is_signed: T.is_signed }
+    resize.transfer(source.words, source.offset, edit @words, index, source.size)
+  }
+}
