@@ -167,7 +167,8 @@ pub fn PackedArray.reserve(edit self, more: Size) {
   @words.reserve_exact(words_for((@size + more) * @width) - @words.size)
 }
 
-// Gives back the memory that removals have freed, or that was reserved and not used.
+// Gives back the memory that removals or narrowing have freed, or that was reserved and not used.
+// This moves the elements, and briefly holds both copies.
 pub fn PackedArray.shrink_to_fit(edit self) { @words.shrink_to_fit() }
 
 fn PackedArray.zeros(width: Width, size: Size) -> PackedArray<T> {

@@ -19,8 +19,8 @@ pub fn PackedSlice.narrowest_width(self) -> Width {
 // Returns the narrowest width that holds every element, which is 1 if there are none.
 pub fn PackedArray.narrowest_width(self) -> Width { @as_slice().narrowest_width() }
 
-// Repacks the elements in place, and leaves the array with just the memory that it then needs. If
-// any element wouldn't fit, this fails with the first such one, and changes nothing.
+// Repacks the elements in place. If any of them wouldn't fit, this fails with the first such one,
+// and changes nothing. The words that narrowing frees stay reserved until shrink_to_fit is called.
 pub fn PackedArray.set_width(edit self, width: Width) fails DoesNotFit {
   if width == @width { return }
   @as_slice().check_fits(0, width)
@@ -34,7 +34,6 @@ pub fn PackedArray.set_width(edit self, width: Width) fails DoesNotFit {
   Resize { from: @width, to: width, is_signed: T.is_signed }.apply(edit @words, @size)
   @width = width
   @trim()
-  @shrink_to_fit()
 }
 
 // `start` is the index that the first element would have.
