@@ -1,0 +1,7 @@
+#!/bin/sh
+set -e
+
+# Needs 2.5 GB of memory. The program is built first, since it's several times slower unoptimized.
+mkdir -p tmp
+stet build bench/billion.stet -o tmp/billion
+tmp/billion
