@@ -1,0 +1,187 @@
+// Times each bulk operation beside a loop over the elements that does the same job, and checks that
+// they agree. It exits with 1 if they don't, or if a loop was the faster of the two.
+
+import odd_widths { UnsignedArray, Width }
+import random
+
+const usage = "usage: bench SIZE WIDTH, with a size of at least 2 and a width from 1 to 64"
+
+// Lists are packed and unpacked in pieces of this size, as a caller with a huge array would.
+const piece_size = 4096
+
+type Job =
+  | unpack
+  | pack
+  | find
+  | find_last
+  | count
+  | narrowest_width
+  | change_width
+  | copy_from
+  | insert
+  | remove
+  | reverse
+  | fill
+
+// Random values that leave the top bit clear, so that no search can stop early.
+fn sample_values(size: Size, width: Width) -> List<u64> {
+  var rng = random.new(1)
+  List.filled_by(size, _ => (rng.next() >> 1) >> (64 - width))
+}
+
+fn absent_value(width: Width) -> u64 { u64(1) << (width - 1) }
+
+fn neighboring_width(width: Width) -> Width {
+  if width == 1 { 2 } else { width - 1 }
+}
+
+// What the jobs work on. Each of the two ways has its own.
+data Subject { array: UnsignedArray, piece: List<u64> }
+
+// Returns the job's answer, or 0 if it just changes the subject. Each job leaves the width as it
+// was.
+fn in_bulk(job: Job, edit subject: Subject, source: UnsignedArray) -> Int {
+  edit array = subject.array
+  (size, width) = (array.size, array.width)
+  match job {
+    :unpack => for start in 0..size by piece_size {
+      count = min(piece_size, size - start)
+      array.slice(start, start + count).unpack_into(edit subject.piece[..count])
+    }
+    :pack => for start in 0..size by piece_size {
+      array.pack_from(start, subject.piece.first_items(size - start))
+    }
+    :find => return array.find(absent_value(width)) else -1
+    :find_last => return array.find_last(absent_value(width)) else -1
+    :count => return array.count(0)
+    :narrowest_width => return array.narrowest_width()
+    :change_width => for new_width in [neighboring_width(width), width] {
+      array.set_width(new_width)
+    }
+    :copy_from => array.copy_from(0, source.slice(1, source.size))
+    :insert => array.insert(0, 0)
+    :remove => array.remove(0)
+    :reverse => array.reverse()
+    :fill => array.fill(absent_value(width))
+  }
+
+  0
+}
+
+fn by_loop(job: Job, edit subject: Subject, source: UnsignedArray) -> Int {
+  edit array = subject.array
+  (size, width) = (array.size, array.width)
+  absent = absent_value(width)
+  match job {
+    :unpack => for i in 0..size { subject.piece[i % piece_size] = array.at(i) }
+    :pack => for i in 0..size { array.set(i, subject.piece[i % piece_size]) }
+    :find => {
+      for i in 0..size {
+        if array.at(i) == absent { return i }
+      }
+
+      return -1
+    }
+    :find_last => {
+      for i in reverse 0..size {
+        if array.at(i) == absent { return i }
+      }
+
+      return -1
+    }
+    :count => {
+      var zeros = 0
+      for i in 0..size { zeros += Int(array.at(i) == 0) }
+      return zeros
+    }
+    :narrowest_width => {
+      var all_bits = u64(1)
+      for i in 0..size { all_bits |= array.at(i) }
+      return all_bits.bit_width()
+    }
+    :change_width => for new_width in [neighboring_width(width), width] {
+      var changed = UnsignedArray.filled(new_width, size, 0)
+      for i in 0..size { changed.set(i, array.at(i)) }
+      array = changed
+    }
+    :copy_from => for i in 1..source.size { array.set(i - 1, source.at(i)) }
+    :insert => {
+      array.push(0)
+      for i in reverse 0..size { array.set(i + 1, array.at(i)) }
+      array.set(0, 0)
+    }
+    :remove => {
+      for i in 1..size { array.set(i - 1, array.at(i)) }
+      array.pop()
+    }
+    :reverse => for i in 0..size / 2 {
+      (first, last) = (array.at(i), array.at(size - 1 - i))
+      array.set(i, last)
+      array.set(size - 1 - i, first)
+    }
+    :fill => for i in 0..size { array.set(i, absent) }
+  }
+
+  0
+}
+
+fn sample_array(size: Size, width: Width) -> UnsignedArray {
+  // An odd period keeps the values from repeating in step with the words.
+  values = sample_values(100_003, width)
+  var array = UnsignedArray.new(width)
+  array.reserve(size)
+  while array.size < size { array.extend(values.first_items(size - array.size)) }
+  array
+}
+
+fn milliseconds(time: Duration) -> Text {
+  (time.float_seconds() * 1000.0).to_fixed(3).pad_start(11)
+}
+
+fn run_jobs(size: Size, width: Width) -> Bool {
+  source = sample_array(size, width)
+  var fast = Subject { array: source, piece: sample_values(piece_size, width) }
+  var slow = copy fast
+  var is_passing = true
+
+  // A small array's times are noisy, so it gets the best of several rounds.
+  rounds = if size <= 10_000_000 { 9 } else { 1 }
+  Console.print(
+    "{size.with_commas()} values of {width} bits take {source.byte_size().with_commas()} bytes"
+  )
+  Console.print("                    bulk ms    loop ms")
+  for job in Job.all {
+    var bulk_time = 24h, loop_time = 24h, agree = true
+    for _ in 0..rounds {
+      start = Clock.monotonic()
+      bulk_answer = in_bulk(job, edit fast, source)
+      middle = Clock.monotonic()
+      loop_answer = by_loop(job, edit slow, source)
+      bulk_time = min(bulk_time, middle - start)
+      loop_time = min(loop_time, Clock.monotonic() - middle)
+      agree = agree and bulk_answer == loop_answer and fast == slow
+    }
+
+    // The clock counts microseconds, so a shorter time reads as 0.
+    gain = loop_time.float_seconds() / max(bulk_time, 1us).float_seconds()
+    verdict = if not agree { "  DISAGREE" } else if gain <= 1.0 { "  SLOWER" } else { "" }
+    times = milliseconds(bulk_time) + milliseconds(loop_time)
+    Console.print("{job.name.pad_end(16)}{times}{gain.to_fixed(1).pad_start(9)}x{verdict}")
+    is_passing = is_passing and verdict.is_empty()
+  }
+
+  is_passing
+}
+
+fn main() -> u8 {
+  if Env.args() is [size_text, width_text]
+      and size_text.to_int() is some(size)
+      and width_text.to_int() is some(width)
+      and 2 <= size <= 1 << 56
+      and 1 <= width <= 64 {
+    return if run_jobs(size, width) { 0 } else { 1 }
+  }
+
+  Log.line(usage)
+  2
+}
