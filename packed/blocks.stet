@@ -2,7 +2,6 @@
 // words, so each width has its own straight-line code, in which every shift is a constant. It's
 // about four times as fast as a loop that keeps track of its position.
 
-import hint
 import ./copies { copy_bits }
 import ./fields { Bits, Width, low_mask, read_field, spill, write_field }
 
@@ -53,14 +52,12 @@ pub fn write_block(edit words: [u64], start: Bits, count: Bits, width: Width, bl
 fn unpack(words: [u64], width: Width, edit block: Block) {
   require words.size == width
 
-  hint.no_inline()
   with_constant(width, fixed => unpack_fixed(words, fixed, edit block))
 }
 
 fn pack(block: Block, width: Width, edit words: [u64]) {
   require words.size == width
 
-  hint.no_inline()
   with_constant(width, fixed => pack_fixed(block, fixed, edit words))
 }
 
