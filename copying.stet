@@ -13,6 +13,7 @@ pub fn PackedSlice.to_array(self) -> PackedArray<T> {
 // Overwrites the elements from `index` on. To copy within one array, use copy_items.
 pub fn PackedArray.copy_from(edit self, index: Int, source: PackedSlice<T>) fails DoesNotFit {
   require 0 <= index <= @size - source.size
+  claim if fails { identical(self, old self) }
 
   source.check_fits(index, @width)
   @overwrite(index, source)
@@ -21,6 +22,7 @@ pub fn PackedArray.copy_from(edit self, index: Int, source: PackedSlice<T>) fail
 // Puts a slice's values at `index`, and moves the elements from there on up.
 pub fn PackedArray.insert_from(edit self, index: Int, source: PackedSlice<T>) fails DoesNotFit {
   require 0 <= index <= @size
+  claim if fails { identical(self, old self) }
 
   source.check_fits(index, @width)
   @open_gap(index, source.size)
@@ -29,6 +31,8 @@ pub fn PackedArray.insert_from(edit self, index: Int, source: PackedSlice<T>) fa
 
 // Adds a slice's values at the end.
 pub fn PackedArray.extend_from(edit self, source: PackedSlice<T>) fails DoesNotFit {
+  claim if fails { identical(self, old self) }
+
   @insert_from(@size, source)
 }
 

@@ -74,12 +74,15 @@ pub inline fn PackedArray.at(self, index: Int) -> T {
 
 pub inline fn PackedArray.set(edit self, index: Int, value: T) fails DoesNotFit {
   require 0 <= index < @size
+  claim if fails { identical(self, old self) }
 
   check_fits(value, index, @width)
   write_field(edit @words, index * @width, @width, value.to_word())
 }
 
 pub fn PackedArray.push(edit self, value: T) fails DoesNotFit {
+  claim if fails { identical(self, old self) }
+
   check_fits(value, @size, @width)
   @grow(1)
   write_field(edit @words, (@size - 1) * @width, @width, value.to_word())
@@ -101,6 +104,8 @@ pub fn PackedArray.truncate(edit self, size: Size) {
 
 // Adds copies of `value` until there are at least `size` elements.
 pub fn PackedArray.grow_to(edit self, size: Size, value: T) fails DoesNotFit {
+  claim if fails { identical(self, old self) }
+
   check_fits(value, @size, @width)
   start = @size
   if size <= start { return }
@@ -108,11 +113,16 @@ pub fn PackedArray.grow_to(edit self, size: Size, value: T) fails DoesNotFit {
   if value.to_word() != 0 { @fill_range(start, size, value) }
 }
 
-pub fn PackedArray.fill(edit self, value: T) fails DoesNotFit { @fill_range(0, @size, value) }
+pub fn PackedArray.fill(edit self, value: T) fails DoesNotFit {
+  claim if fails { identical(self, old self) }
+
+  @fill_range(0, @size, value)
+}
 
 // Sets each element in start..end to `value`.
 pub fn PackedArray.fill_range(edit self, start: Int, end: Int, value: T) fails DoesNotFit {
   require 0 <= start <= end <= @size
+  claim if fails { identical(self, old self) }
 
   check_fits(value, start, @width)
   pattern = patterns.repeat(value.to_word(), @width)
@@ -130,6 +140,7 @@ pub fn PackedArray.copy_items(edit self, from: Int, to: Int, count: Int) {
 // Puts a value at `index`, and moves the elements from there on up by one.
 pub fn PackedArray.insert(edit self, index: Int, value: T) fails DoesNotFit {
   require 0 <= index <= @size
+  claim if fails { identical(self, old self) }
 
   check_fits(value, index, @width)
   @open_gap(index, 1)

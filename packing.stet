@@ -12,6 +12,8 @@ pub fn PackedArray.of(width: Width, values: [T]) -> PackedArray<T> fails DoesNot
 
 // Adds values at the end. If any of them doesn't fit, none is added.
 pub fn PackedArray.extend(edit self, values: [T]) fails DoesNotFit {
+  claim if fails { identical(self, old self) }
+
   start = @size
   check_all_fit(values, start, @width)
   @grow(values.size)
@@ -21,6 +23,7 @@ pub fn PackedArray.extend(edit self, values: [T]) fails DoesNotFit {
 // Overwrites the elements from `index` on. If any value doesn't fit, none is written.
 pub fn PackedArray.pack_from(edit self, index: Int, values: [T]) fails DoesNotFit {
   require 0 <= index <= @size - values.size
+  claim if fails { identical(self, old self) }
 
   check_all_fit(values, index, @width)
   pack_values(values, edit @words, index, @width)

@@ -22,6 +22,8 @@ pub fn PackedArray.narrowest_width(self) -> Width { @as_slice().narrowest_width(
 // Repacks the elements in place. If any of them wouldn't fit, this fails with the first such one,
 // and changes nothing. The words that narrowing frees stay reserved until shrink_to_fit is called.
 pub fn PackedArray.set_width(edit self, width: Width) fails DoesNotFit {
+  claim if fails { identical(self, old self) }
+
   if width == @width { return }
   @as_slice().check_fits(0, width)
 
