@@ -69,12 +69,18 @@ pub inline fn PackedArray.get(self, index: Int) -> T? {
 pub inline fn PackedArray.at(self, index: Int) -> T {
   require 0 <= index < @size
 
-  decode<T>(read_field(@words, index * @width, @width), @width)
+  decode<T>(@field(index), @width)
 }
 
 pub inline fn PackedArray.set(edit self, index: Int, value: T) fails DoesNotFit {
   require 0 <= index < @size
   claim if fails { identical(self, old self) }
+  claim @size == old @size and @width == old @width
+  claim if succeeds { @field(index) == value.to_word() & low_mask(@width) }
+  claim every other in 0..@size { other == index or @field(other) == (old self).field(other) } by {
+    fields.elements_are_apart(index, other, @width)
+    fields.same_bits_are_equal(@field(other), (old self).field(other))
+  }
 
   check_fits(value, index, @width)
   write_field(edit @words, index * @width, @width, value.to_word())
@@ -181,6 +187,9 @@ pub fn PackedArray.reserve(edit self, more: Size) {
 // Gives back the memory that removals or narrowing have freed, or that was reserved and not used.
 // This moves the elements, and briefly holds both copies.
 pub fn PackedArray.shrink_to_fit(edit self) { @words.shrink_to_fit() }
+
+// Returns the bits that store an element.
+inline fn PackedArray.field(self, index: Size) -> u64 { read_field(@words, index * @width, @width) }
 
 fn PackedArray.zeros(width: Width, size: Size) -> PackedArray<T> {
   PackedArray { words: List.filled(words_for(size * width), u64(0)), width, size }
