@@ -16,3 +16,14 @@
    two neighbors, or to an element outside the slice.
 6. An element costs its width in bits, and changing the width needs no second array.
 7. Bulk operations move whole words at a time, and beat a loop over the elements.
+
+## Other rules that a user would notice
+- Signed values are in two's complement, so one signed bit holds -1 and 0.
+- The narrowest width of an empty array, or of one that's all zeros, is 1. It's never a width of the
+  other signedness, and an array's signedness can't be changed.
+- Searching for a value that doesn't fit the width finds nothing, and isn't an error.
+- `fill`, `fill_range`, `filled` and `grow_to` refuse a value that doesn't fit even if they'd store no
+  copies of it.
+- When several values don't fit, `DoesNotFit` names the first.
+- Two arrays are equal only if their widths are, as well as their values.
+- `byte_size()` counts whole 64-bit words, and one spare word at the end.
