@@ -39,9 +39,9 @@ pub fn PackedArray.extend_from(edit self, source: PackedSlice<T>) fails DoesNotF
 // Every value has to fit.
 fn PackedArray.overwrite(edit self, index: Size, source: PackedSlice<T>) {
   if source.width == @width {
-    copy_bits(source.words, source.bit_of(0), edit @words, index * @width, source.size * @width)
+    copy_bits(source.bytes, source.bit_of(0), edit @bytes, index * @width, source.size * @width)
   } else {
     resize = Resize { from: source.width, to: @width, is_signed: T.is_signed }
-    resize.transfer(source.words, source.offset, edit @words, index, source.size)
+    resize.transfer(source.bytes, source.offset, edit @bytes, index, source.size)
   }
 }

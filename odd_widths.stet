@@ -10,7 +10,7 @@ part slices, packing, copying, searching, widths
 import ./packed/blocks { Block, block_size, read_block, write_block }
 import ./packed/copies { copy_bits, move_bits }
 import ./packed/elements { Element, decode, fits }
-import ./packed/fields { Bits, low_mask, read_field, words_for, write_field }
+import ./packed/fields { Bits, low_mask, read_field, bytes_for, write_field }
 import ./packed/patterns
 import ./packed/resizing { Resize }
 import ./packed/reversing { reverse_elements }
@@ -25,9 +25,9 @@ pub type UnsignedArray = PackedArray<u64>
 // Holds values from -2^(width - 1) to 2^(width - 1) - 1.
 pub type SignedArray = PackedArray<Int>
 
-// Every bit after the last element is 0, so equal arrays have equal words.
+// Every bit after the last element is 0, so equal arrays have equal bytes.
 pub type PackedArray<T: Element> {
-  words: List<u64>,
+  bytes: List<u8>,
   pub readonly width: Width,
   pub readonly size: Size,
 }
@@ -58,7 +58,7 @@ pub fn PackedArray.filled(width: Width, size: Size, value: T) -> PackedArray<T> 
 pub fn PackedArray.is_empty(self) -> Bool { @size == 0 }
 
 // Returns the bytes that the elements take, apart from any room that's reserved for more.
-pub fn PackedArray.byte_size(self) -> Int { @words.size * 8 }
+pub fn PackedArray.byte_size(self) -> Int { @bytes.size }
 
 // Returns an element, or none if the index is out of bounds.
 pub inline fn PackedArray.get(self, index: Int) -> T? {
@@ -76,14 +76,13 @@ pub inline fn PackedArray.set(edit self, index: Int, value: T) fails DoesNotFit 
   require 0 <= index < @size
   claim if fails { identical(self, old self) }
   claim @size == old @size and @width == old @width
-  claim if succeeds { @field(index) == value.to_word() & low_mask(@width) }
-  claim every other in 0..@size { other == index or @field(other) == (old self).field(other) } by {
-    fields.elements_are_apart(index, other, @width)
-    fields.same_bits_are_equal(@field(other), (old self).field(other))
+  tested claim if succeeds { @field(index) == value.to_word() & low_mask(@width) }
+  tested claim every other in 0..@size {
+    other == index or @field(other) == (old self).field(other)
   }
 
   check_fits(value, index, @width)
-  write_field(edit @words, index * @width, @width, value.to_word())
+  write_field(edit @bytes, index * @width, @width, value.to_word())
 }
 
 pub fn PackedArray.push(edit self, value: T) fails DoesNotFit {
@@ -91,7 +90,7 @@ pub fn PackedArray.push(edit self, value: T) fails DoesNotFit {
 
   check_fits(value, @size, @width)
   @grow(1)
-  write_field(edit @words, (@size - 1) * @width, @width, value.to_word())
+  write_field(edit @bytes, (@size - 1) * @width, @width, value.to_word())
 }
 
 // Removes the last element and returns it, or returns none if the array is empty.
@@ -132,7 +131,7 @@ pub fn PackedArray.fill_range(edit self, start: Int, end: Int, value: T) fails D
 
   check_fits(value, start, @width)
   pattern = patterns.repeat(value.to_word(), @width)
-  patterns.fill(edit @words, start * @width, (end - start) * @width, pattern, @width)
+  patterns.fill(edit @bytes, start * @width, (end - start) * @width, pattern, @width)
 }
 
 // Copies `count` elements from one index to another. If the two ranges overlap, the result is as if
@@ -140,7 +139,7 @@ pub fn PackedArray.fill_range(edit self, start: Int, end: Int, value: T) fails D
 pub fn PackedArray.copy_items(edit self, from: Int, to: Int, count: Int) {
   require 0 <= count, 0 <= from <= @size - count, 0 <= to <= @size - count
 
-  move_bits(edit @words, from * @width, to * @width, count * @width)
+  move_bits(edit @bytes, from * @width, to * @width, count * @width)
 }
 
 // Puts a value at `index`, and moves the elements from there on up by one.
@@ -150,7 +149,7 @@ pub fn PackedArray.insert(edit self, index: Int, value: T) fails DoesNotFit {
 
   check_fits(value, index, @width)
   @open_gap(index, 1)
-  write_field(edit @words, index * @width, @width, value.to_word())
+  write_field(edit @bytes, index * @width, @width, value.to_word())
 }
 
 // Removes an element and returns it. The later ones move down by one.
@@ -176,29 +175,29 @@ pub fn PackedArray.reverse(edit self) { @reverse_range(0, @size) }
 pub fn PackedArray.reverse_range(edit self, start: Int, end: Int) {
   require 0 <= start <= end <= @size
 
-  reverse_elements(edit @words, start, end, @width)
+  reverse_elements(edit @bytes, start, end, @width)
 }
 
 // Makes room for `more` elements, so that adding them won't allocate.
 pub fn PackedArray.reserve(edit self, more: Size) {
-  @words.reserve_exact(words_for((@size + more) * @width) - @words.size)
+  @bytes.reserve_exact(bytes_for((@size + more) * @width) - @bytes.size)
 }
 
 // Gives back the memory that removals or narrowing have freed, or that was reserved and not used.
 // This moves the elements, and briefly holds both copies.
-pub fn PackedArray.shrink_to_fit(edit self) { @words.shrink_to_fit() }
+pub fn PackedArray.shrink_to_fit(edit self) { @bytes.shrink_to_fit() }
 
 // Returns the bits that store an element.
-inline fn PackedArray.field(self, index: Size) -> u64 { read_field(@words, index * @width, @width) }
+inline fn PackedArray.field(self, index: Size) -> u64 { read_field(@bytes, index * @width, @width) }
 
 fn PackedArray.zeros(width: Width, size: Size) -> PackedArray<T> {
-  PackedArray { words: List.filled(words_for(size * width), u64(0)), width, size }
+  PackedArray { bytes: List.filled(bytes_for(size * width), u8(0)), width, size }
 }
 
 // Adds zeros at the end.
 inline fn PackedArray.grow(edit self, more: Size) {
   @size += more
-  @words.grow_to(words_for(@size * @width), 0)
+  @bytes.grow_to(bytes_for(@size * @width), 0)
 }
 
 // Adds `count` elements at `index`, which the caller has to overwrite.
@@ -211,9 +210,9 @@ fn PackedArray.open_gap(edit self, index: Size, count: Size) {
 // Drops and clears what's left behind the last element, after the size or the width has shrunk.
 fn PackedArray.trim(edit self) {
   end = @size * @width
-  @words.truncate(words_for(end))
-  @words[end >> 6] &= (u64(1) << (end & 63)) - 1
-  @words[@words.size - 1] = 0
+  @bytes.truncate(bytes_for(end))
+  @bytes[end >> 3] &= (u8(1) << (end & 7)) - 1
+  @bytes[(end >> 3) + 1..].fill(0)
 }
 
 inline fn check_fits<T: Element>(value: T, index: Size, width: Width) fails DoesNotFit {

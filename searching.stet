@@ -6,18 +6,18 @@ part of odd_widths
 // Returns the index of the first element that equals `value`.
 pub fn PackedSlice.find(self, value: T) -> Size? {
   if not fits(value, @width) { return none }
-  (try scans.find_first(@words, @run(), value.to_word())) - @offset
+  (try scans.find_first(@bytes, @run(), value.to_word())) - @offset
 }
 
 // Returns the index of the last element that equals `value`.
 pub fn PackedSlice.find_last(self, value: T) -> Size? {
   if not fits(value, @width) { return none }
-  (try scans.find_last(@words, @run(), value.to_word())) - @offset
+  (try scans.find_last(@bytes, @run(), value.to_word())) - @offset
 }
 
 // Returns how many elements equal `value`.
 pub fn PackedSlice.count(self, value: T) -> Size {
-  if fits(value, @width) { scans.count_equal(@words, @run(), value.to_word()) } else { 0 }
+  if fits(value, @width) { scans.count_equal(@bytes, @run(), value.to_word()) } else { 0 }
 }
 
 pub fn PackedSlice.has(self, value: T) -> Bool { @find(value) is not none }

@@ -5,15 +5,15 @@ part of odd_widths
 // A run of an array's elements, which borrows the array and copies nothing. Its indexes count from
 // its own first element.
 pub type PackedSlice<T: Element> {
-  // These are all of the array's words, so every element starts at a multiple of width.
-  words: [u64],
+  // These are all of the array's bytes, so every element starts at a multiple of width.
+  bytes: [u8],
   offset: Size,
   pub readonly width: Width,
   pub readonly size: Size,
 }
 
 pub inline fn PackedArray.as_slice(self) -> PackedSlice<T> {
-  PackedSlice { words: @words, offset: 0, width: @width, size: @size }
+  PackedSlice { bytes: @bytes, offset: 0, width: @width, size: @size }
 }
 
 // Returns the elements in start..end.
@@ -41,7 +41,7 @@ pub inline fn PackedSlice.get(self, index: Int) -> T? {
 pub inline fn PackedSlice.at(self, index: Int) -> T {
   require 0 <= index < @size
 
-  decode<T>(read_field(@words, @bit_of(index), @width), @width)
+  decode<T>(read_field(@bytes, @bit_of(index), @width), @width)
 }
 
 // Gives the elements in order, to a `for` loop.
@@ -58,5 +58,5 @@ pub Values<T: Element> is Iterator {
 pub inline fn PackedSlice.values(self) -> Values<T> { Values { rest: self } }
 pub inline fn PackedArray.values(self) -> Values<T> { @as_slice().values() }
 
-// Returns the position in the words at which an element starts.
+// Returns the position in the bytes at which an element starts.
 inline fn PackedSlice.bit_of(self, index: Size) -> Bits { (@offset + index) * @width }

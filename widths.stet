@@ -27,13 +27,13 @@ pub fn PackedArray.set_width(edit self, width: Width) fails DoesNotFit {
   if width == @width { return }
   @as_slice().check_fits(0, width)
 
-  needed = words_for(@size * width)
-  if needed > @words.size {
-    @words.reserve_exact(needed - @words.size)
-    @words.grow_to(needed, 0)
+  needed = bytes_for(@size * width)
+  if needed > @bytes.size {
+    @bytes.reserve_exact(needed - @bytes.size)
+    @bytes.grow_to(needed, 0)
   }
 
-  Resize { from: @width, to: width, is_signed: T.is_signed }.apply(edit @words, @size)
+  Resize { from: @width, to: width, is_signed: T.is_signed }.apply(edit @bytes, @size)
   @width = width
   @trim()
 }
@@ -48,5 +48,5 @@ fn PackedSlice.check_fits(self, start: Size, width: Width) fails DoesNotFit {
 // Returns the index of the first element that doesn't fit in `width` bits.
 fn PackedSlice.find_too_wide(self, width: Width) -> Size? {
   if width >= @width { return none }
-  (try scans.find_too_wide(@words, @run(), width, T.is_signed)) - @offset
+  (try scans.find_too_wide(@bytes, @run(), width, T.is_signed)) - @offset
 }

@@ -3,7 +3,7 @@
 // about four times as fast as a loop that keeps track of its position.
 
 import ./copies { copy_bits }
-import ./fields { Bits, Width, low_mask, read_field, spill, write_field }
+import ./fields { Bits, Width, low_mask, read_field, set_word, spill, word_of, write_field }
 
 pub const block_size = 64
 
@@ -12,72 +12,72 @@ pub type Block = [u64; block_size]
 
 // Splits `count` bits into fields. If they don't fill the block, the last field may be short, and
 // the rest of the block is left as it was.
-pub fn read_block(words: [u64], start: Bits, count: Bits, width: Width, edit block: Block) {
+pub fn read_block(bytes: [u8], start: Bits, count: Bits, width: Width, edit block: Block) {
   require count <= block_size * width
 
   if count < block_size * width {
     var done = 0, k = 0
     while done < count {
-      block[k] = read_field(words, start + done, min(width, count - done))
+      block[k] = read_field(bytes, start + done, min(width, count - done))
       (done, k) = (done + width, k + 1)
     }
-  } else if start % 64 == 0 {
-    unpack(words[start / 64..start / 64 + width], width, edit block)
+  } else if start % 8 == 0 {
+    unpack(bytes[start / 8..start / 8 + 8 * width], width, edit block)
   } else {
-    var aligned = [u64(0); block_size + 1]
-    copy_bits(words, start, edit aligned, 0, count)
-    unpack(aligned[..width], width, edit block)
+    var aligned = [u8(0); 8 * block_size + 8]
+    copy_bits(bytes, start, edit aligned, 0, count)
+    unpack(aligned[..8 * width], width, edit block)
   }
 }
 
 // Stores the first `count` bits of a block's fields. None of them may have a bit above its width.
-pub fn write_block(edit words: [u64], start: Bits, count: Bits, width: Width, block: Block) {
+pub fn write_block(edit bytes: [u8], start: Bits, count: Bits, width: Width, block: Block) {
   require count <= block_size * width
 
   if count < block_size * width {
     var done = 0, k = 0
     while done < count {
-      write_field(edit words, start + done, min(width, count - done), block[k])
+      write_field(edit bytes, start + done, min(width, count - done), block[k])
       (done, k) = (done + width, k + 1)
     }
-  } else if start % 64 == 0 {
-    pack(block, width, edit words[start / 64..start / 64 + width])
+  } else if start % 8 == 0 {
+    pack(block, width, edit bytes[start / 8..start / 8 + 8 * width])
   } else {
-    var aligned = [u64(0); block_size + 1]
-    pack(block, width, edit aligned[..width])
-    copy_bits(aligned, 0, edit words, start, count)
+    var aligned = [u8(0); 8 * block_size + 8]
+    pack(block, width, edit aligned[..8 * width])
+    copy_bits(aligned, 0, edit bytes, start, count)
   }
 }
 
-fn unpack(words: [u64], width: Width, edit block: Block) {
-  require words.size == width
+fn unpack(bytes: [u8], width: Width, edit block: Block) {
+  require bytes.size == 8 * width
 
-  with_constant(width, fixed => unpack_fixed(words, fixed, edit block))
+  with_constant(width, fixed => unpack_fixed(bytes, fixed, edit block))
 }
 
-fn pack(block: Block, width: Width, edit words: [u64]) {
-  require words.size == width
+fn pack(block: Block, width: Width, edit bytes: [u8]) {
+  require bytes.size == 8 * width
 
-  with_constant(width, fixed => pack_fixed(block, fixed, edit words))
+  with_constant(width, fixed => pack_fixed(block, fixed, edit bytes))
 }
 
-inline fn unpack_fixed(words: [u64], width: Width, edit block: Block) {
+inline fn unpack_fixed(bytes: [u8], width: Width, edit block: Block) {
   for k in 0..block_size {
     at = k * width / 64
     shift = k * width % 64
-    var field = words[at] >> shift
-    if shift + width > 64 { field |= words[at + 1] <<% (64 - shift) }
+    var field = word_of(bytes, at) >> shift
+    if shift + width > 64 { field |= word_of(bytes, at + 1) <<% (64 - shift) }
     block[k] = field & low_mask(width)
   }
 }
 
-inline fn pack_fixed(block: Block, width: Width, edit words: [u64]) {
+inline fn pack_fixed(block: Block, width: Width, edit bytes: [u8]) {
   var pending = u64(0)
   for k in 0..block_size {
     shift = k * width % 64
     pending |= block[k] <<% shift
     if shift + width >= 64 {
-      words[k * width / 64] = pending
+      set_word(edit bytes, k * width / 64, pending)
       pending = spill(block[k], shift)
     }
   }

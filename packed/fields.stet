@@ -1,8 +1,6 @@
-// Reads and writes one field in a string of bits. Bit n of the string is bit n % 64 of word n / 64,
-// and a field keeps its lowest bit first.
-//
-// Every module in this folder expects a spare word after the last one that's in use. With it, a
-// field can always be treated as part of two words, with no branch on whether it straddles them.
+// Reads and writes one field in a string of bits. Bit n of the string is bit n % 8 of byte n / 8,
+// and a field keeps its lowest bit first. That's the layout of little-endian words, but a word can
+// be loaded from any byte, so one load gets a whole field unless it's wider than 57 bits.
 
 pub type Width = Int where 1 <= it <= 64
 
@@ -17,8 +15,11 @@ pub const row_size = 8
 
 pub type Row = [u64; row_size]
 
-// Returns how many words a string of bits takes, including the spare one.
-pub inline fn words_for(bits: Bits) -> Int { ((bits + 63) >> 6) + 1 }
+// A string is followed by this many bytes, so that a load may run past its last field.
+pub const padding = 8
+
+// Returns how many bytes a string of bits takes, in whole words and with its padding.
+pub inline fn bytes_for(bits: Bits) -> Int { ((bits + 63) >> 6) * 8 + padding }
 
 // Returns a word whose lowest `width` bits are set.
 pub inline fn low_mask(width: Width) -> u64 { u64.max_value() >> (64 - width) }
@@ -28,59 +29,42 @@ pub inline fn funnel(low: u64, high: u64, shift: Shift) -> u64 {
   (low >> shift) | ((high <<% 1) <<% (63 - shift))
 }
 
+pub inline fn word_of(bytes: [u8], at: Int) -> u64 { bytes.load_le64(at * 8) }
+pub inline fn set_word(edit bytes: [u8], at: Int, word: u64) { bytes.store_le64(at * 8, word) }
+
 // Says whether bit `n` of a string is set.
-pub spec fn is_set(words: [u64], n: Int) -> Bool {
-  0 <= n < words.size * 64 and has_bit(words[n / 64], n % 64)
+pub spec fn is_set(bytes: [u8], n: Int) -> Bool {
+  0 <= n < bytes.size * 8 and has_bit(bytes[n / 8], n % 8)
 }
 
-pub inline fn read_field(words: [u64], start: Bits, width: Width) -> u64 {
-  claim every k in 0..64 {
-    has_bit(result, k) == (k < width and is_set(words, start + k))
+pub inline fn read_field(bytes: [u8], start: Bits, width: Width) -> u64 {
+  tested claim every k in 0..64 {
+    has_bit(result, k) == (k < width and is_set(bytes, start + k))
   }
 
-  at = start >> 6
-  field_in(words[at], words[at + 1], start & 63, width)
+  (at, shift) = (start >> 3, start & 7)
+  var field = bytes.load_le64(at) >> shift
+  if shift > 64 - width { field |= u64(bytes[at + 8]) <<% (64 - shift) }
+  field & low_mask(width)
 }
 
 // Stores the lowest `width` bits of `value`.
-pub inline fn write_field(edit words: [u64], start: Bits, width: Width, value: u64) {
-  claim every n in 0..words.size * 64 {
-    is_set(words, n)
-      == if start <= n < start + width { has_bit(value, n - start) } else { is_set(old words, n) }
+pub inline fn write_field(edit bytes: [u8], start: Bits, width: Width, value: u64) {
+  tested claim every n in 0..bytes.size * 8 {
+    is_set(bytes, n)
+      == if start <= n < start + width { has_bit(value, n - start) } else { is_set(old bytes, n) }
   }
 
-  at = start >> 6
-  words[at] = with_field(words[at], start & 63, width, value)
-  words[at + 1] = with_spill(words[at + 1], start & 63, width, value)
-}
-
-inline fn field_in(low: u64, high: u64, shift: Shift, width: Width) -> u64 {
-  claim every k in 0..64 {
-    has_bit(result, k) == (k < width and (has_bit(low, shift + k) or has_bit(high, shift + k - 64)))
+  (at, shift) = (start >> 3, start & 7)
+  bytes.store_le64(at, blend(bytes.load_le64(at), value <<% shift, low_mask(width) <<% shift))
+  if shift > 64 - width {
+    ninth = blend(bytes[at + 8], value >> (64 - shift), low_mask(width) >> (64 - shift))
+    bytes[at + 8] = u8.wrap(ninth)
   }
-
-  funnel(low, high, shift) & low_mask(width)
 }
 
-// Returns the word in which a field starts, with a new value for that field.
-inline fn with_field(word: u64, shift: Shift, width: Width, value: u64) -> u64 {
-  claim every k in 0..64 {
-    has_bit(result, k)
-      == if shift <= k < shift + width { has_bit(value, k - shift) } else { has_bit(word, k) }
-  }
-
-  (word & ~(low_mask(width) <<% shift)) | ((value & low_mask(width)) <<% shift)
-}
-
-// Returns the word after that one. It's unchanged unless the field straddles the two.
-inline fn with_spill(word: u64, shift: Shift, width: Width, value: u64) -> u64 {
-  claim every k in 0..64 {
-    has_bit(result, k)
-      == if 64 + k < shift + width { has_bit(value, 64 + k - shift) } else { has_bit(word, k) }
-  }
-
-  (word & ~spill(low_mask(width), shift)) | spill(value & low_mask(width), shift)
-}
+// Returns `word`, but with the bits that `mask` selects taken from `other`.
+pub inline fn blend(word: u64, other: u64, mask: u64) -> u64 { (word & ~mask) | (other & mask) }
 
 // Returns the bits that a left shift would push out of the word.
 pub inline fn spill(word: u64, shift: Shift) -> u64 { (word >> 1) >> (63 - shift) }

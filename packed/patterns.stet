@@ -2,7 +2,9 @@
 // one word of it holds a whole period, and two shifts turn that word into any other. Filling and
 // searching use this to handle whole words, without caring where the elements begin and end.
 
-import ./fields { Bits, Row, Shift, Width, low_mask, row_size, split_at_words, write_field }
+import ./fields {
+  Bits, Row, Shift, Width, low_mask, row_size, set_word, split_at_words, write_field,
+}
 
 // For each period from 1 to 64, the first word of the pattern that repeats the number 1.
 const repeated_ones: List<u64> = List.filled_by(64, index => spaced_ones(index + 1))
@@ -45,32 +47,36 @@ pub inline fn row_at(pattern: u64, period: Width, start: Bits) -> Row {
 }
 
 // Sets `count` bits from `start` on to the same bits of a pattern.
-pub fn fill(edit words: [u64], start: Bits, count: Bits, pattern: u64, period: Width) {
+pub fn fill(edit bytes: [u8], start: Bits, count: Bits, pattern: u64, period: Width) {
   parts = split_at_words(start, count)
   if parts.head_bits > 0 {
-    write_field(edit words, start, parts.head_bits, word_at(pattern, period, start))
+    write_field(edit bytes, start, parts.head_bits, word_at(pattern, period, start))
   }
 
   if parts.word_count > 0 {
     first = word_at(pattern, period, parts.first_word * 64)
-    fill_words(edit words[parts.first_word..parts.first_word + parts.word_count], first, period)
+    fill_words(
+      edit bytes[8 * parts.first_word..8 * (parts.first_word + parts.word_count)],
+      first,
+      period,
+    )
   }
 
   if parts.tail_bits > 0 {
     tail = start + count - parts.tail_bits
-    write_field(edit words, tail, parts.tail_bits, word_at(pattern, period, tail))
+    write_field(edit bytes, tail, parts.tail_bits, word_at(pattern, period, tail))
   }
 }
 
-simd fn fill_words(edit words: [u64], pattern: u64, period: Width) {
+simd fn fill_words(edit bytes: [u8], pattern: u64, period: Width) {
   next_row = Stride(64 * row_size, period)
   var row = row_at(pattern, period, 0), at: Size = 0
-  while at + row_size <= words.size {
-    for k in 0..row_size { words[at + k] = row[k] }
+  while at + row_size <= bytes.size / 8 {
+    for k in 0..row_size { set_word(edit bytes, at + k, row[k]) }
     for k in 0..row_size { row[k] = next_row.advance(row[k]) }
     at += row_size
   }
 
   rest = row
-  words[at..].copy_from(rest[..words.size - at])
+  for k in 0..bytes.size / 8 - at { set_word(edit bytes, at + k, rest[k]) }
 }

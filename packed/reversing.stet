@@ -5,7 +5,7 @@ import ./fields { Bits, Width }
 import ./lanes { Lanes, lanes_for, reverse_lanes }
 
 // Reverses the elements whose indexes are in start..end.
-pub fn reverse_elements(edit words: [u64], start: Size, end: Size, width: Width) {
+pub fn reverse_elements(edit bytes: [u8], start: Size, end: Size, width: Width) {
   var front: Block = [0; block_size], back: Block = [0; block_size]
   var low = start, high = end, lanes = lanes_for(width)
   while high - low > 1 {
@@ -22,24 +22,24 @@ pub fn reverse_elements(edit words: [u64], start: Size, end: Size, width: Width)
 
     count = groups * lanes
 
-    read_reversed(words, low * width, groups, lanes, width, edit front)
-    read_reversed(words, (high - count) * width, groups, lanes, width, edit back)
-    write_block(edit words, low * width, count * width, lanes * width, back)
-    write_block(edit words, (high - count) * width, count * width, lanes * width, front)
+    read_reversed(bytes, low * width, groups, lanes, width, edit front)
+    read_reversed(bytes, (high - count) * width, groups, lanes, width, edit back)
+    write_block(edit bytes, low * width, count * width, lanes * width, back)
+    write_block(edit bytes, (high - count) * width, count * width, lanes * width, front)
     low += count
     high -= count
   }
 }
 
 inline fn read_reversed(
-  words: [u64],
+  bytes: [u8],
   start: Bits,
   groups: Size,
   lanes: Lanes,
   width: Width,
   edit block: Block,
 ) {
-  read_block(words, start, groups * lanes * width, lanes * width, edit block)
+  read_block(bytes, start, groups * lanes * width, lanes * width, edit block)
   reverse_groups(edit block, groups)
   if lanes > 1 { reverse_lanes(edit block, lanes, width) }
 }

@@ -3,67 +3,67 @@
 //
 // A scan takes the words at the ends of its run one at a time, and those between them in rows.
 
-import ./fields { Bits, Row, Width, funnel, low_mask, row_size }
+import ./fields { Bits, Row, Width, funnel, low_mask, row_size, word_of }
 import ./patterns { Stride, repeat, row_at }
 
 // The fields in bits start..end. Both are multiples of the width.
 pub data Run { start: Bits, end: Bits, width: Width }
 
 // Returns the number of the first field that equals `field`, counting from the start of `words`.
-pub simd fn find_first(words: [u64], run: Run, field: u64) -> Size? {
-  bit = try first_mark(words, run, Probe(field, run.width), mark_equal)
+pub simd fn find_first(bytes: [u8], run: Run, field: u64) -> Size? {
+  bit = try first_mark(bytes, run, Probe(field, run.width), mark_equal)
   bit / run.width
 }
 
-pub simd fn find_last(words: [u64], run: Run, field: u64) -> Size? {
+pub simd fn find_last(bytes: [u8], run: Run, field: u64) -> Size? {
   probe = Probe(field, run.width)
   first_row = min(run.start / 64 + 1, run.end / 64)
   var at = max(run.end / 64 - row_size, first_row)
 
   // The nearest words are tried singly, which finds a close match before any row is set up.
-  if last_in_words(words, max(at * 64, run.start), run.end, probe) is some(bit) {
+  if last_in_words(bytes, max(at * 64, run.start), run.end, probe) is some(bit) {
     return bit / run.width
   }
 
   if at - row_size >= first_row {
     back = Stride(-64 * row_size, run.width)
     var row = probe.row_at(at - row_size)
-    while at - row_size >= first_row and not row.has_mark(words, at - row_size, mark_equal) {
+    while at - row_size >= first_row and not row.has_mark(bytes, at - row_size, mark_equal) {
       row.advance(back)
       at -= row_size
     }
   }
 
-  bit = try last_in_words(words, run.start, at * 64, probe)
+  bit = try last_in_words(bytes, run.start, at * 64, probe)
   bit / run.width
 }
 
-pub simd fn count_equal(words: [u64], run: Run, field: u64) -> Size {
+pub simd fn count_equal(bytes: [u8], run: Run, field: u64) -> Size {
   probe = Probe(field, run.width)
   first_row = run.start / 64 + 1
-  if first_row + row_size > run.end / 64 { return count_in_words(words, run.start, run.end, probe) }
+  if first_row + row_size > run.end / 64 { return count_in_words(bytes, run.start, run.end, probe) }
 
   forward = Stride(64 * row_size, run.width)
   var row = probe.row_at(first_row), at = first_row, total = 0
   while at + row_size <= run.end / 64 {
-    marks = row.marks(words, at, mark_equal)
+    marks = row.marks(bytes, at, mark_equal)
     for k in 0..row_size { total += marks[k].count_ones() }
     row.advance(forward)
     at += row_size
   }
 
-  count_in_words(words, run.start, first_row * 64, probe)
+  count_in_words(bytes, run.start, first_row * 64, probe)
     + total
-    + count_in_words(words, at * 64, run.end, probe)
+    + count_in_words(bytes, at * 64, run.end, probe)
 }
 
 // Returns the number of the first field whose value needs more than `narrow` bits.
-pub simd fn find_too_wide(words: [u64], run: Run, narrow: Width, is_signed: Bool) -> Size? {
+pub simd fn find_too_wide(bytes: [u8], run: Run, narrow: Width, is_signed: Bool) -> Size? {
   probe = Probe(~low_mask(narrow), run.width)
   found = if is_signed {
-    first_mark(words, run, probe, mark_sign_changes)
+    first_mark(bytes, run, probe, mark_sign_changes)
   } else {
-    first_mark(words, run, probe, mark_set_bits)
+    first_mark(bytes, run, probe, mark_set_bits)
   }
 
   (try found) / run.width
@@ -122,25 +122,20 @@ inline fn ProbeRow.advance(edit self, stride: Stride) {
   }
 }
 
-inline fn ProbeRow.marks(self, words: [u64], at: Size, mark: fn(u64, u64, Probe) -> u64) -> Row {
-  require at > 0, at + row_size <= words.size
+inline fn ProbeRow.marks(self, bytes: [u8], at: Size, mark: fn(u64, u64, Probe) -> u64) -> Row {
+  require at > 0, at + row_size <= bytes.size / 8
 
   var marks = [u64(0); row_size]
   for k in 0..row_size {
     probe = Probe { pattern: @patterns[k], tops: @tops[k], width: @width }
-    marks[k] = mark(words[at + k - 1], words[at + k], probe)
+    marks[k] = mark(word_of(bytes, at + k - 1), word_of(bytes, at + k), probe)
   }
 
   marks
 }
 
-inline fn ProbeRow.has_mark(
-  self,
-  words: [u64],
-  at: Size,
-  mark: fn(u64, u64, Probe) -> u64,
-) -> Bool {
-  marks = @marks(words, at, mark)
+inline fn ProbeRow.has_mark(self, bytes: [u8], at: Size, mark: fn(u64, u64, Probe) -> u64) -> Bool {
+  marks = @marks(bytes, at, mark)
   var marked_words = u8(0)
   for k in 0..row_size {
     marked_words |= if marks[k] != 0 { u8(1) << k } else { 0 }
@@ -151,33 +146,33 @@ inline fn ProbeRow.has_mark(
 
 // Returns the position of the run's first marked bit.
 inline fn first_mark(
-  words: [u64],
+  bytes: [u8],
   run: Run,
   probe: Probe,
   mark: fn(u64, u64, Probe) -> u64,
 ) -> Bits? {
   // The nearest words are tried singly, which finds a close match before any row is set up.
   var at = run.start / 64 + row_size
-  if first_in_words(words, run.start, min(at * 64, run.end), probe, mark) is some(bit) {
+  if first_in_words(bytes, run.start, min(at * 64, run.end), probe, mark) is some(bit) {
     return bit
   }
 
   if at + row_size <= run.end / 64 {
     forward = Stride(64 * row_size, run.width)
     var row = probe.row_at(at)
-    while at + row_size <= run.end / 64 and not row.has_mark(words, at, mark) {
+    while at + row_size <= run.end / 64 and not row.has_mark(bytes, at, mark) {
       row.advance(forward)
       at += row_size
     }
   }
 
-  first_in_words(words, at * 64, run.end, probe, mark)
+  first_in_words(bytes, at * 64, run.end, probe, mark)
 }
 
 // These three scan bits start..end a word at a time. They're given the probe for word 0.
 
 inline fn first_in_words(
-  words: [u64],
+  bytes: [u8],
   start: Bits,
   end: Bits,
   origin: Probe,
@@ -187,7 +182,7 @@ inline fn first_in_words(
   forward = Stride(64, origin.width)
   var probe = origin.advanced(Stride(start / 64 * 64, origin.width))
   for at in start / 64..(end + 63) / 64 {
-    marks = mark(word_before(words, at), words[at], probe) & mask_of(start, end, at)
+    marks = mark(word_before(bytes, at), word_of(bytes, at), probe) & mask_of(start, end, at)
     if marks != 0 { return at * 64 + marks.trailing_zeros() }
     probe = probe.advanced(forward)
   }
@@ -195,12 +190,12 @@ inline fn first_in_words(
   none
 }
 
-inline fn last_in_words(words: [u64], start: Bits, end: Bits, origin: Probe) -> Bits? {
+inline fn last_in_words(bytes: [u8], start: Bits, end: Bits, origin: Probe) -> Bits? {
   if start >= end { return none }
   back = Stride(-64, origin.width)
   var probe = origin.advanced(Stride((end - 1) / 64 * 64, origin.width))
   for at in reverse start / 64..(end + 63) / 64 {
-    marks = mark_equal(word_before(words, at), words[at], probe) & mask_of(start, end, at)
+    marks = mark_equal(word_before(bytes, at), word_of(bytes, at), probe) & mask_of(start, end, at)
     if marks != 0 { return at * 64 + 63 - marks.leading_zeros() }
     probe = probe.advanced(back)
   }
@@ -208,12 +203,12 @@ inline fn last_in_words(words: [u64], start: Bits, end: Bits, origin: Probe) -> 
   none
 }
 
-inline fn count_in_words(words: [u64], start: Bits, end: Bits, origin: Probe) -> Size {
+inline fn count_in_words(bytes: [u8], start: Bits, end: Bits, origin: Probe) -> Size {
   if start >= end { return 0 }
   forward = Stride(64, origin.width)
   var probe = origin.advanced(Stride(start / 64 * 64, origin.width)), total = 0
   for at in start / 64..(end + 63) / 64 {
-    marks = mark_equal(word_before(words, at), words[at], probe) & mask_of(start, end, at)
+    marks = mark_equal(word_before(bytes, at), word_of(bytes, at), probe) & mask_of(start, end, at)
     total += marks.count_ones()
     probe = probe.advanced(forward)
   }
@@ -222,8 +217,8 @@ inline fn count_in_words(words: [u64], start: Bits, end: Bits, origin: Probe) ->
 }
 
 // No field begins before word 0, so any value will do there.
-inline fn word_before(words: [u64], at: Size) -> u64 {
-  if at == 0 { 0 } else { words[at - 1] }
+inline fn word_before(bytes: [u8], at: Size) -> u64 {
+  if at == 0 { 0 } else { word_of(bytes, at - 1) }
 }
 
 // Returns the bits of word `at` that are in start..end. It has to have at least one.
