@@ -7,10 +7,10 @@ pub module
 
 part slices, packing, copying, searching, widths
 
-import ./packed/blocks { Block, block_size, read_block, write_block }
 import ./packed/copies { copy_bits, move_bits }
 import ./packed/elements { Element, decode, fits }
 import ./packed/fields { Bits, low_mask, read_field, bytes_for, write_field }
+import ./packed/lists
 import ./packed/patterns
 import ./packed/resizing { Resize }
 import ./packed/reversing { reverse_elements }
@@ -58,7 +58,7 @@ pub fn PackedArray.filled(width: Width, size: Size, value: T) -> PackedArray<T> 
 pub fn PackedArray.is_empty(self) -> Bool { @size == 0 }
 
 // Returns the bytes that the elements take, apart from any room that's reserved for more.
-pub fn PackedArray.byte_size(self) -> Int { @bytes.size }
+pub fn PackedArray.byte_size(self) -> Int { (@size * @width).ceil_div(64) * 8 + 8 }
 
 // Returns an element, or none if the index is out of bounds.
 pub inline fn PackedArray.get(self, index: Int) -> T? {

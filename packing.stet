@@ -1,4 +1,4 @@
-// Converts between packed elements and ordinary lists, a block at a time.
+// Converts between packed elements and ordinary lists.
 
 part of odd_widths
 
@@ -17,7 +17,7 @@ pub fn PackedArray.extend(edit self, values: [T]) fails DoesNotFit {
   start = @size
   check_all_fit(values, start, @width)
   @grow(values.size)
-  pack_values(values, edit @bytes, start, @width)
+  lists.pack(values, edit @bytes, start * @width, @width)
 }
 
 // Overwrites the elements from `index` on. If any value doesn't fit, none is written.
@@ -26,7 +26,7 @@ pub fn PackedArray.pack_from(edit self, index: Int, values: [T]) fails DoesNotFi
   claim if fails { identical(self, old self) }
 
   check_all_fit(values, index, @width)
-  pack_values(values, edit @bytes, index, @width)
+  lists.pack(values, edit @bytes, index * @width, @width)
 }
 
 // Copies the elements to a buffer of the same size. The fastest way to read a large array is to
@@ -34,7 +34,7 @@ pub fn PackedArray.pack_from(edit self, index: Int, values: [T]) fails DoesNotFi
 pub fn PackedSlice.unpack_into(self, edit values: [T]) {
   require values.size == @size
 
-  unpack_values(@bytes, @offset, @width, edit values)
+  lists.unpack(@bytes, @bit_of(0), @width, edit values)
 }
 
 pub fn PackedSlice.list(self) -> List<T> {
@@ -46,34 +46,7 @@ pub fn PackedSlice.list(self) -> List<T> {
 pub fn PackedArray.list(self) -> List<T> { @as_slice().list() }
 
 // `start` is the index that the first value would have.
-simd fn check_all_fit<T: Element>(values: [T], start: Size, width: Width) fails DoesNotFit {
-  var excess = u64(0)
-  for value in values { excess |= elements.excess(value, width) }
-  if excess == 0 { return }
+fn check_all_fit<T: Element>(values: [T], start: Size, width: Width) fails DoesNotFit {
+  if lists.all_fit(values, width) { return }
   for index, value in values { check_fits(value, start + index, width) }
 }
-
-// In these two, `start` is the index of the first element in `bytes`.
-
-simd fn pack_values<T: Element>(values: [T], edit bytes: [u8], start: Size, width: Width) {
-  var block: Block = [0; block_size], done: Size = 0
-  while done < values.size {
-    chunk = values[done..min(done + rest_of_block(start + done), values.size)]
-    for k in 0..chunk.size { block[k] = chunk[k].to_word() & low_mask(width) }
-    write_block(edit bytes, (start + done) * width, chunk.size * width, width, block)
-    done += chunk.size
-  }
-}
-
-simd fn unpack_values<T: Element>(bytes: [u8], start: Size, width: Width, edit values: [T]) {
-  var block: Block = [0; block_size], done: Size = 0
-  while done < values.size {
-    edit chunk = values[done..min(done + rest_of_block(start + done), values.size)]
-    read_block(bytes, (start + done) * width, chunk.size * width, width, edit block)
-    for k in 0..chunk.size { chunk[k] = decode<T>(block[k], width) }
-    done += chunk.size
-  }
-}
-
-// A short first chunk makes all the others start at the edge of a word, where they're fastest.
-inline fn rest_of_block(index: Size) -> Size { block_size - index % block_size }

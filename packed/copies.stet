@@ -2,9 +2,9 @@
 // two neighboring words of the source, and only its ragged ends are written as fields.
 
 import ./fields {
-  Bits, Parts, Row, Shift, funnel, read_field, row_size, set_word, split_at_words, word_of,
-  write_field,
+  Bits, Parts, Shift, funnel, read_field, set_word, split_at_words, word_of, write_field,
 }
+import ./rows { Row, row_size }
 
 // Copies `count` bits within one string. The two runs may overlap.
 pub fn move_bits(edit bytes: [u8], from: Bits, to: Bits, count: Bits) {

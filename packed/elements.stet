@@ -23,10 +23,10 @@ pub Int is Element {
   fn from_word(word: u64) -> Int { Int.wrap(word) }
 }
 
-// Returns the value that a field of this width stands for.
-pub inline fn decode<T: Element>(field: u64, width: Width) -> T {
-  sign = sign_bit<T>(width)
-  T.from_word((field ^ sign) -% sign)
+// Returns the value that the lowest `width` bits of a word stand for.
+pub inline fn decode<T: Element>(word: u64, width: Width) -> T {
+  if not T.is_signed { return T.from_word(word & low_mask(width)) }
+  T.from_word(u64.wrap(Int.wrap(word <<% (64 - width)) >> (64 - width)))
 }
 
 pub inline fn fits<T: Element>(value: T, width: Width) -> Bool { excess(value, width) == 0 }

@@ -10,13 +10,9 @@ pub type Bits = Int where 0 <= it <= 1 << 62
 // A position in a word.
 pub type Shift = Int where 0 <= it < 64
 
-// The hot loops work on this many words at a time, which the compiler keeps in vector registers.
-pub const row_size = 8
-
-pub type Row = [u64; row_size]
-
-// A string is followed by this many bytes, so that a load may run past its last field.
-pub const padding = 8
+// A string is followed by this many bytes, so that a row may be loaded from a little way past its
+// end.
+pub const padding = 80
 
 // Returns how many bytes a string of bits takes, in whole words and with its padding.
 pub inline fn bytes_for(bits: Bits) -> Int { ((bits + 63) >> 6) * 8 + padding }

@@ -2,9 +2,8 @@
 // one word of it holds a whole period, and two shifts turn that word into any other. Filling and
 // searching use this to handle whole words, without caring where the elements begin and end.
 
-import ./fields {
-  Bits, Row, Shift, Width, low_mask, row_size, set_word, split_at_words, write_field,
-}
+import ./fields { Bits, Shift, Width, low_mask, set_word, split_at_words, write_field }
+import ./rows { Row, row_size }
 
 // For each period from 1 to 64, the first word of the pattern that repeats the number 1.
 const repeated_ones: List<u64> = List.filled_by(64, index => spaced_ones(index + 1))

@@ -3,7 +3,8 @@
 //
 // A scan takes the words at the ends of its run one at a time, and those between them in rows.
 
-import ./fields { Bits, Row, Width, funnel, low_mask, row_size, word_of }
+import ./fields { Bits, Width, funnel, low_mask, word_of }
+import ./rows { Row, row_size }
 import ./patterns { Stride, repeat, row_at }
 
 // The fields in bits start..end. Both are multiples of the width.

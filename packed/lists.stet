@@ -1,0 +1,94 @@
+// Converts between a run of fields and an ordinary list of values, a row at a time.
+
+import ./elements { Element, decode }
+import ./fields { Bits, Width, low_mask }
+import ./rows { ByteWidth, Reader, Row, row_bytes, row_of, row_size, starts_from, write_rows }
+
+// Says whether every value fits the width.
+pub simd fn all_fit<T: Element>(values: [T], width: Width) -> Bool {
+  var excess = [u64(0); row_size], done: Size = 0
+  while done <= values.size - row_size {
+    for k in 0..row_size { excess[k] |= elements.excess(values[done + k], width) }
+    done += row_size
+  }
+
+  last = words_from(values, done)
+  var any = u64(0)
+  for k in 0..row_size {
+    any |= excess[k] | elements.excess(T.from_word(last[k]), width)
+  }
+
+  any == 0
+}
+
+// Fills `values` from the fields that begin at bit `start`.
+pub simd fn unpack<T: Element>(bytes: [u8], start: Bits, width: Width, edit values: [T]) {
+  reader = Reader(starts_from(start, width))
+  var at: Size = start >> 3, done: Size = 0
+  while done <= values.size - row_size {
+    row = reader.read(bytes, at)
+    for k in 0..row_size { values[done + k] = decode<T>(row[k], width) }
+    (at, done) = (at + width, done + row_size)
+  }
+
+  row = reader.read(bytes, at)
+  var last = [T.from_word(0); row_size]
+  for k in 0..row_size { last[k] = decode<T>(row[k], width) }
+  values[done..].copy_from(last[..values.size - done])
+}
+
+// Overwrites the fields that begin at bit `start`. Every value has to fit.
+pub fn pack<T: Element>(values: [T], edit bytes: [u8], start: Bits, width: Width) {
+  if width >= 8 {
+    pack_wide(values, edit bytes, start, width)
+  } else {
+    pack_narrow(values, edit bytes, start, width)
+  }
+}
+
+simd fn pack_wide<T: Element>(values: [T], edit bytes: [u8], start: Bits, width: ByteWidth) {
+  write_rows(edit bytes, start, values.size * width, width, number => {
+    words = words_from(values, number * row_size)
+    if T.is_signed { row_of(k => words[k] & low_mask(width)) } else { words }
+  })
+}
+
+// Joins each eight values into one field.
+simd fn pack_narrow<T: Element>(values: [T], edit bytes: [u8], start: Bits, width: Width) {
+  require width < 8
+
+  write_rows(edit bytes, start, values.size * width, 8 * width, number => {
+    first = number * row_bytes
+    var low_bytes = [u8(0); row_bytes]
+    if first <= values.size - row_bytes {
+      for k in 0..row_bytes { low_bytes[k] = u8.wrap(values[first + k].to_word()) }
+    } else {
+      var rest = [u8(0); row_bytes]
+      for k in 0..values.size - first { rest[k] = u8.wrap(values[first + k].to_word()) }
+      low_bytes = copy rest
+    }
+
+    words = rows.load_row(low_bytes, 0)
+    row_of(k => close_gaps(words[k], width))
+  })
+}
+
+// Lays the lowest `width` bits of a word's bytes end to end, by joining pairs three times.
+inline fn close_gaps(word: u64, width: Width) -> u64 {
+  require width < 8
+
+  ones = low_mask(width) *% 0x0001_0001_0001_0001
+  twos = (word & ones) | ((word >> (8 - width)) & (ones <<% width))
+  halves = u64(0x0000_ffff_0000_ffff)
+  fours = (twos & halves) | ((twos & ~halves) >> (16 - 2 * width))
+  (fours & 0xffff_ffff) | ((fours >> 32) <<% (4 * width))
+}
+
+// Returns the eight values from `first` on, with zeros in place of any past the end.
+inline fn words_from<T: Element>(values: [T], first: Size) -> Row {
+  if first <= values.size - row_size { return row_of(k => values[first + k].to_word()) }
+  rest = values[min(first, values.size)..]
+  var last = [T.from_word(0); row_size]
+  last[..rest.size].copy_from(rest)
+  row_of(k => last[k].to_word())
+}

@@ -1,0 +1,152 @@
+// Moves fields between a string of bits and a *row*, which is a vector of eight words. Eight fields
+// take a whole number of bytes, so all the rows of a run start at the same bit of a byte, and one
+// shuffle and one shift, worked out beforehand, serve for every one of them.
+
+import ./fields { Bits, Width, low_mask }
+
+pub const row_size = 8
+pub const row_bytes = 64
+
+// The compiler keeps one of these in vector registers.
+pub type Row = [u64; row_size]
+
+pub inline fn row_of(word: fn(Int) -> u64) -> Row {
+  var row = [u64(0); row_size]
+  for k in 0..row_size { row[k] = word(k) }
+  row
+}
+
+pub inline fn load_row(bytes: [u8], at: Int) -> Row {
+  require 0 <= at <= bytes.size - row_bytes
+
+  row_of(k => bytes.load_le64(at + 8 * k))
+}
+
+pub inline fn store_row(edit bytes: [u8], at: Int, row: Row) {
+  require 0 <= at <= bytes.size - row_bytes
+
+  for k in 0..row_size { bytes.store_le64(at + 8 * k, row[k]) }
+}
+
+// These two shift by a count from a row, and return 0 if that's 64 or more, as the instructions do.
+
+pub inline fn shifted_down(word: u64, count: u64) -> u64 {
+  if count < 64 { word >> Int(count) } else { 0 }
+}
+
+pub inline fn shifted_up(word: u64, count: u64) -> u64 {
+  if count < 64 { word <<% Int(count) } else { 0 }
+}
+
+// For each width, the positions at which eight fields start.
+const field_starts: List<Row> = List.filled_by(65, width => row_of(k => u64(k * width)))
+
+// Returns where eight fields start, counting from the byte that has bit `start`.
+pub inline fn starts_from(start: Int, width: Width) -> Row {
+  row_of(k => field_starts[width][k] +% u64(start & 7))
+}
+
+// Picks eight fields out of the bytes at some position.
+pub type Reader { words: Row, down: Row, up: Row }
+
+// `starts` has the position of each field, which is less than 512.
+pub inline fn Reader.new(starts: Row) -> Reader {
+  down = row_of(k => starts[k] & 63)
+  Reader { words: row_of(k => starts[k] >> 6), down, up: row_of(k => 64 - down[k]) }
+}
+
+// Returns the 64 bits from the start of each field, so the caller has to drop those above its
+// width.
+pub inline fn Reader.read(self, bytes: [u8], at: Int) -> Row {
+  require 0 <= at <= bytes.size - row_bytes - 8
+
+  (first, second) = (load_row(bytes, at), load_row(bytes, at + 8))
+  low = row_of(k => first[Int(@words[k] & 7)])
+  high = row_of(k => second[Int(@words[k] & 7)])
+  row_of(k => shifted_down(low[k], @down[k]) | shifted_up(high[k], @up[k]))
+}
+
+// A narrower field could share a byte with more than one other.
+pub type ByteWidth = Int where 8 <= it <= 64
+
+type RowBytes = [u8; row_bytes]
+
+// For each width and each bit of a byte at which a row can start, where its bytes come from.
+const byte_orders: List<RowBytes> = List.filled_by(65 * 8, n => byte_order(n / 8, n % 8))
+
+// Each field supplies the byte in which it starts, and those up to where the next one does.
+fn byte_order(width: Int, start: Int) -> RowBytes {
+  var order = [u8(0); row_bytes]
+  for k in 0..row_size {
+    first = (start + k * width) / 8
+    for at in first..(start + (k + 1) * width) / 8 { order[at] = u8(8 * k + at - first) }
+  }
+
+  order
+}
+
+// Lays rows of fields end to end. `before` is the row that it was last given.
+type Packer { order: RowBytes, up: Row, down: Row, before: Row }
+
+// `first_byte` is the one that has bit `start`, whose lower bits have to be kept.
+inline fn Packer.new(start: Bits, width: ByteWidth, first_byte: u8) -> Packer {
+  starts = starts_from(start, width)
+  up = row_of(k => starts[k] & 7)
+  kept = shifted_up(first_byte, u64(width - (start & 7))) & low_mask(width)
+  Packer {
+    order: byte_orders[width * 8 + (start & 7)],
+    up,
+    down: row_of(k => u64(width) -% up[k]),
+    before: [kept; row_size],
+  }
+}
+
+// Returns the row's `width` bytes, followed by others that mean nothing.
+inline fn Packer.pack(edit self, fields: Row) -> RowBytes {
+  // A field that starts partway through a byte takes the last bits of the field before it along.
+  earlier = row_of(k => if k == 0 { @before[row_size - 1] } else { fields[k - 1] })
+  joined = row_of(k => shifted_up(fields[k], @up[k]) | shifted_down(earlier[k], @down[k]))
+  @before = fields
+
+  var spaced = [u8(0); row_bytes], packed = [u8(0); row_bytes]
+  store_row(edit spaced, 0, joined)
+  for k in 0..row_bytes { packed[k] = spaced[Int(@order[k] & 63)] }
+  packed
+}
+
+// Overwrites `count` bits from `start` on with fields, and touches no byte outside them.
+// `row_at(n)` gives the nth eight fields, which mustn't have bits above their width. It may be
+// asked for a row that starts up to 7 bits past the end.
+pub inline fn write_rows(
+  edit bytes: [u8],
+  start: Bits,
+  count: Bits,
+  width: ByteWidth,
+  row_at: fn(Size) -> Row,
+) {
+  if count == 0 { return }
+  edit target = bytes[start >> 3..(start + count + 7) >> 3]
+  last = target.size - 1
+  kept_mask = u8.wrap(0xfe << ((start + count - 1) & 7))
+  kept = target[last] & kept_mask
+
+  // What a store puts after its row's bytes is overwritten by the next one.
+  var packer = Packer(start, width, target[0]), at: Size = 0, number: Size = 0
+  while at <= last - row_bytes {
+    packed = packer.pack(row_at(number))
+    for k in 0..row_bytes { target[at + k] = packed[k] }
+    (at, number) = (at + width, number + 1)
+  }
+
+  while at <= last {
+    var packed = packer.pack(row_at(number))
+    end = u8.wrap(last - at)
+    for k in 0..row_bytes {
+      packed[k] = if u8(k) == end { (packed[k] & ~kept_mask) | kept } else { packed[k] }
+    }
+
+    size = min(target.size - at, row_bytes)
+    target[at..at + size].copy_from(packed[..size])
+    (at, number) = (at + width, number + 1)
+  }
+}
