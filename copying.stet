@@ -42,6 +42,6 @@ fn PackedArray.overwrite(edit self, index: Size, source: PackedSlice<T>) {
     copy_bits(source.bytes, source.bit_of(0), edit @bytes, index * @width, source.size * @width)
   } else {
     resize = Resize { from: source.width, to: @width, is_signed: T.is_signed }
-    resize.transfer(source.bytes, source.offset, edit @bytes, index, source.size)
+    resize.transfer(source.bytes, source.bit_of(0), edit @bytes, index * @width, source.size)
   }
 }

@@ -5,7 +5,7 @@
 
 pub module
 
-part slices, packing, copying, searching, widths
+part slices, packing, copying, searching, staging, widths
 
 import ./packed/copies { copy_bits, move_bits }
 import ./packed/elements { Element, decode, fits }
@@ -13,7 +13,7 @@ import ./packed/fields { Bits, low_mask, read_field, bytes_for, write_field }
 import ./packed/lists
 import ./packed/patterns
 import ./packed/resizing { Resize }
-import ./packed/reversing { reverse_elements }
+import ./packed/reversing
 import ./packed/scans { Run }
 
 // The number of bits in each element, from 1 to 64.
@@ -175,7 +175,9 @@ pub fn PackedArray.reverse(edit self) { @reverse_range(0, @size) }
 pub fn PackedArray.reverse_range(edit self, start: Int, end: Int) {
   require 0 <= start <= end <= @size
 
-  reverse_elements(edit @bytes, start, end, @width)
+  count = (end - start) * @width
+  if count > reversing.short_bits { return @reverse_long(start, end) }
+  reversing.reverse_short(edit @bytes, start * @width, count, @width)
 }
 
 // Makes room for `more` elements, so that adding them won't allocate.

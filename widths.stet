@@ -33,8 +33,7 @@ pub fn PackedArray.set_width(edit self, width: Width) fails DoesNotFit {
     @bytes.grow_to(needed, 0)
   }
 
-  Resize { from: @width, to: width, is_signed: T.is_signed }.apply(edit @bytes, @size)
-  @width = width
+  @repack(replace(edit @width, width))
   @trim()
 }
 

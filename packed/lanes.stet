@@ -1,83 +1,83 @@
-// Rearranges several elements at once inside each field of a block. Such a field is a *group* of 1,
+// Rearranges several elements at once inside each field of a row. Such a field is a *group* of 1,
 // 2, 4, 8, 16, 32 or 64 elements, and each of those is a *lane*. Every function here takes one step
 // for each doubling, in which half of the lanes move by the same distance.
 
-import ./blocks { Block, block_size }
 import ./fields { Shift, Width, low_mask }
 import ./patterns { repeat }
+import ./rows { Row, row_of }
 
-pub type Lanes = Int where 1 <= it <= 64
+const max_steps = 6
 
-// Returns the most lanes of this width that a group can have.
-pub inline fn lanes_for(width: Width) -> Lanes { 64 >> u64(width - 1).bit_width() }
+// A group has 2^steps lanes.
+pub type Steps = Int where 0 <= it <= max_steps
 
-// Drops the top bits of each lane, and closes the gaps.
-pub simd fn narrow_lanes(edit block: Block, lanes: Lanes, wide: Width, narrow: Width) {
-  require narrow < wide, lanes * wide <= 64
+// Returns the steps for the largest group of this width that fits in a word.
+pub inline fn steps_for(width: Width) -> Steps { max_steps - u64(width - 1).bit_width() }
 
-  if lanes == 1 {
-    for k in 0..block_size { block[k] &= low_mask(narrow) }
-  }
-
-  // Each step joins neighboring runs of lanes that have no gaps left inside them.
-  var run = 1
-  while run < lanes {
-    stay = repeat(low_mask(run * narrow), 2 * run * wide)
-    moved = stay <<% (run * narrow)
-    distance = Shift(run * (wide - narrow))
-    for k in 0..block_size {
-      block[k] = (block[k] & stay) | ((block[k] >> distance) & moved)
-    }
-
-    run *= 2
-  }
+// For each step, the bits that it selects and how far lanes move. Step 0 has the shortest runs of
+// lanes. `used` has the bits of a group that matter.
+pub type Plan {
+  steps: Steps,
+  used: u64,
+  masks: [u64; max_steps] = [0; max_steps],
+  distances: [Shift; max_steps] = [0; max_steps],
 }
 
-// Spreads the lanes apart, and fills the gaps with zeros, or with the sign if they're signed.
-pub simd fn widen_lanes(
-  edit block: Block,
-  lanes: Lanes,
-  narrow: Width,
-  wide: Width,
-  is_signed: Bool,
-) {
-  require narrow < wide, lanes * wide <= 64
-
-  // These are narrowing's steps, backward.
-  var run = lanes / 2
-  while run > 0 {
-    stay = repeat(low_mask(run * narrow), 2 * run * wide)
-    moved = stay <<% (run * narrow)
-    distance = Shift(run * (wide - narrow))
-    for k in 0..block_size {
-      block[k] = (block[k] & stay) | ((block[k] & moved) <<% distance)
-    }
-
-    run /= 2
+// Returns the plan for `narrowed` or `widened`.
+pub inline fn Plan.resizing(from: Width, to: Width) -> Plan {
+  (narrow, wide) = (min(from, to), max(from, to))
+  steps = steps_for(wide)
+  var plan = Plan { steps, used: repeat(low_mask(narrow), from) & low_mask(from << steps) }
+  for step in 0..steps {
+    plan.masks[step] = repeat(low_mask(narrow << step), (2 * wide) << step)
+    plan.distances[step] = (wide - narrow) << step
   }
 
-  if not is_signed { return }
-  signs = repeat(u64(1) << (narrow - 1), wide)
-  for k in 0..block_size {
-    // The bit above a negative lane's gap, minus the gap's first bit, is a gap full of ones.
-    gaps = (block[k] & signs) <<% 1
-    block[k] |= (gaps <<% (wide - narrow)) -% gaps
-  }
+  plan
 }
 
-// Reverses the order of the lanes in each group.
-pub simd fn reverse_lanes(edit block: Block, lanes: Lanes, width: Width) {
-  require lanes * width <= 64
-
-  // Each step swaps neighboring runs of lanes.
-  var run = 1
-  while run < lanes {
-    distance = Shift(run * width)
-    lower = repeat(low_mask(distance), 2 * distance)
-    for k in 0..block_size {
-      block[k] = ((block[k] & lower) <<% distance) | ((block[k] >> distance) & lower)
-    }
-
-    run *= 2
+// Drops the top bits of each lane, and closes the gaps. Each step joins neighboring runs of lanes
+// that have no gaps left inside them.
+pub inline fn Plan.narrowed(self, groups: Row) -> Row {
+  var row = row_of(k => groups[k] & @used)
+  for step in 0..@steps {
+    (stay, distance) = (@masks[step], @distances[step])
+    row = row_of(k => (row[k] & stay) | ((row[k] & ~stay) >> distance))
   }
+
+  row
+}
+
+// Spreads the lanes apart, and leaves zeros in the gaps. These are narrowing's steps, backward.
+pub inline fn Plan.widened(self, groups: Row) -> Row {
+  var row = row_of(k => groups[k] & @used)
+  for step in reverse 0..@steps {
+    (stay, distance) = (@masks[step], @distances[step])
+    row = row_of(k => (row[k] & stay) | ((row[k] & ~stay) <<% distance))
+  }
+
+  row
+}
+
+// Returns the plan for `reversed`.
+pub inline fn Plan.reversing(width: Width) -> Plan {
+  steps = steps_for(width)
+  var plan = Plan { steps, used: low_mask(width << steps) }
+  for step in 0..steps {
+    plan.masks[step] = repeat(low_mask(width << step), (2 * width) << step)
+    plan.distances[step] = width << step
+  }
+
+  plan
+}
+
+// Reverses the order of the lanes in each group. Each step swaps neighboring runs of lanes.
+pub inline fn Plan.reversed(self, groups: Row) -> Row {
+  var row = row_of(k => groups[k] & @used)
+  for step in 0..@steps {
+    (lower, distance) = (@masks[step], @distances[step])
+    row = row_of(k => ((row[k] & lower) <<% distance) | ((row[k] & ~lower) >> distance))
+  }
+
+  row
 }

@@ -47,9 +47,12 @@ pub fn pack<T: Element>(values: [T], edit bytes: [u8], start: Bits, width: Width
 }
 
 simd fn pack_wide<T: Element>(values: [T], edit bytes: [u8], start: Bits, width: ByteWidth) {
-  write_rows(edit bytes, start, values.size * width, width, number => {
-    words = words_from(values, number * row_size)
-    if T.is_signed { row_of(k => words[k] & low_mask(width)) } else { words }
+  mask = low_mask(width)
+  var done: Size = 0
+  write_rows(edit bytes, start, values.size * width, width, () => {
+    words = words_from(values, done)
+    done += row_size
+    if T.is_signed { row_of(k => words[k] & mask) } else { words }
   })
 }
 
@@ -57,8 +60,8 @@ simd fn pack_wide<T: Element>(values: [T], edit bytes: [u8], start: Bits, width:
 simd fn pack_narrow<T: Element>(values: [T], edit bytes: [u8], start: Bits, width: Width) {
   require width < 8
 
-  write_rows(edit bytes, start, values.size * width, 8 * width, number => {
-    first = number * row_bytes
+  var first: Size = 0
+  write_rows(edit bytes, start, values.size * width, 8 * width, () => {
     var low_bytes = [u8(0); row_bytes]
     if first <= values.size - row_bytes {
       for k in 0..row_bytes { low_bytes[k] = u8.wrap(values[first + k].to_word()) }
@@ -68,6 +71,7 @@ simd fn pack_narrow<T: Element>(values: [T], edit bytes: [u8], start: Bits, widt
       low_bytes = copy rest
     }
 
+    first += row_bytes
     words = rows.load_row(low_bytes, 0)
     row_of(k => close_gaps(words[k], width))
   })

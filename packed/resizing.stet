@@ -1,51 +1,63 @@
-// Changes the width of a run of elements, a block of groups at a time.
+// Copies a run of fields to another width, a row of groups at a time.
 
-import ./blocks { Block, block_size, read_block, write_block }
-import ./fields { Width }
-import ./lanes { Lanes, lanes_for, narrow_lanes, widen_lanes }
+import ./fields { Bits, Shift, Width, padding }
+import ./lanes { Plan, steps_for }
+import ./patterns { repeat }
+import ./rows { Reader, row_of, starts_from, write_rows }
 
 // A change from one width to another. Every value has to fit the new width.
 pub data Resize { from: Width, to: Width, is_signed: Bool } where from != to
 
-// Repacks the first `count` elements where they are. There have to be enough words for either
-// width.
-pub fn Resize.apply(self, edit bytes: [u8], count: Size) {
-  step = @elements_per_block()
-  steps = count.ceil_div(step)
-  var block: Block = [0; block_size]
-  for number in 0..steps {
-    // Narrowing moves elements down and widening moves them up, so starting from the end that they
-    // move toward never overwrites one that hasn't been read.
-    start = step * if @to < @from { number } else { steps - 1 - number }
-    size = min(step, count - start)
-    @read_resized(bytes, start, size, edit block)
-    @write_resized(edit bytes, start, size, block)
-  }
-}
-
-// Copies `count` elements from index `from` in one string to index `to` in another.
-pub fn Resize.transfer(self, source: [u8], from: Size, edit bytes: [u8], to: Size, count: Size) {
-  step = @elements_per_block()
-  var block: Block = [0; block_size]
-  for done in 0..count by step {
-    size = min(step, count - done)
-    @read_resized(source, from + done, size, edit block)
-    @write_resized(edit bytes, to + done, size, block)
-  }
-}
-
-inline fn Resize.lanes(self) -> Lanes { lanes_for(max(@from, @to)) }
-inline fn Resize.elements_per_block(self) -> Size { block_size * @lanes() }
-
-inline fn Resize.read_resized(self, bytes: [u8], start: Size, count: Size, edit block: Block) {
-  read_block(bytes, start * @from, count * @from, @lanes() * @from, edit block)
-  if @to < @from {
-    narrow_lanes(edit block, @lanes(), @from, @to)
+// Copies `count` fields from bit `from` of one string to bit `to` of another.
+pub fn Resize.transfer(self, source: [u8], from: Bits, edit bytes: [u8], to: Bits, count: Size) {
+  if @to > @from {
+    @widen(source, from, edit bytes, to, count)
+  } else if @to << steps_for(@from) >= 8 {
+    @narrow(source, from, edit bytes, to, count)
   } else {
-    widen_lanes(edit block, @lanes(), @from, @to, @is_signed)
+    @narrow_twice(source, from, edit bytes, to, count)
   }
 }
 
-inline fn Resize.write_resized(self, edit bytes: [u8], start: Size, count: Size, block: Block) {
-  write_block(edit bytes, start * @to, count * @to, @lanes() * @to, block)
+simd fn Resize.widen(self, source: [u8], from: Bits, edit bytes: [u8], to: Bits, count: Size) {
+  plan = Plan.resizing(@from, @to)
+  steps = steps_for(@to)
+  group_width = @from << steps
+  reader = Reader(starts_from(from, group_width))
+  signs = if @is_signed { repeat(u64(1) << (@from - 1), @to) } else { 0 }
+  gap = Shift(@to - @from)
+  var at = from >> 3
+  write_rows(edit bytes, to, count * @to, @to << steps, () => {
+    groups = plan.widened(reader.read(source, at))
+    at += group_width
+
+    // The bit above a negative lane's gap, minus the gap's first bit, is a gap full of ones.
+    gaps = row_of(k => (groups[k] & signs) <<% 1)
+    row_of(k => groups[k] | ((gaps[k] <<% gap) -% gaps[k]))
+  })
+}
+
+simd fn Resize.narrow(self, source: [u8], from: Bits, edit bytes: [u8], to: Bits, count: Size) {
+  plan = Plan.resizing(@from, @to)
+  steps = steps_for(@from)
+  group_width = @from << steps
+  reader = Reader(starts_from(from, group_width))
+  var at = from >> 3
+  write_rows(edit bytes, to, count * @to, @to << steps, () => {
+    groups = reader.read(source, at)
+    at += group_width
+    plan.narrowed(groups)
+  })
+}
+
+const buffer_size = 1024
+
+// A group that would narrow to less than a byte can't be written, so this goes by way of 8 bits.
+fn Resize.narrow_twice(self, source: [u8], from: Bits, edit bytes: [u8], to: Bits, count: Size) {
+  var buffer = [u8(0); buffer_size + padding]
+  for done in 0..count by buffer_size {
+    size = min(buffer_size, count - done)
+    Resize { ..self, to: 8 }.narrow(source, from + done * @from, edit buffer, 0, size)
+    Resize { ..self, from: 8 }.narrow(buffer, 0, edit bytes, to + done * @to, size)
+  }
 }

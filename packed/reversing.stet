@@ -1,53 +1,48 @@
-// Reverses a run of elements, by swapping blocks of groups from its two ends.
+// Reverses runs of fields, a row of groups at a time.
 
-import ./blocks { Block, block_size, read_block, write_block }
-import ./fields { Bits, Width }
-import ./lanes { Lanes, lanes_for, reverse_lanes }
+import ./fields { Bits, Width, padding }
+import ./lanes { Plan, steps_for }
+import ./rows { Reader, row_of, row_size, starts_from, write_rows }
 
-// Reverses the elements whose indexes are in start..end.
-pub fn reverse_elements(edit bytes: [u8], start: Size, end: Size, width: Width) {
-  var front: Block = [0; block_size], back: Block = [0; block_size]
-  var low = start, high = end, lanes = lanes_for(width)
-  while high - low > 1 {
-    decreases high - low
+// Copies the `count` bits that end at bit `end` of `source`, last field first. Reading runs back
+// past them, so they need `padding` bytes before them too.
+pub simd fn copy_reversed(
+  source: [u8],
+  end: Bits,
+  edit bytes: [u8],
+  to: Bits,
+  count: Bits,
+  width: Width,
+) {
+  plan = Plan.reversing(width)
+  group_width = width << steps_for(width)
+  starts = starts_from(end, group_width)
+  reader = Reader(row_of(k => starts[row_size - 1 - k]))
+  var at = end >> 3
+  write_rows(edit bytes, to, count, group_width, () => {
+    at -= group_width
+    plan.reversed(reader.read(source, at))
+  })
+}
 
-    // The last two blocks may overlap in the middle. That's harmless, since both are read before
-    // either is written, and they agree on what goes there.
-    while lanes > high - low { lanes /= 2 }
-    groups = if high - low >= 2 * lanes * block_size {
-      block_size
-    } else {
-      (high - low).ceil_div(2 * lanes)
-    }
+// The most bits that reverse_short takes.
+pub const short_bits = 8 * 4096
 
-    count = groups * lanes
+// Reverses the fields in `count` bits from `start` on, by way of a copy on the stack.
+pub fn reverse_short(edit bytes: [u8], start: Bits, count: Bits, width: Width) {
+  require count <= short_bits
 
-    read_reversed(bytes, low * width, groups, lanes, width, edit front)
-    read_reversed(bytes, (high - count) * width, groups, lanes, width, edit back)
-    write_block(edit bytes, low * width, count * width, lanes * width, back)
-    write_block(edit bytes, (high - count) * width, count * width, lanes * width, front)
-    low += count
-    high -= count
+  // Clearing the buffer takes time, so a shorter run gets a smaller one.
+  if count <= 8 * 1024 {
+    reverse_through<1024>(edit bytes, start, count, width)
+  } else {
+    reverse_through<4096>(edit bytes, start, count, width)
   }
 }
 
-inline fn read_reversed(
-  bytes: [u8],
-  start: Bits,
-  groups: Size,
-  lanes: Lanes,
-  width: Width,
-  edit block: Block,
-) {
-  read_block(bytes, start, groups * lanes * width, lanes * width, edit block)
-  reverse_groups(edit block, groups)
-  if lanes > 1 { reverse_lanes(edit block, lanes, width) }
-}
-
-simd fn reverse_groups(edit block: Block, groups: Size) {
-  if groups < block_size { return block[..groups].reverse() }
-
-  // With a constant size, this compiles to vector shuffles.
-  before = copy block
-  for k in 0..block_size { block[k] = before[block_size - 1 - k] }
+inline fn reverse_through<n>(edit bytes: [u8], start: Bits, count: Bits, width: Width) {
+  var buffer = [u8(0); n + 2 * padding]
+  saved = bytes[start >> 3..(start + count + 7) >> 3]
+  buffer[padding..padding + saved.size].copy_from(saved)
+  copy_reversed(buffer, 8 * padding + (start & 7) + count, edit bytes, start, count, width)
 }

@@ -115,14 +115,14 @@ inline fn Packer.pack(edit self, fields: Row) -> RowBytes {
 }
 
 // Overwrites `count` bits from `start` on with fields, and touches no byte outside them.
-// `row_at(n)` gives the nth eight fields, which mustn't have bits above their width. It may be
+// `next_row` gives the next eight fields, which mustn't have bits above their width. It may be
 // asked for a row that starts up to 7 bits past the end.
 pub inline fn write_rows(
   edit bytes: [u8],
   start: Bits,
   count: Bits,
   width: ByteWidth,
-  row_at: fn(Size) -> Row,
+  next_row: fn() -> Row,
 ) {
   if count == 0 { return }
   edit target = bytes[start >> 3..(start + count + 7) >> 3]
@@ -131,15 +131,15 @@ pub inline fn write_rows(
   kept = target[last] & kept_mask
 
   // What a store puts after its row's bytes is overwritten by the next one.
-  var packer = Packer(start, width, target[0]), at: Size = 0, number: Size = 0
+  var packer = Packer(start, width, target[0]), at: Size = 0
   while at <= last - row_bytes {
-    packed = packer.pack(row_at(number))
+    packed = packer.pack(next_row())
     for k in 0..row_bytes { target[at + k] = packed[k] }
-    (at, number) = (at + width, number + 1)
+    at += width
   }
 
   while at <= last {
-    var packed = packer.pack(row_at(number))
+    var packed = packer.pack(next_row())
     end = u8.wrap(last - at)
     for k in 0..row_bytes {
       packed[k] = if u8(k) == end { (packed[k] & ~kept_mask) | kept } else { packed[k] }
@@ -147,6 +147,6 @@ pub inline fn write_rows(
 
     size = min(target.size - at, row_bytes)
     target[at..at + size].copy_from(packed[..size])
-    (at, number) = (at + width, number + 1)
+    at += width
   }
 }

@@ -1,8 +1,9 @@
+import odd_widths { UnsignedArray }
 import ./samples { pushed, ranges, unsigned_values }
 
 test "reversing a range changes just that range, at every width" {
   for width in 1..=64 {
-    // This is more than two blocks from each end.
+    // This is many rows of groups.
     values = unsigned_values(width, 5 * 64 * (64 / width) + 3)
     original = pushed(width, values)
     for (start, end) in ranges(values.size) {
@@ -14,7 +15,7 @@ test "reversing a range changes just that range, at every width" {
   }
 }
 
-// The two ends can meet anywhere in a group or a block.
+// The two ends can meet anywhere in a group or a row.
 test "reversing an array of each small size, at every width" {
   for width in 1..=64 {
     for size in 0..=260 {
@@ -22,6 +23,19 @@ test "reversing an array of each small size, at every width" {
       var array = pushed(width, values)
       array.reverse()
       expect array == pushed(width, values.reversed())
+    }
+  }
+}
+
+// These are too long to be saved on the stack, and the longer one takes several rounds.
+test "reversing a long range" {
+  for width in [1, 19, 64] {
+    for bits in [33_000, 2_500_000] {
+      var values = unsigned_values(width, bits / width + 8)
+      var array = UnsignedArray.of(width, values)
+      array.reverse_range(3, values.size - 2)
+      values[3..values.size - 2].reverse()
+      expect array.list() == values
     }
   }
 }

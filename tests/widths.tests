@@ -64,12 +64,18 @@ fn expect_round_trip<T: Element>(values: [T], narrow: Width, wide: Width) {
 
 test "changing between any two widths keeps every value" {
   for wide in 1..=64 {
-    // This is more than two blocks, and ends partway through a group.
+    // This is many rows, and ends partway through a group.
     size = 2 * 64 * (64 / wide) + 3
     for narrow in 1..=wide {
       expect_round_trip(unsigned_values(narrow, size), narrow, wide)
       expect_round_trip(signed_values(narrow, size), narrow, wide)
     }
+  }
+}
+
+test "changing the width of an array that takes several rounds" {
+  for (narrow, wide) in [(3, 60), (19, 22)] {
+    expect_round_trip(signed_values(narrow, 2_500_000 / wide), narrow, wide)
   }
 }
 
