@@ -130,8 +130,7 @@ pub fn PackedArray.fill_range(edit self, start: Int, end: Int, value: T) fails D
   claim if fails { identical(self, old self) }
 
   check_fits(value, start, @width)
-  pattern = patterns.repeat(value.to_word(), @width)
-  patterns.fill(edit @bytes, start * @width, (end - start) * @width, pattern, @width)
+  patterns.fill(edit @bytes, start * @width, (end - start) * @width, value.to_word(), @width)
 }
 
 // Copies `count` elements from one index to another. If the two ranges overlap, the result is as if

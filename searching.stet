@@ -6,13 +6,13 @@ part of odd_widths
 // Returns the index of the first element that equals `value`.
 pub fn PackedSlice.find(self, value: T) -> Size? {
   if not fits(value, @width) { return none }
-  (try scans.find_first(@bytes, @run(), value.to_word())) - @offset
+  scans.find_first(@bytes, @run(), value.to_word())
 }
 
 // Returns the index of the last element that equals `value`.
 pub fn PackedSlice.find_last(self, value: T) -> Size? {
   if not fits(value, @width) { return none }
-  (try scans.find_last(@bytes, @run(), value.to_word())) - @offset
+  scans.find_last(@bytes, @run(), value.to_word())
 }
 
 // Returns how many elements equal `value`.
@@ -28,5 +28,5 @@ pub fn PackedArray.count(self, value: T) -> Size { @as_slice().count(value) }
 pub fn PackedArray.has(self, value: T) -> Bool { @as_slice().has(value) }
 
 inline fn PackedSlice.run(self) -> Run {
-  Run { start: @bit_of(0), end: @bit_of(@size), width: @width }
+  Run { start: @bit_of(0), count: @size * @width, width: @width }
 }

@@ -47,5 +47,5 @@ fn PackedSlice.check_fits(self, start: Size, width: Width) fails DoesNotFit {
 // Returns the index of the first element that doesn't fit in `width` bits.
 fn PackedSlice.find_too_wide(self, width: Width) -> Size? {
   if width >= @width { return none }
-  (try scans.find_too_wide(@bytes, @run(), width, T.is_signed)) - @offset
+  scans.find_too_wide(@bytes, @run(), width, T.is_signed)
 }

@@ -1,11 +1,7 @@
-test "any word of a pattern repeats its field" (field: u64, period: Width, start: Bits) {
-  word = word_at(repeat(field, period), period, start)
+test "a pattern repeats its field as many whole times as fit" (field: u64, width: Width) {
+  pattern = repeat(field, width)
+  expect group_width(width) == 64 / width * width
   for k in 0..64 {
-    expect (word >> k) & 1 == (field >> ((start + k) % period)) & 1
+    expect (pattern >> k) & 1 == if k < group_width(width) { (field >> (k % width)) & 1 } else { 0 }
   }
-}
-
-test "a stride back undoes a stride forward" (field: u64, period: Width, bits: u16) {
-  pattern = repeat(field, period)
-  expect Stride(-Int(bits), period).advance(Stride(bits, period).advance(pattern)) == pattern
 }
