@@ -1,121 +1,111 @@
-// Copies runs of bits between any two positions. The destination's whole words are each made from
-// two neighboring words of the source, and only its ragged ends are written as fields.
+// Copies runs of bits between any two positions. The destination's first and last bytes are merged
+// with what they held, and the bytes between them are shifted into place a row at a time.
 
-import ./fields {
-  Bits, Parts, Shift, funnel, read_field, set_word, split_at_words, word_of, write_field,
-}
-import ./rows { Row, row_size }
+import ./fields { Bits, blend }
+import ./rows { Row, load_row, row_bytes, row_of, store_first, store_row }
 
 // Copies `count` bits within one string. The two runs may overlap.
-pub fn move_bits(edit bytes: [u8], from: Bits, to: Bits, count: Bits) {
+pub simd fn move_bits(edit bytes: [u8], from: Bits, to: Bits, count: Bits) {
   if from == to or count == 0 { return }
 
-  // The ends are read first and written last, so only the order of the whole words matters.
-  parts = split_at_words(to, count)
-  ends = read_ends(bytes, from, count, parts)
-  if parts.word_count > 0 {
-    source = (from + parts.head_bits) >> 6
-    shift = (from + parts.head_bits) & 63
-    if shift == 0 {
-      bytes.copy_items(8 * source, 8 * parts.first_word, 8 * parts.word_count)
-    } else if to < from {
-      shift_down(edit bytes, source, parts.first_word, parts.word_count, shift)
-    } else {
-      shift_up(edit bytes, source, parts.first_word, parts.word_count, shift)
+  // The ends are read first and written last, so only the order of the rows matters. Those go in
+  // the direction that reads each one before it's overwritten.
+  move = Move(from, to, count)
+  ends = move.ends(bytes, bytes)
+  if to < from {
+    for done in 0..move.rows_size by row_bytes {
+      store_row(edit bytes, move.to + done, move.row(bytes, done))
+    }
+
+    move.store_rest(edit bytes, move.row(bytes, move.rows_size))
+  } else {
+    move.store_rest(edit bytes, move.row(bytes, move.rows_size))
+    var left = move.rows_size
+    while left >= row_bytes {
+      left -= row_bytes
+      store_row(edit bytes, move.to + left, move.row(bytes, left))
     }
   }
 
-  write_ends(edit bytes, to, count, parts, ends)
+  move.store_ends(edit bytes, ends)
 }
 
-// Copies `count` bits from one string to another.
-pub fn copy_bits(source: [u8], from: Bits, edit bytes: [u8], to: Bits, count: Bits) {
-  parts = split_at_words(to, count)
-  if parts.word_count > 0 {
-    first = from + parts.head_bits
-    copy_words(
-      source[8 * (first >> 6)..],
-      first & 63,
-      edit bytes[8 * parts.first_word..8 * (parts.first_word + parts.word_count)],
-    )
+// Copies `count` bits from one string to another, and touches no byte outside them.
+pub simd fn copy_bits(source: [u8], from: Bits, edit bytes: [u8], to: Bits, count: Bits) {
+  if count == 0 { return }
+
+  move = Move(from, to, count)
+  ends = move.ends(source, bytes)
+  for done in 0..move.rows_size by row_bytes {
+    store_row(edit bytes, move.to + done, move.row(source, done))
   }
 
-  write_ends(edit bytes, to, count, parts, read_ends(source, from, count, parts))
+  move.store_rest(edit bytes, move.row(source, move.rows_size))
+  move.store_ends(edit bytes, ends)
 }
 
-// Fills `bytes` with the bits of `source` from bit `shift` on.
-simd fn copy_words(source: [u8], shift: Shift, edit bytes: [u8]) {
-  require bytes.size + 8 <= source.size
+type BitInByte = Int where 0 <= it < 8
 
-  for i in 0..bytes.size / 8 {
-    set_word(edit bytes, i, funnel(word_of(source, i), word_of(source, i + 1), shift))
-  }
+// A copy of at least one bit. The bytes between its ends start at byte `to`, and come from bit
+// `shift` of byte `from` on. They make whole rows for `rows_size` bytes, and `rest_size` are left.
+data Move {
+  source_start: Bits,
+  start: Bits,
+  last: Bits,
+  from: Int,
+  shift: BitInByte,
+  to: Int,
+  rows_size: Int,
+  rest_size: Int where 0 <= it < row_bytes,
 }
 
-// What goes in the parts of a word before and after the destination's whole words.
-data Ends { head: u64, tail: u64 }
-
-inline fn read_ends(bytes: [u8], from: Bits, count: Bits, parts: Parts) -> Ends {
-  tail = from + count - parts.tail_bits
-  Ends {
-    head: if parts.head_bits > 0 { read_field(bytes, from, parts.head_bits) } else { 0 },
-    tail: if parts.tail_bits > 0 { read_field(bytes, tail, parts.tail_bits) } else { 0 },
-  }
-}
-
-inline fn write_ends(edit bytes: [u8], to: Bits, count: Bits, parts: Parts, ends: Ends) {
-  tail = to + count - parts.tail_bits
-  if parts.head_bits > 0 { write_field(edit bytes, to, parts.head_bits, ends.head) }
-  if parts.tail_bits > 0 { write_field(edit bytes, tail, parts.tail_bits, ends.tail) }
-}
-
-// Goes from first to last, so that each word is read before it's overwritten.
-simd fn shift_down(edit bytes: [u8], from: Size, to: Size, count: Size, shift: Shift) {
-  require to <= from, from + count < bytes.size / 8, shift > 0
-
-  var done: Size = 0
-  while done + row_size <= count {
-    row = shifted_row(bytes, from + done, shift)
-    for k in 0..row_size { set_word(edit bytes, to + done + k, row[k]) }
-    done += row_size
-  }
-
-  for i in done..count {
-    set_word(
-      edit bytes,
-      to + i,
-      funnel(word_of(bytes, from + i), word_of(bytes, from + i + 1), shift),
-    )
+inline fn Move.new(from: Bits, to: Bits, count: Bits) -> Move {
+  last = to + count - 1
+  middle = from + 8 - (to & 7)
+  size = max((last >> 3) - (to >> 3) - 1, 0)
+  Move {
+    source_start: from,
+    start: to,
+    last,
+    from: middle >> 3,
+    shift: middle & 7,
+    to: (to >> 3) + 1,
+    rows_size: size & -row_bytes,
+    rest_size: size & (row_bytes - 1),
   }
 }
 
-// Goes from last to first, for the same reason.
-simd fn shift_up(edit bytes: [u8], from: Size, to: Size, count: Size, shift: Shift) {
-  require from < to, to + count <= bytes.size / 8, shift > 0
-
-  var left = count
-  while left >= row_size {
-    left -= row_size
-    row = shifted_row(bytes, from + left, shift)
-    for k in 0..row_size { set_word(edit bytes, to + left + k, row[k]) }
-  }
-
-  for i in reverse 0..left {
-    set_word(
-      edit bytes,
-      to + i,
-      funnel(word_of(bytes, from + i), word_of(bytes, from + i + 1), shift),
-    )
-  }
+// Returns the row that goes `done` bytes into the middle. The two loads agree where they overlap.
+inline fn Move.row(self, source: [u8], done: Int) -> Row {
+  (low, high) = (load_row(source, @from + done), load_row(source, @from + done + 1))
+  row_of(k => (low[k] >> @shift) | (high[k] <<% (8 - @shift)))
 }
 
-inline fn shifted_row(bytes: [u8], at: Size, shift: Shift) -> Row {
-  require at + row_size < bytes.size / 8, shift > 0
+inline fn Move.store_rest(self, edit bytes: [u8], row: Row) {
+  store_first(edit bytes[@to + @rows_size..@to + @rows_size + @rest_size], row)
+}
 
-  var row = [u64(0); row_size]
-  for k in 0..row_size {
-    row[k] = (word_of(bytes, at + k) >> shift) | (word_of(bytes, at + k + 1) <<% (64 - shift))
+// What the destination's first and last bytes become.
+data Ends { first: u8, last: u8 }
+
+inline fn Move.ends(self, source: [u8], bytes: [u8]) -> Ends {
+  head = bits_at(source, @source_start) <<% (@start & 7)
+  first = blend(bytes[@start >> 3], head, u64(0xff) << (@start & 7))
+  tail = if @last >> 3 == @start >> 3 {
+    first
+  } else {
+    bits_at(source, @source_start + (@last & -8) - @start)
   }
 
-  row
+  last = blend(tail, bytes[@last >> 3], u64(0xfe) << (@last & 7))
+  Ends { first: u8.wrap(first), last: u8.wrap(last) }
 }
+
+// If both ends are in one byte, `last` has all of it.
+inline fn Move.store_ends(self, edit bytes: [u8], ends: Ends) {
+  bytes[@start >> 3] = ends.first
+  bytes[@last >> 3] = ends.last
+}
+
+// Returns at least the 8 bits from `start` on.
+inline fn bits_at(bytes: [u8], start: Int) -> u64 { bytes.load_le16(start >> 3) >> (start & 7) }

@@ -20,14 +20,6 @@ pub inline fn bytes_for(bits: Bits) -> Int { ((bits + 63) >> 6) * 8 + padding }
 // Returns a word whose lowest `width` bits are set.
 pub inline fn low_mask(width: Width) -> u64 { u64.max_value() >> (64 - width) }
 
-// Returns the 64 bits that begin at bit `shift` of `low`, and carry on into `high`.
-pub inline fn funnel(low: u64, high: u64, shift: Shift) -> u64 {
-  (low >> shift) | ((high <<% 1) <<% (63 - shift))
-}
-
-pub inline fn word_of(bytes: [u8], at: Int) -> u64 { bytes.load_le64(at * 8) }
-pub inline fn set_word(edit bytes: [u8], at: Int, word: u64) { bytes.store_le64(at * 8, word) }
-
 // Says whether bit `n` of a string is set.
 pub spec fn is_set(bytes: [u8], n: Int) -> Bool {
   0 <= n < bytes.size * 8 and has_bit(bytes[n / 8], n % 8)
@@ -61,18 +53,6 @@ pub inline fn write_field(edit bytes: [u8], start: Bits, width: Width, value: u6
 
 // Returns `word`, but with the bits that `mask` selects taken from `other`.
 pub inline fn blend(word: u64, other: u64, mask: u64) -> u64 { (word & ~mask) | (other & mask) }
-
-// Returns the bits that a left shift would push out of the word.
-pub inline fn spill(word: u64, shift: Shift) -> u64 { (word >> 1) >> (63 - shift) }
-
-// A run of bits, split into whole words and the parts of a word before and after them.
-pub data Parts { head_bits: Shift, first_word: Size, word_count: Size, tail_bits: Shift }
-
-pub inline fn split_at_words(start: Bits, count: Bits) -> Parts {
-  head_bits = min(-start & 63, count)
-  rest = count - head_bits
-  Parts { head_bits, first_word: (start + 63) >> 6, word_count: rest >> 6, tail_bits: rest & 63 }
-}
 
 pub proof fn same_bits_are_equal(a: u64, b: u64) {
   claim if every k in 0..64 { has_bit(a, k) == has_bit(b, k) } { a == b }

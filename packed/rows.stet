@@ -28,6 +28,22 @@ pub inline fn store_row(edit bytes: [u8], at: Int, row: Row) {
   for k in 0..row_size { bytes.store_le64(at + 8 * k, row[k]) }
 }
 
+// Fills `bytes` with the start of a row.
+pub inline fn store_first(edit bytes: [u8], row: Row) {
+  require bytes.size <= row_bytes
+
+  all = bytes_of(row)
+  bytes.copy_from(all[..bytes.size])
+}
+
+type RowBytes = [u8; row_bytes]
+
+inline fn bytes_of(row: Row) -> RowBytes {
+  var bytes = [u8(0); row_bytes]
+  store_row(edit bytes, 0, row)
+  bytes
+}
+
 // These two shift by a count from a row, and return 0 if that's 64 or more, as the instructions do.
 
 pub inline fn shifted_down(word: u64, count: u64) -> u64 {
@@ -69,8 +85,6 @@ pub inline fn Reader.read(self, bytes: [u8], at: Int) -> Row {
 // A narrower field could share a byte with more than one other.
 pub type ByteWidth = Int where 8 <= it <= 64
 
-type RowBytes = [u8; row_bytes]
-
 // For each width and each bit of a byte at which a row can start, where its bytes come from.
 const byte_orders: List<RowBytes> = List.filled_by(65 * 8, n => byte_order(n / 8, n % 8))
 
@@ -108,8 +122,8 @@ inline fn Packer.pack(edit self, fields: Row) -> RowBytes {
   joined = row_of(k => shifted_up(fields[k], @up[k]) | shifted_down(earlier[k], @down[k]))
   @before = fields
 
-  var spaced = [u8(0); row_bytes], packed = [u8(0); row_bytes]
-  store_row(edit spaced, 0, joined)
+  spaced = bytes_of(joined)
+  var packed = [u8(0); row_bytes]
   for k in 0..row_bytes { packed[k] = spaced[Int(@order[k] & 63)] }
   packed
 }
