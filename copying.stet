@@ -38,10 +38,18 @@ pub fn PackedArray.extend_from(edit self, source: PackedSlice<T>) fails DoesNotF
 
 // Every value has to fit.
 fn PackedArray.overwrite(edit self, index: Size, source: PackedSlice<T>) {
-  if source.width == @width {
-    copy_bits(source.bytes, source.bit_of(0), edit @bytes, index * @width, source.size * @width)
+  width = @width
+  @write(index, index + source.size, (edit bytes, bit, first, last) => {
+    copy_run<T>(source.slice(first, last).run(), edit bytes, bit, width)
+  })
+}
+
+// Writes a run's elements at some width, from bit `to` on.
+inline fn copy_run<T: Element>(run: Run, edit bytes: [u8], to: Bits, width: Width) {
+  if run.width == width {
+    copy_bits(run.bytes, run.start, edit bytes, to, run.size * width)
   } else {
-    resize = Resize { from: source.width, to: @width, is_signed: T.is_signed }
-    resize.transfer(source.bytes, source.bit_of(0), edit @bytes, index * @width, source.size)
+    resize = Resize { from: run.width, to: width, is_signed: T.is_signed }
+    resize.transfer(run.bytes, run.start, edit bytes, to, run.size)
   }
 }

@@ -5,16 +5,21 @@
 
 pub module
 
-part slices, packing, copying, searching, staging, widths
+part slices, packing, copying, searching, splitting, staging, widths
 
+import parallel
 import ./packed/copies { copy_bits, move_bits }
 import ./packed/elements { Element, decode, fits }
-import ./packed/fields { Bits, low_mask, read_field, bytes_for, write_field }
+import ./packed/fields { Bits, Run, low_mask, read_field, bytes_for, write_field }
 import ./packed/lists
+import ./packed/parts { Parts }
 import ./packed/patterns
 import ./packed/resizing { Resize }
 import ./packed/reversing
-import ./packed/scans { Run }
+import ./packed/scans
+
+// The system maps a large list's memory this many bytes at a time.
+const huge_page = 2 << 20
 
 // The number of bits in each element, from 1 to 64.
 pub type Width = fields.Width
@@ -130,7 +135,10 @@ pub fn PackedArray.fill_range(edit self, start: Int, end: Int, value: T) fails D
   claim if fails { identical(self, old self) }
 
   check_fits(value, start, @width)
-  patterns.fill(edit @bytes, start * @width, (end - start) * @width, value.to_word(), @width)
+  (field, width) = (value.to_word(), @width)
+  @write(start, end, (edit bytes, bit, first, last) => {
+    patterns.fill(edit bytes, bit, (last - first) * width, field, width)
+  })
 }
 
 // Copies `count` elements from one index to another. If the two ranges overlap, the result is as if
@@ -138,6 +146,8 @@ pub fn PackedArray.fill_range(edit self, start: Int, end: Int, value: T) fails D
 pub fn PackedArray.copy_items(edit self, from: Int, to: Int, count: Int) {
   require 0 <= count, 0 <= from <= @size - count, 0 <= to <= @size - count
 
+  if from == to { return }
+  if not parts.is_short(count, @width, T.part_bits) { return @move_long(from, @width, to, count) }
   move_bits(edit @bytes, from * @width, to * @width, count * @width)
 }
 
@@ -174,9 +184,8 @@ pub fn PackedArray.reverse(edit self) { @reverse_range(0, @size) }
 pub fn PackedArray.reverse_range(edit self, start: Int, end: Int) {
   require 0 <= start <= end <= @size
 
-  count = (end - start) * @width
-  if count > reversing.short_bits { return @reverse_long(start, end) }
-  reversing.reverse_short(edit @bytes, start * @width, count, @width)
+  if (end - start) * @width > reversing.short_bits { return @reverse_long(start, end) }
+  reversing.reverse_short(edit @bytes, start * @width, end - start, @width)
 }
 
 // Makes room for `more` elements, so that adding them won't allocate.
@@ -186,7 +195,14 @@ pub fn PackedArray.reserve(edit self, more: Size) {
 
 // Gives back the memory that removals or narrowing have freed, or that was reserved and not used.
 // This moves the elements, and briefly holds both copies.
-pub fn PackedArray.shrink_to_fit(edit self) { @bytes.shrink_to_fit() }
+pub fn PackedArray.shrink_to_fit(edit self) {
+  if parts.is_short(@size, @width, T.part_bits) { return @bytes.shrink_to_fit() }
+
+  // New zeros take no memory until they're written, so the cores share that cost too.
+  var moved = List.filled(@bytes.size, u8(0))
+  moved.parallel_chunks(huge_page, (at, edit page) => page.copy_from(@bytes[at..at + page.size]))
+  @bytes = moved
+}
 
 // Returns the bits that store an element.
 inline fn PackedArray.field(self, index: Size) -> u64 { read_field(@bytes, index * @width, @width) }

@@ -17,7 +17,7 @@ pub fn PackedArray.extend(edit self, values: [T]) fails DoesNotFit {
   start = @size
   check_all_fit(values, start, @width)
   @grow(values.size)
-  lists.pack(values, edit @bytes, start * @width, @width)
+  @pack(start, values)
 }
 
 // Overwrites the elements from `index` on. If any value doesn't fit, none is written.
@@ -26,7 +26,7 @@ pub fn PackedArray.pack_from(edit self, index: Int, values: [T]) fails DoesNotFi
   claim if fails { identical(self, old self) }
 
   check_all_fit(values, index, @width)
-  lists.pack(values, edit @bytes, index * @width, @width)
+  @pack(index, values)
 }
 
 // Copies the elements to a buffer of the same size. The fastest way to read a large array is to
@@ -34,7 +34,10 @@ pub fn PackedArray.pack_from(edit self, index: Int, values: [T]) fails DoesNotFi
 pub fn PackedSlice.unpack_into(self, edit values: [T]) {
   require values.size == @size
 
-  lists.unpack(@bytes, @bit_of(0), @width, edit values)
+  if @is_short() { return lists.unpack(@bytes, @bit_of(0), @width, edit values) }
+  values.parallel_chunks(parts.part_size(@width, T.part_bits), (first, edit chunk) => {
+    lists.unpack(@bytes, @bit_of(first), @width, edit chunk)
+  })
 }
 
 pub fn PackedSlice.list(self) -> List<T> {
@@ -44,6 +47,14 @@ pub fn PackedSlice.list(self) -> List<T> {
 }
 
 pub fn PackedArray.list(self) -> List<T> { @as_slice().list() }
+
+// Every value has to fit.
+fn PackedArray.pack(edit self, index: Size, values: [T]) {
+  width = @width
+  @write(index, index + values.size, (edit bytes, bit, first, last) => {
+    lists.pack(values[first..last], edit bytes, bit, width)
+  })
+}
 
 // `start` is the index that the first value would have.
 fn check_all_fit<T: Element>(values: [T], start: Size, width: Width) fails DoesNotFit {

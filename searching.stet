@@ -6,18 +6,23 @@ part of odd_widths
 // Returns the index of the first element that equals `value`.
 pub fn PackedSlice.find(self, value: T) -> Size? {
   if not fits(value, @width) { return none }
-  scans.find_first(@bytes, @run(), value.to_word())
+  @search(:forward, run => scans.find_first(run, value.to_word()))
 }
 
 // Returns the index of the last element that equals `value`.
 pub fn PackedSlice.find_last(self, value: T) -> Size? {
   if not fits(value, @width) { return none }
-  scans.find_last(@bytes, @run(), value.to_word())
+  @search(:backward, run => scans.find_last(run, value.to_word()))
 }
 
 // Returns how many elements equal `value`.
 pub fn PackedSlice.count(self, value: T) -> Size {
-  if fits(value, @width) { scans.count_equal(@bytes, @run(), value.to_word()) } else { 0 }
+  if not fits(value, @width) { return 0 }
+  field = value.to_word()
+  if @is_short() { return scans.count_equal(@run(), field) }
+  parallel
+    .filled_by(@parts().count(), number => scans.count_equal(@part(number).run(), field))
+    .sum()
 }
 
 pub fn PackedSlice.has(self, value: T) -> Bool { @find(value) is not none }
@@ -26,7 +31,3 @@ pub fn PackedArray.find(self, value: T) -> Size? { @as_slice().find(value) }
 pub fn PackedArray.find_last(self, value: T) -> Size? { @as_slice().find_last(value) }
 pub fn PackedArray.count(self, value: T) -> Size { @as_slice().count(value) }
 pub fn PackedArray.has(self, value: T) -> Bool { @as_slice().has(value) }
-
-inline fn PackedSlice.run(self) -> Run {
-  Run { start: @bit_of(0), count: @size * @width, width: @width }
-}

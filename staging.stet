@@ -1,49 +1,77 @@
-// Rearranges long runs of an array's own elements in *rounds*. Each round saves some of them in a
-// small array, the *stage*, and writes them from there to their new place.
+// Rearranges long ranges of an array's own elements in *rounds*. Each round saves some of them in a
+// buffer, the *stage*, and writes them from there to their new place. So no core reads what another
+// is writing.
 
 part of odd_widths
 
-// A stage of this many bytes stays in the processor's cache.
-const stage_bytes = 1 << 17
+// A round has this many parts, which stay in the cores' caches between its two halves.
+const parts_per_round = 16
 
-fn round_size(width: Width) -> Size { 8 * stage_bytes / width }
+// Has room for some elements, with padding on both sides of them.
+type Stage<T: Element> { bytes: List<u8>, size: Size, width: Width }
 
-// Rewrites the elements, which are stored at the `old_width`, at the array's width. There have to
-// be enough bytes for either.
-fn PackedArray.repack(edit self, old_width: Width) {
-  step = round_size(old_width)
-  rounds = @size.ceil_div(step)
-  var stage = PackedArray<T>.zeros(old_width, min(step, @size))
-  for round in 0..rounds {
-    // Narrowing moves elements down and widening moves them up, so starting from the end that they
-    // move toward never overwrites one that hasn't been read.
-    start = step * if @width < old_width { round } else { rounds - 1 - round }
-    end = min(start + step, @size)
-    stage.overwrite(0, PackedSlice { ..@slice(start, end), width: old_width })
-    @overwrite(start, stage.slice(0, end - start))
+fn Stage.new(size: Size, width: Width) -> Stage<T> {
+  Stage { bytes: List.filled(fields.padding + bytes_for(size * width), u8(0)), size, width }
+}
+
+fn Stage.save(edit self, source: PackedSlice<T>) {
+  width = @width
+  edit room = @bytes[fields.padding..]
+  parts.edit_parts(
+    edit room,
+    0,
+    source.size,
+    width,
+    T.part_bits,
+    (edit bytes, bit, first, last) => {
+      copy_run<T>(source.slice(first, last).run(), edit bytes, bit, width)
+    },
+  )
+
+  @size = source.size
+}
+
+fn Stage.saved(self) -> Run {
+  Run { bytes: @bytes, start: 8 * fields.padding, size: @size, width: @width }
+}
+
+// Copies `count` elements that are stored at `from_width` to index `to`, at the array's width. If
+// that's another width, the two indexes have to be the same.
+fn PackedArray.move_long(edit self, from: Size, from_width: Width, to: Size, count: Size) {
+  width = @width
+  step = parts_per_round * parts.part_size(max(width, from_width), T.part_bits)
+  rounds = Parts { start: to, end: to + count, step }
+  var stage = Stage<T>.new(min(step, count), from_width)
+  for round in 0..rounds.count() {
+    // Starting from the end that the elements move toward never overwrites one before it's saved.
+    is_downward = to < from or width < from_width
+    (start, end) = rounds.range(if is_downward { round } else { rounds.count() - 1 - round })
+    stage.save(PackedSlice { ..@slice(from + start, from + end), width: from_width })
+    @write(to + start, to + end, (edit bytes, bit, first, last) => {
+      copy_run<T>(stage.saved().slice(first, last), edit bytes, bit, width)
+    })
   }
 }
 
 // Reverses start..end by swapping runs from its two ends.
 fn PackedArray.reverse_long(edit self, start: Size, end: Size) {
-  // This many unused elements give copy_reversed its padding before the first run.
-  lead = 8 * fields.padding
-  step = min(round_size(@width) / 2, (end - start).ceil_div(2))
-  var stage = PackedArray<T>.zeros(@width, lead + 2 * step), low = start, high = end
+  step = min(parts_per_round * parts.part_size(@width, T.part_bits), (end - start).ceil_div(2))
+  var front = Stage<T>.new(step, @width), back = Stage<T>.new(step, @width), low = start, high = end
   while high - low > 1 {
     decreases high - low
 
     // The last two runs may share the middle element, and agree on what goes there.
     count = min(step, (high - low).ceil_div(2))
-    stage.overwrite(lead, @slice(low, low + count))
-    stage.overwrite(lead + step, @slice(high - count, high))
-    @overwrite_reversed(low, stage.slice(lead + step, lead + step + count))
-    @overwrite_reversed(high - count, stage.slice(lead, lead + count))
+    front.save(@slice(low, low + count))
+    back.save(@slice(high - count, high))
+    @write_reversed(low, back.saved())
+    @write_reversed(high - count, front.saved())
     (low, high) = (low + count, high - count)
   }
 }
 
-fn PackedArray.overwrite_reversed(edit self, index: Size, source: PackedSlice<T>) {
-  (end, count) = (source.bit_of(source.size), source.size * @width)
-  reversing.copy_reversed(source.bytes, end, edit @bytes, index * @width, count, @width)
+fn PackedArray.write_reversed(edit self, index: Size, run: Run) {
+  @write(index, index + run.size, (edit bytes, bit, first, last) => {
+    reversing.copy_reversed(run.slice(run.size - last, run.size - first), edit bytes, bit)
+  })
 }

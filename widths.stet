@@ -33,7 +33,7 @@ pub fn PackedArray.set_width(edit self, width: Width) fails DoesNotFit {
     @bytes.grow_to(needed, 0)
   }
 
-  @repack(replace(edit @width, width))
+  @move_long(0, replace(edit @width, width), 0, @size)
   @trim()
 }
 
@@ -47,5 +47,5 @@ fn PackedSlice.check_fits(self, start: Size, width: Width) fails DoesNotFit {
 // Returns the index of the first element that doesn't fit in `width` bits.
 fn PackedSlice.find_too_wide(self, width: Width) -> Size? {
   if width >= @width { return none }
-  scans.find_too_wide(@bytes, @run(), width, T.is_signed)
+  @search(:forward, run => scans.find_too_wide(run, width, T.is_signed))
 }

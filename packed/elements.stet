@@ -5,6 +5,11 @@ import ./fields { Width, low_mask }
 // The two types that an array can hold: u64 for unsigned values, and Int for signed ones.
 pub trait Element: Plain + Equal {
   const is_signed: Bool
+
+  // The most bits that a core works on at a time. The tests have element types that make this tiny,
+  // so that short arrays take the paths of long ones.
+  const part_bits: Size = 1 << 20
+
   to_word(self) -> u64 uses nothing
   from_word(word: u64) -> Self uses nothing
 }

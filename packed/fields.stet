@@ -10,6 +10,18 @@ pub type Bits = Int where 0 <= it <= 1 << 62
 // A position in a word.
 pub type Shift = Int where 0 <= it < 64
 
+// `size` fields, from bit `start` of a string on.
+pub data Run { bytes: [u8], start: Bits, size: Size, width: Width }
+
+pub inline fn Run.bits(self) -> Bits { @size * @width }
+
+// Returns the fields whose numbers are in first..last.
+pub inline fn Run.slice(self, first: Size, last: Size) -> Run {
+  require first <= last <= @size
+
+  Run { ..self, start: @start + first * @width, size: last - first }
+}
+
 // A string is followed by this many bytes, so that a row may be loaded from a little way past its
 // end.
 pub const padding = 80

@@ -1,59 +1,56 @@
 // Searches a run of fields without unpacking them. Each word of a row is loaded with as many whole
 // fields as it holds, and a few operations on the word *mark* a bit in each field that passes.
 
-import ./fields { Bits, Width, low_mask }
+import ./fields { Bits, Run, Width, low_mask }
 import ./patterns { group_width, repeat }
 import ./rows { Reader, Row, row_of, row_size, shifted_up, starts_from }
 
-// The fields in `count` bits from `start` on.
-pub data Run { start: Bits, count: Bits, width: Width }
-
 // Returns the number of the run's first field that equals `field`.
-pub simd fn find_first(bytes: [u8], run: Run, field: u64) -> Size? {
+pub simd fn find_first(run: Run, field: u64) -> Size? {
   probe = Probe(field, run.width)
-  first_marked(bytes, run, group => probe.mark_equal(group))
+  first_marked(run, group => probe.mark_equal(group))
 }
 
-pub simd fn find_last(bytes: [u8], run: Run, field: u64) -> Size? {
+pub simd fn find_last(run: Run, field: u64) -> Size? {
   probe = Probe(field, run.width)
   scan = Scan(run)
-  var done = run.count - run.count % scan.row_bits
-  var marks = scan.last_marks(bytes, done, group => probe.mark_equal(group))
+  var done = run.bits() - run.bits() % scan.row_bits
+  var marks = scan.last_marks(done, group => probe.mark_equal(group))
   while marked_words(marks) == 0 {
     if done == 0 { return none }
     done -= scan.row_bits
-    marks = scan.marks(bytes, done, group => probe.mark_equal(group))
+    marks = scan.marks(done, group => probe.mark_equal(group))
   }
 
   k = marked_words(marks).bit_width() - 1
   scan.field_at(done, k, word_in(marks, k).bit_width() - 1)
 }
 
-pub simd fn count_equal(bytes: [u8], run: Run, field: u64) -> Size {
+pub simd fn count_equal(run: Run, field: u64) -> Size {
   probe = Probe(field, run.width)
   scan = Scan(run)
   var counts = [u64(0); row_size], done = 0
-  while done <= run.count - scan.row_bits {
-    marks = scan.marks(bytes, done, group => probe.mark_equal(group))
+  while done <= run.bits() - scan.row_bits {
+    marks = scan.marks(done, group => probe.mark_equal(group))
 
     // These sums can't wrap, since they count bits in memory.
     for k in 0..row_size { counts[k] = counts[k] +% u64(marks[k].count_ones()) }
     done += scan.row_bits
   }
 
-  marks = scan.last_marks(bytes, done, group => probe.mark_equal(group))
+  marks = scan.last_marks(done, group => probe.mark_equal(group))
   var total = u64(0)
   for k in 0..row_size { total = total +% counts[k] +% u64(marks[k].count_ones()) }
   Size(total)
 }
 
 // Returns the number of the run's first field whose value needs more than `narrow` bits.
-pub simd fn find_too_wide(bytes: [u8], run: Run, narrow: Width, is_signed: Bool) -> Size? {
+pub simd fn find_too_wide(run: Run, narrow: Width, is_signed: Bool) -> Size? {
   // An unsigned value fits if the bits that narrowing would drop are all 0, and a signed one if
   // each of them repeats the bit below it.
   dropped = repeat(~low_mask(narrow), run.width)
   signs = if is_signed { u64.max_value() } else { 0 }
-  first_marked(bytes, run, group => (group ^ ((group <<% 1) & signs)) & dropped)
+  first_marked(run, group => (group ^ ((group <<% 1) & signs)) & dropped)
 }
 
 // What a group is tested against: copies of a field, and the top bit of each of them.
@@ -79,16 +76,16 @@ inline fn Scan.new(run: Run) -> Scan {
   Scan { run, reader, group_width: width, row_bits: row_size * width }
 }
 
-inline fn Scan.marks(self, bytes: [u8], done: Int, mark: fn(u64) -> u64) -> Row {
-  groups = @reader.read(bytes, (@run.start + done) >> 3)
+inline fn Scan.marks(self, done: Int, mark: fn(u64) -> u64) -> Row {
+  groups = @reader.read(@run.bytes, (@run.start + done) >> 3)
   row_of(k => mark(groups[k]))
 }
 
 // Leaves out the marks that are past the run's end.
-inline fn Scan.last_marks(self, bytes: [u8], done: Int, mark: fn(u64) -> u64) -> Row {
-  marks = @marks(bytes, done, mark)
+inline fn Scan.last_marks(self, done: Int, mark: fn(u64) -> u64) -> Row {
+  marks = @marks(done, mark)
   starts = starts_from(0, @group_width)
-  left = u64(@run.count - done)
+  left = u64(@run.bits() - done)
   row_of(k => marks[k] & ~shifted_up(u64.max_value(), max(left, starts[k]) - starts[k]))
 }
 
@@ -97,14 +94,14 @@ inline fn Scan.field_at(self, done: Int, k: Int, bit: Int) -> Size {
   (done + k * @group_width + bit) / @run.width
 }
 
-inline fn first_marked(bytes: [u8], run: Run, mark: fn(u64) -> u64) -> Size? {
+inline fn first_marked(run: Run, mark: fn(u64) -> u64) -> Size? {
   scan = Scan(run)
-  for done in 0..run.count by scan.row_bits {
-    marks = scan.marks(bytes, done, mark)
+  for done in 0..run.bits() by scan.row_bits {
+    marks = scan.marks(done, mark)
     if marked_words(marks) != 0 {
       k = marked_words(marks).trailing_zeros()
       number = scan.field_at(done, k, word_in(marks, k).trailing_zeros())
-      return if number * run.width < run.count { number } else { none }
+      return if number < run.size { number } else { none }
     }
   }
 

@@ -3,7 +3,7 @@
 import odd_widths { PackedArray, Width }
 import random { Rng }
 import ../packed/elements { Element }
-import ./samples { pushed }
+import ./samples { SignedTiny, Tiny, pushed }
 
 type Step =
   | set
@@ -23,6 +23,7 @@ type Step =
   | insert_from
   | set_width
   | narrow_fully
+  | shrink_to_fit
 
 // The model follows SPEC.md with plain arithmetic, and uses nothing from the package.
 type Model { values: List<i128>, width: Width, is_signed: Bool }
@@ -131,6 +132,7 @@ fn take_step<T: Element>(
       expect is_accepted(() => array.insert_from(start, other.as_slice()))
         == model.splice(start, start, batch)
     }
+    :shrink_to_fit => array.shrink_to_fit()
     :set_width | :narrow_fully => {
       width = if step is :set_width {
         rng.below(64) + 1
@@ -180,9 +182,15 @@ fn compare<T: Element>(
   }
 }
 
-test "an array agrees with a plain list" (width: Width, steps: List<Step>, seed: Int) {
+fn compare_each_type(width: Width, steps: [Step], seed: Int) {
   compare(width, false, steps, seed, value => u64(value))
   compare(width, true, steps, seed, value => Int(value))
+  compare(width, false, steps, seed, value => Tiny { value: u64(value) })
+  compare(width, true, steps, seed, value => SignedTiny { value: Int(value) })
+}
+
+test "an array agrees with a plain list" (width: Width, steps: List<Step>, seed: Int) {
+  compare_each_type(width, steps, seed)
 }
 
 // Generated lists of steps are short, and seldom let an array grow large.
@@ -190,7 +198,6 @@ test "an array agrees with a plain list over a long run, from every width" {
   for width in 1..=64 {
     var rng = random.new(width)
     steps = List.filled_by(60, _ => Step.all[rng.below(Step.all.size)])
-    compare(width, false, steps, width, value => u64(value))
-    compare(width, true, steps, width, value => Int(value))
+    compare_each_type(width, steps, width)
   }
 }

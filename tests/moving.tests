@@ -1,7 +1,8 @@
-import odd_widths { DoesNotFit, UnsignedArray }
-import ./samples { pushed, ranges, size_of_several_rows, unsigned_values }
+import odd_widths { DoesNotFit, PackedArray }
+import ../packed/elements { Element }
+import ./samples { Tiny, pushed, ranges, size_of_several_rows, unsigned_values }
 
-fn expect_copy(original: UnsignedArray, values: [u64], from: Int, to: Int, count: Int) {
+fn expect_copy<T: Element>(original: PackedArray<T>, values: [T], from: Int, to: Int, count: Int) {
   var array = copy original, expected = copy values
   array.copy_items(from, to, count)
   expected[to..to + count].copy_from(values[from..from + count])
@@ -28,6 +29,18 @@ test "a copy from any position in a word" {
   for from in 0..130 {
     for count in [0, 1, 63, 64, 65, 128, 1100] {
       for to in [64, 101] { expect_copy(original, values, from, to, count) }
+    }
+  }
+}
+
+test "an overlapping copy that takes several rounds, at every width" {
+  for width in 1..=64 {
+    values = unsigned_values(width, 30_000 / width).map(value => Tiny { value })
+    original = pushed(width, values)
+    for distance in [1, 7, 64, values.size / 40, values.size / 3] {
+      count = values.size - distance - 5
+      expect_copy(original, values, 3, 3 + distance, count)
+      expect_copy(original, values, 3 + distance, 3, count)
     }
   }
 }

@@ -1,5 +1,5 @@
-import odd_widths { UnsignedArray }
-import ./samples { pushed, ranges, unsigned_values }
+import odd_widths { PackedArray }
+import ./samples { Tiny, pushed, ranges, unsigned_values }
 
 test "reversing a range changes just that range, at every width" {
   for width in 1..=64 {
@@ -27,15 +27,15 @@ test "reversing an array of each small size, at every width" {
   }
 }
 
-// These are too long to be saved on the stack, and the longer one takes several rounds.
+// These are too long to be saved on the stack, and take several rounds.
 test "reversing a long range" {
-  for width in [1, 19, 64] {
-    for bits in [33_000, 2_500_000] {
-      var values = unsigned_values(width, bits / width + 8)
-      var array = UnsignedArray.of(width, values)
+  for width in 1..=64 {
+    for more in [0, 1] {
+      var values = unsigned_values(width, 40_000 / width + more).map(value => Tiny { value })
+      var array = PackedArray<Tiny>.of(width, values)
       array.reverse_range(3, values.size - 2)
       values[3..values.size - 2].reverse()
-      expect array.list() == values
+      expect array == pushed(width, values)
     }
   }
 }

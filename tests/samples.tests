@@ -18,6 +18,26 @@ pub fn signed_values(width: Width, size: Size) -> List<Int> {
   unsigned_values(width, size).map(value => Int(i128(value) + smallest_signed(width)))
 }
 
+// Unsigned and signed values whose arrays split even short ranges into parts.
+pub data Tiny { value: u64 }
+pub data SignedTiny { value: Int }
+
+pub Tiny is Element {
+  is_signed = false
+  part_bits = 512
+
+  fn to_word(self) -> u64 { @value }
+  fn from_word(word: u64) -> Tiny { Tiny { value: word } }
+}
+
+pub SignedTiny is Element {
+  is_signed = true
+  part_bits = 512
+
+  fn to_word(self) -> u64 { u64.wrap(@value) }
+  fn from_word(word: u64) -> SignedTiny { SignedTiny { value: Int.wrap(word) } }
+}
+
 // These two go an element at a time, so that they can check the bulk operations.
 pub fn pushed<T: Element>(width: Width, values: [T]) -> PackedArray<T> {
   var array = PackedArray<T>.new(width)

@@ -1,8 +1,8 @@
 import odd_widths { DoesNotFit, PackedArray, SignedArray, Width, UnsignedArray }
 import ../packed/elements { Element }
 import ./samples {
-  largest_signed, largest_unsigned, pushed, signed_values, size_of_several_rows, smallest_signed,
-  unsigned_values,
+  SignedTiny, largest_signed, largest_unsigned, pushed, signed_values, size_of_several_rows,
+  smallest_signed, unsigned_values,
 }
 
 test "the narrowest width, worked by hand" {
@@ -74,8 +74,11 @@ test "changing between any two widths keeps every value" {
 }
 
 test "changing the width of an array that takes several rounds" {
-  for (narrow, wide) in [(3, 60), (19, 22)] {
-    expect_round_trip(signed_values(narrow, 2_500_000 / wide), narrow, wide)
+  for wide in 2..=64 {
+    for narrow in [1, wide / 2, wide - 1] {
+      values = signed_values(narrow, 40_000 / wide).map(value => SignedTiny { value })
+      expect_round_trip(values, narrow, wide)
+    }
   }
 }
 
