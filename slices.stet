@@ -44,18 +44,35 @@ pub inline fn PackedSlice.at(self, index: Int) -> T {
   decode<T>(read_field(@bytes, @bit_of(index), @width), @width)
 }
 
-// Gives the elements in order, to a `for` loop.
-pub type Values<T: Element> { rest: PackedSlice<T> }
+const batch_size = 256
+
+// Gives the elements in order, to a `for` loop. It unpacks a batch at a time into the end of
+// `batch`, and `at` is the next one's place there.
+pub type Values<T: Element> {
+  rest: PackedSlice<T>,
+  batch: [T; batch_size],
+  at: Int where 0 <= it <= batch_size,
+}
 
 pub Values<T: Element> is Iterator {
   inline fn next(edit self) -> T? {
-    value = try @rest.get(0)
-    @rest = @rest.slice(1, @rest.size)
-    value
+    if @at == batch_size {
+      if @rest.is_empty() { return none }
+      count = min(@rest.size, batch_size)
+      lists.unpack(@rest.bytes, @rest.bit_of(0), @rest.width, edit @batch[batch_size - count..])
+      @rest = @rest.slice(count, @rest.size)
+      @at = batch_size - count
+    }
+
+    @at += 1
+    @batch[@at - 1]
   }
 }
 
-pub inline fn PackedSlice.values(self) -> Values<T> { Values { rest: self } }
+pub inline fn PackedSlice.values(self) -> Values<T> {
+  Values { rest: self, batch: [T.from_word(0); batch_size], at: batch_size }
+}
+
 pub inline fn PackedArray.values(self) -> Values<T> { @as_slice().values() }
 
 // Returns the position in the bytes at which an element starts.

@@ -14,6 +14,16 @@ test "a slice reads its own elements and no others, at every width" {
   }
 }
 
+test "a loop's values carry on from one batch to the next" {
+  for width in 1..=64 {
+    values = signed_values(width, 800)
+    array = pushed(width, values)
+    for size in [255, 256, 257, 512, 797] {
+      expect array.slice(3, 3 + size).values().list() == values[3..3 + size]
+    }
+  }
+}
+
 test "a slice of a slice counts from the first one's start" {
   array = pushed(7, [10, 11, 12, 13, 14, 15])
   inner = array.slice(1, 5).slice(2, 4)
