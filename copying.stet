@@ -40,11 +40,16 @@ pub fn PackedArray.extend_from(edit self, source: PackedSlice<T>) fails DoesNotF
 fn PackedArray.overwrite(edit self, index: Size, source: PackedSlice<T>) {
   width = @width
   @write(index, index + source.size, (edit bytes, bit, first, last) => {
-    copy_run<T>(source.slice(first, last).run(), edit bytes, bit, width)
+    source.slice(first, last).copy_to(edit bytes, bit, width)
   })
 }
 
-// Writes a run's elements at some width, from bit `to` on.
+// These two write elements at some width, from bit `to` on.
+
+inline fn PackedSlice.copy_to(self, edit bytes: [u8], to: Bits, width: Width) {
+  @each_run((done, run) => copy_run<T>(run, edit bytes, to + done * width, width))
+}
+
 inline fn copy_run<T: Element>(run: Run, edit bytes: [u8], to: Bits, width: Width) {
   if run.width == width {
     copy_bits(run.bytes, run.start, edit bytes, to, run.size * width)

@@ -5,7 +5,7 @@
 
 pub module
 
-part slices, packing, copying, searching, splitting, staging, widths
+part slices, packing, copying, searching, segments, splitting, staging, widths
 
 import parallel
 import ./packed/copies { copy_bits, move_bits }
@@ -18,9 +18,6 @@ import ./packed/resizing { Resize }
 import ./packed/reversing
 import ./packed/scans
 
-// The system maps a large list's memory this many bytes at a time.
-const huge_page = 2 << 20
-
 // The number of bits in each element, from 1 to 64.
 pub type Width = fields.Width
 
@@ -30,9 +27,10 @@ pub type UnsignedArray = PackedArray<u64>
 // Holds values from -2^(width - 1) to 2^(width - 1) - 1.
 pub type SignedArray = PackedArray<Int>
 
-// Every bit after the last element is 0, so equal arrays have equal bytes.
+// There's a segment for each index up to and including `size`. Every bit after a segment's last
+// element is 0, so equal arrays have equal bytes.
 pub type PackedArray<T: Element> {
-  bytes: List<u8>,
+  segments: List<List<u8>>,
   pub readonly width: Width,
   pub readonly size: Size,
 }
@@ -87,7 +85,7 @@ pub inline fn PackedArray.set(edit self, index: Int, value: T) fails DoesNotFit 
   }
 
   check_fits(value, index, @width)
-  write_field(edit @bytes, index * @width, @width, value.to_word())
+  @store(index, value)
 }
 
 pub fn PackedArray.push(edit self, value: T) fails DoesNotFit {
@@ -95,7 +93,7 @@ pub fn PackedArray.push(edit self, value: T) fails DoesNotFit {
 
   check_fits(value, @size, @width)
   @grow(1)
-  write_field(edit @bytes, (@size - 1) * @width, @width, value.to_word())
+  @store(@size - 1, value)
 }
 
 // Removes the last element and returns it, or returns none if the array is empty.
@@ -109,7 +107,8 @@ pub fn PackedArray.pop(edit self) -> ignorable T? {
 pub fn PackedArray.truncate(edit self, size: Size) {
   if size >= @size { return }
   @size = size
-  @trim()
+  @segments.truncate(segment_of<T>(size) + 1)
+  @trim(segment_of<T>(size))
 }
 
 // Adds copies of `value` until there are at least `size` elements.
@@ -147,8 +146,19 @@ pub fn PackedArray.copy_items(edit self, from: Int, to: Int, count: Int) {
   require 0 <= count, 0 <= from <= @size - count, 0 <= to <= @size - count
 
   if from == to { return }
-  if not parts.is_short(count, @width, T.part_bits) { return @move_long(from, @width, to, count) }
-  move_bits(edit @bytes, from * @width, to * @width, count * @width)
+  if not is_short<T>(from, count, @width) or not in_one_segment<T>(to, count) {
+    return @move_long(from, @width, to, count)
+  }
+
+  (source, target) = (segment_of<T>(from), segment_of<T>(to))
+  (from_bit, to_bit, bits) = (place_of<T>(from) * @width, place_of<T>(to) * @width, count * @width)
+  if source == target {
+    return move_bits(edit @segments[target], from_bit, to_bit, bits)
+  }
+
+  @segments.edit_two(source, target, (read, written) => {
+    copy_bits(read, from_bit, edit written, to_bit, bits)
+  })
 }
 
 // Puts a value at `index`, and moves the elements from there on up by one.
@@ -158,7 +168,7 @@ pub fn PackedArray.insert(edit self, index: Int, value: T) fails DoesNotFit {
 
   check_fits(value, index, @width)
   @open_gap(index, 1)
-  write_field(edit @bytes, index * @width, @width, value.to_word())
+  @store(index, value)
 }
 
 // Removes an element and returns it. The later ones move down by one.
@@ -184,37 +194,27 @@ pub fn PackedArray.reverse(edit self) { @reverse_range(0, @size) }
 pub fn PackedArray.reverse_range(edit self, start: Int, end: Int) {
   require 0 <= start <= end <= @size
 
-  if (end - start) * @width > reversing.short_bits { return @reverse_long(start, end) }
-  reversing.reverse_short(edit @bytes, start * @width, end - start, @width)
+  count = end - start
+  if count * @width > reversing.short_bits or not in_one_segment<T>(start, count) {
+    return @reverse_long(start, end)
+  }
+
+  edit bytes = @segments[segment_of<T>(start)]
+  reversing.reverse_short(edit bytes, place_of<T>(start) * @width, count, @width)
 }
 
-// Makes room for `more` elements, so that adding them won't allocate.
+// Makes room for `more` elements, so that adding them won't move those that are there. It won't
+// allocate either, except once in each 2^27 elements.
 pub fn PackedArray.reserve(edit self, more: Size) {
-  @bytes.reserve_exact(bytes_for((@size + more) * @width) - @bytes.size)
+  number = segment_of<T>(@size)
+  edit bytes = @segments[number]
+  bytes.reserve_exact(segment_bytes<T>(number, @size + more, @width) - bytes.size)
 }
 
 // Gives back the memory that removals or narrowing have freed, or that was reserved and not used.
-// This moves the elements, and briefly holds both copies.
+// This moves the elements, and briefly holds two copies of up to 2^27 of them.
 pub fn PackedArray.shrink_to_fit(edit self) {
-  if parts.is_short(@size, @width, T.part_bits) { return @bytes.shrink_to_fit() }
-
-  // New zeros take no memory until they're written, so the cores share that cost too.
-  var moved = List.filled(@bytes.size, u8(0))
-  moved.parallel_chunks(huge_page, (at, edit page) => page.copy_from(@bytes[at..at + page.size]))
-  @bytes = moved
-}
-
-// Returns the bits that store an element.
-inline fn PackedArray.field(self, index: Size) -> u64 { read_field(@bytes, index * @width, @width) }
-
-fn PackedArray.zeros(width: Width, size: Size) -> PackedArray<T> {
-  PackedArray { bytes: List.filled(bytes_for(size * width), u8(0)), width, size }
-}
-
-// Adds zeros at the end.
-inline fn PackedArray.grow(edit self, more: Size) {
-  @size += more
-  @bytes.grow_to(bytes_for(@size * @width), 0)
+  for edit bytes in @segments { shrink_segment(edit bytes) }
 }
 
 // Adds `count` elements at `index`, which the caller has to overwrite.
@@ -222,14 +222,6 @@ fn PackedArray.open_gap(edit self, index: Size, count: Size) {
   moved = @size - index
   @grow(count)
   @copy_items(index, index + count, moved)
-}
-
-// Drops and clears what's left behind the last element, after the size or the width has shrunk.
-fn PackedArray.trim(edit self) {
-  end = @size * @width
-  @bytes.truncate(bytes_for(end))
-  @bytes[end >> 3] &= (u8(1) << (end & 7)) - 1
-  @bytes[(end >> 3) + 1..].fill(0)
 }
 
 inline fn check_fits<T: Element>(value: T, index: Size, width: Width) fails DoesNotFit {

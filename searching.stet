@@ -19,9 +19,9 @@ pub fn PackedSlice.find_last(self, value: T) -> Size? {
 pub fn PackedSlice.count(self, value: T) -> Size {
   if not fits(value, @width) { return 0 }
   field = value.to_word()
-  if @is_short() { return scans.count_equal(@run(), field) }
+  if @is_short() { return scans.count_equal(@first_run(), field) }
   parallel
-    .filled_by(@parts().count(), number => scans.count_equal(@part(number).run(), field))
+    .filled_by(@parts().count(), number => scans.count_equal(@part(number).first_run(), field))
     .sum()
 }
 

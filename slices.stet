@@ -5,15 +5,15 @@ part of odd_widths
 // A run of an array's elements, which borrows the array and copies nothing. Its indexes count from
 // its own first element.
 pub type PackedSlice<T: Element> {
-  // These are all of the array's bytes, so every element starts at a multiple of width.
-  bytes: [u8],
+  // These are all of the array's segments, and `offset` is the first element's index in the array.
+  segments: [List<u8>],
   offset: Size,
   pub readonly width: Width,
   pub readonly size: Size,
 }
 
 pub inline fn PackedArray.as_slice(self) -> PackedSlice<T> {
-  PackedSlice { bytes: @bytes, offset: 0, width: @width, size: @size }
+  PackedSlice { segments: @segments, offset: 0, width: @width, size: @size }
 }
 
 // Returns the elements in start..end.
@@ -41,7 +41,7 @@ pub inline fn PackedSlice.get(self, index: Int) -> T? {
 pub inline fn PackedSlice.at(self, index: Int) -> T {
   require 0 <= index < @size
 
-  decode<T>(read_field(@bytes, @bit_of(index), @width), @width)
+  decode<T>(field_at<T>(@segments, @offset + index, @width), @width)
 }
 
 const batch_size = 256
@@ -58,8 +58,9 @@ pub Values<T: Element> is Iterator {
   inline fn next(edit self) -> T? {
     if @at == batch_size {
       if @rest.is_empty() { return none }
-      count = min(@rest.size, batch_size)
-      lists.unpack(@rest.bytes, @rest.bit_of(0), @rest.width, edit @batch[batch_size - count..])
+      run = @rest.first_run()
+      count = min(run.size, batch_size)
+      lists.unpack(run.bytes, run.start, run.width, edit @batch[batch_size - count..])
       @rest = @rest.slice(count, @rest.size)
       @at = batch_size - count
     }
@@ -74,6 +75,3 @@ pub inline fn PackedSlice.values(self) -> Values<T> {
 }
 
 pub inline fn PackedArray.values(self) -> Values<T> { @as_slice().values() }
-
-// Returns the position in the bytes at which an element starts.
-inline fn PackedSlice.bit_of(self, index: Size) -> Bits { (@offset + index) * @width }

@@ -16,17 +16,10 @@ fn Stage.new(size: Size, width: Width) -> Stage<T> {
 
 fn Stage.save(edit self, source: PackedSlice<T>) {
   width = @width
-  edit room = @bytes[fields.padding..]
-  parts.edit_parts(
-    edit room,
-    0,
-    source.size,
-    width,
-    T.part_bits,
-    (edit bytes, bit, first, last) => {
-      copy_run<T>(source.slice(first, last).run(), edit bytes, bit, width)
-    },
-  )
+  split = Parts { start: 0, end: source.size, step: part_size<T>(width) }
+  split.edit_each(edit @bytes[fields.padding..], width, (edit bytes, bit, first, last) => {
+    source.slice(first, last).copy_to(edit bytes, bit, width)
+  })
 
   @size = source.size
 }
@@ -39,7 +32,7 @@ fn Stage.saved(self) -> Run {
 // that's another width, the two indexes have to be the same.
 fn PackedArray.move_long(edit self, from: Size, from_width: Width, to: Size, count: Size) {
   width = @width
-  step = parts_per_round * parts.part_size(max(width, from_width), T.part_bits)
+  step = parts_per_round * part_size<T>(max(width, from_width))
   rounds = Parts { start: to, end: to + count, step }
   var stage = Stage<T>.new(min(step, count), from_width)
   for round in 0..rounds.count() {
@@ -55,7 +48,7 @@ fn PackedArray.move_long(edit self, from: Size, from_width: Width, to: Size, cou
 
 // Reverses start..end by swapping runs from its two ends.
 fn PackedArray.reverse_long(edit self, start: Size, end: Size) {
-  step = min(parts_per_round * parts.part_size(@width, T.part_bits), (end - start).ceil_div(2))
+  step = min(parts_per_round * part_size<T>(@width), (end - start).ceil_div(2))
   var front = Stage<T>.new(step, @width), back = Stage<T>.new(step, @width), low = start, high = end
   while high - low > 1 {
     decreases high - low

@@ -27,14 +27,9 @@ pub fn PackedArray.set_width(edit self, width: Width) fails DoesNotFit {
   if width == @width { return }
   @as_slice().check_fits(0, width)
 
-  needed = bytes_for(@size * width)
-  if needed > @bytes.size {
-    @bytes.reserve_exact(needed - @bytes.size)
-    @bytes.grow_to(needed, 0)
-  }
-
+  if width > @width { @make_room_for_width(width) }
   @move_long(0, replace(edit @width, width), 0, @size)
-  @trim()
+  for number in 0..@segments.size { @trim(number) }
 }
 
 // `start` is the index that the first element would have.

@@ -6,9 +6,11 @@ import ./fields { Width, low_mask }
 pub trait Element: Plain + Equal {
   const is_signed: Bool
 
-  // The most bits that a core works on at a time. The tests have element types that make this tiny,
-  // so that short arrays take the paths of long ones.
+  // A core works on at most `part_bits` bits at a time, and a segment has 2^segment_shift elements.
+  // The tests have element types that make these tiny, so that short arrays take the paths of long
+  // ones. Smaller segments would make random access slower, since each starts in small pages.
   const part_bits: Size = 1 << 20
+  const segment_shift: Int = 27
 
   to_word(self) -> u64 uses nothing
   from_word(word: u64) -> Self uses nothing
@@ -28,13 +30,16 @@ pub Int is Element {
   fn from_word(word: u64) -> Int { Int.wrap(word) }
 }
 
-// Returns the value that the lowest `width` bits of a word stand for.
-pub inline fn decode<T: Element>(word: u64, width: Width) -> T {
-  if not T.is_signed { return T.from_word(word & low_mask(width)) }
-  T.from_word(u64.wrap(Int.wrap(word <<% (64 - width)) >> (64 - width)))
+// Returns the value that a field of this width stands for. If it's signed, the bits above the field
+// needn't be 0.
+pub inline fn decode<T: Element>(field: u64, width: Width) -> T {
+  if not T.is_signed { return T.from_word(field) }
+  T.from_word(u64.wrap(Int.wrap(field <<% (64 - width)) >> (64 - width)))
 }
 
-pub inline fn fits<T: Element>(value: T, width: Width) -> Bool { excess(value, width) == 0 }
+pub inline fn fits<T: Element>(value: T, width: Width) -> Bool {
+  value.to_word() +% sign_bit<T>(width) <= low_mask(width)
+}
 
 // Returns a word that's 0 exactly when the value fits. Adding the sign bit moves the range of
 // signed values onto the unsigned one.

@@ -44,6 +44,9 @@ pub inline fn read_field(bytes: [u8], start: Bits, width: Width) -> u64 {
 
   (at, shift) = (start >> 3, start & 7)
   var field = bytes.load_le64(at) >> shift
+
+  // The compiler moves this test out of a caller's loop, which it can't do with the next one.
+  if width <= 57 { return field & ((u64(1) << width) - 1) }
   if shift > 64 - width { field |= u64(bytes[at + 8]) <<% (64 - shift) }
   field & low_mask(width)
 }

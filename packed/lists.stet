@@ -24,16 +24,17 @@ pub simd fn all_fit<T: Element>(values: [T], width: Width) -> Bool {
 // Fills `values` from the fields that begin at bit `start`.
 pub simd fn unpack<T: Element>(bytes: [u8], start: Bits, width: Width, edit values: [T]) {
   reader = Reader(starts_from(start, width))
+  mask = if T.is_signed { u64.max_value() } else { low_mask(width) }
   var at: Size = start >> 3, done: Size = 0
   while done <= values.size - row_size {
     row = reader.read(bytes, at)
-    for k in 0..row_size { values[done + k] = decode<T>(row[k], width) }
+    for k in 0..row_size { values[done + k] = decode<T>(row[k] & mask, width) }
     (at, done) = (at + width, done + row_size)
   }
 
   row = reader.read(bytes, at)
   var last = [T.from_word(0); row_size]
-  for k in 0..row_size { last[k] = decode<T>(row[k], width) }
+  for k in 0..row_size { last[k] = decode<T>(row[k] & mask, width) }
   values[done..].copy_from(last[..values.size - done])
 }
 

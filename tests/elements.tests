@@ -1,7 +1,7 @@
-import odd_widths { DoesNotFit, SignedArray, UnsignedArray, Width }
+import odd_widths { DoesNotFit, PackedArray, SignedArray, UnsignedArray, Width }
 import ./samples {
-  largest_signed, largest_unsigned, pushed, signed_values, smallest_signed, unsigned_values,
-  values_of,
+  SignedTiny, largest_signed, largest_unsigned, pushed, signed_values, smallest_signed,
+  unsigned_values, values_of,
 }
 
 test "values read back as they were stored, at every width" {
@@ -27,6 +27,35 @@ test "writing one element never disturbs another" {
 
         array.set(index, background)
       }
+    }
+  }
+}
+
+test "writing one element never disturbs another, across segments" {
+  for width in 1..=64 {
+    (zero, ones) = (SignedTiny { value: 0 }, SignedTiny { value: -1 })
+    var array = pushed(width, List.filled(260, zero))
+    for index in [0, 127, 128, 129, 255, 256, 259] {
+      array.set(index, ones)
+      expect values_of(array) == List.filled_by(260, k => if k == index { ones } else { zero })
+      array.set(index, zero)
+    }
+  }
+}
+
+test "arrays with the same values are equal, however their segments came and went" {
+  for width in 1..=64 {
+    values = signed_values(width, 400).map(value => SignedTiny { value })
+    var array = pushed(width, values)
+    for size in [385, 384, 383, 128, 0] {
+      array.truncate(size)
+      expect array == pushed(width, values[..size])
+      expect array == PackedArray<SignedTiny>.of(width, values[..size])
+
+      array.reserve(300)
+      array.grow_to(size + 300, SignedTiny { value: 0 })
+      expect array.slice(size, size + 300).to_array()
+        == PackedArray<SignedTiny>.filled(width, 300, SignedTiny { value: 0 })
     }
   }
 }

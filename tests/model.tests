@@ -161,6 +161,8 @@ fn expect_same<T: Element>(
   end = start + rng.below(values.size - start + 1)
   slice = array.slice(start, end)
   wanted = rng.choice(values) else convert(0)
+  expect slice.values().list() == values[start..end] and slice.list() == values[start..end]
+  expect slice.get(0) == values[start..end].first()
   expect slice.find(wanted) == values[start..end].find(wanted)
   expect slice.find_last(wanted) == values[start..end].find_last(wanted)
   expect slice.count(wanted) == values[start..end].count(value => value == wanted)

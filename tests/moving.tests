@@ -33,6 +33,17 @@ test "a copy from any position in a word" {
   }
 }
 
+test "a short copy within, between and across segments" {
+  for width in 1..=64 {
+    values = unsigned_values(width, 400).map(value => Tiny { value })
+    original = pushed(width, values)
+    places = [3, 116, 120, 128, 133, 388]
+    for from in places {
+      for to in places { expect_copy(original, values, from, to, 12) }
+    }
+  }
+}
+
 test "an overlapping copy that takes several rounds, at every width" {
   for width in 1..=64 {
     values = unsigned_values(width, 30_000 / width).map(value => Tiny { value })

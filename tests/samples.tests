@@ -18,13 +18,14 @@ pub fn signed_values(width: Width, size: Size) -> List<Int> {
   unsigned_values(width, size).map(value => Int(i128(value) + smallest_signed(width)))
 }
 
-// Unsigned and signed values whose arrays split even short ranges into parts.
+// Unsigned and signed values whose arrays split even short ranges into parts and segments.
 pub data Tiny { value: u64 }
 pub data SignedTiny { value: Int }
 
 pub Tiny is Element {
   is_signed = false
   part_bits = 512
+  segment_shift = 7
 
   fn to_word(self) -> u64 { @value }
   fn from_word(word: u64) -> Tiny { Tiny { value: word } }
@@ -33,6 +34,7 @@ pub Tiny is Element {
 pub SignedTiny is Element {
   is_signed = true
   part_bits = 512
+  segment_shift = 7
 
   fn to_word(self) -> u64 { u64.wrap(@value) }
   fn from_word(word: u64) -> SignedTiny { SignedTiny { value: Int.wrap(word) } }
