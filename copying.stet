@@ -52,9 +52,8 @@ inline fn PackedSlice.copy_to(self, edit bytes: [u8], to: Bits, width: Width) {
 
 inline fn copy_run<T: Element>(run: Run, edit bytes: [u8], to: Bits, width: Width) {
   if run.width == width {
-    copy_bits(run.bytes, run.start, edit bytes, to, run.size * width)
+    copy_bits(run, edit bytes, to)
   } else {
-    resize = Resize { from: run.width, to: width, is_signed: T.is_signed }
-    resize.transfer(run.bytes, run.start, edit bytes, to, run.size)
+    resizing.copy_resized(run, edit bytes, to, width, T.is_signed)
   }
 }

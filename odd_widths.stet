@@ -14,9 +14,9 @@ import ./packed/fields { Bits, Run, low_mask, read_field, bytes_for, write_field
 import ./packed/lists
 import ./packed/parts { Parts }
 import ./packed/patterns
-import ./packed/resizing { Resize }
+import ./packed/resizing
 import ./packed/reversing
-import ./packed/scans
+import ./packed/scans { Direction }
 
 // The number of bits in each element, from 1 to 64.
 pub type Width = fields.Width
@@ -151,13 +151,14 @@ pub fn PackedArray.copy_items(edit self, from: Int, to: Int, count: Int) {
   }
 
   (source, target) = (segment_of<T>(from), segment_of<T>(to))
-  (from_bit, to_bit, bits) = (place_of<T>(from) * @width, place_of<T>(to) * @width, count * @width)
+  width = @width
+  (from_bit, to_bit) = (place_of<T>(from) * width, place_of<T>(to) * width)
   if source == target {
-    return move_bits(edit @segments[target], from_bit, to_bit, bits)
+    return move_bits(edit @segments[target], from_bit, to_bit, count * width)
   }
 
   @segments.edit_two(source, target, (read, written) => {
-    copy_bits(read, from_bit, edit written, to_bit, bits)
+    copy_bits(Run { bytes: read, start: from_bit, size: count, width }, edit written, to_bit)
   })
 }
 

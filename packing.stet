@@ -34,15 +34,11 @@ pub fn PackedArray.pack_from(edit self, index: Int, values: [T]) fails DoesNotFi
 pub fn PackedSlice.unpack_into(self, edit values: [T]) {
   require values.size == @size
 
-  if @is_short() { return unpack_run(@first_run(), edit values) }
+  if @is_short() { return lists.unpack(@first_run(), edit values) }
   values.parallel_chunks(part_size<T>(@width), (first, edit chunk) => {
     @slice(first, first + chunk.size)
-      .each_run((done, run) => { unpack_run(run, edit chunk[done..done + run.size]) })
+      .each_run((done, run) => { lists.unpack(run, edit chunk[done..done + run.size]) })
   })
-}
-
-inline fn unpack_run<T: Element>(run: Run, edit values: [T]) {
-  lists.unpack(run.bytes, run.start, run.width, edit values)
 }
 
 pub fn PackedSlice.list(self) -> List<T> {

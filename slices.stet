@@ -60,7 +60,7 @@ pub Values<T: Element> is Iterator {
       if @rest.is_empty() { return none }
       run = @rest.first_run()
       count = min(run.size, batch_size)
-      lists.unpack(run.bytes, run.start, run.width, edit @batch[batch_size - count..])
+      lists.unpack(run, edit @batch[batch_size - count..])
       @rest = @rest.slice(count, @rest.size)
       @at = batch_size - count
     }

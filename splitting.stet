@@ -55,8 +55,6 @@ fn PackedArray.write_parts(
   }
 }
 
-type Direction = forward | backward
-
 // A search takes at most this many parts at a time, which limits how far it goes past a match.
 const largest_batch = 128
 

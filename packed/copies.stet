@@ -1,7 +1,7 @@
 // Copies runs of bits between any two positions. The destination's first and last bytes are merged
 // with what they held, and the bytes between them are shifted into place a row at a time.
 
-import ./fields { Bits, blend }
+import ./fields { Bits, Run, blend }
 import ./rows { Row, load_row, row_bytes, row_of, store_first, store_row }
 
 // Copies `count` bits within one string. The two runs may overlap.
@@ -30,17 +30,19 @@ pub simd fn move_bits(edit bytes: [u8], from: Bits, to: Bits, count: Bits) {
   move.store_ends(edit bytes, ends)
 }
 
-// Copies `count` bits from one string to another, and touches no byte outside them.
-pub simd fn copy_bits(source: [u8], from: Bits, edit bytes: [u8], to: Bits, count: Bits) {
-  if count == 0 { return }
+// Copies a run to bit `to` of another string, and touches no byte outside its new place.
+pub simd fn copy_bits(run: Run, edit bytes: [u8], to: Bits) {
+  if run.size == 0 { return }
 
-  move = Move(from, to, count)
-  ends = move.ends(source, bytes)
+  ahead = run.start_prefetching()
+  move = Move(run.start, to, run.bits())
+  ends = move.ends(run.bytes, bytes)
   for done in 0..move.rows_size by row_bytes {
-    store_row(edit bytes, move.to + done, move.row(source, done))
+    run.bytes.prefetch(move.from + done + ahead)
+    store_row(edit bytes, move.to + done, move.row(run.bytes, done))
   }
 
-  move.store_rest(edit bytes, move.row(source, move.rows_size))
+  move.store_rest(edit bytes, move.row(run.bytes, move.rows_size))
   move.store_ends(edit bytes, ends)
 }
 

@@ -22,6 +22,23 @@ pub inline fn Run.slice(self, first: Size, last: Size) -> Run {
   Run { ..self, start: @start + first * @width, size: last - first }
 }
 
+const cache_line = 64
+const prefetch_distance = 4096
+
+// Returns how many bytes ahead a loop over the run should prefetch. A short run is prefetched here
+// and all at once, so that it waits for memory just once, and then the answer is 0.
+pub inline fn Run.start_prefetching(self) -> Size {
+  if @bits() > 8 * prefetch_distance { return prefetch_distance }
+  var at = @start >> 3
+  end = ((@start + @bits()) >> 3) + cache_line
+  while at < end {
+    @bytes.prefetch(at)
+    at += cache_line
+  }
+
+  0
+}
+
 // A string is followed by this many bytes, so that a row may be loaded from a little way past its
 // end.
 pub const padding = 80

@@ -1,7 +1,7 @@
 // Converts between a run of fields and an ordinary list of values, a row at a time.
 
 import ./elements { Element, decode }
-import ./fields { Bits, Width, low_mask }
+import ./fields { Bits, Run, Width, low_mask }
 import ./rows { ByteWidth, Reader, Row, row_bytes, row_of, row_size, starts_from, write_rows }
 
 // Says whether every value fits the width.
@@ -21,12 +21,17 @@ pub simd fn all_fit<T: Element>(values: [T], width: Width) -> Bool {
   any == 0
 }
 
-// Fills `values` from the fields that begin at bit `start`.
-pub simd fn unpack<T: Element>(bytes: [u8], start: Bits, width: Width, edit values: [T]) {
+// Fills `values` from a run's first fields.
+pub simd fn unpack<T: Element>(run: Run, edit values: [T]) {
+  require values.size <= run.size
+
+  (bytes, start, width) = (run.bytes, run.start, run.width)
+  ahead = run.start_prefetching()
   reader = Reader(starts_from(start, width))
   mask = if T.is_signed { u64.max_value() } else { low_mask(width) }
   var at: Size = start >> 3, done: Size = 0
   while done <= values.size - row_size {
+    bytes.prefetch(at + ahead)
     row = reader.read(bytes, at)
     for k in 0..row_size { values[done + k] = decode<T>(row[k] & mask, width) }
     (at, done) = (at + width, done + row_size)

@@ -1,63 +1,67 @@
 // Copies a run of fields to another width, a row of groups at a time.
 
-import ./fields { Bits, Shift, Width, padding }
+import ./fields { Bits, Run, Shift, Width, padding }
 import ./lanes { Plan, steps_for }
 import ./patterns { repeat }
-import ./rows { Reader, row_of, starts_from, write_rows }
+import ./rows { Reader, Row, row_of, starts_from, write_rows }
 
-// A change from one width to another. Every value has to fit the new width.
-pub data Resize { from: Width, to: Width, is_signed: Bool } where from != to
+// Copies a run to bit `to` of another string, at another width. Every value has to fit that.
+pub fn copy_resized(run: Run, edit bytes: [u8], to: Bits, width: Width, is_signed: Bool) {
+  require width != run.width
 
-// Copies `count` fields from bit `from` of one string to bit `to` of another.
-pub fn Resize.transfer(self, source: [u8], from: Bits, edit bytes: [u8], to: Bits, count: Size) {
-  if @to > @from {
-    @widen(source, from, edit bytes, to, count)
-  } else if @to << steps_for(@from) >= 8 {
-    @narrow(source, from, edit bytes, to, count)
+  if width > run.width {
+    widen(run, edit bytes, to, width, is_signed)
+  } else if width << steps_for(run.width) >= 8 {
+    narrow(run, edit bytes, to, width)
   } else {
-    @narrow_twice(source, from, edit bytes, to, count)
+    narrow_twice(run, edit bytes, to, width)
   }
 }
 
-simd fn Resize.widen(self, source: [u8], from: Bits, edit bytes: [u8], to: Bits, count: Size) {
-  plan = Plan.resizing(@from, @to)
-  steps = steps_for(@to)
-  group_width = @from << steps
-  reader = Reader(starts_from(from, group_width))
-  signs = if @is_signed { repeat(u64(1) << (@from - 1), @to) } else { 0 }
-  gap = Shift(@to - @from)
-  var at = from >> 3
-  write_rows(edit bytes, to, count * @to, @to << steps, () => {
-    groups = plan.widened(reader.read(source, at))
-    at += group_width
+simd fn widen(run: Run, edit bytes: [u8], to: Bits, width: Width, is_signed: Bool) {
+  plan = Plan.resizing(run.width, width)
+  if not is_signed {
+    return convert(run, edit bytes, to, width, groups => plan.widened(groups))
+  }
 
+  signs = repeat(u64(1) << (run.width - 1), width)
+  gap = Shift(width - run.width)
+  convert(run, edit bytes, to, width, groups => {
     // The bit above a negative lane's gap, minus the gap's first bit, is a gap full of ones.
-    gaps = row_of(k => (groups[k] & signs) <<% 1)
-    row_of(k => groups[k] | ((gaps[k] <<% gap) -% gaps[k]))
+    spread = plan.widened(groups)
+    gaps = row_of(k => (spread[k] & signs) <<% 1)
+    row_of(k => spread[k] | ((gaps[k] <<% gap) -% gaps[k]))
   })
 }
 
-simd fn Resize.narrow(self, source: [u8], from: Bits, edit bytes: [u8], to: Bits, count: Size) {
-  plan = Plan.resizing(@from, @to)
-  steps = steps_for(@from)
-  group_width = @from << steps
-  reader = Reader(starts_from(from, group_width))
-  var at = from >> 3
-  write_rows(edit bytes, to, count * @to, @to << steps, () => {
-    groups = reader.read(source, at)
-    at += group_width
-    plan.narrowed(groups)
-  })
+simd fn narrow(run: Run, edit bytes: [u8], to: Bits, width: Width) {
+  plan = Plan.resizing(run.width, width)
+  convert(run, edit bytes, to, width, groups => plan.narrowed(groups))
 }
 
 const buffer_size = 1024
 
 // A group that would narrow to less than a byte can't be written, so this goes by way of 8 bits.
-fn Resize.narrow_twice(self, source: [u8], from: Bits, edit bytes: [u8], to: Bits, count: Size) {
+fn narrow_twice(run: Run, edit bytes: [u8], to: Bits, width: Width) {
   var buffer = [u8(0); buffer_size + padding]
-  for done in 0..count by buffer_size {
-    size = min(buffer_size, count - done)
-    Resize { ..self, to: 8 }.narrow(source, from + done * @from, edit buffer, 0, size)
-    Resize { ..self, from: 8 }.narrow(buffer, 0, edit bytes, to + done * @to, size)
+  for done in 0..run.size by buffer_size {
+    size = min(buffer_size, run.size - done)
+    narrow(run.slice(done, done + size), edit buffer, 0, 8)
+    narrow(Run { bytes: buffer, start: 0, size, width: 8 }, edit bytes, to + done * width, width)
   }
+}
+
+// Passes each row of the run's groups through `change`, which gives their lanes the new width.
+inline fn convert(run: Run, edit bytes: [u8], to: Bits, width: Width, change: fn(Row) -> Row) {
+  ahead = run.start_prefetching()
+  steps = steps_for(max(run.width, width))
+  group_width = run.width << steps
+  reader = Reader(starts_from(run.start, group_width))
+  var at = run.start >> 3
+  write_rows(edit bytes, to, run.size * width, width << steps, () => {
+    run.bytes.prefetch(at + ahead)
+    groups = reader.read(run.bytes, at)
+    at += group_width
+    change(groups)
+  })
 }

@@ -5,6 +5,8 @@ import ./fields { Bits, Run, Width, low_mask }
 import ./patterns { group_width, repeat }
 import ./rows { Reader, Row, row_of, row_size, shifted_up, starts_from }
 
+pub type Direction = forward | backward
+
 // Returns the number of the run's first field that equals `field`.
 pub simd fn find_first(run: Run, field: u64) -> Size? {
   probe = Probe(field, run.width)
@@ -13,7 +15,7 @@ pub simd fn find_first(run: Run, field: u64) -> Size? {
 
 pub simd fn find_last(run: Run, field: u64) -> Size? {
   probe = Probe(field, run.width)
-  scan = Scan(run)
+  scan = Scan(run, :backward)
   var done = run.bits() - run.bits() % scan.row_bits
   var marks = scan.last_marks(done, group => probe.mark_equal(group))
   while marked_words(marks) == 0 {
@@ -28,7 +30,7 @@ pub simd fn find_last(run: Run, field: u64) -> Size? {
 
 pub simd fn count_equal(run: Run, field: u64) -> Size {
   probe = Probe(field, run.width)
-  scan = Scan(run)
+  scan = Scan(run, :forward)
   var counts = [u64(0); row_size], done = 0
   while done <= run.bits() - scan.row_bits {
     marks = scan.marks(done, group => probe.mark_equal(group))
@@ -68,16 +70,20 @@ inline fn Probe.mark_equal(self, group: u64) -> u64 {
 }
 
 // Reads a run's rows. Its methods are told how many bits of the run come before the row.
-data Scan { run: Run, reader: Reader, group_width: Width, row_bits: Bits }
+data Scan { run: Run, reader: Reader, group_width: Width, row_bits: Bits, ahead: Int }
 
-inline fn Scan.new(run: Run) -> Scan {
+inline fn Scan.new(run: Run, direction: Direction) -> Scan {
+  distance = run.start_prefetching()
+  ahead = if direction is :forward { distance } else { -distance }
   width = group_width(run.width)
   reader = Reader(starts_from(run.start, width))
-  Scan { run, reader, group_width: width, row_bits: row_size * width }
+  Scan { run, reader, group_width: width, row_bits: row_size * width, ahead }
 }
 
 inline fn Scan.marks(self, done: Int, mark: fn(u64) -> u64) -> Row {
-  groups = @reader.read(@run.bytes, (@run.start + done) >> 3)
+  at = (@run.start + done) >> 3
+  @run.bytes.prefetch(at + @ahead)
+  groups = @reader.read(@run.bytes, at)
   row_of(k => mark(groups[k]))
 }
 
@@ -95,7 +101,7 @@ inline fn Scan.field_at(self, done: Int, k: Int, bit: Int) -> Size {
 }
 
 inline fn first_marked(run: Run, mark: fn(u64) -> u64) -> Size? {
-  scan = Scan(run)
+  scan = Scan(run, :forward)
   for done in 0..run.bits() by scan.row_bits {
     marks = scan.marks(done, mark)
     if marked_words(marks) != 0 {

@@ -192,6 +192,7 @@ fn compare_each_type(width: Width, steps: [Step], seed: Int) {
 }
 
 test "an array agrees with a plain list" (width: Width, steps: List<Step>, seed: Int) {
+  set_time_limit(120s)
   compare_each_type(width, steps, seed)
 }
 
