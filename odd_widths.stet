@@ -92,8 +92,10 @@ pub fn PackedArray.push(edit self, value: T) fails DoesNotFit {
   claim if fails { identical(self, old self) }
 
   check_fits(value, @size, @width)
+  index = @size
   @grow(1)
-  @store(@size - 1, value)
+  edit bytes = @segments[segment_of<T>(index)]
+  fields.append_field(edit bytes, place_of<T>(index) * @width, @width, value.to_word())
 }
 
 // Removes the last element and returns it, or returns none if the array is empty.

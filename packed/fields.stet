@@ -83,6 +83,14 @@ pub inline fn write_field(edit bytes: [u8], start: Bits, width: Width, value: u6
   }
 }
 
+// Does what write_field does, if every bit from `start` on is 0. It loads a byte and not a word,
+// since a load that overlaps only part of the last store has to wait for that store to finish.
+pub inline fn append_field(edit bytes: [u8], start: Bits, width: Width, value: u64) {
+  (at, shift, field) = (start >> 3, start & 7, value & low_mask(width))
+  bytes.store_le64(at, bytes[at] | (field <<% shift))
+  if shift > 64 - width { bytes[at + 8] = u8.wrap(field >> (64 - shift)) }
+}
+
 // Returns `word`, but with the bits that `mask` selects taken from `other`.
 pub inline fn blend(word: u64, other: u64, mask: u64) -> u64 { (word & ~mask) | (other & mask) }
 
