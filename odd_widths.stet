@@ -5,10 +5,10 @@
 
 pub module
 
-part slices, packing, copying, searching, segments, splitting, staging, widths
+part slices, packing, copying, moving, searching, segments, splitting, staging, widths
 
 import parallel
-import ./packed/copies { copy_bits, move_bits }
+import ./packed/copies { copy_bits, move_bits, unpadded_bits }
 import ./packed/elements { Element, decode, fits }
 import ./packed/fields { Bits, Run, low_mask, read_field, bytes_for, write_field }
 import ./packed/lists
@@ -147,21 +147,7 @@ pub fn PackedArray.fill_range(edit self, start: Int, end: Int, value: T) fails D
 pub fn PackedArray.copy_items(edit self, from: Int, to: Int, count: Int) {
   require 0 <= count, 0 <= from <= @size - count, 0 <= to <= @size - count
 
-  if from == to { return }
-  if not is_short<T>(from, count, @width) or not in_one_segment<T>(to, count) {
-    return @move_long(from, @width, to, count)
-  }
-
-  (source, target) = (segment_of<T>(from), segment_of<T>(to))
-  width = @width
-  (from_bit, to_bit) = (place_of<T>(from) * width, place_of<T>(to) * width)
-  if source == target {
-    return move_bits(edit @segments[target], from_bit, to_bit, count * width)
-  }
-
-  @segments.edit_two(source, target, (read, written) => {
-    copy_bits(Run { bytes: read, start: from_bit, size: count, width }, edit written, to_bit)
-  })
+  if from != to { @move(from, to, count) }
 }
 
 // Puts a value at `index`, and moves the elements from there on up by one.

@@ -3,7 +3,7 @@
 part of odd_widths
 
 // A range with up to this many parts' worth of bits isn't worth waking the other cores for.
-const short_parts = 2
+const short_parts = 8
 
 // Says whether a range can be done in one go.
 inline fn is_short<T: Element>(start: Size, count: Size, width: Width) -> Bool {

@@ -30,7 +30,7 @@ fn Stage.saved(self) -> Run {
 
 // Copies `count` elements that are stored at `from_width` to index `to`, at the array's width. If
 // that's another width, the two indexes have to be the same.
-fn PackedArray.move_long(edit self, from: Size, from_width: Width, to: Size, count: Size) {
+fn PackedArray.move_staged(edit self, from: Size, from_width: Width, to: Size, count: Size) {
   width = @width
   step = parts_per_round * part_size<T>(max(width, from_width))
   rounds = Parts { start: to, end: to + count, step }

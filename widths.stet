@@ -28,7 +28,7 @@ pub fn PackedArray.set_width(edit self, width: Width) fails DoesNotFit {
   @as_slice().check_fits(0, width)
 
   if width > @width { @make_room_for_width(width) }
-  @move_long(0, replace(edit @width, width), 0, @size)
+  @move_staged(0, replace(edit @width, width), 0, @size)
   for number in 0..@segments.size { @trim(number) }
 }
 

@@ -14,6 +14,9 @@ pub fn Parts.range(self, number: Size) -> (Size, Size) {
   (max(cut, @start) - @start, min(cut + @step, @end) - @start)
 }
 
+// Returns the number of the part that has an element, counting from the first part's start.
+pub fn Parts.number_of(self, index: Size) -> Size { (@start + index) / @step - @start / @step }
+
 // Calls `write` to overwrite each part of a string. It's given bytes that may have no padding, the
 // bit in them at which the part starts, and the part's range.
 pub fn Parts.edit_each(

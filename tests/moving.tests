@@ -1,6 +1,6 @@
 import odd_widths { DoesNotFit, PackedArray }
 import ../packed/elements { Element }
-import ./samples { Tiny, pushed, ranges, size_of_several_rows, unsigned_values }
+import ./samples { Small, Tiny, pushed, ranges, size_of_several_rows, unsigned_values }
 
 fn expect_copy<T: Element>(original: PackedArray<T>, values: [T], from: Int, to: Int, count: Int) {
   var array = copy original, expected = copy values
@@ -52,6 +52,27 @@ test "an overlapping copy that takes several rounds, at every width" {
       count = values.size - distance - 5
       expect_copy(original, values, 3, 3 + distance, count)
       expect_copy(original, values, 3 + distance, 3, count)
+    }
+  }
+}
+
+// The first and last parts have lengths around the shortest that can be moved in place.
+test "a long copy over a short distance, at every width" {
+  for width in 1..=64 {
+    part = min((1 << 13) >> u64(width - 1).bit_width(), 1 << 12)
+    values = unsigned_values(width, 20 * part).map(value => Small { value })
+    original = PackedArray<Small>.of(width, values)
+    for distance in [1, 128 / width] {
+      for more in -1..=1 {
+        short = distance + 528.ceil_div(width) + more
+        (to, count) = (2 * part - short, 16 * part + 2 * short)
+        for from in [to - distance, to + distance] {
+          var array = copy original, expected = copy values
+          array.copy_items(from, to, count)
+          expected[to..to + count].copy_from(values[from..from + count])
+          expect array == PackedArray<Small>.of(width, expected)
+        }
+      }
     }
   }
 }

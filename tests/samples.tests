@@ -40,6 +40,18 @@ pub SignedTiny is Element {
   fn from_word(word: u64) -> SignedTiny { SignedTiny { value: Int.wrap(word) } }
 }
 
+// The parts of this one's arrays are long enough for a move to happen inside them.
+pub data Small { value: u64 }
+
+pub Small is Element {
+  is_signed = false
+  part_bits = 1 << 13
+  segment_shift = 12
+
+  fn to_word(self) -> u64 { @value }
+  fn from_word(word: u64) -> Small { Small { value: word } }
+}
+
 // These two go an element at a time, so that they can check the bulk operations.
 pub fn pushed<T: Element>(width: Width, values: [T]) -> PackedArray<T> {
   var array = PackedArray<T>.new(width)
