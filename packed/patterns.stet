@@ -2,7 +2,7 @@
 // worth of fields at once.
 
 import ./fields { Bits, Width, low_mask }
-import ./rows { row_size, write_rows }
+import ./rows { row_size, write_repeated }
 
 const group_widths: List<Width> = List.filled_by(64, index => 64 - 64 % (index + 1))
 
@@ -26,5 +26,5 @@ pub inline fn repeat(field: u64, width: Width) -> u64 {
 // Overwrites `count` bits from `start` on with copies of a field.
 pub simd fn fill(edit bytes: [u8], start: Bits, count: Bits, field: u64, width: Width) {
   row = [repeat(field, width); row_size]
-  write_rows(edit bytes, start, count, group_width(width), () => row)
+  write_repeated(edit bytes, start, count, group_width(width), row)
 }

@@ -62,13 +62,24 @@ pub inline fn starts_from(start: Int, width: Width) -> Row {
   row_of(k => field_starts[width][k] +% u64(start & 7))
 }
 
-// Picks eight fields out of the bytes at some position.
-pub type Reader { words: Row, down: Row, up: Row }
+// A row's words, each as two halves. AVX2 can shuffle halves by indexes in a vector, but not words.
+type Halves = [u32; 2 * row_size]
+
+inline fn halves_at(bytes: [u8], at: Int) -> Halves {
+  var halves = [u32(0); 2 * row_size]
+  for k in 0..2 * row_size { halves[k] = bytes.load_le32(at + 4 * k) }
+  halves
+}
+
+// Picks eight fields out of the bytes at some position. `order` has the word that each starts in.
+pub type Reader { order: Halves, down: Row, up: Row }
 
 // `starts` has the position of each field, which is less than 512.
 pub inline fn Reader.new(starts: Row) -> Reader {
+  low_halves = row_of(k => (starts[k] >> 6) <<% 1)
+  order = halves_at(bytes_of(row_of(k => low_halves[k] | ((low_halves[k] | 1) <<% 32))), 0)
   down = row_of(k => starts[k] & 63)
-  Reader { words: row_of(k => starts[k] >> 6), down, up: row_of(k => 64 - down[k]) }
+  Reader { order, down, up: row_of(k => 64 - down[k]) }
 }
 
 // Returns the 64 bits from the start of each field, so the caller has to drop those above its
@@ -76,10 +87,15 @@ pub inline fn Reader.new(starts: Row) -> Reader {
 pub inline fn Reader.read(self, bytes: [u8], at: Int) -> Row {
   require 0 <= at <= bytes.size - row_bytes - 8
 
-  (first, second) = (load_row(bytes, at), load_row(bytes, at + 8))
-  low = row_of(k => first[Int(@words[k] & 7)])
-  high = row_of(k => second[Int(@words[k] & 7)])
+  (low, high) = (@shuffled(halves_at(bytes, at)), @shuffled(halves_at(bytes, at + 8)))
   row_of(k => shifted_down(low[k], @down[k]) | shifted_up(high[k], @up[k]))
+}
+
+inline fn Reader.shuffled(self, halves: Halves) -> Row {
+  var picked = [u32(0); 2 * row_size], bytes = [u8(0); row_bytes]
+  for k in 0..2 * row_size { picked[k] = halves[Int(@order[k] & 15)] }
+  for k in 0..2 * row_size { bytes.store_le32(4 * k, picked[k]) }
+  load_row(bytes, 0)
 }
 
 // A narrower field could share a byte with more than one other.
@@ -139,21 +155,49 @@ pub inline fn write_rows(
   next_row: fn() -> Row,
 ) {
   if count == 0 { return }
+  var packer = Packer(start, width, bytes[start >> 3])
+  store_packed(edit bytes, start, count, width, () => packer.pack(next_row()))
+}
+
+// Does what write_rows does, if every row is the same.
+pub inline fn write_repeated(
+  edit bytes: [u8],
+  start: Bits,
+  count: Bits,
+  width: ByteWidth,
+  row: Row,
+) {
+  if count == 0 { return }
+
+  // Only the first row's bytes differ, since they begin with the bits that come before `start`.
+  var packer = Packer(start, width, bytes[start >> 3])
+  var next = packer.pack(row)
+  later = packer.pack(row)
+  store_packed(edit bytes, start, count, width, () => replace(edit next, later))
+}
+
+inline fn store_packed(
+  edit bytes: [u8],
+  start: Bits,
+  count: Bits,
+  width: ByteWidth,
+  next_packed: fn() -> RowBytes,
+) {
   edit target = bytes[start >> 3..(start + count + 7) >> 3]
   last = target.size - 1
   kept_mask = u8.wrap(0xfe << ((start + count - 1) & 7))
   kept = target[last] & kept_mask
 
   // What a store puts after its row's bytes is overwritten by the next one.
-  var packer = Packer(start, width, target[0]), at: Size = 0
+  var at: Size = 0
   while at <= last - row_bytes {
-    packed = packer.pack(next_row())
+    packed = next_packed()
     for k in 0..row_bytes { target[at + k] = packed[k] }
     at += width
   }
 
   while at <= last {
-    var packed = packer.pack(next_row())
+    var packed = next_packed()
     end = u8.wrap(last - at)
     for k in 0..row_bytes {
       packed[k] = if u8(k) == end { (packed[k] & ~kept_mask) | kept } else { packed[k] }
