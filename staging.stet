@@ -4,8 +4,15 @@
 
 part of odd_widths
 
-// A round has this many parts, which stay in the cores' caches between its two halves.
+// A round has at most this many parts, which stay in the cores' caches between its two halves.
 const parts_per_round = 16
+
+// Returns how many of `count` elements a round takes. A stage's memory is slow the first time that
+// it's used, so there are several rounds unless the range is short.
+fn round_size<T: Element>(count: Size, width: Width) -> Size {
+  part = part_size<T>(width)
+  part * (count / part / 8).clamp(1, parts_per_round)
+}
 
 // Has room for some elements, with padding on both sides of them.
 type Stage<T: Element> { bytes: List<u8>, size: Size, width: Width }
@@ -32,7 +39,7 @@ fn Stage.saved(self) -> Run {
 // that's another width, the two indexes have to be the same.
 fn PackedArray.move_staged(edit self, from: Size, from_width: Width, to: Size, count: Size) {
   width = @width
-  step = parts_per_round * part_size<T>(max(width, from_width))
+  step = round_size<T>(count, max(width, from_width))
   rounds = Parts { start: to, end: to + count, step }
   var stage = Stage<T>.new(min(step, count), from_width)
   for round in 0..rounds.count() {
@@ -48,7 +55,7 @@ fn PackedArray.move_staged(edit self, from: Size, from_width: Width, to: Size, c
 
 // Reverses start..end by swapping runs from its two ends.
 fn PackedArray.reverse_long(edit self, start: Size, end: Size) {
-  step = min(parts_per_round * part_size<T>(@width), (end - start).ceil_div(2))
+  step = min(round_size<T>((end - start) / 2, @width), (end - start).ceil_div(2))
   var front = Stage<T>.new(step, @width), back = Stage<T>.new(step, @width), low = start, high = end
   while high - low > 1 {
     decreases high - low
