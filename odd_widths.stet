@@ -79,9 +79,11 @@ pub inline fn PackedArray.set(edit self, index: Int, value: T) fails DoesNotFit 
   require 0 <= index < @size
   claim if fails { identical(self, old self) }
   claim @size == old @size and @width == old @width
-  tested claim if succeeds { @field(index) == value.to_word() & low_mask(@width) }
-  tested claim every other in 0..@size {
-    other == index or @field(other) == (old self).field(other)
+  claim if succeeds { @field(index) == value.to_word() & low_mask(@width) }
+  claim every other in 0..@size { other == index or @field(other) == (old self).field(other) } by {
+    fields.elements_are_apart(index, other, @width)
+    fields.elements_are_apart(place_of<T>(index), place_of<T>(other), @width)
+    fields.same_bits_are_equal(@field(other), (old self).field(other))
   }
 
   check_fits(value, index, @width)

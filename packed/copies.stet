@@ -1,7 +1,7 @@
 // Copies runs of bits between any two positions. The destination's first and last bytes are merged
 // with what they held, and the bytes between them are shifted into place a row at a time.
 
-import ./fields { Bits, Run, blend }
+import ./fields { BitInByte, Bits, Run, blend }
 import ./rows { Row, load_row, row_bytes, row_of, store_first, store_row }
 
 // Copies `count` bits within one string. The two runs may overlap. From `unpadded_bits` up, the
@@ -45,8 +45,6 @@ pub simd fn copy_bits(run: Run, edit bytes: [u8], to: Bits) {
 
   move.finish(edit bytes, move.last_row(run.bytes), ends)
 }
-
-type BitInByte = Int where 0 <= it < 8
 
 // A copy of at least one bit. The `size` bytes between its ends start at byte `to`, and come from
 // bit `shift` of byte `from` on.

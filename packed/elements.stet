@@ -61,3 +61,11 @@ pub fn exact<T: Element>(value: T) -> i128 {
 }
 
 inline fn sign_bit<T: Element>(width: Width) -> u64 { u64(T.is_signed) << (width - 1) }
+
+pub proof fn signed_value_decodes(value: Int, width: Width) {
+  claim if fits(value, width) {
+    decode<Int>(value.to_word() & low_mask(width), width) == value
+  } by {
+    cases width
+  }
+}

@@ -10,6 +10,8 @@ pub type Bits = Int where 0 <= it <= 1 << 62
 // A position in a word.
 pub type Shift = Int where 0 <= it < 64
 
+pub type BitInByte = Int where 0 <= it < 8
+
 // `size` fields, from bit `start` of a string on.
 pub data Run { bytes: [u8], start: Bits, size: Size, width: Width }
 
@@ -55,31 +57,30 @@ pub spec fn is_set(bytes: [u8], n: Int) -> Bool {
 }
 
 pub inline fn read_field(bytes: [u8], start: Bits, width: Width) -> u64 {
-  tested claim every k in 0..64 {
+  claim every k in 0..64 {
     has_bit(result, k) == (k < width and is_set(bytes, start + k))
   }
 
   (at, shift) = (start >> 3, start & 7)
-  var field = bytes.load_le64(at) >> shift
+  word = word_at(bytes, at)
 
-  // The compiler moves this test out of a caller's loop, which it can't do with the next one.
-  if width <= 57 { return field & ((u64(1) << width) - 1) }
-  if shift > 64 - width { field |= u64(bytes[at + 8]) <<% (64 - shift) }
-  field & low_mask(width)
+  // The compiler moves the first test out of a caller's loop, which it can't do with the second.
+  if width <= 57 { return narrow_field(word, shift, width) }
+  if shift <= 64 - width { return wide_field(word, 0, shift, width) }
+  wide_field(word, bytes[at + 8], shift, width)
 }
 
 // Stores the lowest `width` bits of `value`.
 pub inline fn write_field(edit bytes: [u8], start: Bits, width: Width, value: u64) {
-  tested claim every n in 0..bytes.size * 8 {
+  claim every n in 0..bytes.size * 8 {
     is_set(bytes, n)
       == if start <= n < start + width { has_bit(value, n - start) } else { is_set(old bytes, n) }
   }
 
   (at, shift) = (start >> 3, start & 7)
-  bytes.store_le64(at, blend(bytes.load_le64(at), value <<% shift, low_mask(width) <<% shift))
+  store_word(edit bytes, at, with_field(word_at(bytes, at), shift, width, value))
   if shift > 64 - width {
-    ninth = blend(bytes[at + 8], value >> (64 - shift), low_mask(width) >> (64 - shift))
-    bytes[at + 8] = u8.wrap(ninth)
+    bytes[at + 8] = with_spill(bytes[at + 8], shift, width, value)
   }
 }
 
@@ -91,8 +92,80 @@ pub inline fn append_field(edit bytes: [u8], start: Bits, width: Width, value: u
   if shift > 64 - width { bytes[at + 8] = u8.wrap(field >> (64 - shift)) }
 }
 
+inline fn word_at(bytes: [u8], at: Int) -> u64 {
+  require 0 <= at, at + 8 <= bytes.size
+  claim every k in 0..64 { has_bit(result, k) == is_set(bytes, 8 * at + k) }
+
+  proof word_has_bits(bytes, at)
+  bytes.load_le64(at)
+}
+
+inline fn store_word(edit bytes: [u8], at: Int, word: u64) {
+  require 0 <= at, at + 8 <= bytes.size
+  claim every n in 0..bytes.size * 8 {
+    is_set(bytes, n)
+      == if 8 * at <= n < 8 * at + 64 { has_bit(word, n - 8 * at) } else { is_set(old bytes, n) }
+  }
+
+  bytes.store_le64(at, word)
+  prove bytes.load_le64(at) == word
+  proof word_has_bits(bytes, at)
+}
+
+inline fn narrow_field(word: u64, shift: BitInByte, width: Width) -> u64 {
+  require width <= 57
+  claim every k in 0..64 {
+    has_bit(result, k) == (k < width and has_bit(word, shift + k))
+  }
+
+  (word >> shift) & ((u64(1) << width) - 1)
+}
+
+// `ninth` is the byte after the word.
+inline fn wide_field(word: u64, ninth: u8, shift: BitInByte, width: Width) -> u64 {
+  claim every k in 0..64 {
+    has_bit(result, k)
+      == (k < width and (has_bit(word, shift + k) or has_bit(ninth, shift + k - 64)))
+  }
+
+  ((word >> shift) | ((u64(ninth) << 1) <<% (63 - shift))) & low_mask(width)
+}
+
+// Returns the word in which a field starts, with a new value for that field.
+inline fn with_field(word: u64, shift: BitInByte, width: Width, value: u64) -> u64 {
+  claim every k in 0..64 {
+    has_bit(result, k)
+      == if shift <= k < shift + width { has_bit(value, k - shift) } else { has_bit(word, k) }
+  }
+
+  blend(word, value <<% shift, low_mask(width) <<% shift)
+}
+
+// Returns the byte after that word, for a field that runs into it.
+inline fn with_spill(ninth: u8, shift: BitInByte, width: Width, value: u64) -> u8 {
+  require shift > 0
+  claim every k in 0..8 {
+    has_bit(result, k)
+      == if 64 + k < shift + width { has_bit(value, 64 + k - shift) } else { has_bit(ninth, k) }
+  }
+
+  u8.wrap(blend(ninth, value >> (64 - shift), low_mask(width) >> (64 - shift)))
+}
+
 // Returns `word`, but with the bits that `mask` selects taken from `other`.
 pub inline fn blend(word: u64, other: u64, mask: u64) -> u64 { (word & ~mask) | (other & mask) }
+
+proof fn word_has_bits(bytes: [u8], at: Int) {
+  require 0 <= at, at + 8 <= bytes.size
+  claim every k in 0..64 { has_bit(bytes.load_le64(at), k) == is_set(bytes, 8 * at + k) } by {
+    loaded_word_has_bytes(bytes, at)
+    byte_has_bit(bytes.load_le64(at), k)
+  }
+}
+
+proof fn byte_has_bit(word: u64, k: Shift) {
+  claim has_bit(word, k) == has_bit(byte_of(word, k / 8), k % 8)
+}
 
 pub proof fn same_bits_are_equal(a: u64, b: u64) {
   claim if every k in 0..64 { has_bit(a, k) == has_bit(b, k) } { a == b }
