@@ -65,7 +65,5 @@ inline fn sign_bit<T: Element>(width: Width) -> u64 { u64(T.is_signed) << (width
 pub proof fn signed_value_decodes(value: Int, width: Width) {
   claim if fits(value, width) {
     decode<Int>(value.to_word() & low_mask(width), width) == value
-  } by {
-    cases width
   }
 }

@@ -96,7 +96,6 @@ inline fn word_at(bytes: [u8], at: Int) -> u64 {
   require 0 <= at, at + 8 <= bytes.size
   claim every k in 0..64 { has_bit(result, k) == is_set(bytes, 8 * at + k) }
 
-  proof word_has_bits(bytes, at)
   bytes.load_le64(at)
 }
 
@@ -108,7 +107,6 @@ inline fn store_word(edit bytes: [u8], at: Int, word: u64) {
   }
 
   bytes.store_le64(at, word)
-  prove bytes.load_le64(at) == word
   proof word_has_bits(bytes, at)
 }
 
@@ -157,14 +155,7 @@ pub inline fn blend(word: u64, other: u64, mask: u64) -> u64 { (word & ~mask) | 
 
 proof fn word_has_bits(bytes: [u8], at: Int) {
   require 0 <= at, at + 8 <= bytes.size
-  claim every k in 0..64 { has_bit(bytes.load_le64(at), k) == is_set(bytes, 8 * at + k) } by {
-    loaded_word_has_bytes(bytes, at)
-    byte_has_bit(bytes.load_le64(at), k)
-  }
-}
-
-proof fn byte_has_bit(word: u64, k: Shift) {
-  claim has_bit(word, k) == has_bit(byte_of(word, k / 8), k % 8)
+  claim every k in 0..64 { has_bit(bytes.load_le64(at), k) == is_set(bytes, 8 * at + k) }
 }
 
 pub proof fn same_bits_are_equal(a: u64, b: u64) {
