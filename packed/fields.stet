@@ -2,6 +2,8 @@
 // and a field keeps its lowest bit first. That's the layout of little-endian words, but a word can
 // be loaded from any byte, so one load gets a whole field unless it's wider than 57 bits.
 
+import hint
+
 pub type Width = Int where 1 <= it <= 64
 
 // A position in a string of bits, or a number of them.
@@ -66,8 +68,9 @@ pub inline fn read_field(bytes: [u8], start: Bits, width: Width) -> u64 {
 
   // The compiler moves the first test out of a caller's loop, which it can't do with the second.
   if width <= 57 { return narrow_field(word, shift, width) }
-  if shift <= 64 - width { return wide_field(word, 0, shift, width) }
-  wide_field(word, bytes[at + 8], shift, width)
+  if shift <= 64 - width { return wide_field(word, shift, width) }
+  hint.cold_path()
+  spilling_field(word, bytes[at + 8], shift, width)
 }
 
 // Stores the lowest `width` bits of `value`.
@@ -110,6 +113,7 @@ inline fn store_word(edit bytes: [u8], at: Int, word: u64) {
   proof word_has_bits(bytes, at)
 }
 
+// Masking this way takes one instruction, but it can't be written for 64 bits.
 inline fn narrow_field(word: u64, shift: BitInByte, width: Width) -> u64 {
   require width <= 57
   claim every k in 0..64 {
@@ -119,8 +123,16 @@ inline fn narrow_field(word: u64, shift: BitInByte, width: Width) -> u64 {
   (word >> shift) & ((u64(1) << width) - 1)
 }
 
+inline fn wide_field(word: u64, shift: BitInByte, width: Width) -> u64 {
+  claim every k in 0..64 {
+    has_bit(result, k) == (k < width and has_bit(word, shift + k))
+  }
+
+  (word >> shift) & low_mask(width)
+}
+
 // `ninth` is the byte after the word.
-inline fn wide_field(word: u64, ninth: u8, shift: BitInByte, width: Width) -> u64 {
+inline fn spilling_field(word: u64, ninth: u8, shift: BitInByte, width: Width) -> u64 {
   claim every k in 0..64 {
     has_bit(result, k)
       == (k < width and (has_bit(word, shift + k) or has_bit(ninth, shift + k - 64)))
