@@ -34,10 +34,12 @@ type Phase =
   | short_unpacking
   | change_width
 
-// `digest` depends on every answer that a column has given.
+// `digest` depends on every answer that a column has given, and in the end on all its values.
 data Column<T: Element> { array: PackedArray<T>, rng: Rng, digest: u64 = 0 }
 
-fn Column.note(edit self, answer: u64) { @digest = (@digest ^ answer) *% 0x100_0000_01b3 }
+fn Column.note(edit self, answer: u64) {
+  @digest = (@digest.rotate_left(29) ^ answer) *% 0x100_0000_01b3
+}
 
 // Returns a number below `limit`, more cheaply than Rng.below does.
 inline fn below(edit rng: Rng, limit: Size) -> Size { Size(rng.next().mul_high(u64(limit))) }
@@ -233,7 +235,7 @@ fn exercised<T: Element>(
     start += time
   }
 
-  for index in 0..size by 101 { column.note(column.array.at(index).to_word()) }
+  for index in 0..size { column.note(column.array.at(index).to_word()) }
   Console.print("{width} bits: {column.array.byte_size()} bytes, digest {column.digest.hex(16)}")
   io.print_error("{"{width}".pad_start(2)} bits, ms for each phase:{report}")
   take column.array
