@@ -2,8 +2,6 @@
 // and a field keeps its lowest bit first. That's the layout of little-endian words, but a word can
 // be loaded from any byte, so one load gets a whole field unless it's wider than 57 bits.
 
-import hint
-
 pub type Width = Int where 1 <= it <= 64
 
 // A position in a string of bits, or a number of them.
@@ -69,7 +67,6 @@ pub inline fn read_field(bytes: [u8], start: Bits, width: Width) -> u64 {
   // The compiler moves the first test out of a caller's loop, which it can't do with the second.
   if width <= 57 { return narrow_field(word, shift, width) }
   if shift <= 64 - width { return wide_field(word, shift, width) }
-  hint.cold_path()
   spilling_field(word, bytes[at + 8], shift, width)
 }
 
