@@ -15,6 +15,9 @@ pub fn PackedArray.copy_from(edit self, index: Int, source: PackedSlice<T>) fail
   require 0 <= index <= @size - source.size
   claim if fails { identical(self, old self) }
 
+  // The destination comes from memory while the source is checked.
+  bit = place_of<T>(index) * @width
+  fields.prefetch_if_short(@segments[segment_of<T>(index)], bit, source.size * @width)
   source.check_fits(index, @width)
   @overwrite(index, source)
 }

@@ -1,13 +1,15 @@
 // Copies runs of bits between any two positions. The destination's first and last bytes are merged
 // with what they held, and the bytes between them are shifted into place a row at a time.
 
-import ./fields { BitInByte, Bits, Run, blend }
+import ./fields { BitInByte, Bits, Run, blend, prefetch_if_short }
 import ./rows { Row, load_row, row_bytes, row_of, store_first, store_row }
 
 // Copies `count` bits within one string. The two runs may overlap. From `unpadded_bits` up, the
 // string needs no padding.
 pub simd fn move_bits(edit bytes: [u8], from: Bits, to: Bits, count: Bits) {
   if from == to or count == 0 { return }
+  prefetch_if_short(bytes, from, count)
+  prefetch_if_short(bytes, to, count)
 
   // The ends and the last row are read first and written last, so only the order of the other rows
   // matters. Those go in the direction that reads each one before it's overwritten.

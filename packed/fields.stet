@@ -27,18 +27,22 @@ pub inline fn Run.slice(self, first: Size, last: Size) -> Run {
 const cache_line = 64
 const prefetch_distance = 4096
 
-// Returns how many bytes ahead a loop over the run should prefetch. A short run is prefetched here
-// and all at once, so that it waits for memory just once, and then the answer is 0.
+// Returns how many bytes ahead a loop over the run should prefetch. A short run is prefetched here,
+// and then the answer is 0.
 pub inline fn Run.start_prefetching(self) -> Size {
-  if @bits() > 8 * prefetch_distance { return prefetch_distance }
-  var at = @start >> 3
-  end = ((@start + @bits()) >> 3) + cache_line
+  prefetch_if_short(@bytes, @start, @bits())
+  if @bits() > 8 * prefetch_distance { prefetch_distance } else { 0 }
+}
+
+// Asks for a short range of bits all at once, so that the work on it waits for memory just once.
+pub inline fn prefetch_if_short(bytes: [u8], start: Bits, count: Bits) {
+  if count > 8 * prefetch_distance { return }
+  var at = start >> 3
+  end = ((start + count) >> 3) + cache_line
   while at < end {
-    @bytes.prefetch(at)
+    bytes.prefetch(at)
     at += cache_line
   }
-
-  0
 }
 
 // A string is followed by this many bytes, so that a row may be loaded from a little way past its

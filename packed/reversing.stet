@@ -1,6 +1,6 @@
 // Reverses runs of fields, a row of groups at a time.
 
-import ./fields { Bits, Run, Width, padding }
+import ./fields { Bits, Run, Width, padding, prefetch_if_short }
 import ./lanes { Plan, steps_for }
 import ./rows { Reader, row_of, row_size, starts_from, write_rows }
 
@@ -25,6 +25,8 @@ pub const short_bits = 8 * 4096
 // Reverses `size` fields from bit `start` on, by way of a copy on the stack.
 pub fn reverse_short(edit bytes: [u8], start: Bits, size: Size, width: Width) {
   require size * width <= short_bits
+
+  prefetch_if_short(bytes, start, size * width)
 
   // Clearing the buffer takes time, so a shorter run gets a smaller one.
   if size * width <= 8 * 1024 {
