@@ -2,7 +2,7 @@
 
 import ./elements { Element, decode }
 import ./fields { Bits, Run, Width, low_mask }
-import ./rows { ByteWidth, Reader, Row, row_bytes, row_of, row_size, starts_from, write_rows }
+import ./rows { ByteWidth, Reader, Row, row_bytes, row_of, row_size, write_rows }
 
 // Says whether every value fits the width.
 pub simd fn all_fit<T: Element>(values: [T], width: Width) -> Bool {
@@ -27,7 +27,7 @@ pub simd fn unpack<T: Element>(run: Run, edit values: [T]) {
 
   (bytes, start, width) = (run.bytes, run.start, run.width)
   ahead = run.start_prefetching()
-  reader = Reader(starts_from(start, width))
+  reader = Reader(start, width)
   mask = if T.is_signed { u64.max_value() } else { low_mask(width) }
   var at: Size = start >> 3, done: Size = 0
   while done <= values.size - row_size {

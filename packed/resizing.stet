@@ -3,7 +3,7 @@
 import ./fields { Bits, Run, Shift, Width, padding }
 import ./lanes { Plan, steps_for }
 import ./patterns { repeat }
-import ./rows { Reader, Row, row_of, starts_from, write_rows }
+import ./rows { Reader, Row, row_of, write_rows }
 
 // Copies a run to bit `to` of another string, at another width. Every value has to fit that.
 pub fn copy_resized(run: Run, edit bytes: [u8], to: Bits, width: Width, is_signed: Bool) {
@@ -56,7 +56,7 @@ inline fn convert(run: Run, edit bytes: [u8], to: Bits, width: Width, change: fn
   ahead = run.start_prefetching()
   steps = steps_for(max(run.width, width))
   group_width = run.width << steps
-  reader = Reader(starts_from(run.start, group_width))
+  reader = Reader(run.start, group_width)
   var at = run.start >> 3
   write_rows(edit bytes, to, run.size * width, width << steps, () => {
     run.bytes.prefetch(at + ahead)

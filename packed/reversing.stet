@@ -2,7 +2,7 @@
 
 import ./fields { Bits, Run, Width, padding, prefetch_if_short }
 import ./lanes { Plan, steps_for }
-import ./rows { Reader, row_of, row_size, starts_from, write_rows }
+import ./rows { Reader, row_of, row_size, write_rows }
 
 // Copies a run to bit `to`, last field first. Reading goes back past the run's start, so it needs
 // `padding` bytes before it too.
@@ -10,12 +10,12 @@ pub simd fn copy_reversed(run: Run, edit bytes: [u8], to: Bits) {
   (width, end) = (run.width, run.start + run.bits())
   plan = Plan.reversing(width)
   group_width = width << steps_for(width)
-  starts = starts_from(end, group_width)
-  reader = Reader(row_of(k => starts[row_size - 1 - k]))
+  reader = Reader(end, group_width)
   var at = end >> 3
   write_rows(edit bytes, to, run.bits(), group_width, () => {
     at -= group_width
-    plan.reversed(reader.read(run.bytes, at))
+    groups = reader.read(run.bytes, at)
+    plan.reversed(row_of(k => groups[row_size - 1 - k]))
   })
 }
 

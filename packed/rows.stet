@@ -71,23 +71,26 @@ inline fn halves_at(bytes: [u8], at: Int) -> Halves {
   halves
 }
 
-// Picks eight fields out of the bytes at some position. `order` has the word that each starts in.
-pub type Reader { order: Halves, down: Row, up: Row }
+// Picks eight fields out of the bytes at some position. `order` has the word that each starts in,
+// and `spill` is the byte at which the word after the last of those begins.
+pub type Reader { order: Halves, spill: Int where 0 <= it <= row_bytes, down: Row, up: Row }
 
-// `starts` has the position of each field, which is less than 512.
-pub inline fn Reader.new(starts: Row) -> Reader {
+pub inline fn Reader.new(start: Bits, width: Width) -> Reader {
+  starts = starts_from(start, width)
   low_halves = row_of(k => (starts[k] >> 6) <<% 1)
   order = halves_at(bytes_of(row_of(k => low_halves[k] | ((low_halves[k] | 1) <<% 32))), 0)
   down = row_of(k => starts[k] & 63)
-  Reader { order, down, up: row_of(k => 64 - down[k]) }
+  spill = ((((start & 7) + (row_size - 1) * width) >> 6) + 1) * 8
+  Reader { order, spill, down, up: row_of(k => 64 - down[k]) }
 }
 
-// Returns the 64 bits from the start of each field, so the caller has to drop those above its
-// width.
+// Returns a word that starts with each field. The bits above its width mean nothing.
 pub inline fn Reader.read(self, bytes: [u8], at: Int) -> Row {
   require 0 <= at <= bytes.size - row_bytes - 8
 
-  (low, high) = (@shuffled(halves_at(bytes, at)), @shuffled(halves_at(bytes, at + 8)))
+  // A field that runs out of its word ends in the one where the next field starts.
+  (low, last) = (@shuffled(halves_at(bytes, at)), [bytes.load_le64(at + @spill); row_size])
+  high = row_of(k => if k == row_size - 1 { last[0] } else { low[k + 1] })
   row_of(k => shifted_down(low[k], @down[k]) | shifted_up(high[k], @up[k]))
 }
 

@@ -76,7 +76,7 @@ inline fn Scan.new(run: Run, direction: Direction) -> Scan {
   distance = run.start_prefetching()
   ahead = if direction is :forward { distance } else { -distance }
   width = group_width(run.width)
-  reader = Reader(starts_from(run.start, width))
+  reader = Reader(run.start, width)
   Scan { run, reader, group_width: width, row_bits: row_size * width, ahead }
 }
 
