@@ -96,8 +96,7 @@ pub fn PackedArray.push(edit self, value: T) fails DoesNotFit {
   check_fits(value, @size, @width)
   index = @size
   @grow(1)
-  edit bytes = @segments[segment_of<T>(index)]
-  fields.append_field(edit bytes, place_of<T>(index) * @width, @width, value.to_word())
+  @store(index, value)
 }
 
 // Removes the last element and returns it, or returns none if the array is empty.

@@ -74,26 +74,21 @@ pub inline fn read_field(bytes: [u8], start: Bits, width: Width) -> u64 {
   spilling_field(word, bytes[at + 8], shift, width)
 }
 
-// Stores the lowest `width` bits of `value`.
+// Stores the lowest `width` bits of `value`. This keeps to aligned words, since a load that
+// overlaps only part of the last store has to wait for it, which would slow a loop that writes in
+// order.
 pub inline fn write_field(edit bytes: [u8], start: Bits, width: Width, value: u64) {
+  require 8 * (start >> 6) + 16 <= bytes.size  // A string's padding sees to this.
   claim every n in 0..bytes.size * 8 {
     is_set(bytes, n)
       == if start <= n < start + width { has_bit(value, n - start) } else { is_set(old bytes, n) }
   }
 
-  (at, shift) = (start >> 3, start & 7)
+  (at, shift) = (8 * (start >> 6), start & 63)
   store_word(edit bytes, at, with_field(word_at(bytes, at), shift, width, value))
   if shift > 64 - width {
-    bytes[at + 8] = with_spill(bytes[at + 8], shift, width, value)
+    store_word(edit bytes, at + 8, with_spill(word_at(bytes, at + 8), shift, width, value))
   }
-}
-
-// Does what write_field does, if every bit from `start` on is 0. It loads a byte and not a word,
-// since a load that overlaps only part of the last store has to wait for that store to finish.
-pub inline fn append_field(edit bytes: [u8], start: Bits, width: Width, value: u64) {
-  (at, shift, field) = (start >> 3, start & 7, value & low_mask(width))
-  bytes.store_le64(at, bytes[at] | (field <<% shift))
-  if shift > 64 - width { bytes[at + 8] = u8.wrap(field >> (64 - shift)) }
 }
 
 inline fn word_at(bytes: [u8], at: Int) -> u64 {
@@ -143,7 +138,7 @@ inline fn spilling_field(word: u64, ninth: u8, shift: BitInByte, width: Width) -
 }
 
 // Returns the word in which a field starts, with a new value for that field.
-inline fn with_field(word: u64, shift: BitInByte, width: Width, value: u64) -> u64 {
+inline fn with_field(word: u64, shift: Shift, width: Width, value: u64) -> u64 {
   claim every k in 0..64 {
     has_bit(result, k)
       == if shift <= k < shift + width { has_bit(value, k - shift) } else { has_bit(word, k) }
@@ -152,15 +147,15 @@ inline fn with_field(word: u64, shift: BitInByte, width: Width, value: u64) -> u
   blend(word, value <<% shift, low_mask(width) <<% shift)
 }
 
-// Returns the byte after that word, for a field that runs into it.
-inline fn with_spill(ninth: u8, shift: BitInByte, width: Width, value: u64) -> u8 {
+// Returns the word after that one, for a field that runs into it.
+inline fn with_spill(word: u64, shift: Shift, width: Width, value: u64) -> u64 {
   require shift > 0
-  claim every k in 0..8 {
+  claim every k in 0..64 {
     has_bit(result, k)
-      == if 64 + k < shift + width { has_bit(value, 64 + k - shift) } else { has_bit(ninth, k) }
+      == if 64 + k < shift + width { has_bit(value, 64 + k - shift) } else { has_bit(word, k) }
   }
 
-  u8.wrap(blend(ninth, value >> (64 - shift), low_mask(width) >> (64 - shift)))
+  blend(word, value >> (64 - shift), low_mask(width) >> (64 - shift))
 }
 
 // Returns `word`, but with the bits that `mask` selects taken from `other`.
