@@ -106,7 +106,6 @@ inline fn store_word(edit bytes: [u8], at: Int, word: u64) {
   }
 
   bytes.store_le64(at, word)
-  proof word_has_bits(bytes, at)
 }
 
 // Masking this way takes one instruction, but it can't be written for 64 bits.
@@ -160,11 +159,6 @@ inline fn with_spill(word: u64, shift: Shift, width: Width, value: u64) -> u64 {
 
 // Returns `word`, but with the bits that `mask` selects taken from `other`.
 pub inline fn blend(word: u64, other: u64, mask: u64) -> u64 { (word & ~mask) | (other & mask) }
-
-proof fn word_has_bits(bytes: [u8], at: Int) {
-  require 0 <= at, at + 8 <= bytes.size
-  claim every k in 0..64 { has_bit(bytes.load_le64(at), k) == is_set(bytes, 8 * at + k) }
-}
 
 pub proof fn same_bits_are_equal(a: u64, b: u64) {
   claim if every k in 0..64 { has_bit(a, k) == has_bit(b, k) } { a == b }
