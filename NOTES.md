@@ -26,4 +26,5 @@
   copies of it.
 - When several values don't fit, `DoesNotFit` names the first.
 - Two arrays are equal only if their widths are, as well as their values.
-- `byte_size()` counts whole 64-bit words, and one spare word at the end.
+- `byte_size()` counts whole 64-bit words, and one spare word at the end. It leaves out the rest of
+  the padding, which is 80 bytes for each segment of 2^27 elements.
