@@ -1,0 +1,13 @@
+#!/bin/sh
+set -e
+
+# Needs 2 GB of memory, and Linux's figures for a process.
+if [ ! -r /proc/self/status ]; then
+  echo "this system doesn't report a process's memory as Linux does" > "$SKIP_FILE"
+  exit 0
+fi
+
+mkdir -p tmp
+stet build bench/memory.stet -o tmp/memory
+STET_CORES=4 tmp/memory 100000000  # One segment.
+STET_CORES=4 tmp/memory 500000000  # Four of them.
