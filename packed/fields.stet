@@ -91,14 +91,14 @@ pub inline fn write_field(edit bytes: [u8], start: Bits, width: Width, value: u6
   }
 }
 
-inline fn word_at(bytes: [u8], at: Int) -> u64 {
+pub inline fn word_at(bytes: [u8], at: Int) -> u64 {
   require 0 <= at, at + 8 <= bytes.size
   claim every k in 0..64 { has_bit(result, k) == is_set(bytes, 8 * at + k) }
 
   bytes.load_le64(at)
 }
 
-inline fn store_word(edit bytes: [u8], at: Int, word: u64) {
+pub inline fn store_word(edit bytes: [u8], at: Int, word: u64) {
   require 0 <= at, at + 8 <= bytes.size
   claim every n in 0..bytes.size * 8 {
     is_set(bytes, n)

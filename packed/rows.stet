@@ -2,13 +2,16 @@
 // take a whole number of bytes, so all the rows of a run start at the same bit of a byte, and one
 // shuffle and one shift, worked out beforehand, serve for every one of them.
 
-import ./fields { Bits, Width, low_mask }
+import ./fields { Bits, Width, is_set, low_mask, store_word, word_at }
 
 pub const row_size = 8
 pub const row_bytes = 64
 
 // The compiler keeps one of these in vector registers.
 pub type Row = [u64; row_size]
+
+// Says whether bit `n` of a row is set.
+pub spec fn row_has(row: Row, n: Int) -> Bool { 0 <= n < 512 and has_bit(row[n / 64], n % 64) }
 
 pub inline fn row_of(word: fn(Int) -> u64) -> Row {
   var row = [u64(0); row_size]
@@ -18,19 +21,32 @@ pub inline fn row_of(word: fn(Int) -> u64) -> Row {
 
 pub inline fn load_row(bytes: [u8], at: Int) -> Row {
   require 0 <= at <= bytes.size - row_bytes
+  claim every n in 0..512 { row_has(result, n) == is_set(bytes, 8 * at + n) }
 
-  row_of(k => bytes.load_le64(at + 8 * k))
+  row_of(k => word_at(bytes, at + 8 * k))
 }
 
 pub inline fn store_row(edit bytes: [u8], at: Int, row: Row) {
   require 0 <= at <= bytes.size - row_bytes
+  claim every n in 0..bytes.size * 8 {
+    is_set(bytes, n)
+      == if 8 * at <= n < 8 * at + 512 { row_has(row, n - 8 * at) } else { is_set(old bytes, n) }
+  }
 
-  for k in 0..row_size { bytes.store_le64(at + 8 * k, row[k]) }
+  for k in 0..row_size {
+    invariant every n in 0..bytes.size * 8 {
+      is_set(bytes, n)
+        == if 0 <= n - 8 * at < 64 * k { row_has(row, n - 8 * at) } else { is_set(old bytes, n) }
+    }
+
+    store_word(edit bytes, at + 8 * k, row[k])
+  }
 }
 
 // Fills `bytes` with the start of a row.
 pub inline fn store_first(edit bytes: [u8], row: Row) {
   require bytes.size <= row_bytes
+  claim every n in 0..bytes.size * 8 { is_set(bytes, n) == row_has(row, n) }
 
   all = bytes_of(row)
   bytes.copy_from(all[..bytes.size])
@@ -39,6 +55,8 @@ pub inline fn store_first(edit bytes: [u8], row: Row) {
 type RowBytes = [u8; row_bytes]
 
 inline fn bytes_of(row: Row) -> RowBytes {
+  claim every n in 0..512 { is_set(result, n) == row_has(row, n) }
+
   var bytes = [u8(0); row_bytes]
   store_row(edit bytes, 0, row)
   bytes
