@@ -5,6 +5,8 @@ part of odd_widths
 
 // Returns a new array with the slice's width and values.
 pub fn PackedSlice.to_array(self) -> PackedArray<T> {
+  claim result.size == @size and result.width == @width
+
   var array = PackedArray<T>.zeros(@width, @size)
   array.overwrite(0, self)
   array
@@ -13,6 +15,7 @@ pub fn PackedSlice.to_array(self) -> PackedArray<T> {
 // Overwrites the elements from `index` on. To copy within one array, use copy_items.
 pub fn PackedArray.copy_from(edit self, index: Int, source: PackedSlice<T>) fails DoesNotFit {
   require 0 <= index <= @size - source.size
+  claim succeeds == source.all_fit(@width)
   claim if fails { identical(self, old self) }
 
   // The destination comes from memory while the source is checked.
@@ -25,6 +28,7 @@ pub fn PackedArray.copy_from(edit self, index: Int, source: PackedSlice<T>) fail
 // Puts a slice's values at `index`, and moves the elements from there on up.
 pub fn PackedArray.insert_from(edit self, index: Int, source: PackedSlice<T>) fails DoesNotFit {
   require 0 <= index <= @size
+  claim succeeds == source.all_fit(@width)
   claim if fails { identical(self, old self) }
 
   source.check_fits(index, @width)
@@ -34,6 +38,7 @@ pub fn PackedArray.insert_from(edit self, index: Int, source: PackedSlice<T>) fa
 
 // Adds a slice's values at the end.
 pub fn PackedArray.extend_from(edit self, source: PackedSlice<T>) fails DoesNotFit {
+  claim succeeds == source.all_fit(@width)
   claim if fails { identical(self, old self) }
 
   @insert_from(@size, source)
@@ -41,6 +46,8 @@ pub fn PackedArray.extend_from(edit self, source: PackedSlice<T>) fails DoesNotF
 
 // Every value has to fit.
 fn PackedArray.overwrite(edit self, index: Size, source: PackedSlice<T>) {
+  claim @size == old @size
+
   width = @width
   @write(index, index + source.size, (edit bytes, bit, first, last) => {
     source.slice(first, last).copy_to(edit bytes, bit, width)

@@ -7,6 +7,8 @@ part of odd_widths
 const unstaged_parts = 64
 
 fn PackedArray.move(edit self, from: Size, to: Size, count: Size) {
+  claim @size == old @size
+
   is_near = (to - from).abs() * @width <= T.part_bits / 64
   parts_in_one_go = if is_near { short_parts } else { unstaged_parts }
   if count * @width <= parts_in_one_go * T.part_bits
@@ -21,6 +23,8 @@ fn PackedArray.move(edit self, from: Size, to: Size, count: Size) {
 }
 
 inline fn PackedArray.move_in_one_go(edit self, from: Size, to: Size, count: Size) {
+  claim @size == old @size
+
   (source, target, width) = (segment_of<T>(from), segment_of<T>(to), @width)
   (from_bit, to_bit) = (place_of<T>(from) * width, place_of<T>(to) * width)
   if source == target {
@@ -35,6 +39,8 @@ inline fn PackedArray.move_in_one_go(edit self, from: Size, to: Size, count: Siz
 // Over a short distance, most of a part's new elements come from the part itself, and its core
 // moves them in place. Only the others, its *edge*, have to be saved first.
 fn PackedArray.move_within_parts(edit self, from: Size, to: Size, count: Size) {
+  claim @size == old @size
+
   (width, distance, is_downward) = (@width, (to - from).abs(), to < from)
   split = Parts { start: to, end: to + count, step: part_size<T>(width) }
   edges = parallel.filled_by(split.count(), number => {

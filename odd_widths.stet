@@ -9,8 +9,8 @@ part slices, packing, copying, moving, searching, segments, splitting, staging, 
 
 import parallel
 import ./packed/copies { copy_bits, move_bits, unpadded_bits }
-import ./packed/elements { Element, decode, fits }
-import ./packed/fields { Bits, Run, low_mask, read_field, bytes_for, write_field }
+import ./packed/elements { Element, decode, fits, is_in_range, is_too_wide }
+import ./packed/fields { Bits, Run, field_in, low_mask, read_field, bytes_for, write_field }
 import ./packed/lists
 import ./packed/parts { Parts }
 import ./packed/patterns
@@ -34,6 +34,7 @@ pub type PackedArray<T: Element> {
   pub readonly width: Width,
   pub readonly size: Size,
 }
+  claim every pub method except [set_width] { @width == old @width }
 
 // Two arrays are equal if they have the same width and the same values.
 PackedArray is Equal
@@ -48,10 +49,16 @@ DoesNotFit is Shown {
 }
 
 // Returns an empty array.
-pub fn PackedArray.new(width: Width) -> PackedArray<T> { PackedArray<T>.zeros(width, 0) }
+pub fn PackedArray.new(width: Width) -> PackedArray<T> {
+  claim result.size == 0 and result.width == width
+
+  PackedArray<T>.zeros(width, 0)
+}
 
 // Returns an array of `size` copies of `value`.
 pub fn PackedArray.filled(width: Width, size: Size, value: T) -> PackedArray<T> fails DoesNotFit {
+  claim succeeds == is_in_range(value, width)
+
   check_fits(value, 0, width)
   var array = PackedArray<T>.zeros(width, size)
   if value.to_word() != 0 { array.fill(value) }
@@ -78,7 +85,7 @@ pub inline fn PackedArray.at(self, index: Int) -> T {
 pub inline fn PackedArray.set(edit self, index: Int, value: T) fails DoesNotFit {
   require 0 <= index < @size
   claim if fails { identical(self, old self) }
-  claim @size == old @size and @width == old @width
+  claim @size == old @size
   claim if succeeds { @field(index) == value.to_word() & low_mask(@width) }
   claim every other in 0..@size { other == index or @field(other) == (old self).field(other) } by {
     fields.elements_are_apart(index, other, @width)
@@ -91,6 +98,7 @@ pub inline fn PackedArray.set(edit self, index: Int, value: T) fails DoesNotFit 
 }
 
 pub fn PackedArray.push(edit self, value: T) fails DoesNotFit {
+  claim succeeds == is_in_range(value, @width)
   claim if fails { identical(self, old self) }
 
   check_fits(value, @size, @width)
@@ -116,6 +124,7 @@ pub fn PackedArray.truncate(edit self, size: Size) {
 
 // Adds copies of `value` until there are at least `size` elements.
 pub fn PackedArray.grow_to(edit self, size: Size, value: T) fails DoesNotFit {
+  claim succeeds == is_in_range(value, @width)
   claim if fails { identical(self, old self) }
 
   check_fits(value, @size, @width)
@@ -126,6 +135,7 @@ pub fn PackedArray.grow_to(edit self, size: Size, value: T) fails DoesNotFit {
 }
 
 pub fn PackedArray.fill(edit self, value: T) fails DoesNotFit {
+  claim succeeds == is_in_range(value, @width)
   claim if fails { identical(self, old self) }
 
   @fill_range(0, @size, value)
@@ -134,6 +144,7 @@ pub fn PackedArray.fill(edit self, value: T) fails DoesNotFit {
 // Sets each element in start..end to `value`.
 pub fn PackedArray.fill_range(edit self, start: Int, end: Int, value: T) fails DoesNotFit {
   require 0 <= start <= end <= @size
+  claim succeeds == is_in_range(value, @width)
   claim if fails { identical(self, old self) }
 
   check_fits(value, start, @width)
@@ -147,6 +158,7 @@ pub fn PackedArray.fill_range(edit self, start: Int, end: Int, value: T) fails D
 // the source had been saved first.
 pub fn PackedArray.copy_items(edit self, from: Int, to: Int, count: Int) {
   require 0 <= count, 0 <= from <= @size - count, 0 <= to <= @size - count
+  claim @size == old @size
 
   if from != to { @move(from, to, count) }
 }
@@ -154,6 +166,7 @@ pub fn PackedArray.copy_items(edit self, from: Int, to: Int, count: Int) {
 // Puts a value at `index`, and moves the elements from there on up by one.
 pub fn PackedArray.insert(edit self, index: Int, value: T) fails DoesNotFit {
   require 0 <= index <= @size
+  claim succeeds == is_in_range(value, @width)
   claim if fails { identical(self, old self) }
 
   check_fits(value, index, @width)
@@ -164,6 +177,7 @@ pub fn PackedArray.insert(edit self, index: Int, value: T) fails DoesNotFit {
 // Removes an element and returns it. The later ones move down by one.
 pub fn PackedArray.remove(edit self, index: Int) -> ignorable T {
   require 0 <= index < @size
+  claim @size == old @size - 1
 
   value = @at(index)
   @remove_range(index, index + 1)
@@ -173,16 +187,22 @@ pub fn PackedArray.remove(edit self, index: Int) -> ignorable T {
 // Removes the elements in start..end.
 pub fn PackedArray.remove_range(edit self, start: Int, end: Int) {
   require 0 <= start <= end <= @size
+  claim @size == old @size - (end - start)
 
   @copy_items(end, start, @size - end)
   @truncate(@size - (end - start))
 }
 
-pub fn PackedArray.reverse(edit self) { @reverse_range(0, @size) }
+pub fn PackedArray.reverse(edit self) {
+  claim @size == old @size
+
+  @reverse_range(0, @size)
+}
 
 // Reverses the order of the elements in start..end.
 pub fn PackedArray.reverse_range(edit self, start: Int, end: Int) {
   require 0 <= start <= end <= @size
+  claim @size == old @size
 
   count = end - start
   if count * @width > reversing.short_bits or not in_one_segment<T>(start, count) {
@@ -209,6 +229,8 @@ pub fn PackedArray.shrink_to_fit(edit self) {
 
 // Adds `count` elements at `index`, which the caller has to overwrite.
 fn PackedArray.open_gap(edit self, index: Size, count: Size) {
+  claim @size == old @size + count
+
   moved = @size - index
   @grow(count)
   @copy_items(index, index + count, moved)

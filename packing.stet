@@ -4,6 +4,8 @@ part of odd_widths
 
 // Returns an array of these values.
 pub fn PackedArray.of(width: Width, values: [T]) -> PackedArray<T> fails DoesNotFit {
+  claim if succeeds { result.size == values.size and result.width == width }
+
   var array = PackedArray<T>.new(width)
   array.reserve(values.size)
   array.extend(values)
@@ -33,6 +35,7 @@ pub fn PackedArray.pack_from(edit self, index: Int, values: [T]) fails DoesNotFi
 // unpack a few thousand elements at a time into one buffer.
 pub fn PackedSlice.unpack_into(self, edit values: [T]) {
   require values.size == @size
+  claim values.size == @size
 
   if @is_short() { return lists.unpack(@first_run(), edit values) }
   values.parallel_chunks(part_size<T>(@width), (first, edit chunk) => {
@@ -42,15 +45,23 @@ pub fn PackedSlice.unpack_into(self, edit values: [T]) {
 }
 
 pub fn PackedSlice.list(self) -> List<T> {
+  claim result.size == @size
+
   var values = List.filled(@size, T.from_word(0))
   @unpack_into(edit values)
   values
 }
 
-pub fn PackedArray.list(self) -> List<T> { @as_slice().list() }
+pub fn PackedArray.list(self) -> List<T> {
+  claim result.size == @size
+
+  @as_slice().list()
+}
 
 // Every value has to fit.
 fn PackedArray.pack(edit self, index: Size, values: [T]) {
+  claim @size == old @size
+
   width = @width
   @write(index, index + values.size, (edit bytes, bit, first, last) => {
     lists.pack(values[first..last], edit bytes, bit, width)

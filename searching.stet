@@ -5,29 +5,56 @@ part of odd_widths
 
 // Returns the index of the first element that equals `value`.
 pub fn PackedSlice.find(self, value: T) -> Size? {
+  claim is_in_range(value, @width) or result is none
+
   if not fits(value, @width) { return none }
   @search(:forward, run => scans.find_first(run, value.to_word()))
 }
 
 // Returns the index of the last element that equals `value`.
 pub fn PackedSlice.find_last(self, value: T) -> Size? {
+  claim is_in_range(value, @width) or result is none
+
   if not fits(value, @width) { return none }
   @search(:backward, run => scans.find_last(run, value.to_word()))
 }
 
 // Returns how many elements equal `value`.
 pub fn PackedSlice.count(self, value: T) -> Size {
+  claim is_in_range(value, @width) or result == 0
+
   if not fits(value, @width) { return 0 }
   field = value.to_word()
   if @is_short() { return scans.count_equal(@first_run(), field) }
-  parallel
-    .filled_by(@parts().count(), number => scans.count_equal(@part(number).first_run(), field))
-    .sum()
+  parallel.filled_by(@parts().count(), number => scans.count_equal(@part(number), field)).sum()
 }
 
-pub fn PackedSlice.has(self, value: T) -> Bool { @find(value) is not none }
+pub fn PackedSlice.has(self, value: T) -> Bool {
+  claim is_in_range(value, @width) or not result
 
-pub fn PackedArray.find(self, value: T) -> Size? { @as_slice().find(value) }
-pub fn PackedArray.find_last(self, value: T) -> Size? { @as_slice().find_last(value) }
-pub fn PackedArray.count(self, value: T) -> Size { @as_slice().count(value) }
-pub fn PackedArray.has(self, value: T) -> Bool { @as_slice().has(value) }
+  @find(value) is not none
+}
+
+pub fn PackedArray.find(self, value: T) -> Size? {
+  claim is_in_range(value, @width) or result is none
+
+  @as_slice().find(value)
+}
+
+pub fn PackedArray.find_last(self, value: T) -> Size? {
+  claim is_in_range(value, @width) or result is none
+
+  @as_slice().find_last(value)
+}
+
+pub fn PackedArray.count(self, value: T) -> Size {
+  claim is_in_range(value, @width) or result == 0
+
+  @as_slice().count(value)
+}
+
+pub fn PackedArray.has(self, value: T) -> Bool {
+  claim is_in_range(value, @width) or not result
+
+  @as_slice().has(value)
+}

@@ -80,6 +80,22 @@ fn shrink_segment(edit bytes: List<u8>) {
   bytes = moved
 }
 
+// Returns the bits that store an element, for claims.
+spec fn stored_in<T: Element>(segments: [List<u8>], index: Int, width: Width) -> u64 {
+  claim every k in width..64 { not has_bit(result, k) }
+
+  number = index / segment_size<T>()
+  if 0 <= number < segments.size {
+    field_in(segments[number], index % segment_size<T>() * width, width)
+  } else {
+    0
+  }
+}
+
+spec fn PackedSlice.stored(self, index: Int) -> u64 {
+  stored_in<T>(@segments, @offset + index, @width)
+}
+
 // Returns the bits that store an element. Random access waits on memory, and the fewer instructions
 // it takes, the more of those waits overlap. So this and `store` skip the lookup if there's one
 // segment, which a caller's loop only tests once.
@@ -101,6 +117,8 @@ inline fn PackedArray.store(edit self, index: Size, value: T) {
 
 // Returns as many of the slice's first elements as are in one segment.
 inline fn PackedSlice.first_run(self) -> Run {
+  claim every index in 0..result.size { result.field(index) == @stored(index) }
+
   place = place_of<T>(@offset)
   Run {
     bytes: @segments[segment_of<T>(@offset)],

@@ -14,6 +14,8 @@ inline fn PackedSlice.is_short(self) -> Bool { is_short<T>(@offset, @size, @widt
 
 // Returns how many elements a whole part has. That's a power of two, so a part is in one segment.
 fn part_size<T: Element>(width: Width) -> Size {
+  claim result > 0 and result % 8 == 0 and segment_size<T>() % result == 0 by { cases width }
+
   min(T.part_bits >> u64(width - 1).bit_width(), segment_size<T>())
 }
 
@@ -21,9 +23,19 @@ fn PackedSlice.parts(self) -> Parts {
   Parts { start: @offset, end: @offset + @size, step: part_size<T>(@width) }
 }
 
-fn PackedSlice.part(self, number: Size) -> PackedSlice<T> {
-  (first, last) = @parts().range(number)
-  @slice(first, last)
+fn PackedSlice.part(self, number: Size) -> Run {
+  spec first = @parts().cut(number)
+  claim result.width == @width
+  claim if number < @parts().count() { result.size == @parts().cut(number + 1) - first } by {
+    @parts().stay_in_blocks(number, segment_size<T>())
+  }
+
+  claim if number < @parts().count() {
+    every index in 0..result.size { result.field(index) == @stored(first + index) }
+  }
+
+  (start, end) = @parts().range(number)
+  @slice(start, end).first_run()
 }
 
 // Calls `write` to overwrite the elements in start..end, as Parts.edit_each does.
@@ -64,15 +76,47 @@ inline fn PackedSlice.search(self, direction: Direction, scan: pure fn(Run) -> S
 }
 
 fn PackedSlice.search_parts(self, direction: Direction, scan: pure fn(Run) -> Size?) -> Size? {
+  claim if result is none and direction is :forward {
+    every number in 0..@parts().count() {
+      @part(number) returns _
+        and scanned(@part(number), scan) returns _
+        and scanned(@part(number), scan) is none
+    }
+  }
+
+  claim if result is some(index) and direction is :forward {
+    any number in 0..@parts().count() {
+      @scan_part(number, scan) returns _ and @scan_part(number, scan) == index
+    }
+  }
+
   count = @parts().count()
   var done = 0
   while done < count {
+    invariant 0 <= done <= count
+    invariant if direction is :forward {
+      every number in 0..done {
+        @scan_part(number, scan) returns _ and @scan_part(number, scan) is none
+      }
+    }
+
     // The batches start small, so that a close match is found quickly.
     batch = min(count - done, min(done + 1, largest_batch))
     found = parallel.filled_by(batch, k => {
-      part = @part(if direction is :forward { done + k } else { count - 1 - done - k })
-      scan(part.first_run()).map(index => part.offset - @offset + index)
+      @scan_part(if direction is :forward { done + k } else { count - 1 - done - k }, scan)
     })
+
+    prove if direction is :forward {
+      every k in 0..batch {
+        @scan_part(done + k, scan) returns _ and found[k] == @scan_part(done + k, scan)
+      }
+    }
+
+    prove if direction is :forward {
+      every number in done..done + batch {
+        @scan_part(number, scan) returns _ and found[number - done] == @scan_part(number, scan)
+      }
+    }
 
     if found.first_where(index => index is not none) is some(index) { return index }
     done += batch
@@ -80,3 +124,10 @@ fn PackedSlice.search_parts(self, direction: Direction, scan: pure fn(Run) -> Si
 
   none
 }
+
+fn PackedSlice.scan_part(self, number: Size, scan: pure fn(Run) -> Size?) -> Size? {
+  @parts().range(number).0 + try scanned(@part(number), scan)
+}
+
+// A claim can say that this returns, which it can't say of `scan` itself.
+fn scanned(run: Run, scan: pure fn(Run) -> Size?) -> Size? { scan(run) }

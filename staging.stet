@@ -10,6 +10,8 @@ const parts_per_round = 16
 // Returns how many of `count` elements a round takes. A stage's memory is slow the first time that
 // it's used, so there are several rounds unless the range is short.
 fn round_size<T: Element>(count: Size, width: Width) -> Size {
+  claim result > 0
+
   part = part_size<T>(width)
   part * (count / part / 8).clamp(1, parts_per_round)
 }
@@ -22,6 +24,8 @@ fn Stage.new(size: Size, width: Width) -> Stage<T> {
 }
 
 fn Stage.save(edit self, source: PackedSlice<T>) {
+  claim @size == source.size
+
   width = @width
   split = Parts { start: 0, end: source.size, step: part_size<T>(width) }
   split.edit_each(edit @bytes[fields.padding..], width, (edit bytes, bit, first, last) => {
@@ -38,6 +42,8 @@ fn Stage.saved(self) -> Run {
 // Copies `count` elements that are stored at `from_width` to index `to`, at the array's width. If
 // that's another width, the two indexes have to be the same.
 fn PackedArray.move_staged(edit self, from: Size, from_width: Width, to: Size, count: Size) {
+  claim @size == old @size
+
   width = @width
   step = round_size<T>(count, max(width, from_width))
   rounds = Parts { start: to, end: to + count, step }
@@ -55,6 +61,8 @@ fn PackedArray.move_staged(edit self, from: Size, from_width: Width, to: Size, c
 
 // Reverses start..end by swapping runs from its two ends.
 fn PackedArray.reverse_long(edit self, start: Size, end: Size) {
+  claim @size == old @size
+
   step = min(round_size<T>((end - start) / 2, @width), (end - start).ceil_div(2))
   var front = Stage<T>.new(step, @width), back = Stage<T>.new(step, @width), low = start, high = end
   while high - low > 1 {
@@ -71,6 +79,8 @@ fn PackedArray.reverse_long(edit self, start: Size, end: Size) {
 }
 
 fn PackedArray.write_reversed(edit self, index: Size, run: Run) {
+  claim @size == old @size
+
   @write(index, index + run.size, (edit bytes, bit, first, last) => {
     reversing.copy_reversed(run.slice(run.size - last, run.size - first), edit bytes, bit)
   })

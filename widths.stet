@@ -4,6 +4,8 @@ part of odd_widths
 
 // Returns the narrowest width that holds every element, which is 1 if there are none.
 pub fn PackedSlice.narrowest_width(self) -> Width {
+  claim if @size == 0 { result == 1 }
+
   // This is one pass in all. Each value that raises the width is where the next scan starts.
   var width: Width = 1, rest = self
   while rest.find_too_wide(width) is some(index) {
@@ -17,23 +19,43 @@ pub fn PackedSlice.narrowest_width(self) -> Width {
 }
 
 // Returns the narrowest width that holds every element, which is 1 if there are none.
-pub fn PackedArray.narrowest_width(self) -> Width { @as_slice().narrowest_width() }
+pub fn PackedArray.narrowest_width(self) -> Width {
+  claim if @size == 0 { result == 1 }
+
+  @as_slice().narrowest_width()
+}
 
 // Repacks the elements in place. If any of them wouldn't fit, this fails with the first such one,
 // and changes nothing. The words that narrowing frees stay reserved until shrink_to_fit is called.
 pub fn PackedArray.set_width(edit self, width: Width) fails DoesNotFit {
+  claim succeeds == (old self).as_slice().all_fit(width)
+  claim if succeeds { @width == width and @size == old @size }
   claim if fails { identical(self, old self) }
 
-  if width == @width { return }
   @as_slice().check_fits(0, width)
+  if width == @width { return }
 
   if width > @width { @make_room_for_width(width) }
   @move_staged(0, replace(edit @width, width), 0, @size)
   for number in 0..@segments.size { @trim(number) }
 }
 
+// Says whether every element is in a width's range.
+pub spec fn PackedSlice.all_fit(self, width: Width) -> Bool {
+  every index in 0..@size { is_in_range(decode<T>(@stored(index), @width), width) }
+}
+
 // `start` is the index that the first element would have.
 fn PackedSlice.check_fits(self, start: Size, width: Width) fails DoesNotFit {
+  claim succeeds == @all_fit(width)
+
+  prove every index in 0..@size {
+    is_too_wide(@stored(index), @width, width, T.is_signed)
+      != is_in_range(decode<T>(@stored(index), @width), width)
+  } by {
+    elements.too_wide_is_out_of_range<T>(@stored(index), @width, width)
+  }
+
   if @find_too_wide(width) is some(index) {
     fail DoesNotFit { index: start + index, value: elements.exact(@at(index)), width }
   }
@@ -41,6 +63,26 @@ fn PackedSlice.check_fits(self, start: Size, width: Width) fails DoesNotFit {
 
 // Returns the index of the first element that doesn't fit in `width` bits.
 fn PackedSlice.find_too_wide(self, width: Width) -> Size? {
+  claim if result is some(index) {
+    index < @size and is_too_wide(@stored(index), @width, width, T.is_signed)
+  }
+
+  claim every index in 0..@size {
+    result is not none or not is_too_wide(@stored(index), @width, width, T.is_signed)
+  } by {
+    if result is none and width < @width and not @is_short() {
+      number = @parts().number_of(index)
+      prove @parts() returns _
+        and @parts().number_of(index) returns _
+        and @parts().count() returns _
+      prove number < @parts().count()
+      prove @part(number) returns _
+      prove scans.find_too_wide(@part(number), width, T.is_signed) returns _
+      prove scans.find_too_wide(@part(number), width, T.is_signed) is none
+      prove @part(number).field(index - @parts().cut(number)) == @stored(index)
+    }
+  }
+
   if width >= @width { return none }
   @search(:forward, run => scans.find_too_wide(run, width, T.is_signed))
 }

@@ -2,6 +2,8 @@
 
 import ./fields { Width, low_mask }
 
+pub type SegmentShift = Int where 3 <= it <= 27
+
 // The two types that an array can hold: u64 for unsigned values, and Int for signed ones.
 pub trait Element: Plain + Equal {
   const is_signed: Bool
@@ -10,7 +12,7 @@ pub trait Element: Plain + Equal {
   // The tests have element types that make these tiny, so that short arrays take the paths of long
   // ones. Smaller segments would make random access slower, since each starts in small pages.
   const part_bits: Size = 1 << 20
-  const segment_shift: Int = 27
+  const segment_shift: SegmentShift = 27
 
   to_word(self) -> u64 uses nothing
   from_word(word: u64) -> Self uses nothing
@@ -38,6 +40,8 @@ pub inline fn decode<T: Element>(field: u64, width: Width) -> T {
 }
 
 pub inline fn fits<T: Element>(value: T, width: Width) -> Bool {
+  claim result == is_in_range(value, width) by { cases width }
+
   value.to_word() +% sign_bit<T>(width) <= low_mask(width)
 }
 
@@ -66,4 +70,36 @@ pub proof fn signed_value_decodes(value: Int, width: Width) {
   claim if fits(value, width) {
     decode<Int>(value.to_word() & low_mask(width), width) == value
   }
+}
+
+// An unsigned value fits in `narrow` bits if the bits that narrowing would drop are all 0, and a
+// signed one if each of them repeats the bit below it.
+pub spec fn is_too_wide(field: u64, width: Int, narrow: Int, is_signed: Bool) -> Bool {
+  any k in narrow..width { has_bit(field, k) != (is_signed and has_bit(field, k - 1)) }
+}
+
+// Says whether a value is in a width's range, by plain arithmetic.
+pub spec fn is_in_range<T: Element>(value: T, width: Width) -> Bool {
+  if T.is_signed {
+    -(1 << (width - 1)) <= Int.wrap(value.to_word()) < 1 << (width - 1)
+  } else {
+    Int(value.to_word()) < 1 << width
+  }
+}
+
+pub proof fn too_wide_is_out_of_range<T: Element>(field: u64, width: Width, narrow: Width) {
+  require every k in width..64 { not has_bit(field, k) }
+  claim is_too_wide(field, width, narrow, T.is_signed)
+    != is_in_range(decode<T>(field, width), narrow)
+
+  prove every k in 0..64 { k < width or not has_bit(field, k) }
+
+  excess_bits_do_not_fit<T>(field, width, narrow)
+}
+
+proof fn excess_bits_do_not_fit<T: Element>(field: u64, width: Width, narrow: Width) {
+  require every k in 0..64 { k < width or not has_bit(field, k) }
+  claim fits(decode<T>(field, width), narrow) == every k in 1..64 {
+    k < narrow or k >= width or has_bit(field, k) == (T.is_signed and has_bit(field, k - 1))
+  } by bits
 }

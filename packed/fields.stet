@@ -60,9 +60,38 @@ pub spec fn is_set(bytes: [u8], n: Int) -> Bool {
   0 <= n < bytes.size * 8 and has_bit(bytes[n / 8], n % 8)
 }
 
+// Returns the field that starts at bit `start`.
+pub spec fn field_in(bytes: [u8], start: Int, width: Width) -> u64 {
+  opaque
+
+  decreases width
+  claim every k in 0..64 {
+    has_bit(result, k) == (k < width and is_set(bytes, start + k))
+  }
+
+  lower = if width == 1 { u64(0) } else { field_in(bytes, start, width - 1) }
+  with_bit(lower, width - 1, is_set(bytes, start + width - 1))
+}
+
+spec fn with_bit(word: u64, k: Shift, is_one: Bool) -> u64 {
+  claim every j in 0..64 {
+    has_bit(result, j) == (has_bit(word, j) or (is_one and j == k))
+  }
+
+  word | (if is_one { u64(1) <<% k } else { 0 })
+}
+
+pub spec fn Run.field(self, number: Int) -> u64 {
+  field_in(@bytes, @start + number * @width, @width)
+}
+
 pub inline fn read_field(bytes: [u8], start: Bits, width: Width) -> u64 {
   claim every k in 0..64 {
     has_bit(result, k) == (k < width and is_set(bytes, start + k))
+  }
+
+  claim result == field_in(bytes, start, width) by {
+    same_bits_are_equal(result, field_in(bytes, start, width))
   }
 
   (at, shift) = (start >> 3, start & 7)

@@ -7,7 +7,11 @@ import ./rows { row_size, write_repeated }
 const group_widths: List<Width> = List.filled_by(64, index => 64 - 64 % (index + 1))
 
 // Returns how many bits of a word are taken by as many whole fields as fit in it.
-pub inline fn group_width(width: Width) -> Width { group_widths[width - 1] }
+pub inline fn group_width(width: Width) -> Width {
+  claim result == 64 - 64 % width by { cases width }
+
+  group_widths[width - 1]
+}
 
 // For each width, the pattern that repeats the number 1.
 const repeated_ones: List<u64> = List.filled_by(64, index => spaced_ones(index + 1))
@@ -20,6 +24,12 @@ fn spaced_ones(width: Width) -> u64 {
 
 // Returns the pattern with as many whole copies of the lowest `width` bits of `field` as fit.
 pub inline fn repeat(field: u64, width: Width) -> u64 {
+  claim every k in 0..64 {
+    has_bit(result, k) == (k < 64 - 64 % width and has_bit(field, k % width))
+  } by {
+    cases width
+  }
+
   (field & low_mask(width)) *% repeated_ones[width - 1]
 }
 

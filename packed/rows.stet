@@ -2,7 +2,7 @@
 // take a whole number of bytes, so all the rows of a run start at the same bit of a byte, and one
 // shuffle and one shift, worked out beforehand, serve for every one of them.
 
-import ./fields { Bits, Width, is_set, low_mask, store_word, word_at }
+import ./fields { BitInByte, Bits, Width, is_set, low_mask, store_word, word_at }
 
 pub const row_size = 8
 pub const row_bytes = 64
@@ -77,6 +77,8 @@ const field_starts: List<Row> = List.filled_by(65, width => row_of(k => u64(k * 
 
 // Returns where eight fields start, counting from the byte that has bit `start`.
 pub inline fn starts_from(start: Int, width: Width) -> Row {
+  claim every k in 0..row_size { Int(result[k]) == k * width + (start & 7) } by { cases width }
+
   row_of(k => field_starts[width][k] +% u64(start & 7))
 }
 
@@ -84,38 +86,143 @@ pub inline fn starts_from(start: Int, width: Width) -> Row {
 type Halves = [u32; 2 * row_size]
 
 inline fn halves_at(bytes: [u8], at: Int) -> Halves {
+  require 0 <= at <= bytes.size - row_bytes
+  claim every n in 0..512 { has_bit(result[n / 32], n % 32) == is_set(bytes, 8 * at + n) }
+
   var halves = [u32(0); 2 * row_size]
-  for k in 0..2 * row_size { halves[k] = bytes.load_le32(at + 4 * k) }
+  for k in 0..2 * row_size {
+    invariant every n in 0..32 * k { has_bit(halves[n / 32], n % 32) == is_set(bytes, 8 * at + n) }
+
+    halves[k] = half_at(bytes, at + 4 * k)
+  }
+
   halves
+}
+
+inline fn half_at(bytes: [u8], at: Int) -> u32 {
+  require 0 <= at <= bytes.size - 4
+  claim every k in 0..32 { has_bit(result, k) == is_set(bytes, 8 * at + k) }
+
+  bytes.load_le32(at)
 }
 
 // Picks eight fields out of the bytes at some position. `order` has the word that each starts in,
 // and `spill` is the byte at which the word after the last of those begins.
-pub type Reader { order: Halves, spill: Int where 0 <= it <= row_bytes, down: Row, up: Row }
+pub type Reader {
+  order: Halves,
+  spill: Int where 0 <= it <= row_bytes,
+  down: Row,
+  up: Row,
+  pub readonly shift: ProofOnly<BitInByte>,
+  pub readonly width: ProofOnly<Width>,
+}
+  claim every k in 0..row_size {
+    start = @shift + k * @width
+    @order[2 * k] == 2 * (start / 64) and @order[2 * k + 1] == 2 * (start / 64) + 1
+  }
+  claim every k in 0..row_size {
+    Int(@down[k]) == (@shift + k * @width) % 64 and @up[k] == 64 - @down[k]
+  }
+  claim @spill == 8 * ((@shift + 7 * @width) / 64 + 1)
 
 pub inline fn Reader.new(start: Bits, width: Width) -> Reader {
+  claim result.shift == start % 8 and result.width == width
+
   starts = starts_from(start, width)
-  low_halves = row_of(k => (starts[k] >> 6) <<% 1)
-  order = halves_at(bytes_of(row_of(k => low_halves[k] | ((low_halves[k] | 1) <<% 32))), 0)
+  order = halves_of_words(starts)
   down = row_of(k => starts[k] & 63)
   spill = ((((start & 7) + (row_size - 1) * width) >> 6) + 1) * 8
-  Reader { order, spill, down, up: row_of(k => 64 - down[k]) }
+  Reader {
+    order,
+    spill,
+    down,
+    up: row_of(k => 64 - down[k]),
+    shift: proof_only(start % 8),
+    width: proof_only(width),
+  }
+}
+
+// Returns the numbers of the two halves of the word that has each of these bits.
+inline fn halves_of_words(bits: Row) -> Halves {
+  proved require every k in 0..row_size { bits[k] < 512 }
+  claim every k in 0..row_size {
+    result[2 * k] == 2 * (bits[k] / 64) and result[2 * k + 1] == 2 * (bits[k] / 64) + 1
+  }
+
+  low_halves = row_of(k => (bits[k] >> 6) <<% 1)
+  halves_of(row_of(k => low_halves[k] | ((low_halves[k] | 1) <<% 32)))
+}
+
+inline fn halves_of(row: Row) -> Halves {
+  claim every k in 0..row_size {
+    result[2 * k] == row[k] & 0xffff_ffff and result[2 * k + 1] == row[k] >> 32
+  } by {
+    fields.same_bits_are_equal(result[2 * k], row[k] & 0xffff_ffff)
+    fields.same_bits_are_equal(result[2 * k + 1], row[k] >> 32)
+  }
+
+  halves_at(bytes_of(row), 0)
 }
 
 // Returns a word that starts with each field. The bits above its width mean nothing.
 pub inline fn Reader.read(self, bytes: [u8], at: Int) -> Row {
   require 0 <= at <= bytes.size - row_bytes - 8
+  claim every k in 0..row_size, j in 0..@width {
+    has_bit(result[k], j) == is_set(bytes, 8 * at + @shift + k * @width + j)
+  } by {
+    cases k
+  }
 
   // A field that runs out of its word ends in the one where the next field starts.
-  (low, last) = (@shuffled(halves_at(bytes, at)), [bytes.load_le64(at + @spill); row_size])
+  (low, last) = (@shuffled(halves_at(bytes, at)), [word_at(bytes, at + @spill); row_size])
   high = row_of(k => if k == row_size - 1 { last[0] } else { low[k + 1] })
-  row_of(k => shifted_down(low[k], @down[k]) | shifted_up(high[k], @up[k]))
+  prove every k in 0..row_size, j in 0..Int(@down[k]) + @width - 64 {
+    has_bit(high[k], j) == is_set(bytes, 8 * at + (@shift + k * @width) / 64 * 64 + 64 + j)
+  } by {
+    cases k
+  }
+
+  row = row_of(k => straddled(low[k], high[k], @down[k], @up[k]))
+  prove every k in 0..row_size { row[k] == straddled(low[k], high[k], @down[k], @up[k]) }
+  row
+}
+
+inline fn straddled(low: u64, high: u64, down: u64, up: u64) -> u64 {
+  proved require down <= 64 and up <= 64
+  claim every j in 0..64 {
+    has_bit(result, j) == (has_bit(low, j + Int(down)) or has_bit(high, j - Int(up)))
+  }
+
+  shifted_down(low, down) | shifted_up(high, up)
 }
 
 inline fn Reader.shuffled(self, halves: Halves) -> Row {
-  var picked = [u32(0); 2 * row_size], bytes = [u8(0); row_bytes]
+  claim every k in 0..row_size, j in 0..64 {
+    n = (@shift + k * @width) / 64 * 64 + j
+    has_bit(result[k], j) == has_bit(halves[n / 32], n % 32)
+  } by {
+    cases k
+  }
+
+  var picked = [u32(0); 2 * row_size]
   for k in 0..2 * row_size { picked[k] = halves[Int(@order[k] & 15)] }
-  for k in 0..2 * row_size { bytes.store_le32(4 * k, picked[k]) }
+  row_of_halves(picked)
+}
+
+inline fn row_of_halves(halves: Halves) -> Row {
+  claim every k in 0..row_size, j in 0..64 {
+    has_bit(result[k], j) == has_bit(halves[2 * k + j / 32], j % 32)
+  } by {
+    prove row_has(result, 64 * k + j) == has_bit(result[k], j)
+  }
+
+  var bytes = [u8(0); row_bytes]
+  for k in 0..2 * row_size {
+    invariant every n in 0..32 * k { is_set(bytes, n) == has_bit(halves[n / 32], n % 32) }
+
+    bytes.store_le32(4 * k, halves[k])
+  }
+
   load_row(bytes, 0)
 }
 

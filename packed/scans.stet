@@ -1,7 +1,8 @@
 // Searches a run of fields without unpacking them. Each word of a row is loaded with as many whole
 // fields as it holds, and a few operations on the word *mark* a bit in each field that passes.
 
-import ./fields { Bits, Run, Width, low_mask }
+import ./elements { is_too_wide }
+import ./fields { Bits, Run, Width, is_set, low_mask }
 import ./patterns { group_width, repeat }
 import ./rows { Reader, Row, row_of, row_size, shifted_up, starts_from }
 
@@ -10,7 +11,13 @@ pub type Direction = forward | backward
 // Returns the number of the run's first field that equals `field`.
 pub simd fn find_first(run: Run, field: u64) -> Size? {
   probe = Probe(field, run.width)
-  first_marked(run, group => probe.mark_equal(group))
+  scan = Scan(run, :forward)
+  for done in 0..run.bits() by scan.row_bits {
+    marks = scan.marks(done, group => probe.mark_equal(group))
+    if marked_words(marks) != 0 { return scan.first_marked(done, marks) }
+  }
+
+  none
 }
 
 pub simd fn find_last(run: Run, field: u64) -> Size? {
@@ -46,13 +53,126 @@ pub simd fn count_equal(run: Run, field: u64) -> Size {
   Size(total)
 }
 
+// Says that the run's bit `n` makes its field too wide.
+spec fn is_excess(run: Run, n: Int, narrow: Int, is_signed: Bool) -> Bool {
+  n % run.width >= narrow
+    and is_set(run.bytes, run.start + n) != (is_signed and is_set(run.bytes, run.start + n - 1))
+}
+
 // Returns the number of the run's first field whose value needs more than `narrow` bits.
 pub simd fn find_too_wide(run: Run, narrow: Width, is_signed: Bool) -> Size? {
-  // An unsigned value fits if the bits that narrowing would drop are all 0, and a signed one if
-  // each of them repeats the bit below it.
+  claim every number in 0..(result else run.size) {
+    not is_too_wide(run.field(number), run.width, narrow, is_signed)
+  } by {
+    too_wide_has_excess(run, number, narrow, is_signed)
+    mul_monotonic(number + 1, result else run.size, run.width)
+  }
+
+  claim if result is some(number) {
+    number < run.size and is_too_wide(run.field(number), run.width, narrow, is_signed)
+  } by {
+    too_wide_has_excess(run, result else 0, narrow, is_signed)
+  }
+
   dropped = repeat(~low_mask(narrow), run.width)
+  scan = Scan(run, :forward)
+  var done = 0
+  while done < run.bits() {
+    invariant done >= 0 and done % 8 == 0 and done % run.width == 0
+    invariant every n in 0..done { not is_excess(run, n, narrow, is_signed) }
+
+    marks = scan.mark_excess(done, dropped, is_signed, proof_only(narrow))
+    if marked_words(marks) != 0 {
+      spec first = scan.first_mark(marks)
+      prove every n in done..done + first { not is_excess(run, n, narrow, is_signed) } by {
+        prove not scan.is_marked(marks, n - done)
+      }
+
+      prove is_excess(run, done + first, narrow, is_signed)
+      return scan.first_marked(done, marks)
+    }
+
+    prove every n in done..done + scan.row_bits { not is_excess(run, n, narrow, is_signed) } by {
+      prove not scan.is_marked(marks, n - done)
+    }
+
+    proof groups_keep_alignment(done, 8, scan.group_width, 0, run.width)
+    done += scan.row_bits
+  }
+
+  none
+}
+
+// Marks the bits that are excess. `dropped` has the bits of each field from `narrow` up.
+inline fn Scan.mark_excess(
+  self,
+  done: Int,
+  dropped: u64,
+  is_signed: Bool,
+  narrow: ProofOnly<Width>,
+) -> Row {
+  proved require done >= 0 and done % 8 == 0 and done % @run.width == 0
+  proved require every j in 0..64 {
+    has_bit(dropped, j) == (j < @group_width and j % @run.width >= narrow)
+  }
+
+  claim @are_in_groups(result)
+  claim every k in 0..row_size, j in 0..@group_width {
+    has_bit(result[k], j) == is_excess(@run, done + k * @group_width + j, narrow, is_signed)
+  } by {
+    groups_keep_alignment(done, k, @group_width, j, @run.width)
+  }
+
+  claim every n in 0..@row_bits {
+    @is_marked(result, n) == is_excess(@run, done + n, narrow, is_signed)
+  }
+
+  groups = @groups(done)
+  row_of(k => excess_bits(groups[k], dropped, is_signed))
+}
+
+inline fn excess_bits(group: u64, dropped: u64, is_signed: Bool) -> u64 {
+  claim every j in 0..64 {
+    has_bit(result, j)
+      == (has_bit(dropped, j) and has_bit(group, j) != (is_signed and has_bit(group, j - 1)))
+  }
+
   signs = if is_signed { u64.max_value() } else { 0 }
-  first_marked(run, group => (group ^ ((group <<% 1) & signs)) & dropped)
+  (group ^ ((group <<% 1) & signs)) & dropped
+}
+
+proof fn too_wide_has_excess(run: Run, number: Size, narrow: Width, is_signed: Bool) {
+  spec start = number * run.width
+  claim is_too_wide(run.field(number), run.width, narrow, is_signed)
+    == any n in start..start + run.width { is_excess(run, n, narrow, is_signed) }
+
+  field = run.field(number)
+  prove every k in 0..run.width {
+    is_excess(run, start + k, narrow, is_signed)
+      == (k >= narrow and has_bit(field, k) != (is_signed and has_bit(field, k - 1)))
+  } by {
+    index_splits(number, k, run.width)
+  }
+
+  prove every n in start..start + run.width {
+    is_excess(run, n, narrow, is_signed)
+      == (n - start >= narrow
+        and has_bit(field, n - start) != (is_signed and has_bit(field, n - start - 1)))
+  } by {
+    index_splits(number, n - start, run.width)
+  }
+}
+
+proof fn groups_keep_alignment(done: Int, k: Int, group: Width, bit: Int, width: Width) {
+  require done >= 0, k >= 0, bit >= 0, done % width == 0, group % width == 0
+  claim (done + k * group + bit) % width == bit % width
+
+  division_is_unique(
+    done + k * group + bit,
+    width,
+    done / width + k * (group / width) + bit / width,
+    bit % width,
+  )
 }
 
 // What a group is tested against: copies of a field, and the top bit of each of them.
@@ -70,9 +190,14 @@ inline fn Probe.mark_equal(self, group: u64) -> u64 {
 }
 
 // Reads a run's rows. Its methods are told how many bits of the run come before the row.
-data Scan { run: Run, reader: Reader, group_width: Width, row_bits: Bits, ahead: Int }
+type Scan { run: Run, reader: Reader, group_width: Width, row_bits: Bits, ahead: Int }
+  claim @reader.shift == @run.start % 8 and @reader.width == @group_width
+  claim @group_width == 64 - 64 % @run.width and @group_width % @run.width == 0
+  claim @row_bits == row_size * @group_width
 
 inline fn Scan.new(run: Run, direction: Direction) -> Scan {
+  claim identical(result.run, run)
+
   distance = run.start_prefetching()
   ahead = if direction is :forward { distance } else { -distance }
   width = group_width(run.width)
@@ -80,10 +205,20 @@ inline fn Scan.new(run: Run, direction: Direction) -> Scan {
   Scan { run, reader, group_width: width, row_bits: row_size * width, ahead }
 }
 
-inline fn Scan.marks(self, done: Int, mark: fn(u64) -> u64) -> Row {
+inline fn Scan.groups(self, done: Int) -> Row {
+  claim if done >= 0 and done % 8 == 0 {
+    every k in 0..row_size, j in 0..@group_width {
+      has_bit(result[k], j) == is_set(@run.bytes, @run.start + done + k * @group_width + j)
+    }
+  }
+
   at = (@run.start + done) >> 3
   @run.bytes.prefetch(at + @ahead)
-  groups = @reader.read(@run.bytes, at)
+  @reader.read(@run.bytes, at)
+}
+
+inline fn Scan.marks(self, done: Int, mark: fn(u64) -> u64) -> Row {
+  groups = @groups(done)
   row_of(k => mark(groups[k]))
 }
 
@@ -100,22 +235,42 @@ inline fn Scan.field_at(self, done: Int, k: Int, bit: Int) -> Size {
   (done + k * @group_width + bit) / @run.width
 }
 
-inline fn first_marked(run: Run, mark: fn(u64) -> u64) -> Size? {
-  scan = Scan(run, :forward)
-  for done in 0..run.bits() by scan.row_bits {
-    marks = scan.marks(done, mark)
-    if marked_words(marks) != 0 {
-      k = marked_words(marks).trailing_zeros()
-      number = scan.field_at(done, k, word_in(marks, k).trailing_zeros())
-      return if number < run.size { number } else { none }
-    }
+// Says whether the row's `n`th bit of the run is marked.
+spec fn Scan.is_marked(self, marks: Row, n: Int) -> Bool {
+  0 <= n / @group_width < row_size and has_bit(marks[n / @group_width], n % @group_width)
+}
+
+spec fn Scan.are_in_groups(self, marks: Row) -> Bool {
+  every k in 0..row_size, j in @group_width..64 { not has_bit(marks[k], j) }
+}
+
+// Returns the number of the first field that has a mark, unless that's past the run's end.
+inline fn Scan.first_marked(self, done: Int, marks: Row) -> Size? {
+  number = (done + @first_mark(marks)) / @run.width
+  if number < @run.size { number } else { none }
+}
+
+// Returns how many of the row's bits of the run come before its first mark.
+inline fn Scan.first_mark(self, marks: Row) -> Int {
+  proved require marked_words(marks) != 0
+  claim never panics
+  claim if @are_in_groups(marks) { 0 <= result < @row_bits and @is_marked(marks, result) }
+  claim if @are_in_groups(marks) {
+    every n in 0..result { not @is_marked(marks, n) }
   }
 
-  none
+  k = marked_words(marks).trailing_zeros()
+  prove k < 8 and marks[k] != 0 and every i in 0..k { marks[i] == 0 }
+  bit = word_in(marks, k).trailing_zeros()
+  prove has_bit(marks[k], bit) and every j in 0..bit { not has_bit(marks[k], j) }
+  proof if bit < @group_width { index_splits(k, bit, @group_width) }
+  k * @group_width + bit
 }
 
 // Returns a bit for each word that isn't 0.
 inline fn marked_words(marks: Row) -> u8 {
+  claim every k in 0..row_size { has_bit(result, k) == (marks[k] != 0) }
+
   var words = u8(0)
   for k in 0..row_size {
     words |= if marks[k] != 0 { u8(1) << k } else { 0 }
