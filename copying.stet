@@ -46,12 +46,13 @@ pub fn PackedArray.extend_from(edit self, source: PackedSlice<T>) fails DoesNotF
 
 // Every value has to fit.
 fn PackedArray.overwrite(edit self, index: Size, source: PackedSlice<T>) {
-  claim @size == old @size
+  @write(index, index + source.size, source)
+}
 
-  width = @width
-  @write(index, index + source.size, (edit bytes, bit, first, last) => {
-    source.slice(first, last).copy_to(edit bytes, bit, width)
-  })
+PackedSlice<T: Element> is Writer {
+  inline fn write(self, edit bytes: [u8], bit: Bits, first: Size, last: Size, width: Width) {
+    @slice(first, last).copy_to(edit bytes, bit, width)
+  }
 }
 
 // These two write elements at some width, from bit `to` on.

@@ -18,7 +18,7 @@ fn PackedArray.move(edit self, from: Size, to: Size, count: Size) {
   } else if is_near {
     @move_within_parts(from, to, count)
   } else {
-    @move_staged(from, @width, to, count)
+    move_staged<T>(edit @segments, from, @width, to, @width, count)
   }
 }
 
@@ -53,15 +53,25 @@ fn PackedArray.move_within_parts(edit self, from: Size, to: Size, count: Size) {
     @slice(start, start + size).to_array()
   })
 
-  @write_parts(to, to + count, (edit bytes, bit, first, last) => {
-    edge = edges[split.number_of(first)]
+  write_parts<T, Slide<T>>(edit @segments, width, to, to + count, Slide {
+    split,
+    edges,
+    is_downward,
+  })
+}
+
+type Slide<T: Element> { split: Parts, edges: List<PackedArray<T>>, is_downward: Bool }
+
+Slide<T: Element> is Writer {
+  inline fn write(self, edit bytes: [u8], bit: Bits, first: Size, last: Size, width: Width) {
+    edge = @edges[@split.number_of(first)]
     (edge_bits, kept_bits) = (edge.size * width, (last - first - edge.size) * width)
-    if is_downward {
+    if @is_downward {
       move_bits(edit bytes, bit + edge_bits, bit, kept_bits)
       edge.as_slice().copy_to(edit bytes, bit + kept_bits, width)
     } else {
       move_bits(edit bytes, bit, bit + edge_bits, kept_bits)
       edge.as_slice().copy_to(edit bytes, bit, width)
     }
-  })
+  }
 }

@@ -17,6 +17,7 @@ import ./packed/patterns
 import ./packed/resizing
 import ./packed/reversing
 import ./packed/scans { Direction }
+import ./packed/writers { Writer }
 
 // The number of bits in each element, from 1 to 64.
 pub type Width = fields.Width
@@ -148,10 +149,15 @@ pub fn PackedArray.fill_range(edit self, start: Int, end: Int, value: T) fails D
   claim if fails { identical(self, old self) }
 
   check_fits(value, start, @width)
-  (field, width) = (value.to_word(), @width)
-  @write(start, end, (edit bytes, bit, first, last) => {
-    patterns.fill(edit bytes, bit, (last - first) * width, field, width)
-  })
+  @write(start, end, Filling { field: value.to_word() })
+}
+
+data Filling { field: u64 }
+
+Filling is Writer {
+  inline fn write(self, edit bytes: [u8], bit: Bits, first: Size, last: Size, width: Width) {
+    patterns.fill(edit bytes, bit, (last - first) * width, @field, width)
+  }
 }
 
 // Copies `count` elements from one index to another. If the two ranges overlap, the result is as if

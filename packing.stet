@@ -60,12 +60,15 @@ pub fn PackedArray.list(self) -> List<T> {
 
 // Every value has to fit.
 fn PackedArray.pack(edit self, index: Size, values: [T]) {
-  claim @size == old @size
+  @write(index, index + values.size, Packing { values })
+}
 
-  width = @width
-  @write(index, index + values.size, (edit bytes, bit, first, last) => {
-    lists.pack(values[first..last], edit bytes, bit, width)
-  })
+data Packing<T: Element> { values: [T] }
+
+Packing<T: Element> is Writer {
+  inline fn write(self, edit bytes: [u8], bit: Bits, first: Size, last: Size, width: Width) {
+    lists.pack(@values[first..last], edit bytes, bit, width)
+  }
 }
 
 // `start` is the index that the first value would have.

@@ -38,32 +38,45 @@ fn PackedSlice.part(self, number: Size) -> Run {
   @slice(start, end).first_run()
 }
 
-// Calls `write` to overwrite the elements in start..end, as Parts.edit_each does.
-inline fn PackedArray.write(
-  edit self,
-  start: Size,
-  end: Size,
-  write: pure fn(edit [u8], Bits, Size, Size),
-) {
-  if not is_short<T>(start, end - start, @width) { return @write_parts(start, end, write) }
-  write(edit @segments[segment_of<T>(start)], place_of<T>(start) * @width, 0, end - start)
+// Overwrites the elements in start..end.
+inline fn PackedArray.write<T: Element, W: Writer>(edit self, start: Size, end: Size, writer: W) {
+  write_range<T, W>(edit @segments, @width, start, end, writer)
 }
 
-fn PackedArray.write_parts(
-  edit self,
+inline fn write_range<T: Element, W: Writer>(
+  edit segments: [List<u8>],
+  width: Width,
   start: Size,
   end: Size,
-  write: pure fn(edit [u8], Bits, Size, Size),
+  writer: W,
 ) {
-  runs = Parts { start, end, step: segment_size<T>() }
-  for number in 0..runs.count() {
-    (done, run_end) = runs.range(number)
-    place = place_of<T>(start + done)
-    split = Parts { start: place, end: place + run_end - done, step: part_size<T>(@width) }
-    edit segment = @segments[segment_of<T>(start + done)]
-    split.edit_each(edit segment, @width, (edit bytes, bit, first, last) => {
-      write(edit bytes, bit, done + first, done + last)
-    })
+  if not is_short<T>(start, end - start, width) {
+    return write_parts<T, W>(edit segments, width, start, end, writer)
+  }
+
+  writer.write(
+    edit segments[segment_of<T>(start)],
+    place_of<T>(start) * width,
+    0,
+    end - start,
+    width,
+  )
+}
+
+fn write_parts<T: Element, W: Writer>(
+  edit segments: [List<u8>],
+  width: Width,
+  start: Size,
+  end: Size,
+  writer: W,
+) {
+  var at = start
+  while at < end {
+    place = place_of<T>(at)
+    size = min(end - at, segment_size<T>() - place)
+    split = Parts { start: place, end: place + size, step: part_size<T>(width) }
+    split.write_each(edit segments[segment_of<T>(at)], width, writer, at - start)
+    at += size
   }
 }
 

@@ -24,14 +24,8 @@ fn Stage.new(size: Size, width: Width) -> Stage<T> {
 }
 
 fn Stage.save(edit self, source: PackedSlice<T>) {
-  claim @size == source.size
-
-  width = @width
-  split = Parts { start: 0, end: source.size, step: part_size<T>(width) }
-  split.edit_each(edit @bytes[fields.padding..], width, (edit bytes, bit, first, last) => {
-    source.slice(first, last).copy_to(edit bytes, bit, width)
-  })
-
+  split = Parts { start: 0, end: source.size, step: part_size<T>(@width) }
+  split.write_each(edit @bytes[fields.padding..], @width, source, 0)
   @size = source.size
 }
 
@@ -39,12 +33,22 @@ fn Stage.saved(self) -> Run {
   Run { bytes: @bytes, start: 8 * fields.padding, size: @size, width: @width }
 }
 
-// Copies `count` elements that are stored at `from_width` to index `to`, at the array's width. If
-// that's another width, the two indexes have to be the same.
-fn PackedArray.move_staged(edit self, from: Size, from_width: Width, to: Size, count: Size) {
-  claim @size == old @size
+Stage<T: Element> is Writer {
+  inline fn write(self, edit bytes: [u8], bit: Bits, first: Size, last: Size, width: Width) {
+    copy_run<T>(@saved().slice(first, last), edit bytes, bit, width)
+  }
+}
 
-  width = @width
+// Copies `count` elements that are stored at `from_width` to index `to`, at `width`. If that's
+// another width, the two indexes have to be the same.
+fn move_staged<T: Element>(
+  edit segments: [List<u8>],
+  from: Size,
+  from_width: Width,
+  to: Size,
+  width: Width,
+  count: Size,
+) {
   step = round_size<T>(count, max(width, from_width))
   rounds = Parts { start: to, end: to + count, step }
   var stage = Stage<T>.new(min(step, count), from_width)
@@ -52,10 +56,8 @@ fn PackedArray.move_staged(edit self, from: Size, from_width: Width, to: Size, c
     // Starting from the end that the elements move toward never overwrites one before it's saved.
     is_downward = to < from or width < from_width
     (start, end) = rounds.range(if is_downward { round } else { rounds.count() - 1 - round })
-    stage.save(PackedSlice { ..@slice(from + start, from + end), width: from_width })
-    @write(to + start, to + end, (edit bytes, bit, first, last) => {
-      copy_run<T>(stage.saved().slice(first, last), edit bytes, bit, width)
-    })
+    stage.save(PackedSlice { segments, offset: from + start, width: from_width, size: end - start })
+    write_range<T, Stage<T>>(edit segments, width, to + start, to + end, stage)
   }
 }
 
@@ -79,9 +81,13 @@ fn PackedArray.reverse_long(edit self, start: Size, end: Size) {
 }
 
 fn PackedArray.write_reversed(edit self, index: Size, run: Run) {
-  claim @size == old @size
+  @write(index, index + run.size, Reversal { run })
+}
 
-  @write(index, index + run.size, (edit bytes, bit, first, last) => {
-    reversing.copy_reversed(run.slice(run.size - last, run.size - first), edit bytes, bit)
-  })
+data Reversal { run: Run }
+
+Reversal is Writer {
+  inline fn write(self, edit bytes: [u8], bit: Bits, first: Size, last: Size, _width: Width) {
+    reversing.copy_reversed(@run.slice(@run.size - last, @run.size - first), edit bytes, bit)
+  }
 }

@@ -36,7 +36,8 @@ pub fn PackedArray.set_width(edit self, width: Width) fails DoesNotFit {
   if width == @width { return }
 
   if width > @width { @make_room_for_width(width) }
-  @move_staged(0, replace(edit @width, width), 0, @size)
+  move_staged<T>(edit @segments, 0, @width, 0, width, @size)
+  @width = width
   for number in 0..@segments.size { @trim(number) }
 }
 

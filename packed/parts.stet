@@ -1,7 +1,9 @@
 // Splits a long run of elements into *parts*, which the cores work on at the same time. The parts
 // are cut at multiples of a power of two that's at least 8, so no two of them share a byte.
 
-import ./fields { Bits, Width }
+import parallel
+import ./fields { Width }
+import ./writers { Writer }
 
 // The elements start..end, cut at each multiple of `step`.
 pub data Parts { start: Size, end: Size, step: Size where it > 0 }
@@ -36,19 +38,20 @@ pub fn Parts.number_of(self, index: Size) -> Size {
   (@start + index) / @step - @start / @step
 }
 
-// Calls `write` to overwrite each part of a string. It's given bytes that may have no padding, the
-// bit in them at which the part starts, and the part's range.
-pub fn Parts.edit_each(
-  self,
-  edit bytes: [u8],
-  width: Width,
-  write: pure fn(edit [u8], Bits, Size, Size),
-) {
-  (part_bytes, skipped) = (@step * width / 8, @start % @step)
-  edit covered = bytes[(@start - skipped) * width / 8..(@end * width).ceil_div(8)]
-  covered.parallel_chunks(part_bytes, (at, edit part) => {
-    (first, last) = @range(at / part_bytes)
-    write(edit part, if at == 0 { skipped * width } else { 0 }, first, last)
+// Overwrites each part of a string. The first element is number `done` of the writer's range.
+pub fn Parts.write_each<W: Writer>(self, edit bytes: [u8], width: Width, writer: W, done: Size) {
+  (part_bytes, skipped) = (@step / 8 * width, @start % @step)
+  edit covered = bytes[@start / @step * part_bytes..(@end * width).ceil_div(8)]
+  parallel.each_index(@count(), number => {
+    (first, last) = @range(number)
+    bit = if number == 0 { skipped * width } else { 0 }
+    writer.write(
+      edit covered.chunk_up_to(number, part_bytes),
+      bit,
+      done + first,
+      done + last,
+      width,
+    )
   })
 }
 
