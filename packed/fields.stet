@@ -60,6 +60,12 @@ pub spec fn is_set(bytes: [u8], n: Int) -> Bool {
   0 <= n < bytes.size * 8 and has_bit(bytes[n / 8], n % 8)
 }
 
+// Says that two strings differ only in bits start..end.
+pub spec fn is_same_outside(bytes: [u8], before: [u8], start: Int, end: Int) -> Bool {
+  bytes.size == before.size
+    and every n in 0..bytes.size * 8 { start <= n < end or is_set(bytes, n) == is_set(before, n) }
+}
+
 // Returns the field that starts at bit `start`.
 pub spec fn field_in(bytes: [u8], start: Int, width: Width) -> u64 {
   opaque

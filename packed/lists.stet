@@ -1,7 +1,7 @@
 // Converts between a run of fields and an ordinary list of values, a row at a time.
 
 import ./elements { Element, decode }
-import ./fields { Bits, Run, Width, low_mask }
+import ./fields { Bits, Run, Width, is_same_outside, low_mask }
 import ./rows { ByteWidth, Reader, Row, row_bytes, row_of, row_size, write_rows }
 
 // Says whether every value fits the width.
@@ -45,6 +45,8 @@ pub simd fn unpack<T: Element>(run: Run, edit values: [T]) {
 
 // Overwrites the fields that begin at bit `start`. Every value has to fit.
 pub fn pack<T: Element>(values: [T], edit bytes: [u8], start: Bits, width: Width) {
+  claim is_same_outside(bytes, old bytes, start, start + values.size * width)
+
   if width >= 8 {
     pack_wide(values, edit bytes, start, width)
   } else {
@@ -53,6 +55,8 @@ pub fn pack<T: Element>(values: [T], edit bytes: [u8], start: Bits, width: Width
 }
 
 simd fn pack_wide<T: Element>(values: [T], edit bytes: [u8], start: Bits, width: ByteWidth) {
+  claim is_same_outside(bytes, old bytes, start, start + values.size * width)
+
   mask = low_mask(width)
   var done: Size = 0
   write_rows(edit bytes, start, values.size * width, width, () => {
@@ -65,6 +69,7 @@ simd fn pack_wide<T: Element>(values: [T], edit bytes: [u8], start: Bits, width:
 // Joins each eight values into one field.
 simd fn pack_narrow<T: Element>(values: [T], edit bytes: [u8], start: Bits, width: Width) {
   require width < 8
+  claim is_same_outside(bytes, old bytes, start, start + values.size * width)
 
   var first: Size = 0
   write_rows(edit bytes, start, values.size * width, 8 * width, () => {

@@ -1,7 +1,7 @@
 // A *pattern* is a word that repeats one field. Filling and searching use it to handle a word's
 // worth of fields at once.
 
-import ./fields { Bits, Width, low_mask, prefetch_if_short }
+import ./fields { Bits, Width, is_same_outside, low_mask, prefetch_if_short }
 import ./rows { row_size, write_repeated }
 
 const group_widths: List<Width> = List.filled_by(64, index => 64 - 64 % (index + 1))
@@ -35,6 +35,8 @@ pub inline fn repeat(field: u64, width: Width) -> u64 {
 
 // Overwrites `count` bits from `start` on with copies of a field.
 pub simd fn fill(edit bytes: [u8], start: Bits, count: Bits, field: u64, width: Width) {
+  claim is_same_outside(bytes, old bytes, start, start + count)
+
   prefetch_if_short(bytes, start, count)
   row = [repeat(field, width); row_size]
   write_repeated(edit bytes, start, count, group_width(width), row)

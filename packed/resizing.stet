@@ -1,6 +1,6 @@
 // Copies a run of fields to another width, a row of groups at a time.
 
-import ./fields { Bits, Run, Shift, Width, padding }
+import ./fields { Bits, Run, Shift, Width, is_same_outside, padding }
 import ./lanes { Plan, steps_for }
 import ./patterns { repeat }
 import ./rows { Reader, Row, row_of, write_rows }
@@ -8,6 +8,7 @@ import ./rows { Reader, Row, row_of, write_rows }
 // Copies a run to bit `to` of another string, at another width. Every value has to fit that.
 pub fn copy_resized(run: Run, edit bytes: [u8], to: Bits, width: Width, is_signed: Bool) {
   require width != run.width
+  claim is_same_outside(bytes, old bytes, to, to + run.size * width)
 
   if width > run.width {
     widen(run, edit bytes, to, width, is_signed)
@@ -19,6 +20,8 @@ pub fn copy_resized(run: Run, edit bytes: [u8], to: Bits, width: Width, is_signe
 }
 
 simd fn widen(run: Run, edit bytes: [u8], to: Bits, width: Width, is_signed: Bool) {
+  claim is_same_outside(bytes, old bytes, to, to + run.size * width)
+
   plan = Plan.resizing(run.width, width)
   if not is_signed {
     return convert(run, edit bytes, to, width, groups => plan.widened(groups))
@@ -35,6 +38,8 @@ simd fn widen(run: Run, edit bytes: [u8], to: Bits, width: Width, is_signed: Boo
 }
 
 simd fn narrow(run: Run, edit bytes: [u8], to: Bits, width: Width) {
+  claim is_same_outside(bytes, old bytes, to, to + run.size * width)
+
   plan = Plan.resizing(run.width, width)
   convert(run, edit bytes, to, width, groups => plan.narrowed(groups))
 }
@@ -43,8 +48,12 @@ const buffer_size = 1024
 
 // A group that would narrow to less than a byte can't be written, so this goes by way of 8 bits.
 fn narrow_twice(run: Run, edit bytes: [u8], to: Bits, width: Width) {
+  claim is_same_outside(bytes, old bytes, to, to + run.size * width)
+
   var buffer = [u8(0); buffer_size + padding]
   for done in 0..run.size by buffer_size {
+    invariant is_same_outside(bytes, old bytes, to, to + run.size * width)
+
     size = min(buffer_size, run.size - done)
     narrow(run.slice(done, done + size), edit buffer, 0, 8)
     narrow(Run { bytes: buffer, start: 0, size, width: 8 }, edit bytes, to + done * width, width)
@@ -53,6 +62,8 @@ fn narrow_twice(run: Run, edit bytes: [u8], to: Bits, width: Width) {
 
 // Passes each row of the run's groups through `change`, which gives their lanes the new width.
 inline fn convert(run: Run, edit bytes: [u8], to: Bits, width: Width, change: fn(Row) -> Row) {
+  claim is_same_outside(bytes, old bytes, to, to + run.size * width)
+
   ahead = run.start_prefetching()
   steps = steps_for(max(run.width, width))
   group_width = run.width << steps

@@ -1,12 +1,14 @@
 // Reverses runs of fields, a row of groups at a time.
 
-import ./fields { Bits, Run, Width, padding, prefetch_if_short }
+import ./fields { Bits, Run, Width, is_same_outside, padding, prefetch_if_short }
 import ./lanes { Plan, steps_for }
 import ./rows { Reader, row_of, row_size, write_rows }
 
 // Copies a run to bit `to`, last field first. Reading goes back past the run's start, so it needs
 // `padding` bytes before it too.
 pub simd fn copy_reversed(run: Run, edit bytes: [u8], to: Bits) {
+  claim is_same_outside(bytes, old bytes, to, to + run.bits())
+
   (width, end) = (run.width, run.start + run.bits())
   plan = Plan.reversing(width)
   group_width = width << steps_for(width)
@@ -25,6 +27,7 @@ pub const short_bits = 8 * 4096
 // Reverses `size` fields from bit `start` on, by way of a copy on the stack.
 pub fn reverse_short(edit bytes: [u8], start: Bits, size: Size, width: Width) {
   require size * width <= short_bits
+  claim is_same_outside(bytes, old bytes, start, start + size * width)
 
   prefetch_if_short(bytes, start, size * width)
 
@@ -37,6 +40,8 @@ pub fn reverse_short(edit bytes: [u8], start: Bits, size: Size, width: Width) {
 }
 
 inline fn reverse_through<n>(edit bytes: [u8], start: Bits, size: Size, width: Width) {
+  claim is_same_outside(bytes, old bytes, start, start + size * width)
+
   var buffer = [u8(0); n + 2 * padding]
   saved = bytes[start >> 3..(start + size * width + 7) >> 3]
   buffer[padding..padding + saved.size].copy_from(saved)

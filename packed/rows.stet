@@ -2,7 +2,7 @@
 // take a whole number of bytes, so all the rows of a run start at the same bit of a byte, and one
 // shuffle and one shift, worked out beforehand, serve for every one of them.
 
-import ./fields { BitInByte, Bits, Width, is_set, low_mask, store_word, word_at }
+import ./fields { BitInByte, Bits, Width, is_same_outside, is_set, store_word, word_at }
 
 pub const row_size = 8
 pub const row_bytes = 64
@@ -246,16 +246,14 @@ fn byte_order(width: Int, start: Int) -> RowBytes {
 // Lays rows of fields end to end. `before` is the row that it was last given.
 type Packer { order: RowBytes, up: Row, down: Row, before: Row }
 
-// `first_byte` is the one that has bit `start`, whose lower bits have to be kept.
-inline fn Packer.new(start: Bits, width: ByteWidth, first_byte: u8) -> Packer {
+inline fn Packer.new(start: Bits, width: ByteWidth) -> Packer {
   starts = starts_from(start, width)
   up = row_of(k => starts[k] & 7)
-  kept = shifted_up(first_byte, u64(width - (start & 7))) & low_mask(width)
   Packer {
     order: byte_orders[width * 8 + (start & 7)],
     up,
     down: row_of(k => u64(width) -% up[k]),
-    before: [kept; row_size],
+    before: [0; row_size],
   }
 }
 
@@ -282,8 +280,10 @@ pub inline fn write_rows(
   width: ByteWidth,
   next_row: fn() -> Row,
 ) {
+  claim is_same_outside(bytes, old bytes, start, start + count)
+
   if count == 0 { return }
-  var packer = Packer(start, width, bytes[start >> 3])
+  var packer = Packer(start, width)
   store_packed(edit bytes, start, count, width, () => packer.pack(next_row()))
 }
 
@@ -295,13 +295,14 @@ pub inline fn write_repeated(
   width: ByteWidth,
   row: Row,
 ) {
+  claim is_same_outside(bytes, old bytes, start, start + count)
+
   if count == 0 { return }
 
-  // Only the first row's bytes differ, since they begin with the bits that come before `start`.
-  var packer = Packer(start, width, bytes[start >> 3])
-  var next = packer.pack(row)
-  later = packer.pack(row)
-  store_packed(edit bytes, start, count, width, () => replace(edit next, later))
+  // Each row's bytes begin with the last bits of the row before it.
+  var packer = Packer { ..Packer(start, width), before: row }
+  packed = packer.pack(row)
+  store_packed(edit bytes, start, count, width, () => packed)
 }
 
 inline fn store_packed(
@@ -311,27 +312,37 @@ inline fn store_packed(
   width: ByteWidth,
   next_packed: fn() -> RowBytes,
 ) {
-  edit target = bytes[start >> 3..(start + count + 7) >> 3]
-  last = target.size - 1
-  kept_mask = u8.wrap(0xfe << ((start + count - 1) & 7))
-  kept = target[last] & kept_mask
+  proved require count > 0
+  claim is_same_outside(bytes, old bytes, start, start + count)
 
+  (first, last) = (start >> 3, (start + count - 1) >> 3)
+  (first_byte, last_byte) = (bytes[first], bytes[last])
+  store_rows(edit bytes[first..last + 1], width, next_packed)
+  bytes[first] = spliced(first_byte, bytes[first], start & 7)
+  bytes[last] = spliced(bytes[last], last_byte, ((start + count - 1) & 7) + 1)
+}
+
+// Returns a byte with the bits of `low` that are below `cut`, and the rest of `high`.
+inline fn spliced(low: u8, high: u8, cut: Int) -> u8 {
+  require 0 <= cut <= 8
+  claim every k in 0..8 {
+    has_bit(result, k) == has_bit(if k < cut { low } else { high }, k)
+  }
+
+  u8.wrap(fields.blend(low, high, u64(0xff) << cut))
+}
+
+inline fn store_rows(edit target: [u8], width: ByteWidth, next_packed: fn() -> RowBytes) {
   // What a store puts after its row's bytes is overwritten by the next one.
   var at: Size = 0
-  while at <= last - row_bytes {
+  while at < target.size - row_bytes {
     packed = next_packed()
     for k in 0..row_bytes { target[at + k] = packed[k] }
     at += width
   }
 
-  while at <= last {
-    var packed = next_packed()
-    end = u8.wrap(last - at)
-    for k in 0..row_bytes {
-      packed[k] = if u8(k) == end { (packed[k] & ~kept_mask) | kept } else { packed[k] }
-    }
-
-    size = min(target.size - at, row_bytes)
+  while at < target.size {
+    (packed, size) = (next_packed(), min(target.size - at, row_bytes))
     target[at..at + size].copy_from(packed[..size])
     at += width
   }
