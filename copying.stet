@@ -46,22 +46,61 @@ pub fn PackedArray.extend_from(edit self, source: PackedSlice<T>) fails DoesNotF
 
 // Every value has to fit.
 fn PackedArray.overwrite(edit self, index: Size, source: PackedSlice<T>) {
+  claim differ_only_in<T>(@segments, old @segments, index, index + source.size, @width)
+
   @write(index, index + source.size, source)
 }
 
 PackedSlice<T: Element> is Writer {
+  spec fn leaves(self, index: Int, field: u64, width: Width) -> Bool {
+    width != @width or field == @stored(index)
+  }
+
   inline fn write(self, edit bytes: [u8], bit: Bits, first: Size, last: Size, width: Width) {
-    @slice(first, last).copy_to(edit bytes, bit, width)
+    part = @slice(first, last)
+    part.copy_to(edit bytes, bit, width)
+    prove every i in first..last {
+      @leaves(i, field_in(bytes, bit - first * width + i * width, width), width)
+    } by {
+      prove part.stored(i - first) == @stored(i)
+    }
   }
 }
 
 // These two write elements at some width, from bit `to` on.
 
 inline fn PackedSlice.copy_to(self, edit bytes: [u8], to: Bits, width: Width) {
-  @each_run((done, run) => copy_run<T>(run, edit bytes, to + done * width, width))
+  claim is_same_outside(bytes, old bytes, to, to + @size * width)
+  claim if width == @width {
+    every i in 0..@size { field_in(bytes, to + i * width, width) == @stored(i) }
+  }
+
+  @each_run((done, run) => {
+    invariant 0 <= done <= @size and is_written(self, bytes, old bytes, to, 0, done, width)
+
+    spec between = bytes
+    copy_run<T>(run, edit bytes, to + done * width, width)
+    prove every i in done..done + run.size {
+      @leaves(i, field_in(bytes, to + i * width, width), width)
+    } by {
+      prove run.field(i - done) == @stored(i)
+    }
+
+    proof writers.writes_join(self, bytes, between, old bytes, to, 0, done, done + run.size, width)
+  })
 }
 
 inline fn copy_run<T: Element>(run: Run, edit bytes: [u8], to: Bits, width: Width) {
+  claim is_same_outside(bytes, old bytes, to, to + run.size * width)
+  claim every i in 0..run.size {
+    width != run.width or field_in(bytes, to + i * width, width) == run.field(i)
+  } by {
+    if width == run.width {
+      mul_monotonic(i + 1, run.size, width)
+      fields.same_fields(bytes, to + i * width, run.bytes, run.start + i * width, width)
+    }
+  }
+
   if run.width == width {
     copy_bits(run, edit bytes, to)
   } else {

@@ -53,11 +53,7 @@ fn PackedArray.move_within_parts(edit self, from: Size, to: Size, count: Size) {
     @slice(start, start + size).to_array()
   })
 
-  write_parts<T, Slide<T>>(edit @segments, width, to, to + count, Slide {
-    split,
-    edges,
-    is_downward,
-  })
+  write_parts<T, Slide<T>>(edit @segments, width, split, Slide { split, edges, is_downward })
 }
 
 type Slide<T: Element> { split: Parts, edges: List<PackedArray<T>>, is_downward: Bool }

@@ -5,19 +5,21 @@
 
 pub module
 
-part slices, packing, copying, moving, searching, segments, splitting, staging, widths
+part layout, slices, packing, copying, moving, searching, segments, splitting, staging, widths
 
 import parallel
 import ./packed/copies { copy_bits, move_bits, unpadded_bits }
 import ./packed/elements { Element, decode, fits, is_in_range, is_too_wide }
-import ./packed/fields { Bits, Run, field_in, low_mask, read_field, bytes_for, write_field }
+import ./packed/fields {
+  Bits, Run, field_in, is_same_outside, low_mask, read_field, bytes_for, write_field,
+}
 import ./packed/lists
 import ./packed/parts { Parts }
 import ./packed/patterns
 import ./packed/resizing
 import ./packed/reversing
 import ./packed/scans { Direction }
-import ./packed/writers { Writer }
+import ./packed/writers { Writer, is_written }
 
 // The number of bits in each element, from 1 to 64.
 pub type Width = fields.Width

@@ -60,6 +60,8 @@ pub fn PackedArray.list(self) -> List<T> {
 
 // Every value has to fit.
 fn PackedArray.pack(edit self, index: Size, values: [T]) {
+  claim differ_only_in<T>(@segments, old @segments, index, index + values.size, @width)
+
   @write(index, index + values.size, Packing { values })
 }
 

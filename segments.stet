@@ -80,22 +80,6 @@ fn shrink_segment(edit bytes: List<u8>) {
   bytes = moved
 }
 
-// Returns the bits that store an element, for claims.
-spec fn stored_in<T: Element>(segments: [List<u8>], index: Int, width: Width) -> u64 {
-  claim every k in width..64 { not has_bit(result, k) }
-
-  number = index / segment_size<T>()
-  if 0 <= number < segments.size {
-    field_in(segments[number], index % segment_size<T>() * width, width)
-  } else {
-    0
-  }
-}
-
-spec fn PackedSlice.stored(self, index: Int) -> u64 {
-  stored_in<T>(@segments, @offset + index, @width)
-}
-
 // Returns the bits that store an element. Random access waits on memory, and the fewer instructions
 // it takes, the more of those waits overlap. So this and `store` skip the lookup if there's one
 // segment, which a caller's loop only tests once.
@@ -129,7 +113,7 @@ inline fn PackedSlice.first_run(self) -> Run {
 }
 
 // Calls `visit` with the slice's run in each segment, and the index at which it starts.
-inline fn PackedSlice.each_run(self, visit: fn(Size, Run)) {
+inline fn PackedSlice.each_run(self, visit: fn(Int, Run)) {
   var done: Size = 0
   while done < @size {
     run = @slice(done, @size).first_run()

@@ -40,6 +40,13 @@ fn PackedSlice.part(self, number: Size) -> Run {
 
 // Overwrites the elements in start..end.
 inline fn PackedArray.write<T: Element, W: Writer>(edit self, start: Size, end: Size, writer: W) {
+  proved require start <= end
+  proved require every last in 0..=end - start, first in 0..=last {
+    writer.can_write(first, last, @width)
+  }
+
+  claim are_written<T, W>(writer, @segments, old @segments, start, 0, end - start, @width)
+
   write_range<T, W>(edit @segments, @width, start, end, writer)
 }
 
@@ -50,8 +57,20 @@ inline fn write_range<T: Element, W: Writer>(
   end: Size,
   writer: W,
 ) {
+  proved require start <= end
+  proved require every last in 0..=end - start, first in 0..=last {
+    writer.can_write(first, last, width)
+  }
+
+  claim are_written<T, W>(writer, segments, old segments, start, 0, end - start, width)
+
   if not is_short<T>(start, end - start, width) {
-    return write_parts<T, W>(edit segments, width, start, end, writer)
+    return write_parts<T, W>(
+      edit segments,
+      width,
+      Parts { start, end, step: part_size<T>(width) },
+      writer,
+    )
   }
 
   writer.write(
@@ -61,21 +80,52 @@ inline fn write_range<T: Element, W: Writer>(
     end - start,
     width,
   )
+  proof written_in_segment<T, W>(writer, segments, old segments, start, 0, end - start, width)
 }
 
 fn write_parts<T: Element, W: Writer>(
   edit segments: [List<u8>],
   width: Width,
-  start: Size,
-  end: Size,
+  whole: Parts,
   writer: W,
 ) {
+  proved require whole.start <= whole.end and whole.suit(writer, 0, width)
+  proved require whole.step % 8 == 0 and segment_size<T>() % whole.step == 0
+  claim are_written<T, W>(
+    writer,
+    segments,
+    old segments,
+    whole.start,
+    0,
+    whole.end - whole.start,
+    width,
+  )
+
+  Parts { start, end, step } = whole
   var at = start
   while at < end {
-    place = place_of<T>(at)
+    invariant start <= at <= end and (at == start or at == end or place_of<T>(at) == 0)
+    invariant are_written<T, W>(writer, segments, old segments, start, 0, at - start, width)
+
+    (place, done) = (place_of<T>(at), at - start)
     size = min(end - at, segment_size<T>() - place)
-    split = Parts { start: place, end: place + size, step: part_size<T>(width) }
-    split.write_each(edit segments[segment_of<T>(at)], width, writer, at - start)
+    split = Parts { start: place, end: place + size, step }
+    spec between = segments
+    spec skipped = segment_of<T>(at) * (segment_size<T>() / step)
+    prove skipped * step == at - place
+    proof whole.suit_stretch(split, skipped, writer, width)
+    split.write_each(edit segments[segment_of<T>(at)], width, writer, done)
+    proof written_in_segment<T, W>(writer, segments, between, start, done, done + size, width)
+    proof ranges_join<T, W>(
+      writer,
+      segments,
+      between,
+      old segments,
+      start,
+      done,
+      done + size,
+      width,
+    )
     at += size
   }
 }

@@ -24,6 +24,8 @@ fn Stage.new(size: Size, width: Width) -> Stage<T> {
 }
 
 fn Stage.save(edit self, source: PackedSlice<T>) {
+  claim @size == source.size
+
   split = Parts { start: 0, end: source.size, step: part_size<T>(@width) }
   split.write_each(edit @bytes[fields.padding..], @width, source, 0)
   @size = source.size
@@ -49,6 +51,8 @@ fn move_staged<T: Element>(
   width: Width,
   count: Size,
 ) {
+  claim segments.size == old segments.size
+
   step = round_size<T>(count, max(width, from_width))
   rounds = Parts { start: to, end: to + count, step }
   var stage = Stage<T>.new(min(step, count), from_width)
@@ -81,12 +85,17 @@ fn PackedArray.reverse_long(edit self, start: Size, end: Size) {
 }
 
 fn PackedArray.write_reversed(edit self, index: Size, run: Run) {
+  proved require run.width == @width
+  claim differ_only_in<T>(@segments, old @segments, index, index + run.size, @width)
+
   @write(index, index + run.size, Reversal { run })
 }
 
 data Reversal { run: Run }
 
 Reversal is Writer {
+  spec fn can_write(self, _first: Int, _last: Int, width: Width) -> Bool { width == @run.width }
+
   inline fn write(self, edit bytes: [u8], bit: Bits, first: Size, last: Size, _width: Width) {
     reversing.copy_reversed(@run.slice(@run.size - last, @run.size - first), edit bytes, bit)
   }

@@ -23,6 +23,7 @@ pub spec fn is_spliced(
 // Copies `count` bits within one string. The two runs may overlap. From `unpadded_bits` up, the
 // string needs no padding.
 pub simd fn move_bits(edit bytes: [u8], from: Bits, to: Bits, count: Bits) {
+  claim from == to or count == 0 or to + count <= 8 * bytes.size
   claim is_spliced(bytes, old bytes, to, to + count, old bytes, from - to)
 
   if from == to or count == 0 { return }
@@ -70,6 +71,7 @@ pub const unpadded_bits = 8 * (row_bytes + 2)
 
 // Copies a run to bit `to` of another string, and touches no byte outside its new place.
 pub simd fn copy_bits(run: Run, edit bytes: [u8], to: Bits) {
+  claim run.size == 0 or to + run.bits() <= 8 * bytes.size
   claim is_spliced(bytes, old bytes, to, to + run.bits(), run.bytes, run.start - to)
 
   if run.size == 0 { return }

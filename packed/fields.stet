@@ -202,3 +202,15 @@ pub proof fn same_bits_are_equal(a: u64, b: u64) {
 pub proof fn elements_are_apart(a: Size, b: Size, width: Width) {
   claim a == b or a * width + width <= b * width or b * width + width <= a * width
 }
+
+pub proof fn same_fields(a: [u8], a_start: Int, b: [u8], b_start: Int, width: Width) {
+  require every k in 0..width { is_set(a, a_start + k) == is_set(b, b_start + k) }
+  claim field_in(a, a_start, width) == field_in(b, b_start, width)
+
+  same_bits_are_equal(field_in(a, a_start, width), field_in(b, b_start, width))
+}
+
+pub proof fn bits_of_slice(bytes: [u8], low: Int, high: Int) {
+  require 0 <= low <= high <= bytes.size
+  claim every n in 8 * low..8 * high { is_set(bytes, n) == is_set(bytes[low..high], n - 8 * low) }
+}

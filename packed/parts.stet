@@ -3,7 +3,7 @@
 
 import parallel
 import ./fields { Width }
-import ./writers { Writer }
+import ./writers { Writer, is_written, writes_join, written_in_slice }
 
 // The elements start..end, cut at each multiple of `step`.
 pub data Parts { start: Size, end: Size, step: Size where it > 0 }
@@ -13,8 +13,10 @@ pub spec fn Parts.cut(self, number: Int) -> Int {
   min(max((@start / @step + number) * @step, @start), @end) - @start
 }
 
+pub spec fn Parts.total(self) -> Int { @end.ceil_div(@step) - @start / @step }
+
 pub fn Parts.count(self) -> Size {
-  claim @cut(result) == @end - @start
+  claim result == @total() and @cut(result) == @end - @start
 
   @end.ceil_div(@step) - @start / @step
 }
@@ -40,19 +42,171 @@ pub fn Parts.number_of(self, index: Size) -> Size {
 
 // Overwrites each part of a string. The first element is number `done` of the writer's range.
 pub fn Parts.write_each<W: Writer>(self, edit bytes: [u8], width: Width, writer: W, done: Size) {
-  (part_bytes, skipped) = (@step / 8 * width, @start % @step)
-  edit covered = bytes[@start / @step * part_bytes..(@end * width).ceil_div(8)]
+  proved require @start <= @end and @step % 8 == 0 and @suit(writer, done, width)
+  claim is_written(
+    writer,
+    bytes,
+    old bytes,
+    (@start - done) * width,
+    done,
+    done + @end - @start,
+    width,
+  )
+
+  (low, high) = (@start / @step * (@step / 8 * width), (@end * width).ceil_div(8))
+  proof whole_parts_are_bytes(@start / @step, @step, width)
+  prove 8 * low == @start * width - @start % @step * width
+  @write_covered(edit bytes[low..high], width, writer, done)
+  proof written_in_slice(
+    writer,
+    bytes,
+    old bytes,
+    low,
+    high,
+    (@start - done) * width,
+    done,
+    done + @end - @start,
+    width,
+  )
+}
+
+// Says whether the writer can take each part in one call.
+pub spec fn Parts.suit<W: Writer>(self, writer: W, done: Int, width: Width) -> Bool {
+  every number in 0..@total() {
+    writer.can_write(done + @cut(number), done + @cut(number + 1), width)
+  }
+}
+
+// `bytes` starts where the first part would if it were whole.
+inline fn Parts.write_covered<W: Writer>(
+  self,
+  edit bytes: [u8],
+  width: Width,
+  writer: W,
+  done: Size,
+) {
+  spec origin = (@start % @step - done) * width
+  proved require @start <= @end and @step % 8 == 0 and @suit(writer, done, width)
+  proved require (@start % @step + @end - @start) * width <= 8 * bytes.size
+  claim is_written(writer, bytes, old bytes, origin, done, done + @end - @start, width)
+
+  (part_bytes, skipped) = (@step / 8 * width, @start % @step * width)
+  prove @cut(0) == 0
   parallel.each_index(@count(), number => {
+    invariant is_written(writer, bytes, old bytes, origin, done, done + @cut(number), width)
+
+    spec between = bytes
+    spec (low, high) = (number * part_bytes, min((number + 1) * part_bytes, bytes.size))
+    proof @lie_in_their_bytes(number, width)
     (first, last) = @range(number)
-    bit = if number == 0 { skipped * width } else { 0 }
-    writer.write(
-      edit covered.chunk_up_to(number, part_bytes),
-      bit,
+    bit = if number == 0 { skipped } else { 0 }
+    prove bit - (done + first) * width == origin - 8 * low
+    writer.write(edit bytes.chunk_up_to(number, part_bytes), bit, done + first, done + last, width)
+    proof written_in_slice(
+      writer,
+      bytes,
+      between,
+      low,
+      high,
+      origin,
+      done + first,
+      done + last,
+      width,
+    )
+    proof writes_join(
+      writer,
+      bytes,
+      between,
+      old bytes,
+      origin,
+      done,
       done + first,
       done + last,
       width,
     )
   })
+}
+
+proof fn whole_parts_are_bytes(count: Int, step: Int, width: Width) {
+  require step > 0, step % 8 == 0
+  claim 8 * (count * (step / 8 * width)) == count * step * width
+}
+
+proof fn Parts.lie_in_their_bytes(self, number: Int, width: Width) {
+  spec (part_bytes, skipped) = (@step / 8 * width, @start % @step)
+
+  require @start <= @end, @step % 8 == 0, 0 <= number < @total()
+
+  claim 0 <= @cut(number) <= @cut(number + 1)
+  claim (skipped + @cut(number)) * width
+    == if number == 0 { skipped * width } else { 8 * (number * part_bytes) }
+  claim (skipped + @cut(number + 1)) * width <= 8 * ((number + 1) * part_bytes)
+  claim @cut(number) * width <= @cut(number + 1) * width <= (@end - @start) * width
+
+  @are_cut_at_steps(number)
+  whole_parts_are_bytes(number, @step, width)
+  whole_parts_are_bytes(number + 1, @step, width)
+  mul_monotonic(skipped + @cut(number + 1), (number + 1) * @step, width)
+  mul_monotonic(@cut(number), @cut(number + 1), width)
+  mul_monotonic(@cut(number + 1), @end - @start, width)
+}
+
+pub proof fn Parts.are_cut_at_steps(self, number: Int) {
+  require @start <= @end, 0 <= number < @total()
+  claim @cut(number) == if number == 0 { 0 } else { number * @step - @start % @step }
+  claim @cut(number + 1) == min((number + 1) * @step - @start % @step, @end - @start)
+  claim 0 <= @cut(number) <= @cut(number + 1) <= @cut(number) + @step
+  claim @start == @end or @cut(number) < @cut(number + 1)
+
+  mul_monotonic(@start / @step + number + 1, @end.ceil_div(@step), @step)
+}
+
+// The parts of a stretch that starts and ends at cuts are some of the whole range's parts.
+pub proof fn Parts.suit_stretch<W: Writer>(
+  self,
+  stretch: Parts,
+  skipped: Int,
+  writer: W,
+  width: Width,
+) {
+  spec (start, end) = (stretch.start + skipped * @step, stretch.end + skipped * @step)
+
+  require stretch.step == @step, skipped >= 0, @start <= start < end <= @end
+  require start == @start or stretch.start == 0, end == @end or stretch.end % @step == 0
+  require @suit(writer, 0, width)
+
+  claim stretch.suit(writer, start - @start, width)
+
+  prove every number in 0..stretch.total() {
+    writer.can_write(
+      start - @start + stretch.cut(number),
+      start - @start + stretch.cut(number + 1),
+      width,
+    )
+  } by {
+    @include_part(stretch, skipped, number)
+  }
+}
+
+proof fn Parts.include_part(self, stretch: Parts, skipped: Int, number: Int) {
+  spec (start, end) = (stretch.start + skipped * @step, stretch.end + skipped * @step)
+  spec own = stretch.start / @step + skipped + number - @start / @step
+
+  require stretch.step == @step, skipped >= 0, @start <= start < end <= @end
+  require start == @start or stretch.start == 0, end == @end or stretch.end % @step == 0
+  require 0 <= number < stretch.total()
+
+  claim 0 <= own < @total()
+  claim @cut(own) == start - @start + stretch.cut(number)
+  claim @cut(own + 1) == start - @start + stretch.cut(number + 1)
+
+  whole = stretch.start / @step + number
+  mul_monotonic(whole + 1, stretch.end.ceil_div(@step), @step)
+  mul_nonnegative(number, @step)
+  prove 0 <= whole * @step < stretch.end and stretch.start < (whole + 1) * @step
+  prove end == @end or (whole + 1) * @step <= stretch.end
+  quotient_bound(@start, @step, whole + skipped + 1)
+  if own >= @total() { mul_monotonic(@end.ceil_div(@step), whole + skipped, @step) }
 }
 
 // If `step` divides `block`, no part crosses a multiple of that.

@@ -1,0 +1,208 @@
+// Describes where the elements lie in the segments, for claims, and has the lemmas about that.
+
+part of odd_widths
+
+// Returns the bits that store an element.
+spec fn stored_in<T: Element>(segments: [List<u8>], index: Int, width: Width) -> u64 {
+  claim every k in width..64 { not has_bit(result, k) }
+
+  number = index / segment_size<T>()
+  if 0 <= number < segments.size {
+    field_in(segments[number], index % segment_size<T>() * width, width)
+  } else {
+    0
+  }
+}
+
+spec fn PackedSlice.stored(self, index: Int) -> u64 {
+  stored_in<T>(@segments, @offset + index, @width)
+}
+
+// Returns how many of a segment's bits come before an index. That's negative in later segments.
+spec fn bits_before<T: Element>(number: Int, index: Int, width: Width) -> Int {
+  min(index - number * segment_size<T>(), segment_size<T>()) * width
+}
+
+// Says that no bit has changed, apart from those of the elements in start..end.
+spec fn differ_only_in<T: Element>(
+  segments: [List<u8>],
+  before: [List<u8>],
+  start: Int,
+  end: Int,
+  width: Width,
+) -> Bool {
+  segments.size == before.size and every number in 0..segments.size {
+    is_same_outside(
+      segments[number],
+      before[number],
+      bits_before<T>(number, start, width),
+      bits_before<T>(number, end, width),
+    )
+  }
+}
+
+// Says what `is_written` does, of a range that starts at index `start`.
+spec fn are_written<T: Element, W: Writer>(
+  writer: W,
+  segments: [List<u8>],
+  before: [List<u8>],
+  start: Int,
+  first: Int,
+  last: Int,
+  width: Width,
+) -> Bool {
+  differ_only_in<T>(segments, before, start + first, start + last, width)
+    and if every i in first..last { writer.expects(i, stored_in<T>(before, start + i, width)) } {
+      every i in first..last {
+        writer.leaves(i, stored_in<T>(segments, start + i, width), width)
+      }
+    }
+}
+
+proof fn is_kept<T: Element>(
+  segments: [List<u8>],
+  before: [List<u8>],
+  start: Int,
+  end: Int,
+  width: Width,
+  index: Int,
+) {
+  require differ_only_in<T>(segments, before, start, end, width), index >= 0
+  claim start <= index < end
+    or stored_in<T>(segments, index, width) == stored_in<T>(before, index, width)
+
+  size = segment_size<T>()
+  (number, place) = (index / size, index % size)
+  if number < segments.size and not (start <= index < end) {
+    if index < start {
+      mul_monotonic(place + 1, min(start - number * size, size), width)
+    } else {
+      mul_monotonic(min(end - number * size, size), place, width)
+    }
+
+    fields.same_fields(segments[number], place * width, before[number], place * width, width)
+  }
+}
+
+proof fn differ_in_more<T: Element>(
+  segments: [List<u8>],
+  before: [List<u8>],
+  start: Int,
+  end: Int,
+  low: Int,
+  high: Int,
+  width: Width,
+) {
+  require differ_only_in<T>(segments, before, start, end, width), low <= start, end <= high
+  claim differ_only_in<T>(segments, before, low, high, width)
+
+  prove every number in 0..segments.size {
+    is_same_outside(
+      segments[number],
+      before[number],
+      bits_before<T>(number, low, width),
+      bits_before<T>(number, high, width),
+    )
+  } by {
+    bits_before_grow<T>(number, low, start, width)
+    bits_before_grow<T>(number, end, high, width)
+  }
+}
+
+// A second change that's within the first one's range adds nothing to it.
+proof fn differences_join<T: Element>(
+  segments: [List<u8>],
+  between: [List<u8>],
+  before: [List<u8>],
+  start: Int,
+  end: Int,
+  low: Int,
+  high: Int,
+  width: Width,
+) {
+  require differ_only_in<T>(between, before, low, high, width), low <= start, end <= high
+  require differ_only_in<T>(segments, between, start, end, width)
+  claim differ_only_in<T>(segments, before, low, high, width)
+
+  differ_in_more<T>(segments, between, start, end, low, high, width)
+}
+
+proof fn bits_before_grow<T: Element>(number: Int, low: Int, high: Int, width: Width) {
+  require low <= high
+  claim bits_before<T>(number, low, width) <= bits_before<T>(number, high, width)
+
+  size = segment_size<T>()
+  mul_monotonic(min(low - number * size, size), min(high - number * size, size), width)
+}
+
+proof fn written_in_segment<T: Element, W: Writer>(
+  writer: W,
+  segments: [List<u8>],
+  before: [List<u8>],
+  start: Int,
+  first: Int,
+  last: Int,
+  width: Width,
+) {
+  spec size = segment_size<T>()
+  spec (number, place) = ((start + first) / size, (start + first) % size)
+  spec origin = (place - first) * width
+
+  require 0 <= start, 0 <= first <= last, place + last - first <= size
+  require segments.size == before.size, 0 <= number < segments.size
+  require every other in 0..segments.size { other == number or segments[other] == before[other] }
+  require is_written(writer, segments[number], before[number], origin, first, last, width)
+
+  claim are_written<T, W>(writer, segments, before, start, first, last, width)
+
+  prove bits_before<T>(number, start + first, width) == origin + first * width
+  prove bits_before<T>(number, start + last, width) == origin + last * width
+  prove differ_only_in<T>(segments, before, start + first, start + last, width)
+  prove every i in first..last {
+    stored_in<T>(segments, start + i, width)
+        == field_in(segments[number], origin + i * width, width)
+      and stored_in<T>(before, start + i, width)
+        == field_in(before[number], origin + i * width, width)
+  } by {
+    division_is_unique(start + i, size, number, place + i - first)
+  }
+}
+
+proof fn ranges_join<T: Element, W: Writer>(
+  writer: W,
+  segments: [List<u8>],
+  between: [List<u8>],
+  before: [List<u8>],
+  start: Int,
+  middle: Int,
+  last: Int,
+  width: Width,
+) {
+  require 0 <= start, 0 <= middle <= last
+  require are_written<T, W>(writer, between, before, start, 0, middle, width)
+  require are_written<T, W>(writer, segments, between, start, middle, last, width)
+  claim are_written<T, W>(writer, segments, before, start, 0, last, width)
+
+  differ_in_more<T>(between, before, start, start + middle, start, start + last, width)
+  differences_join<T>(
+    segments,
+    between,
+    before,
+    start + middle,
+    start + last,
+    start,
+    start + last,
+    width,
+  )
+  prove every i in 0..middle {
+    stored_in<T>(segments, start + i, width) == stored_in<T>(between, start + i, width)
+  } by {
+    is_kept<T>(segments, between, start + middle, start + last, width, start + i)
+  }
+
+  prove every i in middle..last {
+    stored_in<T>(between, start + i, width) == stored_in<T>(before, start + i, width)
+  } by {
+    is_kept<T>(between, before, start, start + middle, width, start + i)
+  }
+}
