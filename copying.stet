@@ -15,6 +15,7 @@ pub fn PackedSlice.to_array(self) -> PackedArray<T> {
 // Overwrites the elements from `index` on. To copy within one array, use copy_items.
 pub fn PackedArray.copy_from(edit self, index: Int, source: PackedSlice<T>) fails DoesNotFit {
   require 0 <= index <= @size - source.size
+  claim @keeps_all_but(old self, index, index + source.size)
   claim succeeds == source.all_fit(@width)
   claim if fails { identical(self, old self) }
 
@@ -46,7 +47,8 @@ pub fn PackedArray.extend_from(edit self, source: PackedSlice<T>) fails DoesNotF
 
 // Every value has to fit.
 fn PackedArray.overwrite(edit self, index: Size, source: PackedSlice<T>) {
-  claim differ_only_in<T>(@segments, old @segments, index, index + source.size, @width)
+  proved require index + source.size <= @size
+  claim @keeps_all_but(old self, index, index + source.size)
 
   @write(index, index + source.size, source)
 }

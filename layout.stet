@@ -23,6 +23,23 @@ spec fn bits_before<T: Element>(number: Int, index: Int, width: Width) -> Int {
   min(index - number * segment_size<T>(), segment_size<T>()) * width
 }
 
+// There's a segment for each index up to and including `size`. Each has just the bytes for its
+// elements and its padding, and every bit after its last element is 0.
+spec fn is_laid_out<T: Element>(segments: [List<u8>], size: Int, width: Width) -> Bool {
+  segments.size == size / segment_size<T>() + 1 and every number in 0..segments.size {
+    ends_at(segments[number], bits_before<T>(number, size, width))
+  }
+}
+
+spec fn PackedArray.stored(self, index: Int) -> u64 { stored_in<T>(@segments, index, @width) }
+
+// Says that only the elements in start..end have changed.
+spec fn PackedArray.keeps_all_but(self, before: PackedArray<T>, start: Int, end: Int) -> Bool {
+  @size == before.size and @width == before.width and every index in 0..@size {
+    start <= index < end or @stored(index) == before.stored(index)
+  }
+}
+
 // Says that no bit has changed, apart from those of the elements in start..end.
 spec fn differ_only_in<T: Element>(
   segments: [List<u8>],
@@ -204,5 +221,125 @@ proof fn ranges_join<T: Element, W: Writer>(
     stored_in<T>(between, start + i, width) == stored_in<T>(before, start + i, width)
   } by {
     is_kept<T>(between, before, start, start + middle, width, start + i)
+  }
+}
+
+proof fn rest_is_kept<T: Element>(
+  segments: [List<u8>],
+  before: [List<u8>],
+  size: Int,
+  start: Int,
+  end: Int,
+  width: Width,
+) {
+  require is_laid_out<T>(before, size, width), end <= size
+  require differ_only_in<T>(segments, before, start, end, width)
+  claim is_laid_out<T>(segments, size, width)
+  claim every index in 0..size {
+    start <= index < end
+      or stored_in<T>(segments, index, width) == stored_in<T>(before, index, width)
+  } by {
+    is_kept<T>(segments, before, start, end, width, index)
+  }
+
+  prove every number in 0..segments.size {
+    ends_at(segments[number], bits_before<T>(number, size, width))
+  } by {
+    bits_before_grow<T>(number, end, size, width)
+  }
+}
+
+proof fn differ_in_segment<T: Element>(
+  segments: [List<u8>],
+  before: [List<u8>],
+  start: Int,
+  end: Int,
+  width: Width,
+) {
+  spec size = segment_size<T>()
+  spec (number, bit) = (start / size, start % size * width)
+
+  require 0 <= start <= end, start % size + end - start <= size
+  require segments.size == before.size, 0 <= number < segments.size
+  require every other in 0..segments.size { other == number or segments[other] == before[other] }
+  require is_same_outside(segments[number], before[number], bit, bit + (end - start) * width)
+
+  claim differ_only_in<T>(segments, before, start, end, width)
+
+  prove bits_before<T>(number, start, width) == bit
+  prove bits_before<T>(number, end, width) == bit + (end - start) * width
+}
+
+proof fn same_bits_keep_elements<T: Element>(
+  segments: [List<u8>],
+  before: [List<u8>],
+  count: Int,
+  width: Width,
+) {
+  spec size = segment_size<T>()
+
+  require count >= 0, count / size < min(segments.size, before.size)
+  require every number in 0..=count / size, n in 0..bits_before<T>(number, count, width) {
+    is_set(segments[number], n) == is_set(before[number], n)
+  }
+
+  claim every index in 0..count {
+    stored_in<T>(segments, index, width) == stored_in<T>(before, index, width)
+  } by {
+    (number, bit) = (index / size, index % size * width)
+    lies_before<T>(index, 1, count, width)
+    fields.same_fields(segments[number], bit, before[number], bit, width)
+  }
+}
+
+// Elements that are in one segment, and come before `end`, are in the bits that come before it.
+proof fn lies_before<T: Element>(start: Int, count: Int, end: Int, width: Width) {
+  spec size = segment_size<T>()
+
+  require 0 <= start, 0 <= count, start + count <= end, start % size + count <= size
+
+  claim 0 <= start / size <= end / size
+  claim 0 <= start % size * width, 0 <= count * width
+  claim start % size * width + count * width <= bits_before<T>(start / size, end, width)
+
+  quotient_bound(end, size, start / size)
+  mul_monotonic(start % size + count, min(end - start / size * size, size), width)
+}
+
+// Two arrays are equal exactly when they have the same width and the same elements, however each
+// came by them.
+pub proof fn PackedArray.equal_by_elements(self, other: PackedArray<T>) {
+  claim (self == other) == @keeps_all_but(other, 0, 0)
+
+  if @keeps_all_but(other, 0, 0) {
+    prove every number in 0..@segments.size { @segments[number] == other.segments[number] } by {
+      same_elements_have_same_bits<T>(@segments, other.segments, @size, @width, number)
+      fields.same_strings(@segments[number], other.segments[number])
+    }
+  }
+}
+
+proof fn same_elements_have_same_bits<T: Element>(
+  a: [List<u8>],
+  b: [List<u8>],
+  count: Int,
+  width: Width,
+  number: Int,
+) {
+  spec size = segment_size<T>()
+
+  require 0 <= number < a.size, a.size == b.size
+  require every index in 0..count {
+    stored_in<T>(a, index, width) == stored_in<T>(b, index, width)
+  }
+
+  claim every n in 0..bits_before<T>(number, count, width) {
+    is_set(a[number], n) == is_set(b[number], n)
+  } by {
+    index = number * size + n / width
+    quotient_bound(n, width, min(count - number * size, size))
+    index_splits(number, n / width, size)
+    prove has_bit(stored_in<T>(a, index, width), n % width) == is_set(a[number], n)
+    prove has_bit(stored_in<T>(b, index, width), n % width) == is_set(b[number], n)
   }
 }

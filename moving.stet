@@ -7,7 +7,8 @@ part of odd_widths
 const unstaged_parts = 64
 
 fn PackedArray.move(edit self, from: Size, to: Size, count: Size) {
-  claim @size == old @size
+  proved require max(from, to) + count <= @size
+  claim @keeps_all_but(old self, to, to + count)
 
   is_near = (to - from).abs() * @width <= T.part_bits / 64
   parts_in_one_go = if is_near { short_parts } else { unstaged_parts }
@@ -19,27 +20,34 @@ fn PackedArray.move(edit self, from: Size, to: Size, count: Size) {
     @move_within_parts(from, to, count)
   } else {
     move_staged<T>(edit @segments, from, @width, to, @width, count)
+    proof rest_is_kept<T>(@segments, old @segments, @size, to, to + count, @width)
   }
 }
 
 inline fn PackedArray.move_in_one_go(edit self, from: Size, to: Size, count: Size) {
-  claim @size == old @size
+  proved require max(from, to) + count <= @size
+  proved require in_one_segment<T>(from, count) and in_one_segment<T>(to, count)
+  claim @keeps_all_but(old self, to, to + count)
 
   (source, target, width) = (segment_of<T>(from), segment_of<T>(to), @width)
   (from_bit, to_bit) = (place_of<T>(from) * width, place_of<T>(to) * width)
   if source == target {
-    return move_bits(edit @segments[target], from_bit, to_bit, count * width)
+    move_bits(edit @segments[target], from_bit, to_bit, count * width)
+  } else {
+    @segments.edit_two(source, target, (read, written) => {
+      copy_bits(Run { bytes: read, start: from_bit, size: count, width }, edit written, to_bit)
+    })
   }
 
-  @segments.edit_two(source, target, (read, written) => {
-    copy_bits(Run { bytes: read, start: from_bit, size: count, width }, edit written, to_bit)
-  })
+  proof differ_in_segment<T>(@segments, old @segments, to, to + count, width)
+  proof rest_is_kept<T>(@segments, old @segments, @size, to, to + count, @width)
 }
 
 // Over a short distance, most of a part's new elements come from the part itself, and its core
 // moves them in place. Only the others, its *edge*, have to be saved first.
 fn PackedArray.move_within_parts(edit self, from: Size, to: Size, count: Size) {
-  claim @size == old @size
+  proved require max(from, to) + count <= @size
+  claim @keeps_all_but(old self, to, to + count)
 
   (width, distance, is_downward) = (@width, (to - from).abs(), to < from)
   split = Parts { start: to, end: to + count, step: part_size<T>(width) }
@@ -54,6 +62,7 @@ fn PackedArray.move_within_parts(edit self, from: Size, to: Size, count: Size) {
   })
 
   write_parts<T, Slide<T>>(edit @segments, width, split, Slide { split, edges, is_downward })
+  proof rest_is_kept<T>(@segments, old @segments, @size, to, to + count, @width)
 }
 
 type Slide<T: Element> { split: Parts, edges: List<PackedArray<T>>, is_downward: Bool }

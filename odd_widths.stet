@@ -11,7 +11,8 @@ import parallel
 import ./packed/copies { copy_bits, move_bits, unpadded_bits }
 import ./packed/elements { Element, decode, fits, is_in_range, is_too_wide }
 import ./packed/fields {
-  Bits, Run, field_in, is_same_outside, low_mask, read_field, bytes_for, write_field,
+  Bits, Run, ends_at, field_in, is_same_outside, is_set, padded_size, low_mask, read_field,
+  bytes_for, write_field,
 }
 import ./packed/lists
 import ./packed/parts { Parts }
@@ -30,13 +31,12 @@ pub type UnsignedArray = PackedArray<u64>
 // Holds values from -2^(width - 1) to 2^(width - 1) - 1.
 pub type SignedArray = PackedArray<Int>
 
-// There's a segment for each index up to and including `size`. Every bit after a segment's last
-// element is 0, so equal arrays have equal bytes.
 pub type PackedArray<T: Element> {
   segments: List<List<u8>>,
   pub readonly width: Width,
   pub readonly size: Size,
 }
+  claim is_laid_out<T>(@segments, @size, @width)
   claim every pub method except [set_width] { @width == old @width }
 
 // Two arrays are equal if they have the same width and the same values.
@@ -81,20 +81,17 @@ pub inline fn PackedArray.get(self, index: Int) -> T? {
 // Returns an element that's known to exist.
 pub inline fn PackedArray.at(self, index: Int) -> T {
   require 0 <= index < @size
+  claim identical(result, decode<T>(@stored(index), @width))
 
-  decode<T>(@field(index), @width)
+  decode<T>(field_at<T>(@segments, index, @width), @width)
 }
 
 pub inline fn PackedArray.set(edit self, index: Int, value: T) fails DoesNotFit {
   require 0 <= index < @size
   claim if fails { identical(self, old self) }
   claim @size == old @size
-  claim if succeeds { @field(index) == value.to_word() & low_mask(@width) }
-  claim every other in 0..@size { other == index or @field(other) == (old self).field(other) } by {
-    fields.elements_are_apart(index, other, @width)
-    fields.elements_are_apart(place_of<T>(index), place_of<T>(other), @width)
-    fields.same_bits_are_equal(@field(other), (old self).field(other))
-  }
+  claim if succeeds { @stored(index) == value.to_word() & low_mask(@width) }
+  claim every other in 0..@size { other == index or @stored(other) == (old self).stored(other) }
 
   check_fits(value, index, @width)
   @store(index, value)
@@ -119,10 +116,15 @@ pub fn PackedArray.pop(edit self) -> ignorable T? {
 
 // Keeps at most the first `size` elements.
 pub fn PackedArray.truncate(edit self, size: Size) {
+  claim @size == min(size, old @size)
+  claim every index in 0..@size { @stored(index) == (old self).stored(index) }
+
   if size >= @size { return }
+  proof bits_before_grow<T>(segment_of<T>(size), size, @size, @width)
   @size = size
   @segments.truncate(segment_of<T>(size) + 1)
-  @trim(segment_of<T>(size))
+  trim(edit @segments[segment_of<T>(size)], place_of<T>(size) * @width)
+  proof same_bits_keep_elements<T>(@segments, old @segments, size, @width)
 }
 
 // Adds copies of `value` until there are at least `size` elements.
@@ -147,6 +149,7 @@ pub fn PackedArray.fill(edit self, value: T) fails DoesNotFit {
 // Sets each element in start..end to `value`.
 pub fn PackedArray.fill_range(edit self, start: Int, end: Int, value: T) fails DoesNotFit {
   require 0 <= start <= end <= @size
+  claim @keeps_all_but(old self, start, end)
   claim succeeds == is_in_range(value, @width)
   claim if fails { identical(self, old self) }
 
@@ -210,20 +213,28 @@ pub fn PackedArray.reverse(edit self) {
 // Reverses the order of the elements in start..end.
 pub fn PackedArray.reverse_range(edit self, start: Int, end: Int) {
   require 0 <= start <= end <= @size
-  claim @size == old @size
+  claim @keeps_all_but(old self, start, end)
 
   count = end - start
   if count * @width > reversing.short_bits or not in_one_segment<T>(start, count) {
     return @reverse_long(start, end)
   }
 
-  edit bytes = @segments[segment_of<T>(start)]
-  reversing.reverse_short(edit bytes, place_of<T>(start) * @width, count, @width)
+  reversing.reverse_short(
+    edit @segments[segment_of<T>(start)],
+    place_of<T>(start) * @width,
+    count,
+    @width,
+  )
+  proof differ_in_segment<T>(@segments, old @segments, start, end, @width)
+  proof rest_is_kept<T>(@segments, old @segments, @size, start, end, @width)
 }
 
 // Makes room for `more` elements, so that adding them won't move those that are there. It won't
 // allocate either, except once in each 2^27 elements.
 pub fn PackedArray.reserve(edit self, more: Size) {
+  claim identical(self, old self)
+
   number = segment_of<T>(@size)
   edit bytes = @segments[number]
   bytes.reserve_exact(segment_bytes<T>(number, @size + more, @width) - bytes.size)
@@ -232,7 +243,13 @@ pub fn PackedArray.reserve(edit self, more: Size) {
 // Gives back the memory that removals or narrowing have freed, or that was reserved and not used.
 // This moves the elements, and briefly holds two copies of up to 2^27 of them.
 pub fn PackedArray.shrink_to_fit(edit self) {
-  for edit bytes in @segments { shrink_segment(edit bytes) }
+  claim self == old self
+
+  for number in 0..@segments.size {
+    invariant @segments == old @segments
+
+    shrink_segment(edit @segments[number])
+  }
 }
 
 // Adds `count` elements at `index`, which the caller has to overwrite.

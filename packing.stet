@@ -25,6 +25,7 @@ pub fn PackedArray.extend(edit self, values: [T]) fails DoesNotFit {
 // Overwrites the elements from `index` on. If any value doesn't fit, none is written.
 pub fn PackedArray.pack_from(edit self, index: Int, values: [T]) fails DoesNotFit {
   require 0 <= index <= @size - values.size
+  claim @keeps_all_but(old self, index, index + values.size)
   claim if fails { identical(self, old self) }
 
   check_all_fit(values, index, @width)
@@ -60,7 +61,8 @@ pub fn PackedArray.list(self) -> List<T> {
 
 // Every value has to fit.
 fn PackedArray.pack(edit self, index: Size, values: [T]) {
-  claim differ_only_in<T>(@segments, old @segments, index, index + values.size, @width)
+  proved require index + values.size <= @size
+  claim @keeps_all_but(old self, index, index + values.size)
 
   @write(index, index + values.size, Packing { values })
 }

@@ -19,14 +19,36 @@ inline fn in_one_segment<T: Element>(start: Size, count: Size) -> Bool {
   place_of<T>(start) + count <= segment_size<T>()
 }
 
-// Returns how many bytes a segment has in an array of this size.
+// These return how many bits and bytes a segment has in an array of this size.
+
+inline fn segment_bits<T: Element>(number: Size, size: Size, width: Width) -> Bits {
+  claim result == bits_before<T>(number, size, width)
+
+  min(size - number * segment_size<T>(), segment_size<T>()) * width
+}
+
 inline fn segment_bytes<T: Element>(number: Size, size: Size, width: Width) -> Size {
-  bytes_for(min(size - number * segment_size<T>(), segment_size<T>()) * width)
+  bytes_for(segment_bits<T>(number, size, width))
+}
+
+inline fn zero_bytes(size: Size) -> List<u8> {
+  claim result.size == size and every n: Int { not is_set(result, n) }
+
+  List.filled(size, u8(0))
+}
+
+inline fn add_zeros(edit bytes: List<u8>, size: Size) {
+  claim bytes.size == max(size, old bytes.size)
+  claim every n: Int { is_set(bytes, n) == is_set(old bytes, n) }
+
+  bytes.grow_to(size, 0)
 }
 
 fn PackedArray.zeros(width: Width, size: Size) -> PackedArray<T> {
+  claim result.size == size and result.width == width
+
   segments = List.filled_by(segment_of<T>(size) + 1, number => {
-    List.filled(segment_bytes<T>(number, size, width), u8(0))
+    zero_bytes(segment_bytes<T>(number, size, width))
   })
 
   PackedArray { segments, width, size }
@@ -34,27 +56,59 @@ fn PackedArray.zeros(width: Width, size: Size) -> PackedArray<T> {
 
 // Adds zeros at the end.
 inline fn PackedArray.grow(edit self, more: Size) {
+  claim @size == old @size + more
+  claim every index in 0..old @size { @stored(index) == (old self).stored(index) }
+
   @size += more
-  if segment_of<T>(@size) >= @segments.size { @add_segments() }
-  @segments[segment_of<T>(@size)].grow_to(bytes_for(place_of<T>(@size) * @width), 0)
+  last = segment_of<T>(@size)
+  proof bits_before_grow<T>(@segments.size - 1, old @size, @size, @width)
+  if last >= @segments.size {
+    add_segments(edit @segments, last, bytes_for(segment_size<T>() * @width))
+  }
+
+  add_zeros(edit @segments[last], bytes_for(place_of<T>(@size) * @width))
+  proof same_bits_keep_elements<T>(@segments, old @segments, old @size, @width)
 }
 
-// Completes the last segment, and adds those that the size calls for. The new last one is empty.
-fn PackedArray.add_segments(edit self) {
-  full = bytes_for(segment_size<T>() * @width)
-  @segments[@segments.size - 1].grow_to(full, 0)
-  while @segments.size < segment_of<T>(@size) { @segments.push(List.filled(full, u8(0))) }
+// Completes the last segment, and adds more up to number `last`, which is left empty.
+fn add_segments(edit segments: List<List<u8>>, last: Size, full: Size) {
+  spec count = old segments.size
+  proved require 0 < count <= last and segments[count - 1].size <= full
+  claim segments.size == last + 1 and segments[last].size == 0
+  claim every number in 0..count - 1 { segments[number] == (old segments)[number] }
+  claim every number in count - 1..last { segments[number].size == full }
+  claim every number in count - 1..=last {
+    every n: Int {
+      is_set(segments[number], n) == (number < count and is_set((old segments)[number], n))
+    }
+  }
+
+  add_zeros(edit segments[segments.size - 1], full)
+  spec completed = segments
+  while segments.size < last {
+    invariant completed.size <= segments.size <= last
+    invariant every number in 0..completed.size { segments[number] == completed[number] }
+    invariant every number in completed.size..segments.size {
+      segments[number].size == full and every n: Int { not is_set(segments[number], n) }
+    }
+
+    segments.push(zero_bytes(full))
+  }
 
   // A list that starts large is in huge pages sooner, which makes random access faster.
-  var last = List<u8>()
-  last.reserve_exact(full)
-  @segments.push(last)
+  var bytes = List<u8>()
+  bytes.reserve_exact(full)
+  segments.push(bytes)
 }
 
 // Adds the zeros that the elements need at a greater width.
-fn PackedArray.make_room_for_width(edit self, width: Width) {
-  size = @size
-  @segments.parallel_each((number, edit bytes) => {
+fn make_room_for_width<T: Element>(edit segments: [List<u8>], size: Size, width: Width) {
+  claim every number in 0..segments.size {
+    segments[number].size
+      == max((old segments)[number].size, padded_size(bits_before<T>(number, size, width)))
+  }
+
+  segments.parallel_each((number, edit bytes) => {
     needed = segment_bytes<T>(number, size, width)
     bytes.reserve_exact(needed - bytes.size)
     bytes.grow_to(needed, 0)
@@ -63,20 +117,29 @@ fn PackedArray.make_room_for_width(edit self, width: Width) {
 
 // Drops and clears what's left behind a segment's last element, after the size or the width has
 // shrunk.
-fn PackedArray.trim(edit self, number: Size) {
-  end = min(@size - number * segment_size<T>(), segment_size<T>()) * @width
-  edit bytes = @segments[number]
+fn trim(edit bytes: List<u8>, end: Bits) {
+  proved require bytes.size >= padded_size(end)
+  claim ends_at(bytes, end)
+  claim every n in 0..end { is_set(bytes, n) == is_set(old bytes, n) }
+
   bytes.truncate(bytes_for(end))
-  bytes[end >> 3] &= (u8(1) << (end & 7)) - 1
+  bytes[end >> 3] = fields.spliced(bytes[end >> 3], 0, end & 7)
   bytes[(end >> 3) + 1..].fill(0)
 }
 
 fn shrink_segment(edit bytes: List<u8>) {
+  claim bytes == old bytes
+
   if bytes.size <= huge_page { return bytes.shrink_to_fit() }
 
   // New zeros take no memory until they're written, so the cores share that cost too.
   var moved = List.filled(bytes.size, u8(0))
-  moved.parallel_chunks(huge_page, (at, edit page) => page.copy_from(bytes[at..at + page.size]))
+  moved.parallel_chunks(huge_page, (at, edit page) => {
+    invariant every i in 0..min(at, bytes.size) { moved[i] == bytes[i] }
+
+    page.copy_from(bytes[at..at + page.size])
+  })
+
   bytes = moved
 }
 
@@ -84,19 +147,33 @@ fn shrink_segment(edit bytes: List<u8>) {
 // it takes, the more of those waits overlap. So this and `store` skip the lookup if there's one
 // segment, which a caller's loop only tests once.
 inline fn field_at<T: Element>(segments: [List<u8>], index: Size, width: Width) -> u64 {
+  claim if segment_of<T>(index) < segments.size { result == stored_in<T>(segments, index, width) }
+
   if segments.size == 1 { return read_field(segments[0], index * width, width) }
   read_field(segments[segment_of<T>(index)], place_of<T>(index) * width, width)
 }
 
-inline fn PackedArray.field(self, index: Size) -> u64 { field_at<T>(@segments, index, @width) }
-
 inline fn PackedArray.store(edit self, index: Size, value: T) {
-  if @segments.size == 1 {
-    return write_field(edit @segments[0], index * @width, @width, value.to_word())
+  proved require index < @size
+  claim @stored(index) == value.to_word() & low_mask(@width) by {
+    fields.low_bits_are_masked(@stored(index), value.to_word(), @width)
   }
 
-  edit bytes = @segments[segment_of<T>(index)]
-  write_field(edit bytes, place_of<T>(index) * @width, @width, value.to_word())
+  claim @keeps_all_but(old self, index, index + 1)
+
+  if @segments.size == 1 {
+    write_field(edit @segments[0], index * @width, @width, value.to_word())
+  } else {
+    write_field(
+      edit @segments[segment_of<T>(index)],
+      place_of<T>(index) * @width,
+      @width,
+      value.to_word(),
+    )
+  }
+
+  proof differ_in_segment<T>(@segments, old @segments, index, index + 1, @width)
+  proof rest_is_kept<T>(@segments, old @segments, @size, index, index + 1, @width)
 }
 
 // Returns as many of the slice's first elements as are in one segment.

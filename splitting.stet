@@ -40,14 +40,17 @@ fn PackedSlice.part(self, number: Size) -> Run {
 
 // Overwrites the elements in start..end.
 inline fn PackedArray.write<T: Element, W: Writer>(edit self, start: Size, end: Size, writer: W) {
-  proved require start <= end
+  proved require start <= end <= @size
   proved require every last in 0..=end - start, first in 0..=last {
     writer.can_write(first, last, @width)
   }
 
+  claim @keeps_all_but(old self, start, end)
+
   claim are_written<T, W>(writer, @segments, old @segments, start, 0, end - start, @width)
 
   write_range<T, W>(edit @segments, @width, start, end, writer)
+  proof rest_is_kept<T>(@segments, old @segments, @size, start, end, @width)
 }
 
 inline fn write_range<T: Element, W: Writer>(

@@ -51,28 +51,45 @@ fn move_staged<T: Element>(
   width: Width,
   count: Size,
 ) {
-  claim segments.size == old segments.size
+  claim differ_only_in<T>(segments, old segments, to, to + count, width)
 
   step = round_size<T>(count, max(width, from_width))
   rounds = Parts { start: to, end: to + count, step }
   var stage = Stage<T>.new(min(step, count), from_width)
   for round in 0..rounds.count() {
+    invariant differ_only_in<T>(segments, old segments, to, to + count, width)
+
+    spec between = segments
+
     // Starting from the end that the elements move toward never overwrites one before it's saved.
     is_downward = to < from or width < from_width
     (start, end) = rounds.range(if is_downward { round } else { rounds.count() - 1 - round })
     stage.save(PackedSlice { segments, offset: from + start, width: from_width, size: end - start })
     write_range<T, Stage<T>>(edit segments, width, to + start, to + end, stage)
+    proof differences_join<T>(
+      segments,
+      between,
+      old segments,
+      to + start,
+      to + end,
+      to,
+      to + count,
+      width,
+    )
   }
 }
 
 // Reverses start..end by swapping runs from its two ends.
 fn PackedArray.reverse_long(edit self, start: Size, end: Size) {
-  claim @size == old @size
+  proved require start <= end <= @size
+  claim @keeps_all_but(old self, start, end)
 
   step = min(round_size<T>((end - start) / 2, @width), (end - start).ceil_div(2))
   var front = Stage<T>.new(step, @width), back = Stage<T>.new(step, @width), low = start, high = end
   while high - low > 1 {
     decreases high - low
+    invariant start <= low and high <= end and @keeps_all_but(old self, start, end)
+    invariant front.width == @width and back.width == @width
 
     // The last two runs may share the middle element, and agree on what goes there.
     count = min(step, (high - low).ceil_div(2))
@@ -86,7 +103,8 @@ fn PackedArray.reverse_long(edit self, start: Size, end: Size) {
 
 fn PackedArray.write_reversed(edit self, index: Size, run: Run) {
   proved require run.width == @width
-  claim differ_only_in<T>(@segments, old @segments, index, index + run.size, @width)
+  proved require index + run.size <= @size
+  claim @keeps_all_but(old self, index, index + run.size)
 
   @write(index, index + run.size, Reversal { run })
 }

@@ -35,10 +35,32 @@ pub fn PackedArray.set_width(edit self, width: Width) fails DoesNotFit {
   @as_slice().check_fits(0, width)
   if width == @width { return }
 
-  if width > @width { @make_room_for_width(width) }
-  move_staged<T>(edit @segments, 0, @width, 0, width, @size)
+  repack<T>(edit @segments, @size, @width, width)
   @width = width
-  for number in 0..@segments.size { @trim(number) }
+}
+
+fn repack<T: Element>(edit segments: [List<u8>], size: Size, from: Width, to: Width) {
+  proved require is_laid_out<T>(segments, size, from)
+  claim is_laid_out<T>(segments, size, to)
+
+  if to > from { make_room_for_width<T>(edit segments, size, to) }
+  prove every number in 0..segments.size {
+    segments[number].size >= padded_size(bits_before<T>(number, size, to))
+  } by {
+    if to <= from {
+      mul_monotonic(to, from, min(size - number * segment_size<T>(), segment_size<T>()))
+    }
+  }
+
+  move_staged<T>(edit segments, 0, from, 0, to, size)
+  for number in 0..segments.size {
+    invariant every other in 0..number { ends_at(segments[other], bits_before<T>(other, size, to)) }
+    invariant every other in number..segments.size {
+      segments[other].size >= padded_size(bits_before<T>(other, size, to))
+    }
+
+    trim(edit segments[number], segment_bits<T>(number, size, to))
+  }
 }
 
 // Says whether every element is in a width's range.

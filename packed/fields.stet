@@ -60,6 +60,13 @@ pub spec fn is_set(bytes: [u8], n: Int) -> Bool {
   0 <= n < bytes.size * 8 and has_bit(bytes[n / 8], n % 8)
 }
 
+pub spec fn padded_size(bits: Int) -> Int { (bits + 63) / 64 * 8 + padding }
+
+// Says that a string has just the bytes for this many bits, and that every bit after those is 0.
+pub spec fn ends_at(bytes: [u8], bits: Int) -> Bool {
+  bytes.size == padded_size(bits) and every n in bits..bytes.size * 8 { not is_set(bytes, n) }
+}
+
 // Says that two strings differ only in bits start..end.
 pub spec fn is_same_outside(bytes: [u8], before: [u8], start: Int, end: Int) -> Bool {
   bytes.size == before.size
@@ -195,12 +202,23 @@ inline fn with_spill(word: u64, shift: Shift, width: Width, value: u64) -> u64 {
 // Returns `word`, but with the bits that `mask` selects taken from `other`.
 pub inline fn blend(word: u64, other: u64, mask: u64) -> u64 { (word & ~mask) | (other & mask) }
 
+// Returns a byte with the bits of `low` that are below `cut`, and the rest of `high`.
+pub inline fn spliced(low: u8, high: u8, cut: Int) -> u8 {
+  require 0 <= cut <= 8
+  claim every k in 0..8 {
+    has_bit(result, k) == has_bit(if k < cut { low } else { high }, k)
+  }
+
+  u8.wrap(blend(low, high, u64(0xff) << cut))
+}
+
 pub proof fn same_bits_are_equal(a: u64, b: u64) {
   claim if every k in 0..64 { has_bit(a, k) == has_bit(b, k) } { a == b }
 }
 
-pub proof fn elements_are_apart(a: Size, b: Size, width: Width) {
-  claim a == b or a * width + width <= b * width or b * width + width <= a * width
+pub proof fn low_bits_are_masked(field: u64, word: u64, width: Width) {
+  require every k in 0..64 { has_bit(field, k) == (k < width and has_bit(word, k)) }
+  claim field == word & low_mask(width)
 }
 
 pub proof fn same_fields(a: [u8], a_start: Int, b: [u8], b_start: Int, width: Width) {
@@ -213,4 +231,21 @@ pub proof fn same_fields(a: [u8], a_start: Int, b: [u8], b_start: Int, width: Wi
 pub proof fn bits_of_slice(bytes: [u8], low: Int, high: Int) {
   require 0 <= low <= high <= bytes.size
   claim every n in 8 * low..8 * high { is_set(bytes, n) == is_set(bytes[low..high], n - 8 * low) }
+}
+
+pub proof fn same_strings(a: [u8], b: [u8]) {
+  require a.size == b.size, every n in 0..a.size * 8 { is_set(a, n) == is_set(b, n) }
+  claim a == b
+
+  prove every at in 0..a.size { a[at] == b[at] } by {
+    prove every k in 0..8 { has_bit(a[at], k) == has_bit(b[at], k) } by {
+      prove is_set(a, 8 * at + k) == is_set(b, 8 * at + k)
+    }
+
+    same_bytes(a[at], b[at])
+  }
+}
+
+proof fn same_bytes(a: u8, b: u8) {
+  claim if every k in 0..8 { has_bit(a, k) == has_bit(b, k) } { a == b }
 }

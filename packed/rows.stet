@@ -318,18 +318,8 @@ inline fn store_packed(
   (first, last) = (start >> 3, (start + count - 1) >> 3)
   (first_byte, last_byte) = (bytes[first], bytes[last])
   store_rows(edit bytes[first..last + 1], width, next_packed)
-  bytes[first] = spliced(first_byte, bytes[first], start & 7)
-  bytes[last] = spliced(bytes[last], last_byte, ((start + count - 1) & 7) + 1)
-}
-
-// Returns a byte with the bits of `low` that are below `cut`, and the rest of `high`.
-inline fn spliced(low: u8, high: u8, cut: Int) -> u8 {
-  require 0 <= cut <= 8
-  claim every k in 0..8 {
-    has_bit(result, k) == has_bit(if k < cut { low } else { high }, k)
-  }
-
-  u8.wrap(fields.blend(low, high, u64(0xff) << cut))
+  bytes[first] = fields.spliced(first_byte, bytes[first], start & 7)
+  bytes[last] = fields.spliced(bytes[last], last_byte, ((start + count - 1) & 7) + 1)
 }
 
 inline fn store_rows(edit target: [u8], width: ByteWidth, next_packed: fn() -> RowBytes) {
