@@ -5,6 +5,7 @@ part of odd_widths
 
 // Returns a new array with the slice's width and values.
 pub fn PackedSlice.to_array(self) -> PackedArray<T> {
+  claim result.has_slice(self, 0)
   claim result.size == @size and result.width == @width
 
   var array = PackedArray<T>.zeros(@width, @size)
@@ -15,6 +16,7 @@ pub fn PackedSlice.to_array(self) -> PackedArray<T> {
 // Overwrites the elements from `index` on. To copy within one array, use copy_items.
 pub fn PackedArray.copy_from(edit self, index: Int, source: PackedSlice<T>) fails DoesNotFit {
   require 0 <= index <= @size - source.size
+  claim if succeeds and source.width == @width { @has_slice(source, index) }
   claim @keeps_all_but(old self, index, index + source.size)
   claim succeeds == source.all_fit(@width)
   claim if fails { identical(self, old self) }
@@ -29,6 +31,13 @@ pub fn PackedArray.copy_from(edit self, index: Int, source: PackedSlice<T>) fail
 // Puts a slice's values at `index`, and moves the elements from there on up.
 pub fn PackedArray.insert_from(edit self, index: Int, source: PackedSlice<T>) fails DoesNotFit {
   require 0 <= index <= @size
+  claim if succeeds and source.width == @width { @has_slice(source, index) }
+  claim if succeeds { @size == old @size + source.size }
+  claim if succeeds {
+    @has_copy(old self, 0, 0, index)
+      and @has_copy(old self, index, index + source.size, old @size - index)
+  }
+
   claim succeeds == source.all_fit(@width)
   claim if fails { identical(self, old self) }
 
@@ -48,9 +57,11 @@ pub fn PackedArray.extend_from(edit self, source: PackedSlice<T>) fails DoesNotF
 // Every value has to fit.
 fn PackedArray.overwrite(edit self, index: Size, source: PackedSlice<T>) {
   proved require index + source.size <= @size
+  claim if source.width == @width { @has_slice(source, index) }
   claim @keeps_all_but(old self, index, index + source.size)
 
   @write(index, index + source.size, source)
+  prove every at in index..index + source.size { source.leaves(at - index, @stored(at), @width) }
 }
 
 PackedSlice<T: Element> is Writer {

@@ -40,6 +40,29 @@ spec fn PackedArray.keeps_all_but(self, before: PackedArray<T>, start: Int, end:
   }
 }
 
+// Says that the `count` elements at `to` are those that were at `from`.
+spec fn is_copied<T: Element>(
+  segments: [List<u8>],
+  before: [List<u8>],
+  from: Int,
+  to: Int,
+  count: Int,
+  width: Width,
+) -> Bool {
+  every index in to..to + count {
+    stored_in<T>(segments, index, width) == stored_in<T>(before, index - to + from, width)
+  }
+}
+
+spec fn PackedArray.has_copy(self, before: PackedArray<T>, from: Int, to: Int, count: Int) -> Bool {
+  is_copied<T>(@segments, before.segments, from, to, count, @width)
+}
+
+// Says that the elements from index `to` on are the slice's.
+spec fn PackedArray.has_slice(self, source: PackedSlice<T>, to: Int) -> Bool {
+  every index in to..to + source.size { @stored(index) == source.stored(index - to) }
+}
+
 // Says that no bit has changed, apart from those of the elements in start..end.
 spec fn differ_only_in<T: Element>(
   segments: [List<u8>],
@@ -342,4 +365,15 @@ proof fn same_elements_have_same_bits<T: Element>(
     prove has_bit(stored_in<T>(a, index, width), n % width) == is_set(a[number], n)
     prove has_bit(stored_in<T>(b, index, width), n % width) == is_set(b[number], n)
   }
+}
+
+proof fn lies_in_run<T: Element>(segments: [List<u8>], start: Int, offset: Int, width: Width) {
+  spec size = segment_size<T>()
+
+  require 0 <= start, 0 <= offset, start % size + offset < size, 0 <= start / size < segments.size
+
+  claim stored_in<T>(segments, start + offset, width)
+    == field_in(segments[start / size], start % size * width + offset * width, width)
+
+  division_is_unique(start + offset, size, start / size, start % size + offset)
 }

@@ -8,6 +8,7 @@ const unstaged_parts = 64
 
 fn PackedArray.move(edit self, from: Size, to: Size, count: Size) {
   proved require max(from, to) + count <= @size
+  claim @has_copy(old self, from, to, count)
   claim @keeps_all_but(old self, to, to + count)
 
   is_near = (to - from).abs() * @width <= T.part_bits / 64
@@ -27,16 +28,29 @@ fn PackedArray.move(edit self, from: Size, to: Size, count: Size) {
 inline fn PackedArray.move_in_one_go(edit self, from: Size, to: Size, count: Size) {
   proved require max(from, to) + count <= @size
   proved require in_one_segment<T>(from, count) and in_one_segment<T>(to, count)
+  claim @has_copy(old self, from, to, count)
   claim @keeps_all_but(old self, to, to + count)
 
   (source, target, width) = (segment_of<T>(from), segment_of<T>(to), @width)
   (from_bit, to_bit) = (place_of<T>(from) * width, place_of<T>(to) * width)
   if source == target {
-    move_bits(edit @segments[target], from_bit, to_bit, count * width)
+    move_fields(edit @segments[target], from_bit, to_bit, count, width)
   } else {
     @segments.edit_two(source, target, (read, written) => {
-      copy_bits(Run { bytes: read, start: from_bit, size: count, width }, edit written, to_bit)
+      copy_run<T>(
+        Run { bytes: read, start: from_bit, size: count, width },
+        edit written,
+        to_bit,
+        width,
+      )
     })
+  }
+
+  prove every index in to..to + count {
+    stored_in<T>(@segments, index, width) == stored_in<T>(old @segments, index - to + from, width)
+  } by {
+    lies_in_run<T>(@segments, to, index - to, width)
+    lies_in_run<T>(old @segments, from, index - to, width)
   }
 
   proof differ_in_segment<T>(@segments, old @segments, to, to + count, width)
@@ -47,36 +61,158 @@ inline fn PackedArray.move_in_one_go(edit self, from: Size, to: Size, count: Siz
 // moves them in place. Only the others, its *edge*, have to be saved first.
 fn PackedArray.move_within_parts(edit self, from: Size, to: Size, count: Size) {
   proved require max(from, to) + count <= @size
+  proved require count > 0
+  claim @has_copy(old self, from, to, count)
   claim @keeps_all_but(old self, to, to + count)
 
-  (width, distance, is_downward) = (@width, (to - from).abs(), to < from)
-  split = Parts { start: to, end: to + count, step: part_size<T>(width) }
-  edges = parallel.filled_by(split.count(), number => {
-    (first, last) = split.range(number)
+  split = Parts { start: to, end: to + count, step: part_size<T>(@width) }
+  edges = parallel.filled_by(split.count(), number => @save_edge(split, number, from))
+  slide = Slide { split, edges, from, before: proof_only(self) }
+  prove every number in 0..split.total() {
+    slide.can_write(split.cut(number), split.cut(number + 1), @width)
+  } by {
+    split.are_cut_at_steps(number)
+    split.start_in_themselves(number)
+    prove @has_edge(slide.edges[number], from, to, split.cut(number), split.cut(number + 1))
+  }
 
-    // A part has no padding, so one that's too short to do without is all edge.
-    has_room = (last - first - distance) * width >= unpadded_bits
-    size = if has_room { distance } else { last - first }
-    start = from + if is_downward { last - size } else { first }
-    @slice(start, start + size).to_array()
-  })
+  write_parts<T, Slide<T>>(edit @segments, @width, split, slide)
+  prove every index in to..to + count {
+    slide.leaves(index - to, stored_in<T>(@segments, index, @width), @width)
+  }
 
-  write_parts<T, Slide<T>>(edit @segments, width, split, Slide { split, edges, is_downward })
   proof rest_is_kept<T>(@segments, old @segments, @size, to, to + count, @width)
 }
 
-type Slide<T: Element> { split: Parts, edges: List<PackedArray<T>>, is_downward: Bool }
+fn PackedArray.save_edge(self, split: Parts, number: Size, from: Size) -> PackedArray<T> {
+  proved require split.start < split.end and number < split.total()
+  claim @has_edge(result, from, split.start, split.cut(number), split.cut(number + 1))
+
+  (first, last) = split.range(number)
+  proof split.are_cut_at_steps(number)
+
+  // A part has no padding, so one that's too short to do without is all edge.
+  distance = (split.start - from).abs()
+  has_room = (last - first - distance) * @width >= unpadded_bits
+  size = if has_room { distance } else { last - first }
+  start = from + if split.start < from { last - size } else { first }
+  @slice(start, start + size).to_array()
+}
+
+// Says whether this is the edge for the elements first..last of a move.
+spec fn PackedArray.has_edge(
+  self,
+  edge: PackedArray<T>,
+  from: Int,
+  to: Int,
+  first: Int,
+  last: Int,
+) -> Bool {
+  kept = last - first - edge.size
+  start = from + if to < from { first + kept } else { first }
+  edge.width == @width
+    and (kept == 0
+      or (kept > 0 and kept * @width >= unpadded_bits and edge.size == max(to - from, from - to)))
+    and every index in 0..edge.size { edge.stored(index) == @stored(start + index) }
+}
+
+type Slide<T: Element> {
+  split: Parts,
+  edges: List<PackedArray<T>>,
+  from: Size,
+  before: ProofOnly<PackedArray<T>>,
+}
 
 Slide<T: Element> is Writer {
+  spec fn can_write(self, first: Int, last: Int, width: Width) -> Bool {
+    number = (@split.start + first) / @split.step - @split.start / @split.step
+    width == @before.width
+      and 0 <= number < @edges.size
+      and @before.has_edge(@edges[number], @from, @split.start, first, last)
+  }
+
+  spec fn expects(self, index: Int, field: u64) -> Bool {
+    field == @before.stored(@split.start + index)
+  }
+
+  spec fn leaves(self, index: Int, field: u64, _width: Width) -> Bool {
+    field == @before.stored(@from + index)
+  }
+
   inline fn write(self, edit bytes: [u8], bit: Bits, first: Size, last: Size, width: Width) {
     edge = @edges[@split.number_of(first)]
-    (edge_bits, kept_bits) = (edge.size * width, (last - first - edge.size) * width)
-    if @is_downward {
-      move_bits(edit bytes, bit + edge_bits, bit, kept_bits)
-      edge.as_slice().copy_to(edit bytes, bit + kept_bits, width)
+    kept = last - first - edge.size
+    (source, target, edge_at) = if @split.start < @from {
+      (edge.size, 0, kept)
     } else {
-      move_bits(edit bytes, bit, bit + edge_bits, kept_bits)
-      edge.as_slice().copy_to(edit bytes, bit, width)
+      (0, edge.size, 0)
     }
+
+    slide_part(
+      edit bytes,
+      bit,
+      proof_only(first),
+      source,
+      target,
+      kept,
+      edge.as_slice(),
+      edge_at,
+      width,
+    )
+
+    spec origin = bit - first * width
+    prove every i in first..last {
+      was = if target <= i - first < target + kept { i - target + source } else { i }
+      first <= was < last
+        and if @expects(was, field_in(old bytes, origin + was * width, width)) {
+          @leaves(i, field_in(bytes, origin + i * width, width), width)
+        }
+    }
+  }
+}
+
+// Moves `kept` of a part's elements from `source` to `target`, and puts its edge beside them. Those
+// count from its `first` element, which starts at `bit`.
+inline fn slide_part<T: Element>(
+  edit bytes: [u8],
+  bit: Bits,
+  first: ProofOnly<Size>,
+  source: Size,
+  target: Size,
+  kept: Size,
+  edge: PackedSlice<T>,
+  edge_at: Size,
+  width: Width,
+) {
+  spec origin = bit - first * width
+  proved require edge.width == width
+  proved require (source, target, edge_at) == (edge.size, 0, kept)
+    or (source, target, edge_at) == (0, edge.size, 0)
+  claim is_same_outside(bytes, old bytes, bit, bit + (kept + edge.size) * width)
+  claim every i in first + target..first + target + kept {
+    field_in(bytes, origin + i * width, width)
+      == field_in(old bytes, origin + (i - target + source) * width, width)
+  }
+
+  claim every i in first + edge_at..first + edge_at + edge.size {
+    field_in(bytes, origin + i * width, width) == edge.stored(i - first - edge_at)
+  } by {
+    prove field_in(bytes, bit + edge_at * width + (i - first - edge_at) * width, width)
+      == edge.stored(i - first - edge_at)
+  }
+
+  (from, to) = (bit + source * width, bit + target * width)
+  move_fields(edit bytes, from, to, kept, width)
+  spec moved = bytes
+  edge.copy_to(edit bytes, bit + edge_at * width, width)
+  prove every i in first + target..first + target + kept {
+    field_in(bytes, origin + i * width, width)
+      == field_in(old bytes, origin + (i - target + source) * width, width)
+  } by {
+    j = i - first - target
+    mul_monotonic(0, j, width)
+    mul_monotonic(j + 1, kept, width)
+    fields.same_fields(bytes, origin + i * width, moved, to + j * width, width)
+    prove field_in(moved, to + j * width, width) == field_in(old bytes, from + j * width, width)
   }
 }

@@ -8,7 +8,7 @@ pub module
 part layout, slices, packing, copying, moving, searching, segments, splitting, staging, widths
 
 import parallel
-import ./packed/copies { copy_bits, move_bits, unpadded_bits }
+import ./packed/copies { copy_bits, move_fields, unpadded_bits }
 import ./packed/elements { Element, decode, fits, is_in_range, is_too_wide }
 import ./packed/fields {
   Bits, Run, ends_at, field_in, is_same_outside, is_set, padded_size, low_mask, read_field,
@@ -98,6 +98,11 @@ pub inline fn PackedArray.set(edit self, index: Int, value: T) fails DoesNotFit 
 }
 
 pub fn PackedArray.push(edit self, value: T) fails DoesNotFit {
+  claim if succeeds {
+    @size == old @size + 1 and @stored(old @size) == value.to_word() & low_mask(@width)
+  }
+
+  claim @has_copy(old self, 0, 0, old @size)
   claim succeeds == is_in_range(value, @width)
   claim if fails { identical(self, old self) }
 
@@ -109,6 +114,9 @@ pub fn PackedArray.push(edit self, value: T) fails DoesNotFit {
 
 // Removes the last element and returns it, or returns none if the array is empty.
 pub fn PackedArray.pop(edit self) -> ignorable T? {
+  claim identical(result, (old self).get(old @size - 1))
+  claim @size == max(old @size - 1, 0) and @has_copy(old self, 0, 0, @size)
+
   last = try @get(@size - 1)
   @truncate(@size - 1)
   last
@@ -169,7 +177,8 @@ Filling is Writer {
 // the source had been saved first.
 pub fn PackedArray.copy_items(edit self, from: Int, to: Int, count: Int) {
   require 0 <= count, 0 <= from <= @size - count, 0 <= to <= @size - count
-  claim @size == old @size
+  claim @has_copy(old self, from, to, count)
+  claim @keeps_all_but(old self, to, to + count)
 
   if from != to { @move(from, to, count) }
 }
@@ -177,6 +186,14 @@ pub fn PackedArray.copy_items(edit self, from: Int, to: Int, count: Int) {
 // Puts a value at `index`, and moves the elements from there on up by one.
 pub fn PackedArray.insert(edit self, index: Int, value: T) fails DoesNotFit {
   require 0 <= index <= @size
+  claim if succeeds {
+    @size == old @size + 1 and @stored(index) == value.to_word() & low_mask(@width)
+  }
+
+  claim if succeeds {
+    @has_copy(old self, 0, 0, index) and @has_copy(old self, index, index + 1, old @size - index)
+  }
+
   claim succeeds == is_in_range(value, @width)
   claim if fails { identical(self, old self) }
 
@@ -188,6 +205,8 @@ pub fn PackedArray.insert(edit self, index: Int, value: T) fails DoesNotFit {
 // Removes an element and returns it. The later ones move down by one.
 pub fn PackedArray.remove(edit self, index: Int) -> ignorable T {
   require 0 <= index < @size
+  claim identical(result, (old self).at(index))
+  claim @has_copy(old self, 0, 0, index) and @has_copy(old self, index + 1, index, @size - index)
   claim @size == old @size - 1
 
   value = @at(index)
@@ -198,6 +217,7 @@ pub fn PackedArray.remove(edit self, index: Int) -> ignorable T {
 // Removes the elements in start..end.
 pub fn PackedArray.remove_range(edit self, start: Int, end: Int) {
   require 0 <= start <= end <= @size
+  claim @has_copy(old self, 0, 0, start) and @has_copy(old self, end, start, @size - start)
   claim @size == old @size - (end - start)
 
   @copy_items(end, start, @size - end)
@@ -254,6 +274,8 @@ pub fn PackedArray.shrink_to_fit(edit self) {
 
 // Adds `count` elements at `index`, which the caller has to overwrite.
 fn PackedArray.open_gap(edit self, index: Size, count: Size) {
+  claim @has_copy(old self, 0, 0, index)
+    and @has_copy(old self, index, index + count, old @size - index)
   claim @size == old @size + count
 
   moved = @size - index

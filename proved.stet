@@ -1,6 +1,7 @@
-// Laws about writing one element. Nothing imports this file, which is only here for its proofs.
+// SPEC.md's promises, as a caller sees them. Nothing imports this file, which is only here for its
+// proofs.
 
-import ./odd_widths { PackedArray, SignedArray, UnsignedArray }
+import ./odd_widths { PackedArray, SignedArray, UnsignedArray, Width }
 import ./packed/elements { Element }
 
 pub fn set_unsigned(edit array: UnsignedArray, index: Int, value: u64) {
@@ -24,6 +25,33 @@ pub fn set_signed(edit array: SignedArray, index: Int, value: Int) {
   array.set(index, value)
 }
 
+pub fn narrow_unsigned(edit array: UnsignedArray, width: Width) {
+  claim fails == any index in 0..old array.size { Int((old array).at(index)) >= 1 << width }
+  claim if fails { identical(array, old array) } else { array.width == width }
+
+  array.set_width(width)
+}
+
+pub fn narrow_signed(edit array: SignedArray, width: Width) {
+  spec limit = 1 << (width - 1)
+  claim fails == any index in 0..old array.size { not (-limit <= (old array).at(index) < limit) }
+  claim if fails { identical(array, old array) } else { array.width == width }
+
+  array.set_width(width)
+}
+
+// However the ranges overlap, the copy has the values that its source had before the call.
+fn copy_within<T: Element>(edit array: PackedArray<T>, from: Size, to: Size, count: Size) {
+  require from + count <= array.size, to + count <= array.size
+  claim array.size == old array.size
+  claim every index in 0..array.size {
+    array.at(index)
+      == (old array).at(if to <= index < to + count { index - to + from } else { index })
+  }
+
+  array.copy_items(from, to, count)
+}
+
 // A generic function is proved for the types that it's used with, so these use all of them.
 pub fn use_unsigned(values: [u64], value: u64) { use_every_call(values, value) }
 pub fn use_signed(values: [Int], value: Int) { use_every_call(values, value) }
@@ -40,6 +68,7 @@ fn use_every_call<T: Element>(values: [T], value: T) {
   array.remove(0)
   array.pop()
   array.reverse()
+  copy_within(edit array, 0, 1, 1)
   array.set_width(array.narrowest_width())
   array.shrink_to_fit()
   _ = (array.find(value), array.find_last(value), array.count(value), array.has(value))

@@ -23,11 +23,28 @@ fn Stage.new(size: Size, width: Width) -> Stage<T> {
   Stage { bytes: List.filled(fields.padding + bytes_for(size * width), u8(0)), size, width }
 }
 
+spec fn Stage.field(self, index: Int) -> u64 {
+  field_in(@bytes, 8 * fields.padding + index * @width, @width)
+}
+
 fn Stage.save(edit self, source: PackedSlice<T>) {
+  claim if source.width == @width {
+    every index in 0..@size { @field(index) == source.stored(index) }
+  }
+
   claim @size == source.size
 
   split = Parts { start: 0, end: source.size, step: part_size<T>(@width) }
   split.write_each(edit @bytes[fields.padding..], @width, source, 0)
+  proof writers.fields_of_slice(
+    @bytes,
+    fields.padding,
+    @bytes.size,
+    8 * fields.padding,
+    0,
+    source.size,
+    @width,
+  )
   @size = source.size
 }
 
@@ -36,8 +53,18 @@ fn Stage.saved(self) -> Run {
 }
 
 Stage<T: Element> is Writer {
+  spec fn leaves(self, index: Int, field: u64, width: Width) -> Bool {
+    width != @width or field == @field(index)
+  }
+
   inline fn write(self, edit bytes: [u8], bit: Bits, first: Size, last: Size, width: Width) {
-    copy_run<T>(@saved().slice(first, last), edit bytes, bit, width)
+    run = @saved().slice(first, last)
+    copy_run<T>(run, edit bytes, bit, width)
+    prove every i in first..last {
+      @leaves(i, field_in(bytes, bit - first * width + i * width, width), width)
+    } by {
+      prove run.field(i - first) == @field(i)
+    }
   }
 }
 
@@ -52,30 +79,78 @@ fn move_staged<T: Element>(
   count: Size,
 ) {
   claim differ_only_in<T>(segments, old segments, to, to + count, width)
+  claim if width == from_width { is_copied<T>(segments, old segments, from, to, count, width) }
 
   step = round_size<T>(count, max(width, from_width))
   rounds = Parts { start: to, end: to + count, step }
   var stage = Stage<T>.new(min(step, count), from_width)
+
+  // Starting from the end that the elements move toward never overwrites one before it's saved.
+  is_downward = to < from or width < from_width
   for round in 0..rounds.count() {
-    invariant differ_only_in<T>(segments, old segments, to, to + count, width)
+    spec low = if is_downward { 0 } else { rounds.cut(rounds.total() - round) }
+    spec high = if is_downward { rounds.cut(round) } else { count }
 
+    invariant stage.width == from_width
+    invariant differ_only_in<T>(segments, old segments, to + low, to + high, width)
+    invariant if width == from_width {
+      is_copied<T>(segments, old segments, from + low, to + low, high - low, width)
+    }
+
+    number = if is_downward { round } else { rounds.count() - 1 - round }
+    (start, end) = rounds.range(number)
+    proof rounds.are_cut_at_steps(number)
     spec between = segments
-
-    // Starting from the end that the elements move toward never overwrites one before it's saved.
-    is_downward = to < from or width < from_width
-    (start, end) = rounds.range(if is_downward { round } else { rounds.count() - 1 - round })
-    stage.save(PackedSlice { segments, offset: from + start, width: from_width, size: end - start })
-    write_range<T, Stage<T>>(edit segments, width, to + start, to + end, stage)
+    stage.move(edit segments, from + start, to + start, width, end - start)
+    spec (done_low, done_high) = if is_downward { (0, start) } else { (end, count) }
+    spec (new_low, new_high) = if is_downward { (0, end) } else { (start, count) }
+    proof differ_in_more<T>(
+      between,
+      old segments,
+      to + done_low,
+      to + done_high,
+      to + new_low,
+      to + new_high,
+      width,
+    )
     proof differences_join<T>(
       segments,
       between,
       old segments,
       to + start,
       to + end,
-      to,
-      to + count,
+      to + new_low,
+      to + new_high,
       width,
     )
+    prove every index in to + new_low..to + new_high {
+      width != from_width
+        or stored_in<T>(segments, index, width)
+          == stored_in<T>(old segments, index - to + from, width)
+    } by {
+      is_kept<T>(segments, between, to + start, to + end, width, index)
+      is_kept<T>(between, old segments, to + done_low, to + done_high, width, index - to + from)
+    }
+  }
+}
+
+// Does one round of move_staged.
+inline fn Stage.move(
+  edit self,
+  edit segments: [List<u8>],
+  from: Size,
+  to: Size,
+  width: Width,
+  count: Size,
+) {
+  claim @width == old @width
+  claim differ_only_in<T>(segments, old segments, to, to + count, width)
+  claim if width == @width { is_copied<T>(segments, old segments, from, to, count, width) }
+
+  @save(PackedSlice { segments, offset: from, width: @width, size: count })
+  write_range<T, Stage<T>>(edit segments, width, to, to + count, self)
+  prove every index in to..to + count {
+    @leaves(index - to, stored_in<T>(segments, index, width), width)
   }
 }
 

@@ -1,7 +1,9 @@
 // Copies runs of bits between any two positions. The destination's first and last bytes are merged
 // with what they held, and the bytes between them are shifted into place a row at a time.
 
-import ./fields { BitInByte, Bits, Run, blend, is_set, prefetch_if_short }
+import ./fields {
+  BitInByte, Bits, Run, Width, blend, field_in, is_same_outside, is_set, prefetch_if_short,
+}
 import ./rows { Row, load_row, row_bytes, row_has, row_of, store_first, store_row }
 
 // Says that `bytes` is `before`, but with bits start..end taken from `offset` further on in
@@ -64,6 +66,19 @@ pub simd fn move_bits(edit bytes: [u8], from: Bits, to: Bits, count: Bits) {
   }
 
   move.finish(edit bytes, last_row, ends, proof_only(old bytes), proof_only(old bytes))
+}
+
+// Does what move_bits does, for `count` fields.
+pub inline fn move_fields(edit bytes: [u8], from: Bits, to: Bits, count: Size, width: Width) {
+  claim is_same_outside(bytes, old bytes, to, to + count * width)
+  claim every i in 0..count {
+    field_in(bytes, to + i * width, width) == field_in(old bytes, from + i * width, width)
+  } by {
+    mul_monotonic(i + 1, count, width)
+    fields.same_fields(bytes, to + i * width, old bytes, from + i * width, width)
+  }
+
+  move_bits(edit bytes, from, to, count * width)
 }
 
 // A copy of this many bits has a whole row between its ends.

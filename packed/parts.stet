@@ -23,12 +23,22 @@ pub fn Parts.count(self) -> Size {
 
 // Returns the start and the end of a part, counting from the first part's start.
 pub fn Parts.range(self, number: Size) -> (Size, Size) {
-  claim if number < @count() { result.0 == @cut(number) and result.1 == @cut(number + 1) } by {
+  claim if number < @total() { result.0 == @cut(number) and result.1 == @cut(number + 1) } by {
     mul_monotonic(@start / @step + number + 1, @end.ceil_div(@step), @step)
   }
 
   cut = (@start / @step + number) * @step
   (max(cut, @start) - @start, min(cut + @step, @end) - @start)
+}
+
+pub proof fn Parts.start_in_themselves(self, number: Int) {
+  require @start < @end, 0 <= number < @total()
+  claim (@start + @cut(number)) / @step - @start / @step == number
+
+  @are_cut_at_steps(number)
+  if number > 0 {
+    division_is_unique(@start + @cut(number), @step, @start / @step + number, 0)
+  }
 }
 
 // Returns the number of the part that has an element, counting from the first part's start.
@@ -43,6 +53,7 @@ pub fn Parts.number_of(self, index: Size) -> Size {
 // Overwrites each part of a string. The first element is number `done` of the writer's range.
 pub fn Parts.write_each<W: Writer>(self, edit bytes: [u8], width: Width, writer: W, done: Size) {
   proved require @start <= @end and @step % 8 == 0 and @suit(writer, done, width)
+  claim @end * width <= 8 * bytes.size
   claim is_written(
     writer,
     bytes,
