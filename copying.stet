@@ -5,6 +5,7 @@ part of odd_widths
 
 // Returns a new array with the slice's width and values.
 pub fn PackedSlice.to_array(self) -> PackedArray<T> {
+  claim never panics
   claim result.has_slice(self, 0)
   claim result.size == @size and result.width == @width
 
@@ -16,6 +17,7 @@ pub fn PackedSlice.to_array(self) -> PackedArray<T> {
 // Overwrites the elements from `index` on. To copy within one array, use copy_items.
 pub fn PackedArray.copy_from(edit self, index: Int, source: PackedSlice<T>) fails DoesNotFit {
   require 0 <= index <= @size - source.size
+  claim never panics except [as_size]
   claim if succeeds and source.width == @width { @has_slice(source, index) }
   claim @keeps_all_but(old self, index, index + source.size)
   claim succeeds == source.all_fit(@width)
@@ -31,6 +33,7 @@ pub fn PackedArray.copy_from(edit self, index: Int, source: PackedSlice<T>) fail
 // Puts a slice's values at `index`, and moves the elements from there on up.
 pub fn PackedArray.insert_from(edit self, index: Int, source: PackedSlice<T>) fails DoesNotFit {
   require 0 <= index <= @size
+  claim never panics except [as_size]
   claim if succeeds and source.width == @width { @has_slice(source, index) }
   claim if succeeds { @size == old @size + source.size }
   claim if succeeds {
@@ -48,6 +51,7 @@ pub fn PackedArray.insert_from(edit self, index: Int, source: PackedSlice<T>) fa
 
 // Adds a slice's values at the end.
 pub fn PackedArray.extend_from(edit self, source: PackedSlice<T>) fails DoesNotFit {
+  claim never panics except [as_size]
   claim succeeds == source.all_fit(@width)
   claim if fails { identical(self, old self) }
 
@@ -57,6 +61,7 @@ pub fn PackedArray.extend_from(edit self, source: PackedSlice<T>) fails DoesNotF
 // Every value has to fit.
 fn PackedArray.overwrite(edit self, index: Size, source: PackedSlice<T>) {
   proved require index + source.size <= @size
+  claim never panics
   claim if source.width == @width { @has_slice(source, index) }
   claim @keeps_all_but(old self, index, index + source.size)
 
@@ -65,11 +70,15 @@ fn PackedArray.overwrite(edit self, index: Size, source: PackedSlice<T>) {
 }
 
 PackedSlice<T: Element> is Writer {
+  spec fn can_write(self, _first: Int, last: Int, _width: Width) -> Bool { last <= @size }
+
   spec fn leaves(self, index: Int, field: u64, width: Width) -> Bool {
     width != @width or field == @stored(index)
   }
 
   inline fn write(self, edit bytes: [u8], bit: Bits, first: Size, last: Size, width: Width) {
+    claim never panics
+
     part = @slice(first, last)
     part.copy_to(edit bytes, bit, width)
     prove every i in first..last {
@@ -83,6 +92,8 @@ PackedSlice<T: Element> is Writer {
 // These two write elements at some width, from bit `to` on.
 
 inline fn PackedSlice.copy_to(self, edit bytes: [u8], to: Bits, width: Width) {
+  proved require to + @size * width <= 8 * bytes.size
+  claim never panics
   claim is_same_outside(bytes, old bytes, to, to + @size * width)
   claim if width == @width {
     every i in 0..@size { field_in(bytes, to + i * width, width) == @stored(i) }
@@ -92,6 +103,7 @@ inline fn PackedSlice.copy_to(self, edit bytes: [u8], to: Bits, width: Width) {
     invariant 0 <= done <= @size and is_written(self, bytes, old bytes, to, 0, done, width)
 
     spec between = bytes
+    proof mul_monotonic(done + run.size, @size, width)
     copy_run<T>(run, edit bytes, to + done * width, width)
     prove every i in done..done + run.size {
       @leaves(i, field_in(bytes, to + i * width, width), width)
@@ -104,6 +116,8 @@ inline fn PackedSlice.copy_to(self, edit bytes: [u8], to: Bits, width: Width) {
 }
 
 inline fn copy_run<T: Element>(run: Run, edit bytes: [u8], to: Bits, width: Width) {
+  proved require run.is_padded() and to + run.size * width <= 8 * bytes.size
+  claim never panics
   claim is_same_outside(bytes, old bytes, to, to + run.size * width)
   claim every i in 0..run.size {
     width != run.width or field_in(bytes, to + i * width, width) == run.field(i)

@@ -31,6 +31,13 @@ spec fn is_laid_out<T: Element>(segments: [List<u8>], size: Int, width: Width) -
   }
 }
 
+// Says whether there are at least the segments and the bytes for `size` elements.
+spec fn has_room<T: Element>(segments: [List<u8>], size: Int, width: Width) -> Bool {
+  0 <= size / segment_size<T>() < segments.size and every number in 0..=size / segment_size<T>() {
+    segments[number].size >= padded_size(bits_before<T>(number, size, width))
+  }
+}
+
 spec fn PackedArray.stored(self, index: Int) -> u64 { stored_in<T>(@segments, index, @width) }
 
 // Says that only the elements in start..end have changed.
@@ -376,4 +383,34 @@ proof fn lies_in_run<T: Element>(segments: [List<u8>], start: Int, offset: Int, 
     == field_in(segments[start / size], start % size * width + offset * width, width)
 
   division_is_unique(start + offset, size, start / size, start % size + offset)
+}
+
+proof fn has_room_for_fewer<T: Element>(segments: [List<u8>], fewer: Int, size: Int, width: Width) {
+  require 0 <= fewer <= size, has_room<T>(segments, size, width)
+  claim has_room<T>(segments, fewer, width)
+
+  lies_before<T>(fewer, 0, size, width)
+  prove every number in 0..=fewer / segment_size<T>() {
+    segments[number].size >= padded_size(bits_before<T>(number, fewer, width))
+  } by {
+    bits_before_grow<T>(number, fewer, size, width)
+  }
+}
+
+proof fn run_has_room<T: Element>(
+  segments: [List<u8>],
+  start: Int,
+  count: Int,
+  end: Int,
+  width: Width,
+) {
+  spec size = segment_size<T>()
+
+  require 0 <= start, 0 <= count, start + count <= end, start % size + count <= size
+  require has_room<T>(segments, end, width)
+
+  claim 0 <= start / size < segments.size
+  claim (start % size * width + count * width) / 8 + fields.padding <= segments[start / size].size
+
+  lies_before<T>(start, count, end, width)
 }

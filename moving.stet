@@ -8,6 +8,7 @@ const unstaged_parts = 64
 
 fn PackedArray.move(edit self, from: Size, to: Size, count: Size) {
   proved require max(from, to) + count <= @size
+  claim never panics
   claim @has_copy(old self, from, to, count)
   claim @keeps_all_but(old self, to, to + count)
 
@@ -20,6 +21,8 @@ fn PackedArray.move(edit self, from: Size, to: Size, count: Size) {
   } else if is_near {
     @move_within_parts(from, to, count)
   } else {
+    proof has_room_for_fewer<T>(@segments, from + count, @size, @width)
+    proof has_room_for_fewer<T>(@segments, to + count, @size, @width)
     move_staged<T>(edit @segments, from, @width, to, @width, count)
     proof rest_is_kept<T>(@segments, old @segments, @size, to, to + count, @width)
   }
@@ -28,11 +31,14 @@ fn PackedArray.move(edit self, from: Size, to: Size, count: Size) {
 inline fn PackedArray.move_in_one_go(edit self, from: Size, to: Size, count: Size) {
   proved require max(from, to) + count <= @size
   proved require in_one_segment<T>(from, count) and in_one_segment<T>(to, count)
+  claim never panics
   claim @has_copy(old self, from, to, count)
   claim @keeps_all_but(old self, to, to + count)
 
   (source, target, width) = (segment_of<T>(from), segment_of<T>(to), @width)
   (from_bit, to_bit) = (place_of<T>(from) * width, place_of<T>(to) * width)
+  proof run_has_room<T>(@segments, from, count, @size, width)
+  proof run_has_room<T>(@segments, to, count, @size, width)
   if source == target {
     move_fields(edit @segments[target], from_bit, to_bit, count, width)
   } else {
@@ -62,6 +68,7 @@ inline fn PackedArray.move_in_one_go(edit self, from: Size, to: Size, count: Siz
 fn PackedArray.move_within_parts(edit self, from: Size, to: Size, count: Size) {
   proved require max(from, to) + count <= @size
   proved require count > 0
+  claim never panics
   claim @has_copy(old self, from, to, count)
   claim @keeps_all_but(old self, to, to + count)
 
@@ -76,6 +83,7 @@ fn PackedArray.move_within_parts(edit self, from: Size, to: Size, count: Size) {
     prove @has_edge(slide.edges[number], from, to, split.cut(number), split.cut(number + 1))
   }
 
+  proof has_room_for_fewer<T>(@segments, to + count, @size, @width)
   write_parts<T, Slide<T>>(edit @segments, @width, split, slide)
   prove every index in to..to + count {
     slide.leaves(index - to, stored_in<T>(@segments, index, @width), @width)
@@ -86,6 +94,8 @@ fn PackedArray.move_within_parts(edit self, from: Size, to: Size, count: Size) {
 
 fn PackedArray.save_edge(self, split: Parts, number: Size, from: Size) -> PackedArray<T> {
   proved require split.start < split.end and number < split.total()
+  proved require from + split.end - split.start <= @size
+  claim never panics
   claim @has_edge(result, from, split.start, split.cut(number), split.cut(number + 1))
 
   (first, last) = split.range(number)
@@ -93,8 +103,8 @@ fn PackedArray.save_edge(self, split: Parts, number: Size, from: Size) -> Packed
 
   // A part has no padding, so one that's too short to do without is all edge.
   distance = (split.start - from).abs()
-  has_room = (last - first - distance) * @width >= unpadded_bits
-  size = if has_room { distance } else { last - first }
+  is_long = (last - first - distance) * @width >= unpadded_bits
+  size = if is_long { distance } else { last - first }
   start = from + if split.start < from { last - size } else { first }
   @slice(start, start + size).to_array()
 }
@@ -127,6 +137,7 @@ Slide<T: Element> is Writer {
   spec fn can_write(self, first: Int, last: Int, width: Width) -> Bool {
     number = (@split.start + first) / @split.step - @split.start / @split.step
     width == @before.width
+      and @split.start + last <= @split.end
       and 0 <= number < @edges.size
       and @before.has_edge(@edges[number], @from, @split.start, first, last)
   }
@@ -140,6 +151,8 @@ Slide<T: Element> is Writer {
   }
 
   inline fn write(self, edit bytes: [u8], bit: Bits, first: Size, last: Size, width: Width) {
+    claim never panics
+
     edge = @edges[@split.number_of(first)]
     kept = last - first - edge.size
     (source, target, edge_at) = if @split.start < @from {
@@ -184,8 +197,11 @@ inline fn slide_part<T: Element>(
   edge_at: Size,
   width: Width,
 ) {
+  claim never panics
+
   spec origin = bit - first * width
-  proved require edge.width == width
+  proved require edge.width == width and bit + (kept + edge.size) * width <= 8 * bytes.size
+  proved require kept == 0 or kept * width >= unpadded_bits
   proved require (source, target, edge_at) == (edge.size, 0, kept)
     or (source, target, edge_at) == (0, edge.size, 0)
   claim is_same_outside(bytes, old bytes, bit, bit + (kept + edge.size) * width)

@@ -53,6 +53,7 @@ DoesNotFit is Shown {
 
 // Returns an empty array.
 pub fn PackedArray.new(width: Width) -> PackedArray<T> {
+  claim never panics
   claim result.size == 0 and result.width == width
 
   PackedArray<T>.zeros(width, 0)
@@ -60,6 +61,7 @@ pub fn PackedArray.new(width: Width) -> PackedArray<T> {
 
 // Returns an array of `size` copies of `value`.
 pub fn PackedArray.filled(width: Width, size: Size, value: T) -> PackedArray<T> fails DoesNotFit {
+  claim never panics
   claim succeeds == is_in_range(value, width)
 
   check_fits(value, 0, width)
@@ -68,26 +70,39 @@ pub fn PackedArray.filled(width: Width, size: Size, value: T) -> PackedArray<T> 
   array
 }
 
-pub fn PackedArray.is_empty(self) -> Bool { @size == 0 }
+pub fn PackedArray.is_empty(self) -> Bool {
+  claim never panics
+
+  @size == 0
+}
 
 // Returns the bytes that the elements take, apart from any room that's reserved for more.
-pub fn PackedArray.byte_size(self) -> Int { (@size * @width).ceil_div(64) * 8 + 8 }
+pub fn PackedArray.byte_size(self) -> Int {
+  claim never panics
+
+  (@size * @width).ceil_div(64) * 8 + 8
+}
 
 // Returns an element, or none if the index is out of bounds.
 pub inline fn PackedArray.get(self, index: Int) -> T? {
+  claim never panics
+
   if 0 <= index < @size { @at(index) } else { none }
 }
 
 // Returns an element that's known to exist.
 pub inline fn PackedArray.at(self, index: Int) -> T {
   require 0 <= index < @size
+  claim never panics
   claim identical(result, decode<T>(@stored(index), @width))
 
+  proof run_has_room<T>(@segments, index, 1, @size, @width)
   decode<T>(field_at<T>(@segments, index, @width), @width)
 }
 
 pub inline fn PackedArray.set(edit self, index: Int, value: T) fails DoesNotFit {
   require 0 <= index < @size
+  claim never panics
   claim if fails { identical(self, old self) }
   claim @size == old @size
   claim if succeeds { @stored(index) == value.to_word() & low_mask(@width) }
@@ -98,6 +113,7 @@ pub inline fn PackedArray.set(edit self, index: Int, value: T) fails DoesNotFit 
 }
 
 pub fn PackedArray.push(edit self, value: T) fails DoesNotFit {
+  claim never panics except [as_size]
   claim if succeeds {
     @size == old @size + 1 and @stored(old @size) == value.to_word() & low_mask(@width)
   }
@@ -114,6 +130,7 @@ pub fn PackedArray.push(edit self, value: T) fails DoesNotFit {
 
 // Removes the last element and returns it, or returns none if the array is empty.
 pub fn PackedArray.pop(edit self) -> ignorable T? {
+  claim never panics
   claim identical(result, (old self).get(old @size - 1))
   claim @size == max(old @size - 1, 0) and @has_copy(old self, 0, 0, @size)
 
@@ -124,6 +141,7 @@ pub fn PackedArray.pop(edit self) -> ignorable T? {
 
 // Keeps at most the first `size` elements.
 pub fn PackedArray.truncate(edit self, size: Size) {
+  claim never panics
   claim @size == min(size, old @size)
   claim every index in 0..@size { @stored(index) == (old self).stored(index) }
 
@@ -137,6 +155,7 @@ pub fn PackedArray.truncate(edit self, size: Size) {
 
 // Adds copies of `value` until there are at least `size` elements.
 pub fn PackedArray.grow_to(edit self, size: Size, value: T) fails DoesNotFit {
+  claim never panics except [as_size]
   claim succeeds == is_in_range(value, @width)
   claim if fails { identical(self, old self) }
 
@@ -148,6 +167,7 @@ pub fn PackedArray.grow_to(edit self, size: Size, value: T) fails DoesNotFit {
 }
 
 pub fn PackedArray.fill(edit self, value: T) fails DoesNotFit {
+  claim never panics
   claim succeeds == is_in_range(value, @width)
   claim if fails { identical(self, old self) }
 
@@ -157,6 +177,7 @@ pub fn PackedArray.fill(edit self, value: T) fails DoesNotFit {
 // Sets each element in start..end to `value`.
 pub fn PackedArray.fill_range(edit self, start: Int, end: Int, value: T) fails DoesNotFit {
   require 0 <= start <= end <= @size
+  claim never panics
   claim @keeps_all_but(old self, start, end)
   claim succeeds == is_in_range(value, @width)
   claim if fails { identical(self, old self) }
@@ -169,6 +190,8 @@ data Filling { field: u64 }
 
 Filling is Writer {
   inline fn write(self, edit bytes: [u8], bit: Bits, first: Size, last: Size, width: Width) {
+    claim never panics
+
     patterns.fill(edit bytes, bit, (last - first) * width, @field, width)
   }
 }
@@ -177,6 +200,7 @@ Filling is Writer {
 // the source had been saved first.
 pub fn PackedArray.copy_items(edit self, from: Int, to: Int, count: Int) {
   require 0 <= count, 0 <= from <= @size - count, 0 <= to <= @size - count
+  claim never panics
   claim @has_copy(old self, from, to, count)
   claim @keeps_all_but(old self, to, to + count)
 
@@ -186,6 +210,7 @@ pub fn PackedArray.copy_items(edit self, from: Int, to: Int, count: Int) {
 // Puts a value at `index`, and moves the elements from there on up by one.
 pub fn PackedArray.insert(edit self, index: Int, value: T) fails DoesNotFit {
   require 0 <= index <= @size
+  claim never panics except [as_size]
   claim if succeeds {
     @size == old @size + 1 and @stored(index) == value.to_word() & low_mask(@width)
   }
@@ -205,6 +230,7 @@ pub fn PackedArray.insert(edit self, index: Int, value: T) fails DoesNotFit {
 // Removes an element and returns it. The later ones move down by one.
 pub fn PackedArray.remove(edit self, index: Int) -> ignorable T {
   require 0 <= index < @size
+  claim never panics
   claim identical(result, (old self).at(index))
   claim @has_copy(old self, 0, 0, index) and @has_copy(old self, index + 1, index, @size - index)
   claim @size == old @size - 1
@@ -217,6 +243,7 @@ pub fn PackedArray.remove(edit self, index: Int) -> ignorable T {
 // Removes the elements in start..end.
 pub fn PackedArray.remove_range(edit self, start: Int, end: Int) {
   require 0 <= start <= end <= @size
+  claim never panics
   claim @has_copy(old self, 0, 0, start) and @has_copy(old self, end, start, @size - start)
   claim @size == old @size - (end - start)
 
@@ -225,6 +252,7 @@ pub fn PackedArray.remove_range(edit self, start: Int, end: Int) {
 }
 
 pub fn PackedArray.reverse(edit self) {
+  claim never panics
   claim @size == old @size
 
   @reverse_range(0, @size)
@@ -233,6 +261,7 @@ pub fn PackedArray.reverse(edit self) {
 // Reverses the order of the elements in start..end.
 pub fn PackedArray.reverse_range(edit self, start: Int, end: Int) {
   require 0 <= start <= end <= @size
+  claim never panics
   claim @keeps_all_but(old self, start, end)
 
   count = end - start
@@ -240,6 +269,7 @@ pub fn PackedArray.reverse_range(edit self, start: Int, end: Int) {
     return @reverse_long(start, end)
   }
 
+  proof run_has_room<T>(@segments, start, count, @size, @width)
   reversing.reverse_short(
     edit @segments[segment_of<T>(start)],
     place_of<T>(start) * @width,
@@ -253,16 +283,19 @@ pub fn PackedArray.reverse_range(edit self, start: Int, end: Int) {
 // Makes room for `more` elements, so that adding them won't move those that are there. It won't
 // allocate either, except once in each 2^27 elements.
 pub fn PackedArray.reserve(edit self, more: Size) {
+  claim never panics except [as_size]
   claim identical(self, old self)
 
   number = segment_of<T>(@size)
+  proof bits_before_grow<T>(number, @size, @size + more, @width)
   edit bytes = @segments[number]
-  bytes.reserve_exact(segment_bytes<T>(number, @size + more, @width) - bytes.size)
+  bytes.reserve_exact(segment_bytes<T>(number, as_size(@size + more), @width) - bytes.size)
 }
 
 // Gives back the memory that removals or narrowing have freed, or that was reserved and not used.
 // This moves the elements, and briefly holds two copies of up to 2^27 of them.
 pub fn PackedArray.shrink_to_fit(edit self) {
+  claim never panics
   claim self == old self
 
   for number in 0..@segments.size {
@@ -274,6 +307,8 @@ pub fn PackedArray.shrink_to_fit(edit self) {
 
 // Adds `count` elements at `index`, which the caller has to overwrite.
 fn PackedArray.open_gap(edit self, index: Size, count: Size) {
+  proved require index <= @size
+  claim never panics except [as_size]
   claim @has_copy(old self, 0, 0, index)
     and @has_copy(old self, index, index + count, old @size - index)
   claim @size == old @size + count
@@ -287,4 +322,9 @@ inline fn check_fits<T: Element>(value: T, index: Size, width: Width) fails Does
   if not fits(value, width) {
     fail DoesNotFit { index, value: elements.exact(value), width }
   }
+}
+
+// This is the package's only panic of its own. No machine has the memory to reach it by growing.
+inline fn as_size(count: Int) -> Size {
+  Size.of(count) else panic("an array can't have more than 2^56 elements")
 }

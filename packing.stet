@@ -4,6 +4,7 @@ part of odd_widths
 
 // Returns an array of these values.
 pub fn PackedArray.of(width: Width, values: [T]) -> PackedArray<T> fails DoesNotFit {
+  claim never panics except [as_size]
   claim if succeeds { result.size == values.size and result.width == width }
 
   var array = PackedArray<T>.new(width)
@@ -14,6 +15,7 @@ pub fn PackedArray.of(width: Width, values: [T]) -> PackedArray<T> fails DoesNot
 
 // Adds values at the end. If any of them doesn't fit, none is added.
 pub fn PackedArray.extend(edit self, values: [T]) fails DoesNotFit {
+  claim never panics except [as_size]
   claim if fails { identical(self, old self) }
 
   start = @size
@@ -25,6 +27,7 @@ pub fn PackedArray.extend(edit self, values: [T]) fails DoesNotFit {
 // Overwrites the elements from `index` on. If any value doesn't fit, none is written.
 pub fn PackedArray.pack_from(edit self, index: Int, values: [T]) fails DoesNotFit {
   require 0 <= index <= @size - values.size
+  claim never panics except [as_size]
   claim @keeps_all_but(old self, index, index + values.size)
   claim if fails { identical(self, old self) }
 
@@ -36,6 +39,7 @@ pub fn PackedArray.pack_from(edit self, index: Int, values: [T]) fails DoesNotFi
 // unpack a few thousand elements at a time into one buffer.
 pub fn PackedSlice.unpack_into(self, edit values: [T]) {
   require values.size == @size
+  claim never panics
   claim values.size == @size
 
   if @is_short() { return lists.unpack(@first_run(), edit values) }
@@ -46,6 +50,7 @@ pub fn PackedSlice.unpack_into(self, edit values: [T]) {
 }
 
 pub fn PackedSlice.list(self) -> List<T> {
+  claim never panics
   claim result.size == @size
 
   var values = List.filled(@size, T.from_word(0))
@@ -54,6 +59,7 @@ pub fn PackedSlice.list(self) -> List<T> {
 }
 
 pub fn PackedArray.list(self) -> List<T> {
+  claim never panics
   claim result.size == @size
 
   @as_slice().list()
@@ -62,6 +68,7 @@ pub fn PackedArray.list(self) -> List<T> {
 // Every value has to fit.
 fn PackedArray.pack(edit self, index: Size, values: [T]) {
   proved require index + values.size <= @size
+  claim never panics
   claim @keeps_all_but(old self, index, index + values.size)
 
   @write(index, index + values.size, Packing { values })
@@ -70,13 +77,19 @@ fn PackedArray.pack(edit self, index: Size, values: [T]) {
 data Packing<T: Element> { values: [T] }
 
 Packing<T: Element> is Writer {
+  spec fn can_write(self, _first: Int, last: Int, _width: Width) -> Bool { last <= @values.size }
+
   inline fn write(self, edit bytes: [u8], bit: Bits, first: Size, last: Size, width: Width) {
+    claim never panics
+
     lists.pack(@values[first..last], edit bytes, bit, width)
   }
 }
 
 // `start` is the index that the first value would have.
 fn check_all_fit<T: Element>(values: [T], start: Size, width: Width) fails DoesNotFit {
+  claim never panics except [as_size]
+
   if lists.all_fit(values, width) { return }
-  for index, value in values { check_fits(value, start + index, width) }
+  for index, value in values { check_fits(value, as_size(start + index), width) }
 }

@@ -22,12 +22,17 @@ inline fn in_one_segment<T: Element>(start: Size, count: Size) -> Bool {
 // These return how many bits and bytes a segment has in an array of this size.
 
 inline fn segment_bits<T: Element>(number: Size, size: Size, width: Width) -> Bits {
+  proved require number <= segment_of<T>(size)
+  claim never panics
   claim result == bits_before<T>(number, size, width)
 
   min(size - number * segment_size<T>(), segment_size<T>()) * width
 }
 
 inline fn segment_bytes<T: Element>(number: Size, size: Size, width: Width) -> Size {
+  proved require number <= segment_of<T>(size)
+  claim never panics
+
   bytes_for(segment_bits<T>(number, size, width))
 }
 
@@ -45,6 +50,7 @@ inline fn add_zeros(edit bytes: List<u8>, size: Size) {
 }
 
 fn PackedArray.zeros(width: Width, size: Size) -> PackedArray<T> {
+  claim never panics
   claim result.size == size and result.width == width
 
   segments = List.filled_by(segment_of<T>(size) + 1, number => {
@@ -56,10 +62,11 @@ fn PackedArray.zeros(width: Width, size: Size) -> PackedArray<T> {
 
 // Adds zeros at the end.
 inline fn PackedArray.grow(edit self, more: Size) {
+  claim never panics except [as_size]
   claim @size == old @size + more
   claim every index in 0..old @size { @stored(index) == (old self).stored(index) }
 
-  @size += more
+  @size = as_size(@size + more)
   last = segment_of<T>(@size)
   proof bits_before_grow<T>(@segments.size - 1, old @size, @size, @width)
   if last >= @segments.size {
@@ -72,6 +79,8 @@ inline fn PackedArray.grow(edit self, more: Size) {
 
 // Completes the last segment, and adds more up to number `last`, which is left empty.
 fn add_segments(edit segments: List<List<u8>>, last: Size, full: Size) {
+  claim never panics
+
   spec count = old segments.size
   proved require 0 < count <= last and segments[count - 1].size <= full
   claim segments.size == last + 1 and segments[last].size == 0
@@ -103,6 +112,13 @@ fn add_segments(edit segments: List<List<u8>>, last: Size, full: Size) {
 
 // Adds the zeros that the elements need at a greater width.
 fn make_room_for_width<T: Element>(edit segments: [List<u8>], size: Size, width: Width) {
+  proved require segments.size == segment_of<T>(size) + 1
+  proved require every number in 0..segments.size {
+    segments[number].size <= padded_size(bits_before<T>(number, size, width))
+  }
+
+  claim never panics
+
   claim every number in 0..segments.size {
     segments[number].size
       == max((old segments)[number].size, padded_size(bits_before<T>(number, size, width)))
@@ -119,6 +135,7 @@ fn make_room_for_width<T: Element>(edit segments: [List<u8>], size: Size, width:
 // shrunk.
 fn trim(edit bytes: List<u8>, end: Bits) {
   proved require bytes.size >= padded_size(end)
+  claim never panics
   claim ends_at(bytes, end)
   claim every n in 0..end { is_set(bytes, n) == is_set(old bytes, n) }
 
@@ -128,6 +145,7 @@ fn trim(edit bytes: List<u8>, end: Bits) {
 }
 
 fn shrink_segment(edit bytes: List<u8>) {
+  claim never panics
   claim bytes == old bytes
 
   if bytes.size <= huge_page { return bytes.shrink_to_fit() }
@@ -147,7 +165,10 @@ fn shrink_segment(edit bytes: List<u8>) {
 // it takes, the more of those waits overlap. So this and `store` skip the lookup if there's one
 // segment, which a caller's loop only tests once.
 inline fn field_at<T: Element>(segments: [List<u8>], index: Size, width: Width) -> u64 {
-  claim if segment_of<T>(index) < segments.size { result == stored_in<T>(segments, index, width) }
+  proved require segment_of<T>(index) < segments.size
+  proved require place_of<T>(index) * width / 8 + 9 <= segments[segment_of<T>(index)].size
+  claim never panics
+  claim result == stored_in<T>(segments, index, width)
 
   if segments.size == 1 { return read_field(segments[0], index * width, width) }
   read_field(segments[segment_of<T>(index)], place_of<T>(index) * width, width)
@@ -155,12 +176,14 @@ inline fn field_at<T: Element>(segments: [List<u8>], index: Size, width: Width) 
 
 inline fn PackedArray.store(edit self, index: Size, value: T) {
   proved require index < @size
+  claim never panics
   claim @stored(index) == value.to_word() & low_mask(@width) by {
     fields.low_bits_are_masked(@stored(index), value.to_word(), @width)
   }
 
   claim @keeps_all_but(old self, index, index + 1)
 
+  proof run_has_room<T>(@segments, index, 1, @size, @width)
   if @segments.size == 1 {
     write_field(edit @segments[0], index * @width, @width, value.to_word())
   } else {
@@ -178,15 +201,14 @@ inline fn PackedArray.store(edit self, index: Size, value: T) {
 
 // Returns as many of the slice's first elements as are in one segment.
 inline fn PackedSlice.first_run(self) -> Run {
+  claim never panics
+  claim result.is_padded()
   claim every index in 0..result.size { result.field(index) == @stored(index) }
 
   place = place_of<T>(@offset)
-  Run {
-    bytes: @segments[segment_of<T>(@offset)],
-    start: place * @width,
-    size: min(@size, segment_size<T>() - place),
-    width: @width,
-  }
+  size = min(@size, segment_size<T>() - place)
+  proof run_has_room<T>(@segments, @offset, size, @offset + @size, @width)
+  Run { bytes: @segments[segment_of<T>(@offset)], start: place * @width, size, width: @width }
 }
 
 // Calls `visit` with the slice's run in each segment, and the index at which it starts.

@@ -11,14 +11,18 @@ pub type PackedSlice<T: Element> {
   pub readonly width: Width,
   pub readonly size: Size,
 }
+  claim @offset + @size <= 1 << 56 and has_room<T>(@segments, @offset + @size, @width)
 
 pub inline fn PackedArray.as_slice(self) -> PackedSlice<T> {
+  claim never panics
+
   PackedSlice { segments: @segments, offset: 0, width: @width, size: @size }
 }
 
 // Returns the elements in start..end.
 pub inline fn PackedArray.slice(self, start: Int, end: Int) -> PackedSlice<T> {
   require 0 <= start <= end <= @size
+  claim never panics
 
   @as_slice().slice(start, end)
 }
@@ -26,21 +30,32 @@ pub inline fn PackedArray.slice(self, start: Int, end: Int) -> PackedSlice<T> {
 // Returns the elements in start..end.
 pub inline fn PackedSlice.slice(self, start: Int, end: Int) -> PackedSlice<T> {
   require 0 <= start <= end <= @size
+  claim never panics
 
+  proof has_room_for_fewer<T>(@segments, @offset + end, @offset + @size, @width)
   PackedSlice { ..self, offset: @offset + start, size: end - start }
 }
 
-pub fn PackedSlice.is_empty(self) -> Bool { @size == 0 }
+pub fn PackedSlice.is_empty(self) -> Bool {
+  claim never panics
+
+  @size == 0
+}
 
 // Returns an element, or none if the index is out of bounds.
 pub inline fn PackedSlice.get(self, index: Int) -> T? {
+  claim never panics
+
   if 0 <= index < @size { @at(index) } else { none }
 }
 
 // Returns an element that's known to exist.
 pub inline fn PackedSlice.at(self, index: Int) -> T {
   require 0 <= index < @size
+  claim never panics
+  claim identical(result, decode<T>(@stored(index), @width))
 
+  proof run_has_room<T>(@segments, @offset + index, 1, @offset + @size, @width)
   decode<T>(field_at<T>(@segments, @offset + index, @width), @width)
 }
 
@@ -56,6 +71,8 @@ pub type Values<T: Element> {
 
 pub Values<T: Element> is Iterator {
   inline fn next(edit self) -> T? {
+    claim never panics
+
     if @at == batch_size {
       if @rest.is_empty() { return none }
       run = @rest.first_run()
@@ -71,7 +88,13 @@ pub Values<T: Element> is Iterator {
 }
 
 pub inline fn PackedSlice.values(self) -> Values<T> {
+  claim never panics
+
   Values { rest: self, batch: [T.from_word(0); batch_size], at: batch_size }
 }
 
-pub inline fn PackedArray.values(self) -> Values<T> { @as_slice().values() }
+pub inline fn PackedArray.values(self) -> Values<T> {
+  claim never panics
+
+  @as_slice().values()
+}

@@ -14,16 +14,23 @@ inline fn PackedSlice.is_short(self) -> Bool { is_short<T>(@offset, @size, @widt
 
 // Returns how many elements a whole part has. That's a power of two, so a part is in one segment.
 fn part_size<T: Element>(width: Width) -> Size {
+  claim never panics
   claim result > 0 and result % 8 == 0 and segment_size<T>() % result == 0 by { cases width }
 
   min(T.part_bits >> u64(width - 1).bit_width(), segment_size<T>())
 }
 
 fn PackedSlice.parts(self) -> Parts {
+  claim never panics
+
   Parts { start: @offset, end: @offset + @size, step: part_size<T>(@width) }
 }
 
 fn PackedSlice.part(self, number: Size) -> Run {
+  proved require number < @parts().total()
+  claim never panics
+  claim result.is_padded()
+
   spec first = @parts().cut(number)
   claim result.width == @width
   claim if number < @parts().count() { result.size == @parts().cut(number + 1) - first } by {
@@ -45,10 +52,13 @@ inline fn PackedArray.write<T: Element, W: Writer>(edit self, start: Size, end: 
     writer.can_write(first, last, @width)
   }
 
+  claim never panics
+
   claim @keeps_all_but(old self, start, end)
 
   claim are_written<T, W>(writer, @segments, old @segments, start, 0, end - start, @width)
 
+  proof has_room_for_fewer<T>(@segments, end, @size, @width)
   write_range<T, W>(edit @segments, @width, start, end, writer)
   proof rest_is_kept<T>(@segments, old @segments, @size, start, end, @width)
 }
@@ -65,6 +75,10 @@ inline fn write_range<T: Element, W: Writer>(
     writer.can_write(first, last, width)
   }
 
+  claim never panics
+
+  proved require has_room<T>(segments, end, width)
+
   claim are_written<T, W>(writer, segments, old segments, start, 0, end - start, width)
 
   if not is_short<T>(start, end - start, width) {
@@ -76,6 +90,7 @@ inline fn write_range<T: Element, W: Writer>(
     )
   }
 
+  proof run_has_room<T>(segments, start, end - start, end, width)
   writer.write(
     edit segments[segment_of<T>(start)],
     place_of<T>(start) * width,
@@ -94,6 +109,8 @@ fn write_parts<T: Element, W: Writer>(
 ) {
   proved require whole.start <= whole.end and whole.suit(writer, 0, width)
   proved require whole.step % 8 == 0 and segment_size<T>() % whole.step == 0
+  proved require has_room<T>(segments, whole.end, width)
+  claim never panics
   claim are_written<T, W>(
     writer,
     segments,
@@ -117,6 +134,7 @@ fn write_parts<T: Element, W: Writer>(
     spec skipped = segment_of<T>(at) * (segment_size<T>() / step)
     prove skipped * step == at - place
     proof whole.suit_stretch(split, skipped, writer, width)
+    proof run_has_room<T>(old segments, at, size, end, width)
     split.write_each(edit segments[segment_of<T>(at)], width, writer, done)
     proof written_in_segment<T, W>(writer, segments, between, start, done, done + size, width)
     proof ranges_join<T, W>(
@@ -192,6 +210,8 @@ fn PackedSlice.search_parts(self, direction: Direction, scan: pure fn(Run) -> Si
 }
 
 fn PackedSlice.scan_part(self, number: Size, scan: pure fn(Run) -> Size?) -> Size? {
+  proved require number < @parts().total()
+
   @parts().range(number).0 + try scanned(@part(number), scan)
 }
 

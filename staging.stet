@@ -10,6 +10,7 @@ const parts_per_round = 16
 // Returns how many of `count` elements a round takes. A stage's memory is slow the first time that
 // it's used, so there are several rounds unless the range is short.
 fn round_size<T: Element>(count: Size, width: Width) -> Size {
+  claim never panics
   claim result > 0
 
   part = part_size<T>(width)
@@ -17,10 +18,18 @@ fn round_size<T: Element>(count: Size, width: Width) -> Size {
 }
 
 // Has room for some elements, with padding on both sides of them.
-type Stage<T: Element> { bytes: List<u8>, size: Size, width: Width }
+type Stage<T: Element> { bytes: List<u8>, size: Size, width: Width, room: ProofOnly<Size> }
+  claim @size <= @room and @bytes.size == fields.padding + padded_size(@room * @width)
 
 fn Stage.new(size: Size, width: Width) -> Stage<T> {
-  Stage { bytes: List.filled(fields.padding + bytes_for(size * width), u8(0)), size, width }
+  claim never panics
+
+  Stage {
+    bytes: List.filled(fields.padding + bytes_for(size * width), u8(0)),
+    size,
+    width,
+    room: proof_only(size),
+  }
 }
 
 spec fn Stage.field(self, index: Int) -> u64 {
@@ -28,6 +37,8 @@ spec fn Stage.field(self, index: Int) -> u64 {
 }
 
 fn Stage.save(edit self, source: PackedSlice<T>) {
+  proved require source.size <= @room
+  claim never panics
   claim if source.width == @width {
     every index in 0..@size { @field(index) == source.stored(index) }
   }
@@ -35,6 +46,7 @@ fn Stage.save(edit self, source: PackedSlice<T>) {
   claim @size == source.size
 
   split = Parts { start: 0, end: source.size, step: part_size<T>(@width) }
+  proof mul_monotonic(source.size, @room, @width)
   split.write_each(edit @bytes[fields.padding..], @width, source, 0)
   proof writers.fields_of_slice(
     @bytes,
@@ -49,15 +61,22 @@ fn Stage.save(edit self, source: PackedSlice<T>) {
 }
 
 fn Stage.saved(self) -> Run {
+  claim never panics
+  claim result.is_padded() by { mul_monotonic(@size, @room, @width) }
+
   Run { bytes: @bytes, start: 8 * fields.padding, size: @size, width: @width }
 }
 
 Stage<T: Element> is Writer {
+  spec fn can_write(self, _first: Int, last: Int, _width: Width) -> Bool { last <= @size }
+
   spec fn leaves(self, index: Int, field: u64, width: Width) -> Bool {
     width != @width or field == @field(index)
   }
 
   inline fn write(self, edit bytes: [u8], bit: Bits, first: Size, last: Size, width: Width) {
+    claim never panics
+
     run = @saved().slice(first, last)
     copy_run<T>(run, edit bytes, bit, width)
     prove every i in first..last {
@@ -78,6 +97,10 @@ fn move_staged<T: Element>(
   width: Width,
   count: Size,
 ) {
+  proved require max(from, to) + count <= 1 << 56
+  proved require has_room<T>(segments, from + count, from_width)
+  proved require has_room<T>(segments, to + count, width)
+  claim never panics
   claim differ_only_in<T>(segments, old segments, to, to + count, width)
   claim if width == from_width { is_copied<T>(segments, old segments, from, to, count, width) }
 
@@ -91,7 +114,7 @@ fn move_staged<T: Element>(
     spec low = if is_downward { 0 } else { rounds.cut(rounds.total() - round) }
     spec high = if is_downward { rounds.cut(round) } else { count }
 
-    invariant stage.width == from_width
+    invariant stage.width == from_width and stage.room == min(step, count)
     invariant differ_only_in<T>(segments, old segments, to + low, to + high, width)
     invariant if width == from_width {
       is_copied<T>(segments, old segments, from + low, to + low, high - low, width)
@@ -101,6 +124,8 @@ fn move_staged<T: Element>(
     (start, end) = rounds.range(number)
     proof rounds.are_cut_at_steps(number)
     spec between = segments
+    proof has_room_for_fewer<T>(segments, from + end, from + count, from_width)
+    proof has_room_for_fewer<T>(segments, to + end, to + count, width)
     stage.move(edit segments, from + start, to + start, width, end - start)
     spec (done_low, done_high) = if is_downward { (0, start) } else { (end, count) }
     spec (new_low, new_high) = if is_downward { (0, end) } else { (start, count) }
@@ -143,7 +168,11 @@ inline fn Stage.move(
   width: Width,
   count: Size,
 ) {
-  claim @width == old @width
+  proved require count <= @room and max(from, to) + count <= 1 << 56
+  proved require has_room<T>(segments, from + count, @width)
+  proved require has_room<T>(segments, to + count, width)
+  claim never panics
+  claim @width == old @width and @room == old @room
   claim differ_only_in<T>(segments, old segments, to, to + count, width)
   claim if width == @width { is_copied<T>(segments, old segments, from, to, count, width) }
 
@@ -157,6 +186,7 @@ inline fn Stage.move(
 // Reverses start..end by swapping runs from its two ends.
 fn PackedArray.reverse_long(edit self, start: Size, end: Size) {
   proved require start <= end <= @size
+  claim never panics
   claim @keeps_all_but(old self, start, end)
 
   step = min(round_size<T>((end - start) / 2, @width), (end - start).ceil_div(2))
@@ -165,6 +195,7 @@ fn PackedArray.reverse_long(edit self, start: Size, end: Size) {
     decreases high - low
     invariant start <= low and high <= end and @keeps_all_but(old self, start, end)
     invariant front.width == @width and back.width == @width
+    invariant front.room == step and back.room == step
 
     // The last two runs may share the middle element, and agree on what goes there.
     count = min(step, (high - low).ceil_div(2))
@@ -179,6 +210,8 @@ fn PackedArray.reverse_long(edit self, start: Size, end: Size) {
 fn PackedArray.write_reversed(edit self, index: Size, run: Run) {
   proved require run.width == @width
   proved require index + run.size <= @size
+  proved require run.is_padded() and run.start >= 8 * fields.padding
+  claim never panics
   claim @keeps_all_but(old self, index, index + run.size)
 
   @write(index, index + run.size, Reversal { run })
@@ -187,9 +220,16 @@ fn PackedArray.write_reversed(edit self, index: Size, run: Run) {
 data Reversal { run: Run }
 
 Reversal is Writer {
-  spec fn can_write(self, _first: Int, _last: Int, width: Width) -> Bool { width == @run.width }
+  spec fn can_write(self, _first: Int, last: Int, width: Width) -> Bool {
+    width == @run.width
+      and last <= @run.size
+      and @run.is_padded()
+      and @run.start >= 8 * fields.padding
+  }
 
   inline fn write(self, edit bytes: [u8], bit: Bits, first: Size, last: Size, _width: Width) {
+    claim never panics
+
     reversing.copy_reversed(@run.slice(@run.size - last, @run.size - first), edit bytes, bit)
   }
 }

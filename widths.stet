@@ -4,6 +4,7 @@ part of odd_widths
 
 // Returns the narrowest width that holds every element, which is 1 if there are none.
 pub fn PackedSlice.narrowest_width(self) -> Width {
+  claim never panics
   claim if @size == 0 { result == 1 }
 
   // This is one pass in all. Each value that raises the width is where the next scan starts.
@@ -20,6 +21,7 @@ pub fn PackedSlice.narrowest_width(self) -> Width {
 
 // Returns the narrowest width that holds every element, which is 1 if there are none.
 pub fn PackedArray.narrowest_width(self) -> Width {
+  claim never panics
   claim if @size == 0 { result == 1 }
 
   @as_slice().narrowest_width()
@@ -28,6 +30,7 @@ pub fn PackedArray.narrowest_width(self) -> Width {
 // Repacks the elements in place. If any of them wouldn't fit, this fails with the first such one,
 // and changes nothing. The words that narrowing frees stay reserved until shrink_to_fit is called.
 pub fn PackedArray.set_width(edit self, width: Width) fails DoesNotFit {
+  claim never panics except [as_size]
   claim succeeds == (old self).as_slice().all_fit(width)
   claim if succeeds { @width == width and @size == old @size }
   claim if fails { identical(self, old self) }
@@ -41,17 +44,21 @@ pub fn PackedArray.set_width(edit self, width: Width) fails DoesNotFit {
 
 fn repack<T: Element>(edit segments: [List<u8>], size: Size, from: Width, to: Width) {
   proved require is_laid_out<T>(segments, size, from)
+  claim never panics
   claim is_laid_out<T>(segments, size, to)
 
-  if to > from { make_room_for_width<T>(edit segments, size, to) }
   prove every number in 0..segments.size {
-    segments[number].size >= padded_size(bits_before<T>(number, size, to))
+    bits_before<T>(number, size, min(from, to)) <= bits_before<T>(number, size, max(from, to))
   } by {
-    if to <= from {
-      mul_monotonic(to, from, min(size - number * segment_size<T>(), segment_size<T>()))
-    }
+    mul_monotonic(
+      min(from, to),
+      max(from, to),
+      min(size - number * segment_size<T>(), segment_size<T>()),
+    )
   }
 
+  if to > from { make_room_for_width<T>(edit segments, size, to) }
+  prove has_room<T>(segments, size, from) and has_room<T>(segments, size, to)
   move_staged<T>(edit segments, 0, from, 0, to, size)
   for number in 0..segments.size {
     invariant every other in 0..number { ends_at(segments[other], bits_before<T>(other, size, to)) }
@@ -70,6 +77,7 @@ pub spec fn PackedSlice.all_fit(self, width: Width) -> Bool {
 
 // `start` is the index that the first element would have.
 fn PackedSlice.check_fits(self, start: Size, width: Width) fails DoesNotFit {
+  claim never panics except [as_size]
   claim succeeds == @all_fit(width)
 
   prove every index in 0..@size {
@@ -80,12 +88,13 @@ fn PackedSlice.check_fits(self, start: Size, width: Width) fails DoesNotFit {
   }
 
   if @find_too_wide(width) is some(index) {
-    fail DoesNotFit { index: start + index, value: elements.exact(@at(index)), width }
+    fail DoesNotFit { index: as_size(start + index), value: elements.exact(@at(index)), width }
   }
 }
 
 // Returns the index of the first element that doesn't fit in `width` bits.
 fn PackedSlice.find_too_wide(self, width: Width) -> Size? {
+  claim never panics
   claim if result is some(index) {
     index < @size and is_too_wide(@stored(index), @width, width, T.is_signed)
   }

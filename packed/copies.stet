@@ -22,10 +22,16 @@ pub spec fn is_spliced(
   }
 }
 
+pub spec fn can_move(bytes: [u8], from: Int, to: Int, count: Int) -> Bool {
+  max(from, to) + count <= 8 * bytes.size
+    and (count == 0 or count >= unpadded_bits or (from + count) / 8 + fields.padding <= bytes.size)
+}
+
 // Copies `count` bits within one string. The two runs may overlap. From `unpadded_bits` up, the
 // string needs no padding.
 pub simd fn move_bits(edit bytes: [u8], from: Bits, to: Bits, count: Bits) {
-  claim from == to or count == 0 or to + count <= 8 * bytes.size
+  proved require can_move(bytes, from, to, count)
+  claim never panics
   claim is_spliced(bytes, old bytes, to, to + count, old bytes, from - to)
 
   if from == to or count == 0 { return }
@@ -70,6 +76,8 @@ pub simd fn move_bits(edit bytes: [u8], from: Bits, to: Bits, count: Bits) {
 
 // Does what move_bits does, for `count` fields.
 pub inline fn move_fields(edit bytes: [u8], from: Bits, to: Bits, count: Size, width: Width) {
+  proved require can_move(bytes, from, to, count * width)
+  claim never panics
   claim is_same_outside(bytes, old bytes, to, to + count * width)
   claim every i in 0..count {
     field_in(bytes, to + i * width, width) == field_in(old bytes, from + i * width, width)
@@ -86,7 +94,8 @@ pub const unpadded_bits = 8 * (row_bytes + 2)
 
 // Copies a run to bit `to` of another string, and touches no byte outside its new place.
 pub simd fn copy_bits(run: Run, edit bytes: [u8], to: Bits) {
-  claim run.size == 0 or to + run.bits() <= 8 * bytes.size
+  proved require run.is_padded() and to + run.bits() <= 8 * bytes.size
+  claim never panics
   claim is_spliced(bytes, old bytes, to, to + run.bits(), run.bytes, run.start - to)
 
   if run.size == 0 { return }
@@ -137,7 +146,8 @@ type Move {
 spec fn Move.offset(self) -> Int { @source_start - @start }
 
 inline fn Move.new(from: Bits, to: Bits, count: Bits) -> Move {
-  proved require count > 0
+  proved require count > 0 and max(from, to) + count <= 1 << 59
+  claim never panics
 
   last = to + count - 1
   middle = from + 8 - (to & 7)
@@ -155,6 +165,8 @@ inline fn Move.new(from: Bits, to: Bits, count: Bits) -> Move {
 
 // Returns the row that goes `done` bytes into the middle. The two loads agree where they overlap.
 inline fn Move.row(self, source: [u8], done: Int) -> Row {
+  proved require 0 <= @from + done < source.size - row_bytes
+  claim never panics
   claim every n in 0..512 {
     row_has(result, n) == is_set(source, 8 * (@from + done) + @shift + n)
   }
@@ -172,7 +184,12 @@ inline fn overlaid(low: u64, high: u64, shift: BitInByte) -> u64 {
 }
 
 // Returns the row that ends where the middle does, or that starts with it if it's shorter.
-inline fn Move.last_row(self, source: [u8]) -> Row { @row(source, max(@size - row_bytes, 0)) }
+inline fn Move.last_row(self, source: [u8]) -> Row {
+  proved require 0 <= @from and @from + max(@size, row_bytes) < source.size
+  claim never panics
+
+  @row(source, max(@size - row_bytes, 0))
+}
 
 // What the destination's first and last bytes become.
 data Ends { first: u8, last: u8 }
@@ -189,6 +206,8 @@ spec fn Move.are_ends(self, ends: Ends, source: [u8], before: [u8]) -> Bool {
 }
 
 inline fn Move.ends(self, source: [u8], bytes: [u8]) -> Ends {
+  proved require @last < 8 * bytes.size and max(@last, @start + 7) + @offset() < 8 * source.size
+  claim never panics
   claim @are_ends(result, source, bytes)
 
   head = bits_at(source, @source_start, @source_start + 7) <<% (@start & 7)
@@ -212,8 +231,11 @@ inline fn Move.finish(
   source: ProofOnly<List<u8>>,
   before: ProofOnly<List<u8>>,
 ) {
+  claim never panics
+
   spec rows_end = 8 * (@to + @size / row_bytes * row_bytes)
   spec last_start = 8 * (@to + max(@size - row_bytes, 0))
+  proved require @last < 8 * bytes.size
   proved require bytes.size == before.size and @are_ends(ends, source, before)
   proved require is_spliced(bytes, before, 8 * @to, rows_end, source, @offset())
   proved require every n in 0..512 {
@@ -235,6 +257,8 @@ inline fn Move.finish(
 
 // Returns a word that starts with bits first..=last, of which there are at most 8.
 inline fn bits_at(bytes: [u8], first: Int, last: Int) -> u64 {
+  proved require 0 <= first <= last < 8 * bytes.size
+  claim never panics
   claim if last < first + 8 {
     every k in 0..=last - first { has_bit(result, k) == is_set(bytes, first + k) }
   }

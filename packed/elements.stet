@@ -53,6 +53,8 @@ pub inline fn excess<T: Element>(value: T, width: Width) -> u64 {
 
 // Returns the narrowest width that holds a value.
 pub fn width_needed<T: Element>(value: T) -> Width {
+  claim never panics
+
   word = value.to_word()
   if not T.is_signed { return max(word.bit_width(), 1) }
   magnitude = if Int.wrap(word) < 0 { ~word } else { word }

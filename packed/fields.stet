@@ -17,15 +17,21 @@ pub data Run { bytes: [u8], start: Bits, size: Size, width: Width }
 
 pub inline fn Run.bits(self) -> Bits { @size * @width }
 
+// Says whether the run is followed by its string's padding, or by that much of anything else.
+pub spec fn Run.is_padded(self) -> Bool { (@start + @size * @width) / 8 + padding <= @bytes.size }
+
 // Returns the fields whose numbers are in first..last.
 pub inline fn Run.slice(self, first: Size, last: Size) -> Run {
   require first <= last <= @size
+  proved require @is_padded()
+  claim never panics
+  claim result.is_padded()
 
   Run { ..self, start: @start + first * @width, size: last - first }
 }
 
 const cache_line = 64
-const prefetch_distance = 4096
+pub const prefetch_distance = 4096
 
 // Returns how many bytes ahead a loop over the run should prefetch. A short run is prefetched here,
 // and then the answer is 0.
@@ -99,6 +105,8 @@ pub spec fn Run.field(self, number: Int) -> u64 {
 }
 
 pub inline fn read_field(bytes: [u8], start: Bits, width: Width) -> u64 {
+  proved require start / 8 + 9 <= bytes.size
+  claim never panics
   claim every k in 0..64 {
     has_bit(result, k) == (k < width and is_set(bytes, start + k))
   }

@@ -12,7 +12,11 @@ const max_steps = 6
 pub type Steps = Int where 0 <= it <= max_steps
 
 // Returns the steps for the largest group of this width that fits in a word.
-pub inline fn steps_for(width: Width) -> Steps { max_steps - u64(width - 1).bit_width() }
+pub inline fn steps_for(width: Width) -> Steps {
+  claim 32 < width << result <= 64 by { cases width }
+
+  max_steps - u64(width - 1).bit_width()
+}
 
 // For each step, the bits that it selects and how far lanes move. Step 0 has the shortest runs of
 // lanes. `used` has the bits of a group that matter.
@@ -25,6 +29,8 @@ pub type Plan {
 
 // Returns the plan for `narrowed` or `widened`.
 pub inline fn Plan.resizing(from: Width, to: Width) -> Plan {
+  claim never panics
+
   (narrow, wide) = (min(from, to), max(from, to))
   steps = steps_for(wide)
   var plan = Plan { steps, used: repeat(low_mask(narrow), from) & low_mask(from << steps) }
@@ -61,6 +67,8 @@ pub inline fn Plan.widened(self, groups: Row) -> Row {
 
 // Returns the plan for `reversed`.
 pub inline fn Plan.reversing(width: Width) -> Plan {
+  claim never panics
+
   steps = steps_for(width)
   var plan = Plan { steps, used: low_mask(width << steps) }
   for step in 0..steps {

@@ -6,6 +6,8 @@ import ./rows { ByteWidth, Reader, Row, row_bytes, row_of, row_size, write_rows 
 
 // Says whether every value fits the width.
 pub simd fn all_fit<T: Element>(values: [T], width: Width) -> Bool {
+  claim never panics
+
   var excess = [u64(0); row_size], done: Size = 0
   while done <= values.size - row_size {
     for k in 0..row_size { excess[k] |= elements.excess(values[done + k], width) }
@@ -24,6 +26,8 @@ pub simd fn all_fit<T: Element>(values: [T], width: Width) -> Bool {
 // Fills `values` from a run's first fields.
 pub simd fn unpack<T: Element>(run: Run, edit values: [T]) {
   require values.size <= run.size
+  proved require run.is_padded()
+  claim never panics
 
   (bytes, start, width) = (run.bytes, run.start, run.width)
   ahead = run.start_prefetching()
@@ -31,12 +35,16 @@ pub simd fn unpack<T: Element>(run: Run, edit values: [T]) {
   mask = if T.is_signed { u64.max_value() } else { low_mask(width) }
   var at: Size = start >> 3, done: Size = 0
   while done <= values.size - row_size {
+    invariant done <= values.size and 8 * at == start / 8 * 8 + done * width
+
+    proof mul_monotonic(done + row_size, run.size, width)
     bytes.prefetch(at + ahead)
     row = reader.read(bytes, at)
     for k in 0..row_size { values[done + k] = decode<T>(row[k] & mask, width) }
     (at, done) = (at + width, done + row_size)
   }
 
+  proof mul_monotonic(done, run.size, width)
   row = reader.read(bytes, at)
   var last = [T.from_word(0); row_size]
   for k in 0..row_size { last[k] = decode<T>(row[k] & mask, width) }
@@ -45,6 +53,8 @@ pub simd fn unpack<T: Element>(run: Run, edit values: [T]) {
 
 // Overwrites the fields that begin at bit `start`. Every value has to fit.
 pub fn pack<T: Element>(values: [T], edit bytes: [u8], start: Bits, width: Width) {
+  proved require start + values.size * width <= 8 * bytes.size
+  claim never panics
   claim is_same_outside(bytes, old bytes, start, start + values.size * width)
 
   if width >= 8 {
@@ -55,13 +65,13 @@ pub fn pack<T: Element>(values: [T], edit bytes: [u8], start: Bits, width: Width
 }
 
 simd fn pack_wide<T: Element>(values: [T], edit bytes: [u8], start: Bits, width: ByteWidth) {
+  proved require start + values.size * width <= 8 * bytes.size
+  claim never panics
   claim is_same_outside(bytes, old bytes, start, start + values.size * width)
 
   mask = low_mask(width)
-  var done: Size = 0
-  write_rows(edit bytes, start, values.size * width, width, () => {
-    words = words_from(values, done)
-    done += row_size
+  write_rows(edit bytes, start, values.size * width, width, number => {
+    words = words_from(values, number * row_size)
     if T.is_signed { row_of(k => words[k] & mask) } else { words }
   })
 }
@@ -69,10 +79,12 @@ simd fn pack_wide<T: Element>(values: [T], edit bytes: [u8], start: Bits, width:
 // Joins each eight values into one field.
 simd fn pack_narrow<T: Element>(values: [T], edit bytes: [u8], start: Bits, width: Width) {
   require width < 8
+  proved require start + values.size * width <= 8 * bytes.size
+  claim never panics
   claim is_same_outside(bytes, old bytes, start, start + values.size * width)
 
-  var first: Size = 0
-  write_rows(edit bytes, start, values.size * width, 8 * width, () => {
+  write_rows(edit bytes, start, values.size * width, 8 * width, number => {
+    first = number * row_bytes
     var low_bytes = [u8(0); row_bytes]
     if first <= values.size - row_bytes {
       for k in 0..row_bytes { low_bytes[k] = u8.wrap(values[first + k].to_word()) }
@@ -82,7 +94,6 @@ simd fn pack_narrow<T: Element>(values: [T], edit bytes: [u8], start: Bits, widt
       low_bytes = copy rest
     }
 
-    first += row_bytes
     words = rows.load_row(low_bytes, 0)
     row_of(k => close_gaps(words[k], width))
   })
@@ -91,6 +102,7 @@ simd fn pack_narrow<T: Element>(values: [T], edit bytes: [u8], start: Bits, widt
 // Lays the lowest `width` bits of a word's bytes end to end, by joining pairs three times.
 inline fn close_gaps(word: u64, width: Width) -> u64 {
   require width < 8
+  claim never panics
 
   ones = low_mask(width) *% 0x0001_0001_0001_0001
   twos = (word & ones) | ((word >> (8 - width)) & (ones <<% width))
@@ -100,7 +112,10 @@ inline fn close_gaps(word: u64, width: Width) -> u64 {
 }
 
 // Returns the eight values from `first` on, with zeros in place of any past the end.
-inline fn words_from<T: Element>(values: [T], first: Size) -> Row {
+inline fn words_from<T: Element>(values: [T], first: Int) -> Row {
+  require first >= 0
+  claim never panics
+
   if first <= values.size - row_size { return row_of(k => values[first + k].to_word()) }
   rest = values[min(first, values.size)..]
   var last = [T.from_word(0); row_size]

@@ -6,7 +6,7 @@ import ./fields { Width }
 import ./writers { Writer, is_written, writes_join, written_in_slice }
 
 // The elements start..end, cut at each multiple of `step`.
-pub data Parts { start: Size, end: Size, step: Size where it > 0 }
+pub data Parts { start: Size, end: Size, step: Size where it > 0 } where start <= end
 
 // Returns where a part starts, or where the one before it ends, counting from the first's start.
 pub spec fn Parts.cut(self, number: Int) -> Int {
@@ -16,6 +16,7 @@ pub spec fn Parts.cut(self, number: Int) -> Int {
 pub spec fn Parts.total(self) -> Int { @end.ceil_div(@step) - @start / @step }
 
 pub fn Parts.count(self) -> Size {
+  claim never panics
   claim result == @total() and @cut(result) == @end - @start
 
   @end.ceil_div(@step) - @start / @step
@@ -23,10 +24,13 @@ pub fn Parts.count(self) -> Size {
 
 // Returns the start and the end of a part, counting from the first part's start.
 pub fn Parts.range(self, number: Size) -> (Size, Size) {
+  proved require number < @total()
+  claim never panics
   claim if number < @total() { result.0 == @cut(number) and result.1 == @cut(number + 1) } by {
     mul_monotonic(@start / @step + number + 1, @end.ceil_div(@step), @step)
   }
 
+  proof @are_cut_at_steps(number)
   cut = (@start / @step + number) * @step
   (max(cut, @start) - @start, min(cut + @step, @end) - @start)
 }
@@ -43,6 +47,8 @@ pub proof fn Parts.start_in_themselves(self, number: Int) {
 
 // Returns the number of the part that has an element, counting from the first part's start.
 pub fn Parts.number_of(self, index: Size) -> Size {
+  proved require @start + index <= @end
+  claim never panics
   claim if @start + index < @end {
     result < @count() and @cut(result) <= index < @cut(result + 1)
   }
@@ -53,7 +59,9 @@ pub fn Parts.number_of(self, index: Size) -> Size {
 // Overwrites each part of a string. The first element is number `done` of the writer's range.
 pub fn Parts.write_each<W: Writer>(self, edit bytes: [u8], width: Width, writer: W, done: Size) {
   proved require @start <= @end and @step % 8 == 0 and @suit(writer, done, width)
-  claim @end * width <= 8 * bytes.size
+  proved require @end * width <= 8 * bytes.size
+  proved require done + @end - @start <= 1 << 56 and @step <= 1 << 48
+  claim never panics
   claim is_written(
     writer,
     bytes,
@@ -96,6 +104,9 @@ inline fn Parts.write_covered<W: Writer>(
   writer: W,
   done: Size,
 ) {
+  proved require done + @end - @start <= 1 << 56 and @step <= 1 << 48
+  claim never panics
+
   spec origin = (@start % @step - done) * width
   proved require @start <= @end and @step % 8 == 0 and @suit(writer, done, width)
   proved require (@start % @step + @end - @start) * width <= 8 * bytes.size
@@ -103,6 +114,11 @@ inline fn Parts.write_covered<W: Writer>(
 
   (part_bytes, skipped) = (@step / 8 * width, @start % @step * width)
   prove @cut(0) == 0
+  prove every number in 0..@total() { number <= number * part_bytes <= bytes.size } by {
+    @lie_in_their_bytes(number, width)
+    mul_monotonic(1, part_bytes, number)
+  }
+
   parallel.each_index(@count(), number => {
     invariant is_written(writer, bytes, old bytes, origin, done, done + @cut(number), width)
 

@@ -35,6 +35,8 @@ pub inline fn repeat(field: u64, width: Width) -> u64 {
 
 // Overwrites `count` bits from `start` on with copies of a field.
 pub simd fn fill(edit bytes: [u8], start: Bits, count: Bits, field: u64, width: Width) {
+  proved require start + count <= 8 * bytes.size
+  claim never panics
   claim is_same_outside(bytes, old bytes, start, start + count)
 
   prefetch_if_short(bytes, start, count)

@@ -126,6 +126,7 @@ pub type Reader {
   claim @spill == 8 * ((@shift + 7 * @width) / 64 + 1)
 
 pub inline fn Reader.new(start: Bits, width: Width) -> Reader {
+  claim never panics
   claim result.shift == start % 8 and result.width == width
 
   starts = starts_from(start, width)
@@ -145,6 +146,7 @@ pub inline fn Reader.new(start: Bits, width: Width) -> Reader {
 // Returns the numbers of the two halves of the word that has each of these bits.
 inline fn halves_of_words(bits: Row) -> Halves {
   proved require every k in 0..row_size { bits[k] < 512 }
+  claim never panics
   claim every k in 0..row_size {
     result[2 * k] == 2 * (bits[k] / 64) and result[2 * k + 1] == 2 * (bits[k] / 64) + 1
   }
@@ -167,6 +169,7 @@ inline fn halves_of(row: Row) -> Halves {
 // Returns a word that starts with each field. The bits above its width mean nothing.
 pub inline fn Reader.read(self, bytes: [u8], at: Int) -> Row {
   require 0 <= at <= bytes.size - row_bytes - 8
+  claim never panics
   claim every k in 0..row_size, j in 0..@width {
     has_bit(result[k], j) == is_set(bytes, 8 * at + @shift + k * @width + j)
   } by {
@@ -189,6 +192,7 @@ pub inline fn Reader.read(self, bytes: [u8], at: Int) -> Row {
 
 inline fn straddled(low: u64, high: u64, down: u64, up: u64) -> u64 {
   proved require down <= 64 and up <= 64
+  claim never panics
   claim every j in 0..64 {
     has_bit(result, j) == (has_bit(low, j + Int(down)) or has_bit(high, j - Int(up)))
   }
@@ -234,6 +238,8 @@ const byte_orders: List<RowBytes> = List.filled_by(65 * 8, n => byte_order(n / 8
 
 // Each field supplies the byte in which it starts, and those up to where the next one does.
 fn byte_order(width: Int, start: Int) -> RowBytes {
+  require 0 <= width <= 64, 0 <= start < 8
+
   var order = [u8(0); row_bytes]
   for k in 0..row_size {
     first = (start + k * width) / 8
@@ -247,6 +253,8 @@ fn byte_order(width: Int, start: Int) -> RowBytes {
 type Packer { order: RowBytes, up: Row, down: Row, before: Row }
 
 inline fn Packer.new(start: Bits, width: ByteWidth) -> Packer {
+  claim never panics
+
   starts = starts_from(start, width)
   up = row_of(k => starts[k] & 7)
   Packer {
@@ -259,6 +267,8 @@ inline fn Packer.new(start: Bits, width: ByteWidth) -> Packer {
 
 // Returns the row's `width` bytes, followed by others that mean nothing.
 inline fn Packer.pack(edit self, fields: Row) -> RowBytes {
+  claim never panics
+
   // A field that starts partway through a byte takes the last bits of the field before it along.
   earlier = row_of(k => if k == 0 { @before[row_size - 1] } else { fields[k - 1] })
   joined = row_of(k => shifted_up(fields[k], @up[k]) | shifted_down(earlier[k], @down[k]))
@@ -271,20 +281,21 @@ inline fn Packer.pack(edit self, fields: Row) -> RowBytes {
 }
 
 // Overwrites `count` bits from `start` on with fields, and touches no byte outside them.
-// `next_row` gives the next eight fields, which mustn't have bits above their width. It may be
-// asked for a row that starts up to 7 bits past the end.
+// `next_row` is told how many rows are done, and gives the next eight fields, which mustn't have
+// bits above their width. It may be asked for a row that starts up to 7 bits past the end.
 pub inline fn write_rows(
   edit bytes: [u8],
   start: Bits,
   count: Bits,
   width: ByteWidth,
-  next_row: fn() -> Row,
+  next_row: fn(Size) -> Row,
 ) {
+  proved require start + count <= 8 * bytes.size
   claim is_same_outside(bytes, old bytes, start, start + count)
 
   if count == 0 { return }
   var packer = Packer(start, width)
-  store_packed(edit bytes, start, count, width, () => packer.pack(next_row()))
+  store_packed(edit bytes, start, count, width, number => packer.pack(next_row(number)))
 }
 
 // Does what write_rows does, if every row is the same.
@@ -295,6 +306,8 @@ pub inline fn write_repeated(
   width: ByteWidth,
   row: Row,
 ) {
+  proved require start + count <= 8 * bytes.size
+  claim never panics
   claim is_same_outside(bytes, old bytes, start, start + count)
 
   if count == 0 { return }
@@ -302,7 +315,7 @@ pub inline fn write_repeated(
   // Each row's bytes begin with the last bits of the row before it.
   var packer = Packer { ..Packer(start, width), before: row }
   packed = packer.pack(row)
-  store_packed(edit bytes, start, count, width, () => packed)
+  store_packed(edit bytes, start, count, width, _ => packed)
 }
 
 inline fn store_packed(
@@ -310,9 +323,10 @@ inline fn store_packed(
   start: Bits,
   count: Bits,
   width: ByteWidth,
-  next_packed: fn() -> RowBytes,
+  next_packed: fn(Size) -> RowBytes,
 ) {
   proved require count > 0
+  proved require start + count <= 8 * bytes.size
   claim is_same_outside(bytes, old bytes, start, start + count)
 
   (first, last) = (start >> 3, (start + count - 1) >> 3)
@@ -322,18 +336,22 @@ inline fn store_packed(
   bytes[last] = fields.spliced(bytes[last], last_byte, ((start + count - 1) & 7) + 1)
 }
 
-inline fn store_rows(edit target: [u8], width: ByteWidth, next_packed: fn() -> RowBytes) {
+inline fn store_rows(edit target: [u8], width: ByteWidth, next_packed: fn(Size) -> RowBytes) {
   // What a store puts after its row's bytes is overwritten by the next one.
-  var at: Size = 0
+  var at: Size = 0, number: Size = 0
   while at < target.size - row_bytes {
-    packed = next_packed()
+    invariant at == number * width
+
+    packed = next_packed(number)
     for k in 0..row_bytes { target[at + k] = packed[k] }
-    at += width
+    (at, number) = (at + width, number + 1)
   }
 
   while at < target.size {
-    (packed, size) = (next_packed(), min(target.size - at, row_bytes))
+    invariant at == number * width
+
+    (packed, size) = (next_packed(number), min(target.size - at, row_bytes))
     target[at..at + size].copy_from(packed[..size])
-    at += width
+    (at, number) = (at + width, number + 1)
   }
 }

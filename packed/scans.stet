@@ -10,6 +10,10 @@ pub type Direction = forward | backward
 
 // Returns the number of the run's first field that equals `field`.
 pub simd fn find_first(run: Run, field: u64) -> Size? {
+  proved require run.is_padded()
+  claim never panics
+  claim if result is some(number) { number < run.size }
+
   probe = Probe(field, run.width)
   scan = Scan(run, :forward)
   for done in 0..run.bits() by scan.row_bits {
@@ -21,25 +25,42 @@ pub simd fn find_first(run: Run, field: u64) -> Size? {
 }
 
 pub simd fn find_last(run: Run, field: u64) -> Size? {
+  proved require run.is_padded()
+  claim never panics
+  claim if result is some(number) { number < run.size }
+
   probe = Probe(field, run.width)
   scan = Scan(run, :backward)
   var done = run.bits() - run.bits() % scan.row_bits
   var marks = scan.last_marks(done, group => probe.mark_equal(group))
   while marked_words(marks) == 0 {
+    invariant 0 <= done <= run.bits() and done % scan.row_bits == 0 and scan.are_in_run(marks, done)
+
     if done == 0 { return none }
     done -= scan.row_bits
     marks = scan.marks(done, group => probe.mark_equal(group))
   }
 
-  k = marked_words(marks).bit_width() - 1
-  scan.field_at(done, k, word_in(marks, k).bit_width() - 1)
+  k = highest_bit(marked_words(marks))
+  scan.field_at(done, k, highest_bit(word_in(marks, k)))
+}
+
+inline fn highest_bit(word: u64) -> Int {
+  claim word == 0 or has_bit(word, result)
+
+  word.bit_width() - 1
 }
 
 pub simd fn count_equal(run: Run, field: u64) -> Size {
+  proved require run.is_padded()
+  claim never panics
+
   probe = Probe(field, run.width)
   scan = Scan(run, :forward)
   var counts = [u64(0); row_size], done = 0
   while done <= run.bits() - scan.row_bits {
+    invariant 0 <= done <= run.bits() and every k in 0..row_size { Int(counts[k]) <= done }
+
     marks = scan.marks(done, group => probe.mark_equal(group))
 
     // These sums can't wrap, since they count bits in memory.
@@ -61,6 +82,8 @@ spec fn is_excess(run: Run, n: Int, narrow: Int, is_signed: Bool) -> Bool {
 
 // Returns the number of the run's first field whose value needs more than `narrow` bits.
 pub simd fn find_too_wide(run: Run, narrow: Width, is_signed: Bool) -> Size? {
+  proved require run.is_padded()
+  claim never panics
   claim every number in 0..(result else run.size) {
     not is_too_wide(run.field(number), run.width, narrow, is_signed)
   } by {
@@ -115,6 +138,9 @@ inline fn Scan.mark_excess(
   proved require every j in 0..64 {
     has_bit(dropped, j) == (j < @group_width and j % @run.width >= narrow)
   }
+
+  proved require 0 <= done <= @run.bits()
+  claim never panics
 
   claim @are_in_groups(result)
   claim every k in 0..row_size, j in 0..@group_width {
@@ -184,6 +210,8 @@ inline fn Probe.new(field: u64, width: Width) -> Probe {
 
 // Marks the top bit of each field that equals the pattern's.
 inline fn Probe.mark_equal(self, group: u64) -> u64 {
+  claim every j in 0..64 { not has_bit(result, j) or has_bit(@tops, j) }
+
   // Adding ones to a field's lower bits carries into its top bit if any of them differs.
   difference = group ^ @pattern
   ~(((difference & ~@tops) +% ~@tops) | difference) & @tops
@@ -193,9 +221,12 @@ inline fn Probe.mark_equal(self, group: u64) -> u64 {
 type Scan { run: Run, reader: Reader, group_width: Width, row_bits: Bits, ahead: Int }
   claim @reader.shift == @run.start % 8 and @reader.width == @group_width
   claim @group_width == 64 - 64 % @run.width and @group_width % @run.width == 0
+  claim @run.is_padded() and -fields.prefetch_distance <= @ahead <= fields.prefetch_distance
   claim @row_bits == row_size * @group_width
 
 inline fn Scan.new(run: Run, direction: Direction) -> Scan {
+  proved require run.is_padded()
+  claim never panics
   claim identical(result.run, run)
 
   distance = run.start_prefetching()
@@ -206,6 +237,8 @@ inline fn Scan.new(run: Run, direction: Direction) -> Scan {
 }
 
 inline fn Scan.groups(self, done: Int) -> Row {
+  proved require 0 <= done <= @run.bits()
+  claim never panics
   claim if done >= 0 and done % 8 == 0 {
     every k in 0..row_size, j in 0..@group_width {
       has_bit(result[k], j) == is_set(@run.bytes, @run.start + done + k * @group_width + j)
@@ -218,20 +251,37 @@ inline fn Scan.groups(self, done: Int) -> Row {
 }
 
 inline fn Scan.marks(self, done: Int, mark: fn(u64) -> u64) -> Row {
+  proved require 0 <= done <= @run.bits()
+
   groups = @groups(done)
   row_of(k => mark(groups[k]))
 }
 
 // Leaves out the marks that are past the run's end.
 inline fn Scan.last_marks(self, done: Int, mark: fn(u64) -> u64) -> Row {
+  proved require 0 <= done <= @run.bits()
+  claim @are_in_run(result, done)
+
   marks = @marks(done, mark)
   starts = starts_from(0, @group_width)
   left = u64(@run.bits() - done)
-  row_of(k => marks[k] & ~shifted_up(u64.max_value(), max(left, starts[k]) - starts[k]))
+  row_of(k => lowest_bits(marks[k], max(left, starts[k]) - starts[k]))
+}
+
+inline fn lowest_bits(word: u64, count: u64) -> u64 {
+  claim every j in 0..64 { not has_bit(result, j) or u64(j) < count }
+
+  word & ~shifted_up(u64.max_value(), count)
 }
 
 // Returns the number of the field that has a certain bit of a row's kth group.
 inline fn Scan.field_at(self, done: Int, k: Int, bit: Int) -> Size {
+  proved require 0 <= done
+    and 0 <= k < row_size
+    and 0 <= bit < @run.bits() - done - k * @group_width
+  claim never panics
+  claim result < @run.size
+
   (done + k * @group_width + bit) / @run.width
 }
 
@@ -240,12 +290,21 @@ spec fn Scan.is_marked(self, marks: Row, n: Int) -> Bool {
   0 <= n / @group_width < row_size and has_bit(marks[n / @group_width], n % @group_width)
 }
 
+spec fn Scan.are_in_run(self, marks: Row, done: Int) -> Bool {
+  every k in 0..row_size, j in 0..64 {
+    not has_bit(marks[k], j) or done + k * @group_width + j < @run.bits()
+  }
+}
+
 spec fn Scan.are_in_groups(self, marks: Row) -> Bool {
   every k in 0..row_size, j in @group_width..64 { not has_bit(marks[k], j) }
 }
 
 // Returns the number of the first field that has a mark, unless that's past the run's end.
 inline fn Scan.first_marked(self, done: Int, marks: Row) -> Size? {
+  proved require 0 <= done <= @run.bits() and marked_words(marks) != 0
+  claim never panics
+
   number = (done + @first_mark(marks)) / @run.width
   if number < @run.size { number } else { none }
 }
@@ -253,6 +312,7 @@ inline fn Scan.first_marked(self, done: Int, marks: Row) -> Size? {
 // Returns how many of the row's bits of the run come before its first mark.
 inline fn Scan.first_mark(self, marks: Row) -> Int {
   proved require marked_words(marks) != 0
+  claim 0 <= result < 512
   claim never panics
   claim if @are_in_groups(marks) { 0 <= result < @row_bits and @is_marked(marks, result) }
   claim if @are_in_groups(marks) {

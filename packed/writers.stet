@@ -15,6 +15,7 @@ pub trait Writer {
   // padding.
   pure write(self, edit bytes: [u8], bit: Bits, first: Size, last: Size, width: Width)
     proved require first <= last and @can_write(first, last, width)
+    proved require bit + (last - first) * width <= 8 * bytes.size
     claim is_written(self, bytes, old bytes, bit - first * width, first, last, width)
 }
 
