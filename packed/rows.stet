@@ -331,12 +331,13 @@ inline fn store_packed(
 
   (first, last) = (start >> 3, (start + count - 1) >> 3)
   (first_byte, last_byte) = (bytes[first], bytes[last])
-  store_rows(edit bytes[first..last + 1], width, next_packed)
+  stored_last = store_rows(edit bytes[first..last + 1], width, next_packed)
+  bytes[last] = fields.spliced(stored_last, last_byte, ((start + count - 1) & 7) + 1)
   bytes[first] = fields.spliced(first_byte, bytes[first], start & 7)
-  bytes[last] = fields.spliced(bytes[last], last_byte, ((start + count - 1) & 7) + 1)
 }
 
-inline fn store_rows(edit target: [u8], width: ByteWidth, next_packed: fn(Size) -> RowBytes) {
+// Returns the last byte, since loading that back would have to wait for the store that wrote it.
+inline fn store_rows(edit target: [u8], width: ByteWidth, next_packed: fn(Size) -> RowBytes) -> u8 {
   // What a store puts after its row's bytes is overwritten by the next one.
   var at: Size = 0, number: Size = 0
   while at < target.size - row_bytes {
@@ -347,11 +348,15 @@ inline fn store_rows(edit target: [u8], width: ByteWidth, next_packed: fn(Size) 
     (at, number) = (at + width, number + 1)
   }
 
+  var last = u8(0)
   while at < target.size {
     invariant at == number * width
 
     (packed, size) = (next_packed(number), min(target.size - at, row_bytes))
     target[at..at + size].copy_from(packed[..size])
+    last = packed[size - 1]
     (at, number) = (at + width, number + 1)
   }
+
+  last
 }
