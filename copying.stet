@@ -51,6 +51,11 @@ pub fn PackedArray.insert_from(edit self, index: Int, source: PackedSlice<T>) fa
 
 // Adds a slice's values at the end.
 pub fn PackedArray.extend_from(edit self, source: PackedSlice<T>) fails DoesNotFit {
+  claim if succeeds {
+    @size == old @size + source.size and @has_copy(old self, 0, 0, old @size)
+  }
+
+  claim if succeeds and source.width == @width { @has_slice(source, old @size) }
   claim never panics except [as_size]
   claim succeeds == source.all_fit(@width)
   claim if fails { identical(self, old self) }

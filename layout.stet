@@ -414,3 +414,8 @@ proof fn run_has_room<T: Element>(
 
   lies_before<T>(start, count, end, width)
 }
+
+proof fn full_segments_add_up(segments: [List<u8>], full: Int) {
+  require every bytes in segments { bytes.size == full + fields.padding }
+  claim segments.sum(bytes => bytes.size - fields.padding) == segments.size * full
+}

@@ -78,6 +78,10 @@ pub fn PackedArray.is_empty(self) -> Bool {
 
 // Returns the bytes that the elements take, apart from any room that's reserved for more.
 pub fn PackedArray.byte_size(self) -> Int {
+  claim result == @segments.sum(bytes => bytes.size - fields.padding) + 8 by {
+    full_segments_add_up(@segments[..@segments.size - 1], segment_size<T>() / 8 * @width)
+  }
+
   claim never panics
 
   (@size * @width).ceil_div(64) * 8 + 8
@@ -155,6 +159,10 @@ pub fn PackedArray.truncate(edit self, size: Size) {
 
 // Adds copies of `value` until there are at least `size` elements.
 pub fn PackedArray.grow_to(edit self, size: Size, value: T) fails DoesNotFit {
+  claim if succeeds {
+    @size == max(size, old @size) and @has_copy(old self, 0, 0, old @size)
+  }
+
   claim never panics except [as_size]
   claim succeeds == is_in_range(value, @width)
   claim if fails { identical(self, old self) }

@@ -4,6 +4,7 @@ part of odd_widths
 
 // Returns an array of these values.
 pub fn PackedArray.of(width: Width, values: [T]) -> PackedArray<T> fails DoesNotFit {
+  claim succeeds == every value in values { is_in_range(value, width) }
   claim never panics except [as_size]
   claim if succeeds { result.size == values.size and result.width == width }
 
@@ -15,6 +16,11 @@ pub fn PackedArray.of(width: Width, values: [T]) -> PackedArray<T> fails DoesNot
 
 // Adds values at the end. If any of them doesn't fit, none is added.
 pub fn PackedArray.extend(edit self, values: [T]) fails DoesNotFit {
+  claim if succeeds {
+    @size == old @size + values.size and @has_copy(old self, 0, 0, old @size)
+  }
+
+  claim succeeds == every value in values { is_in_range(value, @width) }
   claim never panics except [as_size]
   claim if fails { identical(self, old self) }
 
@@ -27,6 +33,7 @@ pub fn PackedArray.extend(edit self, values: [T]) fails DoesNotFit {
 // Overwrites the elements from `index` on. If any value doesn't fit, none is written.
 pub fn PackedArray.pack_from(edit self, index: Int, values: [T]) fails DoesNotFit {
   require 0 <= index <= @size - values.size
+  claim succeeds == every value in values { is_in_range(value, @width) }
   claim never panics except [as_size]
   claim @keeps_all_but(old self, index, index + values.size)
   claim if fails { identical(self, old self) }
@@ -88,6 +95,7 @@ Packing<T: Element> is Writer {
 
 // `start` is the index that the first value would have.
 fn check_all_fit<T: Element>(values: [T], start: Size, width: Width) fails DoesNotFit {
+  claim succeeds == every value in values { is_in_range(value, width) }
   claim never panics except [as_size]
 
   if lists.all_fit(values, width) { return }

@@ -22,6 +22,8 @@ pub inline fn PackedArray.as_slice(self) -> PackedSlice<T> {
 // Returns the elements in start..end.
 pub inline fn PackedArray.slice(self, start: Int, end: Int) -> PackedSlice<T> {
   require 0 <= start <= end <= @size
+  claim result.size == end - start and result.width == @width
+  claim every index in 0..result.size { result.stored(index) == @stored(start + index) }
   claim never panics
 
   @as_slice().slice(start, end)
@@ -30,6 +32,8 @@ pub inline fn PackedArray.slice(self, start: Int, end: Int) -> PackedSlice<T> {
 // Returns the elements in start..end.
 pub inline fn PackedSlice.slice(self, start: Int, end: Int) -> PackedSlice<T> {
   require 0 <= start <= end <= @size
+  claim result.size == end - start and result.width == @width
+  claim every index in 0..result.size { result.stored(index) == @stored(start + index) }
   claim never panics
 
   proof has_room_for_fewer<T>(@segments, @offset + end, @offset + @size, @width)

@@ -48,6 +48,8 @@ pub inline fn fits<T: Element>(value: T, width: Width) -> Bool {
 // Returns a word that's 0 exactly when the value fits. Adding the sign bit moves the range of
 // signed values onto the unsigned one.
 pub inline fn excess<T: Element>(value: T, width: Width) -> u64 {
+  claim (result == 0) == is_in_range(value, width) by { cases width }
+
   (value.to_word() +% sign_bit<T>(width)) & ~low_mask(width)
 }
 

@@ -1,25 +1,56 @@
 // Converts between a run of fields and an ordinary list of values, a row at a time.
 
-import ./elements { Element, decode }
+import ./elements { Element, decode, is_in_range }
 import ./fields { Bits, Run, Width, is_same_outside, low_mask }
 import ./rows { ByteWidth, Reader, Row, row_bytes, row_of, row_size, write_rows }
 
 // Says whether every value fits the width.
 pub simd fn all_fit<T: Element>(values: [T], width: Width) -> Bool {
+  claim result == every value in values { is_in_range(value, width) }
   claim never panics
 
   var excess = [u64(0); row_size], done: Size = 0
   while done <= values.size - row_size {
-    for k in 0..row_size { excess[k] |= elements.excess(values[done + k], width) }
+    invariant done <= values.size
+    invariant (every k in 0..row_size { excess[k] == 0 })
+      == every i in 0..done { is_in_range(values[i], width) }
+
+    excess = with_values(excess, values, done, width)
     done += row_size
   }
 
-  last = words_from(values, done)
-  var any = u64(0)
-  for k in 0..row_size {
-    any |= excess[k] | elements.excess(T.from_word(last[k]), width)
+  excess = with_values(excess, values, done, width)
+  is_zero(excess)
+}
+
+// Adds the excess of up to eight values, from `first` on.
+inline fn with_values<T: Element>(excess: Row, values: [T], first: Size, width: Width) -> Row {
+  claim (every k in 0..row_size { result[k] == 0 })
+    == ((every k in 0..row_size { excess[k] == 0 })
+      and every i in first..min(first + row_size, values.size) { is_in_range(values[i], width) })
+
+  words = words_from(values, first)
+  prove is_in_range(T.from_word(0), width)
+  prove every i in first..min(first + row_size, values.size) {
+    T.from_word(words[i - first]) == values[i]
   }
 
+  with_excess<T>(excess, words, width)
+}
+
+inline fn with_excess<T: Element>(excess: Row, words: Row, width: Width) -> Row {
+  claim every k in 0..row_size {
+    (result[k] == 0) == (excess[k] == 0 and is_in_range(T.from_word(words[k]), width))
+  }
+
+  row_of(k => excess[k] | elements.excess(T.from_word(words[k]), width))
+}
+
+inline fn is_zero(row: Row) -> Bool {
+  claim result == every k in 0..row_size { row[k] == 0 }
+
+  var any = u64(0)
+  for k in 0..row_size { any |= row[k] }
   any == 0
 }
 
@@ -114,6 +145,15 @@ inline fn close_gaps(word: u64, width: Width) -> u64 {
 // Returns the eight values from `first` on, with zeros in place of any past the end.
 inline fn words_from<T: Element>(values: [T], first: Int) -> Row {
   require first >= 0
+  claim every k in 0..row_size {
+    result[k]
+      == if first + k < values.size {
+        values[first + k].to_word()
+      } else {
+        T.from_word(0).to_word()
+      }
+  }
+
   claim never panics
 
   if first <= values.size - row_size { return row_of(k => values[first + k].to_word()) }

@@ -119,3 +119,14 @@ test "a refusal to narrow names the first value that's in the way" {
   var array = pushed(19, [5, -300, 70_000])
   expect array.set_width(8) fails DoesNotFit { index: 1, value: -300, width: 8 }
 }
+
+test "a refusal names the first value that's in the way, whichever part or segment has it" {
+  var array = PackedArray<SignedTiny>.filled(19, 600, SignedTiny { value: -128 })
+  for index in reverse 0..array.size {
+    array.set(index, SignedTiny { value: 128 + index })
+    expect array.set_width(8) fails DoesNotFit { .. }
+    array.set_width(8) catch e {
+      expect e == DoesNotFit { index, value: 128 + index, width: 8 }
+    }
+  }
+}
