@@ -16,6 +16,9 @@
    two neighbors, or to an element outside the slice.
 6. An element costs its width in bits, and changing the width needs no second array.
 7. Bulk operations move whole words at a time, and beat a loop over the elements.
+8. Every bit after an array's last element is 0, so equal arrays have equal bytes.
+9. A call whose indexes are in bounds never panics, unless it asks for more than 2^56 elements or
+   more memory than there is.
 
 ## Other rules that a user would notice
 - Signed values are in two's complement, so one signed bit holds -1 and 0.

@@ -1,4 +1,4 @@
-// Runs the load that TICKET.md describes, as an ordinary caller would. Each column's answers go to
+// Runs the load that README.md describes, as an ordinary caller would. Each column's answers go to
 // standard output, so that two builds can be compared, and the time of each phase goes to standard
 // error.
 

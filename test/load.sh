@@ -1,7 +1,7 @@
 #!/bin/sh
 set -e
 
-# Runs a third of TICKET.md's load, which still takes three segments. `stet test` runs parts in
+# Runs a third of bench/load.stet, which still takes three segments. `stet test` runs parts in
 # order, so this is where the cores really work on one array at the same time. The answers are those
 # of the first version of this package, which had one list of words and used one thread.
 mkdir -p tmp
