@@ -71,7 +71,6 @@ fn PackedArray.overwrite(edit self, index: Size, source: PackedSlice<T>) {
   claim @keeps_all_but(old self, index, index + source.size)
 
   @write(index, index + source.size, source)
-  prove every at in index..index + source.size { source.leaves(at - index, @stored(at), @width) }
 }
 
 PackedSlice<T: Element> is Writer {
@@ -86,11 +85,6 @@ PackedSlice<T: Element> is Writer {
 
     part = @slice(first, last)
     part.copy_to(edit bytes, bit, width)
-    prove every i in first..last {
-      @leaves(i, field_in(bytes, bit - first * width + i * width, width), width)
-    } by {
-      prove part.stored(i - first) == @stored(i)
-    }
   }
 }
 
@@ -105,8 +99,6 @@ inline fn PackedSlice.copy_to(self, edit bytes: [u8], to: Bits, width: Width) {
   }
 
   @each_run((done, run) => {
-    invariant 0 <= done <= @size and is_written(self, bytes, old bytes, to, 0, done, width)
-
     spec between = bytes
     proof mul_monotonic(done + run.size, @size, width)
     copy_run<T>(run, edit bytes, to + done * width, width)
@@ -128,7 +120,6 @@ inline fn copy_run<T: Element>(run: Run, edit bytes: [u8], to: Bits, width: Widt
     width != run.width or field_in(bytes, to + i * width, width) == run.field(i)
   } by {
     if width == run.width {
-      mul_monotonic(i + 1, run.size, width)
       fields.same_fields(bytes, to + i * width, run.bytes, run.start + i * width, width)
     }
   }

@@ -121,12 +121,6 @@ proof fn is_kept<T: Element>(
   size = segment_size<T>()
   (number, place) = (index / size, index % size)
   if number < segments.size and not (start <= index < end) {
-    if index < start {
-      mul_monotonic(place + 1, min(start - number * size, size), width)
-    } else {
-      mul_monotonic(min(end - number * size, size), place, width)
-    }
-
     fields.same_fields(segments[number], place * width, before[number], place * width, width)
   }
 }
@@ -142,18 +136,6 @@ proof fn differ_in_more<T: Element>(
 ) {
   require differ_only_in<T>(segments, before, start, end, width), low <= start, end <= high
   claim differ_only_in<T>(segments, before, low, high, width)
-
-  prove every number in 0..segments.size {
-    is_same_outside(
-      segments[number],
-      before[number],
-      bits_before<T>(number, low, width),
-      bits_before<T>(number, high, width),
-    )
-  } by {
-    bits_before_grow<T>(number, low, start, width)
-    bits_before_grow<T>(number, end, high, width)
-  }
 }
 
 // A second change that's within the first one's range adds nothing to it.
@@ -170,16 +152,11 @@ proof fn differences_join<T: Element>(
   require differ_only_in<T>(between, before, low, high, width), low <= start, end <= high
   require differ_only_in<T>(segments, between, start, end, width)
   claim differ_only_in<T>(segments, before, low, high, width)
-
-  differ_in_more<T>(segments, between, start, end, low, high, width)
 }
 
 proof fn bits_before_grow<T: Element>(number: Int, low: Int, high: Int, width: Width) {
   require low <= high
   claim bits_before<T>(number, low, width) <= bits_before<T>(number, high, width)
-
-  size = segment_size<T>()
-  mul_monotonic(min(low - number * size, size), min(high - number * size, size), width)
 }
 
 proof fn written_in_segment<T: Element, W: Writer>(
@@ -202,17 +179,7 @@ proof fn written_in_segment<T: Element, W: Writer>(
 
   claim are_written<T, W>(writer, segments, before, start, first, last, width)
 
-  prove bits_before<T>(number, start + first, width) == origin + first * width
   prove bits_before<T>(number, start + last, width) == origin + last * width
-  prove differ_only_in<T>(segments, before, start + first, start + last, width)
-  prove every i in first..last {
-    stored_in<T>(segments, start + i, width)
-        == field_in(segments[number], origin + i * width, width)
-      and stored_in<T>(before, start + i, width)
-        == field_in(before[number], origin + i * width, width)
-  } by {
-    division_is_unique(start + i, size, number, place + i - first)
-  }
 }
 
 proof fn ranges_join<T: Element, W: Writer>(
@@ -230,7 +197,6 @@ proof fn ranges_join<T: Element, W: Writer>(
   require are_written<T, W>(writer, segments, between, start, middle, last, width)
   claim are_written<T, W>(writer, segments, before, start, 0, last, width)
 
-  differ_in_more<T>(between, before, start, start + middle, start, start + last, width)
   differences_join<T>(
     segments,
     between,
@@ -271,33 +237,6 @@ proof fn rest_is_kept<T: Element>(
   } by {
     is_kept<T>(segments, before, start, end, width, index)
   }
-
-  prove every number in 0..segments.size {
-    ends_at(segments[number], bits_before<T>(number, size, width))
-  } by {
-    bits_before_grow<T>(number, end, size, width)
-  }
-}
-
-proof fn differ_in_segment<T: Element>(
-  segments: [List<u8>],
-  before: [List<u8>],
-  start: Int,
-  end: Int,
-  width: Width,
-) {
-  spec size = segment_size<T>()
-  spec (number, bit) = (start / size, start % size * width)
-
-  require 0 <= start <= end, start % size + end - start <= size
-  require segments.size == before.size, 0 <= number < segments.size
-  require every other in 0..segments.size { other == number or segments[other] == before[other] }
-  require is_same_outside(segments[number], before[number], bit, bit + (end - start) * width)
-
-  claim differ_only_in<T>(segments, before, start, end, width)
-
-  prove bits_before<T>(number, start, width) == bit
-  prove bits_before<T>(number, end, width) == bit + (end - start) * width
 }
 
 proof fn same_bits_keep_elements<T: Element>(
@@ -317,23 +256,8 @@ proof fn same_bits_keep_elements<T: Element>(
     stored_in<T>(segments, index, width) == stored_in<T>(before, index, width)
   } by {
     (number, bit) = (index / size, index % size * width)
-    lies_before<T>(index, 1, count, width)
     fields.same_fields(segments[number], bit, before[number], bit, width)
   }
-}
-
-// Elements that are in one segment, and come before `end`, are in the bits that come before it.
-proof fn lies_before<T: Element>(start: Int, count: Int, end: Int, width: Width) {
-  spec size = segment_size<T>()
-
-  require 0 <= start, 0 <= count, start + count <= end, start % size + count <= size
-
-  claim 0 <= start / size <= end / size
-  claim 0 <= start % size * width, 0 <= count * width
-  claim start % size * width + count * width <= bits_before<T>(start / size, end, width)
-
-  quotient_bound(end, size, start / size)
-  mul_monotonic(start % size + count, min(end - start / size * size, size), width)
 }
 
 // Two arrays are equal exactly when they have the same width and the same elements, however each
@@ -366,35 +290,13 @@ proof fn same_elements_have_same_bits<T: Element>(
   claim every n in 0..bits_before<T>(number, count, width) {
     is_set(a[number], n) == is_set(b[number], n)
   } by {
-    index = number * size + n / width
-    quotient_bound(n, width, min(count - number * size, size))
     index_splits(number, n / width, size)
-    prove has_bit(stored_in<T>(a, index, width), n % width) == is_set(a[number], n)
-    prove has_bit(stored_in<T>(b, index, width), n % width) == is_set(b[number], n)
   }
-}
-
-proof fn lies_in_run<T: Element>(segments: [List<u8>], start: Int, offset: Int, width: Width) {
-  spec size = segment_size<T>()
-
-  require 0 <= start, 0 <= offset, start % size + offset < size, 0 <= start / size < segments.size
-
-  claim stored_in<T>(segments, start + offset, width)
-    == field_in(segments[start / size], start % size * width + offset * width, width)
-
-  division_is_unique(start + offset, size, start / size, start % size + offset)
 }
 
 proof fn has_room_for_fewer<T: Element>(segments: [List<u8>], fewer: Int, size: Int, width: Width) {
   require 0 <= fewer <= size, has_room<T>(segments, size, width)
   claim has_room<T>(segments, fewer, width)
-
-  lies_before<T>(fewer, 0, size, width)
-  prove every number in 0..=fewer / segment_size<T>() {
-    segments[number].size >= padded_size(bits_before<T>(number, fewer, width))
-  } by {
-    bits_before_grow<T>(number, fewer, size, width)
-  }
 }
 
 proof fn run_has_room<T: Element>(
@@ -411,8 +313,6 @@ proof fn run_has_room<T: Element>(
 
   claim 0 <= start / size < segments.size
   claim (start % size * width + count * width) / 8 + fields.padding <= segments[start / size].size
-
-  lies_before<T>(start, count, end, width)
 }
 
 proof fn full_segments_add_up(segments: [List<u8>], full: Int) {

@@ -21,8 +21,6 @@ fn PackedArray.move(edit self, from: Size, to: Size, count: Size) {
   } else if is_near {
     @move_within_parts(from, to, count)
   } else {
-    proof has_room_for_fewer<T>(@segments, from + count, @size, @width)
-    proof has_room_for_fewer<T>(@segments, to + count, @size, @width)
     move_staged<T>(edit @segments, from, @width, to, @width, count)
     proof rest_is_kept<T>(@segments, old @segments, @size, to, to + count, @width)
   }
@@ -54,12 +52,8 @@ inline fn PackedArray.move_in_one_go(edit self, from: Size, to: Size, count: Siz
 
   prove every index in to..to + count {
     stored_in<T>(@segments, index, width) == stored_in<T>(old @segments, index - to + from, width)
-  } by {
-    lies_in_run<T>(@segments, to, index - to, width)
-    lies_in_run<T>(old @segments, from, index - to, width)
   }
 
-  proof differ_in_segment<T>(@segments, old @segments, to, to + count, width)
   proof rest_is_kept<T>(@segments, old @segments, @size, to, to + count, @width)
 }
 
@@ -78,16 +72,11 @@ fn PackedArray.move_within_parts(edit self, from: Size, to: Size, count: Size) {
   prove every number in 0..split.total() {
     slide.can_write(split.cut(number), split.cut(number + 1), @width)
   } by {
-    split.are_cut_at_steps(number)
     split.start_in_themselves(number)
     prove @has_edge(slide.edges[number], from, to, split.cut(number), split.cut(number + 1))
   }
 
-  proof has_room_for_fewer<T>(@segments, to + count, @size, @width)
   write_parts<T, Slide<T>>(edit @segments, @width, split, slide)
-  prove every index in to..to + count {
-    slide.leaves(index - to, stored_in<T>(@segments, index, @width), @width)
-  }
 
   proof rest_is_kept<T>(@segments, old @segments, @size, to, to + count, @width)
 }
@@ -99,7 +88,6 @@ fn PackedArray.save_edge(self, split: Parts, number: Size, from: Size) -> Packed
   claim @has_edge(result, from, split.start, split.cut(number), split.cut(number + 1))
 
   (first, last) = split.range(number)
-  proof split.are_cut_at_steps(number)
 
   // A part has no padding, so one that's too short to do without is all edge.
   distance = (split.start - from).abs()
@@ -172,15 +160,6 @@ Slide<T: Element> is Writer {
       edge_at,
       width,
     )
-
-    spec origin = bit - first * width
-    prove every i in first..last {
-      was = if target <= i - first < target + kept { i - target + source } else { i }
-      first <= was < last
-        and if @expects(was, field_in(old bytes, origin + was * width, width)) {
-          @leaves(i, field_in(bytes, origin + i * width, width), width)
-        }
-    }
   }
 }
 
@@ -197,13 +176,12 @@ inline fn slide_part<T: Element>(
   edge_at: Size,
   width: Width,
 ) {
-  claim never panics
-
   spec origin = bit - first * width
   proved require edge.width == width and bit + (kept + edge.size) * width <= 8 * bytes.size
   proved require kept == 0 or kept * width >= unpadded_bits
   proved require (source, target, edge_at) == (edge.size, 0, kept)
     or (source, target, edge_at) == (0, edge.size, 0)
+  claim never panics
   claim is_same_outside(bytes, old bytes, bit, bit + (kept + edge.size) * width)
   claim every i in first + target..first + target + kept {
     field_in(bytes, origin + i * width, width)
@@ -212,9 +190,6 @@ inline fn slide_part<T: Element>(
 
   claim every i in first + edge_at..first + edge_at + edge.size {
     field_in(bytes, origin + i * width, width) == edge.stored(i - first - edge_at)
-  } by {
-    prove field_in(bytes, bit + edge_at * width + (i - first - edge_at) * width, width)
-      == edge.stored(i - first - edge_at)
   }
 
   (from, to) = (bit + source * width, bit + target * width)
@@ -226,9 +201,6 @@ inline fn slide_part<T: Element>(
       == field_in(old bytes, origin + (i - target + source) * width, width)
   } by {
     j = i - first - target
-    mul_monotonic(0, j, width)
-    mul_monotonic(j + 1, kept, width)
     fields.same_fields(bytes, origin + i * width, moved, to + j * width, width)
-    prove field_in(moved, to + j * width, width) == field_in(old bytes, from + j * width, width)
   }
 }

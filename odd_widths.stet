@@ -100,7 +100,6 @@ pub inline fn PackedArray.at(self, index: Int) -> T {
   claim never panics
   claim identical(result, decode<T>(@stored(index), @width))
 
-  proof run_has_room<T>(@segments, index, 1, @size, @width)
   decode<T>(field_at<T>(@segments, index, @width), @width)
 }
 
@@ -150,7 +149,6 @@ pub fn PackedArray.truncate(edit self, size: Size) {
   claim every index in 0..@size { @stored(index) == (old self).stored(index) }
 
   if size >= @size { return }
-  proof bits_before_grow<T>(segment_of<T>(size), size, @size, @width)
   @size = size
   @segments.truncate(segment_of<T>(size) + 1)
   trim(edit @segments[segment_of<T>(size)], place_of<T>(size) * @width)
@@ -277,14 +275,12 @@ pub fn PackedArray.reverse_range(edit self, start: Int, end: Int) {
     return @reverse_long(start, end)
   }
 
-  proof run_has_room<T>(@segments, start, count, @size, @width)
   reversing.reverse_short(
     edit @segments[segment_of<T>(start)],
     place_of<T>(start) * @width,
     count,
     @width,
   )
-  proof differ_in_segment<T>(@segments, old @segments, start, end, @width)
   proof rest_is_kept<T>(@segments, old @segments, @size, start, end, @width)
 }
 
@@ -295,7 +291,6 @@ pub fn PackedArray.reserve(edit self, more: Size) {
   claim identical(self, old self)
 
   number = segment_of<T>(@size)
-  proof bits_before_grow<T>(number, @size, @size + more, @width)
   edit bytes = @segments[number]
   bytes.reserve_exact(segment_bytes<T>(number, as_size(@size + more), @width) - bytes.size)
 }

@@ -79,10 +79,9 @@ inline fn PackedArray.grow(edit self, more: Size) {
 
 // Completes the last segment, and adds more up to number `last`, which is left empty.
 fn add_segments(edit segments: List<List<u8>>, last: Size, full: Size) {
-  claim never panics
-
   spec count = old segments.size
   proved require 0 < count <= last and segments[count - 1].size <= full
+  claim never panics
   claim segments.size == last + 1 and segments[last].size == 0
   claim every number in 0..count - 1 { segments[number] == (old segments)[number] }
   claim every number in count - 1..last { segments[number].size == full }
@@ -93,16 +92,7 @@ fn add_segments(edit segments: List<List<u8>>, last: Size, full: Size) {
   }
 
   add_zeros(edit segments[segments.size - 1], full)
-  spec completed = segments
-  while segments.size < last {
-    invariant completed.size <= segments.size <= last
-    invariant every number in 0..completed.size { segments[number] == completed[number] }
-    invariant every number in completed.size..segments.size {
-      segments[number].size == full and every n: Int { not is_set(segments[number], n) }
-    }
-
-    segments.push(zero_bytes(full))
-  }
+  while segments.size < last { segments.push(zero_bytes(full)) }
 
   // A list that starts large is in huge pages sooner, which makes random access faster.
   var bytes = List<u8>()
@@ -152,11 +142,7 @@ fn shrink_segment(edit bytes: List<u8>) {
 
   // New zeros take no memory until they're written, so the cores share that cost too.
   var moved = List.filled(bytes.size, u8(0))
-  moved.parallel_chunks(huge_page, (at, edit page) => {
-    invariant every i in 0..min(at, bytes.size) { moved[i] == bytes[i] }
-
-    page.copy_from(bytes[at..at + page.size])
-  })
+  moved.parallel_chunks(huge_page, (at, edit page) => { page.copy_from(bytes[at..at + page.size]) })
 
   bytes = moved
 }
@@ -177,13 +163,10 @@ inline fn field_at<T: Element>(segments: [List<u8>], index: Size, width: Width) 
 inline fn PackedArray.store(edit self, index: Size, value: T) {
   proved require index < @size
   claim never panics
-  claim @stored(index) == value.to_word() & low_mask(@width) by {
-    fields.low_bits_are_masked(@stored(index), value.to_word(), @width)
-  }
+  claim @stored(index) == value.to_word() & low_mask(@width)
 
   claim @keeps_all_but(old self, index, index + 1)
 
-  proof run_has_room<T>(@segments, index, 1, @size, @width)
   if @segments.size == 1 {
     write_field(edit @segments[0], index * @width, @width, value.to_word())
   } else {
@@ -195,7 +178,6 @@ inline fn PackedArray.store(edit self, index: Size, value: T) {
     )
   }
 
-  proof differ_in_segment<T>(@segments, old @segments, index, index + 1, @width)
   proof rest_is_kept<T>(@segments, old @segments, @size, index, index + 1, @width)
 }
 
@@ -207,7 +189,6 @@ inline fn PackedSlice.first_run(self) -> Run {
 
   place = place_of<T>(@offset)
   size = min(@size, segment_size<T>() - place)
-  proof run_has_room<T>(@segments, @offset, size, @offset + @size, @width)
   Run { bytes: @segments[segment_of<T>(@offset)], start: place * @width, size, width: @width }
 }
 

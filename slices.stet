@@ -36,7 +36,6 @@ pub inline fn PackedSlice.slice(self, start: Int, end: Int) -> PackedSlice<T> {
   claim every index in 0..result.size { result.stored(index) == @stored(start + index) }
   claim never panics
 
-  proof has_room_for_fewer<T>(@segments, @offset + end, @offset + @size, @width)
   PackedSlice { ..self, offset: @offset + start, size: end - start }
 }
 
@@ -59,7 +58,6 @@ pub inline fn PackedSlice.at(self, index: Int) -> T {
   claim never panics
   claim identical(result, decode<T>(@stored(index), @width))
 
-  proof run_has_room<T>(@segments, @offset + index, 1, @offset + @size, @width)
   decode<T>(field_at<T>(@segments, @offset + index, @width), @width)
 }
 

@@ -15,7 +15,7 @@ inline fn PackedSlice.is_short(self) -> Bool { is_short<T>(@offset, @size, @widt
 // Returns how many elements a whole part has. That's a power of two, so a part is in one segment.
 fn part_size<T: Element>(width: Width) -> Size {
   claim never panics
-  claim result > 0 and result % 8 == 0 and segment_size<T>() % result == 0 by { cases width }
+  claim result > 0 and result % 8 == 0 and segment_size<T>() % result == 0
 
   min(T.part_bits >> u64(width - 1).bit_width(), segment_size<T>())
 }
@@ -58,7 +58,6 @@ inline fn PackedArray.write<T: Element, W: Writer>(edit self, start: Size, end: 
 
   claim are_written<T, W>(writer, @segments, old @segments, start, 0, end - start, @width)
 
-  proof has_room_for_fewer<T>(@segments, end, @size, @width)
   write_range<T, W>(edit @segments, @width, start, end, writer)
   proof rest_is_kept<T>(@segments, old @segments, @size, start, end, @width)
 }
@@ -90,7 +89,6 @@ inline fn write_range<T: Element, W: Writer>(
     )
   }
 
-  proof run_has_room<T>(segments, start, end - start, end, width)
   writer.write(
     edit segments[segment_of<T>(start)],
     place_of<T>(start) * width,
@@ -134,9 +132,7 @@ fn write_parts<T: Element, W: Writer>(
     spec skipped = segment_of<T>(at) * (segment_size<T>() / step)
     prove skipped * step == at - place
     proof whole.suit_stretch(split, skipped, writer, width)
-    proof run_has_room<T>(old segments, at, size, end, width)
     split.write_each(edit segments[segment_of<T>(at)], width, writer, done)
-    proof written_in_segment<T, W>(writer, segments, between, start, done, done + size, width)
     proof ranges_join<T, W>(
       writer,
       segments,

@@ -46,7 +46,6 @@ fn Stage.save(edit self, source: PackedSlice<T>) {
   claim @size == source.size
 
   split = Parts { start: 0, end: source.size, step: part_size<T>(@width) }
-  proof mul_monotonic(source.size, @room, @width)
   split.write_each(edit @bytes[fields.padding..], @width, source, 0)
   proof writers.fields_of_slice(
     @bytes,
@@ -62,7 +61,7 @@ fn Stage.save(edit self, source: PackedSlice<T>) {
 
 fn Stage.saved(self) -> Run {
   claim never panics
-  claim result.is_padded() by { mul_monotonic(@size, @room, @width) }
+  claim result.is_padded()
 
   Run { bytes: @bytes, start: 8 * fields.padding, size: @size, width: @width }
 }
@@ -178,9 +177,6 @@ inline fn Stage.move(
 
   @save(PackedSlice { segments, offset: from, width: @width, size: count })
   write_range<T, Stage<T>>(edit segments, width, to, to + count, self)
-  prove every index in to..to + count {
-    @leaves(index - to, stored_in<T>(segments, index, width), width)
-  }
 }
 
 // Reverses start..end by swapping runs from its two ends.
@@ -194,8 +190,6 @@ fn PackedArray.reverse_long(edit self, start: Size, end: Size) {
   while high - low > 1 {
     decreases high - low
     invariant start <= low and high <= end and @keeps_all_but(old self, start, end)
-    invariant front.width == @width and back.width == @width
-    invariant front.room == step and back.room == step
 
     // The last two runs may share the middle element, and agree on what goes there.
     count = min(step, (high - low).ceil_div(2))

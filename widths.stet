@@ -47,24 +47,10 @@ fn repack<T: Element>(edit segments: [List<u8>], size: Size, from: Width, to: Wi
   claim never panics
   claim is_laid_out<T>(segments, size, to)
 
-  prove every number in 0..segments.size {
-    bits_before<T>(number, size, min(from, to)) <= bits_before<T>(number, size, max(from, to))
-  } by {
-    mul_monotonic(
-      min(from, to),
-      max(from, to),
-      min(size - number * segment_size<T>(), segment_size<T>()),
-    )
-  }
-
   if to > from { make_room_for_width<T>(edit segments, size, to) }
-  prove has_room<T>(segments, size, from) and has_room<T>(segments, size, to)
   move_staged<T>(edit segments, 0, from, 0, to, size)
   for number in 0..segments.size {
     invariant every other in 0..number { ends_at(segments[other], bits_before<T>(other, size, to)) }
-    invariant every other in number..segments.size {
-      segments[other].size >= padded_size(bits_before<T>(other, size, to))
-    }
 
     trim(edit segments[number], segment_bits<T>(number, size, to))
   }

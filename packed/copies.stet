@@ -82,7 +82,6 @@ pub inline fn move_fields(edit bytes: [u8], from: Bits, to: Bits, count: Size, w
   claim every i in 0..count {
     field_in(bytes, to + i * width, width) == field_in(old bytes, from + i * width, width)
   } by {
-    mul_monotonic(i + 1, count, width)
     fields.same_fields(bytes, to + i * width, old bytes, from + i * width, width)
   }
 
@@ -106,6 +105,8 @@ pub simd fn copy_bits(run: Run, edit bytes: [u8], to: Bits) {
   var done = 0
   while done <= move.size - row_bytes {
     invariant done % row_bytes == 0 and 0 <= done <= move.size
+
+    // The rows so far are in place, and nothing else has changed.
     invariant is_spliced(
       bytes,
       old bytes,
@@ -231,8 +232,6 @@ inline fn Move.finish(
   source: ProofOnly<List<u8>>,
   before: ProofOnly<List<u8>>,
 ) {
-  claim never panics
-
   spec rows_end = 8 * (@to + @size / row_bytes * row_bytes)
   spec last_start = 8 * (@to + max(@size - row_bytes, 0))
   proved require @last < 8 * bytes.size
@@ -242,6 +241,7 @@ inline fn Move.finish(
     row_has(last_row, n) == is_set(source, last_start + n + @offset())
   }
 
+  claim never panics
   claim is_spliced(bytes, before, @start, @last + 1, source, @offset())
 
   if @size >= row_bytes {
@@ -250,7 +250,6 @@ inline fn Move.finish(
     store_first(edit bytes[@to..@to + @size], last_row)
   }
 
-  prove is_spliced(bytes, before, 8 * @to, 8 * (@to + @size), source, @offset())
   bytes[@start >> 3] = ends.first
   bytes[@last >> 3] = ends.last
 }

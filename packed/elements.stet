@@ -40,7 +40,7 @@ pub inline fn decode<T: Element>(field: u64, width: Width) -> T {
 }
 
 pub inline fn fits<T: Element>(value: T, width: Width) -> Bool {
-  claim result == is_in_range(value, width) by { cases width }
+  claim result == is_in_range(value, width)
 
   value.to_word() +% sign_bit<T>(width) <= low_mask(width)
 }
@@ -48,7 +48,7 @@ pub inline fn fits<T: Element>(value: T, width: Width) -> Bool {
 // Returns a word that's 0 exactly when the value fits. Adding the sign bit moves the range of
 // signed values onto the unsigned one.
 pub inline fn excess<T: Element>(value: T, width: Width) -> u64 {
-  claim (result == 0) == is_in_range(value, width) by { cases width }
+  claim (result == 0) == is_in_range(value, width)
 
   (value.to_word() +% sign_bit<T>(width)) & ~low_mask(width)
 }
@@ -95,8 +95,6 @@ pub proof fn too_wide_is_out_of_range<T: Element>(field: u64, width: Width, narr
   require every k in width..64 { not has_bit(field, k) }
   claim is_too_wide(field, width, narrow, T.is_signed)
     != is_in_range(decode<T>(field, width), narrow)
-
-  prove every k in 0..64 { k < width or not has_bit(field, k) }
 
   excess_bits_do_not_fit<T>(field, width, narrow)
 }

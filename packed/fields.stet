@@ -232,8 +232,6 @@ pub proof fn low_bits_are_masked(field: u64, word: u64, width: Width) {
 pub proof fn same_fields(a: [u8], a_start: Int, b: [u8], b_start: Int, width: Width) {
   require every k in 0..width { is_set(a, a_start + k) == is_set(b, b_start + k) }
   claim field_in(a, a_start, width) == field_in(b, b_start, width)
-
-  same_bits_are_equal(field_in(a, a_start, width), field_in(b, b_start, width))
 }
 
 pub proof fn bits_of_slice(bytes: [u8], low: Int, high: Int) {
@@ -246,14 +244,6 @@ pub proof fn same_strings(a: [u8], b: [u8]) {
   claim a == b
 
   prove every at in 0..a.size { a[at] == b[at] } by {
-    prove every k in 0..8 { has_bit(a[at], k) == has_bit(b[at], k) } by {
-      prove is_set(a, 8 * at + k) == is_set(b, 8 * at + k)
-    }
-
-    same_bytes(a[at], b[at])
+    prove every k in 0..8 { has_bit(a[at], k) == has_bit(b[at], k) }
   }
-}
-
-proof fn same_bytes(a: u8, b: u8) {
-  claim if every k in 0..8 { has_bit(a, k) == has_bit(b, k) } { a == b }
 }

@@ -13,7 +13,7 @@ pub type Steps = Int where 0 <= it <= max_steps
 
 // Returns the steps for the largest group of this width that fits in a word.
 pub inline fn steps_for(width: Width) -> Steps {
-  claim 32 < width << result <= 64 by { cases width }
+  claim 32 < width << result <= 64
 
   max_steps - u64(width - 1).bit_width()
 }

@@ -30,10 +30,6 @@ inline fn with_values<T: Element>(excess: Row, values: [T], first: Size, width: 
       and every i in first..min(first + row_size, values.size) { is_in_range(values[i], width) })
 
   words = words_from(values, first)
-  prove is_in_range(T.from_word(0), width)
-  prove every i in first..min(first + row_size, values.size) {
-    T.from_word(words[i - first]) == values[i]
-  }
 
   with_excess<T>(excess, words, width)
 }
@@ -68,14 +64,12 @@ pub simd fn unpack<T: Element>(run: Run, edit values: [T]) {
   while done <= values.size - row_size {
     invariant done <= values.size and 8 * at == start / 8 * 8 + done * width
 
-    proof mul_monotonic(done + row_size, run.size, width)
     bytes.prefetch(at + ahead)
     row = reader.read(bytes, at)
     for k in 0..row_size { values[done + k] = decode<T>(row[k] & mask, width) }
     (at, done) = (at + width, done + row_size)
   }
 
-  proof mul_monotonic(done, run.size, width)
   row = reader.read(bytes, at)
   var last = [T.from_word(0); row_size]
   for k in 0..row_size { last[k] = decode<T>(row[k] & mask, width) }

@@ -26,11 +26,8 @@ pub fn Parts.count(self) -> Size {
 pub fn Parts.range(self, number: Size) -> (Size, Size) {
   proved require number < @total()
   claim never panics
-  claim if number < @total() { result.0 == @cut(number) and result.1 == @cut(number + 1) } by {
-    mul_monotonic(@start / @step + number + 1, @end.ceil_div(@step), @step)
-  }
+  claim if number < @total() { result.0 == @cut(number) and result.1 == @cut(number + 1) }
 
-  proof @are_cut_at_steps(number)
   cut = (@start / @step + number) * @step
   (max(cut, @start) - @start, min(cut + @step, @end) - @start)
 }
@@ -38,11 +35,6 @@ pub fn Parts.range(self, number: Size) -> (Size, Size) {
 pub proof fn Parts.start_in_themselves(self, number: Int) {
   require @start < @end, 0 <= number < @total()
   claim (@start + @cut(number)) / @step - @start / @step == number
-
-  @are_cut_at_steps(number)
-  if number > 0 {
-    division_is_unique(@start + @cut(number), @step, @start / @step + number, 0)
-  }
 }
 
 // Returns the number of the part that has an element, counting from the first part's start.
@@ -73,8 +65,6 @@ pub fn Parts.write_each<W: Writer>(self, edit bytes: [u8], width: Width, writer:
   )
 
   (low, high) = (@start / @step * (@step / 8 * width), (@end * width).ceil_div(8))
-  proof whole_parts_are_bytes(@start / @step, @step, width)
-  prove 8 * low == @start * width - @start % @step * width
   @write_covered(edit bytes[low..high], width, writer, done)
   proof written_in_slice(
     writer,
@@ -105,23 +95,15 @@ inline fn Parts.write_covered<W: Writer>(
   done: Size,
 ) {
   proved require done + @end - @start <= 1 << 56 and @step <= 1 << 48
-  claim never panics
-
   spec origin = (@start % @step - done) * width
   proved require @start <= @end and @step % 8 == 0 and @suit(writer, done, width)
   proved require (@start % @step + @end - @start) * width <= 8 * bytes.size
+  claim never panics
   claim is_written(writer, bytes, old bytes, origin, done, done + @end - @start, width)
 
   (part_bytes, skipped) = (@step / 8 * width, @start % @step * width)
-  prove @cut(0) == 0
-  prove every number in 0..@total() { number <= number * part_bytes <= bytes.size } by {
-    @lie_in_their_bytes(number, width)
-    mul_monotonic(1, part_bytes, number)
-  }
 
   parallel.each_index(@count(), number => {
-    invariant is_written(writer, bytes, old bytes, origin, done, done + @cut(number), width)
-
     spec between = bytes
     spec (low, high) = (number * part_bytes, min((number + 1) * part_bytes, bytes.size))
     proof @lie_in_their_bytes(number, width)
@@ -154,11 +136,6 @@ inline fn Parts.write_covered<W: Writer>(
   })
 }
 
-proof fn whole_parts_are_bytes(count: Int, step: Int, width: Width) {
-  require step > 0, step % 8 == 0
-  claim 8 * (count * (step / 8 * width)) == count * step * width
-}
-
 proof fn Parts.lie_in_their_bytes(self, number: Int, width: Width) {
   spec (part_bytes, skipped) = (@step / 8 * width, @start % @step)
 
@@ -169,13 +146,6 @@ proof fn Parts.lie_in_their_bytes(self, number: Int, width: Width) {
     == if number == 0 { skipped * width } else { 8 * (number * part_bytes) }
   claim (skipped + @cut(number + 1)) * width <= 8 * ((number + 1) * part_bytes)
   claim @cut(number) * width <= @cut(number + 1) * width <= (@end - @start) * width
-
-  @are_cut_at_steps(number)
-  whole_parts_are_bytes(number, @step, width)
-  whole_parts_are_bytes(number + 1, @step, width)
-  mul_monotonic(skipped + @cut(number + 1), (number + 1) * @step, width)
-  mul_monotonic(@cut(number), @cut(number + 1), width)
-  mul_monotonic(@cut(number + 1), @end - @start, width)
 }
 
 pub proof fn Parts.are_cut_at_steps(self, number: Int) {
@@ -184,8 +154,6 @@ pub proof fn Parts.are_cut_at_steps(self, number: Int) {
   claim @cut(number + 1) == min((number + 1) * @step - @start % @step, @end - @start)
   claim 0 <= @cut(number) <= @cut(number + 1) <= @cut(number) + @step
   claim @start == @end or @cut(number) < @cut(number + 1)
-
-  mul_monotonic(@start / @step + number + 1, @end.ceil_div(@step), @step)
 }
 
 // The parts of a stretch that starts and ends at cuts are some of the whole range's parts.
@@ -229,11 +197,6 @@ proof fn Parts.include_part(self, stretch: Parts, skipped: Int, number: Int) {
 
   whole = stretch.start / @step + number
   mul_monotonic(whole + 1, stretch.end.ceil_div(@step), @step)
-  mul_nonnegative(number, @step)
-  prove 0 <= whole * @step < stretch.end and stretch.start < (whole + 1) * @step
-  prove end == @end or (whole + 1) * @step <= stretch.end
-  quotient_bound(@start, @step, whole + skipped + 1)
-  if own >= @total() { mul_monotonic(@end.ceil_div(@step), whole + skipped, @step) }
 }
 
 // If `step` divides `block`, no part crosses a multiple of that.

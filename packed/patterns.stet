@@ -8,7 +8,7 @@ const group_widths: List<Width> = List.filled_by(64, index => 64 - 64 % (index +
 
 // Returns how many bits of a word are taken by as many whole fields as fit in it.
 pub inline fn group_width(width: Width) -> Width {
-  claim result == 64 - 64 % width by { cases width }
+  claim result == 64 - 64 % width
 
   group_widths[width - 1]
 }
@@ -26,8 +26,6 @@ fn spaced_ones(width: Width) -> u64 {
 pub inline fn repeat(field: u64, width: Width) -> u64 {
   claim every k in 0..64 {
     has_bit(result, k) == (k < 64 - 64 % width and has_bit(field, k % width))
-  } by {
-    cases width
   }
 
   (field & low_mask(width)) *% repeated_ones[width - 1]

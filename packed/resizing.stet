@@ -63,8 +63,6 @@ fn narrow_twice(run: Run, edit bytes: [u8], to: Bits, width: Width) {
 
   var buffer = [u8(0); buffer_size + padding]
   for done in 0..run.size by buffer_size {
-    invariant is_same_outside(bytes, old bytes, to, to + run.size * width)
-
     size = min(buffer_size, run.size - done)
     narrow(run.slice(done, done + size), edit buffer, 0, 8)
     narrow(Run { bytes: buffer, start: 0, size, width: 8 }, edit bytes, to + done * width, width)
@@ -99,8 +97,5 @@ proof fn rows_keep_pace(number: Size, size: Size, steps: Steps, from: Width, to:
   }
 
   lanes = 1 << steps
-  prove to << steps == to * lanes and from << steps == from * lanes by { cases steps }
-  prove to << steps < 8 or from << steps > 64 or from <= 8 * to by { cases steps }
-  beyond = 8 * number * lanes - size
-  if beyond > 0 and from <= 8 * to { mul_monotonic(from, 8 * to, beyond) }
+  prove to << steps == to * lanes and from << steps == from * lanes
 }

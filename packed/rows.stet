@@ -77,7 +77,7 @@ const field_starts: List<Row> = List.filled_by(65, width => row_of(k => u64(k * 
 
 // Returns where eight fields start, counting from the byte that has bit `start`.
 pub inline fn starts_from(start: Int, width: Width) -> Row {
-  claim every k in 0..row_size { Int(result[k]) == k * width + (start & 7) } by { cases width }
+  claim every k in 0..row_size { Int(result[k]) == k * width + (start & 7) }
 
   row_of(k => field_starts[width][k] +% u64(start & 7))
 }
@@ -90,11 +90,7 @@ inline fn halves_at(bytes: [u8], at: Int) -> Halves {
   claim every n in 0..512 { has_bit(result[n / 32], n % 32) == is_set(bytes, 8 * at + n) }
 
   var halves = [u32(0); 2 * row_size]
-  for k in 0..2 * row_size {
-    invariant every n in 0..32 * k { has_bit(halves[n / 32], n % 32) == is_set(bytes, 8 * at + n) }
-
-    halves[k] = half_at(bytes, at + 4 * k)
-  }
+  for k in 0..2 * row_size { halves[k] = half_at(bytes, at + 4 * k) }
 
   halves
 }
@@ -172,8 +168,6 @@ pub inline fn Reader.read(self, bytes: [u8], at: Int) -> Row {
   claim never panics
   claim every k in 0..row_size, j in 0..@width {
     has_bit(result[k], j) == is_set(bytes, 8 * at + @shift + k * @width + j)
-  } by {
-    cases k
   }
 
   // A field that runs out of its word ends in the one where the next field starts.
@@ -181,12 +175,9 @@ pub inline fn Reader.read(self, bytes: [u8], at: Int) -> Row {
   high = row_of(k => if k == row_size - 1 { last[0] } else { low[k + 1] })
   prove every k in 0..row_size, j in 0..Int(@down[k]) + @width - 64 {
     has_bit(high[k], j) == is_set(bytes, 8 * at + (@shift + k * @width) / 64 * 64 + 64 + j)
-  } by {
-    cases k
   }
 
   row = row_of(k => straddled(low[k], high[k], @down[k], @up[k]))
-  prove every k in 0..row_size { row[k] == straddled(low[k], high[k], @down[k], @up[k]) }
   row
 }
 
@@ -204,8 +195,6 @@ inline fn Reader.shuffled(self, halves: Halves) -> Row {
   claim every k in 0..row_size, j in 0..64 {
     n = (@shift + k * @width) / 64 * 64 + j
     has_bit(result[k], j) == has_bit(halves[n / 32], n % 32)
-  } by {
-    cases k
   }
 
   var picked = [u32(0); 2 * row_size]
@@ -216,8 +205,6 @@ inline fn Reader.shuffled(self, halves: Halves) -> Row {
 inline fn row_of_halves(halves: Halves) -> Row {
   claim every k in 0..row_size, j in 0..64 {
     has_bit(result[k], j) == has_bit(halves[2 * k + j / 32], j % 32)
-  } by {
-    prove row_has(result, 64 * k + j) == has_bit(result[k], j)
   }
 
   var bytes = [u8(0); row_bytes]

@@ -93,33 +93,22 @@ pub simd fn find_too_wide(run: Run, narrow: Width, is_signed: Bool) -> Size? {
 
   claim if result is some(number) {
     number < run.size and is_too_wide(run.field(number), run.width, narrow, is_signed)
-  } by {
-    too_wide_has_excess(run, result else 0, narrow, is_signed)
   }
 
   dropped = repeat(~low_mask(narrow), run.width)
   scan = Scan(run, :forward)
   var done = 0
   while done < run.bits() {
-    invariant done >= 0 and done % 8 == 0 and done % run.width == 0
     invariant every n in 0..done { not is_excess(run, n, narrow, is_signed) }
 
     marks = scan.mark_excess(done, dropped, is_signed, proof_only(narrow))
     if marked_words(marks) != 0 {
       spec first = scan.first_mark(marks)
-      prove every n in done..done + first { not is_excess(run, n, narrow, is_signed) } by {
-        prove not scan.is_marked(marks, n - done)
-      }
+      prove every n in done..done + first { not is_excess(run, n, narrow, is_signed) }
 
-      prove is_excess(run, done + first, narrow, is_signed)
       return scan.first_marked(done, marks)
     }
 
-    prove every n in done..done + scan.row_bits { not is_excess(run, n, narrow, is_signed) } by {
-      prove not scan.is_marked(marks, n - done)
-    }
-
-    proof groups_keep_alignment(done, 8, scan.group_width, 0, run.width)
     done += scan.row_bits
   }
 
@@ -176,29 +165,12 @@ proof fn too_wide_has_excess(run: Run, number: Size, narrow: Width, is_signed: B
   prove every k in 0..run.width {
     is_excess(run, start + k, narrow, is_signed)
       == (k >= narrow and has_bit(field, k) != (is_signed and has_bit(field, k - 1)))
-  } by {
-    index_splits(number, k, run.width)
-  }
-
-  prove every n in start..start + run.width {
-    is_excess(run, n, narrow, is_signed)
-      == (n - start >= narrow
-        and has_bit(field, n - start) != (is_signed and has_bit(field, n - start - 1)))
-  } by {
-    index_splits(number, n - start, run.width)
   }
 }
 
 proof fn groups_keep_alignment(done: Int, k: Int, group: Width, bit: Int, width: Width) {
   require done >= 0, k >= 0, bit >= 0, done % width == 0, group % width == 0
   claim (done + k * group + bit) % width == bit % width
-
-  division_is_unique(
-    done + k * group + bit,
-    width,
-    done / width + k * (group / width) + bit / width,
-    bit % width,
-  )
 }
 
 // What a group is tested against: copies of a field, and the top bit of each of them.
@@ -320,10 +292,8 @@ inline fn Scan.first_mark(self, marks: Row) -> Int {
   }
 
   k = marked_words(marks).trailing_zeros()
-  prove k < 8 and marks[k] != 0 and every i in 0..k { marks[i] == 0 }
   bit = word_in(marks, k).trailing_zeros()
   prove has_bit(marks[k], bit) and every j in 0..bit { not has_bit(marks[k], j) }
-  proof if bit < @group_width { index_splits(k, bit, @group_width) }
   k * @group_width + bit
 }
 

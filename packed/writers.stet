@@ -67,8 +67,6 @@ pub proof fn written_in_slice<W: Writer>(
   claim is_written(writer, bytes, before, origin, first, last, width)
 
   bits_of_slice(bytes, low, high)
-  bits_of_slice(before, low, high)
-  prove is_same_outside(bytes, before, origin + first * width, origin + last * width)
   fields_of_slice(bytes, low, high, origin, first, last, width)
   fields_of_slice(before, low, high, origin, first, last, width)
 }
@@ -88,9 +86,6 @@ pub proof fn fields_of_slice(
     field_in(bytes, origin + i * width, width)
       == field_in(bytes[low..high], origin - 8 * low + i * width, width)
   } by {
-    mul_monotonic(first, i, width)
-    mul_monotonic(i + 1, last, width)
-    bits_of_slice(bytes, low, high)
     same_fields(bytes, origin + i * width, bytes[low..high], origin - 8 * low + i * width, width)
   }
 }
@@ -112,19 +107,15 @@ pub proof fn writes_join<W: Writer>(
   require is_written(writer, bytes, between, origin, middle, last, width)
   claim is_written(writer, bytes, before, origin, first, last, width)
 
-  mul_monotonic(first, middle, width)
-  mul_monotonic(middle, last, width)
   prove every i in first..middle {
     field_in(bytes, origin + i * width, width) == field_in(between, origin + i * width, width)
   } by {
-    mul_monotonic(i + 1, middle, width)
     same_fields(bytes, origin + i * width, between, origin + i * width, width)
   }
 
   prove every i in middle..last {
     field_in(before, origin + i * width, width) == field_in(between, origin + i * width, width)
   } by {
-    mul_monotonic(middle, i, width)
     same_fields(before, origin + i * width, between, origin + i * width, width)
   }
 }
