@@ -4,7 +4,10 @@
 import odd_widths { UnsignedArray, Width }
 import random
 
-const usage = "usage: bench SIZE WIDTH, with a size of at least 2 and a width from 1 to 64"
+const usage = "usage: bench SIZE WIDTH [SHAPE], with a size of at least 2 and a width from 1 to 64"
+
+// The clock counts microseconds, so a job is timed on enough arrays to have this many elements.
+const least_elements = 100_000
 
 // Lists are packed and unpacked in pieces of this size, as a caller with a huge array would.
 const piece_size = 4096
@@ -23,10 +26,20 @@ type Job =
   | reverse
   | fill
 
+// How many bits the values need, from the start of an array to its end.
+type Shape = level | rising
+
 // Random values that leave the top bit clear, so that no search can stop early.
-fn sample_values(size: Size, width: Width) -> List<u64> {
+fn sample_values(size: Size, width: Width, shape: Shape) -> List<u64> {
   var rng = random.new(1)
-  List.filled_by(size, _ => (rng.next() >> 1) >> (64 - width))
+  List.filled_by(size, index => {
+    bits = match shape {
+      :level => width - 1
+      :rising => index * width / size
+    }
+
+    (rng.next() >> 1) >> (63 - bits)
+  })
 }
 
 fn absent_value(width: Width) -> u64 { u64(1) << (width - 1) }
@@ -125,9 +138,9 @@ fn by_loop(job: Job, edit subject: Subject, source: UnsignedArray) -> Int {
   0
 }
 
-fn sample_array(size: Size, width: Width) -> UnsignedArray {
+fn sample_array(size: Size, width: Width, shape: Shape) -> UnsignedArray {
   // An odd period keeps the values from repeating in step with the words.
-  values = sample_values(100_003, width)
+  values = sample_values(min(size, 100_003), width, shape)
   var array = UnsignedArray.new(width)
   array.reserve(size)
   while array.size < size { array.extend(values.first_items(size - array.size)) }
@@ -138,25 +151,30 @@ fn milliseconds(time: Duration) -> Text {
   (time.float_seconds() * 1000.0).to_fixed(3).pad_start(11)
 }
 
-fn run_jobs(size: Size, width: Width) -> Bool {
-  source = sample_array(size, width)
-  var fast = Subject { array: source, piece: sample_values(piece_size, width) }
+fn run_jobs(size: Size, width: Width, shape: Shape) -> Bool {
+  source = sample_array(size, width, shape)
+  piece = sample_values(min(size, piece_size), width, shape)
+  var fast = List.filled_by(least_elements.ceil_div(size), _ => Subject { array: source, piece })
   var slow = copy fast
   var is_passing = true
 
   // A small array's times are noisy, so it gets the best of several rounds.
   rounds = if size <= 10_000_000 { 9 } else { 1 }
-  Console.print(
-    "{size.with_commas()} values of {width} bits take {source.byte_size().with_commas()} bytes"
-  )
+  bytes = source.byte_size().with_commas()
+  Console.print("{size.with_commas()} {shape} values of {width} bits take {bytes} bytes")
+  if fast.size > 1 {
+    Console.print("The times are for {fast.size.with_commas()} such arrays.")
+  }
+
   Console.print("                    bulk ms    loop ms")
   for job in Job.all {
     var bulk_time = 24h, loop_time = 24h, agree = true
     for _ in 0..rounds {
+      var bulk_answer = 0, loop_answer = 0
       start = Clock.monotonic()
-      bulk_answer = in_bulk(job, edit fast, source)
+      for edit subject in fast { bulk_answer += in_bulk(job, edit subject, source) }
       middle = Clock.monotonic()
-      loop_answer = by_loop(job, edit slow, source)
+      for edit subject in slow { loop_answer += by_loop(job, edit subject, source) }
       bulk_time = min(bulk_time, middle - start)
       loop_time = min(loop_time, Clock.monotonic() - middle)
       agree = agree and bulk_answer == loop_answer and fast == slow
@@ -174,12 +192,15 @@ fn run_jobs(size: Size, width: Width) -> Bool {
 }
 
 fn main() -> u8 {
-  if Env.args() is [size_text, width_text]
+  args = Env.args()
+  if args is [size_text, width_text, ..]
+      and args.size <= 3
+      and Shape.from_name(if args.size == 3 { "{args[2]}" } else { "level" }) is some(shape)
       and size_text.to_int() is some(size)
       and width_text.to_int() is some(width)
       and 2 <= size <= 1 << 56
       and 1 <= width <= 64 {
-    return if run_jobs(size, width) { 0 } else { 1 }
+    return if run_jobs(size, width, shape) { 0 } else { 1 }
   }
 
   Log.line(usage)
