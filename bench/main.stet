@@ -27,7 +27,7 @@ type Job =
   | fill
 
 // How many bits the values need, from the start of an array to its end.
-type Shape = level | rising
+type Shape = level | rising | falling | mixed | zeros
 
 // Random values that leave the top bit clear, so that no search can stop early.
 fn sample_values(size: Size, width: Width, shape: Shape) -> List<u64> {
@@ -36,6 +36,9 @@ fn sample_values(size: Size, width: Width, shape: Shape) -> List<u64> {
     bits = match shape {
       :level => width - 1
       :rising => index * width / size
+      :falling => (size - 1 - index) * width / size
+      :mixed => rng.below(width)
+      :zeros => 0
     }
 
     (rng.next() >> 1) >> (63 - bits)
