@@ -2,18 +2,27 @@
 
 part of odd_widths
 
+// Starting a search takes as long as reading dozens of elements, so narrowest_width measures this
+// many between one search and the next.
+const stretch_size = 1024
+
 // Returns the narrowest width that holds every element, which is 1 if there are none.
 pub fn PackedSlice.narrowest_width(self) -> Width {
   claim never panics
   claim if @size == 0 { result == 1 }
 
-  // This is one pass in all. Each value that raises the width is where the next scan starts.
-  var width: Width = 1, rest = self
-  while rest.find_too_wide(width) is some(index) {
-    decreases rest.size
+  // This is one pass in all. After each stretch, a search skips to the next value that raises the
+  // width, on all the cores, and gives up at once if none could.
+  var width: Width = 1, done: Size = 0
+  while done < @size {
+    decreases @size - done
 
-    width = elements.width_needed(rest.at(index))
-    rest = rest.slice(index + 1, rest.size)
+    stretch = @slice(done, min(done + stretch_size, @size)).first_run()
+    width = max(width, scans.narrowest_width(stretch, T.is_signed))
+    done += stretch.size
+    if done < @size {
+      done += (@slice(done, @size).find_too_wide(width) else break)
+    }
   }
 
   width

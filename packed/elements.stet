@@ -53,16 +53,6 @@ pub inline fn excess<T: Element>(value: T, width: Width) -> u64 {
   (value.to_word() +% sign_bit<T>(width)) & ~low_mask(width)
 }
 
-// Returns the narrowest width that holds a value.
-pub fn width_needed<T: Element>(value: T) -> Width {
-  claim never panics
-
-  word = value.to_word()
-  if not T.is_signed { return max(word.bit_width(), 1) }
-  magnitude = if Int.wrap(word) < 0 { ~word } else { word }
-  magnitude.bit_width() + 1
-}
-
 // Returns the value in a type that can hold either kind.
 pub fn exact<T: Element>(value: T) -> i128 {
   if T.is_signed { i128(Int.wrap(value.to_word())) } else { i128(value.to_word()) }

@@ -115,6 +115,37 @@ pub simd fn find_too_wide(run: Run, narrow: Width, is_signed: Bool) -> Size? {
   none
 }
 
+// Returns the narrowest width that holds each of the run's fields.
+pub simd fn narrowest_width(run: Run, is_signed: Bool) -> Width {
+  proved require run.is_padded()
+  claim never panics
+
+  // This gathers the bits that are excess at a width of 1. A wider one has just the higher of them.
+  dropped = repeat(~low_mask(1), run.width)
+  scan = Scan(run, :forward)
+  var excess = [u64(0); row_size], done = 0
+  while done <= run.bits() - scan.row_bits {
+    marks = scan.mark_excess(done, dropped, is_signed, proof_only(1))
+    excess = row_of(k => excess[k] | marks[k])
+    done += scan.row_bits
+  }
+
+  marks = scan.last_marks(done, group => excess_bits(group, dropped, is_signed))
+  var group = u64(0)
+  for k in 0..row_size { group |= excess[k] | marks[k] }
+  width_covering(group, run.width)
+}
+
+// Returns the narrowest width that has all the bits that are set in any of a group's fields.
+inline fn width_covering(group: u64, width: Width) -> Width {
+  var too_narrow = 0
+  for step in [32, 16, 8, 4, 2, 1] {
+    if group & repeat(~low_mask(too_narrow + step), width) != 0 { too_narrow += step }
+  }
+
+  too_narrow + 1
+}
+
 // Marks the bits that are excess. `dropped` has the bits of each field from `narrow` up.
 inline fn Scan.mark_excess(
   self,

@@ -53,6 +53,27 @@ test "one wide value counts wherever it is, unless it's outside the slice" {
   }
 }
 
+test "the narrowest width of values that grow" {
+  for width in 1..=64 {
+    values = List.filled_by(3000, index => smallest_signed(index * width / 3000 + 1))
+    array = SignedArray.of(64, values)
+    small = PackedArray<SignedTiny>.of(width, values.map(value => SignedTiny { value }))
+    for end in [1, 1024, 1025, 2049, 3000] {
+      needed = (end - 1) * width / 3000 + 1
+      expect array.slice(0, end).narrowest_width() == needed
+      expect small.slice(0, end).narrowest_width() == needed
+    }
+  }
+}
+
+test "one wide value counts on either side of a stretch's end" (width: Width) {
+  for index in [1023, 1024, 1025, 2999] {
+    var array = UnsignedArray.filled(width, 3000, 0)
+    array.set(index, largest_unsigned(width))
+    expect array.narrowest_width() == width and array.slice(0, index).narrowest_width() == 1
+  }
+}
+
 fn expect_round_trip<T: Element>(values: [T], narrow: Width, wide: Width) {
   original = pushed(narrow, values)
   var array = copy original
