@@ -40,6 +40,23 @@ pub fn narrow_signed(edit array: SignedArray, width: Width) {
   array.set_width(width)
 }
 
+// The narrowest width holds every value, and one bit less wouldn't.
+pub fn narrowest_unsigned(array: UnsignedArray) -> Width {
+  claim every index in 0..array.size { Int(array.at(index)) < 1 << result }
+  claim result == 1 or any index in 0..array.size { Int(array.at(index)) >= 1 << (result - 1) }
+
+  array.narrowest_width()
+}
+
+pub fn narrowest_signed(array: SignedArray) -> Width {
+  spec limit = 1 << (result - 1)
+  claim every index in 0..array.size { -limit <= array.at(index) < limit }
+  claim result == 1
+    or any index in 0..array.size { not (-limit / 2 <= array.at(index) < limit / 2) }
+
+  array.narrowest_width()
+}
+
 // However the ranges overlap, the copy has the values that its source had before the call.
 fn copy_within<T: Element>(edit array: PackedArray<T>, from: Size, to: Size, count: Size) {
   require from + count <= array.size, to + count <= array.size

@@ -166,7 +166,9 @@ fn PackedSlice.search_parts(self, direction: Direction, scan: pure fn(Run) -> Si
 
   claim if result is some(index) and direction is :forward {
     any number in 0..@parts().count() {
-      @scan_part(number, scan) returns _ and @scan_part(number, scan) == index
+      @scan_part(number, scan) returns _
+        and @scan_part(number, scan) == index
+        and @finds_none_before(number, scan)
     }
   }
 
@@ -198,11 +200,25 @@ fn PackedSlice.search_parts(self, direction: Direction, scan: pure fn(Run) -> Si
       }
     }
 
-    if found.first_where(index => index is not none) is some(index) { return index }
+    if found.find_where(index => index is not none) is some(k) {
+      prove if direction is :forward { @finds_none_before(done + k, scan) }
+      prove if direction is :forward {
+        @scan_part(done + k, scan) returns _ and @scan_part(done + k, scan) == found[k]
+      }
+
+      return found[k]
+    }
+
     done += batch
   }
 
   none
+}
+
+spec fn PackedSlice.finds_none_before(self, end: Int, scan: pure fn(Run) -> Size?) -> Bool {
+  every number in 0..min(end, @parts().total()) {
+    @scan_part(number, scan) returns _ and @scan_part(number, scan) is none
+  }
 }
 
 fn PackedSlice.scan_part(self, number: Size, scan: pure fn(Run) -> Size?) -> Size? {

@@ -9,19 +9,30 @@ const stretch_size = 1024
 // Returns the narrowest width that holds every element, which is 1 if there are none.
 pub fn PackedSlice.narrowest_width(self) -> Width {
   claim never panics
-  claim if @size == 0 { result == 1 }
+  claim @all_fit(result) and (result == 1 or not @all_fit(result - 1)) by {
+    @fit_unless_too_wide(result)
+    @fit_unless_too_wide(max(result - 1, 1))
+  }
 
   // This is one pass in all. After each stretch, a search skips to the next value that raises the
   // width, on all the cores, and gives up at once if none could.
   var width: Width = 1, done: Size = 0
   while done < @size {
     decreases @size - done
+    invariant done <= @size and every index in 0..done { not @is_too_wide_at(index, width) }
+    invariant width == 1 or any index in 0..@size { @is_too_wide_at(index, width - 1) }
 
     stretch = @slice(done, min(done + stretch_size, @size)).first_run()
     width = max(width, scans.narrowest_width(stretch, T.is_signed))
+    prove every index in done..done + stretch.size { stretch.field(index - done) == @stored(index) }
+
+    prove every index in 0..done + stretch.size { not @is_too_wide_at(index, width) }
+    prove width == 1 or any index in 0..@size { @is_too_wide_at(index, width - 1) }
     done += stretch.size
     if done < @size {
-      done += (@slice(done, @size).find_too_wide(width) else break)
+      rest = @slice(done, @size)
+      prove every index in done..@size { rest.stored(index - done) == @stored(index) }
+      done += rest.find_too_wide(width) else rest.size
     }
   }
 
@@ -31,7 +42,7 @@ pub fn PackedSlice.narrowest_width(self) -> Width {
 // Returns the narrowest width that holds every element, which is 1 if there are none.
 pub fn PackedArray.narrowest_width(self) -> Width {
   claim never panics
-  claim if @size == 0 { result == 1 }
+  claim @as_slice().all_fit(result) and (result == 1 or not @as_slice().all_fit(result - 1))
 
   @as_slice().narrowest_width()
 }
@@ -70,18 +81,24 @@ pub spec fn PackedSlice.all_fit(self, width: Width) -> Bool {
   every index in 0..@size { is_in_range(decode<T>(@stored(index), @width), width) }
 }
 
+spec fn PackedSlice.is_too_wide_at(self, index: Int, width: Int) -> Bool {
+  is_too_wide(@stored(index), @width, width, T.is_signed)
+}
+
+proof fn PackedSlice.fit_unless_too_wide(self, width: Width) {
+  claim every index in 0..@size {
+    @is_too_wide_at(index, width) != is_in_range(decode<T>(@stored(index), @width), width)
+  } by {
+    elements.too_wide_is_out_of_range<T>(@stored(index), @width, width)
+  }
+}
+
 // `start` is the index that the first element would have.
 fn PackedSlice.check_fits(self, start: Size, width: Width) fails DoesNotFit {
   claim never panics except [as_size]
   claim succeeds == @all_fit(width)
 
-  prove every index in 0..@size {
-    is_too_wide(@stored(index), @width, width, T.is_signed)
-      != is_in_range(decode<T>(@stored(index), @width), width)
-  } by {
-    elements.too_wide_is_out_of_range<T>(@stored(index), @width, width)
-  }
-
+  proof @fit_unless_too_wide(width)
   if @find_too_wide(width) is some(index) {
     fail DoesNotFit { index: as_size(start + index), value: elements.exact(@at(index)), width }
   }
@@ -94,10 +111,10 @@ fn PackedSlice.find_too_wide(self, width: Width) -> Size? {
     index < @size and is_too_wide(@stored(index), @width, width, T.is_signed)
   }
 
-  claim every index in 0..@size {
-    result is not none or not is_too_wide(@stored(index), @width, width, T.is_signed)
+  claim every index in 0..(result else @size) {
+    not is_too_wide(@stored(index), @width, width, T.is_signed)
   } by {
-    if result is none and width < @width and not @is_short() {
+    if width < @width and not @is_short() {
       number = @parts().number_of(index)
       prove @parts() returns _
         and @parts().number_of(index) returns _
@@ -105,7 +122,8 @@ fn PackedSlice.find_too_wide(self, width: Width) -> Size? {
       prove number < @parts().count()
       prove @part(number) returns _
       prove scans.find_too_wide(@part(number), width, T.is_signed) returns _
-      prove scans.find_too_wide(@part(number), width, T.is_signed) is none
+      prove index - @parts().cut(number)
+        < (scans.find_too_wide(@part(number), width, T.is_signed) else @part(number).size)
       prove @part(number).field(index - @parts().cut(number)) == @stored(index)
     }
   }

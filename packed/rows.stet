@@ -19,6 +19,26 @@ pub inline fn row_of(word: fn(Int) -> u64) -> Row {
   row
 }
 
+// Returns the bits that either row has.
+pub inline fn merged(a: Row, b: Row) -> Row {
+  claim every k in 0..row_size, j in 0..64 {
+    has_bit(result[k], j) == (has_bit(a[k], j) or has_bit(b[k], j))
+  }
+
+  row_of(k => a[k] | b[k])
+}
+
+// Returns the bits that any of a row's words has.
+pub inline fn union(row: Row) -> u64 {
+  claim every j in 0..64 {
+    has_bit(result, j) == any k in 0..row_size { has_bit(row[k], j) }
+  }
+
+  var word = u64(0)
+  for k in 0..row_size { word |= row[k] }
+  word
+}
+
 pub inline fn load_row(bytes: [u8], at: Int) -> Row {
   require 0 <= at <= bytes.size - row_bytes
   claim every n in 0..512 { row_has(result, n) == is_set(bytes, 8 * at + n) }

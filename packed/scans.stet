@@ -119,31 +119,124 @@ pub simd fn find_too_wide(run: Run, narrow: Width, is_signed: Bool) -> Size? {
 pub simd fn narrowest_width(run: Run, is_signed: Bool) -> Width {
   proved require run.is_padded()
   claim never panics
+  claim not has_too_wide(run, result, is_signed) by { excess_is_too_wide(run, result, is_signed) }
+  claim result == 1 or has_too_wide(run, result - 1, is_signed) by {
+    excess_is_too_wide(run, max(result - 1, 1), is_signed)
+  }
 
   // This gathers the bits that are excess at a width of 1. A wider one has just the higher of them.
   dropped = repeat(~low_mask(1), run.width)
   scan = Scan(run, :forward)
   var excess = [u64(0); row_size], done = 0
   while done <= run.bits() - scan.row_bits {
+    invariant 0 <= done <= run.bits() and done % 8 == 0 and done % run.width == 0
+    invariant has_gathered(excess, run, done, is_signed)
+
     marks = scan.mark_excess(done, dropped, is_signed, proof_only(1))
-    excess = row_of(k => excess[k] | marks[k])
+    proof scan.gathers_row(excess, marks, done, done + scan.row_bits, is_signed)
+    excess = rows.merged(excess, marks)
     done += scan.row_bits
   }
 
-  marks = scan.last_marks(done, group => excess_bits(group, dropped, is_signed))
-  var group = u64(0)
-  for k in 0..row_size { group |= excess[k] | marks[k] }
-  width_covering(group, run.width)
+  marks = scan.within_run(scan.mark_excess(done, dropped, is_signed, proof_only(1)), done)
+  proof scan.gathers_row(excess, marks, done, run.bits(), is_signed)
+  width_covering(rows.merged(excess, marks), run.width)
 }
 
-// Returns the narrowest width that has all the bits that are set in any of a group's fields.
-inline fn width_covering(group: u64, width: Width) -> Width {
+pub spec fn has_too_wide(run: Run, narrow: Int, is_signed: Bool) -> Bool {
+  any number in 0..run.size { is_too_wide(run.field(number), run.width, narrow, is_signed) }
+}
+
+// Says whether any of the run's first `end` bits is excess.
+spec fn has_excess(run: Run, end: Int, narrow: Int, is_signed: Bool) -> Bool {
+  any n in 0..end { is_excess(run, n, narrow, is_signed) }
+}
+
+// Says whether a row marks a bit that's at least `narrow` into its field.
+spec fn reaches(marks: Row, width: Width, narrow: Int) -> Bool {
+  any k in 0..row_size, j in 0..64 - 64 % width { has_bit(marks[k], j) and j % width >= narrow }
+}
+
+spec fn has_gathered(excess: Row, run: Run, end: Int, is_signed: Bool) -> Bool {
+  every narrow in 1..=64 {
+    reaches(excess, run.width, narrow) == has_excess(run, end, narrow, is_signed)
+  }
+}
+
+proof fn Scan.gathers_row(self, excess: Row, marks: Row, done: Int, end: Int, is_signed: Bool) {
+  require 0 <= done <= end <= done + @row_bits, done % @run.width == 0
+  require has_gathered(excess, @run, done, is_signed)
+  require every k in 0..row_size, j in 0..@group_width {
+    n = done + k * @group_width + j
+    has_bit(marks[k], j) == (n < end and is_excess(@run, n, 1, is_signed))
+  }
+
+  claim has_gathered(rows.merged(excess, marks), @run, end, is_signed)
+
+  prove every narrow in 1..=64 {
+    reaches(marks, @run.width, narrow)
+      == any n in done..end { is_excess(@run, n, narrow, is_signed) }
+  } by {
+    prove every k in 0..row_size, j in 0..@group_width {
+      (done + k * @group_width + j) % @run.width == j % @run.width
+    } by {
+      groups_keep_alignment(done, k, @group_width, j, @run.width)
+    }
+
+    prove every n in done..end {
+      not is_excess(@run, n, narrow, is_signed) or reaches(marks, @run.width, narrow)
+    } by {
+      (k, j) = ((n - done) / @group_width, (n - done) % @group_width)
+      prove 0 <= k < row_size and n == done + k * @group_width + j
+      groups_keep_alignment(done, k, @group_width, j, @run.width)
+      prove has_bit(marks[k], j) == is_excess(@run, n, 1, is_signed)
+    }
+  }
+
+  prove every narrow in 1..=64 {
+    reaches(rows.merged(excess, marks), @run.width, narrow)
+      == (reaches(excess, @run.width, narrow) or reaches(marks, @run.width, narrow))
+  }
+}
+
+proof fn excess_is_too_wide(run: Run, narrow: Width, is_signed: Bool) {
+  claim has_too_wide(run, narrow, is_signed) == has_excess(run, run.bits(), narrow, is_signed)
+
+  prove every number in 0..run.size {
+    not is_too_wide(run.field(number), run.width, narrow, is_signed)
+      or has_excess(run, run.bits(), narrow, is_signed)
+  } by {
+    too_wide_has_excess(run, number, narrow, is_signed)
+    mul_monotonic(number + 1, run.size, run.width)
+  }
+
+  prove every n in 0..run.bits() {
+    not is_excess(run, n, narrow, is_signed) or has_too_wide(run, narrow, is_signed)
+  } by {
+    prove n / run.width < run.size
+    too_wide_has_excess(run, n / run.width, narrow, is_signed)
+  }
+}
+
+// Returns the narrowest width that has each marked bit of a row's fields, by a binary search.
+inline fn width_covering(marks: Row, width: Width) -> Width {
+  claim never panics
+  claim not reaches(marks, width, result) and (result == 1 or reaches(marks, width, result - 1))
+
+  group = rows.union(marks)
   var too_narrow = 0
   for step in [32, 16, 8, 4, 2, 1] {
-    if group & repeat(~low_mask(too_narrow + step), width) != 0 { too_narrow += step }
+    if is_cut(group, width, too_narrow + step) { too_narrow += step }
   }
 
   too_narrow + 1
+}
+
+// Says whether narrowing a group's fields would drop a bit that's set.
+inline fn is_cut(group: u64, width: Width, narrow: Width) -> Bool {
+  claim result == any j in 0..64 - 64 % width { has_bit(group, j) and j % width >= narrow }
+
+  group & repeat(~low_mask(narrow), width) != 0
 }
 
 // Marks the bits that are excess. `dropped` has the bits of each field from `narrow` up.
@@ -265,14 +358,22 @@ inline fn Scan.last_marks(self, done: Int, mark: fn(u64) -> u64) -> Row {
   proved require 0 <= done <= @run.bits()
   claim @are_in_run(result, done)
 
-  marks = @marks(done, mark)
+  @within_run(@marks(done, mark), done)
+}
+
+inline fn Scan.within_run(self, marks: Row, done: Int) -> Row {
+  proved require 0 <= done <= @run.bits()
+  claim every k in 0..row_size, j in 0..64 {
+    has_bit(result[k], j) == (has_bit(marks[k], j) and done + k * @group_width + j < @run.bits())
+  }
+
   starts = starts_from(0, @group_width)
   left = u64(@run.bits() - done)
   row_of(k => lowest_bits(marks[k], max(left, starts[k]) - starts[k]))
 }
 
 inline fn lowest_bits(word: u64, count: u64) -> u64 {
-  claim every j in 0..64 { not has_bit(result, j) or u64(j) < count }
+  claim every j in 0..64 { has_bit(result, j) == (has_bit(word, j) and u64(j) < count) }
 
   word & ~shifted_up(u64.max_value(), count)
 }
