@@ -63,6 +63,7 @@ pub fn PackedArray.new(width: Width) -> PackedArray<T> {
 pub fn PackedArray.filled(width: Width, size: Size, value: T) -> PackedArray<T> fails DoesNotFit {
   claim never panics
   claim succeeds == is_in_range(value, width)
+  claim if succeeds { result.size == size and result.width == width }
 
   check_fits(value, 0, width)
   var array = PackedArray<T>.zeros(width, size)
@@ -90,6 +91,8 @@ pub fn PackedArray.byte_size(self) -> Int {
 // Returns an element, or none if the index is out of bounds.
 pub inline fn PackedArray.get(self, index: Int) -> T? {
   claim never panics
+  claim (result is none) == (index < 0 or index >= @size)
+  claim if result is some(value) { identical(value, @at(index)) }
 
   if 0 <= index < @size { @at(index) } else { none }
 }
@@ -176,6 +179,7 @@ pub fn PackedArray.fill(edit self, value: T) fails DoesNotFit {
   claim never panics
   claim succeeds == is_in_range(value, @width)
   claim if fails { identical(self, old self) }
+  claim @size == old @size
 
   @fill_range(0, @size, value)
 }

@@ -48,6 +48,8 @@ pub fn PackedSlice.is_empty(self) -> Bool {
 // Returns an element, or none if the index is out of bounds.
 pub inline fn PackedSlice.get(self, index: Int) -> T? {
   claim never panics
+  claim (result is none) == (index < 0 or index >= @size)
+  claim if result is some(value) { identical(value, @at(index)) }
 
   if 0 <= index < @size { @at(index) } else { none }
 }
