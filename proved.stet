@@ -69,6 +69,17 @@ fn copy_within<T: Element>(edit array: PackedArray<T>, from: Size, to: Size, cou
   array.copy_items(from, to, count)
 }
 
+// Two arrays are equal exactly when they have the same width and values, however each came by them.
+fn are_equal<T: Element>(a: PackedArray<T>, b: PackedArray<T>) -> Bool {
+  claim result
+    == (a.width == b.width
+      and a.size == b.size
+      and every index in 0..a.size { a.at(index) == b.at(index) })
+
+  proof a.equal_by_elements(b)
+  a == b
+}
+
 // A generic function is proved for the types that it's used with, so these use all of them.
 pub fn use_unsigned(values: [u64], value: u64) { use_every_call(values, value) }
 pub fn use_signed(values: [Int], value: Int) { use_every_call(values, value) }
@@ -88,6 +99,7 @@ fn use_every_call<T: Element>(values: [T], value: T) {
   copy_within(edit array, 0, 1, 1)
   array.set_width(array.narrowest_width())
   array.shrink_to_fit()
+  _ = are_equal(array, other)
   _ = (array.find(value), array.find_last(value), array.count(value), array.has(value))
   _ = (array.is_empty(), array.byte_size(), array.list(), array.values().list())
   _ = (array.as_slice().get(0), array.as_slice().to_array())
