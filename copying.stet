@@ -17,7 +17,7 @@ pub fn PackedSlice.to_array(self) -> PackedArray<T> {
 // Overwrites the elements from `index` on. To copy within one array, use copy_items.
 pub fn PackedArray.copy_from(edit self, index: Int, source: PackedSlice<T>) fails DoesNotFit {
   require 0 <= index <= @size - source.size
-  claim never panics except [as_size]
+  claim never panics
   claim if succeeds and source.width == @width { @has_slice(source, index) }
   claim @keeps_all_but(old self, index, index + source.size)
   claim succeeds == source.all_fit(@width)

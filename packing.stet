@@ -5,7 +5,7 @@ part of odd_widths
 // Returns an array of these values.
 pub fn PackedArray.of(width: Width, values: [T]) -> PackedArray<T> fails DoesNotFit {
   claim succeeds == every value in values { is_in_range(value, width) }
-  claim never panics except [as_size]
+  claim never panics
   claim if succeeds { result.size == values.size and result.width == width }
 
   var array = PackedArray<T>.new(width)
@@ -34,7 +34,7 @@ pub fn PackedArray.extend(edit self, values: [T]) fails DoesNotFit {
 pub fn PackedArray.pack_from(edit self, index: Int, values: [T]) fails DoesNotFit {
   require 0 <= index <= @size - values.size
   claim succeeds == every value in values { is_in_range(value, @width) }
-  claim never panics except [as_size]
+  claim never panics
   claim @keeps_all_but(old self, index, index + values.size)
   claim if fails { identical(self, old self) }
 

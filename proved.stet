@@ -1,7 +1,7 @@
 // SPEC.md's promises, as a caller sees them. Nothing imports this file, which is only here for its
 // proofs.
 
-import ./odd_widths { PackedArray, SignedArray, UnsignedArray, Width }
+import ./odd_widths { PackedArray, PackedSlice, SignedArray, UnsignedArray, Width }
 import ./packed/elements { Element }
 
 pub fn set_unsigned(edit array: UnsignedArray, index: Int, value: u64) {
@@ -80,6 +80,38 @@ fn are_equal<T: Element>(a: PackedArray<T>, b: PackedArray<T>) -> Bool {
   a == b
 }
 
+type Growth = push | insert | extend | insert_from | extend_from | grow_to | reserve
+
+// The calls' own claims allow any panic in as_size. It's only there for more than 2^56 elements.
+fn grow_within_limit<T: Element>(
+  edit array: PackedArray<T>,
+  growth: Growth,
+  index: Size,
+  values: [T],
+  value: T,
+  source: PackedSlice<T>,
+) {
+  spec added = match growth {
+    :push | :insert => 1
+    :extend => values.size
+    :insert_from | :extend_from | :reserve => source.size
+    :grow_to => 0
+  }
+
+  proved require index <= array.size and array.size + added <= 1 << 56
+  claim never panics
+
+  match growth {
+    :push => array.push(value)
+    :insert => array.insert(index, value)
+    :extend => array.extend(values)
+    :insert_from => array.insert_from(index, source)
+    :extend_from => array.extend_from(source)
+    :grow_to => array.grow_to(source.size, value)
+    :reserve => array.reserve(source.size)
+  }
+}
+
 // A generic function is proved for the types that it's used with, so these use all of them.
 pub fn use_unsigned(values: [u64], value: u64) { use_every_call(values, value) }
 pub fn use_signed(values: [Int], value: Int) { use_every_call(values, value) }
@@ -87,6 +119,7 @@ pub fn use_signed(values: [Int], value: Int) { use_every_call(values, value) }
 fn use_every_call<T: Element>(values: [T], value: T) {
   other = PackedArray<T>.of(19, values)
   var array = PackedArray<T>.filled(19, values.size, value)
+  grow_within_limit(edit array, :grow_to, 0, values, value, other.as_slice())
   array.copy_from(0, other.as_slice())
   array.extend_from(other.as_slice())
   array.pack_from(0, values)

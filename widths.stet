@@ -50,7 +50,7 @@ pub fn PackedArray.narrowest_width(self) -> Width {
 // Repacks the elements in place. If any of them wouldn't fit, this fails with the first such one,
 // and changes nothing. The words that narrowing frees stay reserved until shrink_to_fit is called.
 pub fn PackedArray.set_width(edit self, width: Width) fails DoesNotFit {
-  claim never panics except [as_size]
+  claim never panics
   claim succeeds == (old self).as_slice().all_fit(width)
   claim if succeeds { @width == width and @size == old @size }
   claim if fails { identical(self, old self) }
