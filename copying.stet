@@ -21,6 +21,7 @@ pub fn PackedArray.copy_from(edit self, index: Int, source: PackedSlice<T>) fail
   claim if succeeds and source.width == @width { @has_slice(source, index) }
   claim @keeps_all_but(old self, index, index + source.size)
   claim succeeds == source.all_fit(@width)
+  claim if fails DoesNotFit(refusal) { source.is_refused_by(refusal, index, @width) }
   claim if fails { identical(self, old self) }
 
   // The destination comes from memory while the source is checked.
@@ -42,6 +43,7 @@ pub fn PackedArray.insert_from(edit self, index: Int, source: PackedSlice<T>) fa
   }
 
   claim succeeds == source.all_fit(@width)
+  claim if fails DoesNotFit(refusal) { source.is_refused_by(refusal, index, @width) }
   claim if fails { identical(self, old self) }
 
   source.check_fits(index, @width)
@@ -58,6 +60,7 @@ pub fn PackedArray.extend_from(edit self, source: PackedSlice<T>) fails DoesNotF
   claim if succeeds and source.width == @width { @has_slice(source, old @size) }
   claim never panics except [as_size]
   claim succeeds == source.all_fit(@width)
+  claim if fails DoesNotFit(refusal) { source.is_refused_by(refusal, @size, @width) }
   claim if fails { identical(self, old self) }
 
   @insert_from(@size, source)

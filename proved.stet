@@ -1,7 +1,7 @@
 // SPEC.md's promises, as a caller sees them. Nothing imports this file, which is only here for its
 // proofs.
 
-import ./odd_widths { PackedArray, PackedSlice, SignedArray, UnsignedArray, Width }
+import ./odd_widths { DoesNotFit, PackedArray, PackedSlice, SignedArray, UnsignedArray, Width }
 import ./packed/elements { Element }
 
 pub fn set_unsigned(edit array: UnsignedArray, index: Int, value: u64) {
@@ -28,6 +28,7 @@ pub fn set_signed(edit array: SignedArray, index: Int, value: Int) {
 pub fn narrow_unsigned(edit array: UnsignedArray, width: Width) {
   claim fails == any index in 0..old array.size { Int((old array).at(index)) >= 1 << width }
   claim if fails { identical(array, old array) } else { array.width == width }
+  claim if fails DoesNotFit { index, value, .. } { value == i128(array.at(index)) }
 
   array.set_width(width)
 }
@@ -36,6 +37,7 @@ pub fn narrow_signed(edit array: SignedArray, width: Width) {
   spec limit = 1 << (width - 1)
   claim fails == any index in 0..old array.size { not (-limit <= (old array).at(index) < limit) }
   claim if fails { identical(array, old array) } else { array.width == width }
+  claim if fails DoesNotFit { index, value, .. } { value == i128(array.at(index)) }
 
   array.set_width(width)
 }

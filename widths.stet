@@ -52,6 +52,7 @@ pub fn PackedArray.narrowest_width(self) -> Width {
 pub fn PackedArray.set_width(edit self, width: Width) fails DoesNotFit {
   claim never panics
   claim succeeds == (old self).as_slice().all_fit(width)
+  claim if fails DoesNotFit(refusal) { (old self).as_slice().is_refused_by(refusal, 0, width) }
   claim if succeeds { @width == width and @size == old @size }
   claim if fails { identical(self, old self) }
 
@@ -81,6 +82,16 @@ pub spec fn PackedSlice.all_fit(self, width: Width) -> Bool {
   every index in 0..@size { is_in_range(decode<T>(@stored(index), @width), width) }
 }
 
+// Says that a refusal names the first element that's outside a width's range. `start` is the index
+// that the slice's first element would have.
+pub spec fn PackedSlice.is_refused_by(self, refusal: DoesNotFit, start: Int, width: Width) -> Bool {
+  first = refusal.index - start
+  refusal.width == width
+    and 0 <= first < @size
+    and refusal.value == elements.exact(@at(first))
+    and every index in 0..=first { is_in_range(@at(index), width) == (index < first) }
+}
+
 spec fn PackedSlice.is_too_wide_at(self, index: Int, width: Int) -> Bool {
   is_too_wide(@stored(index), @width, width, T.is_signed)
 }
@@ -97,6 +108,7 @@ proof fn PackedSlice.fit_unless_too_wide(self, width: Width) {
 fn PackedSlice.check_fits(self, start: Size, width: Width) fails DoesNotFit {
   claim never panics except [as_size]
   claim succeeds == @all_fit(width)
+  claim if fails DoesNotFit(refusal) { @is_refused_by(refusal, start, width) }
 
   proof @fit_unless_too_wide(width)
   if @find_too_wide(width) is some(index) {

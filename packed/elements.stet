@@ -55,6 +55,8 @@ pub inline fn excess<T: Element>(value: T, width: Width) -> u64 {
 
 // Returns the value in a type that can hold either kind.
 pub fn exact<T: Element>(value: T) -> i128 {
+  claim never panics
+
   if T.is_signed { i128(Int.wrap(value.to_word())) } else { i128(value.to_word()) }
 }
 
