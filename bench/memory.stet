@@ -55,6 +55,24 @@ fn exercise(size: Size) {
   measure("truncate and shrink", narrow / 10, wide + segment, () => array.shrink_to_fit())
 }
 
+// The peak in `exercise` would hide this one's, so it gets a process of its own. The array is grown
+// without `reserve`, which mustn't cost a second copy either.
+fn truncate_and_shrink(size: Size) {
+  Console.print("{size.with_commas()} elements, of which a tenth are kept")
+  var array = UnsignedArray.new(19)
+  (whole, kept) = (packed(size, 19), packed(size / 10, 19))
+  measure("grow", whole, whole, () => {
+    while array.size < size { array.grow_to(min(array.size + 100_000, size), 1) }
+  })
+
+  // Truncating frees the later segments, and shrinking then copies just what's kept.
+  array.truncate(size / 10)
+  peak = max(whole, packed(min(size, segment_size), 19) + kept)
+  measure("truncate and shrink", kept, peak, () => array.shrink_to_fit())
+}
+
 fn main() {
-  exercise(Env.args().first()?.to_int() else panic("give the number of elements"))
+  args = Env.args()
+  size = args.first()?.to_int() else panic("give the number of elements")
+  if args is [_, "truncate"] { truncate_and_shrink(size) } else { exercise(size) }
 }

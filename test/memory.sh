@@ -11,3 +11,5 @@ mkdir -p tmp
 stet build bench/memory.stet -o tmp/memory
 STET_CORES=4 tmp/memory 100000000  # One segment.
 STET_CORES=4 tmp/memory 500000000  # Four of them.
+STET_CORES=4 tmp/memory 100000000 truncate
+STET_CORES=4 tmp/memory 500000000 truncate
