@@ -38,7 +38,9 @@ spec fn has_room<T: Element>(segments: [List<u8>], size: Int, width: Width) -> B
   }
 }
 
-spec fn PackedArray.stored(self, index: Int) -> u64 { stored_in<T>(@segments, index, @width) }
+internal spec fn PackedArray.stored(self, index: Int) -> u64 {
+  stored_in<T>(@segments, index, @width)
+}
 
 // Says that only the elements in start..end have changed.
 spec fn PackedArray.keeps_all_but(self, before: PackedArray<T>, start: Int, end: Int) -> Bool {
@@ -264,14 +266,6 @@ proof fn same_bits_keep_elements<T: Element>(
 // came by them.
 pub proof fn PackedArray.equal_by_elements(self, other: PackedArray<T>) {
   claim (self == other) == @keeps_all_but(other, 0, 0)
-  claim every index in 0..min(@size, other.size) {
-    @width != other.width
-      or identical(@at(index), other.at(index)) == (@stored(index) == other.stored(index))
-  } by {
-    if @width == other.width {
-      elements.fields_decode_apart<T>(@stored(index), other.stored(index), @width)
-    }
-  }
 
   if @keeps_all_but(other, 0, 0) {
     prove every number in 0..@segments.size { @segments[number] == other.segments[number] } by {

@@ -2,7 +2,7 @@
 // proofs.
 
 import ./odd_widths { DoesNotFit, PackedArray, PackedSlice, SignedArray, UnsignedArray, Width }
-import ./packed/elements { Element }
+import ./packed/elements { Element, decode }
 
 pub fn set_unsigned(edit array: UnsignedArray, index: Int, value: u64) {
   require 0 <= index < array.size
@@ -79,7 +79,20 @@ fn are_equal<T: Element>(a: PackedArray<T>, b: PackedArray<T>) -> Bool {
       and every index in 0..a.size { a.at(index) == b.at(index) })
 
   proof a.equal_by_elements(b)
+  prove every index in 0..min(a.size, b.size) {
+    a.width != b.width or (a.at(index) == b.at(index)) == (a.stored(index) == b.stored(index))
+  } by {
+    if a.width == b.width {
+      fields_decode_apart<T>(a.stored(index), b.stored(index), a.width)
+    }
+  }
+
   a == b
+}
+
+proof fn fields_decode_apart<T: Element>(a: u64, b: u64, width: Width) {
+  require every k in 0..64 { k < width or not (has_bit(a, k) or has_bit(b, k)) }
+  claim identical(decode<T>(a, width), decode<T>(b, width)) == (a == b) by bits
 }
 
 type Growth = push | insert | extend | insert_from | extend_from | grow_to | reserve

@@ -68,11 +68,6 @@ pub proof fn signed_value_decodes(value: Int, width: Width) {
   }
 }
 
-pub proof fn fields_decode_apart<T: Element>(a: u64, b: u64, width: Width) {
-  require every k in 0..64 { k < width or not (has_bit(a, k) or has_bit(b, k)) }
-  claim identical(decode<T>(a, width), decode<T>(b, width)) == (a == b) by bits
-}
-
 // An unsigned value fits in `narrow` bits if the bits that narrowing would drop are all 0, and a
 // signed one if each of them repeats the bit below it.
 pub spec fn is_too_wide(field: u64, width: Int, narrow: Int, is_signed: Bool) -> Bool {
