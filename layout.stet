@@ -180,8 +180,6 @@ proof fn written_in_segment<T: Element, W: Writer>(
   require is_written(writer, segments[number], before[number], origin, first, last, width)
 
   claim are_written<T, W>(writer, segments, before, start, first, last, width)
-
-  prove bits_before<T>(number, start + last, width) == origin + last * width
 }
 
 proof fn ranges_join<T: Element, W: Writer>(

@@ -10,7 +10,6 @@ const stretch_size = 1024
 pub fn PackedSlice.narrowest_width(self) -> Width {
   claim never panics
   claim @all_fit(result) and (result == 1 or not @all_fit(result - 1)) by {
-    @fit_unless_too_wide(result)
     @fit_unless_too_wide(max(result - 1, 1))
   }
 
@@ -26,12 +25,10 @@ pub fn PackedSlice.narrowest_width(self) -> Width {
     width = max(width, scans.narrowest_width(stretch, T.is_signed))
     prove every index in done..done + stretch.size { stretch.field(index - done) == @stored(index) }
 
-    prove every index in 0..done + stretch.size { not @is_too_wide_at(index, width) }
     prove width == 1 or any index in 0..@size { @is_too_wide_at(index, width - 1) }
     done += stretch.size
     if done < @size {
       rest = @slice(done, @size)
-      prove every index in done..@size { rest.stored(index - done) == @stored(index) }
       done += rest.find_too_wide(width) else rest.size
     }
   }
@@ -71,6 +68,7 @@ fn repack<T: Element>(edit segments: [List<u8>], size: Size, from: Width, to: Wi
   if to > from { make_room_for_width<T>(edit segments, size, to) }
   move_staged<T>(edit segments, 0, from, 0, to, size)
   for number in 0..segments.size {
+    // The segments so far have just the bytes for the new width.
     invariant every other in 0..number { ends_at(segments[other], bits_before<T>(other, size, to)) }
 
     trim(edit segments[number], segment_bits<T>(number, size, to))

@@ -95,7 +95,4 @@ proof fn rows_keep_pace(number: Size, size: Size, steps: Steps, from: Width, to:
       and 8 * (number * (to << steps)) <= size * to + 7 {
     8 * (number * (from << steps)) <= size * from + 56
   }
-
-  lanes = 1 << steps
-  prove to << steps == to * lanes and from << steps == from * lanes
 }

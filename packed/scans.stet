@@ -102,12 +102,7 @@ pub simd fn find_too_wide(run: Run, narrow: Width, is_signed: Bool) -> Size? {
     invariant every n in 0..done { not is_excess(run, n, narrow, is_signed) }
 
     marks = scan.mark_excess(done, dropped, is_signed, proof_only(narrow))
-    if marked_words(marks) != 0 {
-      spec first = scan.first_mark(marks)
-      prove every n in done..done + first { not is_excess(run, n, narrow, is_signed) }
-
-      return scan.first_marked(done, marks)
-    }
+    if marked_words(marks) != 0 { return scan.first_marked(done, marks) }
 
     done += scan.row_bits
   }
@@ -120,16 +115,14 @@ pub simd fn narrowest_width(run: Run, is_signed: Bool) -> Width {
   proved require run.is_padded()
   claim never panics
   claim not has_too_wide(run, result, is_signed) by { excess_is_too_wide(run, result, is_signed) }
-  claim result == 1 or has_too_wide(run, result - 1, is_signed) by {
-    excess_is_too_wide(run, max(result - 1, 1), is_signed)
-  }
+  claim result == 1 or has_too_wide(run, result - 1, is_signed)
 
   // This gathers the bits that are excess at a width of 1. A wider one has just the higher of them.
   dropped = repeat(~low_mask(1), run.width)
   scan = Scan(run, :forward)
   var excess = [u64(0); row_size], done = 0
   while done <= run.bits() - scan.row_bits {
-    invariant 0 <= done <= run.bits() and done % 8 == 0 and done % run.width == 0
+    // At any width, `excess` has a bit that's too high just if one of the rows so far does.
     invariant has_gathered(excess, run, done, is_signed)
 
     marks = scan.mark_excess(done, dropped, is_signed, proof_only(1))
@@ -179,15 +172,12 @@ proof fn Scan.gathers_row(self, excess: Row, marks: Row, done: Int, end: Int, is
   } by {
     prove every k in 0..row_size, j in 0..@group_width {
       (done + k * @group_width + j) % @run.width == j % @run.width
-    } by {
-      groups_keep_alignment(done, k, @group_width, j, @run.width)
     }
 
     prove every n in done..end {
       not is_excess(@run, n, narrow, is_signed) or reaches(marks, @run.width, narrow)
     } by {
       (k, j) = ((n - done) / @group_width, (n - done) % @group_width)
-      prove 0 <= k < row_size and n == done + k * @group_width + j
       groups_keep_alignment(done, k, @group_width, j, @run.width)
       prove has_bit(marks[k], j) == is_excess(@run, n, 1, is_signed)
     }
@@ -202,18 +192,9 @@ proof fn Scan.gathers_row(self, excess: Row, marks: Row, done: Int, end: Int, is
 proof fn excess_is_too_wide(run: Run, narrow: Width, is_signed: Bool) {
   claim has_too_wide(run, narrow, is_signed) == has_excess(run, run.bits(), narrow, is_signed)
 
-  prove every number in 0..run.size {
-    not is_too_wide(run.field(number), run.width, narrow, is_signed)
-      or has_excess(run, run.bits(), narrow, is_signed)
-  } by {
-    too_wide_has_excess(run, number, narrow, is_signed)
-    mul_monotonic(number + 1, run.size, run.width)
-  }
-
   prove every n in 0..run.bits() {
     not is_excess(run, n, narrow, is_signed) or has_too_wide(run, narrow, is_signed)
   } by {
-    prove n / run.width < run.size
     too_wide_has_excess(run, n / run.width, narrow, is_signed)
   }
 }
