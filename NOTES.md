@@ -5,6 +5,15 @@
   an array is changed by giving the array a range, as in `fill_range` and `reverse_range`.
 - SPEC.md doesn't say what happens when a value is too wide to store. Here it's refused. The array
   never widens by itself, since that could triple its memory unasked.
+- SPEC.md says that bulk operations beat a loop, and gives no least size. Here a loop may win on fewer
+  than about 50 elements, or 200 with only AVX2, by up to about 100 ns a call. Handling those one by
+  one would only tie with the loop, and would add a second path to every operation.
+- SPEC.md doesn't say how fast `push` and `pop` are. A pair of them that crosses a multiple of 2^27
+  elements takes about 10 µs, and not 12 ns, since it allocates and frees a segment. Keeping a spare
+  one would cure that, but the array would then hold memory that it isn't using.
+- SPEC.md doesn't say what a short array may cost. Ten 19-bit values take about 180 bytes, and
+  `byte_size()` reports 32. The padding lets every operation load whole rows, so doing without it
+  would slow the ends of ranges.
 
 ## Rules that must always hold
 1. I read back exactly the value that I stored, at every width, signed or not.
@@ -15,7 +24,8 @@
 5. A search finds just what a loop over the elements would. It never matches bits that belong to
    two neighbors, or to an element outside the slice.
 6. An element costs its width in bits, and changing the width needs no second array.
-7. Bulk operations move whole words at a time, and beat a loop over the elements.
+7. Bulk operations move whole words at a time, and beat a loop over the elements, whatever the
+   values are, on all but the shortest ranges.
 8. Every bit after an array's last element is 0, so equal arrays have equal bytes.
 9. A call whose indexes are in bounds never panics, unless it asks for more than 2^56 elements or
    more memory than there is.
