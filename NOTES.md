@@ -1,19 +1,7 @@
 # Notes
 
 ## Open questions
-- SPEC.md doesn't say whether a slice can be written through. Here a slice only reads, and a part of
-  an array is changed by giving the array a range, as in `fill_range` and `reverse_range`.
-- SPEC.md doesn't say what happens when a value is too wide to store. Here it's refused. The array
-  never widens by itself, since that could triple its memory unasked.
-- SPEC.md says that bulk operations beat a loop, and gives no least size. Here a loop may win on fewer
-  than about 50 elements, or 200 with only AVX2, by up to about 100 ns a call. Handling those one by
-  one would only tie with the loop, and would add a second path to every operation.
-- SPEC.md doesn't say how fast `push` and `pop` are. A pair of them that crosses a multiple of 2^27
-  elements takes about 10 µs, and not 12 ns, since it allocates and frees a segment. Keeping a spare
-  one would cure that, but the array would then hold memory that it isn't using.
-- SPEC.md doesn't say what a short array may cost. Ten 19-bit values take about 180 bytes, and
-  `byte_size()` reports 32. The padding lets every operation load whole rows, so doing without it
-  would slow the ends of ranges.
+None.
 
 ## Rules that must always hold
 1. I read back exactly the value that I stored, at every width, signed or not.
@@ -25,12 +13,28 @@
    two neighbors, or to an element outside the slice.
 6. An element costs its width in bits, and changing the width needs no second array.
 7. Bulk operations move whole words at a time, and beat a loop over the elements, whatever the
-   values are, on all but the shortest ranges.
+   values are, on all but the shortest ranges. Saving, loading and appending are among them.
 8. Every bit after an array's last element is 0, so equal arrays have equal bytes.
 9. A call whose indexes are in bounds never panics, unless it asks for more than 2^56 elements or
    more memory than there is.
+10. What I save loads back equal, and loading accepts only bytes that saving could have given,
+    however they're cut into pieces. Other programs read the saved form, so it's exact.
+11. No bytes make a load panic, and an append that doesn't finish leaves my array untouched, whether
+    it's refused or my own reading fails.
+12. In pieces, saving, loading and appending each need at most 32 MiB beyond the array and my own
+    piece. A header that promises more elements than arrive costs memory only for those that do.
 
 ## Other rules that a user would notice
+- A slice only reads. A part of an array is changed by giving the array a range, as in `fill_range`
+  and `reverse_range`.
+- A value that's too wide to store is refused. An array never widens by itself, even when saved bytes
+  of a greater width are appended to it.
+- A loop may beat a bulk operation on fewer than about 50 elements, or 200 with only AVX2, by up to
+  about 100 ns a call.
+- A `push` and a `pop` that cross a multiple of 2^27 elements take about 10 µs, and not 12 ns, since
+  they allocate and free a segment.
+- A short array costs more than its bits. Ten 19-bit values take about 180 bytes, and `byte_size()`
+  reports 32.
 - Signed values are in two's complement, so one signed bit holds -1 and 0.
 - The narrowest width of an empty array, or of one that's all zeros, is 1. It's never a width of the
   other signedness, and an array's signedness can't be changed.
@@ -41,3 +45,9 @@
 - Two arrays are equal only if their widths are, as well as their values.
 - `byte_size()` counts whole 64-bit words, and one spare word at the end. It leaves out the rest of
   the padding, which is 80 bytes for each segment of 2^27 elements.
+- The reason for refusing saved bytes never depends on how they're cut. Fewer than 16 are cut short.
+  Otherwise it's the first that applies of a bad header, the wrong signedness, too few or too many
+  bytes, damage, and a value that doesn't fit the array that they're appended to.
+- A refusal that no later byte could change (a bad header, the wrong signedness, too many bytes) is
+  given with the piece that shows it, so the caller needn't read the rest. If the caller catches it
+  and carries on, the load is still refused for that reason, unless the caller fails in its own way.
