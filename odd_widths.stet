@@ -6,7 +6,9 @@
 pub module
 
 part layout, slices, packing, copying, moving, searching, segments, splitting, staging, widths
+part saved_form, saving
 
+import crc
 import parallel
 import ./packed/copies { copy_bits, move_fields, unpadded_bits }
 import ./packed/elements { Element, decode, fits, is_in_range, is_too_wide }
