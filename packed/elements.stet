@@ -2,7 +2,7 @@
 
 import ./fields { Width, low_mask }
 
-pub type SegmentShift = Int where 3 <= it <= 27
+pub type SegmentShift = Int where 4 <= it <= 27
 
 // The two types that an array can hold: u64 for unsigned values, and Int for signed ones.
 pub trait Element: Plain + Equal {

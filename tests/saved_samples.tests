@@ -43,3 +43,20 @@ pub fn plainly_saved<T: Element>(width: Int, values: [T]) -> List<u8> {
 
   with_checksum(bytes)
 }
+
+// Promises 2^56 unsigned 64-bit elements, and has 100 bytes of them.
+pub fn false_promise() -> List<u8> {
+  from_hex("4f 44 44 57 01 00 40 00 00 00 00 00 00 00 00 01") + List.filled(100, u8(0))
+}
+
+pub fn changed(bytes: [u8], at: Int, byte: u8) -> List<u8> {
+  concat([bytes[..at], [byte], bytes[at + 1..]])
+}
+
+// Returns ways to cut some bytes: one at a time, and in two at each place, with an empty piece
+// between the two.
+pub fn cuttings(bytes: [u8]) -> List<List<[u8]>> {
+  var ways = [bytes.chunks(1).list()].list()
+  for at in 0..=bytes.size { ways.push([bytes[..at], bytes[at..at], bytes[at..]]) }
+  ways
+}

@@ -1,0 +1,149 @@
+import odd_widths { LoadError, PackedArray, SignedArray, UnsignedArray, Width }
+import ../packed/elements { Element }
+import ./samples { SignedTiny, Tiny, pushed, signed_values, size_of_several_rows, unsigned_values }
+import ./saved_samples {
+  changed, cuttings, empty_sample, false_promise, from_hex, plainly_saved, signed_sample,
+  unsigned_sample, with_checksum,
+}
+
+fn load_pieces<T: Element>(pieces: [[u8]]) -> PackedArray<T> {
+  PackedArray<T>.load_with(add => for piece in pieces { add(piece) })
+}
+
+fn expect_loaded<T: Element>(bytes: [u8], array: PackedArray<T>) {
+  expect PackedArray<T>.load(bytes) == array
+  for pieces in cuttings(bytes) { expect load_pieces<T>(pieces) == array }
+}
+
+fn refusal_of(load: fn() fails LoadError) -> LoadError? {
+  load() catch reason { return reason }
+  none
+}
+
+fn expect_refused<T: Element>(bytes: [u8], reason: LoadError) {
+  expect refusal_of(() => _ = PackedArray<T>.load(bytes)) == reason
+  for pieces in cuttings(bytes) {
+    expect refusal_of(() => _ = load_pieces<T>(pieces)) == reason
+
+    // It makes no difference if the caller ignores a refusal, and gives the rest.
+    expect refusal_of(() => {
+      _ = PackedArray<T>.load_with(
+        add => for piece in pieces {
+          add(piece) catch _ {}
+        }
+      )
+    }) == reason
+  }
+}
+
+test "saved bytes load with their width and values" {
+  expect_loaded(unsigned_sample(), UnsignedArray.of(19, [7, 300_000, 42, 7]))
+  expect_loaded(signed_sample(), SignedArray.of(3, [-4, 3, -1]))
+  expect_loaded(empty_sample(), UnsignedArray.new(64))
+}
+
+test "too few bytes are cut short, and too many are too long" {
+  for size in 0..30 { expect_refused<u64>(unsigned_sample()[..size], :cut_short) }
+  expect_refused<u64>(unsigned_sample() + [0], :too_long)
+  expect_refused<u64>(empty_sample() + empty_sample(), :too_long)
+}
+
+test "each field of the header is checked, even if the checksum is right" {
+  expect_refused<u64>(changed(unsigned_sample(), 6, 0x41), :bad_header)
+  (at, byte) = each(
+    (0, 0x6f),
+    (1, 0),
+    (2, 0),
+    (3, 0),
+    (4, 0),
+    (4, 2),
+    (5, 2),
+    (6, 0),
+    (6, 65),
+    (7, 1),
+    (15, 1),
+    (15, 0x80),
+  )
+  expect_refused<u64>(with_checksum(changed(unsigned_sample()[..26], at, u8(byte))), :bad_header)
+}
+
+test "a wrong checksum or an unused bit that's 1 is damage" {
+  expect_refused<u64>(changed(unsigned_sample(), 16, 0x06), :damaged)
+  header = "4f 44 44 57 01 01 03 00 03 00 00 00 00 00 00 00"
+  expect_refused<Int>(from_hex("{header} dc 03 82 82 c4 82"), :damaged)
+  for bit in 1..8 {
+    expect_refused<Int>(with_checksum(from_hex("{header} dc") + [u8(1 << bit)]), :damaged)
+  }
+}
+
+test "the other signedness is refused, whatever the values are" {
+  expect_refused<Int>(unsigned_sample(), :wrong_signedness)
+  expect_refused<Int>(empty_sample(), :wrong_signedness)
+  expect_refused<u64>(signed_sample(), :wrong_signedness)
+}
+
+test "of several reasons, the first is given" {
+  bad = changed(unsigned_sample(), 7, 1)
+  expect_refused<Int>(bad[..15], :cut_short)
+  expect_refused<Int>(bad[..16], :bad_header)
+  expect_refused<Int>(unsigned_sample()[..20], :wrong_signedness)
+  expect_refused<Int>(unsigned_sample() + [0], :wrong_signedness)
+  expect_refused<u64>(changed(unsigned_sample(), 16, 6) + [0], :too_long)
+}
+
+test "a header may promise 2^56 elements, and no more" {
+  expect_refused<u64>(false_promise(), :cut_short)
+  expect_refused<u64>(changed(false_promise(), 8, 1), :bad_header)
+}
+
+test "each refusal prints its reason" {
+  expect LoadError.all.map(reason => "{reason}") == [
+    "the saved array has a bad header",
+    "the saved array has the wrong signedness",
+    "the saved array is cut short",
+    "the saved array is too long",
+    "the saved array is damaged",
+  ]
+}
+
+fn expect_round_trip<T: Element>(width: Width, values: [T]) {
+  (bytes, array) = (plainly_saved(width, values), pushed(width, values))
+  expect PackedArray<T>.load(bytes) == array
+  expect PackedArray<T>.load_with(add => array.save_with(add)) == array
+  for size in [1, 7, 100] { expect load_pieces<T>(bytes.chunks(size).list()) == array }
+}
+
+test "what's saved loads back equal, at every width, across batches and segments" {
+  for width in 1..=64 {
+    for size in [0, 1, 63, 64, 65, 128, 256, size_of_several_rows(width)] {
+      (unsigned, signed) = (unsigned_values(width, size), signed_values(width, size))
+      expect_round_trip(width, unsigned)
+      expect_round_trip(width, signed)
+      expect_round_trip(width, unsigned.map(value => Tiny { value }))
+      expect_round_trip(width, signed.map(value => SignedTiny { value }))
+    }
+  }
+}
+
+data Unplugged {}
+
+test "the caller's own failure is passed on, even after the last byte" {
+  size = each(0, 10, 20, 30)
+  expect UnsignedArray.load_with(add => {
+    add(unsigned_sample()[..size])
+    fail Unplugged {}
+  }) fails Unplugged {}
+}
+
+fn load_without_end(start: [u8]) -> UnsignedArray {
+  UnsignedArray.load_with(add => {
+    add(start)
+    loop { add([0]) }
+  })
+}
+
+test "a refusal that nothing could change stops the reading" {
+  expect load_without_end([]) fails :bad_header
+  expect load_without_end(signed_sample()) fails :wrong_signedness
+  expect load_without_end(unsigned_sample()) fails :too_long
+}
