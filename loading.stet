@@ -13,14 +13,45 @@ pub fn PackedArray.load(bytes: [u8]) -> PackedArray<T> fails LoadError {
 pub fn PackedArray.load_with<T: Element, E>(
   read: fn(fn([u8]) fails LoadError) fails E | LoadError,
 ) -> PackedArray<T> fails E | LoadError {
-  var loader = Loader<T> { array: PackedArray<T>.new(1) }
+  var loader = Loader<T> { array: PackedArray<T>.new(1), takes_width: true }
   read(piece => loader.add(piece))
   loader.finish()
   take loader.array
 }
 
+// Adds the saved values at the end, whatever width they were saved at. If the bytes are refused, or
+// any value doesn't fit, none is added.
+pub fn PackedArray.append_saved(edit self, bytes: [u8]) fails LoadError | DoesNotFit {
+  @append_saved_with(add => add(bytes))
+}
+
+// Does what append_saved does, with pieces that are given as for load_with. If `read` fails, the
+// array is left as it was.
+pub fn PackedArray.append_saved_with<T: Element, E>(
+  edit self,
+  read: fn(fn([u8]) fails LoadError) fails E | LoadError,
+) fails E | LoadError | DoesNotFit {
+  // The values go straight into the array, since keeping them aside would take their memory twice.
+  start = @size
+  var loader = Loader<T> { array: replace(edit self, PackedArray<T>.new(1)), takes_width: false }
+  {
+    read(piece => loader.add(piece))
+    loader.finish()
+    if loader.misfit is some(refusal) { fail refusal }
+  } catch failure {
+    self = take loader.array
+    @truncate(start)
+    fail failure
+  }
+
+  self = take loader.array
+}
+
 type Loader<T: Element> {
   array: PackedArray<T>,
+
+  // This is true for a new array, which gets the saved width.
+  takes_width: Bool,
   header: Header? = none,
 
   // The bytes that have arrived and aren't used yet. They're kept as a lone segment, so that a
@@ -30,6 +61,9 @@ type Loader<T: Element> {
   // How many elements came before those bytes, and the checksum of all that did.
   done: Size = 0,
   checksum: u32 = 0,
+
+  // The first value that didn't fit. It waits until the end, since any other refusal outranks it.
+  misfit: DoesNotFit? = none,
 }
 
 // Returns how many elements a whole batch has. They fill whole bytes, and less than a segment.
@@ -51,7 +85,7 @@ fn Loader.add_to_header(edit self, piece: [u8]) -> Size fails LoadError {
   @buffer[0].clear()
 
   // An empty array has the same bytes at every width.
-  @array.width = header.width
+  if @takes_width { @array.width = header.width }
   taken
 }
 
@@ -79,12 +113,14 @@ fn Loader.fill(edit self, piece: [u8], size: Size) -> Size {
   count
 }
 
-// Moves the buffer's elements to the array.
+// Moves the buffer's elements to the array, or drops them once there's a misfit.
 fn Loader.store(edit self, count: Size, width: Width) {
   add_zeros(edit @buffer[0], bytes_for(count * width))
-  start = @array.size
-  @array.grow(count)
-  @array.overwrite(start, PackedSlice { segments: @buffer, offset: 0, width, size: count })
+  if @misfit is none {
+    batch = PackedSlice<T> { segments: @buffer, offset: 0, width, size: count }
+    @array.extend_from(batch) catch refusal { @misfit = refusal }
+  }
+
   @buffer[0].clear()
   @done += count
 }

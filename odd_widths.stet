@@ -39,7 +39,7 @@ pub type PackedArray<T: Element> {
   pub readonly size: Size,
 }
   claim is_laid_out<T>(@segments, @size, @width)
-  claim every pub method except [set_width] { @width == old @width }
+  claim every pub method except [set_width, append_saved_with] { @width == old @width }
 
 // Two arrays are equal if they have the same width and the same values.
 PackedArray is Equal
