@@ -24,6 +24,8 @@ type Step =
   | set_width
   | narrow_fully
   | shrink_to_fit
+  | reload
+  | append_saved
 
 // The model follows SPEC.md with plain arithmetic, and uses nothing from the package.
 type Model { values: List<i128>, width: Width, is_signed: Bool }
@@ -133,6 +135,14 @@ fn take_step<T: Element>(
         == model.splice(start, start, batch)
     }
     :shrink_to_fit => array.shrink_to_fit()
+    :reload => {
+      array = PackedArray<T>.load(array.slice(start, size).save())
+      model.values.remove_range(0, start)
+    }
+    :append_saved => {
+      expect is_accepted(() => array.append_saved_with(add => other.save_with(add)))
+        == model.splice(size, size, batch)
+    }
     :set_width | :narrow_fully => {
       width = if step is :set_width {
         rng.below(64) + 1
