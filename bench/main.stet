@@ -1,6 +1,7 @@
 // Times each bulk operation beside a loop over the elements that does the same job, and checks that
 // they agree. It exits with 1 if they don't, or if a loop was the faster of the two.
 
+import crc
 import odd_widths { UnsignedArray, Width }
 import random
 
@@ -25,6 +26,9 @@ type Job =
   | remove
   | reverse
   | fill
+  | save
+  | load
+  | append
 
 // How many bits the values need, from the start of an array to its end.
 type Shape = level | rising | falling | mixed | zeros
@@ -56,7 +60,7 @@ data Subject { array: UnsignedArray, piece: List<u64> }
 
 // Returns the job's answer, or 0 if it just changes the subject. Each job leaves the width as it
 // was.
-fn in_bulk(job: Job, edit subject: Subject, source: UnsignedArray) -> Int {
+fn in_bulk(job: Job, edit subject: Subject, source: UnsignedArray, saved: [u8]) -> Int {
   edit array = subject.array
   (size, width) = (array.size, array.width)
   match job {
@@ -79,12 +83,18 @@ fn in_bulk(job: Job, edit subject: Subject, source: UnsignedArray) -> Int {
     :remove => array.remove(0)
     :reverse => array.reverse()
     :fill => array.fill(absent_value(width))
+    :save => return checksum_of(array.save())
+    :load => array = UnsignedArray.load(saved)
+    :append => {
+      array.truncate(1)
+      array.append_saved(saved)
+    }
   }
 
   0
 }
 
-fn by_loop(job: Job, edit subject: Subject, source: UnsignedArray) -> Int {
+fn by_loop(job: Job, edit subject: Subject, source: UnsignedArray, saved: [u8]) -> Int {
   edit array = subject.array
   (size, width) = (array.size, array.width)
   absent = absent_value(width)
@@ -136,9 +146,64 @@ fn by_loop(job: Job, edit subject: Subject, source: UnsignedArray) -> Int {
       array.set(size - 1 - i, first)
     }
     :fill => for i in 0..size { array.set(i, absent) }
+    :save => return checksum_of(save_by_loop(array))
+    :load => {
+      var loaded = UnsignedArray.filled(width, source.size, 0)
+      load_by_loop(edit loaded, 0, saved)
+      array = loaded
+    }
+    :append => {
+      array.truncate(1)
+      array.grow_to(1 + source.size, 0)
+      load_by_loop(edit array, 1, saved)
+    }
   }
 
   0
+}
+
+fn checksum_of(saved: [u8]) -> u32 { saved.load_le32(saved.size - 4) }
+
+fn save_by_loop(array: UnsignedArray) -> List<u8> {
+  var bytes = List<u8>(), word = u64(0), used = 0
+  bytes.reserve_exact(array.saved_size() + 8)
+  bytes.extend(['O', 'D', 'D', 'W', 1, 0, u8(array.width), 0])
+  bytes.put_le64(u64(array.size))
+  for i in 0..array.size {
+    value = array.at(i)
+    word |= value <<% used
+    used += array.width
+    if used >= 64 {
+      bytes.put_le64(word)
+      used -= 64
+      word = (value >> 1) >> (array.width - used - 1)
+    }
+  }
+
+  bytes.extend(word.le_bytes()[..used.ceil_div(8)])
+  bytes.put_le32(crc.crc32(0, bytes))
+  bytes
+}
+
+// Overwrites the elements from `start` on.
+fn load_by_loop(edit array: UnsignedArray, start: Size, saved: [u8]) {
+  if crc.crc32(0, saved[..saved.size - 4]) != checksum_of(saved) { panic("damaged") }
+  width = Int(saved[6])
+  for i in 0..array.size - start {
+    (at, shift) = (16 + ((i * width) >> 3), (i * width) & 7)
+    var word = (saved.le64(at) else saved[at..].load_le64_padded()) >> shift
+    if shift + width > 64 { word |= u64(saved[at + 8]) <<% (64 - shift) }
+    array.set(start + i, word & (u64.max_value() >> (64 - width)))
+  }
+}
+
+// Returns the bytes that a job reads. Appending is slowest from a greater width, where it has to
+// check that the values fit.
+fn saved_for(job: Job, source: UnsignedArray) -> List<u8> {
+  if job is not :load | :append { return [] }
+  var array = copy source
+  if job is :append { array.set_width(min(source.width + 1, 64)) }
+  array.save()
 }
 
 fn sample_array(size: Size, width: Width, shape: Shape) -> UnsignedArray {
@@ -171,13 +236,14 @@ fn run_jobs(size: Size, width: Width, shape: Shape) -> Bool {
 
   Console.print("                    bulk ms    loop ms")
   for job in Job.all {
+    saved = saved_for(job, source)
     var bulk_time = 24h, loop_time = 24h, agree = true
     for _ in 0..rounds {
       var bulk_answer = 0, loop_answer = 0
       start = Clock.monotonic()
-      for edit subject in fast { bulk_answer += in_bulk(job, edit subject, source) }
+      for edit subject in fast { bulk_answer += in_bulk(job, edit subject, source, saved) }
       middle = Clock.monotonic()
-      for edit subject in slow { loop_answer += by_loop(job, edit subject, source) }
+      for edit subject in slow { loop_answer += by_loop(job, edit subject, source, saved) }
       bulk_time = min(bulk_time, middle - start)
       loop_time = min(loop_time, Clock.monotonic() - middle)
       agree = agree and bulk_answer == loop_answer and fast == slow

@@ -3,7 +3,7 @@ set -e
 
 # Fails unless every bulk operation beats a loop over the elements, at every width, on short and
 # long arrays, whatever the values are like, and then on a billion 19-bit numbers. Run it from the
-# project's top, on a quiet machine with 12 GB free.
+# project's top, on a quiet machine with 15 GB free.
 mkdir -p tmp
 stet build bench/main.stet -o tmp/bench
 status=0
