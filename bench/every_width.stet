@@ -90,6 +90,26 @@ fn Trial.read(edit self) {
   @check(slice.count(plain[0]) == plain.count(value => value == plain[0]), "count")
 }
 
+// Saves a range across the segment's end, and appends it across that end again.
+fn Trial.save_and_append(edit self) {
+  (first, last) = @long_range()
+  slice = @array.slice(@start + first, @start + last)
+  saved = slice.save()
+  loaded = PackedArray<T>.load_with(add => slice.save_with(add))
+  @check(loaded.width == slice.width and loaded.list() == @model[first..last], "load_with")
+
+  kept = @rng.below(1000)
+  @array.truncate(@start + kept)
+  @model = @model[..kept] + @model[first..last]
+  @array.append_saved(saved)
+  @compare("append_saved")
+
+  var is_refused = false
+  @array.append_saved(saved[..saved.size - 1]) catch _ { is_refused = true }
+  @check(is_refused, "refusing to append")
+  @compare("a refused append")
+}
+
 // Plants the widest value on each side of the segment's end, in a range of zeros.
 fn Trial.fill_and_search(edit self) {
   (first, last) = @long_range()
@@ -137,6 +157,7 @@ fn try_every_width<T: Element>() {
     trial.regrow()
     trial.rearrange()
     trial.read()
+    trial.save_and_append()
     trial.fill_and_search()
     trial.change_width(step * 27 % 64 + 1)
   }

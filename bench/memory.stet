@@ -1,8 +1,8 @@
-// Measures the memory that the system really gives an array, through changes of width and
-// shrinking.
+// Measures the memory that the system really gives an array, through changes of width, shrinking,
+// saving and loading.
 
 import io
-import odd_widths { UnsignedArray }
+import odd_widths { LoadError, UnsignedArray }
 
 const segment_size = 1 << 27
 
@@ -71,8 +71,79 @@ fn truncate_and_shrink(size: Size) {
   measure("truncate and shrink", kept, peak, () => array.shrink_to_fit())
 }
 
+fn sample_array(width: Int, size: Size) -> UnsignedArray {
+  var array = UnsignedArray.new(width)
+  values = List.filled_by(100_003, index => u64(index * 5 % (1 << min(width, 19))))
+  array.reserve(size)
+  while array.size < size { array.extend(values.first_items(size - array.size)) }
+  array
+}
+
+// Saves an array, and cuts the bytes into pieces of an odd size, apart from the last.
+fn give_pieces(array: UnsignedArray, add: fn([u8]) fails LoadError) fails LoadError {
+  piece_size = 65_537
+  var waiting = List<u8>()
+  array.save_with(piece => {
+    waiting.extend(piece)
+    while waiting.size >= piece_size {
+      add(waiting[..piece_size])
+      waiting.remove_range(0, piece_size)
+    }
+  })
+
+  add(waiting)
+}
+
+fn refuse_false_promise(edit array: UnsignedArray) {
+  var bytes = UnsignedArray.new(64).save()
+  bytes.store_le64(8, 1 << 56)
+  bytes.truncate(16)
+  bytes.grow_by(100, 0)
+  var refusals = 0
+  _ = UnsignedArray.load(bytes) catch :cut_short { refusals += 1 }
+  array.append_saved(bytes) catch LoadError.cut_short { refusals += 1 }
+  if refusals != 2 { panic("it should be cut short") }
+}
+
+fn save_and_load(size: Size) {
+  Console.print("{size.with_commas()} elements, saved and loaded")
+  (array, whole) = (sample_array(19, size), packed(size, 19))
+  var total = 0
+  measure("save", whole, whole, () => array.save_with(piece => total += piece.size))
+  if total != whole + 20 or total != array.saved_size() { panic("it saved {total} bytes") }
+
+  var loaded = UnsignedArray.new(1)
+  measure("load", 2 * whole, 2 * whole, () => {
+    loaded = UnsignedArray.load_with(add => give_pieces(array, add))
+  })
+
+  if loaded != array { panic("it loaded another array") }
+}
+
+// The column starts with no room to spare, and mustn't be held twice as it grows.
+fn append(size: Size, from: Int, to: Int) {
+  Console.print("{size.with_commas()} elements of {from} bits, appended to as many of {to}")
+  var column = sample_array(to, size)
+  day = sample_array(from, size)
+  before = packed(size, from) + packed(size, to)
+  measure("a false promise", before, before, () => refuse_false_promise(edit column))
+
+  after = before + packed(size, to)
+  measure("append", after, after, () => column.append_saved_with(add => give_pieces(day, add)))
+  if column.size != 2 * size { panic("it has {column.size} elements") }
+  for index in 0..size by 997 {
+    if column.at(size + index) != day.at(index) { panic("wrong at {index}") }
+  }
+}
+
 fn main() {
   args = Env.args()
   size = args.first()?.to_int() else panic("give the number of elements")
-  if args is [_, "truncate"] { truncate_and_shrink(size) } else { exercise(size) }
+  match args {
+    [_, "truncate"] => truncate_and_shrink(size)
+    [_, "save"] => save_and_load(size)
+    [_, "append", from, to] =>
+      append(size, from.to_int() else panic("give a width"), to.to_int() else panic("give a width"))
+    else => exercise(size)
+  }
 }

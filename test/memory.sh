@@ -1,7 +1,7 @@
 #!/bin/sh
 set -e
 
-# Needs 2 GB of memory, and Linux's figures for a process.
+# Needs 5 GB of memory, and Linux's figures for a process.
 if [ ! -r /proc/self/status ]; then
   echo "this system doesn't report a process's memory as Linux does" > "$SKIP_FILE"
   exit 0
@@ -13,3 +13,7 @@ STET_CORES=4 tmp/memory 100000000  # One segment.
 STET_CORES=4 tmp/memory 500000000  # Four of them.
 STET_CORES=4 tmp/memory 100000000 truncate
 STET_CORES=4 tmp/memory 500000000 truncate
+STET_CORES=4 tmp/memory 1000000000 save
+STET_CORES=4 tmp/memory 100000000 append 19 19
+STET_CORES=4 tmp/memory 100000000 append 64 19
+STET_CORES=4 tmp/memory 100000000 append 1 64
