@@ -151,4 +151,6 @@ fn use_every_call<T: Element>(values: [T], value: T) {
   _ = (array.find(value), array.find_last(value), array.count(value), array.has(value))
   _ = (array.is_empty(), array.byte_size(), array.list(), array.values().list())
   _ = (array.as_slice().get(0), array.as_slice().to_array())
+  _ = (array.saved_size(), array.save())
+  array.save_with(_ => {})
 }
