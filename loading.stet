@@ -13,10 +13,10 @@ pub fn PackedArray.load(bytes: [u8]) -> PackedArray<T> fails LoadError {
 pub fn PackedArray.load_with<T: Element, E>(
   read: fn(fn([u8]) fails LoadError) fails E | LoadError,
 ) -> PackedArray<T> fails E | LoadError {
-  var loader = Loader<T> { array: PackedArray<T>.new(1), takes_width: true }
+  var loader = Loader<T>.new(PackedArray<T>.new(1), takes_width: true)
   read(piece => loader.add(piece))
-  loader.finish()
-  take loader.array
+  loader.check_end()
+  take loader.output.array
 }
 
 // Adds the saved values at the end, whatever width they were saved at. If the bytes are refused, or
@@ -33,107 +33,136 @@ pub fn PackedArray.append_saved_with<T: Element, E>(
 ) fails E | LoadError | DoesNotFit {
   // The values go straight into the array, since keeping them aside would take their memory twice.
   start = @size
-  var loader = Loader<T> { array: replace(edit self, PackedArray<T>.new(1)), takes_width: false }
+  var loader = Loader<T>.new(replace(edit self, PackedArray<T>.new(1)), takes_width: false)
   {
     read(piece => loader.add(piece))
-    loader.finish()
-    if loader.misfit is some(refusal) { fail refusal }
+    loader.check_end()
+    if loader.output.misfit is some(refusal) { fail refusal }
   } catch failure {
-    self = take loader.array
+    self = take loader.output.array
     @truncate(start)
     fail failure
   }
 
-  self = take loader.array
+  self = take loader.output.array
 }
 
-type Loader<T: Element> {
-  array: PackedArray<T>,
+// `takes_width` is true for a new array, which gets the saved width.
+type Loader<T: Element> { phase: Phase, input: Input, output: Output<T>, takes_width: Bool }
 
-  // This is true for a new array, which gets the saved width.
-  takes_width: Bool,
-  header: Header? = none,
+// What the next byte would be part of. A batch has the number of elements that came before it, and
+// the last one includes the checksum. An end says whether the bytes were damaged, which only counts
+// if no more come.
+type Phase = header | batch(Header, Size) | end(Bool) | refused(LoadError)
 
-  // The bytes that have arrived and aren't used yet. They're kept as a lone segment, so that a
-  // slice can read them.
-  buffer: [List<u8>; 1] = [[]],
+fn Loader.new(take array: PackedArray<T>, takes_width: Bool) -> Loader<T> {
+  Loader { phase: :header, input: Input.new(), output: Output { array }, takes_width }
+}
 
-  // How many elements came before those bytes, and the checksum of all that did.
-  done: Size = 0,
-  checksum: u32 = 0,
+// Once this has failed, so does every later call, in case the caller carries on.
+fn Loader.add(edit self, piece: [u8]) fails LoadError {
+  var at = 0
+  while at < piece.size { at += @add_some(piece[at..]) }
+  if @phase is :refused(reason) { fail reason }
+}
 
-  // The first value that didn't fit. It waits until the end, since any other refusal outranks it.
-  misfit: DoesNotFit? = none,
+// These three take the bytes that belong to one phase, and return how many that was.
+
+fn Loader.add_some(edit self, bytes: [u8]) -> Size {
+  match @phase {
+    :header => return @add_to_header(bytes)
+    :batch(header, done) => return @add_to_batch(bytes, header, done)
+    :end(_) => @phase = :refused(:too_long)
+    :refused(_) => {}
+  }
+
+  bytes.size
+}
+
+fn Loader.add_to_header(edit self, bytes: [u8]) -> Size {
+  taken = @input.fill(bytes, header_size)
+  if @input.size < header_size { return taken }
+  header = Header.read(@input.bytes(), T.is_signed) catch reason {
+    @phase = :refused(reason)
+    return taken
+  }
+
+  // An empty array has the same bytes at every width.
+  if @takes_width { @output.array.width = header.width }
+  @input.clear()
+  @phase = :batch(header, 0)
+  taken
+}
+
+fn Loader.add_to_batch(edit self, bytes: [u8], header: Header, done: Size) -> Size {
+  count = min(batch_count<T>(header.width), header.size - done)
+  is_last = done + count == header.size
+  wanted = packed_size(count, header.width) + if is_last { checksum_size } else { 0 }
+  taken = @input.fill(bytes, wanted)
+  if @input.size < wanted { return taken }
+  @output.store(@input.as_slice<T>(count, header.width))
+  if is_last {
+    @phase = :end(@input.is_damaged(count * header.width))
+  } else {
+    @input.clear()
+    @phase = :batch(header, done + count)
+  }
+
+  taken
+}
+
+// Fails unless the bytes so far are just a whole saved array.
+fn Loader.check_end(self) fails LoadError {
+  match @phase {
+    :header | :batch(_, _) => fail LoadError.cut_short
+    :end(is_damaged) => if is_damaged { fail LoadError.damaged }
+    :refused(reason) => fail reason
+  }
 }
 
 // Returns how many elements a whole batch has. They fill whole bytes, and less than a segment.
 fn batch_count<T: Element>(width: Width) -> Size { min(part_size<T>(width), segment_size<T>() / 2) }
 
-// The bytes that cause a refusal stay in the buffer, so every later call fails in the same way.
-fn Loader.add(edit self, piece: [u8]) fails LoadError {
-  taken = if @header is none { @add_to_header(piece) } else { 0 }
-  if @header is some(Header { width, size }) { @add_to_body(piece[taken..], width, size) }
+// Holds the `size` bytes that have arrived in this phase, and the checksum of those before them.
+// They're kept as a lone segment, with its padding, so that a slice can read them.
+type Input { segments: [List<u8>; 1], size: Size, checksum: u32 }
+
+fn Input.new() -> Input {
+  Input { segments: [zero_bytes(header_size + fields.padding + 8)], size: 0, checksum: 0 }
 }
 
-// Returns how many of the piece's bytes it took.
-fn Loader.add_to_header(edit self, piece: [u8]) -> Size fails LoadError {
-  taken = @fill(piece, header_size)
-  if @buffer[0].size < header_size { return taken }
-  header = Header.read(@buffer[0], T.is_signed)
-  @header = header
-  @checksum = crc.crc32(0, @buffer[0])
-  @buffer[0].clear()
+fn Input.bytes(self) -> [u8] { @segments[0][..@size] }
 
-  // An empty array has the same bytes at every width.
-  if @takes_width { @array.width = header.width }
-  taken
+fn Input.as_slice<T: Element>(self, count: Size, width: Width) -> PackedSlice<T> {
+  PackedSlice { segments: @segments, offset: 0, width, size: count }
 }
 
-fn Loader.add_to_body(edit self, piece: [u8], width: Width, size: Size) fails LoadError {
-  var at = 0
-  count = batch_count<T>(width)
-  while size - @done > count {
-    at += @fill(piece[at..], packed_size(count, width))
-    if @buffer[0].size < packed_size(count, width) { return }
-    @checksum = crc.crc32(@checksum, @buffer[0])
-    @store(count, width)
-  }
-
-  // The last batch waits for `finish`, along with the checksum.
-  left = packed_size(size - @done, width) + checksum_size
-  _ = @fill(piece[at..], left + 1)
-  if @buffer[0].size > left { fail LoadError.too_long }
-}
-
-// Adds a piece's first bytes to the buffer, until that has `size`. Returns how many it took.
-fn Loader.fill(edit self, piece: [u8], size: Size) -> Size {
-  count = min(piece.size, size - @buffer[0].size)
-  @buffer[0].reserve(count + fields.padding)
-  @buffer[0].extend(piece[..count])
+// Takes the first of some bytes, until it has `wanted`. Returns how many it took.
+fn Input.fill(edit self, bytes: [u8], wanted: Size) -> Size {
+  count = min(bytes.size, wanted - @size)
+  @segments[0].grow_to(@size + count + fields.padding + 8, 0)
+  @segments[0][@size..@size + count].copy_from(bytes[..count])
+  @size += count
   count
 }
 
-// Moves the buffer's elements to the array, or drops them once there's a misfit.
-fn Loader.store(edit self, count: Size, width: Width) {
-  add_zeros(edit @buffer[0], bytes_for(count * width))
-  if @misfit is none {
-    batch = PackedSlice<T> { segments: @buffer, offset: 0, width, size: count }
-    @array.extend_from(batch) catch refusal { @misfit = refusal }
-  }
-
-  @buffer[0].clear()
-  @done += count
+fn Input.clear(edit self) {
+  @checksum = crc.crc32(@checksum, @bytes())
+  @size = 0
 }
 
-fn Loader.finish(edit self) fails LoadError {
-  // The caller may have caught a refusal, and carried on.
-  @add([])
+// Checks the last batch, which has this many bits of elements.
+fn Input.is_damaged(self, bits: Bits) -> Bool {
+  (bytes, end) = (@bytes(), @size - checksum_size)
+  bytes.load_le32(end) != crc.crc32(@checksum, bytes[..end])
+    or (bits < 8 * end and bytes[end - 1] >> (bits & 7) != 0)
+}
 
-  Header { width, size } = @header else fail LoadError.cut_short
-  (bytes, count) = (@buffer[0][..], size - @done)
-  (bits, end) = (count * width, packed_size(count, width))
-  if bytes.size < end + checksum_size { fail LoadError.cut_short }
-  if bytes.load_le32(end) != crc.crc32(@checksum, bytes[..end]) { fail LoadError.damaged }
-  if bits & 7 != 0 and bytes[bits >> 3] >> (bits & 7) != 0 { fail LoadError.damaged }
-  @store(count, width)
+// The first value that doesn't fit waits in `misfit`, since any refusal of the bytes outranks it.
+type Output<T: Element> { array: PackedArray<T>, misfit: DoesNotFit? = none }
+
+fn Output.store(edit self, batch: PackedSlice<T>) {
+  if @misfit is none {
+    @array.extend_from(batch) catch refusal { @misfit = refusal }
+  }
 }
