@@ -5,6 +5,11 @@ part of odd_widths
 
 // Returns the array that these bytes were saved from.
 pub fn PackedArray.load(bytes: [u8]) -> PackedArray<T> fails LoadError {
+  claim never panics except [as_size]
+  claim succeeds == (refusal_for(bytes, T.is_signed) is none)
+  claim if fails LoadError(reason) { refusal_for(bytes, T.is_signed) == reason }
+  claim if succeeds { result.as_slice().is_saved_as(bytes) }
+
   PackedArray<T>.load_with(add => add(bytes))
 }
 
@@ -22,6 +27,13 @@ pub fn PackedArray.load_with<T: Element, E>(
 // Adds the saved values at the end, whatever width they were saved at. If the bytes are refused, or
 // any value doesn't fit, none is added.
 pub fn PackedArray.append_saved(edit self, bytes: [u8]) fails LoadError | DoesNotFit {
+  claim never panics except [as_size]
+  claim if fails { identical(self, old self) }
+  claim (fails LoadError) == (refusal_for(bytes, T.is_signed) is not none)
+  claim if fails LoadError(reason) { refusal_for(bytes, T.is_signed) == reason }
+  claim if fails DoesNotFit(refusal) { (old self).is_first_misfit(refusal, bytes) }
+  claim if succeeds { @has_appended(old self, bytes) }
+
   @append_saved_with(add => add(bytes))
 }
 
@@ -32,23 +44,36 @@ pub fn PackedArray.append_saved_with<T: Element, E>(
   read: fn(fn([u8]) fails LoadError) fails E | LoadError,
 ) fails E | LoadError | DoesNotFit {
   // The values go straight into the array, since keeping them aside would take their memory twice.
-  start = @size
   var loader = Loader<T>.new(replace(edit self, PackedArray<T>.new(1)), takes_width: false)
   {
     read(piece => loader.add(piece))
     loader.check_end()
     if loader.output.misfit is some(refusal) { fail refusal }
   } catch failure {
-    self = take loader.output.array
-    @truncate(start)
+    self = (take loader.output).undo()
     fail failure
   }
 
   self = take loader.output.array
 }
 
-// `takes_width` is true for a new array, which gets the saved width.
-type Loader<T: Element> { phase: Phase, input: Input, output: Output<T>, takes_width: Bool }
+// `takes_width` is true for a new array, which gets the saved width. `given` is all that it was
+// given, of which the input gets none after a refusal.
+type Loader<T: Element> {
+  phase: Phase,
+  input: Input,
+  output: Output<T>,
+  takes_width: Bool,
+  given: ProofOnly<List<u8>> = proof_only([]),
+}
+  claim @phase is :refused(_) or @given == @input.seen
+  claim @phase.follows<T>(@given, @input, @output)
+  claim if @takes_width {
+    @output.before.size == 0
+      and (@phase is :header | :refused(_) or @output.array.width == saved_width(@given))
+  } else {
+    @output.array.width == @output.before.width
+  }
 
 // What the next byte would be part of. A batch has the number of elements that came before it, and
 // the last one includes the checksum. An end says whether the bytes were damaged, which only counts
@@ -56,19 +81,44 @@ type Loader<T: Element> { phase: Phase, input: Input, output: Output<T>, takes_w
 type Phase = header | batch(Header, Size) | end(Bool) | refused(LoadError)
 
 fn Loader.new(take array: PackedArray<T>, takes_width: Bool) -> Loader<T> {
-  Loader { phase: :header, input: Input.new(), output: Output { array }, takes_width }
+  proved require not takes_width or array.size == 0
+  claim never panics
+  claim identical(result.output.before, array)
+    and result.takes_width == takes_width
+    and result.given.size == 0
+
+  Loader {
+    phase: :header,
+    input: Input.new(),
+    output: Output { start: array.size, before: proof_only(array), array },
+    takes_width,
+  }
 }
 
 // Once this has failed, so does every later call, in case the caller carries on.
 fn Loader.add(edit self, piece: [u8]) fails LoadError {
+  claim never panics except [as_size]
+  claim @comes_after(old self, piece)
+  claim if fails LoadError(reason) { @phase == :refused(reason) }
+
   var at = 0
-  while at < piece.size { at += @add_some(piece[at..]) }
+  while at < piece.size {
+    decreases piece.size - at
+    invariant 0 <= at <= piece.size and @comes_after(old self, piece[..at])
+
+    at += @add_some(piece[at..])
+  }
+
   if @phase is :refused(reason) { fail reason }
 }
 
 // These three take the bytes that belong to one phase, and return how many that was.
 
 fn Loader.add_some(edit self, bytes: [u8]) -> Size {
+  proved require bytes.size > 0
+  claim never panics except [as_size]
+  claim 0 < result <= bytes.size and @comes_after(old self, bytes[..result])
+
   match @phase {
     :header => return @add_to_header(bytes)
     :batch(header, done) => return @add_to_batch(bytes, header, done)
@@ -76,11 +126,18 @@ fn Loader.add_some(edit self, bytes: [u8]) -> Size {
     :refused(_) => {}
   }
 
+  proof refusal_is_final(@given, bytes, T.is_signed)
+  @given = proof_only(@given + bytes)
   bytes.size
 }
 
 fn Loader.add_to_header(edit self, bytes: [u8]) -> Size {
+  proved require bytes.size > 0 and @phase is :header
+  claim never panics
+  claim 0 < result <= bytes.size and @comes_after(old self, bytes[..result])
+
   taken = @input.fill(bytes, header_size)
+  @given = @input.seen
   if @input.size < header_size { return taken }
   header = Header.read(@input.bytes(), T.is_signed) catch reason {
     @phase = :refused(reason)
@@ -95,13 +152,24 @@ fn Loader.add_to_header(edit self, bytes: [u8]) -> Size {
 }
 
 fn Loader.add_to_batch(edit self, bytes: [u8], header: Header, done: Size) -> Size {
+  proved require bytes.size > 0 and @phase == :batch(header, done)
+  claim never panics except [as_size]
+  claim 0 < result <= bytes.size and @comes_after(old self, bytes[..result])
+
   count = min(batch_count<T>(header.width), header.size - done)
   is_last = done + count == header.size
   wanted = packed_size(count, header.width) + if is_last { checksum_size } else { 0 }
   taken = @input.fill(bytes, wanted)
+  @given = @input.seen
+  proof more_bytes_keep_fields(@given, old @given.size, done)
+  prove @given[..old @given.size] == old @given
+  prove @output.holds(@given, done)
   if @input.size < wanted { return taken }
-  @output.store(@input.as_slice<T>(count, header.width))
+  batch = @input.as_slice<T>(count, header.width)
+  proof @input.has_batch(batch, done)
+  @output.store(batch, @given, proof_only(done))
   if is_last {
+    proof last_batch_shows_damage(@given, @given.size - @input.size, done, count)
     @phase = :end(@input.is_damaged(count * header.width))
   } else {
     @input.clear()
@@ -113,6 +181,11 @@ fn Loader.add_to_batch(edit self, bytes: [u8], header: Header, done: Size) -> Si
 
 // Fails unless the bytes so far are just a whole saved array.
 fn Loader.check_end(self) fails LoadError {
+  claim never panics
+  claim succeeds == (refusal_for(@given, T.is_signed) is none)
+  claim if fails LoadError(reason) { refusal_for(@given, T.is_signed) == reason }
+  claim if succeeds { @output.holds(@given, saved_count(@given)) }
+
   match @phase {
     :header | :batch(_, _) => fail LoadError.cut_short
     :end(is_damaged) => if is_damaged { fail LoadError.damaged }
@@ -121,48 +194,140 @@ fn Loader.check_end(self) fails LoadError {
 }
 
 // Returns how many elements a whole batch has. They fill whole bytes, and less than a segment.
-fn batch_count<T: Element>(width: Width) -> Size { min(part_size<T>(width), segment_size<T>() / 2) }
+fn batch_count<T: Element>(width: Width) -> Size {
+  claim never panics
+  claim 0 < result < segment_size<T>() and result % 8 == 0
+
+  min(part_size<T>(width), segment_size<T>() / 2)
+}
 
 // Holds the `size` bytes that have arrived in this phase, and the checksum of those before them.
 // They're kept as a lone segment, with its padding, so that a slice can read them.
-type Input { segments: [List<u8>; 1], size: Size, checksum: u32 }
+type Input {
+  segments: [List<u8>; 1],
+  size: Size,
+  checksum: u32,
+  seen: ProofOnly<List<u8>> = proof_only([]),
+}
+  claim @size + fields.padding + 8 <= @segments[0].size and @size <= @seen.size
+  claim @segments[0][..@size] == @seen[@seen.size - @size..]
+  claim @checksum == crc.crc32_of(0, @seen[..@seen.size - @size])
 
 fn Input.new() -> Input {
+  claim never panics
+  claim result.seen.size == 0
+
+  proof crc.crc32_of_concatenation(0, [], [])
+
   Input { segments: [zero_bytes(header_size + fields.padding + 8)], size: 0, checksum: 0 }
 }
 
 fn Input.bytes(self) -> [u8] { @segments[0][..@size] }
 
 fn Input.as_slice<T: Element>(self, count: Size, width: Width) -> PackedSlice<T> {
+  proved require count < segment_size<T>() and count * width <= 8 * @size
+  claim never panics
+  claim result.size == count and result.width == width
+  claim every index in 0..count {
+    result.stored(index) == field_in(@segments[0], index * width, width)
+  }
+
   PackedSlice { segments: @segments, offset: 0, width, size: count }
 }
 
 // Takes the first of some bytes, until it has `wanted`. Returns how many it took.
 fn Input.fill(edit self, bytes: [u8], wanted: Size) -> Size {
+  proved require @size <= wanted
+  claim never panics
+  claim result == min(bytes.size, wanted - old @size) and @size == old @size + result
+  claim @seen == old @seen + bytes[..result]
+
   count = min(bytes.size, wanted - @size)
   @segments[0].grow_to(@size + count + fields.padding + 8, 0)
   @segments[0][@size..@size + count].copy_from(bytes[..count])
   @size += count
+  @seen = proof_only(@seen + bytes[..count])
+  prove @seen[..@seen.size - @size] == (old @seen)[..old @seen.size - old @size]
   count
 }
 
 fn Input.clear(edit self) {
+  claim never panics
+  claim @size == 0 and @seen == old @seen
+
+  proof crc.crc32_of_concatenation(0, @seen[..@seen.size - @size], @seen[@seen.size - @size..])
+  prove @seen[..@seen.size - @size] + @seen[@seen.size - @size..] == @seen[..@seen.size]
+
   @checksum = crc.crc32(@checksum, @bytes())
   @size = 0
 }
 
 // Checks the last batch, which has this many bits of elements.
 fn Input.is_damaged(self, bits: Bits) -> Bool {
+  proved require @size == (bits + 7) / 8 + 4
+  claim never panics
+  claim result == is_damaged_tail(@seen[@seen.size - @size..], @checksum, bits)
+
   (bytes, end) = (@bytes(), @size - checksum_size)
-  bytes.load_le32(end) != crc.crc32(@checksum, bytes[..end])
-    or (bits < 8 * end and bytes[end - 1] >> (bits & 7) != 0)
+  bytes.load_le32(end) != crc.crc32(@checksum, bytes[..end]) or has_unused_bit_set(bytes, bits)
+}
+
+// Says whether the byte in which some bits end has a 1 after them.
+fn has_unused_bit_set(bytes: [u8], bits: Bits) -> Bool {
+  proved require bits <= 8 * bytes.size
+  claim never panics
+  claim result == any n in bits..(bits + 7) / 8 * 8 { is_set(bytes, n) } by {
+    if bits % 8 != 0 {
+      shift_keeps_high_bits(bytes[bits / 8], bits % 8)
+      prove every k in 0..8 {
+        has_bit(bytes[bits / 8], k) == is_set(bytes, bits / 8 * 8 + k)
+      }
+    }
+  }
+
+  bits & 7 != 0 and bytes[bits >> 3] >> (bits & 7) != 0
 }
 
 // The first value that doesn't fit waits in `misfit`, since any refusal of the bytes outranks it.
-type Output<T: Element> { array: PackedArray<T>, misfit: DoesNotFit? = none }
+type Output<T: Element> {
+  array: PackedArray<T>,
+  start: Size,
+  misfit: DoesNotFit? = none,
+  before: ProofOnly<PackedArray<T>>,
+}
+  claim @start == @before.size and @start <= @array.size
+  claim every index in 0..@start { @array.stored(index) == @before.stored(index) }
 
-fn Output.store(edit self, batch: PackedSlice<T>) {
+fn Output.store(
+  edit self,
+  batch: PackedSlice<T>,
+  given: ProofOnly<List<u8>>,
+  done: ProofOnly<Size>,
+) {
+  proved require @holds(given, done) and batch.width == saved_width(given)
+  proved require every index in done..done + batch.size {
+    saved_field(given, index) == batch.stored(index - done)
+  }
+
+  claim never panics except [as_size]
+  claim @holds(given, done + batch.size)
+  claim identical(@before, old @before) and @array.width == old @array.width
+
+  proof batch.fit_unless_too_wide(@array.width)
   if @misfit is none {
     @array.extend_from(batch) catch refusal { @misfit = refusal }
   }
+}
+
+// Returns the array without the values that were added.
+fn Output.undo(take self) -> PackedArray<T> {
+  claim never panics
+  claim if @array.width == @before.width { identical(result, @before) } by {
+    result.equal_by_elements(@before)
+  }
+
+  start = @start
+  var array = take @array
+  array.truncate(start)
+  array
 }

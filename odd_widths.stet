@@ -6,7 +6,7 @@
 pub module
 
 part layout, slices, packing, copying, moving, searching, segments, splitting, staging, widths
-part saved_form, saving, loading
+part saved_form, saving, loading, progress
 
 import crc
 import parallel

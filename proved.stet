@@ -153,4 +153,5 @@ fn use_every_call<T: Element>(values: [T], value: T) {
   _ = (array.as_slice().get(0), array.as_slice().to_array())
   _ = (array.saved_size(), array.save())
   array.save_with(_ => {})
+  array.append_saved(PackedArray<T>.load(other.save()).save())
 }

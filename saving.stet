@@ -33,8 +33,6 @@ pub fn PackedSlice.save(self) -> List<u8> {
 // Hands the saved form to `write`, in order, in pieces of at most 128 KiB. If `write` fails, this
 // stops, and passes the failure on.
 pub fn PackedSlice.save_with<T: Element, E>(self, write: fn([u8]) fails E) fails E {
-  claim never panics
-
   _ = @write_pieces(write)
 }
 
@@ -54,15 +52,12 @@ pub fn PackedArray.save(self) -> List<u8> {
 }
 
 pub fn PackedArray.save_with<T: Element, E>(self, write: fn([u8]) fails E) fails E {
-  claim never panics
-
   @as_slice().save_with(write)
 }
 
 // Returns all that it gave to `write`, since a claim can't name those calls.
 fn PackedSlice.write_pieces<T: Element, E>(self, write: fn([u8]) fails E) -> ProofOnly<List<u8>>
     fails E {
-  claim never panics
   claim if succeeds { @is_saved_as(result) }
 
   var written = Written {}, piece = List<u8>(), done: Size = 0

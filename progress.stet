@@ -1,0 +1,151 @@
+// Describes how far a load has come, for claims, and has the lemmas about that.
+
+part of odd_widths
+
+// Says that a loader that has been given these bytes is in this phase.
+spec fn Phase.follows<T: Element>(self, given: [u8], input: Input, output: Output<T>) -> Bool {
+  refusal = refusal_for(given, T.is_signed)
+  match self {
+    :header => input.size == given.size
+      and given.size < 16
+      and output.misfit is none
+      and output.array.size == output.start
+    :batch(Header { width, size }, done) => starts_well(given, T.is_signed)
+      and width == saved_width(given)
+      and size == saved_count(given)
+      and done <= size
+      and done % 8 == 0
+      and 8 * (given.size - input.size) == 128 + done * width
+      and input.size < batch_bytes<T>(width, size - done)
+      and output.holds(given, done)
+    :end(is_damaged) => (if is_damaged { refusal is some(:damaged) } else { refusal is none })
+      and output.holds(given, saved_count(given))
+    :refused(reason) => refusal == reason and reason is :bad_header | :wrong_signedness | :too_long
+  }
+}
+
+// Returns how many bytes the next batch has, with this many elements to come.
+spec fn batch_bytes<T: Element>(width: Width, left: Int) -> Int {
+  count = batch_count<T>(width)
+  if left > count { count * width / 8 } else { (left * width + 7) / 8 + 4 }
+}
+
+spec fn Loader.comes_after(self, earlier: Loader<T>, bytes: [u8]) -> Bool {
+  @given == earlier.given + bytes
+    and @takes_width == earlier.takes_width
+    and identical(@output.before, earlier.output.before)
+}
+
+// Says that the first `count` saved elements have been added, or that one of them is the misfit.
+spec fn Output.holds(self, bytes: [u8], count: Int) -> Bool {
+  if @misfit is some(refusal) {
+    @array.width < saved_width(bytes)
+      and refusal.index < @start + count
+      and names_first_misfit<T>(refusal, bytes, @start, @array.width)
+  } else {
+    @array.ends_with_saved(bytes, @start, count)
+  }
+}
+
+spec fn saved_value<T: Element>(bytes: [u8], index: Int) -> T {
+  decode<T>(saved_field(bytes, index), saved_width(bytes))
+}
+
+// `start` is the index that the first saved element would have.
+spec fn names_first_misfit<T: Element>(
+  refusal: DoesNotFit,
+  bytes: [u8],
+  start: Int,
+  width: Width,
+) -> Bool {
+  first = refusal.index - start
+  refusal.width == width
+    and first >= 0
+    and refusal.value == elements.exact(saved_value<T>(bytes, first))
+    and every index in 0..=first {
+      is_in_range(saved_value<T>(bytes, index), width) == (index < first)
+    }
+}
+
+// Says that `count` saved elements all fit, and that there are just that many from `start` on. If
+// they were saved at the array's width, it says that they're the same ones.
+spec fn PackedArray.ends_with_saved(self, bytes: [u8], start: Int, count: Int) -> Bool {
+  @size == start + count and every index in 0..count {
+    is_in_range(saved_value<T>(bytes, index), @width)
+      and (@width != saved_width(bytes) or @stored(start + index) == saved_field(bytes, index))
+  }
+}
+
+// Says that a refusal names the first saved value that wouldn't fit at the array's end.
+pub spec fn PackedArray.is_first_misfit(self, refusal: DoesNotFit, bytes: [u8]) -> Bool {
+  refusal.index < @size + saved_count(bytes)
+    and names_first_misfit<T>(refusal, bytes, @size, @width)
+}
+
+// Says that the array is `before`, followed by the saved elements.
+pub spec fn PackedArray.has_appended(self, before: PackedArray<T>, bytes: [u8]) -> Bool {
+  @width == before.width
+    and @has_copy(before, 0, 0, before.size)
+    and @ends_with_saved(bytes, before.size, saved_count(bytes))
+}
+
+// No more bytes can change a refusal of the header, and any more than are due are too many.
+pub proof fn refusal_is_final(bytes: [u8], more: [u8], is_signed: Bool) {
+  spec (refusal, later) = (refusal_for(bytes, is_signed), refusal_for(bytes + more, is_signed))
+
+  claim if refusal is some(:bad_header | :wrong_signedness | :too_long) { later == refusal }
+  claim if refusal is none | some(:damaged) and more.size > 0 { later is some(:too_long) }
+
+  if bytes.size >= 16 {
+    prove (bytes + more)[..bytes.size] == bytes
+    more_bytes_keep_fields(bytes + more, bytes.size, 0)
+  }
+}
+
+proof fn Input.has_batch<T: Element>(self, batch: PackedSlice<T>, done: Int) {
+  spec (width, start) = (batch.width, @seen.size - @size)
+
+  require width == saved_width(@seen),
+    8 * start == 128 + done * width,
+    batch.size * width <= 8 * @size
+  require every index in 0..batch.size {
+    batch.stored(index) == field_in(@segments[0], index * width, width)
+  }
+
+  claim every index in done..done + batch.size {
+    saved_field(@seen, index) == batch.stored(index - done)
+  } by {
+    prove field_in(@seen, 8 * start + (index - done) * width, width) == batch.stored(index - done)
+  }
+
+  writers.fields_of_slice(@segments[0], 0, @size, 0, 0, batch.size, width)
+  writers.fields_of_slice(@seen, start, @seen.size, 8 * start, 0, batch.size, width)
+}
+
+// `checksum` is that of the bytes before `tail`, which has this many bits of elements.
+spec fn is_damaged_tail(tail: [u8], checksum: u32, bits: Int) -> Bool {
+  end = tail.size - 4
+  end < 0
+    or tail.load_le32(end) != crc.crc32_of(checksum, tail[..end])
+    or any n in bits..8 * end { is_set(tail, n) }
+}
+
+proof fn last_batch_shows_damage(bytes: [u8], start: Int, done: Int, count: Int) {
+  spec (width, end) = (saved_width(bytes), bytes.size - 4)
+
+  require done >= 0, count >= 0, done + count == saved_count(bytes), 8 * start == 128 + done * width
+  require 16 <= start <= end
+
+  claim is_undamaged(bytes)
+    != is_damaged_tail(bytes[start..], crc.crc32_of(0, bytes[..start]), count * width)
+
+  crc.crc32_of_concatenation(0, bytes[..start], bytes[start..][..end - start])
+  prove bytes[..start] + bytes[start..][..end - start] == bytes[..end]
+  fields.bits_of_slice(bytes, start, bytes.size)
+  fields.bits_of_slice(bytes, 0, end)
+  more_bytes_keep_fields(bytes, end, 0)
+}
+
+proof fn shift_keeps_high_bits(byte: u8, shift: fields.BitInByte) {
+  claim (byte >> shift != 0) == any k in 0..8 { k >= shift and has_bit(byte, k) } by bits
+}
