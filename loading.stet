@@ -5,7 +5,7 @@ part of odd_widths
 
 // Returns the array that these bytes were saved from.
 pub fn PackedArray.load(bytes: [u8]) -> PackedArray<T> fails LoadError {
-  claim never panics except [as_size]
+  claim never panics
   claim succeeds == (refusal_for(bytes, T.is_signed) is none)
   claim if fails LoadError(reason) { refusal_for(bytes, T.is_signed) == reason }
   claim if succeeds { result.as_slice().is_saved_as(bytes) }
@@ -18,6 +18,8 @@ pub fn PackedArray.load(bytes: [u8]) -> PackedArray<T> fails LoadError {
 pub fn PackedArray.load_with<T: Element, E>(
   read: fn(fn([u8]) fails LoadError) fails E | LoadError,
 ) -> PackedArray<T> fails E | LoadError {
+  claim if succeeds { Loader.check_end returned _ }
+
   var loader = Loader<T>.new(PackedArray<T>.new(1), takes_width: true)
   read(piece => loader.add(piece))
   loader.check_end()
@@ -43,11 +45,13 @@ pub fn PackedArray.append_saved_with<T: Element, E>(
   edit self,
   read: fn(fn([u8]) fails LoadError) fails E | LoadError,
 ) fails E | LoadError | DoesNotFit {
+  claim if succeeds { Loader.check_end returned _ } else { Output.undo called }
+
   // The values go straight into the array, since keeping them aside would take their memory twice.
   var loader = Loader<T>.new(replace(edit self, PackedArray<T>.new(1)), takes_width: false)
   {
     read(piece => loader.add(piece))
-    loader.check_end()
+    _ = as_size(loader.output.start + loader.check_end())
     if loader.output.misfit is some(refusal) { fail refusal }
   } catch failure {
     self = (take loader.output).undo()
@@ -78,7 +82,7 @@ type Loader<T: Element> {
 // What the next byte would be part of. A batch has the number of elements that came before it, and
 // the last one includes the checksum. An end says whether the bytes were damaged, which only counts
 // if no more come.
-type Phase = header | batch(Header, Size) | end(Bool) | refused(LoadError)
+type Phase = header | batch(Header, Size) | end(Header, Bool) | refused(LoadError)
 
 fn Loader.new(take array: PackedArray<T>, takes_width: Bool) -> Loader<T> {
   proved require not takes_width or array.size == 0
@@ -97,7 +101,7 @@ fn Loader.new(take array: PackedArray<T>, takes_width: Bool) -> Loader<T> {
 
 // Once this has failed, so does every later call, in case the caller carries on.
 fn Loader.add(edit self, piece: [u8]) fails LoadError {
-  claim never panics except [as_size]
+  claim never panics
   claim @comes_after(old self, piece)
   claim if fails LoadError(reason) { @phase == :refused(reason) }
 
@@ -116,13 +120,13 @@ fn Loader.add(edit self, piece: [u8]) fails LoadError {
 
 fn Loader.add_some(edit self, bytes: [u8]) -> Size {
   proved require bytes.size > 0
-  claim never panics except [as_size]
+  claim never panics
   claim 0 < result <= bytes.size and @comes_after(old self, bytes[..result])
 
   match @phase {
     :header => return @add_to_header(bytes)
     :batch(header, done) => return @add_to_batch(bytes, header, done)
-    :end(_) => @phase = :refused(:too_long)
+    :end(_, _) => @phase = :refused(:too_long)
     :refused(_) => {}
   }
 
@@ -153,7 +157,7 @@ fn Loader.add_to_header(edit self, bytes: [u8]) -> Size {
 
 fn Loader.add_to_batch(edit self, bytes: [u8], header: Header, done: Size) -> Size {
   proved require bytes.size > 0 and @phase == :batch(header, done)
-  claim never panics except [as_size]
+  claim never panics
   claim 0 < result <= bytes.size and @comes_after(old self, bytes[..result])
 
   count = min(batch_count<T>(header.width), header.size - done)
@@ -167,10 +171,12 @@ fn Loader.add_to_batch(edit self, bytes: [u8], header: Header, done: Size) -> Si
   if @input.size < wanted { return taken }
   batch = @input.as_slice<T>(count, header.width)
   proof @input.has_batch(batch, done)
-  @output.store(batch, @given, proof_only(done))
+
+  // If the array couldn't have all that's promised, the bytes are only checked.
+  if @output.start + header.size <= 1 << 56 { @output.store(batch, @given, proof_only(done)) }
   if is_last {
     proof last_batch_shows_damage(@given, @given.size - @input.size, done, count)
-    @phase = :end(@input.is_damaged(count * header.width))
+    @phase = :end(header, @input.is_damaged(count * header.width))
   } else {
     @input.clear()
     @phase = :batch(header, done + count)
@@ -179,16 +185,22 @@ fn Loader.add_to_batch(edit self, bytes: [u8], header: Header, done: Size) -> Si
   taken
 }
 
-// Fails unless the bytes so far are just a whole saved array.
-fn Loader.check_end(self) fails LoadError {
+// Fails unless the bytes so far are just a whole saved array, and returns its size.
+fn Loader.check_end(self) -> ignorable Size fails LoadError {
   claim never panics
   claim succeeds == (refusal_for(@given, T.is_signed) is none)
   claim if fails LoadError(reason) { refusal_for(@given, T.is_signed) == reason }
-  claim if succeeds { @output.holds(@given, saved_count(@given)) }
+  claim if succeeds {
+    result == saved_count(@given) and @output.holds(@given, result)
+  }
 
   match @phase {
-    :header | :batch(_, _) => fail LoadError.cut_short
-    :end(is_damaged) => if is_damaged { fail LoadError.damaged }
+    :header => fail LoadError.cut_short
+    :batch(header, done) => {
+      proof batch_is_due<T>(header.width, header.size, done)
+      fail LoadError.cut_short
+    }
+    :end(header, is_damaged) => if is_damaged { fail LoadError.damaged } else { header.size }
     :refused(reason) => fail reason
   }
 }
@@ -309,7 +321,8 @@ fn Output.store(
     saved_field(given, index) == batch.stored(index - done)
   }
 
-  claim never panics except [as_size]
+  proved require @start + saved_count(given) <= 1 << 56 and done + batch.size <= saved_count(given)
+  claim never panics
   claim @holds(given, done + batch.size)
   claim identical(@before, old @before) and @array.width == old @array.width
 

@@ -18,8 +18,13 @@ spec fn Phase.follows<T: Element>(self, given: [u8], input: Input, output: Outpu
       and 8 * (given.size - input.size) == 128 + done * width
       and input.size < batch_bytes<T>(width, size - done)
       and output.holds(given, done)
-    :end(is_damaged) => (if is_damaged { refusal is some(:damaged) } else { refusal is none })
-      and output.holds(given, saved_count(given))
+    :end(header, is_damaged) => (if is_damaged {
+      refusal is some(:damaged)
+    } else {
+      refusal is none
+    })
+      and header.size == saved_count(given)
+      and output.holds(given, header.size)
     :refused(reason) => refusal == reason and reason is :bad_header | :wrong_signedness | :too_long
   }
 }
@@ -30,6 +35,17 @@ spec fn batch_bytes<T: Element>(width: Width, left: Int) -> Int {
   if left > count { count * width / 8 } else { (left * width + 7) / 8 + 4 }
 }
 
+proof fn batch_is_due<T: Element>(width: Width, size: Int, done: Int) {
+  require 0 <= done <= size, done % 8 == 0
+  claim done * width + 8 * batch_bytes<T>(width, size - done) <= 8 * ((size * width + 7) / 8 + 4)
+
+  prove done * width == 8 * (done / 8 * width)
+
+  if size - done > batch_count<T>(width) {
+    mul_monotonic(batch_count<T>(width), size - done, width)
+  }
+}
+
 spec fn Loader.comes_after(self, earlier: Loader<T>, bytes: [u8]) -> Bool {
   @given == earlier.given + bytes
     and @takes_width == earlier.takes_width
@@ -37,7 +53,9 @@ spec fn Loader.comes_after(self, earlier: Loader<T>, bytes: [u8]) -> Bool {
 }
 
 // Says that the first `count` saved elements have been added, or that one of them is the misfit.
+// It says nothing if they could never all be added.
 spec fn Output.holds(self, bytes: [u8], count: Int) -> Bool {
+  if @start + saved_count(bytes) > 1 << 56 { return true }
   if @misfit is some(refusal) {
     @array.width < saved_width(bytes)
       and refusal.index < @start + count

@@ -1,7 +1,10 @@
 // SPEC.md's promises, as a caller sees them. Nothing imports this file, which is only here for its
 // proofs.
 
-import ./odd_widths { DoesNotFit, PackedArray, PackedSlice, SignedArray, UnsignedArray, Width }
+import ./odd_widths {
+  DoesNotFit, LoadError, PackedArray, PackedSlice, SignedArray, UnsignedArray, Width, refusal_for,
+  refusal_is_final,
+}
 import ./packed/elements { Element, decode }
 
 pub fn set_unsigned(edit array: UnsignedArray, index: Int, value: u64) {
@@ -127,6 +130,92 @@ fn grow_within_limit<T: Element>(
   }
 }
 
+// What's saved loads back with the same width and values, which is what makes arrays equal.
+fn save_and_load<T: Element>(slice: PackedSlice<T>) -> PackedArray<T> {
+  claim never panics
+  claim succeeds and result.width == slice.width and result.size == slice.size
+  claim succeeds and every index in 0..slice.size { result.at(index) == slice.at(index) }
+
+  PackedArray<T>.load(slice.save())
+}
+
+// Loading accepts only bytes that saving could have given.
+fn load_and_save<T: Element>(bytes: [u8]) -> List<u8> {
+  claim if succeeds { result == bytes }
+
+  array = PackedArray<T>.load(bytes)
+  saved = array.save()
+  proof array.as_slice().has_one_saved_form(saved, bytes)
+  saved
+}
+
+// The loader's own claims cover any number of pieces. These two show that the calls that take
+// pieces are wired to it, since a proof can't follow a caller's loop into it.
+
+fn load_in_pieces<T: Element>(first: [u8], second: [u8]) -> PackedArray<T> fails LoadError {
+  spec bytes = first + second
+  claim never panics
+  claim succeeds == (refusal_for(bytes, T.is_signed) is none) by {
+    refusal_is_final(first, second, T.is_signed)
+  }
+
+  claim if fails LoadError(reason) { refusal_for(bytes, T.is_signed) == reason } by {
+    refusal_is_final(first, second, T.is_signed)
+  }
+
+  claim if succeeds { result.as_slice().is_saved_as(bytes) }
+
+  PackedArray<T>.load_with(add => {
+    add(first)
+    add(second)
+  })
+}
+
+data ReadFailed {}
+
+// The caller's reading fails before the piece with that number, or after the last if it's 2.
+fn append_in_pieces<T: Element>(
+  edit array: PackedArray<T>,
+  first: [u8],
+  second: [u8],
+  fails_at: Int,
+) {
+  spec bytes = first + second
+  proved require array.size + 8 * bytes.size <= 1 << 56
+  claim never panics
+  claim if fails { identical(array, old array) }
+  claim if 0 <= fails_at <= 2 and refusal_for(bytes, T.is_signed) is none { fails ReadFailed } by {
+    refusal_is_final(first, second, T.is_signed)
+  }
+
+  claim if fails LoadError(reason) { refusal_for(bytes, T.is_signed) == reason } by {
+    refusal_is_final(first, second, T.is_signed)
+  }
+
+  claim if fails DoesNotFit(refusal) {
+    refusal_for(bytes, T.is_signed) is none and (old array).is_first_misfit(refusal, bytes)
+  }
+
+  claim if succeeds {
+    refusal_for(bytes, T.is_signed) is none and array.has_appended(old array, bytes)
+  }
+
+  array.append_saved_with(add => {
+    if fails_at == 0 { fail ReadFailed {} }
+    add(first)
+    if fails_at == 1 { fail ReadFailed {} }
+    add(second)
+    if fails_at == 2 { fail ReadFailed {} }
+  })
+}
+
+// Whether save_with panics also depends on the function that it's given.
+fn save_in_pieces<T: Element>(array: PackedArray<T>) {
+  claim never panics
+
+  array.save_with(_ => {})
+}
+
 // A generic function is proved for the types that it's used with, so these use all of them.
 pub fn use_unsigned(values: [u64], value: u64) { use_every_call(values, value) }
 pub fn use_signed(values: [Int], value: Int) { use_every_call(values, value) }
@@ -151,7 +240,10 @@ fn use_every_call<T: Element>(values: [T], value: T) {
   _ = (array.find(value), array.find_last(value), array.count(value), array.has(value))
   _ = (array.is_empty(), array.byte_size(), array.list(), array.values().list())
   _ = (array.as_slice().get(0), array.as_slice().to_array())
-  _ = (array.saved_size(), array.save())
-  array.save_with(_ => {})
-  array.append_saved(PackedArray<T>.load(other.save()).save())
+  save_in_pieces(array)
+  saved = load_and_save<T>(save_and_load(other.as_slice()).save())
+  _ = (array.saved_size(), load_in_pieces<T>(saved, []))
+  array.append_saved(saved)
+  array.truncate(0)
+  append_in_pieces(edit array, saved, [], -1)
 }

@@ -33,6 +33,8 @@ pub fn PackedSlice.save(self) -> List<u8> {
 // Hands the saved form to `write`, in order, in pieces of at most 128 KiB. If `write` fails, this
 // stops, and passes the failure on.
 pub fn PackedSlice.save_with<T: Element, E>(self, write: fn([u8]) fails E) fails E {
+  claim if succeeds { PackedSlice.write_pieces returned _ }
+
   _ = @write_pieces(write)
 }
 
@@ -52,6 +54,8 @@ pub fn PackedArray.save(self) -> List<u8> {
 }
 
 pub fn PackedArray.save_with<T: Element, E>(self, write: fn([u8]) fails E) fails E {
+  claim if succeeds { PackedSlice.write_pieces returned _ }
+
   @as_slice().save_with(write)
 }
 

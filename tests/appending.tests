@@ -55,6 +55,17 @@ test "a header that promises 2^56 more elements is only cut short" {
   expect_refused(UnsignedArray.of(8, [1, 2]), false_promise(), "the saved array is cut short")
 }
 
+test "whole batches arrive for a promise that just fits the size limit, or is just past it" {
+  var bytes = false_promise()
+  bytes.store_le64(8, (1 << 56) - each(u64(1), 2))
+  bytes.grow_by(100, 0)
+  expect_refused(
+    pushed(8, [Tiny { value: 1 }, Tiny { value: 2 }]),
+    bytes,
+    "the saved array is cut short",
+  )
+}
+
 // Returns 200 values, which take several batches and cross a segment's end.
 fn tiny_values() -> List<Tiny> { unsigned_values(8, 200).map(value => Tiny { value }) }
 
