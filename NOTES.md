@@ -45,9 +45,5 @@ None.
 - Two arrays are equal only if their widths are, as well as their values.
 - `byte_size()` counts whole 64-bit words, and one spare word at the end. It leaves out the rest of
   the padding, which is 80 bytes for each segment of 2^27 elements.
-- The reason for refusing saved bytes never depends on how they're cut. Fewer than 16 are cut short.
-  Otherwise it's the first that applies of a bad header, the wrong signedness, too few or too many
-  bytes, damage, and a value that doesn't fit the array that they're appended to.
-- A refusal that no later byte could change (a bad header, the wrong signedness, too many bytes) is
-  given with the piece that shows it, so the caller needn't read the rest. If the caller catches it
-  and carries on, the load is still refused for that reason, unless the caller fails in its own way.
+- If a caller catches a refusal from `add` and carries on, the load is still refused for that reason.
+  If the caller fails in its own way instead, it gets its own failure.
