@@ -229,8 +229,6 @@ fn Input.new() -> Input {
   claim never panics
   claim result.seen.size == 0
 
-  proof crc.crc32_of_concatenation(0, [], [])
-
   Input { segments: [zero_bytes(header_size + fields.padding + 8)], size: 0, checksum: 0 }
 }
 
@@ -259,16 +257,12 @@ fn Input.fill(edit self, bytes: [u8], wanted: Size) -> Size {
   @segments[0][@size..@size + count].copy_from(bytes[..count])
   @size += count
   @seen = proof_only(@seen + bytes[..count])
-  prove @seen[..@seen.size - @size] == (old @seen)[..old @seen.size - old @size]
   count
 }
 
 fn Input.clear(edit self) {
   claim never panics
   claim @size == 0 and @seen == old @seen
-
-  proof crc.crc32_of_concatenation(0, @seen[..@seen.size - @size], @seen[@seen.size - @size..])
-  prove @seen[..@seen.size - @size] + @seen[@seen.size - @size..] == @seen[..@seen.size]
 
   @checksum = crc.crc32(@checksum, @bytes())
   @size = 0
@@ -288,14 +282,7 @@ fn Input.is_damaged(self, bits: Bits) -> Bool {
 fn has_unused_bit_set(bytes: [u8], bits: Bits) -> Bool {
   proved require bits <= 8 * bytes.size
   claim never panics
-  claim result == any n in bits..(bits + 7) / 8 * 8 { is_set(bytes, n) } by {
-    if bits % 8 != 0 {
-      shift_keeps_high_bits(bytes[bits / 8], bits % 8)
-      prove every k in 0..8 {
-        has_bit(bytes[bits / 8], k) == is_set(bytes, bits / 8 * 8 + k)
-      }
-    }
-  }
+  claim result == any n in bits..(bits + 7) / 8 * 8 { is_set(bytes, n) }
 
   bits & 7 != 0 and bytes[bits >> 3] >> (bits & 7) != 0
 }

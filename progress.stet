@@ -38,12 +38,6 @@ spec fn batch_bytes<T: Element>(width: Width, left: Int) -> Int {
 proof fn batch_is_due<T: Element>(width: Width, size: Int, done: Int) {
   require 0 <= done <= size, done % 8 == 0
   claim done * width + 8 * batch_bytes<T>(width, size - done) <= 8 * ((size * width + 7) / 8 + 4)
-
-  prove done * width == 8 * (done / 8 * width)
-
-  if size - done > batch_count<T>(width) {
-    mul_monotonic(batch_count<T>(width), size - done, width)
-  }
 }
 
 spec fn Loader.comes_after(self, earlier: Loader<T>, bytes: [u8]) -> Bool {
@@ -113,11 +107,6 @@ pub proof fn refusal_is_final(bytes: [u8], more: [u8], is_signed: Bool) {
 
   claim if refusal is some(:bad_header | :wrong_signedness | :too_long) { later == refusal }
   claim if refusal is none | some(:damaged) and more.size > 0 { later is some(:too_long) }
-
-  if bytes.size >= 16 {
-    prove (bytes + more)[..bytes.size] == bytes
-    more_bytes_keep_fields(bytes + more, bytes.size, 0)
-  }
 }
 
 proof fn Input.has_batch<T: Element>(self, batch: PackedSlice<T>, done: Int) {
@@ -132,8 +121,6 @@ proof fn Input.has_batch<T: Element>(self, batch: PackedSlice<T>, done: Int) {
 
   claim every index in done..done + batch.size {
     saved_field(@seen, index) == batch.stored(index - done)
-  } by {
-    prove field_in(@seen, 8 * start + (index - done) * width, width) == batch.stored(index - done)
   }
 
   writers.fields_of_slice(@segments[0], 0, @size, 0, 0, batch.size, width)
@@ -162,8 +149,4 @@ proof fn last_batch_shows_damage(bytes: [u8], start: Int, done: Int, count: Int)
   fields.bits_of_slice(bytes, start, bytes.size)
   fields.bits_of_slice(bytes, 0, end)
   more_bytes_keep_fields(bytes, end, 0)
-}
-
-proof fn shift_keeps_high_bits(byte: u8, shift: fields.BitInByte) {
-  claim (byte >> shift != 0) == any k in 0..8 { k >= shift and has_bit(byte, k) } by bits
 }

@@ -159,9 +159,7 @@ fn load_in_pieces<T: Element>(first: [u8], second: [u8]) -> PackedArray<T> fails
     refusal_is_final(first, second, T.is_signed)
   }
 
-  claim if fails LoadError(reason) { refusal_for(bytes, T.is_signed) == reason } by {
-    refusal_is_final(first, second, T.is_signed)
-  }
+  claim if fails LoadError(reason) { refusal_for(bytes, T.is_signed) == reason }
 
   claim if succeeds { result.as_slice().is_saved_as(bytes) }
 
@@ -184,9 +182,7 @@ fn append_in_pieces<T: Element>(
   proved require array.size + 8 * bytes.size <= 1 << 56
   claim never panics
   claim if fails { identical(array, old array) }
-  claim if 0 <= fails_at <= 2 and refusal_for(bytes, T.is_signed) is none { fails ReadFailed } by {
-    refusal_is_final(first, second, T.is_signed)
-  }
+  claim if 0 <= fails_at <= 2 and refusal_for(bytes, T.is_signed) is none { fails ReadFailed }
 
   claim if fails LoadError(reason) { refusal_for(bytes, T.is_signed) == reason } by {
     refusal_is_final(first, second, T.is_signed)

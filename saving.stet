@@ -140,9 +140,7 @@ proof fn PackedSlice.piece_follows(self, bytes: [u8], done: Int, count: Int) {
   more_bytes_keep_fields(bytes, cut, done)
   fields.bits_of_slice(bytes, cut, bytes.size)
   writers.fields_of_slice(bytes, cut, bytes.size, 8 * cut, 0, count, @width)
-  prove every index in done..done + count { saved_field(bytes, index) == @stored(index) } by {
-    prove field_in(bytes, 8 * cut + (index - done) * @width, @width) == @stored(index)
-  }
+  prove every index in done..done + count { saved_field(bytes, index) == @stored(index) }
 }
 
 proof fn PackedSlice.checksum_completes(self, bytes: [u8]) {
