@@ -135,15 +135,16 @@ test "the caller's own failure is passed on, even after the last byte" {
   }) fails Unplugged {}
 }
 
-fn load_without_end(start: [u8]) -> UnsignedArray {
+// The reading fails if it gets past these bytes.
+fn load_and_read_on(bytes: [u8]) -> UnsignedArray {
   UnsignedArray.load_with(add => {
-    add(start)
-    loop { add([0]) }
+    add(bytes)
+    fail Unplugged {}
   })
 }
 
-test "a refusal that nothing could change stops the reading" {
-  expect load_without_end([]) fails :bad_header
-  expect load_without_end(signed_sample()) fails :wrong_signedness
-  expect load_without_end(unsigned_sample()) fails :too_long
+test "a refusal that nothing could change stops the reading at the byte that shows it" {
+  expect load_and_read_on(changed(unsigned_sample(), 0, 0)[..16]) fails LoadError.bad_header
+  expect load_and_read_on(signed_sample()[..16]) fails LoadError.wrong_signedness
+  expect load_and_read_on(unsigned_sample() + [0]) fails LoadError.too_long
 }
