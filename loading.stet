@@ -20,7 +20,7 @@ pub fn PackedArray.load_with<T: Element, E>(
 ) -> PackedArray<T> fails E | LoadError {
   claim if succeeds { Loader.check_end returned _ }
 
-  var loader = Loader<T>.new(PackedArray<T>.new(1), takes_width: true)
+  var loader = Loader<T>.new(PackedArray<T>.new(1), :take_saved)
   read(piece => loader.add(piece))
   loader.check_end()
   take loader.output.array
@@ -48,7 +48,7 @@ pub fn PackedArray.append_saved_with<T: Element, E>(
   claim if succeeds { Loader.check_end returned _ } else { Output.undo called }
 
   // The values go straight into the array, since keeping them aside would take their memory twice.
-  var loader = Loader<T>.new(replace(edit self, PackedArray<T>.new(1)), takes_width: false)
+  var loader = Loader<T>.new(replace(edit self, PackedArray<T>.new(1)), :keep)
   {
     read(piece => loader.add(piece))
     _ = as_size(loader.output.start + loader.check_end())
@@ -61,18 +61,43 @@ pub fn PackedArray.append_saved_with<T: Element, E>(
   self = take loader.output.array
 }
 
-// `takes_width` is true for a new array, which gets the saved width. `given` is all that it was
-// given, of which the input gets none after a refusal.
+// Adds the saved values at the end, and widens the array just as far as they need. If the bytes are
+// refused, the array is left as it was.
+pub fn PackedArray.append_widening(edit self, bytes: [u8]) fails LoadError {
+  @append_widening_with(add => add(bytes))
+}
+
+// Does what append_widening does, with pieces that are given as for load_with. If `read` fails, the
+// array is left as it was.
+pub fn PackedArray.append_widening_with<T: Element, E>(
+  edit self,
+  read: fn(fn([u8]) fails LoadError) fails E | LoadError,
+) fails E | LoadError {
+  var loader = Loader<T>.new(replace(edit self, PackedArray<T>.new(1)), :widen)
+  {
+    read(piece => loader.add(piece))
+    _ = as_size(loader.output.start + loader.check_end())
+  } catch failure {
+    self = (take loader.output).undo()
+    fail failure
+  }
+
+  self = (take loader.output).widened()
+}
+
+// What becomes of the array's width. Only a new array takes the saved one.
+type WidthRule = take_saved | keep | widen
+
+// `given` is all that it was given, of which the input gets none after a refusal.
 type Loader<T: Element> {
   phase: Phase,
   input: Input,
   output: Output<T>,
-  takes_width: Bool,
   given: ProofOnly<List<u8>> = proof_only([]),
 }
   claim @phase is :refused(_) or @given == @input.seen
   claim @phase.follows<T>(@given, @input, @output)
-  claim if @takes_width {
+  claim if @output.rule is :take_saved {
     @output.before.size == 0
       and (@phase is :header | :refused(_) or @output.array.width == saved_width(@given))
   } else {
@@ -84,18 +109,17 @@ type Loader<T: Element> {
 // if no more come.
 type Phase = header | batch(Header, Size) | end(Header, Bool) | refused(LoadError)
 
-fn Loader.new(take array: PackedArray<T>, takes_width: Bool) -> Loader<T> {
-  proved require not takes_width or array.size == 0
+fn Loader.new(take array: PackedArray<T>, rule: WidthRule) -> Loader<T> {
+  proved require rule is not :take_saved or array.size == 0
   claim never panics
   claim identical(result.output.before, array)
-    and result.takes_width == takes_width
+    and result.output.rule == rule
     and result.given.size == 0
 
   Loader {
     phase: :header,
     input: Input.new(),
-    output: Output { start: array.size, before: proof_only(array), array },
-    takes_width,
+    output: Output { start: array.size, before: proof_only(array), array, rule },
   }
 }
 
@@ -149,7 +173,7 @@ fn Loader.add_to_header(edit self, bytes: [u8]) -> Size {
   }
 
   // An empty array has the same bytes at every width.
-  if @takes_width { @output.array.width = header.width }
+  if @output.rule is :take_saved { @output.array.width = header.width }
   @input.clear()
   @phase = :batch(header, 0)
   taken
@@ -288,10 +312,13 @@ fn has_unused_bit_set(bytes: [u8], bits: Bits) -> Bool {
 }
 
 // The first value that doesn't fit waits in `misfit`, since any refusal of the bytes outranks it.
+// The array gains nothing from that batch on. If it's to widen, those batches go to the backlog.
 type Output<T: Element> {
   array: PackedArray<T>,
+  rule: WidthRule,
   start: Size,
   misfit: DoesNotFit? = none,
+  backlog: Backlog<T> = Backlog {},
   before: ProofOnly<PackedArray<T>>,
 }
   claim @start == @before.size and @start <= @array.size
@@ -317,6 +344,15 @@ fn Output.store(
   if @misfit is none {
     @array.extend_from(batch) catch refusal { @misfit = refusal }
   }
+
+  if @misfit is not none and @rule is :widen { @backlog.add(batch) }
+}
+
+// Returns the array with all the values that were read.
+fn Output.widened(take self) -> PackedArray<T> {
+  var array = take @array
+  (take @backlog).move_to(edit array)
+  array
 }
 
 // Returns the array without the values that were added.

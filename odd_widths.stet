@@ -6,7 +6,7 @@
 pub module
 
 part layout, slices, packing, copying, moving, searching, segments, splitting, staging, widths
-part saved_form, saving, loading, progress
+part saved_form, saving, loading, backlog, progress
 
 import crc
 import parallel
@@ -39,7 +39,12 @@ pub type PackedArray<T: Element> {
   pub readonly size: Size,
 }
   claim is_laid_out<T>(@segments, @size, @width)
-  claim every pub method except [set_width, append_saved_with] { @width == old @width }
+  claim every pub method except [
+    set_width,
+    append_saved_with,
+    append_widening,
+    append_widening_with,
+  ] { @width == old @width }
 
 // Two arrays are equal if they have the same width and the same values.
 PackedArray is Equal

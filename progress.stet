@@ -42,7 +42,7 @@ proof fn batch_is_due<T: Element>(width: Width, size: Int, done: Int) {
 
 spec fn Loader.comes_after(self, earlier: Loader<T>, bytes: [u8]) -> Bool {
   @given == earlier.given + bytes
-    and @takes_width == earlier.takes_width
+    and @output.rule == earlier.output.rule
     and identical(@output.before, earlier.output.before)
 }
 

@@ -60,6 +60,13 @@ pub fn PackedArray.set_width(edit self, width: Width) fails DoesNotFit {
   @width = width
 }
 
+// Does nothing if the array is at least that wide.
+fn PackedArray.widen_to(edit self, width: Width) {
+  if width <= @width { return }
+  repack<T>(edit @segments, @size, @width, width)
+  @width = width
+}
+
 fn repack<T: Element>(edit segments: [List<u8>], size: Size, from: Width, to: Width) {
   proved require is_laid_out<T>(segments, size, from)
   claim never panics

@@ -1,0 +1,158 @@
+import odd_widths { DoesNotFit, PackedArray, SignedArray, UnsignedArray, Width }
+import ../packed/elements { Element }
+import ./samples {
+  SignedTiny, Tiny, largest_signed, largest_unsigned, pushed, signed_values, smallest_signed,
+  unsigned_values,
+}
+import ./saved_samples { changed, cuttings, false_promise, plainly_saved, unsigned_sample }
+
+fn append_pieces<T: Element>(edit array: PackedArray<T>, bytes: [u8], piece_size: Size) {
+  array.append_widening_with(add => for piece in bytes.chunks(piece_size) { add(piece) })
+}
+
+fn expect_widened<T: Element>(before: PackedArray<T>, bytes: [u8], after: PackedArray<T>) {
+  var array = copy before
+  array.append_widening(bytes)
+  expect array == after
+  for piece_size in [1, 65_537] {
+    array = copy before
+    append_pieces(edit array, bytes, piece_size)
+    expect array == after
+  }
+}
+
+fn expect_refused<T: Element>(before: PackedArray<T>, bytes: [u8], reason: odd_widths.LoadError) {
+  var array = copy before
+  expect array.append_widening(bytes) fails reason
+  expect array == before
+  for piece_size in [1, 65_537] {
+    expect append_pieces(edit array, bytes, piece_size) fails reason
+    expect array == before
+  }
+}
+
+test "a widening append takes the value that a plain one refuses" {
+  var array = UnsignedArray.of(8, [1, 2])
+  expect_widened(array, unsigned_sample(), UnsignedArray.of(19, [1, 2, 7, 300_000, 42, 7]))
+  expect array.append_saved(unsigned_sample()) fails DoesNotFit {
+    index: 3,
+    value: 300_000,
+    width: 8,
+  }
+}
+
+test "only the values count, and not the width that they were saved at" {
+  (values, width): (List<u64>, Width) =
+    each(([255, 0], 8), ([256], 9), ([u64.max_value()], 64), ([], 8))
+  saved = UnsignedArray.of(64, values).save()
+  expect_widened(UnsignedArray.of(8, [1, 2]), saved, UnsignedArray.of(width, [1, 2] + values))
+}
+
+test "a widening append never narrows, even an empty array" {
+  saved = UnsignedArray.of(3, [5]).save()
+  expect_widened(UnsignedArray.of(20, [1, 2]), saved, UnsignedArray.of(20, [1, 2, 5]))
+  expect_widened(UnsignedArray.new(8), saved, UnsignedArray.of(8, [5]))
+  expect_widened(UnsignedArray.new(1), saved, UnsignedArray.of(3, [5]))
+}
+
+test "a signed array widens for a value past either end of its range" {
+  (values, width): (List<Int>, Width) = each(([-8, 7], 4), ([8], 5), ([-9], 5))
+  saved = SignedArray.of(16, values).save()
+  expect_widened(SignedArray.of(3, [-4, 3, -1]), saved, SignedArray.of(width, [-4, 3, -1] + values))
+}
+
+test "a million rising values take one bit to twenty" {
+  set_time_limit(120s)
+  values = List.filled_by(1_000_000, index => u64(index))
+  saved = UnsignedArray.of(32, values).save()
+  expect_widened(UnsignedArray.of(1, [1, 0, 1]), saved, UnsignedArray.of(20, [1, 0, 1] + values))
+}
+
+test "a widening append refuses the wrong signedness" {
+  expect_refused(UnsignedArray.of(8, [1, 2]), SignedArray.of(3, [1]).save(), :wrong_signedness)
+}
+
+test "a widening append gives the same array wherever the bytes are cut" {
+  values = List.filled_by(100, index => Tiny { value: u64(index * index) })
+  bytes = plainly_saved(20, values[3..])
+  for pieces in cuttings(bytes) {
+    var array = pushed(3, values[..3])
+    array.append_widening_with(add => for piece in pieces { add(piece) })
+    expect array == pushed(14, values)
+  }
+}
+
+// One value needs the new width. It's in the first batch, a later one or the last.
+test "a widening append keeps every value, from any width to any other" {
+  set_time_limit(120s)
+  for from in 1..=64 {
+    for to in from..=64 {
+      (place, saved_width) = ([70, 130, 199][(from + to) % 3], to + from % (65 - to))
+      var unsigned = unsigned_values(from, 200).map(value => Tiny { value })
+      unsigned[place].value = if from % 2 == 0 { largest_unsigned(to) } else { 1 << (to - 1) }
+      expect_joined(unsigned, from, saved_width, to)
+
+      var signed = signed_values(from, 200).map(value => SignedTiny { value })
+      signed[place].value = if from % 2 == 0 { largest_signed(to) } else { smallest_signed(to) }
+      expect_joined(signed, from, saved_width, to)
+    }
+  }
+}
+
+fn expect_joined<T: Element>(values: [T], from: Width, saved_width: Width, to: Width) {
+  var array = pushed(from, values[..70])
+  append_pieces(edit array, plainly_saved(saved_width, values[70..]), 37)
+  expect array == pushed(to, values)
+}
+
+// Returns 100 values of each width from 1 to 64, in that order.
+fn rising_values() -> List<SignedTiny> {
+  widths = List.filled_by(64, index => index + 1)
+  widths.flat_map(width => signed_values(width, 100)).map(value => SignedTiny { value })
+}
+
+test "values stay in order as they rise through every width, and as they fall again" {
+  values = rising_values() + rising_values().reversed()
+  expect_widened(pushed(1, values[..5]), plainly_saved(64, values[5..]), pushed(64, values))
+}
+
+test "bytes that are refused leave the width as it was, however wide their values were" {
+  (array, bytes) = (pushed(5, rising_values()[..301]), plainly_saved(64, rising_values()))
+  expect_refused(array, changed(bytes, 6, 65), :bad_header)
+  expect_refused(array, bytes[..bytes.size - 1], :cut_short)
+  expect_refused(array, bytes + [0], :too_long)
+  expect_refused(array, changed(bytes, 20, bytes[20] ^ 1), :damaged)
+}
+
+test "a false promise of wide values is only cut short, whether or not they could all be added" {
+  var bytes = false_promise()
+  bytes.store_le64(8, (1 << 56) - each(u64(0), 1, 2))
+  bytes.grow_by(100, 0xff)
+  expect_refused(pushed(8, [Tiny { value: 1 }, Tiny { value: 2 }]), bytes, :cut_short)
+}
+
+data Unplugged {}
+
+test "if the caller's reading fails at any point, the array keeps its values and its width" {
+  before = pushed(2, rising_values()[..101])
+  bytes = plainly_saved(12, rising_values()[100..500])
+  var array = copy before
+  for size in 0..=bytes.size {
+    expect array.append_widening_with(add => {
+      add(bytes[..size])
+      fail Unplugged {}
+    }) fails Unplugged {}
+
+    expect array == before
+  }
+}
+
+test "a refusal that the caller ignores still leaves the array as it was" {
+  var array = UnsignedArray.of(8, [1, 2])
+  expect array.append_widening_with(add => {
+    add(unsigned_sample())
+    add([0]) catch _ {}
+  }) fails :too_long
+
+  expect array == UnsignedArray.of(8, [1, 2])
+}
