@@ -26,6 +26,7 @@ type Step =
   | shrink_to_fit
   | reload
   | append_saved
+  | append_widening
 
 // The model follows SPEC.md with plain arithmetic, and uses nothing from the package.
 type Model { values: List<i128>, width: Width, is_signed: Bool }
@@ -142,6 +143,11 @@ fn take_step<T: Element>(
     :append_saved => {
       expect is_accepted(() => array.append_saved_with(add => other.save_with(add)))
         == model.splice(size, size, batch)
+    }
+    :append_widening => {
+      array.append_widening_with(add => other.save_with(add))
+      model.width = max(model.width, model.narrowest_width(batch))
+      expect model.splice(size, size, batch)
     }
     :set_width | :narrow_fully => {
       width = if step is :set_width {

@@ -85,12 +85,55 @@ fn compare<T: Element>(width: Width, damages: [Damage], edit rng: Rng, convert: 
   expect is_appended and joined.list() == before.list() + loaded.list()
 }
 
+fn is_in_range(value: i128, width: Width, is_signed: Bool) -> Bool {
+  range = i128(1) << width
+  if is_signed { -range / 2 <= value < range / 2 } else { value < range }
+}
+
+// The values rise in width, up to a limit that may be short of the width that they're saved at.
+fn compare_widening<T: Element>(
+  width: Width,
+  damages: [Damage],
+  edit rng: Rng,
+  convert: fn(i128) -> T,
+) {
+  (count, limit) = (rng.below(200), rng.below(width) + 1)
+  saved = List.filled_by(count, index => any_value<T>(1 + index * limit / count, edit rng))
+  var bytes = plainly_saved(width, saved)
+  for kind in damages { damage(edit bytes, kind, edit rng) }
+
+  old_width = rng.below(width) + 1
+  old_values = List.filled_by(rng.below(200), _ => any_value<T>(old_width, edit rng))
+  var array = pushed(old_width, old_values)
+  match read_plainly(bytes, T.is_signed) {
+    :refused(reason) => {
+      expect array.append_widening_with(add => give_pieces(bytes, edit rng, add)) fails reason
+      expect array == pushed(old_width, old_values)
+    }
+    :read(_, values) => {
+      var needed = old_width
+      while not values.all(value => is_in_range(value, needed, T.is_signed)) { needed += 1 }
+      array.append_widening_with(add => give_pieces(bytes, edit rng, add))
+      expect array == pushed(needed, old_values + values.map(convert))
+    }
+  }
+}
+
+fn any_value<T: Element>(width: Width, edit rng: Rng) -> T {
+  (word, shift) = (rng.next(), 64 - width)
+  T.from_word(if T.is_signed { u64.wrap(Int.wrap(word) >> shift) } else { word >> shift })
+}
+
 fn compare_each_type(width: Width, damages: [Damage], seed: Int) {
   var rng = random.new(seed)
   compare(width, damages, edit rng, value => u64(value))
   compare(width, damages, edit rng, value => Int(value))
   compare(width, damages, edit rng, value => Tiny { value: u64(value) })
   compare(width, damages, edit rng, value => SignedTiny { value: Int(value) })
+  compare_widening(width, damages, edit rng, value => u64(value))
+  compare_widening(width, damages, edit rng, value => Int(value))
+  compare_widening(width, damages, edit rng, value => Tiny { value: u64(value) })
+  compare_widening(width, damages, edit rng, value => SignedTiny { value: Int(value) })
 }
 
 test "loading agrees with a plain reader" (width: Width, damages: List<Damage>, seed: Int) {
