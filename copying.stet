@@ -66,13 +66,6 @@ pub fn PackedArray.extend_from(edit self, source: PackedSlice<T>) fails DoesNotF
   @insert_from(@size, source)
 }
 
-// Does what extend_from does, for values that are known to fit.
-fn PackedArray.extend_fitting(edit self, source: PackedSlice<T>) {
-  start = @size
-  @grow(source.size)
-  @overwrite(start, source)
-}
-
 // Every value has to fit.
 fn PackedArray.overwrite(edit self, index: Size, source: PackedSlice<T>) {
   proved require index + source.size <= @size

@@ -312,13 +312,13 @@ fn has_unused_bit_set(bytes: [u8], bits: Bits) -> Bool {
 }
 
 // The first value that doesn't fit waits in `misfit`, since any refusal of the bytes outranks it.
-// The array gains nothing from that batch on. If it's to widen, those batches go to the backlog.
+// If the array is to widen, its segments then move to `uneven`, which gets that batch and the rest.
 type Output<T: Element> {
   array: PackedArray<T>,
   rule: WidthRule,
   start: Size,
   misfit: DoesNotFit? = none,
-  backlog: Backlog<T> = Backlog {},
+  uneven: UnevenArray<T>? = none,
   before: ProofOnly<PackedArray<T>>,
 }
   claim @start == @before.size and @start <= @array.size
@@ -342,17 +342,20 @@ fn Output.store(
 
   proof batch.fit_unless_too_wide(@array.width)
   if @misfit is none {
-    @array.extend_from(batch) catch refusal { @misfit = refusal }
+    @array.extend_from(batch) catch refusal {
+      @misfit = refusal
+      if @rule is :widen {
+        @uneven = UnevenArray<T>.new(replace(edit @array, PackedArray<T>.new(@array.width)))
+      }
+    }
   }
 
-  if @misfit is not none and @rule is :widen { @backlog.add(batch) }
+  if edit @uneven is some(uneven) { uneven.add(batch) }
 }
 
 // Returns the array with all the values that were read.
 fn Output.widened(take self) -> PackedArray<T> {
-  var array = take @array
-  (take @backlog).move_to(edit array)
-  array
+  if take @uneven is some(uneven) { uneven.evened() } else { take @array }
 }
 
 // Returns the array without the values that were added.
@@ -363,6 +366,7 @@ fn Output.undo(take self) -> PackedArray<T> {
   }
 
   start = @start
+  if take @uneven is some(uneven) { return uneven.cut_back(start, @array.width) }
   var array = take @array
   array.truncate(start)
   array

@@ -86,8 +86,8 @@ Stage<T: Element> is Writer {
   }
 }
 
-// Copies `count` elements that are stored at `from_width` to index `to`, at `width`. If that's
-// another width, the two indexes have to be the same.
+// Copies `count` elements that are stored at `from_width` to index `to`, at `width`. Elements that
+// widen can't move down, and those that narrow can't move up.
 fn move_staged<T: Element>(
   edit segments: [List<u8>],
   from: Size,

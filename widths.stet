@@ -60,13 +60,6 @@ pub fn PackedArray.set_width(edit self, width: Width) fails DoesNotFit {
   @width = width
 }
 
-// Does nothing if the array is at least that wide.
-fn PackedArray.widen_to(edit self, width: Width) {
-  if width <= @width { return }
-  repack<T>(edit @segments, @size, @width, width)
-  @width = width
-}
-
 fn repack<T: Element>(edit segments: [List<u8>], size: Size, from: Width, to: Width) {
   proved require is_laid_out<T>(segments, size, from)
   claim never panics
@@ -74,11 +67,21 @@ fn repack<T: Element>(edit segments: [List<u8>], size: Size, from: Width, to: Wi
 
   if to > from { make_room_for_width<T>(edit segments, size, to) }
   move_staged<T>(edit segments, 0, from, 0, to, size)
+  trim_each<T>(edit segments, size, to)
+}
+
+fn trim_each<T: Element>(edit segments: [List<u8>], size: Size, width: Width) {
+  proved require segments.size == segment_of<T>(size) + 1 and has_room<T>(segments, size, width)
+  claim never panics
+  claim is_laid_out<T>(segments, size, width)
+
   for number in 0..segments.size {
     // The segments so far have just the bytes for the new width.
-    invariant every other in 0..number { ends_at(segments[other], bits_before<T>(other, size, to)) }
+    invariant every other in 0..number {
+      ends_at(segments[other], bits_before<T>(other, size, width))
+    }
 
-    trim(edit segments[number], segment_bits<T>(number, size, to))
+    trim(edit segments[number], segment_bits<T>(number, size, width))
   }
 }
 

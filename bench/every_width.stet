@@ -149,6 +149,28 @@ fn Trial.change_width(edit self, width: Width) {
   @check(@array.slice(0, @start).count(background<T>()) == @start, "the elements before the model")
 }
 
+// Widens the array by one bit and then by eight more, with values that cross the segment's end.
+fn Trial.append_widening(edit self) {
+  (width, kept) = (@array.width, @rng.below(1000))
+  @array.truncate(@start + kept)
+  @model.truncate(kept)
+  var values = List<T>()
+  for bits in [width, min(width + 1, 64), min(width + 9, 64)] {
+    values.extend(@any_values((segment_end - @start) * 2 / 5, bits))
+  }
+
+  saved = PackedArray<T>.of(64, values).save()
+  @array.append_widening(saved[..saved.size - 1]) catch :cut_short {}
+  @check(@array.width == width, "the width after a refused widening")
+  @compare("a refused widening")
+
+  @array.append_widening(saved)
+  @model.extend(values)
+  @check(@array.width == min(width + 9, 64), "the width after append_widening")
+  @compare("append_widening")
+  @check(@array.slice(0, @start).count(background<T>()) == @start, "the elements before the model")
+}
+
 fn try_every_width<T: Element>() {
   var trial = Trial<T> { array: PackedArray<T>.new(1), start: 0, model: [], rng: random.new(1) }
 
@@ -163,7 +185,17 @@ fn try_every_width<T: Element>() {
   }
 }
 
+fn try_widening<T: Element>() {
+  var trial = Trial<T> { array: PackedArray<T>.new(1), start: 0, model: [], rng: random.new(1) }
+  while trial.array.width < 64 {
+    trial.regrow()
+    trial.append_widening()
+  }
+}
+
 fn main() {
   try_every_width<u64>()
   try_every_width<Int>()
+  try_widening<u64>()
+  try_widening<Int>()
 }

@@ -136,14 +136,54 @@ fn append(size: Size, from: Int, to: Int) {
   }
 }
 
+// Returns 64-bit values that need `first` bits at the start, and rise evenly to `last`.
+fn rising_array(size: Size, first: Int, last: Int) -> UnsignedArray {
+  var array = UnsignedArray.new(64)
+  array.reserve(size)
+  for width in first..=last {
+    end = size * (width - first + 1) / (last - first + 1)
+    array.grow_to(end, (u64(1) << (width - 1)) | u64(width % 2))
+  }
+
+  array
+}
+
+// A refusal may cost the values that arrived, but not a wider column. An append may cost the wider
+// column, but not its new values twice, or at the width that they were saved at.
+fn widen(size: Size, added: Size, from: Int, first: Int, last: Int) {
+  Console.print("{added.with_commas()} elements of {first} to {last} bits, for a column of {from}")
+  var column = sample_array(from, size)
+  day = rising_array(added, first, last)
+  column.append_widening_with(add => {
+    give_pieces(day, add)
+    add([0])
+  }) catch :too_long {}
+
+  if column.size != size or column.width != from { panic("it should be refused") }
+  arrived = packed(size, from) + packed(added, 64) + packed(added, first + last) / 2
+  if status_bytes("VmHWM") > arrived + slack { panic("a refusal should cost only what arrived") }
+
+  after = packed(size + added, last) + packed(added, 64)
+  measure("widening", after, after, () => column.append_widening_with(add => give_pieces(day, add)))
+  if column.size != size + added or column.width != last { panic("wrong size or width") }
+  sample = sample_array(from, 100_003)
+  for index in 0..column.size by 997 {
+    value = if index < size { sample.at(index % sample.size) } else { day.at(index - size) }
+    if column.at(index) != value { panic("wrong at {index}") }
+  }
+}
+
+fn number(arg: [u8]) -> Int { arg.to_int() else panic("give a number") }
+
 fn main() {
   args = Env.args()
   size = args.first()?.to_int() else panic("give the number of elements")
   match args {
     [_, "truncate"] => truncate_and_shrink(size)
     [_, "save"] => save_and_load(size)
-    [_, "append", from, to] =>
-      append(size, from.to_int() else panic("give a width"), to.to_int() else panic("give a width"))
+    [_, "append", from, to] => append(size, number(from), number(to))
+    [_, "widen", added, from, first, last] =>
+      widen(size, number(added), number(from), number(first), number(last))
     else => exercise(size)
   }
 }

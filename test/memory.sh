@@ -17,3 +17,10 @@ STET_CORES=4 tmp/memory 1000000000 save
 STET_CORES=4 tmp/memory 100000000 append 19 19
 STET_CORES=4 tmp/memory 100000000 append 64 19
 STET_CORES=4 tmp/memory 100000000 append 1 64
+
+# The numbers are the column's size, the values added, the column's width, and the bits that the
+# first and the last of those values need.
+STET_CORES=4 tmp/memory 100000000 widen 100000000 19 20 20
+STET_CORES=4 tmp/memory 1000000000 widen 1000000 19 20 24
+STET_CORES=4 tmp/memory 120000000 widen 150000000 1 2 64
+STET_CORES=4 tmp/memory 1000 widen 12000000 32 33 64
