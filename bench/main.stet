@@ -29,6 +29,7 @@ type Job =
   | save
   | load
   | append
+  | widening_append
 
 // How many bits the values need, from the start of an array to its end.
 type Shape = level | rising | falling | mixed | zeros
@@ -58,8 +59,8 @@ fn neighboring_width(width: Width) -> Width {
 // What the jobs work on. Each of the two ways has its own.
 data Subject { array: UnsignedArray, piece: List<u64> }
 
-// Returns the job's answer, or 0 if it just changes the subject. Each job leaves the width as it
-// was.
+// Returns the job's answer, or 0 if it just changes the subject. Each job but the last leaves
+// the width as it was.
 fn in_bulk(job: Job, edit subject: Subject, source: UnsignedArray, saved: [u8]) -> Int {
   edit array = subject.array
   (size, width) = (array.size, array.width)
@@ -88,6 +89,10 @@ fn in_bulk(job: Job, edit subject: Subject, source: UnsignedArray, saved: [u8]) 
     :append => {
       array.truncate(1)
       array.append_saved(saved)
+    }
+    :widening_append => {
+      array = UnsignedArray.filled(1, 1, 1)
+      array.append_widening(saved)
     }
   }
 
@@ -157,6 +162,15 @@ fn by_loop(job: Job, edit subject: Subject, source: UnsignedArray, saved: [u8]) 
       array.grow_to(1 + source.size, 0)
       load_by_loop(edit array, 1, saved)
     }
+    :widening_append => {
+      array = UnsignedArray.filled(1, 1, 1)
+      var all_bits = u64(1)
+      for i in 0..source.size { all_bits |= saved_value(saved, Int(saved[6]), i) }
+      var joined = UnsignedArray.filled(all_bits.bit_width(), 1 + source.size, 0)
+      joined.set(0, array.at(0))
+      load_by_loop(edit joined, 1, saved)
+      array = joined
+    }
   }
 
   0
@@ -189,20 +203,22 @@ fn save_by_loop(array: UnsignedArray) -> List<u8> {
 fn load_by_loop(edit array: UnsignedArray, start: Size, saved: [u8]) {
   if crc.crc32(0, saved[..saved.size - 4]) != checksum_of(saved) { panic("damaged") }
   width = Int(saved[6])
-  for i in 0..array.size - start {
-    (at, shift) = (16 + ((i * width) >> 3), (i * width) & 7)
-    var word = (saved.le64(at) else saved[at..].load_le64_padded()) >> shift
-    if shift + width > 64 { word |= u64(saved[at + 8]) <<% (64 - shift) }
-    array.set(start + i, word & (u64.max_value() >> (64 - width)))
-  }
+  for i in 0..array.size - start { array.set(start + i, saved_value(saved, width, i)) }
+}
+
+inline fn saved_value(saved: [u8], width: Int, index: Int) -> u64 {
+  (at, shift) = (16 + ((index * width) >> 3), (index * width) & 7)
+  var word = (saved.le64(at) else saved[at..].load_le64_padded()) >> shift
+  if shift + width > 64 { word |= u64(saved[at + 8]) <<% (64 - shift) }
+  word & (u64.max_value() >> (64 - width))
 }
 
 // Returns the bytes that a job reads. Appending is slowest from a greater width, where it has to
 // check that the values fit.
 fn saved_for(job: Job, source: UnsignedArray) -> List<u8> {
-  if job is not :load | :append { return [] }
+  if job is not :load | :append | :widening_append { return [] }
   var array = copy source
-  if job is :append { array.set_width(min(source.width + 1, 64)) }
+  if job is not :load { array.set_width(min(source.width + 1, 64)) }
   array.save()
 }
 
