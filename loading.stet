@@ -64,6 +64,12 @@ pub fn PackedArray.append_saved_with<T: Element, E>(
 // Adds the saved values at the end, and widens the array just as far as they need. If the bytes are
 // refused, the array is left as it was.
 pub fn PackedArray.append_widening(edit self, bytes: [u8]) fails LoadError {
+  claim never panics except [as_size]
+  claim if fails { identical(self, old self) }
+  claim succeeds == (refusal_for(bytes, T.is_signed) is none)
+  claim if fails LoadError(reason) { refusal_for(bytes, T.is_signed) == reason }
+  claim if succeeds { @has_widened_for(old self, bytes) }
+
   @append_widening_with(add => add(bytes))
 }
 
@@ -73,6 +79,8 @@ pub fn PackedArray.append_widening_with<T: Element, E>(
   edit self,
   read: fn(fn([u8]) fails LoadError) fails E | LoadError,
 ) fails E | LoadError {
+  claim if succeeds { Loader.check_end returned _ } else { Output.undo called }
+
   var loader = Loader<T>.new(replace(edit self, PackedArray<T>.new(1)), :widen)
   {
     read(piece => loader.add(piece))
@@ -321,8 +329,13 @@ type Output<T: Element> {
   uneven: UnevenArray<T>? = none,
   before: ProofOnly<PackedArray<T>>,
 }
-  claim @start == @before.size and @start <= @array.size
-  claim every index in 0..@start { @array.stored(index) == @before.stored(index) }
+  claim @start == @before.size
+  claim (@uneven is not none) == (@misfit is not none and @rule is :widen)
+  claim if @uneven is some(uneven) {
+    uneven.original.width == @array.width and uneven.original.starts_with(@before)
+  } else {
+    @array.starts_with(@before)
+  }
 
 fn Output.store(
   edit self,
@@ -338,7 +351,7 @@ fn Output.store(
   proved require @start + saved_count(given) <= 1 << 56 and done + batch.size <= saved_count(given)
   claim never panics
   claim @holds(given, done + batch.size)
-  claim identical(@before, old @before) and @array.width == old @array.width
+  claim identical(@before, old @before) and @array.width == old @array.width and @rule == old @rule
 
   proof batch.fit_unless_too_wide(@array.width)
   if @misfit is none {
@@ -355,6 +368,13 @@ fn Output.store(
 
 // Returns the array with all the values that were read.
 fn Output.widened(take self) -> PackedArray<T> {
+  claim never panics
+  claim if @uneven is some(uneven) {
+    result.size == uneven.size() and result.width == uneven.last.width
+  } else {
+    identical(result, @array)
+  }
+
   if take @uneven is some(uneven) { uneven.evened() } else { take @array }
 }
 

@@ -50,7 +50,11 @@ spec fn Loader.comes_after(self, earlier: Loader<T>, bytes: [u8]) -> Bool {
 // It says nothing if they could never all be added.
 spec fn Output.holds(self, bytes: [u8], count: Int) -> Bool {
   if @start + saved_count(bytes) > 1 << 56 { return true }
-  if @misfit is some(refusal) {
+  if @uneven is some(uneven) {
+    uneven.size() == @start + count
+      and uneven.last.width > @array.width
+      and is_narrowest_for<T>(uneven.last.width, bytes, count)
+  } else if @misfit is some(refusal) {
     @array.width < saved_width(bytes)
       and refusal.index < @start + count
       and names_first_misfit<T>(refusal, bytes, @start, @array.width)
@@ -61,6 +65,18 @@ spec fn Output.holds(self, bytes: [u8], count: Int) -> Bool {
 
 spec fn saved_value<T: Element>(bytes: [u8], index: Int) -> T {
   decode<T>(saved_field(bytes, index), saved_width(bytes))
+}
+
+// Says that the first `count` saved values all fit a width, and that one bit less wouldn't do.
+spec fn is_narrowest_for<T: Element>(width: Width, bytes: [u8], count: Int) -> Bool {
+  (every index in 0..count { is_in_range(saved_value<T>(bytes, index), width) })
+    and width > 1
+    and any index in 0..count { not is_in_range(saved_value<T>(bytes, index), width - 1) }
+}
+
+// Says that the array's first elements are stored just as another's are.
+spec fn PackedArray.starts_with(self, other: PackedArray<T>) -> Bool {
+  other.size <= @size and every index in 0..other.size { @stored(index) == other.stored(index) }
 }
 
 // `start` is the index that the first saved element would have.
@@ -99,6 +115,15 @@ pub spec fn PackedArray.has_appended(self, before: PackedArray<T>, bytes: [u8]) 
   @width == before.width
     and @has_copy(before, 0, 0, before.size)
     and @ends_with_saved(bytes, before.size, saved_count(bytes))
+}
+
+// Says that the array has gained as many elements as were saved. If they all fit `before`, it's
+// what a plain append gives. Otherwise it has the narrowest width that holds them.
+pub spec fn PackedArray.has_widened_for(self, before: PackedArray<T>, bytes: [u8]) -> Bool {
+  @has_appended(before, bytes)
+    or (@size == before.size + saved_count(bytes)
+      and @width > before.width
+      and is_narrowest_for<T>(@width, bytes, saved_count(bytes)))
 }
 
 // No more bytes can change a refusal of the header, and any more than are due are too many.

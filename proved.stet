@@ -205,6 +205,38 @@ fn append_in_pieces<T: Element>(
   })
 }
 
+// The caller's reading fails as it does in append_in_pieces.
+fn widen_in_pieces<T: Element>(
+  edit array: PackedArray<T>,
+  first: [u8],
+  second: [u8],
+  fails_at: Int,
+) {
+  spec bytes = first + second
+  proved require array.size + 8 * bytes.size <= 1 << 56
+  claim never panics
+  claim if fails { identical(array, old array) }
+  claim if refusal_for(bytes, T.is_signed) is none {
+    if 0 <= fails_at <= 2 { fails ReadFailed } else { succeeds }
+  }
+
+  claim if fails LoadError(reason) { refusal_for(bytes, T.is_signed) == reason } by {
+    refusal_is_final(first, second, T.is_signed)
+  }
+
+  claim if succeeds {
+    refusal_for(bytes, T.is_signed) is none and array.has_widened_for(old array, bytes)
+  }
+
+  array.append_widening_with(add => {
+    if fails_at == 0 { fail ReadFailed {} }
+    add(first)
+    if fails_at == 1 { fail ReadFailed {} }
+    add(second)
+    if fails_at == 2 { fail ReadFailed {} }
+  })
+}
+
 // Whether save_with panics also depends on the function that it's given.
 fn save_in_pieces<T: Element>(array: PackedArray<T>) {
   claim never panics
@@ -242,4 +274,7 @@ fn use_every_call<T: Element>(values: [T], value: T) {
   array.append_saved(saved)
   array.truncate(0)
   append_in_pieces(edit array, saved, [], -1)
+  array.append_widening(saved)
+  array.truncate(0)
+  widen_in_pieces(edit array, saved, [], -1)
 }
