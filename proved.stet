@@ -237,6 +237,30 @@ fn widen_in_pieces<T: Element>(
   })
 }
 
+// Whatever was saved is accepted, and the array is then wide enough for it and no wider than it has
+// to be. The width that it was saved at doesn't matter.
+pub fn widen_unsigned(edit array: UnsignedArray, day: UnsignedArray) {
+  claim succeeds and array.size == old array.size + day.size and array.width >= old array.width
+  claim every index in 0..day.size { Int(day.at(index)) < 1 << array.width }
+  claim array.width == old array.width
+    or any index in 0..day.size { Int(day.at(index)) >= 1 << (array.width - 1) }
+
+  array.append_widening(day.save())
+}
+
+pub fn widen_signed(edit array: SignedArray, day: SignedArray) {
+  claim succeeds and array.size == old array.size + day.size and array.width >= old array.width
+  claim every index in 0..day.size { is_signed_value(day.at(index), array.width) }
+  claim array.width == old array.width
+    or any index in 0..day.size { not is_signed_value(day.at(index), array.width - 1) }
+
+  array.append_widening(day.save())
+}
+
+spec fn is_signed_value(value: Int, width: Width) -> Bool {
+  -(1 << (width - 1)) <= value < 1 << (width - 1)
+}
+
 // Whether save_with panics also depends on the function that it's given.
 fn save_in_pieces<T: Element>(array: PackedArray<T>) {
   claim never panics
