@@ -185,6 +185,7 @@ fn append_in_pieces<T: Element>(
   claim if 0 <= fails_at <= 2 and refusal_for(bytes, T.is_signed) is none { fails ReadFailed }
 
   claim if fails LoadError(reason) { refusal_for(bytes, T.is_signed) == reason } by {
+    // If the first piece is refused, the second is never read.
     refusal_is_final(first, second, T.is_signed)
   }
 
@@ -221,6 +222,7 @@ fn widen_in_pieces<T: Element>(
   }
 
   claim if fails LoadError(reason) { refusal_for(bytes, T.is_signed) == reason } by {
+    // If the first piece is refused, the second is never read.
     refusal_is_final(first, second, T.is_signed)
   }
 

@@ -148,9 +148,6 @@ pub proof fn PackedSlice.has_one_saved_form(self, a: [u8], b: [u8]) {
 
   claim a == b
 
-  prove a[..16] == b[..16]
-
-  more_bytes_keep_fields(a, end, 0)
   prove every n in 128..128 + @size * @width { is_set(a, n) == is_set(b, n) } by {
     (index, k) = ((n - 128) / @width, (n - 128) % @width)
     prove has_bit(saved_field(a, index), k) == has_bit(saved_field(b, index), k)
