@@ -35,7 +35,7 @@ None.
 - A widening append doesn't widen the array until all the bytes have arrived and are known to be good.
   So a damaged file never costs the time or the memory of a wider array.
 - A loop may beat a bulk operation on fewer than about 50 elements, or 200 with only AVX2, by up to
-  about 100 ns a call.
+  about 100 ns a call. For an append that widens the array, that's about 150 elements and 400 ns.
 - A `push` and a `pop` that cross a multiple of 2^27 elements take about 10 µs, and not 12 ns, since
   they allocate and free a segment.
 - A short array costs more than its bits. Ten 19-bit values take about 180 bytes, and `byte_size()`
