@@ -43,3 +43,56 @@ All of it was from another project that had the package by `stet add`.
 In a scratch copy, every claim was still proved with a `save_with` that never passes on the checksum,
 and a `shrink_to_fit` that does nothing. So README.md should say that handing over the pieces, and the
 memory that an array really holds, are only tested. Its rule on panics also left out those above.
+
+## 2027-01-07, a second review, at fe313dd
+I looked where the review above didn't, and found one small bug, which costs time. I saw no wrong
+value and no lost data. The code hasn't changed, so the bug above is still open.
+
+### Bug: at some positions, a search with a near match is many times slower than a loop
+- **Input.** Make `UnsignedArray.filled(19, 1_048_586, 0)`, set the element at `size - 300` to 1, and
+  call `find_last(1)`. The loop to beat calls `at` from the last index down.
+- **Right answer.** It should beat the loop. SPEC.md says that bulk operations must, and README.md
+  only lets a loop win if the match is within about 50 elements, or 200 with only AVX2. Even then,
+  NOTES.md allows "about 100 ns a call".
+- **What it did.** It gave the right index, but took **about 2,000 ns against the loop's 250**, on an
+  AMD EPYC with AVX-512. With 10,000 more elements in the array, the same search takes 50 ns.
+
+  | The match's distance from the end | `find_last`, in ns | Loop, in ns |
+  |-:|-:|-:|
+  | 20 | 2,000 | 16 |
+  | 300 | 2,000 | 250 |
+  | 1,000 | 2,000 | 750 |
+  | 3,000 | 2,000 | 2,200 |
+
+  `find` does the same on a long slice that starts 150 elements before index 2^20, with a match 150
+  after it. It happens at widths 1, 8, 19, 33 and 64, by up to 14 times at a distance of 300, and on
+  one core too. The cost is only 2 to 4 µs a call, but an array of such a size pays it on every
+  search for a recent value. Walking through all of an array's matches still beats the loop.
+
+### For the owner to decide
+- `shrink_to_fit()` doesn't lower a busy process's memory if the arrays are under about 32 MiB each.
+  A thousand arrays of a million values, narrowed from 32 bits to 8 and shrunk, need 953 MiB, and the
+  process still held 3,822. A huge 1-bit array that's truncated and shrunk does the same. Later arrays
+  reused that memory, and the thousand were down to 1,064 MiB after 30 idle seconds. Should README.md,
+  which says that it "gives it back", mention the delay?
+- Moving elements a few hundred places takes up to 4% more memory while it runs. On a billion values,
+  `remove_range(0, 800)` at 19 bits adds 67 MiB, and `remove_range(0, 490)` at 33 bits adds 160. No
+  rule sets a limit, but test/memory.sh allows 32 MiB, and its only near move is by one place. Should
+  that limit hold for every move?
+
+### What I tried
+All but the benchmark was from another project that had the package by `stet add`.
+- 600 runs of a program that loads a file, appends three more and a pipe, and saves over the first.
+  Python wrote the files and checked every byte and message, with zlib's checksum. Among them were
+  files cut short, doubled, with a flipped bit, and holding another saved array as their values.
+- 4.6 billion elements, so that indexes and counts pass 2^32, through reversal, insertion, removal,
+  searches, widening and saving. Also `save()` and `load` of 4.6 GB at once.
+- 660 jobs that share one source array, in `parallel.map`, `cores.map` and isolated tasks, on 4 and
+  32 threads, against plain lists. Also 40 widening appends that were canceled partway.
+- The peak memory of loading, appending and changing the width, from 1 to 260 MiB at six widths, and
+  for up to 20 billion values of 1 or 2 bits. It stayed within 32 MiB.
+- bench/main.stet at every width, on three sizes and three shapes, with and without AVX-512. That
+  covers saving, loading and appending with only AVX2, which README.md says weren't timed. No loop
+  won, nor did one at 19 bits on an overloaded machine, or on short ranges across a segment's end.
+
+I didn't try JavaScript, Wasm or another kind of processor.
