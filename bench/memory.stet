@@ -1,21 +1,14 @@
 // Measures the memory that the system really gives an array, through changes of width, shrinking,
 // saving and loading.
 
-import io
 import odd_widths { LoadError, UnsignedArray }
+import ./resident { status_bytes }
 
 const segment_size = 1 << 27
 
 // This allows for the threads, a stage, and a huge page at each end of each segment. The smallest
 // array here is five times as large.
 const slack = 32 << 20
-
-// Returns one of the kernel's figures for this process, in bytes.
-fn status_bytes(name: Str) -> Int {
-  status = io.read_text("/proc/self/status")
-  line = status.lines().first_where(each => each.starts_with("{name}:")) else panic("no {name}")
-  1024 * (line.words().get(1)?.to_int() else panic("can't read {line}"))
-}
 
 // Makes a change, and checks what the process holds after it, and the most that it has ever held.
 fn measure<E>(what: Str, held: Int, peak: Int, change: fn() fails E) {
