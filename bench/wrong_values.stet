@@ -3,10 +3,12 @@
 
 import crc
 import odd_widths { LoadError, PackedArray, Width }
+import random { Rng }
 import ../packed/elements { Element }
 import ./resident { expect_within }
 
 const mib = 1 << 20
+const segment_size = 1 << 27
 const piece_size = 65_537
 
 // A block of this many values fills whole bytes at every width.
@@ -59,6 +61,14 @@ fn expect_refused<T: Element>(before: PackedArray<T>, file: File, limit: Int) {
   if not is_refused or array != before { panic("it should be refused, and change nothing") }
 }
 
+fn starts_with<T: Element>(array: PackedArray<T>, before: PackedArray<T>) -> Bool {
+  for index in 0..before.size by 1 + before.size / 100_000 {
+    if array.at(index) != before.at(index) { return false }
+  }
+
+  true
+}
+
 fn expect_accepted<T: Element>(before: PackedArray<T>, file: File, limit: Int) {
   var array = copy before
   what = "{file.flipped.size} wide of {file.size.with_commas()} values of {file.width} bits"
@@ -67,8 +77,8 @@ fn expect_accepted<T: Element>(before: PackedArray<T>, file: File, limit: Int) {
   added = array.slice(before.size, array.size)
   wide = elements.decode<T>(file.value ^ (u64(1) << (file.width - 1)), file.width)
   is_right = array.width == file.width
-    and array.slice(0, before.size).list() == before.list()
-    and added.size == file.size
+    and array.size == before.size + file.size
+    and starts_with(array, before)
     and file.flipped.all(index => added.at(index) == wide)
     and added.count(T.from_word(file.value)) == file.size - file.flipped.size
   if not is_right { panic("it has the wrong width or values") }
@@ -78,6 +88,67 @@ fn threes(size: Size, flipped: [Size], is_damaged: Bool) -> File {
   File { width: 64, size, value: 3, flipped, is_damaged }
 }
 
+// This is README.md's rule. `width` is the one that the undamaged file would give the array.
+fn allowance<T: Element>(before: PackedArray<T>, file: File, width: Width) -> Int {
+  grown = ((before.size + file.size) * width - before.size * before.width) / 8
+  grown + 32 * mib + if file.is_damaged { file.flipped.size * mib } else { 0 }
+}
+
+// Returns a few indexes or a hundred, which are scattered, bunched or evenly spaced.
+fn any_indexes(size: Size, edit rng: Rng) -> List<Size> {
+  count = 1 + rng.below(1 << rng.below(8))
+  (start, gap) = (rng.below(size / 2), 1 + rng.below(min(1 << rng.below(22), size / 2 / count)))
+  var indexes = match rng.below(3) {
+    0 => List.filled_by(count, _ => Size(rng.below(size)))
+    1 => List.filled_by(count, number => Size(start + number * gap))
+    else => List.filled_by(count, number => Size(number * (size / count)))
+  }
+
+  indexes.sort()
+  indexes.dedup()
+  indexes
+}
+
+// The right values may fit the array, or need it wider. A good file has the same values.
+fn try_drawn<T: Element>(edit rng: Rng, is_damaged: Bool) {
+  saved_width = 16 + rng.below(49)
+  needed = 2 + rng.below(saved_width / 2)
+  size = block_size * ((3 << 30) / saved_width / block_size) + 8 * rng.below(1000)
+  value = u64(1) << (needed - 1 - Int(T.is_signed))
+  file = File { width: saved_width, size, value, flipped: any_indexes(size, edit rng), is_damaged }
+
+  old_size = [rng.below(100), segment_size - rng.below(size / 2) / 2][rng.below(2)]
+  before = PackedArray<T>.filled(2 + rng.below(8), old_size, T.from_word(1))
+  if is_damaged {
+    expect_refused(before, file, allowance(before, file, max(before.width, needed)))
+  } else {
+    expect_accepted(before, file, allowance(before, file, saved_width))
+  }
+}
+
+// Whatever a segment takes beyond its values adds up, so this has forty, with one flip in each.
+fn try_segments(needed: Width, is_damaged: Bool) {
+  before = PackedArray<u64>.new(1)
+  flipped = List.filled_by(40, number => Size(number * segment_size + number % 2 * 1_000_000))
+  value = u64(1) << (needed - 1)
+  file = File { width: needed + 1, size: 40 * segment_size, value, flipped, is_damaged }
+  if is_damaged {
+    expect_refused(before, file, allowance(before, file, needed))
+  } else {
+    expect_accepted(before, file, allowance(before, file, file.width))
+  }
+}
+
+// However many values are wrong, none costs more than the width that it was saved at.
+fn try_garbage() {
+  size = 100_000_000
+  flipped = List.filled_by(size / 1000, number => Size(number * 1000))
+  file = File { width: 33, size, value: 3, flipped, is_damaged: true }
+  expect_refused(one_and_two<u64>(), file, size * 33 / 8 + 32 * mib)
+}
+
+fn number(arg: [u8]) -> Int { arg.to_int() else panic("give a number") }
+
 fn main() {
   ten = List.filled_by(10, number => Size(number * 10_000_000))
   match Env.args() {
@@ -85,6 +156,16 @@ fn main() {
     ["ten"] => expect_refused(one_and_two<u64>(), threes(100_000_000, ten, true), 138 * mib)
     ["signed"] => expect_refused(one_and_two<Int>(), threes(100_000_000, ten, true), 138 * mib)
     ["good"] => expect_accepted(one_and_two<u64>(), threes(100_000_000, [0], false), 795 * mib)
+    ["garbage"] => try_garbage()
+    ["segments", needed, kind] => try_segments(number(needed), kind == "damaged")
+    ["drawn", seed, kind] => {
+      var rng = random.new(number(seed))
+      if rng.below(2) == 0 {
+        try_drawn<u64>(edit rng, kind == "damaged")
+      } else {
+        try_drawn<Int>(edit rng, kind == "damaged")
+      }
+    }
     else => panic("name a case")
   }
 }

@@ -1,7 +1,7 @@
 #!/bin/sh
 set -e
 
-# Needs 1.5 GB of memory, and Linux's figures for a process.
+# Needs 2.5 GB of memory, and Linux's figures for a process.
 if [ ! -r /proc/self/status ]; then
   echo "this system doesn't report a process's memory as Linux does" > "$SKIP_FILE"
   exit 0
@@ -10,4 +10,9 @@ fi
 mkdir -p tmp
 stet build bench/wrong_values.stet -o tmp/wrong_values
 export STET_CORES=4
-for case in one ten signed good; do tmp/wrong_values "$case"; done
+for case in one ten signed good garbage; do tmp/wrong_values "$case"; done
+
+for kind in damaged good; do
+  for seed in $(seq 1 12); do tmp/wrong_values drawn "$seed" "$kind"; done
+  for width in 1 2; do tmp/wrong_values segments "$width" "$kind"; done
+done
