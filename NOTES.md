@@ -26,14 +26,15 @@ None.
 13. After a widening append, my array has its old values and then the saved ones, and is no wider
     than it has to be, however the bytes were cut into pieces. It never narrows. Rules 7, 11 and 12
     hold for it as for any append, so one that fails leaves the width as it was too.
+14. A few wrong values in a file cost a widening append little more memory than the good file would.
+    A refused append takes at most the array that the undamaged file would have given, 32 MiB, and
+    1 MiB for each wrong value, wherever it lies.
 
 ## Other rules that a user would notice
 - A slice only reads. A part of an array is changed by giving the array a range, as in `fill_range`
   and `reverse_range`.
 - A value that's too wide to store is refused. An array only widens when I ask, by `set_width` or a
   widening append. A plain append never widens it, even for saved bytes of a greater width.
-- A widening append doesn't widen the array until all the bytes have arrived and are known to be good.
-  So a damaged file never costs the time or the memory of a wider array.
 - A loop may beat a bulk operation on fewer than about 50 elements, or 200 with only AVX2, by up to
   about 100 ns a call. For an append that widens the array, that's about 150 elements and 400 ns.
 - A `push` and a `pop` that cross a multiple of 2^27 elements take about 10 µs, and not 12 ns, since

@@ -370,7 +370,7 @@ fn Output.store(
 fn Output.widened(take self) -> PackedArray<T> {
   claim never panics
   claim if @uneven is some(uneven) {
-    result.size == uneven.size() and result.width == uneven.last.width
+    result.size == uneven.size() and result.width == uneven.widest
   } else {
     identical(result, @array)
   }

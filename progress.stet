@@ -52,8 +52,8 @@ spec fn Output.holds(self, bytes: [u8], count: Int) -> Bool {
   if @start + saved_count(bytes) > 1 << 56 { return true }
   if @uneven is some(uneven) {
     uneven.size() == @start + count
-      and uneven.last.width > @array.width
-      and is_narrowest_for<T>(uneven.last.width, bytes, count)
+      and uneven.widest > @array.width
+      and is_narrowest_for<T>(uneven.widest, bytes, count)
   } else if @misfit is some(refusal) {
     @array.width < saved_width(bytes)
       and refusal.index < @start + count

@@ -5,34 +5,49 @@
 
 part of odd_widths
 
-// An array's segments, with *stretches* of rising widths end to end in them. The first stretch
-// starts with the array's own elements, which stay where they were.
+// A stretch ends before it has wasted more than this many parts' worth of bits, since a value last
+// needed its width. So a wrong value costs at most that and its own batch, which is half a MiB.
+// Ending it at once would give a good file so many stretches that they'd cost time and memory.
+const wasted_parts = 3
+
+// Narrowing values and widening them again takes time, which isn't worth it to save under 8 MiB.
+const unnarrowed_parts = 64
+
+// An array's segments, with *stretches* of different widths end to end in them. Each element is in
+// the segment that it'll end up in, and the array's own stay where they were.
 type UnevenArray<T: Element> {
   segments: List<List<u8>>,
   earlier: List<Stretch>,
   last: Stretch,
+  widest: Width,
+  wasted_bits: Bits = 0,
+  room: Int? = none,  // The bytes that are reserved for the last segment, if it's a new one.
   original: ProofOnly<PackedArray<T>>,
 }
-  claim @segments.size == @last.stored_end() / segment_size<T>() + 1
+  claim @size() <= 1 << 56 and @segments.size == @size() / segment_size<T>() + 1
   claim every number in 0..@segments.size {
-    @segments[number].size <= padded_size(bits_before<T>(number, @last.stored_end(), @last.width))
+    @segments[number].size <= padded_size(bits_before<T>(number, @size(), @widest))
   }
-  claim @last.leads_to(@last) and every stretch in @earlier { stretch.leads_to(@last) }
-  claim @size() <= 1 << 56
+  claim @last.leads_to<T>(@size(), @widest)
+    and @last.index / segment_size<T>() == @segments.size - 1
+  claim every stretch in @earlier { stretch.leads_to<T>(@size(), @widest) }
   claim starts_with_bits_of<T>(@segments, @original)
-  claim @original.width <= @last.width
+  claim @original.width <= @widest
   claim bits_before<T>(@segments.size - 1, @original.size, @original.width)
-    <= bits_before<T>(@segments.size - 1, @last.stored_end(), @last.width)
+    <= @last.start + @last.size * @last.width
 
-// The elements from `index` on, which lie for now where those from `stored_at` on would in an array
-// of this width. That's never later, since the ones before them are narrower.
-data Stretch { index: Size, stored_at: Size, size: Size, width: Width }
+// The elements from `index` on, which lie for now from bit `start` of their segment on.
+data Stretch { index: Size, start: Bits, size: Size, width: Width }
 
-spec fn Stretch.stored_end(self) -> Int { @stored_at + @size }
+fn Stretch.end(self) -> Bits { @start + @size * @width }
 
-// Says that the stretch can be moved up into an array that ends with `last`.
-spec fn Stretch.leads_to(self, last: Stretch) -> Bool {
-  @stored_at <= @index and @index + @size <= last.index + last.size and @width <= last.width
+// Says that the stretch can be moved up, within its segment, into an array of this size and width.
+spec fn Stretch.leads_to<T: Element>(self, size: Int, width: Width) -> Bool {
+  place = @index % segment_size<T>()
+  @width <= width
+    and @start <= place * width
+    and place + @size <= segment_size<T>()
+    and @index + @size <= size
 }
 
 // Says that the bits of an array's elements are in these segments too, at the same places.
@@ -49,96 +64,196 @@ spec fn starts_with_bits_of<T: Element>(segments: [List<u8>], array: PackedArray
 fn UnevenArray.new(take array: PackedArray<T>) -> UnevenArray<T> {
   claim never panics
   claim identical(result.original, array)
-  claim result.size() == array.size and result.last.width == array.width
+  claim result.size() == array.size and result.widest == array.width
 
   spec original = array
-  last = Stretch { index: 0, stored_at: 0, size: array.size, width: array.width }
-  UnevenArray { segments: take array.segments, earlier: [], last, original: proof_only(original) }
+  (full, size, width) = (segment_size<T>(), array.size, array.width)
+  earlier = List.filled_by(segment_of<T>(size), number => {
+    Stretch { index: number * full, start: 0, size: full, width }
+  })
+
+  last = Stretch { index: size - place_of<T>(size), start: 0, size: place_of<T>(size), width }
+  UnevenArray {
+    segments: take array.segments,
+    earlier,
+    last,
+    widest: width,
+    original: proof_only(original),
+  }
 }
 
 fn UnevenArray.size(self) -> Int { @last.index + @last.size }
-
-// Returns how many elements of the last stretch's width would fill what's used of the last segment.
-fn UnevenArray.place(self) -> Size { place_of<T>(@last.stored_at + @last.size) }
 
 fn UnevenArray.add(edit self, batch: PackedSlice<T>) {
   proved require @size() + batch.size <= 1 << 56
   claim never panics
   claim @size() == old @size() + batch.size and identical(@original, old @original)
-  claim @last.width >= old @last.width and batch.all_fit(@last.width)
-  claim @last.width == old @last.width or not batch.all_fit(@last.width - 1)
+  claim @widest >= old @widest and batch.all_fit(@widest)
+  claim @widest == old @widest or not batch.all_fit(@widest - 1)
 
-  proof batch.fit_unless_too_wide(@last.width)
-  if batch.find_too_wide(@last.width) is not none { @start_stretch(batch.narrowest_width()) }
+  is_small = @size() * @widest < unnarrowed_parts * T.part_bits
+  keeps_width = is_small and batch.find_too_wide(@last.width) is none
+  needed = if keeps_width { @last.width } else { batch.narrowest_width() }
+  wasted = @wasted_bits + batch.size * (@last.width - needed)
+  if needed < @last.width and wasted <= wasted_parts * T.part_bits {
+    @wasted_bits = wasted
+  } else {
+    if needed != @last.width { @start_stretch(needed) }
+    @wasted_bits = 0
+  }
 
-  spec width = @last.width
+  spec widest = @widest
   var done: Size = 0
   while done < batch.size {
     decreases batch.size - done
     invariant done <= batch.size and @size() == old @size() + done
-    invariant @last.width == width and identical(@original, old @original)
+    invariant @widest == widest and identical(@original, old @original)
 
-    count = min(batch.size - done, segment_size<T>() - @place())
+    count = min(batch.size - done, segment_size<T>() - place_of<T>(@size()))
     @add_in_segment(batch.slice(done, done + count))
     done += count
   }
 }
 
 fn UnevenArray.start_stretch(edit self, width: Width) {
-  proved require width >= @last.width
   claim never panics
-  claim @last.width == width and @size() == old @size() and identical(@original, old @original)
+  claim @widest == max(width, old @widest)
+  claim @size() == old @size() and identical(@original, old @original)
 
-  stored_at = (@segments.size - 1) * segment_size<T>() + (@place() * @last.width).ceil_div(width)
   @earlier.push(@last)
-  @last = Stretch { index: @size(), stored_at, size: 0, width }
+  @last = Stretch { index: @size(), start: @last.end(), size: 0, width }
+  @widest = max(width, @widest)
 }
 
 fn UnevenArray.add_in_segment(edit self, values: PackedSlice<T>) {
-  proved require @place() + values.size <= segment_size<T>() and @size() + values.size <= 1 << 56
+  proved require place_of<T>(@size()) + values.size <= segment_size<T>()
+  proved require 0 < values.size and @size() + values.size <= 1 << 56
   claim never panics
   claim @size() == old @size() + values.size
-  claim @last.width == old @last.width and identical(@original, old @original)
+  claim @widest == old @widest and identical(@original, old @original)
 
-  (number, place, width) = (@segments.size - 1, @place(), @last.width)
-  add_zeros(edit @segments[number], bytes_for((place + values.size) * width))
-  values.copy_to(edit @segments[number], place * width, width)
+  (number, count) = (@segments.size - 1, place_of<T>(@size()) + values.size)
+  (start, end) = (@last.end(), @last.end() + values.size * @last.width)
+  if @room is some(room) and room < bytes_for(end) {
+    @room = reserve_segment<T>(edit @segments[number], end, count)
+  }
+
+  add_zeros(edit @segments[number], bytes_for(end))
+  values.copy_to(edit @segments[number], start, @last.width)
   @last.size += values.size
-  if place + values.size == segment_size<T>() {
-    add_segments(edit @segments, number + 1, bytes_for(segment_size<T>() * width))
+  if count == segment_size<T>() {
+    @segments.push([])
+    @room = reserve_segment<T>(edit @segments[number + 1], end, count)
+    @earlier.push(@last)
+    @last = Stretch { index: @last.index + @last.size, start: 0, size: 0, width: @last.width }
   }
 }
 
-// Returns an array of all the elements, at the last stretch's width.
+// Makes room for a whole segment of elements like some that took this many bits, and returns its
+// size. The system gives all of a huge page that a list has room for, so lists that doubled would
+// cost up to 2 MiB too much each. A wrong value fits in the margin, which is half of such a page.
+// Only call this on a list that's new or full, since growing one touches the end of its room.
+fn reserve_segment<T: Element>(edit bytes: List<u8>, bits: Bits, count: Size) -> Int {
+  proved require 0 < count and bits <= 64 * count
+  claim never panics
+  claim bytes == old bytes
+
+  margin = 2 * (wasted_parts + 1) * T.part_bits
+  width = max(bits - margin, 1).ceil_div(count)
+  room = bytes_for(segment_size<T>() * width + margin)
+  bytes.reserve_exact(room - bytes.size)
+  room
+}
+
+// Returns an array of all the elements, at the widest stretch's width.
 fn UnevenArray.evened(take self) -> PackedArray<T> {
   claim never panics
-  claim result.size == @size() and result.width == @last.width
+  claim result.size == @size() and result.width == @widest
 
-  (size, width) = (@size(), @last.width)
-  stretches = @earlier + [@last]
-  var segments = take @segments
-  if segment_of<T>(size) >= segments.size {
-    add_segments(edit segments, segment_of<T>(size), bytes_for(segment_size<T>() * width))
-  }
-
+  (size, width) = (@size(), @widest)
+  var segments = take @segments, stretches = take @earlier, stage = List<u8>()
+  stretches.push(@last)
   make_room_for_width<T>(edit segments, size, width)
 
   // Every element moves up, so starting from the end never overwrites one that's yet to move.
+  step = round_size<T>(size, width)
   for _, stretch in reverse stretches {
     invariant segments.size == segment_of<T>(size) + 1 and has_room<T>(segments, size, width)
 
-    move_staged<T>(
-      edit segments,
-      stretch.stored_at,
-      stretch.width,
-      stretch.index,
-      width,
-      stretch.size,
-    )
+    stretch.spread<T>(edit segments[segment_of<T>(stretch.index)], width, step, edit stage)
   }
 
   trim_each<T>(edit segments, size, width)
   PackedArray { segments, width, size }
+}
+
+// Moves the elements to their place at `width`, in rounds of `step`. This is move_staged for
+// elements that don't lie at any index, as narrow ones that follow wide ones may not.
+fn Stretch.spread<T: Element>(
+  self,
+  edit bytes: [u8],
+  width: Width,
+  step: Size,
+  edit stage: List<u8>,
+) {
+  proved require 0 < step and @leads_to<T>(1 << 56, width)
+  proved require padded_size((place_of<T>(@index) + @size) * width) <= bytes.size
+  claim never panics
+  claim bytes.size == old bytes.size
+
+  place = place_of<T>(@index)
+  rounds = Parts { start: place, end: place + @size, step }
+  for number in reverse 0..rounds.count() {
+    (first, last) = rounds.range(number)
+    (round, to) = (@slice(first, last), place + first)
+
+    // Elements that are well short of their place needn't be staged.
+    cut = to / 8 * width
+    if round.end() / 8 + fields.padding <= cut {
+      round.copy_to<T>(bytes[..cut], edit bytes[cut..], to % 8, width)
+    } else {
+      add_zeros(edit stage, bytes_for(round.size * @width))
+      round.copy_to<T>(bytes, edit stage, 0, @width)
+      Stretch { ..round, start: 0 }.copy_to<T>(stage, edit bytes, to, width)
+    }
+  }
+}
+
+fn Stretch.slice(self, first: Size, last: Size) -> Stretch {
+  proved require first <= last <= @size
+
+  Stretch {
+    index: @index + first,
+    start: @start + first * @width,
+    size: last - first,
+    width: @width,
+  }
+}
+
+// Reads the elements from `source`, and overwrites those from `place` on, using all the cores.
+fn Stretch.copy_to<T: Element>(self, source: [u8], edit bytes: [u8], place: Size, width: Width) {
+  proved require @end() / 8 + fields.padding <= source.size
+  proved require place + @size <= segment_size<T>() and (place + @size) * width <= 8 * bytes.size
+  claim never panics
+  claim bytes.size == old bytes.size
+
+  run = Run { bytes: source, start: @start, size: @size, width: @width }
+  split = Parts { start: place, end: place + @size, step: part_size<T>(width) }
+  split.write_each(edit bytes, width, Copying<T> { run }, 0)
+}
+
+data Copying<T: Element> { run: Run }
+
+Copying<T: Element> is Writer {
+  spec fn can_write(self, _first: Int, last: Int, _width: Width) -> Bool {
+    last <= @run.size and @run.is_padded()
+  }
+
+  inline fn write(self, edit bytes: [u8], bit: Bits, first: Size, last: Size, width: Width) {
+    claim never panics
+
+    copy_run<T>(@run.slice(first, last), edit bytes, bit, width)
+  }
 }
 
 // Returns the first `size` elements of the array that this was made from, which had that width.

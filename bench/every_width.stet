@@ -150,12 +150,13 @@ fn Trial.change_width(edit self, width: Width) {
 }
 
 // Widens the array by one bit and then by eight more, with values that cross the segment's end.
+// Those that follow are narrow for a while.
 fn Trial.append_widening(edit self) {
   (width, kept) = (@array.width, @rng.below(1000))
   @array.truncate(@start + kept)
   @model.truncate(kept)
   var values = List<T>()
-  for bits in [width, min(width + 1, 64), min(width + 9, 64)] {
+  for bits in [width, min(width + 1, 64), min(width + 9, 64), 1, 1, 1, width] {
     values.extend(@any_values((segment_end - @start) * 2 / 5, bits))
   }
 

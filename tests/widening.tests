@@ -1,7 +1,8 @@
 import odd_widths { DoesNotFit, PackedArray, SignedArray, UnsignedArray, Width }
+import random { Rng }
 import ../packed/elements { Element }
 import ./samples {
-  SignedTiny, Tiny, largest_signed, largest_unsigned, pushed, signed_values, smallest_signed,
+  SignedTiny, Small, Tiny, largest_signed, largest_unsigned, pushed, signed_values, smallest_signed,
   unsigned_values,
 }
 import ./saved_samples { changed, cuttings, false_promise, plainly_saved, unsigned_sample }
@@ -114,6 +115,55 @@ fn rising_values() -> List<SignedTiny> {
 test "values stay in order as they rise through every width, and as they fall again" {
   values = rising_values() + rising_values().reversed()
   expect_widened(pushed(1, values[..5]), plainly_saved(64, values[5..]), pushed(64, values))
+}
+
+// Returns bursts of values, from one to hundreds long, that each need any width up to `widest`.
+fn bursts<T: Element>(size: Size, widest: Width, edit rng: Rng) -> List<T> {
+  var values = List<T>()
+  while values.size < size {
+    shift = 63 - rng.below(1 + rng.below(widest))
+    for _ in 0..1 << rng.below(10) {
+      word = rng.next()
+      values.push(
+        T.from_word(if T.is_signed { u64.wrap(Int.wrap(word) >> shift) } else { word >> shift })
+      )
+    }
+  }
+
+  values
+}
+
+fn expect_bursts_joined<T: Element>(size: Size, from: Width, to: Width, edit rng: Rng) {
+  old_values = bursts<T>(rng.below(size / 4), from, edit rng)
+  var values = bursts<T>(size, to, edit rng)
+
+  // This makes sure that a value needs the new width.
+  values[rng.below(size)] =
+    T.from_word(if T.is_signed { u64.wrap(smallest_signed(to)) } else { largest_unsigned(to) })
+  bytes = PackedArray<T>.of(to + rng.below(65 - to), values).save()
+
+  before = pushed(from, old_values)
+  var array = copy before
+  expect array.append_widening(changed(bytes, 17, bytes[17] ^ 1)) fails :damaged
+  expect array == before
+  array.append_widening(bytes)
+  expect array == pushed(to, old_values + values)
+}
+
+// These arrays are long enough that narrow values wait at their own width between the wide ones.
+test "values stay in order as their width jumps up and down" (a: Width, b: Width, seed: Int) {
+  set_time_limit(120s)
+  var rng = random.new(seed)
+  (from, to) = (min(a, b), max(a, b))
+  expect_bursts_joined<Tiny>(2000 + 40_000 / to, from, to, edit rng)
+  expect_bursts_joined<SignedTiny>(2000 + 40_000 / to, from, to, edit rng)
+}
+
+test "values stay in order as their width jumps up and down in long segments" {
+  var rng = random.new(1)
+  for to in 16..=64 by 3 {
+    expect_bursts_joined<Small>(15_000 + 600_000 / to, 1 + rng.below(to), to, edit rng)
+  }
 }
 
 test "bytes that are refused leave the width as it was, however wide their values were" {
