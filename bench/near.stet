@@ -76,6 +76,33 @@ fn try_known_cases() -> Bool {
   is_passing
 }
 
+// Searches start at several distances from a segment's end, which is also a part's. A loop may win
+// on a match that's nearer than these.
+fn try_positions(width: Width) -> Bool {
+  (cut, reach) = (1 << 27, 10_000_000)
+  var array = zeros(width, cut + reach), is_passing = true
+
+  // Zeros that were never written would all be read from one page.
+  array.fill_range(cut - reach, cut + reach, 0) catch _ { panic("every width holds a 0") }
+  for lead in [0, 1, 40, 150, 900, 10_000] {
+    var distance = 200
+    while distance < reach / 2 {
+      forward = Search { start: cut - lead, end: cut + reach, is_forward: true }
+      backward = Search { start: cut - reach, end: cut + lead, is_forward: false }
+      for search in [forward, backward] { is_passing &= beats_loop(edit array, search, distance) }
+      distance += distance / 2
+    }
+  }
+
+  is_passing
+}
+
 fn main() -> u8 {
-  if try_known_cases() { 0 } else { 1 }
+  is_passing = match Env.args() {
+    [] => try_known_cases()
+    [width] => try_positions(width.to_int() else panic("give a width"))
+    else => panic("give a width, or nothing")
+  }
+
+  if is_passing { 0 } else { 1 }
 }
