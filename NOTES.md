@@ -29,6 +29,7 @@ None.
 14. A few wrong values in a file cost a widening append little more memory than the good file would.
     A refused append takes at most the array that the undamaged file would have given, 32 MiB, and
     1 MiB for each wrong value, wherever it lies.
+15. A search beats a loop on all but the nearest matches, wherever in the array it starts.
 
 ## Other rules that a user would notice
 - A slice only reads. A part of an array is changed by giving the array a range, as in `fill_range`

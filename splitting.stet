@@ -147,6 +147,10 @@ fn write_parts<T: Element, W: Writer>(
   }
 }
 
+// A search reads this many parts by itself, and stops at a match as a loop would. The first may
+// have just one element, and waking the other cores can take as long as a loop over the next.
+const lone_parts = 4
+
 // A search takes at most this many parts at a time, which limits how far it goes past a match.
 const largest_batch = 128
 
@@ -182,8 +186,15 @@ fn PackedSlice.search_parts(self, direction: Direction, scan: pure fn(Run) -> Si
       }
     }
 
-    // The batches start small, so that a close match is found quickly.
-    batch = min(count - done, min(done + 1, largest_batch))
+    if done < lone_parts {
+      number = if direction is :forward { done } else { count - 1 - done }
+      if @scan_part(number, scan) is some(index) { return index }
+      done += 1
+      continue
+    }
+
+    // Every part of a batch is read, so it has no more than came before it.
+    batch = min(count - done, min(done, largest_batch))
     found = parallel.filled_by(batch, k => {
       @scan_part(if direction is :forward { done + k } else { count - 1 - done - k }, scan)
     })
