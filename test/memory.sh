@@ -1,7 +1,7 @@
 #!/bin/sh
 set -e
 
-# Needs 5 GB of memory, and Linux's figures for a process.
+# Needs 8 GB of memory, and Linux's figures for a process.
 if [ ! -r /proc/self/status ]; then
   echo "this system doesn't report a process's memory as Linux does" > "$SKIP_FILE"
   exit 0
@@ -24,3 +24,11 @@ STET_CORES=4 tmp/memory 100000000 widen 100000000 19 20 20
 STET_CORES=4 tmp/memory 1000000000 widen 1000000 19 20 24
 STET_CORES=4 tmp/memory 120000000 widen 150000000 1 2 64
 STET_CORES=4 tmp/memory 1000 widen 12000000 32 33 64
+
+# The numbers are a width, and how many of a billion values are removed.
+stet build bench/moves.stet -o tmp/moves
+STET_CORES=4 tmp/moves back
+for cores in 1 4; do
+  STET_CORES=$cores tmp/moves remove 64 256
+  STET_CORES=$cores tmp/moves remove 19 800
+done

@@ -1,0 +1,59 @@
+// Measures the memory that moving an array's elements takes. A process measures one array, since
+// memory that an earlier move had freed would be reused.
+
+import odd_widths { UnsignedArray, Width }
+import ./resident { expect_within }
+
+const limit = 32 << 20
+const billion = 1_000_000_000
+
+// Returns an array in which each value is its index, or as many of its low bits as fit.
+fn counting(width: Width, size: Size) -> UnsignedArray {
+  var array = UnsignedArray.new(width), values = List.filled(4096, u64(0))
+  array.reserve(size)
+  while array.size < size {
+    for k in 0..values.size { values[k] = low_bits(array.size + k, width) }
+    array.extend(values.first_items(size - array.size))
+  }
+
+  array
+}
+
+fn low_bits(number: Int, width: Width) -> u64 { u64(number) & (u64.max_value() >> (64 - width)) }
+
+// Checks that the elements in start..end count up from `first`.
+fn expect_counting(array: UnsignedArray, start: Size, end: Size, first: Int) {
+  var number = first
+  for value in array.slice(start, end).values() {
+    if value != low_bits(number, array.width) { panic("wrong at {start + number - first}") }
+    number += 1
+  }
+}
+
+fn remove_first(edit array: UnsignedArray, count: Size) {
+  size = array.size
+  expect_within(limit, "removing {count} at {array.width} bits", () => array.remove_range(0, count))
+  if array.size != size - count { panic("it has {array.size} elements") }
+  expect_counting(array, 0, array.size, count)
+}
+
+fn remove_and_copy_back() {
+  var array = counting(33, billion)
+  remove_first(edit array, 490)
+  expect_within(limit, "copying up by 490", () => array.copy_items(0, 490, 999_999_020))
+  expect_counting(array, 0, 490, 490)
+  expect_counting(array, 490, 999_999_510, 490)
+}
+
+fn number(arg: [u8]) -> Int { arg.to_int() else panic("give a number") }
+
+fn main() {
+  match Env.args() {
+    ["back"] => remove_and_copy_back()
+    ["remove", width, count] => {
+      var array = counting(number(width), billion)
+      remove_first(edit array, number(count))
+    }
+    else => panic("name a case")
+  }
+}
