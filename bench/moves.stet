@@ -2,6 +2,7 @@
 // memory that an earlier move had freed would be reused.
 
 import odd_widths { UnsignedArray, Width }
+import random
 import ./resident { expect_within }
 
 const limit = 32 << 20
@@ -45,11 +46,34 @@ fn remove_and_copy_back() {
   expect_counting(array, 490, 999_999_510, 490)
 }
 
+// Draws a distance between each power of two and the next, and one of the calls that move elements.
+// The array has 2 GiB, so that a cost of a few percent would show.
+fn try_distances(width: Width) {
+  size = (16 << 30) / width
+  var array = UnsignedArray.filled(width, size, 1), rng = random.new(width)
+  source = UnsignedArray.filled(width, 1 << 24, 1)
+  expect_within(limit, "moving by any distance at {width} bits", () => {
+    for power in 0..24 {
+      distance = (1 << power) + rng.below(1 << power)
+      index = rng.below(1000)
+      match rng.below(3) {
+        0 => array.copy_items(index, index + distance, size - index - distance)
+        1 => array.copy_items(index + distance, index, size - index - distance)
+        else => {
+          array.remove_range(index, index + distance)
+          array.insert_from(index, source.slice(0, distance))
+        }
+      }
+    }
+  })
+}
+
 fn number(arg: [u8]) -> Int { arg.to_int() else panic("give a number") }
 
 fn main() {
   match Env.args() {
     ["back"] => remove_and_copy_back()
+    ["distances", width] => try_distances(number(width))
     ["remove", width, count] => {
       var array = counting(number(width), billion)
       remove_first(edit array, number(count))

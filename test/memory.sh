@@ -32,3 +32,5 @@ for cores in 1 4; do
   STET_CORES=$cores tmp/moves remove 64 256
   STET_CORES=$cores tmp/moves remove 19 800
 done
+
+for width in 1 5 19 33 64; do STET_CORES=4 tmp/moves distances "$width"; done
