@@ -30,6 +30,8 @@ None.
     A refused append takes at most the array that the undamaged file would have given, 32 MiB, and
     1 MiB for each wrong value, wherever it lies.
 15. A search beats a loop on all but the nearest matches, wherever in the array it starts.
+16. Copying within an array, inserting and removing need at most 32 MiB beyond the array, at any
+    width, however far the elements move.
 
 ## Other rules that a user would notice
 - A slice only reads. A part of an array is changed by giving the array a range, as in `fill_range`

@@ -6,6 +6,9 @@ part of odd_widths
 // Staging passes over the elements twice, so up to this many parts' worth, one core is faster.
 const unstaged_parts = 64
 
+// A near move saves up to 3 KiB for each part, so it takes only this many of them at a time.
+const parts_per_slide = 1024
+
 fn PackedArray.move(edit self, from: Size, to: Size, count: Size) {
   proved require max(from, to) + count <= @size
   claim never panics
@@ -19,7 +22,7 @@ fn PackedArray.move(edit self, from: Size, to: Size, count: Size) {
       and in_one_segment<T>(to, count) {
     @move_in_one_go(from, to, count)
   } else if is_near {
-    @move_within_parts(from, to, count)
+    @move_near(from, to, count)
   } else {
     move_staged<T>(edit @segments, from, @width, to, @width, count)
     proof rest_is_kept<T>(@segments, old @segments, @size, to, to + count, @width)
@@ -55,6 +58,31 @@ inline fn PackedArray.move_in_one_go(edit self, from: Size, to: Size, count: Siz
   }
 
   proof rest_is_kept<T>(@segments, old @segments, @size, to, to + count, @width)
+}
+
+fn PackedArray.move_near(edit self, from: Size, to: Size, count: Size) {
+  proved require max(from, to) + count <= @size
+  proved require count > 0
+  claim never panics
+  claim @has_copy(old self, from, to, count)
+  claim @keeps_all_but(old self, to, to + count)
+
+  step = min(parts_per_slide * part_size<T>(@width), segment_size<T>())
+  rounds = Parts { start: to, end: to + count, step }
+
+  // Starting from the end that the elements move toward never overwrites one before it has moved.
+  for round in 0..rounds.count() {
+    spec low = if to < from { 0 } else { rounds.cut(rounds.total() - round) }
+    spec high = if to < from { rounds.cut(round) } else { count }
+
+    invariant @keeps_all_but(old self, to + low, to + high)
+    invariant @has_copy(old self, from + low, to + low, high - low)
+
+    number = if to < from { round } else { rounds.count() - 1 - round }
+    (start, end) = rounds.range(number)
+    proof rounds.are_cut_at_steps(number)
+    @move_within_parts(from + start, to + start, end - start)
+  }
 }
 
 // Over a short distance, most of a part's new elements come from the part itself, and its core
