@@ -15,8 +15,9 @@ None.
 7. Bulk operations move whole words at a time, and beat a loop over the elements, whatever the
    values are, on all but the shortest ranges. Saving, loading and appending are among them.
 8. Every bit after an array's last element is 0, so equal arrays have equal bytes.
-9. A call whose indexes are in bounds never panics, unless it asks for more than 2^56 elements or
-   more memory than there is.
+9. A call panics if an index or a range is out of bounds, a width isn't from 1 to 64, a size or a
+   count is negative, or the buffer for `unpack_into` is longer or shorter than the slice. No other
+   call panics, unless it asks for more than 2^56 elements or more memory than there is.
 10. What I save loads back equal, and loading accepts only bytes that saving could have given,
     however they're cut into pieces. Other programs read the saved form, so it's exact.
 11. No bytes make a load panic, and an append that doesn't finish leaves my array untouched, whether

@@ -306,8 +306,10 @@ pub fn PackedArray.reserve(edit self, more: Size) {
   bytes.reserve_exact(segment_bytes<T>(number, as_size(@size + more), @width) - bytes.size)
 }
 
-// Gives back the memory that removals or narrowing have freed, or that was reserved and not used.
-// This moves the elements, and briefly holds two copies of up to 2^27 of them.
+// Frees the memory that removals or narrowing have left spare, or that was reserved and not used.
+// This moves the elements, and briefly holds two copies of up to 2^27 of them. The program can
+// reuse that memory at once, but the system only gets it at once from a segment of about 32 MiB or
+// more.
 pub fn PackedArray.shrink_to_fit(edit self) {
   claim never panics
   claim self == old self
