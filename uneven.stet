@@ -91,6 +91,7 @@ fn UnevenArray.add(edit self, batch: PackedSlice<T>) {
   claim @widest >= old @widest and batch.all_fit(@widest)
   claim @widest == old @widest or not batch.all_fit(@widest - 1)
 
+  proof batch.fit_unless_too_wide(@last.width)
   is_small = @size() * @widest < unnarrowed_parts * T.part_bits
   keeps_width = is_small and batch.find_too_wide(@last.width) is none
   needed = if keeps_width { @last.width } else { batch.narrowest_width() }
@@ -102,6 +103,9 @@ fn UnevenArray.add(edit self, batch: PackedSlice<T>) {
     @wasted_bits = 0
   }
 
+  prove batch.all_fit(needed) and needed <= @widest
+  proof batch.fit_unless_too_wide(needed)
+  proof batch.fit_unless_too_wide(@widest)
   spec widest = @widest
   var done: Size = 0
   while done < batch.size {

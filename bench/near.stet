@@ -31,7 +31,7 @@ fn Search.by_loop(self, array: UnsignedArray) -> Int {
 // Each way gets the best of many rounds, so that a busy machine doesn't decide.
 fn beats_loop(edit array: UnsignedArray, search: Search, distance: Size) -> Bool {
   answer = if search.is_forward { distance } else { search.end - search.start - 1 - distance }
-  array.set(search.start + answer, 1) catch _ { panic("every width holds a 1") }
+  array.set(search.start + answer, 1)
 
   // The clock counts microseconds, so a round has enough calls to take hundreds of them.
   searches = List.filled(200_000.ceil_div(distance), search)
@@ -45,7 +45,7 @@ fn beats_loop(edit array: UnsignedArray, search: Search, distance: Size) -> Bool
     loop_time = min(loop_time, Clock.monotonic() - middle)
   }
 
-  array.set(search.start + answer, 0) catch _ { panic("every width holds a 0") }
+  array.set(search.start + answer, 0)
   (bulk_ns, loop_ns) = (1000 * bulk_time.micros(), 1000 * loop_time.micros())
   name = if search.is_forward { "find" } else { "find_last" }
   what = "{name} in {search.start}..{search.end} at {array.width} bits, {distance} away"
@@ -55,8 +55,11 @@ fn beats_loop(edit array: UnsignedArray, search: Search, distance: Size) -> Bool
   verdict.is_empty()
 }
 
+// Zeros that were never written would all be read from one page, and widening writes them.
 fn zeros(width: Width, size: Size) -> UnsignedArray {
-  UnsignedArray.filled(width, size, 0) catch _ { panic("every width holds a 0") }
+  var array = UnsignedArray.filled(1, size, 0)
+  array.set_width(width)
+  array
 }
 
 // These searches start just before the end of a part or a segment, and their match is just after.
@@ -81,9 +84,6 @@ fn try_known_cases() -> Bool {
 fn try_positions(width: Width) -> Bool {
   (cut, reach) = (1 << 27, 10_000_000)
   var array = zeros(width, cut + reach), is_passing = true
-
-  // Zeros that were never written would all be read from one page.
-  array.fill_range(cut - reach, cut + reach, 0) catch _ { panic("every width holds a 0") }
   for lead in [0, 1, 40, 150, 900, 10_000] {
     var distance = 200
     while distance < reach / 2 {
