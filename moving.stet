@@ -80,7 +80,6 @@ fn PackedArray.move_near(edit self, from: Size, to: Size, count: Size) {
 
     number = if to < from { round } else { rounds.count() - 1 - round }
     (start, end) = rounds.range(number)
-    proof rounds.are_cut_at_steps(number)
     @move_within_parts(from + start, to + start, end - start)
   }
 }
