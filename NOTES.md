@@ -1,7 +1,11 @@
 # Notes
 
 ## Open questions
-None.
+- Rule 15 has one known gap. A search that has to wake or start the other cores pays tens of
+  microseconds for that. With only AVX2, a loop then wins by up to a quarter, on values of over 32 bits
+  whose match is about 50,000 or 115,000 elements away. Sharing the work more slowly closes the gap,
+  but makes searches of a few million elements 20 to 45% slower. Is that trade wanted? For now, long
+  searches keep their speed.
 
 ## Rules that must always hold
 1. I read back exactly the value that I stored, at every width, signed or not.

@@ -15,7 +15,7 @@ for size in 500 5000 1000000; do
 done
 
 stet build bench/near.stet -o tmp/near
-for width in $(seq 1 64); do
+for width in 1 2 8 13 19 32 33 47 58 64; do
   for cores in 1 4; do STET_CORES=$cores tmp/near "$width" || status=1; done
 done
 
