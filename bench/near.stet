@@ -1,19 +1,16 @@
 // Times searches beside a loop over the elements, and exits with 1 if a loop is ever the faster.
 
-import hint
 import odd_widths { UnsignedArray, Width }
 
 // Finds the only 1 in a range, starting from its first element or from its last.
 data Search { start: Size, end: Size, is_forward: Bool }
 
 fn Search.in_bulk(self, array: UnsignedArray) -> Int {
-  hint.no_inline()
   slice = array.slice(@start, @end)
   (if @is_forward { slice.find(1) } else { slice.find_last(1) }) else -1
 }
 
 fn Search.by_loop(self, array: UnsignedArray) -> Int {
-  hint.no_inline()
   if @is_forward {
     for index in @start..@end {
       if array.at(index) == 1 { return index - @start }
