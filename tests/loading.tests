@@ -1,55 +1,29 @@
 import odd_widths { LoadError, PackedArray, SignedArray, UnsignedArray, Width }
 import ../packed/elements { Element }
+import ./receivers { Unplugged, loading }
 import ./samples { SignedTiny, Tiny, pushed, signed_values, size_of_several_rows, unsigned_values }
 import ./saved_samples {
-  changed, cuttings, empty_sample, false_promise, from_hex, plainly_saved, signed_sample,
-  unsigned_sample, with_checksum,
-}
-
-fn load_pieces<T: Element>(pieces: [[u8]]) -> PackedArray<T> {
-  PackedArray<T>.load_with(add => for piece in pieces { add(piece) })
-}
-
-fn expect_loaded<T: Element>(bytes: [u8], array: PackedArray<T>) {
-  expect PackedArray<T>.load(bytes) == array
-  for pieces in cuttings(bytes) { expect load_pieces<T>(pieces) == array }
-}
-
-fn refusal_of(load: fn() fails LoadError) -> LoadError? {
-  load() catch reason { return reason }
-  none
-}
-
-fn expect_refused<T: Element>(bytes: [u8], reason: LoadError) {
-  expect refusal_of(() => _ = PackedArray<T>.load(bytes)) == reason
-  for pieces in cuttings(bytes) {
-    expect refusal_of(() => _ = load_pieces<T>(pieces)) == reason
-
-    // It makes no difference if the caller ignores a refusal, and gives the rest.
-    expect refusal_of(() => {
-      _ = PackedArray<T>.load_with(
-        add => for piece in pieces {
-          add(piece) catch _ {}
-        }
-      )
-    }) == reason
-  }
+  changed, empty_sample, false_promise, from_hex, plainly_saved, signed_sample, unsigned_sample,
+  with_checksum,
 }
 
 test "saved bytes load with their width and values" {
-  expect_loaded(unsigned_sample(), UnsignedArray.of(19, [7, 300_000, 42, 7]))
-  expect_loaded(signed_sample(), SignedArray.of(3, [-4, 3, -1]))
-  expect_loaded(empty_sample(), UnsignedArray.new(64))
+  loading<u64>().expect_accepted(unsigned_sample(), UnsignedArray.of(19, [7, 300_000, 42, 7]))
+  loading<Int>().expect_accepted(signed_sample(), SignedArray.of(3, [-4, 3, -1]))
+  loading<u64>().expect_accepted(empty_sample(), UnsignedArray.new(64))
 }
 
 test "too few bytes are cut short, and too many are too long" {
-  for size in 0..30 { expect_refused<u64>(unsigned_sample()[..size], :cut_short) }
-  expect_refused<u64>(unsigned_sample() + [0], :too_long)
-  expect_refused<u64>(empty_sample() + empty_sample(), :too_long)
+  for size in 0..30 {
+    loading<u64>().expect_refused(unsigned_sample()[..size], :cut_short)
+  }
+
+  loading<u64>().expect_refused(unsigned_sample() + [0], :too_long)
+  loading<u64>().expect_refused(empty_sample() + empty_sample(), :too_long)
 }
 
 test "each field of the header is checked, even if the checksum is right" {
-  expect_refused<u64>(changed(unsigned_sample(), 6, 0x41), :bad_header)
+  loading<u64>().expect_refused(changed(unsigned_sample(), 6, 0x41), :bad_header)
   (at, byte) = each(
     (0, 0x6f),
     (1, 0),
@@ -64,36 +38,37 @@ test "each field of the header is checked, even if the checksum is right" {
     (15, 1),
     (15, 0x80),
   )
-  expect_refused<u64>(with_checksum(changed(unsigned_sample()[..26], at, u8(byte))), :bad_header)
+  loading<u64>()
+    .expect_refused(with_checksum(changed(unsigned_sample()[..26], at, u8(byte))), :bad_header)
 }
 
 test "a wrong checksum or an unused bit that's 1 is damage" {
-  expect_refused<u64>(changed(unsigned_sample(), 16, 0x06), :damaged)
+  loading<u64>().expect_refused(changed(unsigned_sample(), 16, 0x06), :damaged)
   header = "4f 44 44 57 01 01 03 00 03 00 00 00 00 00 00 00"
-  expect_refused<Int>(from_hex("{header} dc 03 82 82 c4 82"), :damaged)
+  loading<Int>().expect_refused(from_hex("{header} dc 03 82 82 c4 82"), :damaged)
   for bit in 1..8 {
-    expect_refused<Int>(with_checksum(from_hex("{header} dc") + [u8(1 << bit)]), :damaged)
+    loading<Int>().expect_refused(with_checksum(from_hex("{header} dc") + [u8(1 << bit)]), :damaged)
   }
 }
 
 test "the other signedness is refused, whatever the values are" {
-  expect_refused<Int>(unsigned_sample(), :wrong_signedness)
-  expect_refused<Int>(empty_sample(), :wrong_signedness)
-  expect_refused<u64>(signed_sample(), :wrong_signedness)
+  loading<Int>().expect_refused(unsigned_sample(), :wrong_signedness)
+  loading<Int>().expect_refused(empty_sample(), :wrong_signedness)
+  loading<u64>().expect_refused(signed_sample(), :wrong_signedness)
 }
 
 test "of several reasons, the first is given" {
   bad = changed(unsigned_sample(), 7, 1)
-  expect_refused<Int>(bad[..15], :cut_short)
-  expect_refused<Int>(bad[..16], :bad_header)
-  expect_refused<Int>(unsigned_sample()[..20], :wrong_signedness)
-  expect_refused<Int>(unsigned_sample() + [0], :wrong_signedness)
-  expect_refused<u64>(changed(unsigned_sample(), 16, 6) + [0], :too_long)
+  loading<Int>().expect_refused(bad[..15], :cut_short)
+  loading<Int>().expect_refused(bad[..16], :bad_header)
+  loading<Int>().expect_refused(unsigned_sample()[..20], :wrong_signedness)
+  loading<Int>().expect_refused(unsigned_sample() + [0], :wrong_signedness)
+  loading<u64>().expect_refused(changed(unsigned_sample(), 16, 6) + [0], :too_long)
 }
 
 test "a header may promise 2^56 elements, and no more" {
-  expect_refused<u64>(false_promise(), :cut_short)
-  expect_refused<u64>(changed(false_promise(), 8, 1), :bad_header)
+  loading<u64>().expect_refused(false_promise(), :cut_short)
+  loading<u64>().expect_refused(changed(false_promise(), 8, 1), :bad_header)
 }
 
 test "each refusal prints its reason" {
@@ -110,7 +85,9 @@ fn expect_round_trip<T: Element>(width: Width, values: [T]) {
   (bytes, array) = (plainly_saved(width, values), pushed(width, values))
   expect PackedArray<T>.load(bytes) == array
   expect PackedArray<T>.load_with(add => array.save_with(add)) == array
-  for size in [1, 7, 100] { expect load_pieces<T>(bytes.chunks(size).list()) == array }
+  for size in [1, 7, 100] {
+    expect loading<T>().read_pieces(bytes.chunks(size).list()) == array
+  }
 }
 
 test "what's saved loads back equal, at every width, across batches and segments" {
@@ -125,14 +102,8 @@ test "what's saved loads back equal, at every width, across batches and segments
   }
 }
 
-data Unplugged {}
-
 test "the caller's own failure is passed on, even after the last byte" {
-  size = each(0, 10, 20, 30)
-  expect UnsignedArray.load_with(add => {
-    add(unsigned_sample()[..size])
-    fail Unplugged {}
-  }) fails Unplugged {}
+  loading<u64>().expect_unplugged_anywhere(unsigned_sample())
 }
 
 // The reading fails if it gets past these bytes.

@@ -1,5 +1,5 @@
-// Saved bytes for tests: the ticket's samples, and the form written out a bit at a time. This uses
-// nothing from the package, and has its own CRC.
+// Saved bytes for tests: a few arrays written out by hand, and a plain writer of the saved form
+// that goes a bit at a time. This uses none of the package's code for saving, and has its own CRC.
 
 import codec
 import ../packed/elements { Element }
@@ -51,12 +51,4 @@ pub fn false_promise() -> List<u8> {
 
 pub fn changed(bytes: [u8], at: Int, byte: u8) -> List<u8> {
   concat([bytes[..at], [byte], bytes[at + 1..]])
-}
-
-// Returns ways to cut some bytes: one at a time, and in two at each place, with an empty piece
-// between the two.
-pub fn cuttings(bytes: [u8]) -> List<List<[u8]>> {
-  var ways = [bytes.chunks(1).list()].list()
-  for at in 0..=bytes.size { ways.push([bytes[..at], bytes[at..at], bytes[at..]]) }
-  ways
 }

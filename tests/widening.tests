@@ -1,40 +1,17 @@
 import odd_widths { DoesNotFit, PackedArray, SignedArray, UnsignedArray, Width }
 import random { Rng }
 import ../packed/elements { Element }
+import ./receivers { widening }
 import ./samples {
   SignedTiny, Small, Tiny, largest_signed, largest_unsigned, pushed, signed_values, smallest_signed,
   unsigned_values,
 }
-import ./saved_samples { changed, cuttings, false_promise, plainly_saved, unsigned_sample }
-
-fn append_pieces<T: Element>(edit array: PackedArray<T>, bytes: [u8], piece_size: Size) {
-  array.append_widening_with(add => for piece in bytes.chunks(piece_size) { add(piece) })
-}
-
-fn expect_widened<T: Element>(before: PackedArray<T>, bytes: [u8], after: PackedArray<T>) {
-  var array = copy before
-  array.append_widening(bytes)
-  expect array == after
-  for piece_size in [1, 65_537] {
-    array = copy before
-    append_pieces(edit array, bytes, piece_size)
-    expect array == after
-  }
-}
-
-fn expect_refused<T: Element>(before: PackedArray<T>, bytes: [u8], reason: odd_widths.LoadError) {
-  var array = copy before
-  expect array.append_widening(bytes) fails reason
-  expect array == before
-  for piece_size in [1, 65_537] {
-    expect append_pieces(edit array, bytes, piece_size) fails reason
-    expect array == before
-  }
-}
+import ./saved_samples { changed, false_promise, plainly_saved, unsigned_sample }
 
 test "a widening append takes the value that a plain one refuses" {
   var array = UnsignedArray.of(8, [1, 2])
-  expect_widened(array, unsigned_sample(), UnsignedArray.of(19, [1, 2, 7, 300_000, 42, 7]))
+  widening(array)
+    .expect_accepted(unsigned_sample(), UnsignedArray.of(19, [1, 2, 7, 300_000, 42, 7]))
   expect array.append_saved(unsigned_sample()) fails DoesNotFit {
     index: 3,
     value: 300_000,
@@ -46,41 +23,41 @@ test "only the values count, and not the width that they were saved at" {
   (values, width): (List<u64>, Width) =
     each(([255, 0], 8), ([256], 9), ([u64.max_value()], 64), ([], 8))
   saved = UnsignedArray.of(64, values).save()
-  expect_widened(UnsignedArray.of(8, [1, 2]), saved, UnsignedArray.of(width, [1, 2] + values))
+  widening(UnsignedArray.of(8, [1, 2]))
+    .expect_accepted(saved, UnsignedArray.of(width, [1, 2] + values))
 }
 
 test "a widening append never narrows, even an empty array" {
   saved = UnsignedArray.of(3, [5]).save()
-  expect_widened(UnsignedArray.of(20, [1, 2]), saved, UnsignedArray.of(20, [1, 2, 5]))
-  expect_widened(UnsignedArray.new(8), saved, UnsignedArray.of(8, [5]))
-  expect_widened(UnsignedArray.new(1), saved, UnsignedArray.of(3, [5]))
+  widening(UnsignedArray.of(20, [1, 2])).expect_accepted(saved, UnsignedArray.of(20, [1, 2, 5]))
+  widening(UnsignedArray.new(8)).expect_accepted(saved, UnsignedArray.of(8, [5]))
+  widening(UnsignedArray.new(1)).expect_accepted(saved, UnsignedArray.of(3, [5]))
 }
 
 test "a signed array widens for a value past either end of its range" {
   (values, width): (List<Int>, Width) = each(([-8, 7], 4), ([8], 5), ([-9], 5))
   saved = SignedArray.of(16, values).save()
-  expect_widened(SignedArray.of(3, [-4, 3, -1]), saved, SignedArray.of(width, [-4, 3, -1] + values))
+  widening(SignedArray.of(3, [-4, 3, -1]))
+    .expect_accepted(saved, SignedArray.of(width, [-4, 3, -1] + values))
 }
 
 test "a million rising values take one bit to twenty" {
   set_time_limit(120s)
   values = List.filled_by(1_000_000, index => u64(index))
   saved = UnsignedArray.of(32, values).save()
-  expect_widened(UnsignedArray.of(1, [1, 0, 1]), saved, UnsignedArray.of(20, [1, 0, 1] + values))
+  widening(UnsignedArray.of(1, [1, 0, 1]))
+    .expect_accepted(saved, UnsignedArray.of(20, [1, 0, 1] + values))
 }
 
 test "a widening append refuses the wrong signedness" {
-  expect_refused(UnsignedArray.of(8, [1, 2]), SignedArray.of(3, [1]).save(), :wrong_signedness)
+  widening(UnsignedArray.of(8, [1, 2]))
+    .expect_refused(SignedArray.of(3, [1]).save(), :wrong_signedness)
 }
 
 test "a widening append gives the same array wherever the bytes are cut" {
   values = List.filled_by(100, index => Tiny { value: u64(index * index) })
   bytes = plainly_saved(20, values[3..])
-  for pieces in cuttings(bytes) {
-    var array = pushed(3, values[..3])
-    array.append_widening_with(add => for piece in pieces { add(piece) })
-    expect array == pushed(14, values)
-  }
+  widening(pushed(3, values[..3])).expect_accepted(bytes, pushed(14, values))
 }
 
 // One value needs the new width. It's in the first batch, a later one or the last.
@@ -101,9 +78,8 @@ test "a widening append keeps every value, from any width to any other" {
 }
 
 fn expect_joined<T: Element>(values: [T], from: Width, saved_width: Width, to: Width) {
-  var array = pushed(from, values[..70])
-  append_pieces(edit array, plainly_saved(saved_width, values[70..]), 37)
-  expect array == pushed(to, values)
+  pieces = plainly_saved(saved_width, values[70..]).chunks(37).list()
+  expect widening(pushed(from, values[..70])).read_pieces(pieces) == pushed(to, values)
 }
 
 // Returns 100 values of each width from 1 to 64, in that order.
@@ -114,7 +90,8 @@ fn rising_values() -> List<SignedTiny> {
 
 test "values stay in order as they rise through every width, and as they fall again" {
   values = rising_values() + rising_values().reversed()
-  expect_widened(pushed(1, values[..5]), plainly_saved(64, values[5..]), pushed(64, values))
+  widening(pushed(1, values[..5]))
+    .expect_accepted(plainly_saved(64, values[5..]), pushed(64, values))
 }
 
 // Returns bursts of values, from one to hundreds long, that each need any width up to `widest`.
@@ -167,34 +144,24 @@ test "values stay in order as their width jumps up and down in long segments" {
 }
 
 test "bytes that are refused leave the width as it was, however wide their values were" {
-  (array, bytes) = (pushed(5, rising_values()[..301]), plainly_saved(64, rising_values()))
-  expect_refused(array, changed(bytes, 6, 65), :bad_header)
-  expect_refused(array, bytes[..bytes.size - 1], :cut_short)
-  expect_refused(array, bytes + [0], :too_long)
-  expect_refused(array, changed(bytes, 20, bytes[20] ^ 1), :damaged)
+  receiver = widening(pushed(5, rising_values()[..301]))
+  bytes = plainly_saved(64, rising_values())
+  receiver.expect_refused(changed(bytes, 6, 65), :bad_header)
+  receiver.expect_refused(bytes[..bytes.size - 1], :cut_short)
+  receiver.expect_refused(bytes + [0], :too_long)
+  receiver.expect_refused(changed(bytes, 20, bytes[20] ^ 1), :damaged)
 }
 
 test "a false promise of wide values is only cut short, whether or not they could all be added" {
   var bytes = false_promise()
   bytes.store_le64(8, (1 << 56) - each(u64(0), 1, 2))
   bytes.grow_by(100, 0xff)
-  expect_refused(pushed(8, [Tiny { value: 1 }, Tiny { value: 2 }]), bytes, :cut_short)
+  widening(pushed(8, [Tiny { value: 1 }, Tiny { value: 2 }])).expect_refused(bytes, :cut_short)
 }
-
-data Unplugged {}
 
 test "if the caller's reading fails at any point, the array keeps its values and its width" {
   before = pushed(2, rising_values()[..101])
-  bytes = plainly_saved(12, rising_values()[100..500])
-  var array = copy before
-  for size in 0..=bytes.size {
-    expect array.append_widening_with(add => {
-      add(bytes[..size])
-      fail Unplugged {}
-    }) fails Unplugged {}
-
-    expect array == before
-  }
+  widening(before).expect_unplugged_anywhere(plainly_saved(12, rising_values()[100..500]))
 }
 
 test "a refusal that the caller ignores still leaves the array as it was" {
