@@ -4,6 +4,7 @@
 import odd_widths { DoesNotFit, PackedArray, Width }
 import random { Rng }
 import ../packed/elements { Element }
+import ../support/values { value_of }
 
 const segment_end = 1 << 27
 
@@ -12,13 +13,6 @@ const bits_on_each_side = 9 << 20
 
 // An array whose elements from `start` on should be `model`. All before that are `background()`.
 type Trial<T: Element> { array: PackedArray<T>, start: Size, model: List<T>, rng: Rng }
-
-// Returns the value whose field is the top `width` bits of a word.
-fn value_of<T: Element>(word: u64, width: Width) -> T {
-  T.from_word(
-    if T.is_signed { u64.wrap(Int.wrap(word) >> (64 - width)) } else { word >> (64 - width) }
-  )
-}
 
 // This is 1 or -1, which fits every width and isn't all zeros.
 fn background<T: Element>() -> T { value_of<T>(u64.max_value(), 1) }

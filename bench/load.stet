@@ -6,6 +6,7 @@ import io
 import odd_widths { DoesNotFit, PackedArray, Width }
 import random { Rng }
 import ../packed/elements { Element }
+import ../support/values { value_of }
 
 const usage = "usage: load [DIVISOR [WIDTH]], which shrinks the load, and runs one width's column"
 
@@ -48,8 +49,7 @@ inline fn below(edit rng: Rng, limit: Size) -> Size { Size(rng.next().mul_high(u
 // half of an unsigned range, which leaves some values to be rare or absent.
 inline fn any_value<T: Element>(edit rng: Rng, width: Width) -> T {
   word = rng.next()
-  field = if T.is_signed { u64.wrap(Int.wrap(word) >> (64 - width)) } else { word >> (64 - width) }
-  T.from_word(field & ~((word >> 63) & u64(width > 2)))
+  T.from_word(value_of<T>(word, width).to_word() & ~((word >> 63) & u64(width > 2)))
 }
 
 // Returns the nth of the values that any_value leaves out.

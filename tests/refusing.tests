@@ -3,6 +3,7 @@
 import odd_widths { LoadError, PackedArray, Width }
 import random { Rng }
 import ../packed/elements { Element }
+import ../support/values { value_of }
 import ./samples { SignedTiny, Tiny, pushed }
 import ./saved_samples { plainly_saved, with_checksum }
 
@@ -98,12 +99,12 @@ fn compare_widening<T: Element>(
   convert: fn(i128) -> T,
 ) {
   (count, limit) = (rng.below(200), rng.below(width) + 1)
-  saved = List.filled_by(count, index => any_value<T>(1 + index * limit / count, edit rng))
+  saved = List.filled_by(count, index => value_of<T>(rng.next(), 1 + index * limit / count))
   var bytes = plainly_saved(width, saved)
   for kind in damages { damage(edit bytes, kind, edit rng) }
 
   old_width = rng.below(width) + 1
-  old_values = List.filled_by(rng.below(200), _ => any_value<T>(old_width, edit rng))
+  old_values = List.filled_by(rng.below(200), _ => value_of<T>(rng.next(), old_width))
   var array = pushed(old_width, old_values)
   match read_plainly(bytes, T.is_signed) {
     :refused(reason) => {
@@ -117,11 +118,6 @@ fn compare_widening<T: Element>(
       expect array == pushed(needed, old_values + values.map(convert))
     }
   }
-}
-
-fn any_value<T: Element>(width: Width, edit rng: Rng) -> T {
-  (word, shift) = (rng.next(), 64 - width)
-  T.from_word(if T.is_signed { u64.wrap(Int.wrap(word) >> shift) } else { word >> shift })
 }
 
 fn compare_each_type(width: Width, damages: [Damage], seed: Int) {

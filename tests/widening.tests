@@ -1,6 +1,7 @@
 import odd_widths { DoesNotFit, PackedArray, SignedArray, UnsignedArray, Width }
 import random { Rng }
 import ../packed/elements { Element }
+import ../support/values { value_of }
 import ./receivers { widening }
 import ./samples {
   SignedTiny, Small, Tiny, largest_signed, largest_unsigned, pushed, signed_values, smallest_signed,
@@ -98,13 +99,8 @@ test "values stay in order as they rise through every width, and as they fall ag
 fn bursts<T: Element>(size: Size, widest: Width, edit rng: Rng) -> List<T> {
   var values = List<T>()
   while values.size < size {
-    shift = 63 - rng.below(1 + rng.below(widest))
-    for _ in 0..1 << rng.below(10) {
-      word = rng.next()
-      values.push(
-        T.from_word(if T.is_signed { u64.wrap(Int.wrap(word) >> shift) } else { word >> shift })
-      )
-    }
+    width = 1 + rng.below(1 + rng.below(widest))
+    for _ in 0..1 << rng.below(10) { values.push(value_of<T>(rng.next(), width)) }
   }
 
   values
