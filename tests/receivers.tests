@@ -7,9 +7,30 @@ import ../packed/elements { Element }
 // A failure of the caller's own reading.
 pub data Unplugged {}
 
+// The calls that take saved bytes. A load replaces the array that it's given here.
 pub type Call = load | append_saved | append_widening
 
-// A call that takes saved bytes, and the array that it starts from. A load replaces that array.
+pub fn Call.read_whole<T: Element>(self, edit array: PackedArray<T>, bytes: [u8]) {
+  match self {
+    :load => array = PackedArray<T>.load(bytes)
+    :append_saved => array.append_saved(bytes)
+    :append_widening => array.append_widening(bytes)
+  }
+}
+
+pub fn Call.read_with<T: Element, E>(
+  self,
+  edit array: PackedArray<T>,
+  read: fn(fn([u8]) fails LoadError) fails E | LoadError,
+) fails E | LoadError | DoesNotFit {
+  match self {
+    :load => array = PackedArray<T>.load_with(read)
+    :append_saved => array.append_saved_with(read)
+    :append_widening => array.append_widening_with(read)
+  }
+}
+
+// A call, and the array that it starts from.
 pub data Receiver<T: Element> { call: Call, before: PackedArray<T> }
 
 pub fn loading<T: Element>() -> Receiver<T> {
@@ -24,49 +45,17 @@ pub fn widening<T: Element>(before: PackedArray<T>) -> Receiver<T> {
   Receiver { call: :append_widening, before }
 }
 
-// Returns the array that the call gives, or passes on its failure, which must have changed nothing.
-pub fn Receiver.read_with<T: Element, E>(
-  self,
-  read: fn(fn([u8]) fails LoadError) fails E | LoadError,
-) -> PackedArray<T> fails E | LoadError | DoesNotFit {
-  var array = copy @before
-  {
-    match @call {
-      :load => array = PackedArray<T>.load_with(read)
-      :append_saved => array.append_saved_with(read)
-      :append_widening => array.append_widening_with(read)
-    }
-  } catch failure {
-    expect array == @before
-    fail failure
-  }
-
-  array
-}
-
-// Does what read_with does, by the calls that take all the bytes at once.
-fn Receiver.read_whole(self, bytes: [u8]) -> PackedArray<T> {
-  var array = copy @before
-  {
-    match @call {
-      :load => array = PackedArray<T>.load(bytes)
-      :append_saved => array.append_saved(bytes)
-      :append_widening => array.append_widening(bytes)
-    }
-  } catch failure {
-    expect array == @before
-    fail failure
-  }
-
-  array
-}
-
+// Returns the array that these pieces give.
 pub fn Receiver.read_pieces(self, pieces: [[u8]]) -> PackedArray<T> {
-  @read_with(add => for piece in pieces { add(piece) })
+  var array = copy @before
+  @call.read_with(edit array, add => for piece in pieces { add(piece) })
+  array
 }
 
 pub fn Receiver.expect_accepted(self, bytes: [u8], after: PackedArray<T>) {
-  expect @read_whole(bytes) == after
+  var array = copy @before
+  @call.read_whole(edit array, bytes)
+  expect array == after
   for pieces in cuttings(bytes) { expect @read_pieces(pieces) == after }
 }
 
@@ -74,34 +63,42 @@ pub fn Receiver.expect_refused(self, bytes: [u8], reason: LoadError) {
   @expect_failure(bytes, "{reason}")
 }
 
+// One array takes every attempt, so that what one of them leaves behind would show in the next.
 pub fn Receiver.expect_failure(self, bytes: [u8], message: Str) {
-  expect message_of(() => @read_whole(bytes)) == message
+  var array = copy @before
+  expect message_of(() => @call.read_whole(edit array, bytes)) == message and array == @before
   for pieces in cuttings(bytes) {
-    expect message_of(() => @read_pieces(pieces)) == message
-
     // It makes no difference if the caller ignores a refusal, and gives the rest.
-    expect message_of(
-      () => @read_with(
-        add => for piece in pieces {
-          add(piece) catch _ {}
-        }
-      )
-    ) == message
+    for is_ignored in [false, true] {
+      given = message_of(() => @call.read_with(edit array, add => give(pieces, is_ignored, add)))
+      expect given == message and array == @before
+    }
   }
 }
 
 // Has the caller's reading fail after each number of these bytes, from none to all of them.
 pub fn Receiver.expect_unplugged_anywhere(self, bytes: [u8]) {
+  var array = copy @before
   for size in 0..=bytes.size {
-    expect @read_with(add => {
+    expect @call.read_with(edit array, add => {
       add(bytes[..size])
       fail Unplugged {}
     }) fails Unplugged {}
+
+    expect array == @before
   }
 }
 
-fn message_of<T: Element>(call: fn() -> PackedArray<T> fails LoadError | DoesNotFit) -> Text {
-  _ = call() catch refusal { return "{refusal}" }
+fn give(pieces: [[u8]], ignores_refusals: Bool, add: fn([u8]) fails LoadError) fails LoadError {
+  for piece in pieces {
+    add(piece) catch refusal {
+      if not ignores_refusals { fail refusal }
+    }
+  }
+}
+
+fn message_of(call: fn() fails LoadError | DoesNotFit) -> Text {
+  call() catch refusal { return "{refusal}" }
   "accepted"
 }
 
