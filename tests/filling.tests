@@ -34,3 +34,12 @@ test "filling with a value that doesn't fit changes nothing" {
   expect array == pushed(3, [u64(1), 2, 3])
   expect UnsignedArray.filled(3, 5, 8) fails DoesNotFit { index: 0, .. }
 }
+
+test "a value that doesn't fit is refused even if no copy of it would be stored" {
+  var array = UnsignedArray.of(3, [1, 2, 3]), messages = List<Text>()
+  array.fill_range(1, 1, 8) catch e { messages.push("{e}") }
+  array.grow_to(2, 8) catch e { messages.push("{e}") }
+  _ = UnsignedArray.filled(3, 0, 8) catch e { messages.push("{e}") }
+  expect messages == [1, 3, 0].map(index => "the value 8 at index {index} doesn't fit in 3 bits")
+  expect array == UnsignedArray.of(3, [1, 2, 3])
+}

@@ -1,6 +1,6 @@
 import odd_widths { LoadError, PackedArray, SignedArray, UnsignedArray, Width }
 import ../packed/elements { Element }
-import ./receivers { Unplugged, loading }
+import ./receivers { Call, Unplugged, loading }
 import ./samples { SignedTiny, Tiny, pushed, signed_values, size_of_several_rows, unsigned_values }
 import ./saved_samples {
   changed, empty_sample, false_promise, from_hex, plainly_saved, signed_sample, unsigned_sample,
@@ -118,4 +118,20 @@ test "a refusal that nothing could change stops the reading at the byte that sho
   expect load_and_read_on(changed(unsigned_sample(), 0, 0)[..16]) fails LoadError.bad_header
   expect load_and_read_on(signed_sample()[..16]) fails LoadError.wrong_signedness
   expect load_and_read_on(unsigned_sample() + [0]) fails LoadError.too_long
+}
+
+test "the caller's own failure outranks a refusal that it caught, in a load and in either append" {
+  var array = UnsignedArray.of(8, [1, 2]), caught = List<LoadError>()
+  expect each(Call.all).read_with(edit array, add => {
+    add(unsigned_sample() + [0]) catch reason { caught.push(reason) }
+    fail Unplugged {}
+  }) fails Unplugged {}
+
+  expect caught == [:too_long] and array == UnsignedArray.of(8, [1, 2])
+}
+
+test "reading that gives no piece at all is cut short, in a load and in either append" {
+  var array = UnsignedArray.of(8, [1, 2])
+  expect each(Call.all).read_with(edit array, _ => {}) fails LoadError.cut_short
+  expect array == UnsignedArray.of(8, [1, 2])
 }

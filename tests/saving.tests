@@ -71,3 +71,20 @@ test "saving stops at the caller's failure, and passes it on" {
 
   expect calls == failing
 }
+
+test "arrays with the same values are equal, and save alike, only at the same width" {
+  var array = UnsignedArray.of(8, [1, 2])
+  wider = UnsignedArray.of(9, [1, 2])
+  expect array != wider and array.save() != wider.save()
+  array.set_width(9)
+  expect array == wider and array.save() == wider.save()
+}
+
+test "the sizes in memory and saved count the elements, and not the room for more" {
+  var array = UnsignedArray.filled(19, 10, 300_000)
+  expect array.byte_size() == 32 and array.saved_size() == 44
+  array.reserve(1000)
+  expect array.byte_size() == 32 and array.saved_size() == 44
+  array.truncate(0)
+  expect array.byte_size() == 8 and array.saved_size() == 20
+}

@@ -169,3 +169,21 @@ test "a refusal that the caller ignores still leaves the array as it was" {
 
   expect array == UnsignedArray.of(8, [1, 2])
 }
+
+test "an array's own saved values can be appended to it, either way" {
+  var array = SignedArray.of(3, [-4, 3, -1])
+  array.append_saved(array.save())
+  array.append_widening(array.slice(1, 3).save())
+  expect array == SignedArray.of(3, [-4, 3, -1, -4, 3, -1, 3, -1])
+}
+
+test "a refused widening append leaves nothing behind" {
+  var array = UnsignedArray.of(8, [1, 2]), message = ""
+  expect array.append_widening(changed(unsigned_sample(), 16, 0x06)) fails :damaged
+  array.grow_to(6, 0)
+  expect array.list() == [1, 2, 0, 0, 0, 0]
+  array.push(256) catch e { message = "{e}" }
+  expect message == "the value 256 at index 6 doesn't fit in 8 bits"
+  array.append_widening(unsigned_sample())
+  expect array == UnsignedArray.of(19, [1, 2, 0, 0, 0, 0, 7, 300_000, 42, 7])
+}
