@@ -23,7 +23,7 @@ pub fn PackedArray.load_with<T: Element, E>(
   var loader = Loader<T>.new(PackedArray<T>.new(1), :take_saved)
   read(piece => loader.add(piece))
   loader.check_end()
-  take loader.output.array
+  (take loader.output).finish()
 }
 
 // Adds the saved values at the end, whatever width they were saved at. If the bytes are refused, or
@@ -47,18 +47,7 @@ pub fn PackedArray.append_saved_with<T: Element, E>(
 ) fails E | LoadError | DoesNotFit {
   claim if succeeds { Loader.check_end returned _ } else { Output.undo called }
 
-  // The values go straight into the array, since keeping them aside would take their memory twice.
-  var loader = Loader<T>.new(replace(edit self, PackedArray<T>.new(1)), :keep)
-  {
-    read(piece => loader.add(piece))
-    _ = as_size(loader.output.start + loader.check_end())
-    if loader.output.misfit is some(refusal) { fail refusal }
-  } catch failure {
-    self = (take loader.output).undo()
-    fail failure
-  }
-
-  self = take loader.output.array
+  if @append_with(:keep, read) is some(refusal) { fail refusal }
 }
 
 // Adds the saved values at the end, and widens the array just as far as they need. If the bytes are
@@ -81,7 +70,22 @@ pub fn PackedArray.append_widening_with<T: Element, E>(
 ) fails E | LoadError {
   claim if succeeds { Loader.check_end returned _ } else { Output.undo called }
 
-  var loader = Loader<T>.new(replace(edit self, PackedArray<T>.new(1)), :widen)
+  // Every value fits an array that may widen.
+  _ = @append_with(:widen, read)
+}
+
+// Does either append. If the bytes are good but a value doesn't fit, this adds none, and returns
+// that refusal. It doesn't fail with it, since a widening append's callers needn't handle one.
+inline fn PackedArray.append_with<T: Element, E>(
+  edit self,
+  rule: WidthRule,
+  read: fn(fn([u8]) fails LoadError) fails E | LoadError,
+) -> DoesNotFit? fails E | LoadError {
+  proved require rule is not :take_saved
+
+  // The values go straight into the array, since keeping them aside would take their memory twice.
+  // So the loader has the array while it reads, and every way out of here puts it back.
+  var loader = Loader<T>.new(replace(edit self, PackedArray<T>.new(1)), rule)
   {
     read(piece => loader.add(piece))
     _ = as_size(loader.output.start + loader.check_end())
@@ -90,11 +94,14 @@ pub fn PackedArray.append_widening_with<T: Element, E>(
     fail failure
   }
 
-  self = (take loader.output).widened()
-}
+  if loader.output.state is :stopped(_, refusal) {
+    self = (take loader.output).undo()
+    return refusal
+  }
 
-// What becomes of the array's width. Only a new array takes the saved one.
-type WidthRule = take_saved | keep | widen
+  self = (take loader.output).finish()
+  none
+}
 
 // `given` is all that it was given, of which the input gets none after a refusal.
 type Loader<T: Element> {
@@ -107,9 +114,9 @@ type Loader<T: Element> {
   claim @phase.follows<T>(@given, @input, @output)
   claim if @output.rule is :take_saved {
     @output.before.size == 0
-      and (@phase is :header | :refused(_) or @output.array.width == saved_width(@given))
+      and (@phase is :header | :refused(_) or @output.array().width == saved_width(@given))
   } else {
-    @output.array.width == @output.before.width
+    @output.array().width == @output.before.width
   }
 
 // What the next byte would be part of. A batch has the number of elements that came before it, and
@@ -127,7 +134,7 @@ fn Loader.new(take array: PackedArray<T>, rule: WidthRule) -> Loader<T> {
   Loader {
     phase: :header,
     input: Input.new(),
-    output: Output { start: array.size, before: proof_only(array), array, rule },
+    output: Output { start: array.size, before: proof_only(array), state: :fitting(array), rule },
   }
 }
 
@@ -181,7 +188,10 @@ fn Loader.add_to_header(edit self, bytes: [u8]) -> Size {
   }
 
   // An empty array has the same bytes at every width.
-  if @output.rule is :take_saved { @output.array.width = header.width }
+  if @output.rule is :take_saved and edit @output.state is :fitting(array) {
+    array.width = header.width
+  }
+
   @input.clear()
   @phase = :batch(header, 0)
   taken
@@ -317,77 +327,4 @@ fn has_unused_bit_set(bytes: [u8], bits: Bits) -> Bool {
   claim result == any n in bits..(bits + 7) / 8 * 8 { is_set(bytes, n) }
 
   bits & 7 != 0 and bytes[bits >> 3] >> (bits & 7) != 0
-}
-
-// The first value that doesn't fit waits in `misfit`, since any refusal of the bytes outranks it.
-// If the array is to widen, its segments then move to `uneven`, which gets that batch and the rest.
-type Output<T: Element> {
-  array: PackedArray<T>,
-  rule: WidthRule,
-  start: Size,
-  misfit: DoesNotFit? = none,
-  uneven: UnevenArray<T>? = none,
-  before: ProofOnly<PackedArray<T>>,
-}
-  claim @start == @before.size
-  claim (@uneven is not none) == (@misfit is not none and @rule is :widen)
-  claim if @uneven is some(uneven) {
-    uneven.original.width == @array.width and uneven.original.starts_with(@before)
-  } else {
-    @array.starts_with(@before)
-  }
-
-fn Output.store(
-  edit self,
-  batch: PackedSlice<T>,
-  given: ProofOnly<List<u8>>,
-  done: ProofOnly<Size>,
-) {
-  proved require @holds(given, done) and batch.width == saved_width(given)
-  proved require every index in done..done + batch.size {
-    saved_field(given, index) == batch.stored(index - done)
-  }
-
-  proved require @start + saved_count(given) <= 1 << 56 and done + batch.size <= saved_count(given)
-  claim never panics
-  claim @holds(given, done + batch.size)
-  claim identical(@before, old @before) and @array.width == old @array.width and @rule == old @rule
-
-  proof batch.fit_unless_too_wide(@array.width)
-  if @misfit is none {
-    @array.extend_from(batch) catch refusal {
-      @misfit = refusal
-      if @rule is :widen {
-        @uneven = UnevenArray<T>.new(replace(edit @array, PackedArray<T>.new(@array.width)))
-      }
-    }
-  }
-
-  if edit @uneven is some(uneven) { uneven.add(batch) }
-}
-
-// Returns the array with all the values that were read.
-fn Output.widened(take self) -> PackedArray<T> {
-  claim never panics
-  claim if @uneven is some(uneven) {
-    result.size == uneven.size() and result.width == uneven.widest
-  } else {
-    identical(result, @array)
-  }
-
-  if take @uneven is some(uneven) { uneven.evened() } else { take @array }
-}
-
-// Returns the array without the values that were added.
-fn Output.undo(take self) -> PackedArray<T> {
-  claim never panics
-  claim if @array.width == @before.width { identical(result, @before) } by {
-    result.equal_by_elements(@before)
-  }
-
-  start = @start
-  if take @uneven is some(uneven) { return uneven.cut_back(start, @array.width) }
-  var array = take @array
-  array.truncate(start)
-  array
 }

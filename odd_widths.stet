@@ -6,7 +6,7 @@
 pub module
 
 part layout, slices, packing, copying, moving, searching, segments, splitting, staging, widths
-part saved_form, saving, loading, uneven, progress
+part saved_form, saving, loading, output, uneven, progress
 
 import crc
 import parallel

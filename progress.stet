@@ -8,8 +8,8 @@ spec fn Phase.follows<T: Element>(self, given: [u8], input: Input, output: Outpu
   match self {
     :header => input.size == given.size
       and given.size < 16
-      and output.misfit is none
-      and output.array.size == output.start
+      and output.state is :fitting(_)
+      and output.array().size == output.start
     :batch(Header { width, size }, done) => starts_well(given, T.is_signed)
       and width == saved_width(given)
       and size == saved_count(given)
@@ -46,20 +46,18 @@ spec fn Loader.comes_after(self, earlier: Loader<T>, bytes: [u8]) -> Bool {
     and identical(@output.before, earlier.output.before)
 }
 
-// Says that the first `count` saved elements have been added, or that one of them is the misfit.
+// Says that the first `count` saved elements have been added, or that one of them was refused.
 // It says nothing if they could never all be added.
 spec fn Output.holds(self, bytes: [u8], count: Int) -> Bool {
   if @start + saved_count(bytes) > 1 << 56 { return true }
-  if @uneven is some(uneven) {
-    uneven.size() == @start + count
-      and uneven.widest > @array.width
-      and is_narrowest_for<T>(uneven.widest, bytes, count)
-  } else if @misfit is some(refusal) {
-    @array.width < saved_width(bytes)
+  match @state {
+    :fitting(array) => array.ends_with_saved(bytes, @start, count)
+    :stopped(array, refusal) => array.width < saved_width(bytes)
       and refusal.index < @start + count
-      and names_first_misfit<T>(refusal, bytes, @start, @array.width)
-  } else {
-    @array.ends_with_saved(bytes, @start, count)
+      and names_first_misfit<T>(refusal, bytes, @start, array.width)
+    :widening(uneven) => uneven.size() == @start + count
+      and uneven.widest > uneven.original.width
+      and is_narrowest_for<T>(uneven.widest, bytes, count)
   }
 }
 

@@ -22,8 +22,11 @@ type UnevenArray<T: Element> {
   widest: Width,
   wasted_bits: Bits = 0,
   room: Int? = none,  // The bytes that are reserved for the last segment, if it's a new one.
+  original_size: Size,
+  original_width: Width,
   original: ProofOnly<PackedArray<T>>,
 }
+  claim @original_size == @original.size and @original_width == @original.width
   claim @size() <= 1 << 56 and @segments.size == @size() / segment_size<T>() + 1
   claim every number in 0..@segments.size {
     @segments[number].size <= padded_size(bits_before<T>(number, @size(), @widest))
@@ -78,6 +81,8 @@ fn UnevenArray.new(take array: PackedArray<T>) -> UnevenArray<T> {
     earlier,
     last,
     widest: width,
+    original_size: size,
+    original_width: width,
     original: proof_only(original),
   }
 }
@@ -260,14 +265,14 @@ Copying<T: Element> is Writer {
   }
 }
 
-// Returns the first `size` elements of the array that this was made from, which had that width.
-fn UnevenArray.cut_back(take self, size: Size, width: Width) -> PackedArray<T> {
-  proved require size <= @original.size and width == @original.width
+// Returns the array that this was made from.
+fn UnevenArray.into_original(take self) -> PackedArray<T> {
   claim never panics
-  claim result.size == size and result.width == width
-  claim every index in 0..size { result.stored(index) == @original.stored(index) }
+  claim result.size == @original.size and result.width == @original.width
+  claim every index in 0..result.size { result.stored(index) == @original.stored(index) }
 
   spec original = @original
+  (size, width) = (@original_size, @original_width)
   var segments = take @segments
   segments.truncate(segment_of<T>(size) + 1)
   trim(edit segments[segment_of<T>(size)], place_of<T>(size) * width)
