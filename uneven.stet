@@ -2,6 +2,11 @@
 // once, when the bytes are known to be good. Widening it as they arrive could repack it 63 times,
 // and take gigabytes for a file that turns out to be damaged. Keeping them in lists of their own
 // would cost their memory twice, since the runtime holds on to lists that are freed.
+//
+// So the values wait in the array's own segments, in *stretches* that each have one width. A wider
+// stretch starts when a batch needs it, and a narrower one starts when the wide values have passed.
+// Stretches have to narrow again because a wide value may be damage, which only the checksum shows.
+// Otherwise one flipped bit would set the width, and so the memory, of all that came after it.
 
 part of odd_widths
 
@@ -13,15 +18,15 @@ const wasted_parts = 3
 // Narrowing values and widening them again takes time, which isn't worth it to save under 8 MiB.
 const unnarrowed_parts = 64
 
-// An array's segments, with *stretches* of different widths end to end in them. Each element is in
+// An array's segments, with stretches of different widths end to end in them. Each element is in
 // the segment that it'll end up in, and the array's own stay where they were.
 type UnevenArray<T: Element> {
   segments: List<List<u8>>,
   earlier: List<Stretch>,
   last: Stretch,
   widest: Width,
-  wasted_bits: Bits = 0,
-  room: Int? = none,  // The bytes that are reserved for the last segment, if it's a new one.
+  wasted_bits: Bits = 0,  // Since a batch last needed the last stretch's width.
+  room: Int? = none,      // The bytes that are reserved for the last segment, if it's a new one.
   original_size: Size,
   original_width: Width,
   original: ProofOnly<PackedArray<T>>,
@@ -96,32 +101,38 @@ fn UnevenArray.add(edit self, batch: PackedSlice<T>) {
   claim @widest >= old @widest and batch.all_fit(@widest)
   claim @widest == old @widest or not batch.all_fit(@widest - 1)
 
+  Choice { width, wasted_bits } = @choose_width(batch)
+  if width != @last.width { @start_stretch(width) }
+  @wasted_bits = wasted_bits
+  proof batch.fit_unless_too_wide(width)
+  proof batch.fit_unless_too_wide(@widest)
+  @store(batch)
+}
+
+// The width to store a batch at, and the array's `wasted_bits` once that's done.
+data Choice { width: Width, wasted_bits: Bits = 0 }
+
+fn UnevenArray.choose_width(self, batch: PackedSlice<T>) -> Choice {
+  claim never panics
+  claim batch.all_fit(result.width)
+  claim result.width <= @last.width or not batch.all_fit(result.width - 1)
+
+  // A small array only widens, so a batch that fits needn't be measured.
   proof batch.fit_unless_too_wide(@last.width)
   is_small = @size() * @widest < unnarrowed_parts * T.part_bits
-  keeps_width = is_small and batch.find_too_wide(@last.width) is none
-  needed = if keeps_width { @last.width } else { batch.narrowest_width() }
-  wasted = @wasted_bits + batch.size * (@last.width - needed)
-  if needed < @last.width and wasted <= wasted_parts * T.part_bits {
-    @wasted_bits = wasted
-  } else {
-    if needed != @last.width { @start_stretch(needed) }
-    @wasted_bits = 0
-  }
+  if is_small and batch.find_too_wide(@last.width) is none { return Choice { width: @last.width } }
 
-  prove batch.all_fit(needed) and needed <= @widest
+  // A narrower batch joins the last stretch, until that has wasted too much.
+  needed = batch.narrowest_width()
   proof batch.fit_unless_too_wide(needed)
-  proof batch.fit_unless_too_wide(@widest)
-  spec widest = @widest
-  var done: Size = 0
-  while done < batch.size {
-    decreases batch.size - done
-    invariant done <= batch.size and @size() == old @size() + done
-    invariant @widest == widest and identical(@original, old @original)
-
-    count = min(batch.size - done, segment_size<T>() - place_of<T>(@size()))
-    @add_in_segment(batch.slice(done, done + count))
-    done += count
+  if needed < @last.width {
+    wasted_bits = @wasted_bits + batch.size * (@last.width - needed)
+    if wasted_bits <= wasted_parts * T.part_bits {
+      return Choice { width: @last.width, wasted_bits }
+    }
   }
+
+  Choice { width: needed }
 }
 
 fn UnevenArray.start_stretch(edit self, width: Width) {
@@ -134,7 +145,26 @@ fn UnevenArray.start_stretch(edit self, width: Width) {
   @widest = max(width, @widest)
 }
 
-fn UnevenArray.add_in_segment(edit self, values: PackedSlice<T>) {
+// Adds values at the last stretch's width, which they have to fit.
+fn UnevenArray.store(edit self, batch: PackedSlice<T>) {
+  proved require @size() + batch.size <= 1 << 56
+  claim never panics
+  claim @size() == old @size() + batch.size
+  claim @widest == old @widest and identical(@original, old @original)
+
+  var done: Size = 0
+  while done < batch.size {
+    decreases batch.size - done
+    invariant done <= batch.size and @size() == old @size() + done
+    invariant @widest == old @widest and identical(@original, old @original)
+
+    count = min(batch.size - done, segment_size<T>() - place_of<T>(@size()))
+    @store_in_segment(batch.slice(done, done + count))
+    done += count
+  }
+}
+
+fn UnevenArray.store_in_segment(edit self, values: PackedSlice<T>) {
   proved require place_of<T>(@size()) + values.size <= segment_size<T>()
   proved require 0 < values.size and @size() + values.size <= 1 << 56
   claim never panics
