@@ -26,7 +26,7 @@ type UnevenArray<T: Element> {
   last: Stretch,
   widest: Width,
   wasted_bits: Bits = 0,  // Since a batch last needed the last stretch's width.
-  room: Int? = none,      // The bytes that are reserved for the last segment, if it's a new one.
+  room: Int = 0,          // How many bytes were last reserved for a new segment.
   original_size: Size,
   original_width: Width,
   original: ProofOnly<PackedArray<T>>,
@@ -173,35 +173,46 @@ fn UnevenArray.store_in_segment(edit self, values: PackedSlice<T>) {
 
   (number, count) = (@segments.size - 1, place_of<T>(@size()) + values.size)
   (start, end) = (@last.end(), @last.end() + values.size * @last.width)
-  if @room is some(room) and room < bytes_for(end) {
-    @room = reserve_segment<T>(edit @segments[number], end, count)
+
+  // Reserving touches the end of a list's room, so a segment only gets more once it's full. The
+  // original's last segment has an unknown amount, and is left to grow as any list does.
+  is_new_segment = number > segment_of<T>(@original_size)
+  if is_new_segment and @room < bytes_for(end) {
+    @room = room_for_segment<T>(end, count)
+    @segments[number].reserve_exact(@room - @segments[number].size)
   }
 
   add_zeros(edit @segments[number], bytes_for(end))
   values.copy_to(edit @segments[number], start, @last.width)
   @last.size += values.size
   if count == segment_size<T>() {
+    // The next segment is expected to be like this one.
+    @room = room_for_segment<T>(end, count)
     @segments.push([])
-    @room = reserve_segment<T>(edit @segments[number + 1], end, count)
+    @segments[number + 1].reserve_exact(@room)
     @earlier.push(@last)
     @last = Stretch { index: @last.index + @last.size, start: 0, size: 0, width: @last.width }
   }
 }
 
-// Makes room for a whole segment of elements like some that took this many bits, and returns its
-// size. The system gives all of a huge page that a list has room for, so lists that doubled would
-// cost up to 2 MiB too much each. A wrong value fits in the margin, which is half of such a page.
-// Only call this on a list that's new or full, since growing one touches the end of its room.
-fn reserve_segment<T: Element>(edit bytes: List<u8>, bits: Bits, count: Size) -> Int {
-  proved require 0 < count and bits <= 64 * count
+// Returns how many bytes to reserve for a whole segment, if `count` of its elements took this many
+// bits. A list that doubled would end in a huge page that it hardly used, and the system gives all
+// of such a page, so each segment would cost up to 2 MiB too much.
+fn room_for_segment<T: Element>(bits: Bits, count: Size) -> Int {
+  proved require 0 < count <= segment_size<T>() and bits <= 64 * count
   claim never panics
-  claim bytes == old bytes
 
+  // There's always room for those elements themselves.
+  claim result >= padded_size(bits)
+
+  // A wrong value costs its own batch, which is at most a part, and then `wasted_parts` more. The
+  // margin holds two of those. That's 1 MiB, which is too little to be given a huge page.
   margin = 2 * (wasted_parts + 1) * T.part_bits
+
+  // This is the elements' average width, rounded up. The margin is left out of it, or one wrong
+  // value would round it up by a whole bit, which is 16 MiB for the segment.
   width = max(bits - margin, 1).ceil_div(count)
-  room = bytes_for(segment_size<T>() * width + margin)
-  bytes.reserve_exact(room - bytes.size)
-  room
+  bytes_for(segment_size<T>() * width + margin)
 }
 
 // Returns an array of all the elements, at the widest stretch's width.
