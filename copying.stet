@@ -91,6 +91,31 @@ PackedSlice<T: Element> is Writer {
   }
 }
 
+// Writes a run's elements, at any width that they fit.
+data Copying<T: Element> { run: Run }
+
+Copying<T: Element> is Writer {
+  spec fn can_write(self, _first: Int, last: Int, _width: Width) -> Bool {
+    last <= @run.size and @run.is_padded()
+  }
+
+  spec fn leaves(self, index: Int, field: u64, width: Width) -> Bool {
+    width != @run.width or field == @run.field(index)
+  }
+
+  inline fn write(self, edit bytes: [u8], bit: Bits, first: Size, last: Size, width: Width) {
+    claim never panics
+
+    part = @run.slice(first, last)
+    copy_run<T>(part, edit bytes, bit, width)
+    prove every i in first..last {
+      @leaves(i, field_in(bytes, bit - first * width + i * width, width), width)
+    } by {
+      prove part.field(i - first) == @run.field(i)
+    }
+  }
+}
+
 // These two write elements at some width, from bit `to` on.
 
 inline fn PackedSlice.copy_to(self, edit bytes: [u8], to: Bits, width: Width) {

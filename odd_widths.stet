@@ -160,8 +160,7 @@ pub fn PackedArray.truncate(edit self, size: Size) {
 
   if size >= @size { return }
   @size = size
-  @segments.truncate(segment_of<T>(size) + 1)
-  trim(edit @segments[segment_of<T>(size)], place_of<T>(size) * @width)
+  truncate_segments<T>(edit @segments, size, @width)
   proof same_bits_keep_elements<T>(@segments, old @segments, size, @width)
 }
 

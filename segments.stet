@@ -121,6 +121,12 @@ fn make_room_for_width<T: Element>(edit segments: [List<u8>], size: Size, width:
   })
 }
 
+// Drops all that comes after the first `size` elements.
+inline fn truncate_segments<T: Element>(edit segments: List<List<u8>>, size: Size, width: Width) {
+  segments.truncate(segment_of<T>(size) + 1)
+  trim(edit segments[segment_of<T>(size)], place_of<T>(size) * width)
+}
+
 // Drops and clears what's left behind a segment's last element, after the size or the width has
 // shrunk.
 fn trim(edit bytes: List<u8>, end: Bits) {

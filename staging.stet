@@ -66,26 +66,6 @@ fn Stage.saved(self) -> Run {
   Run { bytes: @bytes, start: 8 * fields.padding, size: @size, width: @width }
 }
 
-Stage<T: Element> is Writer {
-  spec fn can_write(self, _first: Int, last: Int, _width: Width) -> Bool { last <= @size }
-
-  spec fn leaves(self, index: Int, field: u64, width: Width) -> Bool {
-    width != @width or field == @field(index)
-  }
-
-  inline fn write(self, edit bytes: [u8], bit: Bits, first: Size, last: Size, width: Width) {
-    claim never panics
-
-    run = @saved().slice(first, last)
-    copy_run<T>(run, edit bytes, bit, width)
-    prove every i in first..last {
-      @leaves(i, field_in(bytes, bit - first * width + i * width, width), width)
-    } by {
-      prove run.field(i - first) == @field(i)
-    }
-  }
-}
-
 // Copies `count` elements that are stored at `from_width` to index `to`, at `width`. Elements that
 // widen can't move down, and those that narrow can't move up.
 fn move_staged<T: Element>(
@@ -176,7 +156,7 @@ inline fn Stage.move(
   claim if width == @width { is_copied<T>(segments, old segments, from, to, count, width) }
 
   @save(PackedSlice { segments, offset: from, width: @width, size: count })
-  write_range<T, Stage<T>>(edit segments, width, to, to + count, self)
+  write_range<T, Copying<T>>(edit segments, width, to, to + count, Copying<T> { run: @saved() })
 }
 
 // Reverses start..end by swapping runs from its two ends.

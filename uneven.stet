@@ -292,20 +292,6 @@ fn Stretch.copy_to<T: Element>(self, source: [u8], edit bytes: [u8], place: Size
   split.write_each(edit bytes, width, Copying<T> { run }, 0)
 }
 
-data Copying<T: Element> { run: Run }
-
-Copying<T: Element> is Writer {
-  spec fn can_write(self, _first: Int, last: Int, _width: Width) -> Bool {
-    last <= @run.size and @run.is_padded()
-  }
-
-  inline fn write(self, edit bytes: [u8], bit: Bits, first: Size, last: Size, width: Width) {
-    claim never panics
-
-    copy_run<T>(@run.slice(first, last), edit bytes, bit, width)
-  }
-}
-
 // Returns the array that this was made from.
 fn UnevenArray.into_original(take self) -> PackedArray<T> {
   claim never panics
@@ -315,8 +301,7 @@ fn UnevenArray.into_original(take self) -> PackedArray<T> {
   spec original = @original
   (size, width) = (@original_size, @original_width)
   var segments = take @segments
-  segments.truncate(segment_of<T>(size) + 1)
-  trim(edit segments[segment_of<T>(size)], place_of<T>(size) * width)
+  truncate_segments<T>(edit segments, size, width)
   proof same_bits_keep_elements<T>(segments, original.segments, size, width)
   PackedArray { segments, width, size }
 }
