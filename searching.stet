@@ -1,5 +1,8 @@
 // Searches, which test the packed words and unpack nothing. A value that doesn't fit the width is
 // never found.
+//
+// A long slice is read in rounds of parts, from the end that the search starts at. The cores share
+// a round, and the search stops after the first one that has a match.
 
 part of odd_widths
 
@@ -73,4 +76,119 @@ pub fn PackedArray.has(self, value: T) -> Bool {
   claim is_in_range(value, @width) or not result
 
   @as_slice().has(value)
+}
+
+// Returns the index that `scan` finds in the first part where it finds one, or in the last.
+inline fn PackedSlice.search(self, direction: Direction, scan: pure fn(Run) -> Size?) -> Size? {
+  if @is_short() { scan(@first_run()) } else { @search_parts(direction, scan) }
+}
+
+// A search reads this many parts one at a time, and stops at a match as a loop would. The first may
+// have just one element, and waking the other cores can take as long as a loop over the next.
+const lone_parts = 4
+
+const parts_per_search_round = 128
+
+// Returns the most parts that a round may have, if `done` came before it. All of a round is read,
+// so this limits how far a search goes past its match.
+fn search_round_limit(done: Size) -> Size {
+  claim never panics
+  claim result > 0
+
+  if done < lone_parts { 1 } else { min(done, parts_per_search_round) }
+}
+
+fn PackedSlice.search_parts(self, direction: Direction, scan: pure fn(Run) -> Size?) -> Size? {
+  claim if result is none and direction is :forward {
+    every number in 0..@parts().count() {
+      @part(number) returns _
+        and scanned(@part(number), scan) returns _
+        and scanned(@part(number), scan) is none
+    }
+  }
+
+  claim if result is some(index) and direction is :forward {
+    any number in 0..@parts().count() {
+      @scan_part(number, scan) returns _
+        and @scan_part(number, scan) == index
+        and @finds_none_before(number, scan)
+    }
+  }
+
+  count = @parts().count()
+  var done: Size = 0
+  while done < count {
+    invariant done <= count
+    invariant if direction is :forward { @finds_none_before(done, scan) }
+
+    size = min(count - done, search_round_limit(done))
+    if @search_round(direction, done, size, scan) is some(index) { return index }
+    done += size
+  }
+
+  none
+}
+
+// Returns the first match in the `size` parts that a search comes to after `done` others.
+inline fn PackedSlice.search_round(
+  self,
+  direction: Direction,
+  done: Size,
+  size: Size,
+  scan: pure fn(Run) -> Size?,
+) -> Size? {
+  proved require 0 < size and done + size <= @parts().total()
+  proved require if direction is :forward { @finds_none_before(done, scan) }
+  claim if result is none and direction is :forward { @finds_none_before(done + size, scan) }
+  claim if result is some(index) and direction is :forward {
+    any number in done..done + size {
+      @scan_part(number, scan) returns _
+        and @scan_part(number, scan) == index
+        and @finds_none_before(number, scan)
+    }
+  }
+
+  if size == 1 { return @scan_part(@part_after(done, direction), scan) }
+  found = parallel.filled_by(size, k => @scan_part(@part_after(done + k, direction), scan))
+  prove if direction is :forward {
+    every k in 0..size {
+      @scan_part(done + k, scan) returns _ and found[k] == @scan_part(done + k, scan)
+    }
+  }
+
+  prove if direction is :forward {
+    every number in done..done + size {
+      @scan_part(number, scan) returns _ and found[number - done] == @scan_part(number, scan)
+    }
+  }
+
+  first = try found.find_where(index => index is not none)
+  prove if direction is :forward { @finds_none_before(done + first, scan) }
+  prove if direction is :forward {
+    @scan_part(done + first, scan) returns _ and @scan_part(done + first, scan) == found[first]
+  }
+
+  found[first]
+}
+
+// Returns the number of the part that a search comes to after `done` others.
+inline fn PackedSlice.part_after(self, done: Size, direction: Direction) -> Size {
+  proved require done < @parts().total()
+
+  if direction is :forward { done } else { @parts().count() - 1 - done }
+}
+
+fn PackedSlice.scan_part(self, number: Size, scan: pure fn(Run) -> Size?) -> Size? {
+  proved require number < @parts().total()
+
+  @parts().range(number).0 + try scanned(@part(number), scan)
+}
+
+// A claim can say that this returns, which it can't say of `scan` itself.
+fn scanned(run: Run, scan: pure fn(Run) -> Size?) -> Size? { scan(run) }
+
+spec fn PackedSlice.finds_none_before(self, end: Int, scan: pure fn(Run) -> Size?) -> Bool {
+  every number in 0..min(end, @parts().total()) {
+    @scan_part(number, scan) returns _ and @scan_part(number, scan) is none
+  }
 }

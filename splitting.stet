@@ -1,4 +1,5 @@
-// Shares the work on a long range among the cores, and does a short one on the caller's thread.
+// Cuts a long range into parts, and has the cores write them. A short one is written on the
+// caller's thread.
 
 part of odd_widths
 
@@ -146,97 +147,3 @@ fn write_parts<T: Element, W: Writer>(
     at += size
   }
 }
-
-// A search reads this many parts by itself, and stops at a match as a loop would. The first may
-// have just one element, and waking the other cores can take as long as a loop over the next.
-const lone_parts = 4
-
-// A search takes at most this many parts at a time, which limits how far it goes past a match.
-const largest_batch = 128
-
-// Returns the index that `scan` finds in the first part where it finds one, or in the last.
-inline fn PackedSlice.search(self, direction: Direction, scan: pure fn(Run) -> Size?) -> Size? {
-  if @is_short() { scan(@first_run()) } else { @search_parts(direction, scan) }
-}
-
-fn PackedSlice.search_parts(self, direction: Direction, scan: pure fn(Run) -> Size?) -> Size? {
-  claim if result is none and direction is :forward {
-    every number in 0..@parts().count() {
-      @part(number) returns _
-        and scanned(@part(number), scan) returns _
-        and scanned(@part(number), scan) is none
-    }
-  }
-
-  claim if result is some(index) and direction is :forward {
-    any number in 0..@parts().count() {
-      @scan_part(number, scan) returns _
-        and @scan_part(number, scan) == index
-        and @finds_none_before(number, scan)
-    }
-  }
-
-  count = @parts().count()
-  var done = 0
-  while done < count {
-    invariant 0 <= done <= count
-    invariant if direction is :forward {
-      every number in 0..done {
-        @scan_part(number, scan) returns _ and @scan_part(number, scan) is none
-      }
-    }
-
-    if done < lone_parts {
-      number = if direction is :forward { done } else { count - 1 - done }
-      if @scan_part(number, scan) is some(index) { return index }
-      done += 1
-      continue
-    }
-
-    // Every part of a batch is read, so it has no more than came before it.
-    batch = min(count - done, min(done, largest_batch))
-    found = parallel.filled_by(batch, k => {
-      @scan_part(if direction is :forward { done + k } else { count - 1 - done - k }, scan)
-    })
-
-    prove if direction is :forward {
-      every k in 0..batch {
-        @scan_part(done + k, scan) returns _ and found[k] == @scan_part(done + k, scan)
-      }
-    }
-
-    prove if direction is :forward {
-      every number in done..done + batch {
-        @scan_part(number, scan) returns _ and found[number - done] == @scan_part(number, scan)
-      }
-    }
-
-    if found.find_where(index => index is not none) is some(k) {
-      prove if direction is :forward { @finds_none_before(done + k, scan) }
-      prove if direction is :forward {
-        @scan_part(done + k, scan) returns _ and @scan_part(done + k, scan) == found[k]
-      }
-
-      return found[k]
-    }
-
-    done += batch
-  }
-
-  none
-}
-
-spec fn PackedSlice.finds_none_before(self, end: Int, scan: pure fn(Run) -> Size?) -> Bool {
-  every number in 0..min(end, @parts().total()) {
-    @scan_part(number, scan) returns _ and @scan_part(number, scan) is none
-  }
-}
-
-fn PackedSlice.scan_part(self, number: Size, scan: pure fn(Run) -> Size?) -> Size? {
-  proved require number < @parts().total()
-
-  @parts().range(number).0 + try scanned(@part(number), scan)
-}
-
-// A claim can say that this returns, which it can't say of `scan` itself.
-fn scanned(run: Run, scan: pure fn(Run) -> Size?) -> Size? { scan(run) }
