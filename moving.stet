@@ -1,13 +1,16 @@
 // Copies a range within an array, in whichever of three ways is fastest for its length and
-// distance.
+// distance:
+// - A short range is moved *directly*, on the caller's thread.
+// - A long range that goes a short distance *slides*. Each core moves its own part in place.
+// - Any other is *staged*. The cores copy it out to a buffer and back, as staging.stet does.
 
 part of odd_widths
 
 // Staging passes over the elements twice, so up to this many parts' worth, one core is faster.
 const unstaged_parts = 64
 
-// A near move saves up to 3 KiB for each part, so it takes only this many of them at a time.
-const parts_per_slide = 1024
+// A slide saves up to 3 KiB for each part, so its rounds have at most this many.
+const parts_per_slide_round = 1024
 
 fn PackedArray.move(edit self, from: Size, to: Size, count: Size) {
   proved require max(from, to) + count <= @size
@@ -15,21 +18,21 @@ fn PackedArray.move(edit self, from: Size, to: Size, count: Size) {
   claim @has_copy(old self, from, to, count)
   claim @keeps_all_but(old self, to, to + count)
 
-  is_near = (to - from).abs() * @width <= T.part_bits / 64
-  parts_in_one_go = if is_near { short_parts } else { unstaged_parts }
-  if count * @width <= parts_in_one_go * T.part_bits
+  can_slide = (to - from).abs() * @width <= T.part_bits / 64
+  direct_parts = if can_slide { short_parts } else { unstaged_parts }
+  if count * @width <= direct_parts * T.part_bits
       and in_one_segment<T>(from, count)
       and in_one_segment<T>(to, count) {
-    @move_in_one_go(from, to, count)
-  } else if is_near {
-    @move_near(from, to, count)
+    @move_directly(from, to, count)
+  } else if can_slide {
+    @slide(from, to, count)
   } else {
     move_staged<T>(edit @segments, from, @width, to, @width, count)
     proof rest_is_kept<T>(@segments, old @segments, @size, to, to + count, @width)
   }
 }
 
-inline fn PackedArray.move_in_one_go(edit self, from: Size, to: Size, count: Size) {
+inline fn PackedArray.move_directly(edit self, from: Size, to: Size, count: Size) {
   proved require max(from, to) + count <= @size
   proved require in_one_segment<T>(from, count) and in_one_segment<T>(to, count)
   claim never panics
@@ -60,14 +63,14 @@ inline fn PackedArray.move_in_one_go(edit self, from: Size, to: Size, count: Siz
   proof rest_is_kept<T>(@segments, old @segments, @size, to, to + count, @width)
 }
 
-fn PackedArray.move_near(edit self, from: Size, to: Size, count: Size) {
+fn PackedArray.slide(edit self, from: Size, to: Size, count: Size) {
   proved require max(from, to) + count <= @size
   proved require count > 0
   claim never panics
   claim @has_copy(old self, from, to, count)
   claim @keeps_all_but(old self, to, to + count)
 
-  step = min(parts_per_slide * part_size<T>(@width), segment_size<T>())
+  step = min(parts_per_slide_round * part_size<T>(@width), segment_size<T>())
   rounds = Parts { start: to, end: to + count, step }
 
   // Starting from the end that the elements move toward never overwrites one before it has moved.
@@ -80,13 +83,13 @@ fn PackedArray.move_near(edit self, from: Size, to: Size, count: Size) {
 
     number = if to < from { round } else { rounds.count() - 1 - round }
     (start, end) = rounds.range(number)
-    @move_within_parts(from + start, to + start, end - start)
+    @slide_round(from + start, to + start, end - start)
   }
 }
 
 // Over a short distance, most of a part's new elements come from the part itself, and its core
 // moves them in place. Only the others, its *edge*, have to be saved first.
-fn PackedArray.move_within_parts(edit self, from: Size, to: Size, count: Size) {
+fn PackedArray.slide_round(edit self, from: Size, to: Size, count: Size) {
   proved require max(from, to) + count <= @size
   proved require count > 0
   claim never panics
@@ -95,15 +98,15 @@ fn PackedArray.move_within_parts(edit self, from: Size, to: Size, count: Size) {
 
   split = Parts { start: to, end: to + count, step: part_size<T>(@width) }
   edges = parallel.filled_by(split.count(), number => @save_edge(split, number, from))
-  slide = Slide { split, edges, from, before: proof_only(self) }
+  sliding = Sliding { split, edges, from, before: proof_only(self) }
   prove every number in 0..split.total() {
-    slide.can_write(split.cut(number), split.cut(number + 1), @width)
+    sliding.can_write(split.cut(number), split.cut(number + 1), @width)
   } by {
     split.start_in_themselves(number)
-    prove @has_edge(slide.edges[number], from, to, split.cut(number), split.cut(number + 1))
+    prove @has_edge(sliding.edges[number], from, to, split.cut(number), split.cut(number + 1))
   }
 
-  write_parts<T, Slide<T>>(edit @segments, @width, split, slide)
+  write_parts<T, Sliding<T>>(edit @segments, @width, split, sliding)
 
   proof rest_is_kept<T>(@segments, old @segments, @size, to, to + count, @width)
 }
@@ -141,14 +144,14 @@ spec fn PackedArray.has_edge(
     and every index in 0..edge.size { edge.stored(index) == @stored(start + index) }
 }
 
-type Slide<T: Element> {
+type Sliding<T: Element> {
   split: Parts,
   edges: List<PackedArray<T>>,
   from: Size,
   before: ProofOnly<PackedArray<T>>,
 }
 
-Slide<T: Element> is Writer {
+Sliding<T: Element> is Writer {
   spec fn can_write(self, first: Int, last: Int, width: Width) -> Bool {
     number = (@split.start + first) / @split.step - @split.start / @split.step
     width == @before.width

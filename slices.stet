@@ -2,8 +2,8 @@
 
 part of odd_widths
 
-// A run of an array's elements, which borrows the array and copies nothing. Its indexes count from
-// its own first element.
+// A range of an array's elements, which borrows the array and copies nothing. Its indexes count
+// from its own first element.
 pub type PackedSlice<T: Element> {
   // These are all of the array's segments, and `offset` is the first element's index in the array.
   segments: [List<u8>],
@@ -63,38 +63,38 @@ pub inline fn PackedSlice.at(self, index: Int) -> T {
   decode<T>(field_at<T>(@segments, @offset + index, @width), @width)
 }
 
-const batch_size = 256
+const buffer_size = 256
 
-// Gives the elements in order, to a `for` loop. It unpacks a batch at a time into the end of
-// `batch`, and `at` is the next one's place there.
+// Gives the elements in order, to a `for` loop. It unpacks many at a time into the end of
+// `buffer`, and `at` is the next one's place there.
 pub type Values<T: Element> {
   rest: PackedSlice<T>,
-  batch: [T; batch_size],
-  at: Int where 0 <= it <= batch_size,
+  buffer: [T; buffer_size],
+  at: Int where 0 <= it <= buffer_size,
 }
 
 pub Values<T: Element> is Iterator {
   inline fn next(edit self) -> T? {
     claim never panics
 
-    if @at == batch_size {
+    if @at == buffer_size {
       if @rest.is_empty() { return none }
       run = @rest.first_run()
-      count = min(run.size, batch_size)
-      lists.unpack(run, edit @batch[batch_size - count..])
+      count = min(run.size, buffer_size)
+      lists.unpack(run, edit @buffer[buffer_size - count..])
       @rest = @rest.slice(count, @rest.size)
-      @at = batch_size - count
+      @at = buffer_size - count
     }
 
     @at += 1
-    @batch[@at - 1]
+    @buffer[@at - 1]
   }
 }
 
 pub inline fn PackedSlice.values(self) -> Values<T> {
   claim never panics
 
-  Values { rest: self, batch: [T.from_word(0); batch_size], at: batch_size }
+  Values { rest: self, buffer: [T.from_word(0); buffer_size], at: buffer_size }
 }
 
 pub inline fn PackedArray.values(self) -> Values<T> {

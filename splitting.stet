@@ -6,7 +6,7 @@ part of odd_widths
 // A range with up to this many parts' worth of bits isn't worth waking the other cores for.
 const short_parts = 8
 
-// Says whether a range can be done in one go.
+// Says whether a range can be done on the caller's thread, without cutting it into parts.
 inline fn is_short<T: Element>(start: Size, count: Size, width: Width) -> Bool {
   count * width <= short_parts * T.part_bits and in_one_segment<T>(start, count)
 }
@@ -132,7 +132,7 @@ fn write_parts<T: Element, W: Writer>(
     spec between = segments
     spec skipped = segment_of<T>(at) * (segment_size<T>() / step)
     prove skipped * step == at - place
-    proof whole.suit_stretch(split, skipped, writer, width)
+    proof whole.suit_subrange(split, skipped, writer, width)
     split.write_each(edit segments[segment_of<T>(at)], width, writer, done)
     proof ranges_join<T, W>(
       writer,

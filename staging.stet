@@ -1,20 +1,20 @@
-// Rearranges long ranges of an array's own elements in *rounds*. Each round saves some of them in a
+// Rearranges long ranges of an array's own elements in rounds. Each round saves some of them in a
 // buffer, the *stage*, and writes them from there to their new place. So no core reads what another
 // is writing.
 
 part of odd_widths
 
 // A round has at most this many parts, which stay in the cores' caches between its two halves.
-const parts_per_round = 16
+const parts_per_staged_round = 16
 
 // Returns how many of `count` elements a round takes. A stage's memory is slow the first time that
 // it's used, so there are several rounds unless the range is short.
-fn round_size<T: Element>(count: Size, width: Width) -> Size {
+fn staged_round_size<T: Element>(count: Size, width: Width) -> Size {
   claim never panics
   claim result > 0
 
   part = part_size<T>(width)
-  part * (count / part / 8).clamp(1, parts_per_round)
+  part * (count / part / 8).clamp(1, parts_per_staged_round)
 }
 
 // Has room for some elements, with padding on both sides of them.
@@ -83,7 +83,7 @@ fn move_staged<T: Element>(
   claim differ_only_in<T>(segments, old segments, to, to + count, width)
   claim if width == from_width { is_copied<T>(segments, old segments, from, to, count, width) }
 
-  step = round_size<T>(count, max(width, from_width))
+  step = staged_round_size<T>(count, max(width, from_width))
   rounds = Parts { start: to, end: to + count, step }
   var stage = Stage<T>.new(min(step, count), from_width)
 
@@ -165,7 +165,7 @@ fn PackedArray.reverse_long(edit self, start: Size, end: Size) {
   claim never panics
   claim @keeps_all_but(old self, start, end)
 
-  step = min(round_size<T>((end - start) / 2, @width), (end - start).ceil_div(2))
+  step = min(staged_round_size<T>((end - start) / 2, @width), (end - start).ceil_div(2))
   var front = Stage<T>.new(step, @width), back = Stage<T>.new(step, @width), low = start, high = end
   while high - low > 1 {
     decreases high - low

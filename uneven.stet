@@ -226,7 +226,7 @@ fn UnevenArray.evened(take self) -> PackedArray<T> {
   make_room_for_width<T>(edit segments, size, width)
 
   // Every element moves up, so starting from the end never overwrites one that's yet to move.
-  step = round_size<T>(size, width)
+  step = staged_round_size<T>(size, width)
   for _, stretch in reverse stretches {
     invariant segments.size == segment_of<T>(size) + 1 and has_room<T>(segments, size, width)
 

@@ -4,7 +4,7 @@ part of odd_widths
 
 // Starting a search takes as long as reading dozens of elements, so narrowest_width measures this
 // many between one search and the next.
-const stretch_size = 1024
+const measured_size = 1024
 
 // Returns the narrowest width that holds every element, which is 1 if there are none.
 pub fn PackedSlice.narrowest_width(self) -> Width {
@@ -13,20 +13,20 @@ pub fn PackedSlice.narrowest_width(self) -> Width {
     @fit_unless_too_wide(max(result - 1, 1))
   }
 
-  // This is one pass in all. After each stretch, a search skips to the next value that raises the
-  // width, on all the cores, and gives up at once if none could.
+  // This is one pass in all. After each run that it measures, a search skips to the next value that
+  // raises the width, on all the cores, and gives up at once if none could.
   var width: Width = 1, done: Size = 0
   while done < @size {
     decreases @size - done
     invariant done <= @size and every index in 0..done { not @is_too_wide_at(index, width) }
     invariant width == 1 or any index in 0..@size { @is_too_wide_at(index, width - 1) }
 
-    stretch = @slice(done, min(done + stretch_size, @size)).first_run()
-    width = max(width, scans.narrowest_width(stretch, T.is_signed))
-    prove every index in done..done + stretch.size { stretch.field(index - done) == @stored(index) }
+    run = @slice(done, min(done + measured_size, @size)).first_run()
+    width = max(width, scans.narrowest_width(run, T.is_signed))
+    prove every index in done..done + run.size { run.field(index - done) == @stored(index) }
 
     prove width == 1 or any index in 0..@size { @is_too_wide_at(index, width - 1) }
-    done += stretch.size
+    done += run.size
     if done < @size {
       rest = @slice(done, @size)
       done += rest.find_too_wide(width) else rest.size

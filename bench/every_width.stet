@@ -51,7 +51,7 @@ fn Trial.long_range(edit self) -> (Size, Size) {
 }
 
 fn Trial.rearrange(edit self) {
-  // These distances are moved within parts, and through the stage.
+  // A move by the first distance slides, and one by the second is staged.
   for distance in [1 + @rng.below(250), 20_000 + @rng.below(20_000)] {
     (low, end) = @long_range()
     count = end - low - distance

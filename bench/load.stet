@@ -10,7 +10,7 @@ import ../support/values { value_of }
 
 const usage = "usage: load [DIVISOR [WIDTH]], which shrinks the load, and runs one width's column"
 
-const batch_size = 4000
+const buffer_size = 4000
 const random_accesses = 20_000_000
 
 // This many calls of each of the five kinds are made on short ranges.
@@ -59,10 +59,10 @@ fn reserved_value<T: Element>(width: Width, n: Size) -> T {
 }
 
 fn loaded<T: Element>(width: Width, size: Size, edit rng: Rng) -> PackedArray<T> {
-  pool = List.filled_by(16 * batch_size, _ => any_value<T>(edit rng, width))
+  pool = List.filled_by(16 * buffer_size, _ => any_value<T>(edit rng, width))
   var array = PackedArray<T>.new(width)
   while array.size < size {
-    count = min(batch_size / 2 + below(edit rng, batch_size), size - array.size)
+    count = min(buffer_size / 2 + below(edit rng, buffer_size), size - array.size)
     start = below(edit rng, pool.size - count)
     singles = start + count - count / 100
     array.extend(pool[start..singles])
@@ -79,9 +79,9 @@ fn Column.read_by_loop(edit self) {
 }
 
 fn Column.read_by_unpacking(edit self) {
-  var buffer = List.filled(batch_size, T.from_word(0)), sum = u64(0)
-  for start in 0..@array.size by batch_size {
-    count = min(batch_size, @array.size - start)
+  var buffer = List.filled(buffer_size, T.from_word(0)), sum = u64(0)
+  for start in 0..@array.size by buffer_size {
+    count = min(buffer_size, @array.size - start)
     @array.slice(start, start + count).unpack_into(edit buffer[..count])
     for value in buffer[..count] { sum = sum +% value.to_word() }
   }

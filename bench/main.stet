@@ -10,8 +10,8 @@ const usage = "usage: bench SIZE WIDTH [SHAPE], with a size of at least 2 and a 
 // The clock counts microseconds, so a job is timed on enough arrays to have this many elements.
 const least_elements = 100_000
 
-// Lists are packed and unpacked in pieces of this size, as a caller with a huge array would.
-const piece_size = 4096
+// Lists are packed and unpacked in buffers of this size, as a caller with a huge array would.
+const buffer_size = 4096
 
 type Job =
   | unpack
@@ -57,7 +57,7 @@ fn neighboring_width(width: Width) -> Width {
 }
 
 // What the jobs work on. Each of the two ways has its own.
-data Subject { array: UnsignedArray, piece: List<u64> }
+data Subject { array: UnsignedArray, buffer: List<u64> }
 
 // Returns the job's answer, or 0 if it just changes the subject. Each job but the last leaves
 // the width as it was.
@@ -65,12 +65,12 @@ fn in_bulk(job: Job, edit subject: Subject, source: UnsignedArray, saved: [u8]) 
   edit array = subject.array
   (size, width) = (array.size, array.width)
   match job {
-    :unpack => for start in 0..size by piece_size {
-      count = min(piece_size, size - start)
-      array.slice(start, start + count).unpack_into(edit subject.piece[..count])
+    :unpack => for start in 0..size by buffer_size {
+      count = min(buffer_size, size - start)
+      array.slice(start, start + count).unpack_into(edit subject.buffer[..count])
     }
-    :pack => for start in 0..size by piece_size {
-      array.pack_from(start, subject.piece.first_items(size - start))
+    :pack => for start in 0..size by buffer_size {
+      array.pack_from(start, subject.buffer.first_items(size - start))
     }
     :find => return array.find(absent_value(width)) else -1
     :find_last => return array.find_last(absent_value(width)) else -1
@@ -104,8 +104,8 @@ fn by_loop(job: Job, edit subject: Subject, source: UnsignedArray, saved: [u8]) 
   (size, width) = (array.size, array.width)
   absent = absent_value(width)
   match job {
-    :unpack => for i in 0..size { subject.piece[i % piece_size] = array.at(i) }
-    :pack => for i in 0..size { array.set(i, subject.piece[i % piece_size]) }
+    :unpack => for i in 0..size { subject.buffer[i % buffer_size] = array.at(i) }
+    :pack => for i in 0..size { array.set(i, subject.buffer[i % buffer_size]) }
     :find => {
       for i in 0..size {
         if array.at(i) == absent { return i }
@@ -237,8 +237,8 @@ fn milliseconds(time: Duration) -> Text {
 
 fn run_jobs(size: Size, width: Width, shape: Shape) -> Bool {
   source = sample_array(size, width, shape)
-  piece = sample_values(min(size, piece_size), width, shape)
-  var fast = List.filled_by(least_elements.ceil_div(size), _ => Subject { array: source, piece })
+  buffer = sample_values(min(size, buffer_size), width, shape)
+  var fast = List.filled_by(least_elements.ceil_div(size), _ => Subject { array: source, buffer })
   var slow = copy fast
   var is_passing = true
 

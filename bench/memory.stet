@@ -35,8 +35,8 @@ fn exercise(size: Size) {
 
   wide = packed(size, 24)
   measure("widen", wide, wide, () => array.set_width(24))
-  measure("copy far", wide, wide, () => array.copy_items(0, size / 4, size / 2))
-  measure("copy near", wide, wide, () => array.copy_items(0, 1, size - 1))
+  measure("staged copy", wide, wide, () => array.copy_items(0, size / 4, size / 2))
+  measure("sliding copy", wide, wide, () => array.copy_items(0, 1, size - 1))
   measure("reverse", wide, wide, () => array.reverse())
   measure("narrow", wide, wide, () => array.set_width(14))
 

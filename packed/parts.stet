@@ -1,4 +1,4 @@
-// Splits a long run of elements into *parts*, which the cores work on at the same time. The parts
+// Splits a long range of elements into *parts*, which the cores work on at the same time. The parts
 // are cut at multiples of a power of two that's at least 8, so no two of them share a byte.
 
 import parallel
@@ -156,47 +156,47 @@ pub proof fn Parts.are_cut_at_steps(self, number: Int) {
   claim @start == @end or @cut(number) < @cut(number + 1)
 }
 
-// The parts of a stretch that starts and ends at cuts are some of the whole range's parts.
-pub proof fn Parts.suit_stretch<W: Writer>(
+// The parts of a subrange that starts and ends at cuts are some of the whole range's parts.
+pub proof fn Parts.suit_subrange<W: Writer>(
   self,
-  stretch: Parts,
+  subrange: Parts,
   skipped: Int,
   writer: W,
   width: Width,
 ) {
-  spec (start, end) = (stretch.start + skipped * @step, stretch.end + skipped * @step)
+  spec (start, end) = (subrange.start + skipped * @step, subrange.end + skipped * @step)
 
-  require stretch.step == @step, skipped >= 0, @start <= start < end <= @end
-  require start == @start or stretch.start == 0, end == @end or stretch.end % @step == 0
+  require subrange.step == @step, skipped >= 0, @start <= start < end <= @end
+  require start == @start or subrange.start == 0, end == @end or subrange.end % @step == 0
   require @suit(writer, 0, width)
 
-  claim stretch.suit(writer, start - @start, width)
+  claim subrange.suit(writer, start - @start, width)
 
-  prove every number in 0..stretch.total() {
+  prove every number in 0..subrange.total() {
     writer.can_write(
-      start - @start + stretch.cut(number),
-      start - @start + stretch.cut(number + 1),
+      start - @start + subrange.cut(number),
+      start - @start + subrange.cut(number + 1),
       width,
     )
   } by {
-    @include_part(stretch, skipped, number)
+    @include_part(subrange, skipped, number)
   }
 }
 
-proof fn Parts.include_part(self, stretch: Parts, skipped: Int, number: Int) {
-  spec (start, end) = (stretch.start + skipped * @step, stretch.end + skipped * @step)
-  spec own = stretch.start / @step + skipped + number - @start / @step
+proof fn Parts.include_part(self, subrange: Parts, skipped: Int, number: Int) {
+  spec (start, end) = (subrange.start + skipped * @step, subrange.end + skipped * @step)
+  spec own = subrange.start / @step + skipped + number - @start / @step
 
-  require stretch.step == @step, skipped >= 0, @start <= start < end <= @end
-  require start == @start or stretch.start == 0, end == @end or stretch.end % @step == 0
-  require 0 <= number < stretch.total()
+  require subrange.step == @step, skipped >= 0, @start <= start < end <= @end
+  require start == @start or subrange.start == 0, end == @end or subrange.end % @step == 0
+  require 0 <= number < subrange.total()
 
   claim 0 <= own < @total()
-  claim @cut(own) == start - @start + stretch.cut(number)
-  claim @cut(own + 1) == start - @start + stretch.cut(number + 1)
+  claim @cut(own) == start - @start + subrange.cut(number)
+  claim @cut(own + 1) == start - @start + subrange.cut(number + 1)
 
-  whole = stretch.start / @step + number
-  mul_monotonic(whole + 1, stretch.end.ceil_div(@step), @step)
+  whole = subrange.start / @step + number
+  mul_monotonic(whole + 1, subrange.end.ceil_div(@step), @step)
 }
 
 // If `step` divides `block`, no part crosses a multiple of that.

@@ -43,7 +43,7 @@ fn Model.narrowest_width(self, values: [i128]) -> Width {
   width
 }
 
-// Most batches fit the model's width, but some are a bit wider, or much narrower.
+// Most of these lists fit the model's width, but some are a bit wider, or much narrower.
 fn Model.any_values(self, edit rng: Rng, size: Size) -> List<i128> {
   width = match rng.below(6) {
     0 => min(@width + 1, 64)
@@ -79,12 +79,12 @@ fn take_step<T: Element>(
   end = start + rng.below(size - start + 1)
   one = model.any_values(edit rng, 1)
   value = convert(one[0])
-  batch = model.any_values(
+  several = model.any_values(
     edit rng,
     if step is :pack_from | :copy_from { end - start } else { rng.below(300) },
   )
-  values = batch.map(convert)
-  other = pushed(max(model.narrowest_width(batch), rng.below(64) + 1), values)
+  values = several.map(convert)
+  other = pushed(max(model.narrowest_width(several), rng.below(64) + 1), values)
 
   match step {
     :set => if start < size {
@@ -106,7 +106,7 @@ fn take_step<T: Element>(
       model.values.truncate(end)
     }
     :grow_to => {
-      more = batch.size + 1
+      more = several.size + 1
       expect is_accepted(() => array.grow_to(size + more, value))
         == model.splice(size, size, one.repeat(more))
     }
@@ -124,16 +124,16 @@ fn take_step<T: Element>(
       array.reverse_range(start, end)
       model.values[start..end].reverse()
     }
-    :extend => expect is_accepted(() => array.extend(values)) == model.splice(size, size, batch)
+    :extend => expect is_accepted(() => array.extend(values)) == model.splice(size, size, several)
     :pack_from =>
-      expect is_accepted(() => array.pack_from(start, values)) == model.splice(start, end, batch)
+      expect is_accepted(() => array.pack_from(start, values)) == model.splice(start, end, several)
     :copy_from => {
       expect is_accepted(() => array.copy_from(start, other.as_slice()))
-        == model.splice(start, end, batch)
+        == model.splice(start, end, several)
     }
     :insert_from => {
       expect is_accepted(() => array.insert_from(start, other.as_slice()))
-        == model.splice(start, start, batch)
+        == model.splice(start, start, several)
     }
     :shrink_to_fit => array.shrink_to_fit()
     :reload => {
@@ -142,12 +142,12 @@ fn take_step<T: Element>(
     }
     :append_saved => {
       expect is_accepted(() => array.append_saved_with(add => other.save_with(add)))
-        == model.splice(size, size, batch)
+        == model.splice(size, size, several)
     }
     :append_widening => {
       array.append_widening_with(add => other.save_with(add))
-      model.width = max(model.width, model.narrowest_width(batch))
-      expect model.splice(size, size, batch)
+      model.width = max(model.width, model.narrowest_width(several))
+      expect model.splice(size, size, several)
     }
     :set_width | :narrow_fully => {
       width = if step is :set_width {

@@ -14,7 +14,7 @@ test "a slice reads its own elements and no others, at every width" {
   }
 }
 
-test "a loop's values carry on from one batch to the next" {
+test "a loop's values carry on each time that its buffer is refilled" {
   for width in 1..=64 {
     values = signed_values(width, 800)
     array = pushed(width, values)

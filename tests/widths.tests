@@ -66,7 +66,7 @@ test "the narrowest width of values that grow" {
   }
 }
 
-test "one wide value counts on either side of a stretch's end" (width: Width) {
+test "one wide value counts on either side of a measured run's end" (width: Width) {
   for index in [1023, 1024, 1025, 2999] {
     var array = UnsignedArray.filled(width, 3000, 0)
     array.set(index, largest_unsigned(width))
