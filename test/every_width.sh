@@ -3,5 +3,5 @@ set -e
 
 # Needs 1.5 GB of memory.
 mkdir -p tmp
-stet build bench/every_width.stet -o tmp/every_width
+stet build checks/every_width.stet -o tmp/every_width
 STET_CORES=4 tmp/every_width

@@ -8,7 +8,7 @@ if [ ! -r /proc/self/status ]; then
 fi
 
 mkdir -p tmp
-stet build bench/memory.stet -o tmp/memory
+stet build checks/memory.stet -o tmp/memory
 STET_CORES=4 tmp/memory 100000000  # One segment.
 STET_CORES=4 tmp/memory 500000000  # Four of them.
 STET_CORES=4 tmp/memory 100000000 truncate
@@ -26,7 +26,7 @@ STET_CORES=4 tmp/memory 120000000 widen 150000000 1 2 64
 STET_CORES=4 tmp/memory 1000 widen 12000000 32 33 64
 
 # The numbers are a width, and how many of a billion values are removed.
-stet build bench/moves.stet -o tmp/moves
+stet build checks/moves.stet -o tmp/moves
 STET_CORES=4 tmp/moves back
 for cores in 1 4; do
   STET_CORES=$cores tmp/moves remove 64 256

@@ -8,7 +8,7 @@ if [ ! -r /proc/self/status ]; then
 fi
 
 mkdir -p tmp
-stet build bench/wrong_values.stet -o tmp/wrong_values
+stet build checks/wrong_values.stet -o tmp/wrong_values
 export STET_CORES=4
 for case in one ten signed good garbage; do tmp/wrong_values "$case"; done
 

@@ -1,13 +1,13 @@
 #!/bin/sh
 set -e
 
-# Runs a third of bench/load.stet, which still takes three segments. `stet test` runs parts in
+# Runs a third of bench/workload.stet, which still takes three segments. `stet test` runs parts in
 # order, so this is where the cores really work on one array at the same time. The answers are those
 # of the first version of this package, which had one list of words and used one thread.
 mkdir -p tmp
-stet build bench/load.stet -o tmp/load
-STET_CORES=4 tmp/load 3 > tmp/load.out
-diff - tmp/load.out <<END
+stet build bench/workload.stet -o tmp/workload
+STET_CORES=4 tmp/workload 3 > tmp/workload.out
+diff - tmp/workload.out <<END
 1 bits: 4166680 bytes, digest dbcab409e00cd57c
 7 bits: 29166680 bytes, digest e3022aef92bcc630
 12 bits: 50000008 bytes, digest f6fc9daa3114bb66

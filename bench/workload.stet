@@ -1,6 +1,6 @@
-// Runs the load that README.md describes, as an ordinary caller would. Each column's answers go to
-// standard output, so that two builds can be compared, and the time of each phase goes to standard
-// error.
+// Times the mixed workload that README.md describes, as an ordinary caller would. Each column's
+// answers go to standard output, so that two builds can be compared, and the time of each phase
+// goes to standard error.
 
 import io
 import odd_widths { DoesNotFit, PackedArray, Width }
@@ -8,7 +8,8 @@ import random { Rng }
 import ../packed/elements { Element }
 import ../support/values { value_of }
 
-const usage = "usage: load [DIVISOR [WIDTH]], which shrinks the load, and runs one width's column"
+const usage =
+  "usage: workload [DIVISOR [WIDTH]], which shrinks the work, and runs one width's column"
 
 const buffer_size = 4000
 const random_accesses = 20_000_000
@@ -17,7 +18,7 @@ const random_accesses = 20_000_000
 const short_calls = 600_000
 
 type Phase =
-  | load
+  | build
   | for_loop
   | unpack
   | random_reads
@@ -58,7 +59,7 @@ fn reserved_value<T: Element>(width: Width, n: Size) -> T {
   T.from_word(if width > 2 { ones - u64(2 * n) } else { ones })
 }
 
-fn loaded<T: Element>(width: Width, size: Size, edit rng: Rng) -> PackedArray<T> {
+fn built<T: Element>(width: Width, size: Size, edit rng: Rng) -> PackedArray<T> {
   pool = List.filled_by(16 * buffer_size, _ => any_value<T>(edit rng, width))
   var array = PackedArray<T>.new(width)
   while array.size < size {
@@ -139,7 +140,7 @@ inline fn Column.start_in(edit self, other: PackedArray<T>, count: Size) -> Size
 fn Column.run(edit self, phase: Phase, other: PackedArray<T>, divisor: Size) {
   width = @array.width
   match phase {
-    :load => {}
+    :build => {}
     :for_loop => @read_by_loop()
     :unpack => @read_by_unpacking()
     :random_reads => @read_at_random(random_accesses / divisor)
@@ -224,9 +225,9 @@ fn exercised<T: Element>(
   var rng = random.new(width), start = Clock.monotonic(), report = ""
 
   // The column that's copied from has another width, and values that fit this one.
-  var other = loaded<T>(max(width - 2, 1), size / 10, edit rng)
+  var other = built<T>(max(width - 2, 1), size / 10, edit rng)
   if width == 1 or width == 12 { other.set_width(width + 4) }
-  var column = Column { array: loaded<T>(width, size, edit rng), rng }
+  var column = Column { array: built<T>(width, size, edit rng), rng }
   for phase in Phase.all {
     column.run(phase, other, divisor)
     time = Clock.monotonic() - start
