@@ -2,50 +2,40 @@
 // saving and loading.
 
 import odd_widths { LoadError, UnsignedArray }
-import ./resident { status_bytes }
+import ./budget { Budget, expect_within, holding, packed }
 
 const segment_size = 1 << 27
-
-// This allows for the threads, a stage, and a huge page at each end of each segment. The smallest
-// array here is five times as large.
-const slack = 32 << 20
-
-// Makes a change, and checks what the process holds after it, and the most that it has ever held.
-fn measure<E>(what: Str, held: Int, peak: Int, change: fn() fails E) {
-  change()
-  (real_held, real_peak) = (status_bytes("VmRSS"), status_bytes("VmHWM"))
-  Console.print("{what}: holds {real_held >> 20} MiB, and peaked at {real_peak >> 20}")
-  if (real_held - held).abs() > slack { panic("it should hold {held >> 20} MiB") }
-  if real_peak > peak + slack { panic("it should peak at no more than {peak >> 20} MiB") }
-}
-
-fn packed(size: Int, width: Int) -> Int { size * width / 8 }
 
 // The changes that may need the most memory come last, so that their peak hides no other's.
 fn exercise(size: Size) {
   Console.print("{size.with_commas()} elements")
   var array = UnsignedArray.new(19)
   values = List.filled_by(100_000, index => u64(index % 1000))
-  measure("extend", packed(size, 19), packed(size, 19), () => {
+  expect_within(holding(packed(size, 19)), "extend", () => {
     array.reserve(size)
     while array.size < size { array.extend(values.first_items(size - array.size)) }
   })
 
-  measure("byte_size", array.byte_size(), array.byte_size(), () => {})
+  expect_within(holding(array.byte_size()), "byte_size", () => {})
 
   wide = packed(size, 24)
-  measure("widen", wide, wide, () => array.set_width(24))
-  measure("staged copy", wide, wide, () => array.copy_items(0, size / 4, size / 2))
-  measure("sliding copy", wide, wide, () => array.copy_items(0, 1, size - 1))
-  measure("reverse", wide, wide, () => array.reverse())
-  measure("narrow", wide, wide, () => array.set_width(14))
+  expect_within(holding(wide), "widen", () => array.set_width(24))
+  expect_within(holding(wide), "staged copy", () => array.copy_items(0, size / 4, size / 2))
+  expect_within(holding(wide), "sliding copy", () => array.copy_items(0, 1, size - 1))
+  expect_within(holding(wide), "reverse", () => array.reverse())
+  expect_within(holding(wide), "narrow", () => array.set_width(14))
 
   narrow = packed(size, 14)
   segment = packed(min(size, segment_size), 14)
-  measure("shrink", narrow, wide + segment, () => array.shrink_to_fit())
+  budget = Budget { peak: wide + segment, held: narrow }
+  expect_within(budget, "shrink", () => array.shrink_to_fit())
 
   array.truncate(size / 10)
-  measure("truncate and shrink", narrow / 10, wide + segment, () => array.shrink_to_fit())
+  expect_within(
+    Budget { ..budget, held: narrow / 10 },
+    "truncate and shrink",
+    () => array.shrink_to_fit(),
+  )
 }
 
 // The peak in `exercise` would hide this one's, so it gets a process of its own. The array is grown
@@ -54,14 +44,14 @@ fn truncate_and_shrink(size: Size) {
   Console.print("{size.with_commas()} elements, of which a tenth are kept")
   var array = UnsignedArray.new(19)
   (whole, kept) = (packed(size, 19), packed(size / 10, 19))
-  measure("grow", whole, whole, () => {
+  expect_within(holding(whole), "grow", () => {
     while array.size < size { array.grow_to(min(array.size + 100_000, size), 1) }
   })
 
   // Truncating frees the later segments, and shrinking then copies just what's kept.
   array.truncate(size / 10)
   peak = max(whole, packed(min(size, segment_size), 19) + kept)
-  measure("truncate and shrink", kept, peak, () => array.shrink_to_fit())
+  expect_within(Budget { peak, held: kept }, "truncate and shrink", () => array.shrink_to_fit())
 }
 
 fn sample_array(width: Int, size: Size) -> UnsignedArray {
@@ -102,11 +92,11 @@ fn save_and_load(size: Size) {
   Console.print("{size.with_commas()} elements, saved and loaded")
   (array, whole) = (sample_array(19, size), packed(size, 19))
   var total = 0
-  measure("save", whole, whole, () => array.save_with(piece => total += piece.size))
+  expect_within(holding(whole), "save", () => array.save_with(piece => total += piece.size))
   if total != whole + 20 or total != array.saved_size() { panic("it saved {total} bytes") }
 
   var loaded = UnsignedArray.new(1)
-  measure("load", 2 * whole, 2 * whole, () => {
+  expect_within(holding(2 * whole), "load", () => {
     loaded = UnsignedArray.load_with(add => give_pieces(array, add))
   })
 
@@ -119,10 +109,14 @@ fn append(size: Size, from: Int, to: Int) {
   var column = sample_array(to, size)
   day = sample_array(from, size)
   before = packed(size, from) + packed(size, to)
-  measure("a false promise", before, before, () => refuse_false_promise(edit column))
+  expect_within(holding(before), "a false promise", () => refuse_false_promise(edit column))
 
   after = before + packed(size, to)
-  measure("append", after, after, () => column.append_saved_with(add => give_pieces(day, add)))
+  expect_within(
+    holding(after),
+    "append",
+    () => column.append_saved_with(add => give_pieces(day, add)),
+  )
   if column.size != 2 * size { panic("it has {column.size} elements") }
   for index in 0..size by 997 {
     if column.at(size + index) != day.at(index) { panic("wrong at {index}") }
@@ -147,17 +141,22 @@ fn widen(size: Size, added: Size, from: Int, first: Int, last: Int) {
   Console.print("{added.with_commas()} elements of {first} to {last} bits, for a column of {from}")
   var column = sample_array(from, size)
   day = rising_array(added, first, last)
-  column.append_widening_with(add => {
-    give_pieces(day, add)
-    add([0])
-  }) catch :too_long {}
+  arrived = packed(size, from) + packed(added, 64) + packed(added, first + last) / 2
+  expect_within(Budget { peak: arrived }, "a refusal", () => {
+    column.append_widening_with(add => {
+      give_pieces(day, add)
+      add([0])
+    }) catch :too_long {}
+  })
 
   if column.size != size or column.width != from { panic("it should be refused") }
-  arrived = packed(size, from) + packed(added, 64) + packed(added, first + last) / 2
-  if status_bytes("VmHWM") > arrived + slack { panic("a refusal should cost only what arrived") }
 
   after = packed(size + added, last) + packed(added, 64)
-  measure("widening", after, after, () => column.append_widening_with(add => give_pieces(day, add)))
+  expect_within(
+    holding(after),
+    "widening",
+    () => column.append_widening_with(add => give_pieces(day, add)),
+  )
   if column.size != size + added or column.width != last { panic("wrong size or width") }
   sample = sample_array(from, 100_003)
   for index in 0..column.size by 997 {

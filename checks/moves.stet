@@ -3,9 +3,8 @@
 
 import odd_widths { UnsignedArray, Width }
 import random
-import ./resident { expect_within }
+import ./budget { expect_within, growing_by }
 
-const limit = 32 << 20
 const billion = 1_000_000_000
 
 // Returns an array in which each value is its index, or as many of its low bits as fit.
@@ -33,7 +32,11 @@ fn expect_counting(array: UnsignedArray, start: Size, end: Size, first: Int) {
 
 fn remove_first(edit array: UnsignedArray, count: Size) {
   size = array.size
-  expect_within(limit, "removing {count} at {array.width} bits", () => array.remove_range(0, count))
+  expect_within(
+    growing_by(0),
+    "removing {count} at {array.width} bits",
+    () => array.remove_range(0, count),
+  )
   if array.size != size - count { panic("it has {array.size} elements") }
   expect_counting(array, 0, array.size, count)
 }
@@ -41,7 +44,7 @@ fn remove_first(edit array: UnsignedArray, count: Size) {
 fn remove_and_copy_back() {
   var array = counting(33, billion)
   remove_first(edit array, 490)
-  expect_within(limit, "copying up by 490", () => array.copy_items(0, 490, 999_999_020))
+  expect_within(growing_by(0), "copying up by 490", () => array.copy_items(0, 490, 999_999_020))
   expect_counting(array, 0, 490, 490)
   expect_counting(array, 490, 999_999_510, 490)
 }
@@ -52,7 +55,7 @@ fn try_distances(width: Width) {
   size = (16 << 30) / width
   var array = UnsignedArray.filled(width, size, 1), rng = random.new(width)
   source = UnsignedArray.filled(width, 1 << 24, 1)
-  expect_within(limit, "moving by any distance at {width} bits", () => {
+  expect_within(growing_by(0), "moving by any distance at {width} bits", () => {
     for power in 0..24 {
       distance = (1 << power) + rng.below(1 << power)
       index = rng.below(1000)
@@ -72,7 +75,7 @@ fn number(arg: [u8]) -> Int { arg.to_int() else panic("give a number") }
 
 fn main() {
   match Env.args() {
-    ["back"] => remove_and_copy_back()
+    ["remove_and_copy_back"] => remove_and_copy_back()
     ["distances", width] => try_distances(number(width))
     ["remove", width, count] => {
       var array = counting(number(width), billion)

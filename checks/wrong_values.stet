@@ -5,9 +5,8 @@ import crc
 import odd_widths { LoadError, PackedArray, Width }
 import random { Rng }
 import ../packed/elements { Element }
-import ./resident { expect_within }
+import ./budget { expect_within, growing_by, mib, packed }
 
-const mib = 1 << 20
 const segment_size = 1 << 27
 const piece_size = 65_537
 
@@ -49,10 +48,10 @@ fn one_and_two<T: Element>() -> PackedArray<T> {
   PackedArray<T>.of(8, [T.from_word(1), T.from_word(2)])
 }
 
-fn expect_refused<T: Element>(before: PackedArray<T>, file: File, limit: Int) {
+fn expect_refused<T: Element>(before: PackedArray<T>, file: File, allowed: Int) {
   var array = copy before, is_refused = false
   what = "{file.flipped.size} wrong of {file.size.with_commas()} values of {file.width} bits"
-  expect_within(limit, what, () => {
+  expect_within(growing_by(allowed), what, () => {
     array.append_widening_with(add => file.read<T>(add)) catch LoadError.damaged {
       is_refused = true
     }
@@ -69,10 +68,14 @@ fn starts_with<T: Element>(array: PackedArray<T>, before: PackedArray<T>) -> Boo
   true
 }
 
-fn expect_accepted<T: Element>(before: PackedArray<T>, file: File, limit: Int) {
+fn expect_accepted<T: Element>(before: PackedArray<T>, file: File, allowed: Int) {
   var array = copy before
   what = "{file.flipped.size} wide of {file.size.with_commas()} values of {file.width} bits"
-  expect_within(limit, what, () => array.append_widening_with(add => file.read<T>(add)))
+  expect_within(
+    growing_by(allowed),
+    what,
+    () => array.append_widening_with(add => file.read<T>(add)),
+  )
 
   added = array.slice(before.size, array.size)
   wide = elements.decode<T>(file.value ^ (u64(1) << (file.width - 1)), file.width)
@@ -84,14 +87,26 @@ fn expect_accepted<T: Element>(before: PackedArray<T>, file: File, limit: Int) {
   if not is_right { panic("it has the wrong width or values") }
 }
 
-fn threes(size: Size, flipped: [Size], is_damaged: Bool) -> File {
-  File { width: 64, size, value: 3, flipped, is_damaged }
+// This is README.md's rule, apart from the 32 MiB that every budget has. `width` is the one that
+// the undamaged file would give the array.
+fn allowance<T: Element>(before: PackedArray<T>, file: File, width: Width) -> Int {
+  grown = packed(before.size + file.size, width) - packed(before.size, before.width)
+  grown + if file.is_damaged { file.flipped.size * mib } else { 0 }
 }
 
-// This is README.md's rule. `width` is the one that the undamaged file would give the array.
-fn allowance<T: Element>(before: PackedArray<T>, file: File, width: Width) -> Int {
-  grown = ((before.size + file.size) * width - before.size * before.width) / 8
-  grown + 32 * mib + if file.is_damaged { file.flipped.size * mib } else { 0 }
+// Appends a file within its allowance. Its values need `needed` bits, apart from the flipped ones.
+fn try_file<T: Element>(before: PackedArray<T>, file: File, needed: Width) {
+  if file.is_damaged {
+    expect_refused(before, file, allowance(before, file, max(before.width, needed)))
+  } else {
+    expect_accepted(before, file, allowance(before, file, file.width))
+  }
+}
+
+// Every value is 3, and is saved at 64 bits, so a flip makes it as wide as it can be.
+fn try_threes<T: Element>(size: Size, flipped: [Size], is_damaged: Bool) {
+  file = File { width: 64, size, value: 3, flipped, is_damaged }
+  try_file(one_and_two<T>(), file, 2 + Int(T.is_signed))
 }
 
 // Returns a few indexes or a hundred, which are scattered, bunched or evenly spaced.
@@ -119,44 +134,35 @@ fn try_drawn<T: Element>(edit rng: Rng, is_damaged: Bool) {
 
   old_size = [rng.below(100), segment_size - rng.below(size / 2) / 2][rng.below(2)]
   before = PackedArray<T>.filled(2 + rng.below(8), old_size, T.from_word(1))
-  if is_damaged {
-    expect_refused(before, file, allowance(before, file, max(before.width, needed)))
-  } else {
-    expect_accepted(before, file, allowance(before, file, saved_width))
-  }
+  try_file(before, file, needed)
 }
 
 // Whatever a segment takes beyond its values adds up, so this has forty, with one flip in each.
 fn try_segments(needed: Width, is_damaged: Bool) {
-  before = PackedArray<u64>.new(1)
   flipped = List.filled_by(40, number => Size(number * segment_size + number % 2 * 1_000_000))
   value = u64(1) << (needed - 1)
   file = File { width: needed + 1, size: 40 * segment_size, value, flipped, is_damaged }
-  if is_damaged {
-    expect_refused(before, file, allowance(before, file, needed))
-  } else {
-    expect_accepted(before, file, allowance(before, file, file.width))
-  }
+  try_file(PackedArray<u64>.new(1), file, needed)
 }
 
 // However many values are wrong, none costs more than the width that it was saved at.
-fn try_garbage() {
+fn try_wrong_throughout() {
   size = 100_000_000
   flipped = List.filled_by(size / 1000, number => Size(number * 1000))
   file = File { width: 33, size, value: 3, flipped, is_damaged: true }
-  expect_refused(one_and_two<u64>(), file, size * 33 / 8 + 32 * mib)
+  expect_refused(one_and_two<u64>(), file, packed(size, file.width))
 }
 
 fn number(arg: [u8]) -> Int { arg.to_int() else panic("give a number") }
 
 fn main() {
-  ten = List.filled_by(10, number => Size(number * 10_000_000))
+  spread = List.filled_by(10, number => Size(number * 10_000_000))
   match Env.args() {
-    ["one"] => expect_refused(one_and_two<u64>(), threes(1_000_000_000, [0], true), 987 * mib)
-    ["ten"] => expect_refused(one_and_two<u64>(), threes(100_000_000, ten, true), 138 * mib)
-    ["signed"] => expect_refused(one_and_two<Int>(), threes(100_000_000, ten, true), 138 * mib)
-    ["good"] => expect_accepted(one_and_two<u64>(), threes(100_000_000, [0], false), 795 * mib)
-    ["garbage"] => try_garbage()
+    ["first_value_wrong"] => try_threes<u64>(1_000_000_000, [0], is_damaged: true)
+    ["ten_values_wrong"] => try_threes<u64>(100_000_000, spread, is_damaged: true)
+    ["ten_signed_values_wrong"] => try_threes<Int>(100_000_000, spread, is_damaged: true)
+    ["first_value_wide"] => try_threes<u64>(100_000_000, [0], is_damaged: false)
+    ["wrong_throughout"] => try_wrong_throughout()
     ["segments", needed, kind] => try_segments(number(needed), kind == "damaged")
     ["drawn", seed, kind] => {
       var rng = random.new(number(seed))

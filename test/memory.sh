@@ -25,9 +25,10 @@ STET_CORES=4 tmp/memory 1000000000 widen 1000000 19 20 24
 STET_CORES=4 tmp/memory 120000000 widen 150000000 1 2 64
 STET_CORES=4 tmp/memory 1000 widen 12000000 32 33 64
 
-# The numbers are a width, and how many of a billion values are removed.
 stet build checks/moves.stet -o tmp/moves
-STET_CORES=4 tmp/moves back
+STET_CORES=4 tmp/moves remove_and_copy_back
+
+# The numbers are a width, and how many of a billion values are removed.
 for cores in 1 4; do
   STET_CORES=$cores tmp/moves remove 64 256
   STET_CORES=$cores tmp/moves remove 19 800

@@ -10,7 +10,11 @@ fi
 mkdir -p tmp
 stet build checks/wrong_values.stet -o tmp/wrong_values
 export STET_CORES=4
-for case in one ten signed good garbage; do tmp/wrong_values "$case"; done
+tmp/wrong_values first_value_wrong
+tmp/wrong_values ten_values_wrong
+tmp/wrong_values ten_signed_values_wrong
+tmp/wrong_values first_value_wide
+tmp/wrong_values wrong_throughout
 
 for kind in damaged good; do
   for seed in $(seq 1 12); do tmp/wrong_values drawn "$seed" "$kind"; done
