@@ -4,6 +4,7 @@
 import crc
 import odd_widths { UnsignedArray, Width }
 import random
+import ../support/programs { repeating }
 
 const usage = "usage: bench SIZE WIDTH [SHAPE], with a size of at least 2 and a width from 1 to 64"
 
@@ -224,11 +225,7 @@ fn saved_for(job: Job, source: UnsignedArray) -> List<u8> {
 
 fn sample_array(size: Size, width: Width, shape: Shape) -> UnsignedArray {
   // An odd period keeps the values from repeating in step with the words.
-  values = sample_values(min(size, 100_003), width, shape)
-  var array = UnsignedArray.new(width)
-  array.reserve(size)
-  while array.size < size { array.extend(values.first_items(size - array.size)) }
-  array
+  repeating(width, size, sample_values(min(size, 100_003), width, shape))
 }
 
 fn milliseconds(time: Duration) -> Text {

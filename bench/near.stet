@@ -1,6 +1,7 @@
 // Times searches beside a loop over the elements, and exits with 1 if a loop is ever the faster.
 
 import odd_widths { UnsignedArray, Width }
+import ../support/programs { parse_number, segment_size }
 
 // Finds the only 1 in a range, starting from its first element or from its last.
 data Search { start: Size, end: Size, is_forward: Bool }
@@ -63,7 +64,7 @@ fn zeros(width: Width, size: Size) -> UnsignedArray {
 fn try_known_cases() -> Bool {
   var is_passing = true
   for width in [19, 33, 64] {
-    for size in [1_048_586, 2_097_162, 3_145_738, 134_217_738] {
+    for size in [1_048_586, 2_097_162, 3_145_738, segment_size + 10] {
       var array = zeros(width, size)
       is_passing &= beats_loop(edit array, Search { start: 0, end: size, is_forward: false }, 299)
     }
@@ -79,7 +80,7 @@ fn try_known_cases() -> Bool {
 // Searches start at several distances from a segment's end, which is also a part's. A loop may win
 // on a match that's nearer than these.
 fn try_positions(width: Width) -> Bool {
-  (cut, reach) = (1 << 27, 10_000_000)
+  (cut, reach) = (segment_size, 10_000_000)
   var array = zeros(width, cut + reach), is_passing = true
   for lead in [0, 1, 40, 150, 900, 10_000] {
     var distance = 200
@@ -97,7 +98,7 @@ fn try_positions(width: Width) -> Bool {
 fn main() -> u8 {
   is_passing = match Env.args() {
     [] => try_known_cases()
-    [width] => try_positions(width.to_int() else panic("give a width"))
+    [width] => try_positions(parse_number(width))
     else => panic("give a width, or nothing")
   }
 

@@ -4,9 +4,8 @@
 import odd_widths { DoesNotFit, PackedArray, Width }
 import random { Rng }
 import ../packed/elements { Element }
+import ../support/programs { segment_size }
 import ../support/values { value_of }
-
-const segment_end = 1 << 27
 
 // Each side of the segment's end gets more than the eight parts that are left to one core.
 const bits_on_each_side = 9 << 20
@@ -37,8 +36,8 @@ fn Trial.compare(self, what: Str) {
 // Cuts the array back into its first segment, and grows it past the end again.
 fn Trial.regrow(edit self) {
   reach = bits_on_each_side / @array.width + @rng.below(64)
-  @array.truncate(min(@start, segment_end - reach))
-  @start = segment_end - reach
+  @array.truncate(min(@start, segment_size - reach))
+  @start = segment_size - reach
   @array.grow_to(@start, background<T>())
   @model = @any_values(2 * reach, @array.width)
   @array.extend(@model)
@@ -115,7 +114,7 @@ fn Trial.fill_and_search(edit self) {
   }
 
   (start, end, widest) = (@start + first, @start + last, value_of<T>(1 << 63, width))
-  for (low, high) in [(segment_end, end - 1), (start, segment_end - 1)] {
+  for (low, high) in [(segment_size, end - 1), (start, segment_size - 1)] {
     for index in [low, high] { @array.set(index, widest) }
     slice = @array.slice(start, end)
     @check(slice.find(widest) == low - start and slice.find_last(widest) == high - start, "find")
@@ -130,7 +129,7 @@ fn Trial.change_width(edit self, width: Width) {
   @compare("copy_from width {width}")
 
   if width < @array.width {
-    index = segment_end + @rng.below(@array.size - segment_end)
+    index = segment_size + @rng.below(@array.size - segment_size)
     @array.set(index, value_of<T>(1 << 63, width + 1))
     var refused_at = -1
     @array.set_width(width) catch e { refused_at = e.index }
@@ -151,7 +150,7 @@ fn Trial.append_widening(edit self) {
   @model.truncate(kept)
   var values = List<T>()
   for bits in [width, min(width + 1, 64), min(width + 9, 64), 1, 1, 1, width] {
-    values.extend(@any_values((segment_end - @start) * 2 / 5, bits))
+    values.extend(@any_values((segment_size - @start) * 2 / 5, bits))
   }
 
   saved = PackedArray<T>.of(64, values).save()

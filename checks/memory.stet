@@ -2,20 +2,15 @@
 // saving and loading.
 
 import odd_widths { LoadError, UnsignedArray }
+import ../support/programs { give_whole_pieces, parse_number, repeating, segment_size }
 import ./budget { Budget, expect_within, holding, packed }
-
-const segment_size = 1 << 27
 
 // The changes that may need the most memory come last, so that their peak hides no other's.
 fn exercise(size: Size) {
   Console.print("{size.with_commas()} elements")
   var array = UnsignedArray.new(19)
   values = List.filled_by(100_000, index => u64(index % 1000))
-  expect_within(holding(packed(size, 19)), "extend", () => {
-    array.reserve(size)
-    while array.size < size { array.extend(values.first_items(size - array.size)) }
-  })
-
+  expect_within(holding(packed(size, 19)), "extend", () => array = repeating(19, size, values))
   expect_within(holding(array.byte_size()), "byte_size", () => {})
 
   wide = packed(size, 24)
@@ -55,23 +50,15 @@ fn truncate_and_shrink(size: Size) {
 }
 
 fn sample_array(width: Int, size: Size) -> UnsignedArray {
-  var array = UnsignedArray.new(width)
-  values = List.filled_by(100_003, index => u64(index * 5 % (1 << min(width, 19))))
-  array.reserve(size)
-  while array.size < size { array.extend(values.first_items(size - array.size)) }
-  array
+  repeating(width, size, List.filled_by(100_003, index => u64(index * 5 % (1 << min(width, 19)))))
 }
 
 // Saves an array, and cuts the bytes into pieces of an odd size, apart from the last.
 fn give_pieces(array: UnsignedArray, add: fn([u8]) fails LoadError) fails LoadError {
-  piece_size = 65_537
   var waiting = List<u8>()
   array.save_with(piece => {
     waiting.extend(piece)
-    while waiting.size >= piece_size {
-      add(waiting[..piece_size])
-      waiting.remove_range(0, piece_size)
-    }
+    give_whole_pieces(edit waiting, add)
   })
 
   add(waiting)
@@ -165,17 +152,19 @@ fn widen(size: Size, added: Size, from: Int, first: Int, last: Int) {
   }
 }
 
-fn number(arg: [u8]) -> Int { arg.to_int() else panic("give a number") }
-
 fn main() {
-  args = Env.args()
-  size = args.first()?.to_int() else panic("give the number of elements")
-  match args {
-    [_, "truncate"] => truncate_and_shrink(size)
-    [_, "save"] => save_and_load(size)
-    [_, "append", from, to] => append(size, number(from), number(to))
-    [_, "widen", added, from, first, last] =>
-      widen(size, number(added), number(from), number(first), number(last))
-    else => exercise(size)
+  match Env.args() {
+    ["change", size] => exercise(parse_number(size))
+    ["truncate", size] => truncate_and_shrink(parse_number(size))
+    ["save", size] => save_and_load(parse_number(size))
+    ["append", size, from, to] => append(parse_number(size), parse_number(from), parse_number(to))
+    ["widen", size, added, from, first, last] => widen(
+      parse_number(size),
+      parse_number(added),
+      parse_number(from),
+      parse_number(first),
+      parse_number(last),
+    )
+    else => panic("name a case")
   }
 }

@@ -3,6 +3,7 @@
 
 import odd_widths { UnsignedArray, Width }
 import random
+import ../support/programs { parse_number }
 import ./budget { expect_within, growing_by }
 
 const billion = 1_000_000_000
@@ -71,15 +72,13 @@ fn try_distances(width: Width) {
   })
 }
 
-fn number(arg: [u8]) -> Int { arg.to_int() else panic("give a number") }
-
 fn main() {
   match Env.args() {
     ["remove_and_copy_back"] => remove_and_copy_back()
-    ["distances", width] => try_distances(number(width))
+    ["distances", width] => try_distances(parse_number(width))
     ["remove", width, count] => {
-      var array = counting(number(width), billion)
-      remove_first(edit array, number(count))
+      var array = counting(parse_number(width), billion)
+      remove_first(edit array, parse_number(count))
     }
     else => panic("name a case")
   }

@@ -5,10 +5,8 @@ import crc
 import odd_widths { LoadError, PackedArray, Width }
 import random { Rng }
 import ../packed/elements { Element }
+import ../support/programs { give_whole_pieces, parse_number, segment_size }
 import ./budget { expect_within, growing_by, mib, packed }
-
-const segment_size = 1 << 27
-const piece_size = 65_537
 
 // A block of this many values fills whole bytes at every width.
 const block_size = 1 << 14
@@ -34,10 +32,7 @@ fn File.read<T: Element>(self, add: fn([u8]) fails LoadError) {
     }
 
     checksum = crc.crc32(checksum, if @is_damaged { block } else { waiting[start..] })
-    while waiting.size >= piece_size {
-      add(waiting[..piece_size])
-      waiting.remove_range(0, piece_size)
-    }
+    give_whole_pieces(edit waiting, add)
   }
 
   waiting.put_le32(checksum)
@@ -153,8 +148,6 @@ fn try_wrong_throughout() {
   expect_refused(one_and_two<u64>(), file, packed(size, file.width))
 }
 
-fn number(arg: [u8]) -> Int { arg.to_int() else panic("give a number") }
-
 fn main() {
   spread = List.filled_by(10, number => Size(number * 10_000_000))
   match Env.args() {
@@ -163,9 +156,9 @@ fn main() {
     ["ten_signed_values_wrong"] => try_threes<Int>(100_000_000, spread, is_damaged: true)
     ["first_value_wide"] => try_threes<u64>(100_000_000, [0], is_damaged: false)
     ["wrong_throughout"] => try_wrong_throughout()
-    ["segments", needed, kind] => try_segments(number(needed), kind == "damaged")
+    ["segments", needed, kind] => try_segments(parse_number(needed), kind == "damaged")
     ["drawn", seed, kind] => {
-      var rng = random.new(number(seed))
+      var rng = random.new(parse_number(seed))
       if rng.below(2) == 0 {
         try_drawn<u64>(edit rng, kind == "damaged")
       } else {
