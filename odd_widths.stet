@@ -2,6 +2,8 @@
 //
 // A value that doesn't fit is refused with DoesNotFit, and the array is left as it was. An index or
 // a range that's out of bounds is the caller's bug, and panics as it would on a List.
+//
+// DESIGN.md explains segments, parts, runs and rows, and says what's in each file.
 
 pub module
 
