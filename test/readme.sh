@@ -1,12 +1,14 @@
 #!/bin/sh
 set -e
 
-# Runs README.md's example of saving and loading, whose comments say what it prints. Inside the
-# package, it's imported by its own name.
+# Runs each of README.md's examples, whose comments say what it prints. Inside the package, it's
+# imported by its own name.
 mkdir -p tmp/readme
-sed -n '/^## Saving and loading/,/^```$/p' README.md | sed '1,/^```stet/d; $d; s|local/||' \
-  > tmp/readme/main.stet
-stet build tmp/readme/main.stet --dev -o tmp/readme/main
-cd tmp/readme
-./main > printed
-sed -n 's|.*  // ||p' main.stet | diff - printed
+count=$(grep -c '^```stet$' README.md)
+for number in $(seq 1 "$count"); do
+  awk -v wanted="$number" '/^```/ { inside = /stet/ && ++seen == wanted; next } inside' README.md \
+    | sed 's|local/||' > tmp/readme/main.stet
+  stet build tmp/readme/main.stet --dev -o tmp/readme/main
+  (cd tmp/readme && ./main > printed)
+  sed -n 's|.*  // ||p' tmp/readme/main.stet | diff - tmp/readme/printed
+done
