@@ -110,8 +110,6 @@ Copying<T: Element> is Writer {
     copy_run<T>(part, edit bytes, bit, width)
     prove every i in first..last {
       @leaves(i, field_in(bytes, bit - first * width + i * width, width), width)
-    } by {
-      prove part.field(i - first) == @run.field(i)
     }
   }
 }

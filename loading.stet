@@ -147,6 +147,8 @@ fn Loader.add(edit self, piece: [u8]) fails LoadError {
   var at = 0
   while at < piece.size {
     decreases piece.size - at
+
+    // The loader has been given just the piece's first `at` bytes.
     invariant 0 <= at <= piece.size and @comes_after(old self, piece[..at])
 
     at += @add_some(piece[at..])
@@ -169,6 +171,7 @@ fn Loader.add_some(edit self, bytes: [u8]) -> Size {
     :refused(_) => {}
   }
 
+  // These bytes can't change the reason, so they're dropped.
   proof refusal_is_final(@given, bytes, T.is_signed)
   @given = proof_only(@given + bytes)
   bytes.size

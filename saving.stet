@@ -20,12 +20,8 @@ pub fn PackedSlice.save(self) -> List<u8> {
   header = Header { width: @width, size: @size }.bytes(T.is_signed)
   bytes[..header_size].copy_from(header)
   @pack_into(edit bytes[header_size..end])
-  prove bytes[..16] == header
-  proof more_bytes_keep_fields(bytes[..end], 16, 0)
   proof @piece_follows(bytes[..end], 0, @size)
-  spec body = bytes[..end]
   bytes.store_le32(end, crc.crc32(0, bytes[..end]))
-  prove bytes[..end] == body
   proof @checksum_completes(bytes)
   bytes
 }
@@ -140,7 +136,6 @@ proof fn PackedSlice.piece_follows(self, bytes: [u8], done: Int, count: Int) {
   more_bytes_keep_fields(bytes, cut, done)
   fields.bits_of_slice(bytes, cut, bytes.size)
   writers.fields_of_slice(bytes, cut, bytes.size, 8 * cut, 0, count, @width)
-  prove every index in done..done + count { saved_field(bytes, index) == @stored(index) }
 }
 
 proof fn PackedSlice.checksum_completes(self, bytes: [u8]) {

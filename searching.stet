@@ -118,7 +118,7 @@ fn PackedSlice.search_parts(self, direction: Direction, scan: pure fn(Run) -> Si
   count = @parts().count()
   var done: Size = 0
   while done < count {
-    invariant done <= count
+    // No earlier round had a match, so one in this round is the first.
     invariant if direction is :forward { @finds_none_before(done, scan) }
 
     size = min(count - done, search_round_limit(done))

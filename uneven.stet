@@ -104,8 +104,6 @@ fn UnevenArray.add(edit self, batch: PackedSlice<T>) {
   Choice { width, wasted_bits } = @choose_width(batch)
   if width != @last.width { @start_stretch(width) }
   @wasted_bits = wasted_bits
-  proof batch.fit_unless_too_wide(width)
-  proof batch.fit_unless_too_wide(@widest)
   @store(batch)
 }
 
@@ -124,7 +122,6 @@ fn UnevenArray.choose_width(self, batch: PackedSlice<T>) -> Choice {
 
   // A narrower batch joins the last stretch, until that has wasted too much.
   needed = batch.narrowest_width()
-  proof batch.fit_unless_too_wide(needed)
   if needed < @last.width {
     wasted_bits = @wasted_bits + batch.size * (@last.width - needed)
     if wasted_bits <= wasted_parts * T.part_bits {
@@ -156,7 +153,6 @@ fn UnevenArray.store(edit self, batch: PackedSlice<T>) {
   while done < batch.size {
     decreases batch.size - done
     invariant done <= batch.size and @size() == old @size() + done
-    invariant @widest == old @widest and identical(@original, old @original)
 
     count = min(batch.size - done, segment_size<T>() - place_of<T>(@size()))
     @store_in_segment(batch.slice(done, done + count))
