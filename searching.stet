@@ -1,8 +1,8 @@
 // Searches, which test the packed words and unpack nothing. A value that doesn't fit the width is
 // never found.
 //
-// A long slice is read in rounds of parts, from the end that the search starts at. The cores share
-// a round, and the search stops after the first one that has a match.
+// A long slice is read in parts, from the end that the search starts at. The caller's thread reads
+// the first few, and then the cores share the rest in rounds, until one has a match.
 
 part of odd_widths
 
@@ -87,16 +87,8 @@ inline fn PackedSlice.search(self, direction: Direction, scan: pure fn(Run) -> S
 // have just one element, and waking the other cores can take as long as a loop over the next.
 const lone_parts = 4
 
+// A round has at most this many parts, which limits how far a search goes past its match.
 const parts_per_search_round = 128
-
-// Returns the most parts that a round may have, if `done` came before it. All of a round is read,
-// so this limits how far a search goes past its match.
-fn search_round_limit(done: Size) -> Size {
-  claim never panics
-  claim result > 0
-
-  if done < lone_parts { 1 } else { min(done, parts_per_search_round) }
-}
 
 fn PackedSlice.search_parts(self, direction: Direction, scan: pure fn(Run) -> Size?) -> Size? {
   claim if result is none and direction is :forward {
@@ -117,11 +109,17 @@ fn PackedSlice.search_parts(self, direction: Direction, scan: pure fn(Run) -> Si
 
   count = @parts().count()
   var done: Size = 0
+  while done < min(count, lone_parts) {
+    if @scan_part(@part_after(done, direction), scan) is some(index) { return index }
+    done += 1
+  }
+
   while done < count {
     // No earlier round had a match, so one in this round is the first.
     invariant if direction is :forward { @finds_none_before(done, scan) }
 
-    size = min(count - done, search_round_limit(done))
+    // Every part of a round is read, so it has no more than came before it.
+    size = min(count - done, min(done, parts_per_search_round))
     if @search_round(direction, done, size, scan) is some(index) { return index }
     done += size
   }
@@ -148,7 +146,6 @@ inline fn PackedSlice.search_round(
     }
   }
 
-  if size == 1 { return @scan_part(@part_after(done, direction), scan) }
   found = parallel.filled_by(size, k => @scan_part(@part_after(done + k, direction), scan))
   prove if direction is :forward {
     every k in 0..size {
