@@ -1,4 +1,4 @@
-// Times the mixed workload that README.md describes, as an ordinary caller would. Each column's
+// Times the mixed workload that DESIGN.md describes, as an ordinary caller would. Each column's
 // answers go to standard output, so that two builds can be compared, and the time of each phase
 // goes to standard error.
 
